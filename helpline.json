@@ -1,0 +1,23 @@
+{
+  "desks": ["housing", "payments", "disability", "appeals"],
+  "menu": {
+    "question": "What are you calling about?",
+    "choices": [
+      {"name": "rent", "label": "Help with rent", "then": {"ask": {
+        "question": "What do you need?",
+        "choices": [
+          {"name": "apply", "label": "I want to apply", "then": {"desk": "housing"}},
+          {"name": "late", "label": "My money is late", "then": {"desk": "housing"}}
+        ]
+      }}},
+      {"name": "disability", "label": "Disability benefit", "then": {"ask": {
+        "question": "What do you need?",
+        "choices": [
+          {"name": "assessment", "label": "An assessment", "then": {"desk": "disability"}},
+          {"name": "refused", "label": "I was turned down", "then": {"desk": "appeals"}}
+        ]
+      }}},
+      {"name": "bank", "label": "New bank details", "then": {"desk": "payments"}}
+    ]
+  }
+}

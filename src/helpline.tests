@@ -1,0 +1,23 @@
+import ./samples { helpline_file, sample_helpline }
+
+// Reads the sample file, with one piece of its text replaced.
+fn edited(from: Str, to: Str) -> Helpline {
+  json.decode_strict<Helpline>(helpline_file.replace(from, to))
+}
+
+expect sample_helpline().mistake() is none
+
+test "a menu that could strand a caller, or mix up two topics, is a mistake" {
+  expect edited(`"desk": "appeals"`, `"desk": "law"`).mistake()
+    == "the menu names an unknown desk, law"
+  expect edited(`"name": "apply"`, `"name": "late"`).mistake()
+    == "a question has two choices named late"
+
+  empty = Helpline { ..sample_helpline(), menu: Menu { question: "Well?", choices: [] } }
+  expect empty.mistake() == "a question has no choices: Well?"
+}
+
+test "a name or a label that would break the protocol can't be read" {
+  expect edited(`"late"`, each(`"too late"`, `"a/b"`, `""`)) fails json.Error { .. }
+  expect edited("Help with rent", `Help\nBYE`) fails json.Error { .. }
+}

@@ -1,0 +1,47 @@
+// relay --listen HOST:PORT --helpline FILE
+//
+// A helpline relay with a line-based protocol of its own. README.md lists the commands.
+import cli
+import net
+import settings
+import system
+import tasks
+import server/config
+import server/listener
+import ./helpline { Helpline }
+import ./switchboard { Live }
+import ./talk
+
+data Options is cli.Cli {
+  listen: net.Address,  // where callers and staff connect
+  helpline: cli.File,   // the JSON file that describes the helpline
+}
+
+fn load_helpline() -> Helpline {
+  helpline = settings.load(() => settings.read_json<Helpline>(cli.given<Options>().helpline.path()))
+  if helpline.mistake() is some(mistake) {
+    fail config.exit_error(2, "the helpline's file has a mistake: {mistake}")
+  }
+
+  helpline
+}
+
+fn run_listener(address: net.Address, helpline: Helpline) {
+  has_listened = listener.serve(
+    address.host,
+    address.port,
+    talk.options,
+    port => Console.line("listening on {address.line_with_port(port)}"),
+    connection => talk.handle_connection(edit connection, helpline),
+    talk.send_goodbye,
+  )
+  if not has_listened { tasks.quit(1) }
+}
+
+// The exit code is 2 for a bad setting, and 1 for any other failure.
+fn main() {
+  system.private_file_modes()  // so that this machine's other users can't read what it saves
+  options = cli.read<Options>("relay")
+  helpline = load_helpline()
+  with Live = switchboard.new(talk.max_calls()) { run_listener(options.listen, helpline) }
+}

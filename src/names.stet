@@ -1,0 +1,22 @@
+// The names and ids that all the other modules share.
+
+// A name is one word of the protocol, so it can't hold a space or a separator.
+pub type Name = Text where is_name(it), "must be lower-case letters, digits and hyphens"
+pub type Desk = Name
+
+// A kind of question: the names of the menu choices that lead to it, as in "rent/late".
+pub type Topic = Text
+
+// One client's line into the switchboard. A line that's opened later has a larger id.
+pub type LineId = distinct Int
+
+fn is_name(text: Str) -> Bool {
+  not text.is_empty() and text.bytes.all(byte => byte is 'a'..='z' | '0'..='9' | '-')
+}
+
+// Words for a person to read. With a control character, they could pass for a line of the relay's.
+pub type Phrase = Text where is_phrase(it), "must be one line of printable text"
+
+fn is_phrase(text: Str) -> Bool {
+  not text.is_blank() and not text.char_list().any(char => char.is_unsafe_to_print())
+}

@@ -1,0 +1,43 @@
+// What each client has yet to be sent. Only a client's own task writes to its socket, so its lines
+// stay in order, and a slow client holds up nobody else.
+import shared_state { Table, Tx, Visitor }
+import tasks
+import ./names { LineId }
+import ./protocol { Notice }
+
+const notice_added = tasks.Notify.new()
+
+// If `is_last` is set, the connection ends once the text has been sent.
+pub data Outbox { text: Text = "", is_last: Bool = false }
+
+pub type Outboxes { by_line: Table<LineId, Outbox> = Table(), lines_opened: Int = 0 }
+
+pub fn Outboxes.new() -> Outboxes { Outboxes {} }
+
+pub fn Outboxes.visit_tables(edit self, edit visitor: Visitor) { @by_line.visit(edit visitor) }
+
+// This is woken whenever the line gets a notice.
+pub fn news_for(line: LineId) -> tasks.Notify { notice_added.derive(Int(line)) }
+
+pub fn Outboxes.open(edit self) -> LineId {
+  @lines_opened += 1
+  line = LineId(@lines_opened)
+  @by_line.put(line, Outbox {})
+  line
+}
+
+pub fn Outboxes.close(edit self, line: LineId) { @by_line.remove(line) }
+
+pub fn Outboxes.tell(edit self, edit tx: Tx, line: LineId, notice: Notice) {
+  edit outbox = @by_line.at_to_edit(line)
+  if outbox.is_last { return }
+  outbox.text.add(notice.encode())
+  outbox.is_last = notice is :bye(_)
+  tx.wake_all(news_for(line))
+}
+
+pub fn Outboxes.has_news(self, line: LineId) -> Bool { not @by_line.at(line).text.is_empty() }
+
+pub fn Outboxes.collect(edit self, line: LineId) -> Outbox {
+  replace(edit @by_line.at_to_edit(line), Outbox {})
+}

@@ -1,0 +1,138 @@
+// Handles one connection: it reads each line, has it carried out, and sends what the client is due.
+import net
+import shared_state
+import tasks
+import server/listener { Connection }
+import ./call { Call }
+import ./helpline { Choice, Helpline, Menu, Route }
+import ./names { LineId }
+import ./outboxes
+import ./protocol { Farewell, Notice, Refusal }
+import ./switchboard { Live }
+
+const max_line_size = 4_096
+
+pub const options: listener.Options = listener.Options {
+  idle_timeout: 5m,
+  read_timeout: 5m,
+  shutdown_timeout: 4s,
+  files_per_connection: 0,
+  limits: tasks.Limits { cpu: :per_slice(10s), memory: 16 << 20 },
+}
+
+// Callers may wait for as long as they like, so some connections are kept back for the staff who
+// have to answer them.
+pub fn max_calls() -> Int { min(10_000, options.effective_max_connections() / 4 * 3) }
+
+pub fn handle_connection(edit connection: Connection, helpline: Helpline) {
+  connection.mark_idle()
+  match protocol.parse_greeting(connection.read_line(max_line_size)) {
+    some(:call) => serve_caller(edit connection, helpline)
+    // The client may be speaking another protocol, so its later lines mustn't run as commands.
+    none => send(edit connection, :bye(:bad_greeting))
+  }
+}
+
+// The listener calls this whenever a connection ends, unless handle_connection returned normally.
+pub fn send_goodbye(socket: net.Conn, reason: listener.EndReason) {
+  farewell: Farewell = match reason {
+    :full => :busy
+    :idle => :idle
+    :draining => :closing
+    :too_long => :bad_greeting  // Any later line that's too long is only refused.
+    :stopped(_) | :closed | :aborted => return
+  }
+
+  _ = Net.write(socket, Notice.bye(farewell).encode())
+}
+
+fn send(edit connection: Connection, notice: Notice) { connection.send(notice.encode()) }
+
+fn refuse_long_line(edit connection: Connection) {
+  connection.skip_line()
+  send(edit connection, :refused(:too_long))
+}
+
+// Reads the next line of a client who isn't on the switchboard.
+fn next_request(edit connection: Connection) -> List<u8> {
+  loop {
+    connection.mark_idle()
+    return connection.read_line(max_line_size) catch :too_long {
+      refuse_long_line(edit connection)
+      continue
+    }
+  }
+}
+
+// ## Callers
+
+fn serve_caller(edit connection: Connection, helpline: Helpline) {
+  route =
+    walk_menu(edit connection, helpline.menu) else return send(edit connection, :bye(:hung_up))
+  call = Call(route.topic, route.menu_desk, Clock.monotonic())
+  caller = shared_state.change(Live, (board, tx) => board.place_call(edit tx, call))
+    else return send(edit connection, :bye(:busy))
+
+  relay(edit connection, OpenLine { id: caller }, request => {
+    command = protocol.parse_caller_command(request) else fail Refusal.bad_command
+    shared_state.change(Live, (board, tx) => board.run_for_caller(edit tx, caller, command))
+  })
+}
+
+// Asks questions until the answers lead to a desk. Returns none if the caller hangs up.
+fn walk_menu(edit connection: Connection, menu: Menu, prefix: Str = "") -> Route? {
+  choice = try ask(edit connection, menu)
+  match choice.then {
+    :desk(desk) => Route { topic: "{prefix}{choice.name}", menu_desk: desk }
+    // allow(may-not-terminate): each call goes one level down the operator's menu.
+    :ask(next) => walk_menu(edit connection, next, "{prefix}{choice.name}/")
+  }
+}
+
+fn ask(edit connection: Connection, menu: Menu) -> Choice? {
+  send(edit connection, :ask(menu))
+  loop {
+    match protocol.parse_caller_command(next_request(edit connection)) {
+      some(:press(number)) if 1 <= number <= menu.choices.size => return menu.choices[number - 1]
+      some(:press(_)) => send(edit connection, :refused(:no_such_choice))
+      some(:hang_up) => return none
+      else => send(edit connection, :refused(:bad_command))
+    }
+  }
+}
+
+// ## Lines on the switchboard
+
+// However the connection ends, even in a panic, this is dropped, and that runs the cleanup.
+unique type OpenLine { id: LineId } cleanup disconnect(id)
+
+fn disconnect(line: LineId) {
+  shared_state.change(Live, (board, _) => board.disconnect(line))
+}
+
+// Sends the line's notices and runs its requests, until the connection ends.
+fn relay(edit connection: Connection, take line: OpenLine, run: fn([u8]) fails Refusal) {
+  id = line.id
+
+  // A client may only be waiting. TCP keepalive drops a dead one.
+  connection.idle_timeout = forever
+  loop {
+    outbox = shared_state.change(Live, (board, _) => board.outboxes.collect(id))
+    connection.send(outbox.text)
+    if outbox.is_last { return }
+
+    connection.mark_idle()
+    request = connection.read_line_or(
+      max_line_size,
+      outboxes.news_for(id),
+      () => shared_state.read(Live, board => board.outboxes.has_news(id)),
+    ) catch :too_long {
+      refuse_long_line(edit connection)
+      continue
+    }
+
+    run(request else continue) catch refusal {
+      shared_state.change(Live, (board, tx) => board.outboxes.tell(edit tx, id, :refused(refusal)))
+    }
+  }
+}
