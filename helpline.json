@@ -1,5 +1,11 @@
 {
-  "desks": ["housing", "payments", "disability", "appeals"],
+  "desks": {
+    "housing": ["ann", "hal"],
+    "payments": ["bob"],
+    "disability": ["dee"],
+    "appeals": ["abe"]
+  },
+  "seniors": ["sam", "sue"],
   "menu": {
     "question": "What are you calling about?",
     "choices": [

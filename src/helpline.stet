@@ -1,8 +1,12 @@
 // The operator's description of the helpline, which is read from a JSON file at startup.
 import json { Json }
-import ./names { Desk, Name, Phrase, Topic }
+import ./names { Desk, Name, Phrase, Post, Topic }
 
-pub data Helpline is Json { desks: List<Desk>, menu: Menu }
+pub data Helpline is Json {
+  desks: Map<Desk, List<Name>>,  // each with its agents
+  seniors: List<Name>,
+  menu: Menu,
+}
 
 pub data Menu is Json { question: Phrase, choices: List<Choice> }
 pub data Choice is Json { name: Name, label: Phrase, then: Next }
@@ -11,19 +15,47 @@ pub type Next = desk(Desk) | ask(Menu)
 // Where a series of menu answers ends.
 pub data Route { topic: Topic, menu_desk: Desk }
 
+pub fn Helpline.post_of(self, name: Name) -> Post? {
+  for desk, agents in @desks {
+    if agents.has(name) { return :desk(desk) }
+  }
+
+  if @seniors.has(name) { :senior } else { none }
+}
+
 // Returns what's wrong with the helpline, if anything is.
-pub fn Helpline.mistake(self) -> Text? { @menu.mistake(@desks) }
+pub fn Helpline.mistake(self) -> Text? {
+  if @seniors.is_empty() { return "there's no senior to take joint calls" }
+  for desk, agents in @desks {
+    if desk == names.senior_title { return "a desk can't be named {desk}" }
+    if agents.is_empty() { return "the desk {desk} has no agents" }
+  }
+
+  staff = @desks.values().flat_map(agents => agents) + @seniors
+  if first_repeat(staff) is some(name) { return "{name} is listed twice" }
+  @menu.mistake(@desks.keys())
+}
 
 fn Menu.mistake(self, desks: [Desk]) -> Text? {
   if @choices.is_empty() { return "a question has no choices: {@question}" }
+  if first_repeat(@choices.map(choice => choice.name)) is some(name) {
+    return "a question has two choices named {name}"
+  }
 
-  var seen = Set<Text>()
   for choice in @choices {
-    if not seen.add(choice.name) { return "a question has two choices named {choice.name}" }
     match choice.then {
       :desk(desk) => if not desks.has(desk) { return "the menu names an unknown desk, {desk}" }
       :ask(menu) => if menu.mistake(desks) is some(mistake) { return mistake }
     }
+  }
+
+  none
+}
+
+fn first_repeat(listed: [Name]) -> Name? {
+  var seen = Set<Name>()
+  for name in listed {
+    if not seen.add(name) { return name }
   }
 
   none

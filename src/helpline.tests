@@ -21,3 +21,10 @@ test "a name or a label that would break the protocol can't be read" {
   expect edited(`"late"`, each(`"too late"`, `"a/b"`, `""`)) fails json.Error { .. }
   expect edited("Help with rent", `Help\nBYE`) fails json.Error { .. }
 }
+
+test "every post needs staff, and nobody has two" {
+  expect edited(`["sam", "sue"]`, "[]").mistake() == "there's no senior to take joint calls"
+  expect edited(`["bob"]`, "[]").mistake() == "the desk payments has no agents"
+  expect edited(`"sue"`, `"bob"`).mistake() == "bob is listed twice"
+  expect edited(`"appeals"`, `"senior"`).mistake() == "a desk can't be named senior"
+}

@@ -1,4 +1,4 @@
-// relay --listen HOST:PORT --helpline FILE
+// TOKENS=NAME:TOKEN,… relay --listen HOST:PORT --helpline FILE
 //
 // A helpline relay with a line-based protocol of its own. README.md lists the commands.
 import cli
@@ -26,13 +26,13 @@ fn load_helpline() -> Helpline {
   helpline
 }
 
-fn run_listener(address: net.Address, helpline: Helpline) {
+fn run_listener(address: net.Address, helpline: Helpline, tokens: config.Tokens) {
   has_listened = listener.serve(
     address.host,
     address.port,
     talk.options,
     port => Console.line("listening on {address.line_with_port(port)}"),
-    connection => talk.handle_connection(edit connection, helpline),
+    connection => talk.handle_connection(edit connection, helpline, tokens),
     talk.send_goodbye,
   )
   if not has_listened { tasks.quit(1) }
@@ -43,5 +43,6 @@ fn main() {
   system.private_file_modes()  // so that this machine's other users can't read what it saves
   options = cli.read<Options>("relay")
   helpline = load_helpline()
-  with Live = switchboard.new(talk.max_calls()) { run_listener(options.listen, helpline) }
+  tokens = config.tokens_from_env("TOKENS")
+  with Live = switchboard.new(talk.max_calls()) { run_listener(options.listen, helpline, tokens) }
 }

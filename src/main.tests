@@ -1,13 +1,26 @@
 // These tests run the real main on a simulated network, disk and clock.
-import server/scenarios { checkpoint, send_sigterm, start, wait, write_bytes }
+import tasks
+import server/scenarios { checkpoint, close, send_sigterm, start, wait, write_bytes }
 import ./samples { helpline_file }
 
 with scenarios
 
-const arguments = ["--listen", "127.0.0.1:8090", "--helpline", "helpline.json"]
+fn token_of(name: Str) -> Text { "{name}-0123456789abcdef" }
+
+// Zoe has a token, but isn't in the helpline's file.
+fn relay_settings() -> List<Text> {
+  staff = ["ann", "hal", "bob", "dee", "sam", "sue", "meg", "zoe"]
+  tokens = staff.map(name => "{name}:{token_of(name)}").join(",")
+  ["--listen", "127.0.0.1:8090", "--helpline", "helpline.json", "TOKENS={tokens}"]
+}
 
 fn with_relay(scenario: fn()) {
-  scenarios.run(main, settings: arguments, files: [("helpline.json", helpline_file)], scenario)
+  scenarios.run(
+    main,
+    settings: relay_settings(),
+    files: [("helpline.json", helpline_file)],
+    scenario,
+  )
 }
 
 // Sends a line on the named connection, which stays open, and returns what arrives.
@@ -21,6 +34,15 @@ fn is_closed(client: Str) -> Bool { write_bytes(client, "", 1s).is_closed() }
 fn dial(caller: Str) -> Text {
   _ = send(caller, "CALL\nPRESS 1")
   send(caller, "PRESS 2")
+}
+
+fn log_in(name: Str) -> Text { send(name, "LOGIN {token_of(name)}") }
+
+fn log_in_ready(staff: [Str]) {
+  for name in staff {
+    _ = log_in(name)
+    expect send(name, "READY") == "OK\n"
+  }
 }
 
 // ## Calling
@@ -75,6 +97,76 @@ test "a first line that isn't a greeting closes the connection" {
   })
 }
 
+// ## Answering
+
+test "only the staff can sign in, and a caller can't use their commands" {
+  with_relay(() => {
+    expect send("stranger", "LOGIN {token_of("eve")}\nREADY") == "BYE denied\n"
+    expect log_in("zoe") == "BYE denied\n"
+    expect log_in("ann") == "WELCOME ann housing\n"
+    expect log_in("sam") == "WELCOME sam senior\n"
+    _ = dial("kim")
+    expect send("kim", "READY") == "ERR bad_command\n"
+  })
+}
+
+test "an agent gets their own desk's callers, one at a time, in order" {
+  with_relay(() => {
+    log_in_ready(["bob", "sam"])
+    _ = log_in("ann")
+    for caller in ["kim", "lee"] { expect dial(caller) == "WAIT housing\n" }
+    wait(30s)
+    expect send("ann", "READY") == "OK\nCALL rent/late desk=housing waited=30\n"
+    expect receive("kim") == "JOINED ann@housing\n"
+    expect send("ann", "READY") == "ERR on_a_call\n"
+
+    close("kim")
+    expect receive("ann") == "END hung_up\n"
+    expect receive("lee") == ""
+    _ = send("ann", "READY")
+    expect receive("lee") == "JOINED ann@housing\n"
+  })
+}
+
+test "a call goes to the agent who has been ready longest, and not to one who is away" {
+  with_relay(() => {
+    log_in_ready(["ann", "hal"])
+    expect send("ann", "AWAY\nREADY") == "OK\nOK\n"
+    expect dial("kim") == "JOINED hal@housing\n"
+    _ = send("ann", "AWAY")
+    expect dial("lee") == "WAIT housing\n"
+  })
+}
+
+test "a caller whose agent is cut off is next in the queue" {
+  with_relay(() => {
+    log_in_ready(["ann"])
+    for caller in ["kim", "lee"] { _ = dial(caller) }
+    close("ann")
+    expect receive("kim") == "LEFT ann@housing\nWAIT housing\n"
+    _ = log_in("hal")
+    _ = send("hal", "READY")
+    expect receive("kim") == "JOINED hal@housing\n"
+  })
+}
+
+test "signing in again ends the earlier connection" {
+  with_relay(() => {
+    log_in_ready(["ann"])
+    expect send("laptop", "LOGIN {token_of("ann")}") == "WELCOME ann housing\n"
+    expect receive("ann") == "BYE replaced\n"
+    expect dial("kim") == "WAIT housing\n"
+  })
+}
+
+test "callers who arrive at once never share an agent" {
+  with_relay(() => {
+    log_in_ready(["ann", "hal"])
+    replies = simulate(only: [], () => tasks.map_index(3, i => dial("caller-{i}")))
+    expect replies.sorted() == ["JOINED ann@housing\n", "JOINED hal@housing\n", "WAIT housing\n"]
+  })
+}
+
 // ## Starting and stopping
 
 test "the relay doesn't start with a mistake in its file" {
@@ -82,7 +174,7 @@ test "the relay doesn't start with a mistake in its file" {
   scenarios.run(
     main,
     autostart: false,
-    settings: arguments,
+    settings: relay_settings(),
     files: [("helpline.json", broken)],
     () => {
       since = checkpoint()

@@ -10,6 +10,19 @@ pub type Topic = Text
 // One client's line into the switchboard. A line that's opened later has a larger id.
 pub type LineId = distinct Int
 
+// Where a member of staff takes calls. Each post has a queue.
+pub type Post = desk(Desk) | senior
+
+// No desk may have this name, which stands for the seniors in the protocol.
+pub const senior_title = "senior"
+
+pub fn Post.title(self) -> Str {
+  match self {
+    :desk(desk) => desk
+    :senior => senior_title
+  }
+}
+
 fn is_name(text: Str) -> Bool {
   not text.is_empty() and text.bytes.all(byte => byte is 'a'..='z' | '0'..='9' | '-')
 }

@@ -1,27 +1,46 @@
 // The lines that clients send, and the lines that they get. README.md explains each.
+import ./call { Call }
 import ./helpline { Menu }
-import ./names { Desk }
+import ./names { Name, Post }
 
 // A connection's first line.
-pub type Greeting = call
+pub type Greeting = call | log_in(token: Text)
 
 pub type CallerCommand = press(Int) | hang_up
+pub type AgentCommand = ready | away
 
 // Why a command was refused. The client gets "ERR" and the case's name.
 pub type Refusal =
   | bad_command     // This client has no such command, or its arguments are wrong.
   | too_long        // The line is over the size limit.
   | no_such_choice  // The menu doesn't offer that number, or is over.
+  | on_a_call       // The agent has to finish their call first.
 
 // Why the relay is closing a connection. The client gets "BYE" and the case's name.
 pub type Farewell =
   | bad_greeting  // The first line wasn't a greeting.
+  | denied        // The token isn't that of anyone on the staff.
+  | replaced      // The agent has signed in on another connection.
   | hung_up       // The caller asked to end the call.
   | busy          // The relay has no room.
   | idle          // The client was silent for too long.
   | closing       // The relay is shutting down.
 
-pub type Notice = ask(Menu) | wait(Desk) | refused(Refusal) | bye(Farewell)
+// Why an agent's part in a call is over. They get "END" and the case's name.
+pub type Parting =
+  | hung_up  // The caller hung up, or lost their connection.
+
+pub type Notice =
+  | ask(Menu)
+  | welcome(name: Name, title: Text)
+  | ok
+  | wait(Post)
+  | call(call: Call, waited: Duration)
+  | joined(name: Name, post: Post)
+  | left(name: Name, post: Post)
+  | end(Parting)
+  | refused(Refusal)
+  | bye(Farewell)
 
 // Splits a line into its first word and the rest.
 fn split_command(line: [u8]) -> (Str, Str?)? { (try line.utf8()).trim().cut(' ') }
@@ -29,6 +48,7 @@ fn split_command(line: [u8]) -> (Str, Str?)? { (try line.utf8()).trim().cut(' ')
 pub fn parse_greeting(line: [u8]) -> Greeting? {
   match try split_command(line) {
     ("CALL", none) => :call
+    ("LOGIN", some(token)) => :log_in(token)
     else => none
   }
 }
@@ -41,6 +61,14 @@ pub fn parse_caller_command(line: [u8]) -> CallerCommand? {
   }
 }
 
+pub fn parse_agent_command(line: [u8]) -> AgentCommand? {
+  match try split_command(line) {
+    ("READY", none) => :ready
+    ("AWAY", none) => :away
+    else => none
+  }
+}
+
 // Returns the notice as it's sent, with a line break after each of its lines.
 pub fn Notice.encode(self) -> Text {
   match self {
@@ -49,7 +77,13 @@ pub fn Notice.encode(self) -> Text {
       for index, choice in menu.choices { text.add("CHOICE {index + 1} {choice.label}\n") }
       text
     }
-    :wait(desk) => "WAIT {desk}\n"
+    :welcome(name, title) => "WELCOME {name} {title}\n"
+    :ok => "OK\n"
+    :wait(post) => "WAIT {post.title()}\n"
+    :call(call, waited) => "CALL {call.topic} desk={call.desk} waited={waited.seconds()}\n"
+    :joined(name, post) => "JOINED {name}@{post.title()}\n"
+    :left(name, post) => "LEFT {name}@{post.title()}\n"
+    :end(parting) => "END {parting.name}\n"
     :refused(refusal) => "ERR {refusal.name}\n"
     :bye(farewell) => "BYE {farewell.name}\n"
   }

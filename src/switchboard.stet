@@ -1,22 +1,28 @@
-// The calls in progress. None of this is saved, since a call ends with its connection. Each change
-// runs on a draft, so a command that's refused partway leaves nothing behind.
+// The calls in progress, and the agents who take them. None of this is saved, since a call ends
+// with its connection. Each change runs on a draft, so a refused command leaves nothing behind.
 import shared_state { SharedState, Table, Tx, Visitor }
 import ./call { Call }
-import ./names { LineId }
+import ./names { LineId, Name, Post }
 import ./outboxes { Outboxes }
-import ./protocol { CallerCommand, Refusal }
+import ./protocol { AgentCommand, CallerCommand, Notice, Parting, Refusal }
 
 pub shared port Live = SharedState<Switchboard>
+
+// Someone who is signed in to take calls, at a desk or as a senior.
+data Agent { name: Name, post: Post, status: Status = :away }
+type Status = away | ready(since: MonotonicTime) | on_call(caller: LineId)
 
 pub type Switchboard {
   pub outboxes: Outboxes = Outboxes(),
   calls: Table<LineId, Call> = Table(),  // by the caller's line
+  agents: Table<LineId, Agent> = Table(),
   max_calls: Int,
 }
 
 fn Switchboard.visit_tables(edit self, edit visitor: Visitor) {
   @outboxes.visit_tables(edit visitor)
   @calls.visit(edit visitor)
+  @agents.visit(edit visitor)
 }
 
 pub fn new(max_calls: Int) -> SharedState<Switchboard> {
@@ -30,24 +36,117 @@ pub fn Switchboard.place_call(edit self, edit tx: Tx, call: Call) -> LineId? {
   if @calls.size() >= @max_calls { return none }
   caller = @outboxes.open()
   @calls.put(caller, call)
-  @outboxes.tell(edit tx, caller, :wait(call.desk))
+  @find_staff(edit tx, caller)
   caller
 }
 
 pub fn Switchboard.run_for_caller(edit self, edit tx: Tx, caller: LineId, command: CallerCommand) {
   match command {
     :press(_) => fail Refusal.no_such_choice
-    :hang_up => {
-      @calls.remove(caller)
-      @outboxes.tell(edit tx, caller, :bye(:hung_up))
+    :hang_up => @end_call(edit tx, caller)
+  }
+}
+
+// ## Agents
+
+// Returns the agent's line. It replaces any earlier one of theirs, whose connection may be dead.
+pub fn Switchboard.sign_in(edit self, edit tx: Tx, name: Name, post: Post) -> LineId {
+  for earlier in @agents.keys_where((_, agent) => agent.name == name) {
+    @sign_out(edit tx, earlier)
+    @outboxes.tell(edit tx, earlier, :bye(:replaced))
+  }
+
+  line = @outboxes.open()
+  @agents.put(line, Agent { name, post })
+  @outboxes.tell(edit tx, line, :welcome(name, post.title()))
+  line
+}
+
+fn Switchboard.sign_out(edit self, edit tx: Tx, line: LineId) {
+  agent = copy @agents.at(line)
+  @agents.remove(line)
+  :on_call(caller) = agent.status else return
+  @calls.at_to_edit(caller).lose(line)
+  @tell_call(edit tx, caller, :left(agent.name, agent.post))
+  @find_staff(edit tx, caller)
+}
+
+pub fn Switchboard.run_for_agent(edit self, edit tx: Tx, line: LineId, command: AgentCommand) {
+  agent = copy (@agents.get(line) else return)  // The line was replaced, and has been told so.
+  match (command, agent.status) {
+    (:ready | :away, :on_call(_)) => fail Refusal.on_a_call
+    (:ready, _) => {
+      @agents.at_to_edit(line).status = :ready(Clock.monotonic())
+      @outboxes.tell(edit tx, line, :ok)
+      if @first_in_queue(agent.post) is some(caller) { @find_staff(edit tx, caller) }
+    }
+    (:away, _) => {
+      @agents.at_to_edit(line).status = :away
+      @outboxes.tell(edit tx, line, :ok)
     }
   }
+}
+
+// ## Queues
+
+// A queue isn't stored. It's the calls that wait for a post, in the order of their callers' lines,
+// and a caller has one line throughout. So there's no place in it for a transfer to lose.
+fn Switchboard.first_in_queue(self, post: Post) -> LineId? {
+  @calls.keys_where((_, call) => call.waiting_for() == post).min()
+}
+
+fn Switchboard.longest_ready(self, post: Post) -> LineId? {
+  var ready = List<(MonotonicTime, LineId)>()
+  @agents.each((line, agent) => {
+    if agent.post == post and agent.status is :ready(since) { ready.push((since, line)) }
+  })
+
+  (try ready.min()).1
+}
+
+// Connects the staff that a call is waiting for, or else tells everyone on it who is missing.
+fn Switchboard.find_staff(edit self, edit tx: Tx, caller: LineId) {
+  while @calls.at(caller).waiting_for() is some(post) {
+    line = @longest_ready(post) else return @tell_call(edit tx, caller, :wait(post))
+    @connect(edit tx, caller, line)
+  }
+}
+
+// ## Calls
+
+fn Switchboard.connect(edit self, edit tx: Tx, caller: LineId, line: LineId) {
+  agent = copy @agents.at(line)
+  @tell_call(edit tx, caller, :joined(agent.name, agent.post))
+
+  call = @calls.at(caller)
+  @outboxes.tell(edit tx, line, :call(call, waited: Clock.monotonic() - call.since))
+
+  @calls.at_to_edit(caller).join(line)
+  @agents.at_to_edit(line).status = :on_call(caller)
+}
+
+// An agent is away after a call. So a line that they meant for it can't reach the next caller.
+fn Switchboard.release(edit self, edit tx: Tx, line: LineId, parting: Parting) {
+  @agents.at_to_edit(line).status = :away
+  @outboxes.tell(edit tx, line, :end(parting))
+}
+
+fn Switchboard.end_call(edit self, edit tx: Tx, caller: LineId) {
+  for line in @calls.at(caller).staff() { @release(edit tx, line, :hung_up) }
+  @calls.remove(caller)
+  @outboxes.tell(edit tx, caller, :bye(:hung_up))
+}
+
+fn Switchboard.tell_call(edit self, edit tx: Tx, caller: LineId, notice: Notice) {
+  @outboxes.tell(edit tx, caller, notice)
+  for line in @calls.at(caller).staff() { @outboxes.tell(edit tx, line, notice) }
 }
 
 // ## Lost connections
 
 // Forgets a line whose connection has ended. It's safe to repeat.
-pub fn Switchboard.disconnect(edit self, line: LineId) {
-  @calls.remove(line)
+pub fn Switchboard.disconnect(edit self, edit tx: Tx, line: LineId) {
+  if @agents.has(line) { @sign_out(edit tx, line) }
+  if @calls.has(line) { @end_call(edit tx, line) }
   @outboxes.close(line)
 }

@@ -2,10 +2,12 @@
 import net
 import shared_state
 import tasks
+import server/auth_throttle
+import server/config { Tokens }
 import server/listener { Connection }
 import ./call { Call }
 import ./helpline { Choice, Helpline, Menu, Route }
-import ./names { LineId }
+import ./names { LineId, Name, Post }
 import ./outboxes
 import ./protocol { Farewell, Notice, Refusal }
 import ./switchboard { Live }
@@ -24,10 +26,11 @@ pub const options: listener.Options = listener.Options {
 // have to answer them.
 pub fn max_calls() -> Int { min(10_000, options.effective_max_connections() / 4 * 3) }
 
-pub fn handle_connection(edit connection: Connection, helpline: Helpline) {
+pub fn handle_connection(edit connection: Connection, helpline: Helpline, tokens: Tokens) {
   connection.mark_idle()
   match protocol.parse_greeting(connection.read_line(max_line_size)) {
     some(:call) => serve_caller(edit connection, helpline)
+    some(:log_in(token)) => serve_staff(edit connection, helpline, tokens, token)
     // The client may be speaking another protocol, so its later lines mustn't run as commands.
     none => send(edit connection, :bye(:bad_greeting))
   }
@@ -101,13 +104,35 @@ fn ask(edit connection: Connection, menu: Menu) -> Choice? {
   }
 }
 
+// ## Staff
+
+fn serve_staff(edit connection: Connection, helpline: Helpline, tokens: Tokens, token: Str) {
+  owner = match auth_throttle.verify_token_text(connection.socket, token, tokens) {
+    :valid(name) => Name.of(name)
+    :invalid => none
+    :try_later => return send(edit connection, :bye(:busy))
+  }
+
+  name = owner else return send(edit connection, :bye(:denied))
+  post = helpline.post_of(name) else return send(edit connection, :bye(:denied))
+  serve_agent(edit connection, name, post)
+}
+
+fn serve_agent(edit connection: Connection, name: Name, post: Post) {
+  line = shared_state.change(Live, (board, tx) => board.sign_in(edit tx, name, post))
+  relay(edit connection, OpenLine { id: line }, request => {
+    command = protocol.parse_agent_command(request) else fail Refusal.bad_command
+    shared_state.change(Live, (board, tx) => board.run_for_agent(edit tx, line, command))
+  })
+}
+
 // ## Lines on the switchboard
 
 // However the connection ends, even in a panic, this is dropped, and that runs the cleanup.
 unique type OpenLine { id: LineId } cleanup disconnect(id)
 
 fn disconnect(line: LineId) {
-  shared_state.change(Live, (board, _) => board.disconnect(line))
+  shared_state.change(Live, (board, tx) => board.disconnect(edit tx, line))
 }
 
 // Sends the line's notices and runs its requests, until the connection ends.

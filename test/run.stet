@@ -7,7 +7,8 @@ import server/listener
 
 const helpline = `
   {
-    "desks": ["housing", "payments"],
+    "desks": {"housing": ["ann"], "payments": ["bob"]},
+    "seniors": ["sam"],
     "menu": {
       "question": "Why?",
       "choices": [{"name": "rent", "label": "Rent", "then": {"desk": "housing"}}]
@@ -44,14 +45,21 @@ fn dial(port: net.Port, desk: Str) -> Client {
   caller
 }
 
+const tokens: Literal = "ann:ann-0123456789abcdef,bob:bob-0123456789abcdef,sam:sam-0123456789abcdef"
+
 fn main() {
   program = Env.get("PROGRAM") else panic("PROGRAM isn't set")
   port = settings.port("PORT") else panic("PORT isn't set")
   io.save("helpline.json", helpline)
   command =
     exec.any_program(program, ["--listen", "127.0.0.1:{port}", "--helpline", "helpline.json"])
-  :started(server) = exec.start(command, exec.Start { output: :pipe, error: :inherit })
-    else panic("the relay didn't start")
+  start = exec.Start {
+    output: :pipe,
+    error: :inherit,
+    settings: [exec.EnvVar { name: "TOKENS", value: "{tokens}" }],
+  }
+
+  :started(server) = exec.start(command, start) else panic("the relay didn't start")
   if Exec.stream(server, :output)?.next() is none { panic("the relay didn't start") }
 
   _ = dial(port, "housing")
