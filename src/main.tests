@@ -167,6 +167,60 @@ test "callers who arrive at once never share an agent" {
   })
 }
 
+// ## Talking
+
+test "a caller and their agent hear each other, and nobody else does" {
+  with_relay(() => {
+    log_in_ready(["ann", "hal", "sam"])
+    for caller in ["kim", "lee"] { _ = dial(caller) }
+    for agent in ["ann", "hal"] { _ = receive(agent) }
+
+    expect send("kim", "SAY Where's my £90?") == "OK\n"
+    expect receive("ann") == "SAID caller Where's my £90?\n"
+    expect send("ann", "SAY Let me look.") == "OK\n"
+    expect receive("kim") == "SAID ann@housing Let me look.\n"
+    for other in ["lee", "hal", "sam"] { expect receive(other) == "" }
+  })
+}
+
+test "what was said, even in the queue, reaches the next agent and not the next caller" {
+  with_relay(() => {
+    for agent in ["ann", "hal"] { _ = log_in(agent) }
+    for caller in ["kim", "lee"] { _ = dial(caller) }
+    _ = send("kim", "SAY My number is 42.")
+    _ = send("ann", "READY\nSAY Thanks.")
+    close("ann")
+    expect send("hal", "READY").lines()[2..]
+      == ["HISTORY caller My number is 42.", "HISTORY ann@housing Thanks."]
+
+    _ = send("kim", "HANGUP")
+    expect send("hal", "SAY About number 42") == "END hung_up\nERR no_call\n"
+    expect not send("hal", "READY").contains("HISTORY")
+    expect receive("lee") == "JOINED hal@housing\n"
+  })
+}
+
+test "words that could pass for another line, or drive a terminal, are refused" {
+  with_relay(() => {
+    _ = dial("kim")
+    for words in ["", "a\rEND hung_up", "a\u{2028}b", "\u{1b}[2J"] {
+      expect send("kim", "SAY {words}") == "ERR bad_command\n"
+    }
+  })
+}
+
+test "a caller who has said too much can still be answered" {
+  with_relay(() => {
+    _ = dial("kim")
+    for _ in 0..32 { expect send("kim", "SAY {"x".repeat(4_000)}") == "OK\n" }
+    expect send("kim", "SAY x") == "ERR conversation_full\n"
+
+    _ = log_in("ann")
+    expect send("ann", "READY\nSAY I see.").count("HISTORY") == 32
+    expect receive("kim") == "JOINED ann@housing\nSAID ann@housing I see.\n"
+  })
+}
+
 // ## Starting and stopping
 
 test "the relay doesn't start with a mistake in its file" {

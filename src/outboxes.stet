@@ -1,5 +1,6 @@
 // What each client has yet to be sent. Only a client's own task writes to its socket, so its lines
-// stay in order, and a slow client holds up nobody else.
+// stay in order, and a slow client holds up nobody else. An outbox needs no limit of its own: a
+// conversation has one, and an agent's outbox is emptied before they can ask for another call.
 import shared_state { Table, Tx, Visitor }
 import tasks
 import ./names { LineId }

@@ -1,20 +1,26 @@
 // The lines that clients send, and the lines that they get. README.md explains each.
 import ./call { Call }
+import ./conversation { Remark, Speaker }
 import ./helpline { Menu }
-import ./names { Name, Post }
+import ./names { Name, Phrase, Post }
 
 // A connection's first line.
 pub type Greeting = call | log_in(token: Text)
 
-pub type CallerCommand = press(Int) | hang_up
-pub type AgentCommand = ready | away
+pub type CallerCommand = press(Int) | say(Phrase) | hang_up
+pub type AgentCommand = ready | away | in_call(CallCommand)
+
+// What an agent or a senior can do during a call.
+pub type CallCommand = say(Phrase)
 
 // Why a command was refused. The client gets "ERR" and the case's name.
 pub type Refusal =
-  | bad_command     // This client has no such command, or its arguments are wrong.
-  | too_long        // The line is over the size limit.
-  | no_such_choice  // The menu doesn't offer that number, or is over.
-  | on_a_call       // The agent has to finish their call first.
+  | bad_command        // This client has no such command, or its arguments are wrong.
+  | too_long           // The line is over the size limit.
+  | no_such_choice     // The menu doesn't offer that number, or is over.
+  | on_a_call          // The agent has to finish their call first.
+  | no_call            // The agent isn't on a call.
+  | conversation_full  // This side of the call has said as much as the relay can carry.
 
 // Why the relay is closing a connection. The client gets "BYE" and the case's name.
 pub type Farewell =
@@ -36,8 +42,10 @@ pub type Notice =
   | ok
   | wait(Post)
   | call(call: Call, waited: Duration)
-  | joined(name: Name, post: Post)
-  | left(name: Name, post: Post)
+  | history(Remark)
+  | joined(Speaker)
+  | said(Remark)
+  | left(Speaker)
   | end(Parting)
   | refused(Refusal)
   | bye(Farewell)
@@ -56,6 +64,7 @@ pub fn parse_greeting(line: [u8]) -> Greeting? {
 pub fn parse_caller_command(line: [u8]) -> CallerCommand? {
   match try split_command(line) {
     ("PRESS", some(number)) => :press(try number.parse_digits(10))
+    ("SAY", some(words)) => :say(try Phrase.of(words))
     ("HANGUP", none) => :hang_up
     else => none
   }
@@ -65,6 +74,7 @@ pub fn parse_agent_command(line: [u8]) -> AgentCommand? {
   match try split_command(line) {
     ("READY", none) => :ready
     ("AWAY", none) => :away
+    ("SAY", some(words)) => :in_call(:say(try Phrase.of(words)))
     else => none
   }
 }
@@ -81,10 +91,19 @@ pub fn Notice.encode(self) -> Text {
     :ok => "OK\n"
     :wait(post) => "WAIT {post.title()}\n"
     :call(call, waited) => "CALL {call.topic} desk={call.desk} waited={waited.seconds()}\n"
-    :joined(name, post) => "JOINED {name}@{post.title()}\n"
-    :left(name, post) => "LEFT {name}@{post.title()}\n"
+    :history(remark) => "HISTORY {label(remark.speaker)} {remark.words}\n"
+    :joined(speaker) => "JOINED {label(speaker)}\n"
+    :said(remark) => "SAID {label(remark.speaker)} {remark.words}\n"
+    :left(speaker) => "LEFT {label(speaker)}\n"
     :end(parting) => "END {parting.name}\n"
     :refused(refusal) => "ERR {refusal.name}\n"
     :bye(farewell) => "BYE {farewell.name}\n"
+  }
+}
+
+fn label(speaker: Speaker) -> Text {
+  match speaker {
+    :caller => "caller"
+    :staff(name, post) => "{name}@{post.title()}"
   }
 }

@@ -2,9 +2,10 @@
 // with its connection. Each change runs on a draft, so a refused command leaves nothing behind.
 import shared_state { SharedState, Table, Tx, Visitor }
 import ./call { Call }
+import ./conversation { Conversation, Remark, Speaker }
 import ./names { LineId, Name, Post }
 import ./outboxes { Outboxes }
-import ./protocol { AgentCommand, CallerCommand, Notice, Parting, Refusal }
+import ./protocol { AgentCommand, CallCommand, CallerCommand, Notice, Parting, Refusal }
 
 pub shared port Live = SharedState<Switchboard>
 
@@ -12,9 +13,12 @@ pub shared port Live = SharedState<Switchboard>
 data Agent { name: Name, post: Post, status: Status = :away }
 type Status = away | ready(since: MonotonicTime) | on_call(caller: LineId)
 
+fn Agent.speaker(self) -> Speaker { :staff(@name, @post) }
+
 pub type Switchboard {
   pub outboxes: Outboxes = Outboxes(),
-  calls: Table<LineId, Call> = Table(),  // by the caller's line
+  calls: Table<LineId, Call> = Table(),                  // by the caller's line
+  conversations: Table<LineId, Conversation> = Table(),  // one for each call
   agents: Table<LineId, Agent> = Table(),
   max_calls: Int,
 }
@@ -22,6 +26,7 @@ pub type Switchboard {
 fn Switchboard.visit_tables(edit self, edit visitor: Visitor) {
   @outboxes.visit_tables(edit visitor)
   @calls.visit(edit visitor)
+  @conversations.visit_with_rows(edit visitor, Conversation.visit_tables)
   @agents.visit(edit visitor)
 }
 
@@ -36,6 +41,7 @@ pub fn Switchboard.place_call(edit self, edit tx: Tx, call: Call) -> LineId? {
   if @calls.size() >= @max_calls { return none }
   caller = @outboxes.open()
   @calls.put(caller, call)
+  @conversations.put(caller, Conversation())
   @find_staff(edit tx, caller)
   caller
 }
@@ -43,6 +49,7 @@ pub fn Switchboard.place_call(edit self, edit tx: Tx, call: Call) -> LineId? {
 pub fn Switchboard.run_for_caller(edit self, edit tx: Tx, caller: LineId, command: CallerCommand) {
   match command {
     :press(_) => fail Refusal.no_such_choice
+    :say(words) => @say(edit tx, caller, caller, Remark { speaker: :caller, words })
     :hang_up => @end_call(edit tx, caller)
   }
 }
@@ -67,13 +74,15 @@ fn Switchboard.sign_out(edit self, edit tx: Tx, line: LineId) {
   @agents.remove(line)
   :on_call(caller) = agent.status else return
   @calls.at_to_edit(caller).lose(line)
-  @tell_call(edit tx, caller, :left(agent.name, agent.post))
+  @tell_call(edit tx, caller, :left(agent.speaker()))
   @find_staff(edit tx, caller)
 }
 
 pub fn Switchboard.run_for_agent(edit self, edit tx: Tx, line: LineId, command: AgentCommand) {
   agent = copy (@agents.get(line) else return)  // The line was replaced, and has been told so.
   match (command, agent.status) {
+    (:in_call(action), :on_call(caller)) => @run_in_call(edit tx, caller, line, action)
+    (:in_call(_), _) => fail Refusal.no_call
     (:ready | :away, :on_call(_)) => fail Refusal.on_a_call
     (:ready, _) => {
       @agents.at_to_edit(line).status = :ready(Clock.monotonic())
@@ -84,6 +93,19 @@ pub fn Switchboard.run_for_agent(edit self, edit tx: Tx, line: LineId, command: 
       @agents.at_to_edit(line).status = :away
       @outboxes.tell(edit tx, line, :ok)
     }
+  }
+}
+
+fn Switchboard.run_in_call(
+  edit self,
+  edit tx: Tx,
+  caller: LineId,
+  line: LineId,
+  command: CallCommand,
+) {
+  speaker = @agents.at(line).speaker()
+  match command {
+    :say(words) => @say(edit tx, caller, line, Remark { speaker, words })
   }
 }
 
@@ -116,13 +138,21 @@ fn Switchboard.find_staff(edit self, edit tx: Tx, caller: LineId) {
 
 fn Switchboard.connect(edit self, edit tx: Tx, caller: LineId, line: LineId) {
   agent = copy @agents.at(line)
-  @tell_call(edit tx, caller, :joined(agent.name, agent.post))
+  @tell_call(edit tx, caller, :joined(agent.speaker()))
 
   call = @calls.at(caller)
   @outboxes.tell(edit tx, line, :call(call, waited: Clock.monotonic() - call.since))
+  @conversations.at(caller).each_remark(remark => @outboxes.tell(edit tx, line, :history(remark)))
 
   @calls.at_to_edit(caller).join(line)
   @agents.at_to_edit(line).status = :on_call(caller)
+}
+
+fn Switchboard.say(edit self, edit tx: Tx, caller: LineId, from: LineId, remark: Remark) {
+  if not @conversations.at_to_edit(caller).add(remark) { fail Refusal.conversation_full }
+  for line in @lines_on_call(caller) {
+    @outboxes.tell(edit tx, line, if line == from { :ok } else { :said(remark) })
+  }
 }
 
 // An agent is away after a call. So a line that they meant for it can't reach the next caller.
@@ -134,12 +164,16 @@ fn Switchboard.release(edit self, edit tx: Tx, line: LineId, parting: Parting) {
 fn Switchboard.end_call(edit self, edit tx: Tx, caller: LineId) {
   for line in @calls.at(caller).staff() { @release(edit tx, line, :hung_up) }
   @calls.remove(caller)
+  @conversations.remove(caller)
   @outboxes.tell(edit tx, caller, :bye(:hung_up))
 }
 
 fn Switchboard.tell_call(edit self, edit tx: Tx, caller: LineId, notice: Notice) {
-  @outboxes.tell(edit tx, caller, notice)
-  for line in @calls.at(caller).staff() { @outboxes.tell(edit tx, line, notice) }
+  for line in @lines_on_call(caller) { @outboxes.tell(edit tx, line, notice) }
+}
+
+fn Switchboard.lines_on_call(self, caller: LineId) -> List<LineId> {
+  @calls.at(caller).staff() + [caller]
 }
 
 // ## Lost connections

@@ -6,6 +6,7 @@ import server/auth_throttle
 import server/config { Tokens }
 import server/listener { Connection }
 import ./call { Call }
+import ./conversation
 import ./helpline { Choice, Helpline, Menu, Route }
 import ./names { LineId, Name, Post }
 import ./outboxes
@@ -19,6 +20,7 @@ pub const options: listener.Options = listener.Options {
   read_timeout: 5m,
   shutdown_timeout: 4s,
   files_per_connection: 0,
+  memory_per_connection: 3 * conversation.max_size_per_side,
   limits: tasks.Limits { cpu: :per_slice(10s), memory: 16 << 20 },
 }
 
