@@ -1,34 +1,72 @@
-// One call, and the rules for moving it between desks.
+// One call, and the rules for moving it between desks. Other modules can't write its fields, so
+// these claims hold of every call on the switchboard.
 import ./names { Desk, LineId, Post, Topic }
 
 pub type Call {
   pub readonly topic: Topic,
   pub readonly since: MonotonicTime,   // when the caller first joined a queue
   pub readonly desk: Desk,             // the desk that they're at, or are waiting for
-  pub readonly agent: LineId? = none,  // that desk's agent
+  pub readonly left: List<Desk> = [],  // the desk that each transfer took them from, in order
+  pub readonly agent: LineId? = none,  // the agent at `desk`
+  pub readonly senior: LineId? = none,
 }
+  // **Never alone.** At a desk that they've left before, a caller has a senior with them.
+  claim if @agent is not none and @left.has(@desk) { @senior is not none }
+  // No desk that they leave is ever forgotten.
+  claim every method {
+    (@desk == old @desk and @left == old @left) or @left == old @left + [old @desk]
+  }
+  // **Waiting time.** Nothing restarts the caller's clock.
+  claim every method { @since == old @since and @topic == old @topic }
 
 pub fn Call.new(topic: Topic, desk: Desk, since: MonotonicTime) -> Call {
   Call { topic, desk, since }
 }
 
-// Returns the post whose queue the call is in, or none if it has everyone that it needs.
+fn Call.needs_senior(self) -> Bool { @left.has(@desk) and @senior is none }
+
+// Returns the post whose queue the call is in, or none if it has everyone that it needs. The senior
+// comes first, so that no agent is kept idle while a senior is found.
 pub fn Call.waiting_for(self) -> Post? {
+  // A caller who has no agent is never left out of the queues.
+  claim (result is none) == (@agent is not none)
+
+  // Seniors are only called for a circle.
+  claim (result == :senior) == (@left.has(@desk) and @senior is none)
+  claim if result is some(:desk(desk)) { desk == @desk }
+
+  if @needs_senior() { return :senior }
   if @agent is none { :desk(@desk) } else { none }
 }
 
 // Returns the staff who are on the call.
-pub fn Call.staff(self) -> List<LineId> { [@agent].filter_map(line => line) }
+pub fn Call.staff(self) -> List<LineId> { [@senior, @agent].filter_map(line => line) }
 
 // Adds someone from the post that the call is waiting for.
-pub fn Call.join(edit self, line: LineId) {
-  require @waiting_for() is not none
+pub fn Call.join(edit self, line: LineId, post: Post) {
+  require @waiting_for() == post
 
-  @agent = line
+  match post {
+    :desk(_) => @agent = line
+    :senior => @senior = line
+  }
 }
 
-// Takes off someone whose connection has ended. The caller hasn't left the desk, and waits for it
-// again.
-pub fn Call.lose(edit self, line: LineId) {
+// Sends the call to another desk, and returns the agent who is let go. A senior stays on the call.
+pub fn Call.transfer(edit self, to: Desk) -> LineId? {
+  require to != @desk
+  claim @desk == to and @agent is none and @senior == old @senior
+  claim result == old @agent
+
+  @left.push(replace(edit @desk, to))
+  @agent.take()
+}
+
+// Takes off someone whose connection has ended, so that the call waits for another like them. If it
+// can't go on without the senior that it lost, the desk's agent is let go too, and is returned.
+pub fn Call.lose(edit self, line: LineId) -> LineId? {
   if @agent == line { @agent = none }
+  if @senior != line { return none }
+  @senior = none
+  if @left.has(@desk) { @agent.take() } else { none }
 }

@@ -44,5 +44,7 @@ fn main() {
   options = cli.read<Options>("relay")
   helpline = load_helpline()
   tokens = config.tokens_from_env("TOKENS")
-  with Live = switchboard.new(talk.max_calls()) { run_listener(options.listen, helpline, tokens) }
+  with Live = switchboard.new(helpline.desks.keys(), talk.max_calls()) {
+    run_listener(options.listen, helpline, tokens)
+  }
 }

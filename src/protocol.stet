@@ -2,7 +2,7 @@
 import ./call { Call }
 import ./conversation { Remark, Speaker }
 import ./helpline { Menu }
-import ./names { Name, Phrase, Post }
+import ./names { Desk, Name, Phrase, Post }
 
 // A connection's first line.
 pub type Greeting = call | log_in(token: Text)
@@ -11,7 +11,7 @@ pub type CallerCommand = press(Int) | say(Phrase) | hang_up
 pub type AgentCommand = ready | away | in_call(CallCommand)
 
 // What an agent or a senior can do during a call.
-pub type CallCommand = say(Phrase)
+pub type CallCommand = say(Phrase) | transfer(Desk)
 
 // Why a command was refused. The client gets "ERR" and the case's name.
 pub type Refusal =
@@ -20,6 +20,8 @@ pub type Refusal =
   | no_such_choice     // The menu doesn't offer that number, or is over.
   | on_a_call          // The agent has to finish their call first.
   | no_call            // The agent isn't on a call.
+  | no_such_desk       // The helpline has no desk by that name.
+  | same_desk          // The call is at that desk already.
   | conversation_full  // This side of the call has said as much as the relay can carry.
 
 // Why the relay is closing a connection. The client gets "BYE" and the case's name.
@@ -34,7 +36,9 @@ pub type Farewell =
 
 // Why an agent's part in a call is over. They get "END" and the case's name.
 pub type Parting =
-  | hung_up  // The caller hung up, or lost their connection.
+  | transferred  // The call went to another desk.
+  | senior_lost  // The joint call lost its senior, and waits for another.
+  | hung_up      // The caller hung up, or lost their connection.
 
 pub type Notice =
   | ask(Menu)
@@ -46,6 +50,7 @@ pub type Notice =
   | joined(Speaker)
   | said(Remark)
   | left(Speaker)
+  | moved(Desk)
   | end(Parting)
   | refused(Refusal)
   | bye(Farewell)
@@ -75,6 +80,7 @@ pub fn parse_agent_command(line: [u8]) -> AgentCommand? {
     ("READY", none) => :ready
     ("AWAY", none) => :away
     ("SAY", some(words)) => :in_call(:say(try Phrase.of(words)))
+    ("TRANSFER", some(desk)) => :in_call(:transfer(try Desk.of(desk)))
     else => none
   }
 }
@@ -90,11 +96,15 @@ pub fn Notice.encode(self) -> Text {
     :welcome(name, title) => "WELCOME {name} {title}\n"
     :ok => "OK\n"
     :wait(post) => "WAIT {post.title()}\n"
-    :call(call, waited) => "CALL {call.topic} desk={call.desk} waited={waited.seconds()}\n"
+    :call(call, waited) => {
+      left = if call.left.is_empty() { "" } else { " left={call.left.join(",")}" }
+      "CALL {call.topic} desk={call.desk} waited={waited.seconds()}{left}\n"
+    }
     :history(remark) => "HISTORY {label(remark.speaker)} {remark.words}\n"
     :joined(speaker) => "JOINED {label(speaker)}\n"
     :said(remark) => "SAID {label(remark.speaker)} {remark.words}\n"
     :left(speaker) => "LEFT {label(speaker)}\n"
+    :moved(desk) => "MOVED {desk}\n"
     :end(parting) => "END {parting.name}\n"
     :refused(refusal) => "ERR {refusal.name}\n"
     :bye(farewell) => "BYE {farewell.name}\n"

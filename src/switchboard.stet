@@ -3,7 +3,7 @@
 import shared_state { SharedState, Table, Tx, Visitor }
 import ./call { Call }
 import ./conversation { Conversation, Remark, Speaker }
-import ./names { LineId, Name, Post }
+import ./names { Desk, LineId, Name, Post }
 import ./outboxes { Outboxes }
 import ./protocol { AgentCommand, CallCommand, CallerCommand, Notice, Parting, Refusal }
 
@@ -20,6 +20,7 @@ pub type Switchboard {
   calls: Table<LineId, Call> = Table(),                  // by the caller's line
   conversations: Table<LineId, Conversation> = Table(),  // one for each call
   agents: Table<LineId, Agent> = Table(),
+  desks: Frozen<List<Desk>>,
   max_calls: Int,
 }
 
@@ -30,8 +31,8 @@ fn Switchboard.visit_tables(edit self, edit visitor: Visitor) {
   @agents.visit(edit visitor)
 }
 
-pub fn new(max_calls: Int) -> SharedState<Switchboard> {
-  shared_state.new(Switchboard { max_calls }, Switchboard.visit_tables)
+pub fn new(take desks: List<Desk>, max_calls: Int) -> SharedState<Switchboard> {
+  shared_state.new(Switchboard { desks: Frozen.of(desks), max_calls }, Switchboard.visit_tables)
 }
 
 // ## Callers
@@ -73,8 +74,13 @@ fn Switchboard.sign_out(edit self, edit tx: Tx, line: LineId) {
   agent = copy @agents.at(line)
   @agents.remove(line)
   :on_call(caller) = agent.status else return
-  @calls.at_to_edit(caller).lose(line)
+  released = @calls.at_to_edit(caller).lose(line)
   @tell_call(edit tx, caller, :left(agent.speaker()))
+  if released is some(other) {
+    @release(edit tx, other, :senior_lost)
+    @tell_call(edit tx, caller, :left(@agents.at(other).speaker()))
+  }
+
   @find_staff(edit tx, caller)
 }
 
@@ -106,6 +112,7 @@ fn Switchboard.run_in_call(
   speaker = @agents.at(line).speaker()
   match command {
     :say(words) => @say(edit tx, caller, line, Remark { speaker, words })
+    :transfer(desk) => @transfer(edit tx, caller, desk)
   }
 }
 
@@ -143,8 +150,11 @@ fn Switchboard.connect(edit self, edit tx: Tx, caller: LineId, line: LineId) {
   call = @calls.at(caller)
   @outboxes.tell(edit tx, line, :call(call, waited: Clock.monotonic() - call.since))
   @conversations.at(caller).each_remark(remark => @outboxes.tell(edit tx, line, :history(remark)))
+  for other in call.staff() {
+    @outboxes.tell(edit tx, line, :joined(@agents.at(other).speaker()))
+  }
 
-  @calls.at_to_edit(caller).join(line)
+  @calls.at_to_edit(caller).join(line, agent.post)
   @agents.at_to_edit(line).status = :on_call(caller)
 }
 
@@ -153,6 +163,15 @@ fn Switchboard.say(edit self, edit tx: Tx, caller: LineId, from: LineId, remark:
   for line in @lines_on_call(caller) {
     @outboxes.tell(edit tx, line, if line == from { :ok } else { :said(remark) })
   }
+}
+
+fn Switchboard.transfer(edit self, edit tx: Tx, caller: LineId, to: Desk) {
+  if not @desks.has(to) { fail Refusal.no_such_desk }
+  edit call = @calls.at_to_edit(caller)
+  if to == call.desk { fail Refusal.same_desk }
+  if call.transfer(to) is some(agent) { @release(edit tx, agent, :transferred) }
+  @tell_call(edit tx, caller, :moved(to))
+  @find_staff(edit tx, caller)
 }
 
 // An agent is away after a call. So a line that they meant for it can't reach the next caller.
