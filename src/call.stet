@@ -9,6 +9,7 @@ pub type Call {
   pub readonly left: List<Desk> = [],  // the desk that each transfer took them from, in order
   pub readonly agent: LineId? = none,  // the agent at `desk`
   pub readonly senior: LineId? = none,
+  pub readonly resolver: Post? = none,  // who gets the credit if the caller now says yes
 }
   // **Never alone.** At a desk that they've left before, a caller has a senior with them.
   claim if @agent is not none and @left.has(@desk) { @senior is not none }
@@ -18,6 +19,9 @@ pub type Call {
   }
   // **Waiting time.** Nothing restarts the caller's clock.
   claim every method { @since == old @since and @topic == old @topic }
+
+pub type Outcome = resolved(by: Post) | hung_up | dropped
+pub data EndedCall { call: Call, outcome: Outcome }
 
 pub fn Call.new(topic: Topic, desk: Desk, since: MonotonicTime) -> Call {
   Call { topic, desk, since }
@@ -57,7 +61,9 @@ pub fn Call.transfer(edit self, to: Desk) -> LineId? {
   require to != @desk
   claim @desk == to and @agent is none and @senior == old @senior
   claim result == old @agent
+  claim @resolver is none
 
+  @resolver = none
   @left.push(replace(edit @desk, to))
   @agent.take()
 }
@@ -70,3 +76,11 @@ pub fn Call.lose(edit self, line: LineId) -> LineId? {
   @senior = none
   if @left.has(@desk) { @agent.take() } else { none }
 }
+
+// Notes that the caller has been asked whether their question is resolved. On a joint call the
+// credit is the desk's, unless its agent has yet to join.
+pub fn Call.ask_if_resolved(edit self) {
+  @resolver = if @agent is none { Post.senior } else { Post.desk(@desk) }
+}
+
+pub fn Call.deny_resolved(edit self) { @resolver = none }

@@ -310,6 +310,38 @@ test "a joint call that loses its senior doesn't go on without one" {
   })
 }
 
+// ## Endings
+
+const confirm = "CONFIRM Is your question resolved? YES or NO\n"
+
+test "a call is resolved when the agent asks and the caller agrees" {
+  with_relay(() => {
+    bring_kim_to_bob()
+    expect send("kim", "YES\nNO") == "ERR not_asked\nERR not_asked\n"
+    expect send("bob", "RESOLVE") == confirm
+    expect send("kim", "NO\nYES") == "{confirm}UNRESOLVED\nERR not_asked\n"
+    expect send("bob", "RESOLVE") == "UNRESOLVED\n{confirm}"
+    expect send("kim", "YES") == "{confirm}BYE resolved\n"
+    expect receive("bob") == "END resolved\n"
+  })
+}
+
+test "a transfer takes back the question" {
+  with_relay(() => {
+    bring_kim_to_bob()
+    _ = send("bob", "RESOLVE\nTRANSFER appeals")
+    expect send("kim", "YES") == "{confirm}MOVED appeals\nWAIT appeals\nERR not_asked\n"
+  })
+}
+
+test "an agent can end a call without resolving it" {
+  with_relay(() => {
+    bring_kim_to_bob()
+    expect send("bob", "DROP") == "END dropped\n"
+    expect receive("kim") == "BYE dropped\n"
+  })
+}
+
 // ## Starting and stopping
 
 test "the relay doesn't start with a mistake in its file" {

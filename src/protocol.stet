@@ -7,17 +7,18 @@ import ./names { Desk, Name, Phrase, Post }
 // A connection's first line.
 pub type Greeting = call | log_in(token: Text)
 
-pub type CallerCommand = press(Int) | say(Phrase) | hang_up
+pub type CallerCommand = press(Int) | say(Phrase) | yes | no | hang_up
 pub type AgentCommand = ready | away | in_call(CallCommand)
 
 // What an agent or a senior can do during a call.
-pub type CallCommand = say(Phrase) | transfer(Desk)
+pub type CallCommand = say(Phrase) | transfer(Desk) | resolve | drop
 
 // Why a command was refused. The client gets "ERR" and the case's name.
 pub type Refusal =
   | bad_command        // This client has no such command, or its arguments are wrong.
   | too_long           // The line is over the size limit.
   | no_such_choice     // The menu doesn't offer that number, or is over.
+  | not_asked          // Nobody is asking the caller whether their question is resolved.
   | on_a_call          // The agent has to finish their call first.
   | no_call            // The agent isn't on a call.
   | no_such_desk       // The helpline has no desk by that name.
@@ -30,12 +31,16 @@ pub type Farewell =
   | denied        // The token isn't that of anyone on the staff.
   | replaced      // The agent has signed in on another connection.
   | hung_up       // The caller asked to end the call.
+  | resolved      // The caller said that their question is resolved.
+  | dropped       // One of the staff ended the call.
   | busy          // The relay has no room.
   | idle          // The client was silent for too long.
   | closing       // The relay is shutting down.
 
 // Why an agent's part in a call is over. They get "END" and the case's name.
 pub type Parting =
+  | resolved     // The caller said that their question is resolved.
+  | dropped      // One of the staff ended the call.
   | transferred  // The call went to another desk.
   | senior_lost  // The joint call lost its senior, and waits for another.
   | hung_up      // The caller hung up, or lost their connection.
@@ -51,6 +56,8 @@ pub type Notice =
   | said(Remark)
   | left(Speaker)
   | moved(Desk)
+  | confirm
+  | unresolved
   | end(Parting)
   | refused(Refusal)
   | bye(Farewell)
@@ -70,6 +77,8 @@ pub fn parse_caller_command(line: [u8]) -> CallerCommand? {
   match try split_command(line) {
     ("PRESS", some(number)) => :press(try number.parse_digits(10))
     ("SAY", some(words)) => :say(try Phrase.of(words))
+    ("YES", none) => :yes
+    ("NO", none) => :no
     ("HANGUP", none) => :hang_up
     else => none
   }
@@ -81,6 +90,8 @@ pub fn parse_agent_command(line: [u8]) -> AgentCommand? {
     ("AWAY", none) => :away
     ("SAY", some(words)) => :in_call(:say(try Phrase.of(words)))
     ("TRANSFER", some(desk)) => :in_call(:transfer(try Desk.of(desk)))
+    ("RESOLVE", none) => :in_call(:resolve)
+    ("DROP", none) => :in_call(:drop)
     else => none
   }
 }
@@ -105,6 +116,8 @@ pub fn Notice.encode(self) -> Text {
     :said(remark) => "SAID {label(remark.speaker)} {remark.words}\n"
     :left(speaker) => "LEFT {label(speaker)}\n"
     :moved(desk) => "MOVED {desk}\n"
+    :confirm => "CONFIRM Is your question resolved? YES or NO\n"
+    :unresolved => "UNRESOLVED\n"
     :end(parting) => "END {parting.name}\n"
     :refused(refusal) => "ERR {refusal.name}\n"
     :bye(farewell) => "BYE {farewell.name}\n"

@@ -1,11 +1,11 @@
 // The calls in progress, and the agents who take them. None of this is saved, since a call ends
 // with its connection. Each change runs on a draft, so a refused command leaves nothing behind.
 import shared_state { SharedState, Table, Tx, Visitor }
-import ./call { Call }
+import ./call { Call, EndedCall, Outcome }
 import ./conversation { Conversation, Remark, Speaker }
 import ./names { Desk, LineId, Name, Post }
 import ./outboxes { Outboxes }
-import ./protocol { AgentCommand, CallCommand, CallerCommand, Notice, Parting, Refusal }
+import ./protocol { AgentCommand, CallCommand, CallerCommand, Farewell, Notice, Parting, Refusal }
 
 pub shared port Live = SharedState<Switchboard>
 
@@ -47,12 +47,33 @@ pub fn Switchboard.place_call(edit self, edit tx: Tx, call: Call) -> LineId? {
   caller
 }
 
-pub fn Switchboard.run_for_caller(edit self, edit tx: Tx, caller: LineId, command: CallerCommand) {
+// Like the other commands' functions, this returns the call if the command ended it.
+pub fn Switchboard.run_for_caller(
+  edit self,
+  edit tx: Tx,
+  caller: LineId,
+  command: CallerCommand,
+) -> EndedCall? {
+  // **Hang-ups.** A call is only resolved by its caller's yes.
+  claim if succeeds and result?.outcome is some(:resolved(_)) { command is :yes }
+
+  edit call = @calls.get_to_edit(caller) else return none  // It was dropped, and they've been told.
   match command {
     :press(_) => fail Refusal.no_such_choice
     :say(words) => @say(edit tx, caller, caller, Remark { speaker: :caller, words })
-    :hang_up => @end_call(edit tx, caller)
+    :yes => {
+      outcome = Outcome.resolved(call.resolver else fail Refusal.not_asked)
+      return @end_call(edit tx, caller, outcome)
+    }
+    :no => {
+      if call.resolver is none { fail Refusal.not_asked }
+      call.deny_resolved()
+      @tell_call(edit tx, caller, :unresolved)
+    }
+    :hang_up => return @end_call(edit tx, caller, :hung_up)
   }
+
+  none
 }
 
 // ## Agents
@@ -84,10 +105,17 @@ fn Switchboard.sign_out(edit self, edit tx: Tx, line: LineId) {
   @find_staff(edit tx, caller)
 }
 
-pub fn Switchboard.run_for_agent(edit self, edit tx: Tx, line: LineId, command: AgentCommand) {
-  agent = copy (@agents.get(line) else return)  // The line was replaced, and has been told so.
+pub fn Switchboard.run_for_agent(
+  edit self,
+  edit tx: Tx,
+  line: LineId,
+  command: AgentCommand,
+) -> EndedCall? {
+  claim if succeeds and result is some(ended) { ended.outcome is :dropped }
+
+  agent = copy (@agents.get(line) else return none)  // It was replaced, and they've been told.
   match (command, agent.status) {
-    (:in_call(action), :on_call(caller)) => @run_in_call(edit tx, caller, line, action)
+    (:in_call(action), :on_call(caller)) => return @run_in_call(edit tx, caller, line, action)
     (:in_call(_), _) => fail Refusal.no_call
     (:ready | :away, :on_call(_)) => fail Refusal.on_a_call
     (:ready, _) => {
@@ -100,6 +128,8 @@ pub fn Switchboard.run_for_agent(edit self, edit tx: Tx, line: LineId, command: 
       @outboxes.tell(edit tx, line, :ok)
     }
   }
+
+  none
 }
 
 fn Switchboard.run_in_call(
@@ -108,12 +138,19 @@ fn Switchboard.run_in_call(
   caller: LineId,
   line: LineId,
   command: CallCommand,
-) {
+) -> EndedCall? {
   speaker = @agents.at(line).speaker()
   match command {
     :say(words) => @say(edit tx, caller, line, Remark { speaker, words })
     :transfer(desk) => @transfer(edit tx, caller, desk)
+    :resolve => {
+      @calls.at_to_edit(caller).ask_if_resolved()
+      @tell_call(edit tx, caller, :confirm)
+    }
+    :drop => return @end_call(edit tx, caller, :dropped)
   }
+
+  none
 }
 
 // ## Queues
@@ -180,11 +217,21 @@ fn Switchboard.release(edit self, edit tx: Tx, line: LineId, parting: Parting) {
   @outboxes.tell(edit tx, line, :end(parting))
 }
 
-fn Switchboard.end_call(edit self, edit tx: Tx, caller: LineId) {
-  for line in @calls.at(caller).staff() { @release(edit tx, line, :hung_up) }
+fn Switchboard.end_call(edit self, edit tx: Tx, caller: LineId, outcome: Outcome) -> EndedCall {
+  claim result.outcome == outcome
+
+  (parting, farewell) = match outcome {
+    :resolved(_) => (Parting.resolved, Farewell.resolved)
+    :hung_up => (Parting.hung_up, Farewell.hung_up)
+    :dropped => (Parting.dropped, Farewell.dropped)
+  }
+
+  call = copy @calls.at(caller)
   @calls.remove(caller)
   @conversations.remove(caller)
-  @outboxes.tell(edit tx, caller, :bye(:hung_up))
+  for line in call.staff() { @release(edit tx, line, parting) }
+  @outboxes.tell(edit tx, caller, :bye(farewell))
+  EndedCall { call, outcome }
 }
 
 fn Switchboard.tell_call(edit self, edit tx: Tx, caller: LineId, notice: Notice) {
@@ -197,9 +244,13 @@ fn Switchboard.lines_on_call(self, caller: LineId) -> List<LineId> {
 
 // ## Lost connections
 
-// Forgets a line whose connection has ended. It's safe to repeat.
-pub fn Switchboard.disconnect(edit self, edit tx: Tx, line: LineId) {
+// Forgets a line whose connection has ended, and returns the call if it was a caller's. It's safe
+// to repeat.
+pub fn Switchboard.disconnect(edit self, edit tx: Tx, line: LineId) -> EndedCall? {
+  claim if result is some(ended) { ended.outcome is :hung_up }
+
   if @agents.has(line) { @sign_out(edit tx, line) }
-  if @calls.has(line) { @end_call(edit tx, line) }
+  ended = if @calls.has(line) { some(@end_call(edit tx, line, :hung_up)) } else { none }
   @outboxes.close(line)
+  ended
 }

@@ -80,7 +80,7 @@ fn serve_caller(edit connection: Connection, helpline: Helpline) {
 
   relay(edit connection, OpenLine { id: caller }, request => {
     command = protocol.parse_caller_command(request) else fail Refusal.bad_command
-    shared_state.change(Live, (board, tx) => board.run_for_caller(edit tx, caller, command))
+    _ = shared_state.change(Live, (board, tx) => board.run_for_caller(edit tx, caller, command))
   })
 }
 
@@ -124,7 +124,7 @@ fn serve_agent(edit connection: Connection, name: Name, post: Post) {
   line = shared_state.change(Live, (board, tx) => board.sign_in(edit tx, name, post))
   relay(edit connection, OpenLine { id: line }, request => {
     command = protocol.parse_agent_command(request) else fail Refusal.bad_command
-    shared_state.change(Live, (board, tx) => board.run_for_agent(edit tx, line, command))
+    _ = shared_state.change(Live, (board, tx) => board.run_for_agent(edit tx, line, command))
   })
 }
 
@@ -134,7 +134,7 @@ fn serve_agent(edit connection: Connection, name: Name, post: Post) {
 unique type OpenLine { id: LineId } cleanup disconnect(id)
 
 fn disconnect(line: LineId) {
-  shared_state.change(Live, (board, tx) => board.disconnect(edit tx, line))
+  _ = shared_state.change(Live, (board, tx) => board.disconnect(edit tx, line))
 }
 
 // Sends the line's notices and runs its requests, until the connection ends.
