@@ -43,6 +43,8 @@ pub fn Call.waiting_for(self) -> Post? {
   if @agent is none { :desk(@desk) } else { none }
 }
 
+pub fn Call.has_circled(self) -> Bool { @left.has(@desk) or Set.of(@left).size < @left.size }
+
 // Returns the staff who are on the call.
 pub fn Call.staff(self) -> List<LineId> { [@senior, @agent].filter_map(line => line) }
 

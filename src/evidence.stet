@@ -24,8 +24,6 @@ pub fn Evidence.new() -> Evidence {
   Evidence {}
 }
 
-pub fn Evidence.first_desk(self, menu_desk: Desk) -> Desk { @learned else menu_desk }
-
 // The desk resolved enough of the calls, and at least twice as many as all the others together.
 spec fn is_strong(calls: [Desk], desk: Desk, threshold: Int) -> Bool {
   support = calls.count(other => other == desk)

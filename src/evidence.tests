@@ -5,7 +5,7 @@ fn first_desk_after(runs: [(Desk, Int)]) -> Desk {
     for _ in 0..count { evidence.add(desk, 20) }
   }
 
-  evidence.first_desk("housing")
+  evidence.learned else "housing"
 }
 
 test "a desk needs enough calls" {

@@ -1,11 +1,13 @@
 // The operator's description of the helpline, which is read from a JSON file at startup.
 import json { Json }
+import ./evidence { Threshold }
 import ./names { Desk, Name, Phrase, Post, Topic }
 
 pub data Helpline is Json {
   desks: Map<Desk, List<Name>>,  // each with its agents
   seniors: List<Name>,
   menu: Menu,
+  calls_to_reroute: Threshold = 20,
 }
 
 pub data Menu is Json { question: Phrase, choices: List<Choice> }

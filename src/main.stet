@@ -1,4 +1,4 @@
-// TOKENS=NAME:TOKEN,… relay --listen HOST:PORT --helpline FILE
+// TOKENS=NAME:TOKEN,… relay --listen HOST:PORT --helpline FILE [--data DIR]
 //
 // A helpline relay with a line-based protocol of its own. README.md lists the commands.
 import cli
@@ -8,13 +8,16 @@ import system
 import tasks
 import server/config
 import server/listener
+import server/saved_state
 import ./helpline { Helpline }
+import ./records { database }
 import ./switchboard { Live }
 import ./talk
 
 data Options is cli.Cli {
   listen: net.Address,  // where callers and staff connect
   helpline: cli.File,   // the JSON file that describes the helpline
+  data: cli.File?,      // the folder that holds what has been learned (data by default)
 }
 
 fn load_helpline() -> Helpline {
@@ -38,13 +41,17 @@ fn run_listener(address: net.Address, helpline: Helpline, tokens: config.Tokens)
   if not has_listened { tasks.quit(1) }
 }
 
-// The exit code is 2 for a bad setting, and 1 for any other failure.
+// The exit code is 2 for a bad setting, 3 if the data is in use, 4 if it's damaged, and 1 for any
+// other failure.
 fn main() {
   system.private_file_modes()  // so that this machine's other users can't read what it saves
   options = cli.read<Options>("relay")
   helpline = load_helpline()
   tokens = config.tokens_from_env("TOKENS")
-  with Live = switchboard.new(helpline.desks.keys(), talk.max_calls()) {
-    run_listener(options.listen, helpline, tokens)
+  data: Path = options.data?.path() else "data"
+  with saved_state.Store = database.open_in(data) {
+    with Live = switchboard.new(helpline.desks.keys(), talk.max_calls()) {
+      database.upkeep().run(() => run_listener(options.listen, helpline, tokens))
+    }
   }
 }

@@ -1,6 +1,8 @@
 // These tests run the real main on a simulated network, disk and clock.
 import tasks
-import server/scenarios { checkpoint, close, send_sigterm, start, wait, write_bytes }
+import server/scenarios {
+  checkpoint, close, power_loss, send_sigterm, set_disk_fault, start, wait, write_bytes,
+}
 import ./samples { helpline_file }
 
 with scenarios
@@ -14,13 +16,10 @@ fn relay_settings() -> List<Text> {
   ["--listen", "127.0.0.1:8090", "--helpline", "helpline.json", "TOKENS={tokens}"]
 }
 
+// In these tests, two resolved calls are enough to change a route.
 fn with_relay(scenario: fn()) {
-  scenarios.run(
-    main,
-    settings: relay_settings(),
-    files: [("helpline.json", helpline_file)],
-    scenario,
-  )
+  file = helpline_file.replace(`"menu"`, `"calls_to_reroute": 2, "menu"`)
+  scenarios.run(main, settings: relay_settings(), files: [("helpline.json", file)], scenario)
 }
 
 // Sends a line on the named connection, which stays open, and returns what arrives.
@@ -339,6 +338,78 @@ test "an agent can end a call without resolving it" {
     bring_kim_to_bob()
     expect send("bob", "DROP") == "END dropped\n"
     expect receive("kim") == "BYE dropped\n"
+  })
+}
+
+// ## Learning
+
+// Takes a caller through housing to payments, where Bob asks if their question is resolved.
+fn bring_to_confirmation(caller: Str) {
+  _ = dial(caller)
+  _ = send("ann", "READY\nTRANSFER payments")
+  _ = send("bob", "READY\nRESOLVE")
+  expect receive(caller).ends_with(confirm)
+}
+
+fn resolve_at_payments(caller: Str) {
+  bring_to_confirmation(caller)
+  expect send(caller, "YES") == "BYE resolved\n"
+}
+
+test "enough resolved calls change their own topic's first desk, even after a power failure" {
+  with_relay(() => {
+    for agent in ["ann", "bob"] { _ = log_in(agent) }
+    for caller in ["kim", "lee"] { resolve_at_payments(caller) }
+    power_loss()
+    start([])
+    expect dial("mo") == "WAIT payments\n"
+    expect send("ned", "CALL\nPRESS 1\nPRESS 1").ends_with("WAIT housing\n")
+  })
+}
+
+test "a caller who hangs up while being asked isn't evidence" {
+  with_relay(() => {
+    for agent in ["ann", "bob"] { _ = log_in(agent) }
+    resolve_at_payments("kim")
+    bring_to_confirmation("lee")
+    close("lee")
+    bring_to_confirmation("mo")
+    expect send("mo", "HANGUP\nYES") == "BYE hung_up\n"
+    expect dial("ned") == "WAIT housing\n"
+  })
+}
+
+test "when a yes and a drop cross, both sides and the evidence agree on which came first" {
+  with_relay(() => {
+    for agent in ["ann", "bob"] { _ = log_in(agent) }
+    resolve_at_payments("kim")
+    bring_to_confirmation("lee")
+    (caller, agent) =
+      simulate(only: [], () => tasks.all(() => send("lee", "YES"), () => send("bob", "DROP")))
+    expect [
+      ("BYE resolved\n", "END resolved\nERR no_call\n", "WAIT payments\n"),
+      ("BYE dropped\n", "END dropped\n", "WAIT housing\n"),
+    ].has((caller, agent, dial("mo")))
+  })
+}
+
+test "calls go on while the disk is full, and learning resumes afterward" {
+  with_relay(() => {
+    for agent in ["ann", "bob"] { _ = log_in(agent) }
+    set_disk_fault(:full)
+    for caller in ["kim", "lee"] { resolve_at_payments(caller) }
+    set_disk_fault(:ok)
+    for caller in ["mo", "ned"] { resolve_at_payments(caller) }
+    expect dial("oz") == "WAIT payments\n"
+  })
+}
+
+test "whatever fails while a call is saved, it isn't counted twice" {
+  with_relay(() => {
+    for agent in ["ann", "bob"] { _ = log_in(agent) }
+    bring_to_confirmation("kim")
+    _ = simulate(() => send("kim", "YES\nYES"))
+    expect dial("lee") == "WAIT housing\n"
   })
 }
 

@@ -5,12 +5,15 @@ import tasks
 import server/auth_throttle
 import server/config { Tokens }
 import server/listener { Connection }
-import ./call { Call }
+import server/rules
+import ./call { Call, EndedCall }
 import ./conversation
+import ./evidence { Threshold }
 import ./helpline { Choice, Helpline, Menu, Route }
 import ./names { LineId, Name, Post }
 import ./outboxes
 import ./protocol { Farewell, Notice, Refusal }
+import ./records { database }
 import ./switchboard { Live }
 
 const max_line_size = 4_096
@@ -74,13 +77,14 @@ fn next_request(edit connection: Connection) -> List<u8> {
 fn serve_caller(edit connection: Connection, helpline: Helpline) {
   route =
     walk_menu(edit connection, helpline.menu) else return send(edit connection, :bye(:hung_up))
-  call = Call(route.topic, route.menu_desk, Clock.monotonic())
+  desk = database.state().tally(route.topic).first_desk(route, helpline)
+  call = Call(route.topic, desk, Clock.monotonic())
   caller = shared_state.change(Live, (board, tx) => board.place_call(edit tx, call))
     else return send(edit connection, :bye(:busy))
 
-  relay(edit connection, OpenLine { id: caller }, request => {
+  relay(edit connection, OpenLine { id: caller, threshold: helpline.calls_to_reroute }, request => {
     command = protocol.parse_caller_command(request) else fail Refusal.bad_command
-    _ = shared_state.change(Live, (board, tx) => board.run_for_caller(edit tx, caller, command))
+    shared_state.change(Live, (board, tx) => board.run_for_caller(edit tx, caller, command))
   })
 }
 
@@ -117,28 +121,43 @@ fn serve_staff(edit connection: Connection, helpline: Helpline, tokens: Tokens, 
 
   name = owner else return send(edit connection, :bye(:denied))
   post = helpline.post_of(name) else return send(edit connection, :bye(:denied))
-  serve_agent(edit connection, name, post)
+  serve_agent(edit connection, helpline, name, post)
 }
 
-fn serve_agent(edit connection: Connection, name: Name, post: Post) {
+fn serve_agent(edit connection: Connection, helpline: Helpline, name: Name, post: Post) {
   line = shared_state.change(Live, (board, tx) => board.sign_in(edit tx, name, post))
-  relay(edit connection, OpenLine { id: line }, request => {
+  relay(edit connection, OpenLine { id: line, threshold: helpline.calls_to_reroute }, request => {
     command = protocol.parse_agent_command(request) else fail Refusal.bad_command
-    _ = shared_state.change(Live, (board, tx) => board.run_for_agent(edit tx, line, command))
+    shared_state.change(Live, (board, tx) => board.run_for_agent(edit tx, line, command))
   })
 }
 
 // ## Lines on the switchboard
 
 // However the connection ends, even in a panic, this is dropped, and that runs the cleanup.
-unique type OpenLine { id: LineId } cleanup disconnect(id)
+unique type OpenLine { id: LineId, threshold: Threshold } cleanup disconnect(id, threshold)
 
-fn disconnect(line: LineId) {
-  _ = shared_state.change(Live, (board, tx) => board.disconnect(edit tx, line))
+fn disconnect(line: LineId, threshold: Threshold) {
+  ended = shared_state.change(Live, (board, tx) => board.disconnect(edit tx, line)) else return
+
+  // A caller whom a shutdown cuts off didn't hang up.
+  if not listener.is_stopping() { record(ended, threshold) }
+}
+
+// The switchboard hands over an ended call once, and a failed save may still have reached the disk.
+// So this doesn't retry: evidence can be lost, but it's never counted twice.
+fn record(ended: EndedCall, threshold: Threshold) {
+  database.change(rules.no_caller(), (records, _) => records.add(ended, threshold)) catch e {
+    Log.line("a call about {ended.call.topic} may not have been counted: {e}")
+  }
 }
 
 // Sends the line's notices and runs its requests, until the connection ends.
-fn relay(edit connection: Connection, take line: OpenLine, run: fn([u8]) fails Refusal) {
+fn relay(
+  edit connection: Connection,
+  take line: OpenLine,
+  run: fn([u8]) -> EndedCall? fails Refusal,
+) {
   id = line.id
 
   // A client may only be waiting. TCP keepalive drops a dead one.
@@ -158,8 +177,11 @@ fn relay(edit connection: Connection, take line: OpenLine, run: fn([u8]) fails R
       continue
     }
 
-    run(request else continue) catch refusal {
+    ended = run(request else continue) catch refusal {
       shared_state.change(Live, (board, tx) => board.outboxes.tell(edit tx, id, :refused(refusal)))
+      continue
     }
+
+    if ended is some(call) { record(call, line.threshold) }
   }
 }
