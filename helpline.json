@@ -6,6 +6,7 @@
     "appeals": ["abe"]
   },
   "seniors": ["sam", "sue"],
+  "managers": ["meg"],
   "menu": {
     "question": "What are you calling about?",
     "choices": [

@@ -6,6 +6,7 @@ import ./names { Desk, Name, Phrase, Post, Topic }
 pub data Helpline is Json {
   desks: Map<Desk, List<Name>>,  // each with its agents
   seniors: List<Name>,
+  managers: List<Name>,
   menu: Menu,
   calls_to_reroute: Threshold = 20,
 }
@@ -16,6 +17,23 @@ pub type Next = desk(Desk) | ask(Menu)
 
 // Where a series of menu answers ends.
 pub data Route { topic: Topic, menu_desk: Desk }
+
+// Returns the choice's topic, given that of the choice which led to its question.
+pub fn Choice.topic(self, parent: Topic?) -> Topic {
+  if parent is some(topic) { "{topic}/{@name}" } else { @name }
+}
+
+pub fn Menu.routes(self, parent: Topic? = none) -> List<Route> {
+  var routes = List<Route>()
+  for choice in @choices {
+    match choice.then {
+      :desk(desk) => routes.push(Route { topic: choice.topic(parent), menu_desk: desk })
+      :ask(menu) => routes.append(menu.routes(choice.topic(parent)))
+    }
+  }
+
+  routes
+}
 
 pub fn Helpline.post_of(self, name: Name) -> Post? {
   for desk, agents in @desks {
@@ -33,7 +51,7 @@ pub fn Helpline.mistake(self) -> Text? {
     if agents.is_empty() { return "the desk {desk} has no agents" }
   }
 
-  staff = @desks.values().flat_map(agents => agents) + @seniors
+  staff = @desks.values().flat_map(agents => agents) + @seniors + @managers
   if first_repeat(staff) is some(name) { return "{name} is listed twice" }
   @menu.mistake(@desks.keys())
 }

@@ -413,6 +413,77 @@ test "whatever fails while a call is saved, it isn't counted twice" {
   })
 }
 
+// ## Managers
+
+// Returns the report's line on late rent money, from `first` on.
+fn late_rent_counts() -> Text {
+  _ = log_in("meg")
+  report = send("meg", "REPORT")
+  close("meg")
+  line = report.cut_text("TOPIC rent/late ").1 else panic("the report has every topic")
+  line.cut('\n').0.trim_prefix("menu=housing ")
+}
+
+test "the report begins with the misleading choice" {
+  with_relay(() => {
+    for agent in ["ann", "bob"] { _ = log_in(agent) }
+    bring_to_confirmation("kim")
+    close("kim")
+    bring_to_confirmation("lee")
+    _ = send("bob", "DROP")
+    for caller in ["mo", "ned"] { resolve_at_payments(caller) }
+
+    expect log_in("meg") == "WELCOME meg manager\n"
+    expect send("meg", "REPORT").starts_with(
+      "REPORT 5\nTOPIC rent/late menu=housing first=payments best=payments"
+        + " resolved=2 misled=2 transfers=4 circles=0 hang_ups=1 dropped=1\n"
+    )
+  })
+}
+
+test "a joint call is credited to the desk, or to the senior if the desk never joined" {
+  (desk_status, credit) =
+    each(("READY", "best=housing resolved=1 misled=0"), ("AWAY", "best=senior resolved=1 misled=1"))
+  with_relay(() => {
+    log_in_ready(["sam"])
+    bring_kim_to_bob()
+    _ = send("ann", desk_status)
+    _ = send("bob", "TRANSFER housing")
+    _ = send("sam", "RESOLVE")
+    _ = send("kim", "YES")
+    expect late_rent_counts() == "first=housing {credit} transfers=2 circles=1 hang_ups=0 dropped=0"
+  })
+}
+
+test "a manager can see that a caller is waiting for a senior, with none signed in" {
+  with_relay(() => {
+    bring_kim_to_bob()
+    _ = send("bob", "TRANSFER housing")
+    _ = log_in("meg")
+    expect send("meg", "QUEUES").lines() == [
+      "QUEUES 5",
+      "QUEUE housing waiting=0 signed_in=1",
+      "QUEUE payments waiting=0 signed_in=1",
+      "QUEUE disability waiting=0 signed_in=0",
+      "QUEUE appeals waiting=0 signed_in=0",
+      "QUEUE senior waiting=1 signed_in=0",
+    ]
+  })
+}
+
+test "only managers see reports, and they don't take calls" {
+  with_relay(() => {
+    for name in ["ann", "sam", "meg"] { _ = log_in(name) }
+    _ = dial("kim")
+    for client in ["ann", "sam", "kim"] {
+      expect send(client, "REPORT\nQUEUES") == "ERR bad_command\nERR bad_command\n"
+    }
+
+    expect send("stranger", "REPORT") == "BYE bad_greeting\n"
+    expect send("meg", "READY") == "ERR bad_command\n"
+  })
+}
+
 // ## Starting and stopping
 
 test "the relay doesn't start with a mistake in its file" {
@@ -430,7 +501,7 @@ test "the relay doesn't start with a mistake in its file" {
   )
 }
 
-test "a shutdown tells a waiting caller, and doesn't wait for them" {
+test "a shutdown tells a waiting caller, and neither waits for them nor counts their call" {
   with_relay(() => {
     _ = dial("kim")
     since = checkpoint()
@@ -438,5 +509,9 @@ test "a shutdown tells a waiting caller, and doesn't wait for them" {
     expect since.exit_codes() == [0]
     expect checkpoint().at - since.at < 1000
     expect receive("kim") == "BYE closing\n"
+
+    start([])
+    expect late_rent_counts()
+      == "first=housing resolved=0 misled=0 transfers=0 circles=0 hang_ups=0 dropped=0"
   })
 }

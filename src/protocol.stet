@@ -3,6 +3,7 @@ import ./call { Call }
 import ./conversation { Remark, Speaker }
 import ./helpline { Menu }
 import ./names { Desk, Name, Phrase, Post }
+import ./report
 
 // A connection's first line.
 pub type Greeting = call | log_in(token: Text)
@@ -12,6 +13,8 @@ pub type AgentCommand = ready | away | in_call(CallCommand)
 
 // What an agent or a senior can do during a call.
 pub type CallCommand = say(Phrase) | transfer(Desk) | resolve | drop
+
+pub type ManagerCommand = report | queues
 
 // Why a command was refused. The client gets "ERR" and the case's name.
 pub type Refusal =
@@ -45,6 +48,8 @@ pub type Parting =
   | senior_lost  // The joint call lost its senior, and waits for another.
   | hung_up      // The caller hung up, or lost their connection.
 
+pub data QueueSize { post: Post, waiting: Int, signed_in: Int }
+
 pub type Notice =
   | ask(Menu)
   | welcome(name: Name, title: Text)
@@ -59,6 +64,8 @@ pub type Notice =
   | confirm
   | unresolved
   | end(Parting)
+  | report(List<report.Row>)
+  | queues(List<QueueSize>)
   | refused(Refusal)
   | bye(Farewell)
 
@@ -96,6 +103,14 @@ pub fn parse_agent_command(line: [u8]) -> AgentCommand? {
   }
 }
 
+pub fn parse_manager_command(line: [u8]) -> ManagerCommand? {
+  match try split_command(line) {
+    ("REPORT", none) => :report
+    ("QUEUES", none) => :queues
+    else => none
+  }
+}
+
 // Returns the notice as it's sent, with a line break after each of its lines.
 pub fn Notice.encode(self) -> Text {
   match self {
@@ -119,6 +134,8 @@ pub fn Notice.encode(self) -> Text {
     :confirm => "CONFIRM Is your question resolved? YES or NO\n"
     :unresolved => "UNRESOLVED\n"
     :end(parting) => "END {parting.name}\n"
+    :report(rows) => "REPORT {rows.size}\n" + rows.map(topic_line).join("")
+    :queues(queues) => "QUEUES {queues.size}\n" + queues.map(queue_line).join("")
     :refused(refusal) => "ERR {refusal.name}\n"
     :bye(farewell) => "BYE {farewell.name}\n"
   }
@@ -129,4 +146,16 @@ fn label(speaker: Speaker) -> Text {
     :caller => "caller"
     :staff(name, post) => "{name}@{post.title()}"
   }
+}
+
+fn topic_line(row: report.Row) -> Text {
+  best = if row.best() is some(post) { " best={post.title()}" } else { "" }
+  tally = row.tally
+  "TOPIC {row.route.topic} menu={row.route.menu_desk} first={row.first_desk}{best}"
+    + " resolved={row.resolved()} misled={row.misled()} transfers={tally.transfers}"
+    + " circles={tally.circles} hang_ups={tally.hang_ups} dropped={tally.dropped}\n"
+}
+
+fn queue_line(queue: QueueSize) -> Text {
+  "QUEUE {queue.post.title()} waiting={queue.waiting} signed_in={queue.signed_in}\n"
 }

@@ -5,7 +5,9 @@ import ./call { Call, EndedCall, Outcome }
 import ./conversation { Conversation, Remark, Speaker }
 import ./names { Desk, LineId, Name, Post }
 import ./outboxes { Outboxes }
-import ./protocol { AgentCommand, CallCommand, CallerCommand, Farewell, Notice, Parting, Refusal }
+import ./protocol {
+  AgentCommand, CallCommand, CallerCommand, Farewell, Notice, Parting, QueueSize, Refusal,
+}
 
 pub shared port Live = SharedState<Switchboard>
 
@@ -159,6 +161,15 @@ fn Switchboard.run_in_call(
 // and a caller has one line throughout. So there's no place in it for a transfer to lose.
 fn Switchboard.first_in_queue(self, post: Post) -> LineId? {
   @calls.keys_where((_, call) => call.waiting_for() == post).min()
+}
+
+pub fn Switchboard.queues(self) -> List<QueueSize> {
+  posts = @desks.map(desk => Post.desk(desk)) + [Post.senior]
+  posts.map(post => QueueSize {
+    post,
+    waiting: @calls.count((_, call) => call.waiting_for() == post),
+    signed_in: @agents.count((_, agent) => agent.post == post),
+  })
 }
 
 fn Switchboard.longest_ready(self, post: Post) -> LineId? {

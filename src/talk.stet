@@ -10,10 +10,11 @@ import ./call { Call, EndedCall }
 import ./conversation
 import ./evidence { Threshold }
 import ./helpline { Choice, Helpline, Menu, Route }
-import ./names { LineId, Name, Post }
+import ./names { LineId, Name, Post, Topic }
 import ./outboxes
 import ./protocol { Farewell, Notice, Refusal }
 import ./records { database }
+import ./report
 import ./switchboard { Live }
 
 const max_line_size = 4_096
@@ -89,12 +90,12 @@ fn serve_caller(edit connection: Connection, helpline: Helpline) {
 }
 
 // Asks questions until the answers lead to a desk. Returns none if the caller hangs up.
-fn walk_menu(edit connection: Connection, menu: Menu, prefix: Str = "") -> Route? {
+fn walk_menu(edit connection: Connection, menu: Menu, parent: Topic? = none) -> Route? {
   choice = try ask(edit connection, menu)
   match choice.then {
-    :desk(desk) => Route { topic: "{prefix}{choice.name}", menu_desk: desk }
+    :desk(desk) => Route { topic: choice.topic(parent), menu_desk: desk }
     // allow(may-not-terminate): each call goes one level down the operator's menu.
-    :ask(next) => walk_menu(edit connection, next, "{prefix}{choice.name}/")
+    :ask(next) => walk_menu(edit connection, next, choice.topic(parent))
   }
 }
 
@@ -120,6 +121,7 @@ fn serve_staff(edit connection: Connection, helpline: Helpline, tokens: Tokens, 
   }
 
   name = owner else return send(edit connection, :bye(:denied))
+  if helpline.managers.has(name) { return serve_manager(edit connection, helpline, name) }
   post = helpline.post_of(name) else return send(edit connection, :bye(:denied))
   serve_agent(edit connection, helpline, name, post)
 }
@@ -130,6 +132,19 @@ fn serve_agent(edit connection: Connection, helpline: Helpline, name: Name, post
     command = protocol.parse_agent_command(request) else fail Refusal.bad_command
     shared_state.change(Live, (board, tx) => board.run_for_agent(edit tx, line, command))
   })
+}
+
+fn serve_manager(edit connection: Connection, helpline: Helpline, name: Name) {
+  send(edit connection, :welcome(name, "manager"))
+  loop {
+    reply: Notice = match protocol.parse_manager_command(next_request(edit connection)) {
+      some(:report) => :report(report.rows(database.state(), helpline))
+      some(:queues) => :queues(shared_state.read(Live, board => board.queues()))
+      none => :refused(:bad_command)
+    }
+
+    send(edit connection, reply)
+  }
 }
 
 // ## Lines on the switchboard

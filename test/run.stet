@@ -9,6 +9,7 @@ const helpline = `
   {
     "desks": {"housing": ["ann"], "payments": ["bob"]},
     "seniors": ["sam"],
+    "managers": ["meg"],
     "menu": {
       "question": "Why?",
       "choices": [{"name": "rent", "label": "Rent", "then": {"desk": "housing"}}]
