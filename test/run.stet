@@ -39,14 +39,104 @@ fn Client.hears(edit self, lines: [Str]) {
   }
 }
 
-fn dial(port: net.Port, desk: Str) -> Client {
+// Returns the new caller, and the line that follows the menu.
+fn dial(port: net.Port) -> (Client, Text) {
   var caller = connect(port)
   caller.send("CALL\nPRESS 1")
-  caller.hears(["ASK 1 Why?", "CHOICE 1 Rent", "WAIT {desk}"])
-  caller
+  caller.hears(["ASK 1 Why?", "CHOICE 1 Rent"])
+  answer = caller.receive()
+  (caller, answer)
 }
 
-const tokens: Literal = "ann:ann-0123456789abcdef,bob:bob-0123456789abcdef,sam:sam-0123456789abcdef"
+const tokens: Literal =
+  "ann:ann-0123456789ab,bob:bob-0123456789ab,sam:sam-0123456789ab,meg:meg-0123456789ab"
+
+fn log_in(port: net.Port, name: Str, title: Str) -> Client {
+  var client = connect(port)
+  client.send("LOGIN {name}-0123456789ab")
+  client.hears(["WELCOME {name} {title}"])
+  client
+}
+
+fn Client.take_call(edit self) {
+  @send("READY")
+  @hears(["OK"])
+  if not @receive().starts_with("CALL rent ") { panic("no call came") }
+}
+
+// Both sides say as much as they may, in lines of this size, and a senior gets all of it.
+fn carry_longest_conversation(port: net.Port, size: Int, count: Int) {
+  var ann = log_in(port, "ann", "housing"), bob = log_in(port, "bob", "payments")
+  var sam = log_in(port, "sam", "senior"), caller = dial(port).0
+  ann.take_call()
+  caller.hears(["JOINED ann@housing"])
+
+  words = "x".repeat(size)
+  for _ in 0..count {
+    caller.send("SAY {words}")
+    ann.hears(["SAID caller {words}"])
+    ann.send("SAY {words}")
+    ann.hears(["OK"])
+    caller.hears(["OK", "SAID ann@housing {words}"])
+  }
+
+  ann.send("SAY {words}\nTRANSFER payments")
+  ann.hears(["ERR conversation_full", "END transferred"])
+  bob.take_call()
+  bob.send("TRANSFER housing")
+  for _ in 0..count {
+    bob.hears(["HISTORY caller {words}", "HISTORY ann@housing {words}"])
+  }
+
+  bob.hears(["END transferred"])
+  sam.take_call()
+  for _ in 0..count {
+    sam.hears(["HISTORY caller {words}", "HISTORY ann@housing {words}"])
+  }
+
+  sam.send("DROP")
+  sam.hears(["WAIT housing", "END dropped"])
+}
+
+// Fills the relay with callers. The staff can still sign in, and serve them all in order.
+fn serve_full_queue(port: net.Port) {
+  var callers = List<Client>()
+  loop {
+    (caller, answer) = dial(port)
+    if answer == "BYE busy" { break }
+    if answer != "WAIT housing" or callers.size == 10_000 { panic("a new caller got {answer}") }
+    callers.push(caller)
+  }
+
+  count = callers.size
+  Console.print("{count} callers are waiting")
+  var ann = log_in(port, "ann", "housing"), bob = log_in(port, "bob", "payments")
+  for _ in 0..count {
+    ann.take_call()
+    ann.send("TRANSFER payments")
+    ann.hears(["END transferred"])
+  }
+
+  for edit caller in callers {
+    bob.take_call()
+    bob.send("RESOLVE")
+    confirm = "CONFIRM Is your question resolved? YES or NO"
+    caller.hears(["JOINED ann@housing", "MOVED payments", "WAIT payments"])
+    caller.hears(["JOINED bob@payments", confirm])
+    caller.send("YES")
+    bob.hears([confirm, "END resolved"])
+  }
+
+  for edit caller in callers { caller.hears(["BYE resolved"]) }
+  var meg = log_in(port, "meg", "manager")
+  meg.send("REPORT")
+  meg.hears([
+    "REPORT 1",
+    "TOPIC rent menu=housing first=payments best=payments resolved={count} misled={count}"
+      + " transfers={count + 4} circles=2 hang_ups=0 dropped=2",
+  ])
+  if dial(port).1 != "WAIT payments" { panic("the route didn't change") }
+}
 
 fn main() {
   program = Env.get("PROGRAM") else panic("PROGRAM isn't set")
@@ -63,7 +153,9 @@ fn main() {
   :started(server) = exec.start(command, start) else panic("the relay didn't start")
   if Exec.stream(server, :output)?.next() is none { panic("the relay didn't start") }
 
-  _ = dial(port, "housing")
+  carry_longest_conversation(port, size: 4_092, count: 31)
+  carry_longest_conversation(port, size: 1, count: 1_351)
+  serve_full_queue(port)
 
   if exec.stop(server, :term, 10s) is not :exited(0) { panic("the relay didn't stop cleanly") }
 }
