@@ -39,13 +39,11 @@ fn Client.hears(edit self, lines: [Str]) {
   }
 }
 
-// Returns the new caller, and the line that follows the menu.
-fn dial(port: net.Port) -> (Client, Text) {
-  var caller = connect(port)
-  caller.send("CALL\nPRESS 1")
-  caller.hears(["ASK 1 Why?", "CHOICE 1 Rent"])
-  answer = caller.receive()
-  (caller, answer)
+// Goes through the menu, and returns the line that follows it.
+fn Client.dial(edit self) -> Text {
+  @send("CALL\nPRESS 1")
+  @hears(["ASK 1 Why?", "CHOICE 1 Rent"])
+  @receive()
 }
 
 const tokens: Literal =
@@ -67,7 +65,8 @@ fn Client.take_call(edit self) {
 // Both sides say as much as they may, in lines of this size, and a senior gets all of it.
 fn carry_longest_conversation(port: net.Port, size: Int, count: Int) {
   var ann = log_in(port, "ann", "housing"), bob = log_in(port, "bob", "payments")
-  var sam = log_in(port, "sam", "senior"), caller = dial(port).0
+  var sam = log_in(port, "sam", "senior"), caller = connect(port)
+  _ = caller.dial()
   ann.take_call()
   caller.hears(["JOINED ann@housing"])
 
@@ -98,16 +97,24 @@ fn carry_longest_conversation(port: net.Port, size: Int, count: Int) {
   sam.hears(["WAIT housing", "END dropped"])
 }
 
-// Fills the relay with callers. The staff can still sign in, and serve them all in order.
-fn serve_full_queue(port: net.Port) {
+// Calls until the relay is busy. Connecting in batches is much quicker than one by one.
+fn fill_queue(port: net.Port) -> List<Client> {
   var callers = List<Client>()
   loop {
-    (caller, answer) = dial(port)
-    if answer == "BYE busy" { break }
-    if answer != "WAIT housing" or callers.size == 10_000 { panic("a new caller got {answer}") }
-    callers.push(caller)
+    batch = List.filled_by(100, _ => connect(port))
+    for client in take batch {
+      var caller = client
+      answer = caller.dial()
+      if answer == "BYE busy" { return callers }
+      if answer != "WAIT housing" or callers.size == 10_000 { panic("a new caller got {answer}") }
+      callers.push(caller)
+    }
   }
+}
 
+// The staff can sign in to a relay that's full of callers, and serve them all in order.
+fn serve_full_queue(port: net.Port) {
+  var callers = fill_queue(port)
   count = callers.size
   Console.print("{count} callers are waiting")
   var ann = log_in(port, "ann", "housing"), bob = log_in(port, "bob", "payments")
@@ -135,7 +142,9 @@ fn serve_full_queue(port: net.Port) {
     "TOPIC rent menu=housing first=payments best=payments resolved={count} misled={count}"
       + " transfers={count + 4} circles=2 hang_ups=0 dropped=2",
   ])
-  if dial(port).1 != "WAIT payments" { panic("the route didn't change") }
+
+  var latest = connect(port)
+  if latest.dial() != "WAIT payments" { panic("the route didn't change") }
 }
 
 fn main() {
