@@ -202,6 +202,7 @@ fn Switchboard.connect(edit self, edit tx: Tx, caller: LineId, line: LineId) {
     @outboxes.tell(edit tx, line, :joined(@agents.at(other).speaker()))
   }
 
+  // allow(slow-guard): it only goes through the desks that this caller has left.
   @calls.at_to_edit(caller).join(line, agent.post)
   @agents.at_to_edit(line).status = :on_call(caller)
 }
