@@ -13,9 +13,9 @@ pub type Call {
 }
   // **Never alone.** At a desk that they've left before, a caller has a senior with them.
   claim if @agent is not none and @left.has(@desk) { @senior is not none }
-  // No desk that they leave is ever forgotten.
+  // Every desk that they leave is remembered, and no other.
   claim every method {
-    (@desk == old @desk and @left == old @left) or @left == old @left + [old @desk]
+    if @desk == old @desk { @left == old @left } else { @left == old @left + [old @desk] }
   }
   // **Waiting time.** Nothing restarts the caller's clock.
   claim every method { @since == old @since and @topic == old @topic }
@@ -24,6 +24,8 @@ pub type Outcome = resolved(by: Post) | hung_up | dropped
 pub data EndedCall { call: Call, outcome: Outcome }
 
 pub fn Call.new(topic: Topic, desk: Desk, since: MonotonicTime) -> Call {
+  claim result.left.is_empty() and result.desk == desk and result.since == since
+
   Call { topic, desk, since }
 }
 

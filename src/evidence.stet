@@ -25,7 +25,7 @@ pub fn Evidence.new() -> Evidence {
 }
 
 // The desk resolved enough of the calls, and at least twice as many as all the others together.
-spec fn is_strong(calls: [Desk], desk: Desk, threshold: Int) -> Bool {
+pub spec fn is_strong(calls: [Desk], desk: Desk, threshold: Int) -> Bool {
   support = calls.count(other => other == desk)
   support >= threshold and support >= 2 * (calls.size - support)
 }

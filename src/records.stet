@@ -45,7 +45,12 @@ fn Tally.add(edit self, ended: EndedCall, threshold: Threshold) {
 
   // Only a call that a desk resolved is evidence, and it's evidence for that desk.
   claim if ended.outcome is :resolved(:desk(desk)) {
-    @evidence.recent.last() == desk
+    @evidence.recent == (old @evidence.recent).last_items(99) + [desk]
+      and if evidence.is_strong(@evidence.recent, desk, threshold) {
+        @evidence.learned == desk
+      } else {
+        @evidence.learned == old @evidence.learned
+      }
   } else {
     identical(@evidence, old @evidence)
   }
