@@ -17,3 +17,22 @@ SPEC.md leaves these open. Each has the answer that the program gives today.
 4. The desk that gets a question first changes only after enough resolved calls support it.
 5. If I hang up, my call never counts as resolved.
 6. Only agents and seniors can take my call, and only managers see the reports.
+
+## Other rules
+- A caller's place and waiting time date from their last menu answer.
+- A call goes to the agent who has been ready longest. After each call, an agent is away until they send `READY`.
+- A transfer to the call's own desk is refused. A desk counts as left even if a senior moves the call on before anyone there answered.
+- A senior who joins a call stays through any later transfers, and can do all that its agent can.
+- If an agent is cut off, the caller keeps their place for the same desk. If a senior is cut off at a desk that the caller had left, its agent is let go, and the caller waits for another senior.
+- Signing in again ends an agent's earlier connection, as if they had been cut off.
+- A transfer or a `NO` takes back `CONFIRM`.
+- A joint call is credited to its desk. One that a senior resolves with no desk's agent on it is evidence for no desk.
+- A learned desk stays until another's evidence is strong, even if the menu is edited. If it's no longer in the helpline's file, calls go to the menu's desk. Renaming a choice starts its topics afresh.
+- The report ranks topics by `misled / (resolved + 10)`, over all of their calls.
+- A hang-up in the menu isn't counted, and nor is a call that a shutdown cuts off.
+- If the disk fails, calls go on. Those that end meanwhile may not be counted, which is logged.
+- The helpline's file and the tokens are read at startup.
+- A line can have 4,096 bytes. Words can't hold control characters, such as tabs, or marks that change the direction of text.
+- On one call, the caller and the staff can each say 128 KiB, counting 96 bytes extra for each line. More is refused, and nothing is forgotten.
+- The relay holds 10,000 calls, or three quarters of the connections that fit on the machine if that's fewer. Further callers get `BYE busy`.
+- Five minutes of silence close a connection that is before its greeting, in the menu, partway through a line, or a manager's.
