@@ -79,7 +79,7 @@ In a `TOPIC` line, `menu` is the desk that the menu names, `first` is where call
 ## What's proved
 - A call never has an agent at a desk that it has left unless it has a senior too, and it never forgets a desk that it has left. It only waits for a senior at such a desk.
 - Nothing that happens to a call restarts its waiting time. The order of the queues is only tested.
-- A topic's learned desk changes exactly when a call is resolved at another desk that then has enough of the latest 100, and two thirds of them. The desk that's picked for a new call is the learned one or the menu's.
+- A topic's learned desk changes exactly when a call is resolved at another desk that then has enough of the latest 100, and two thirds of them. The desk that's picked for a new call is the learned one if it's still in the helpline's file, and otherwise the menu's.
 - Only a caller's `YES` ends a call as resolved. No hang-up, lost connection or agent's command does. A call that ends any other way adds nothing to the resolved counts or to the evidence.
 
 ## What's only tested

@@ -69,7 +69,14 @@ fn Tally.add(edit self, ended: EndedCall, threshold: Threshold) {
 
 // Returns the desk that a new call goes to.
 pub fn Tally.first_desk(self, route: Route, helpline: Helpline) -> Desk {
-  claim result == route.menu_desk or @evidence.learned == result
+  claim if @evidence.learned is some(desk) and helpline.desks.has(desk) {
+    result == desk
+  } else {
+    result == route.menu_desk
+  }
+
+  // Nothing that was learned can send a caller to a desk that doesn't exist.
+  claim if helpline.desks.has(route.menu_desk) { helpline.desks.has(result) }
 
   match @evidence.learned {
     some(desk) if helpline.desks.has(desk) => desk  // The desk may have closed since.
