@@ -36,3 +36,4 @@ SPEC.md leaves these open. Each has the answer that the program gives today.
 - On one call, the caller and the staff can each say 128 KiB, counting 96 bytes extra for each line. More is refused, and nothing is forgotten.
 - The relay holds 10,000 calls, or three quarters of the connections that fit on the machine if that's fewer. Further callers get `BYE busy`.
 - Five minutes of silence close a connection that is before its greeting, in the menu, partway through a line, or a manager's.
+- A client that takes none of what's being sent to it for a minute is cut off. A line that's unfinished when a connection ends does nothing.

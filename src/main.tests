@@ -484,6 +484,44 @@ test "only managers see reports, and they don't take calls" {
   })
 }
 
+// ## Clients that stall
+
+test "a caller who stops partway through a yes is cut off, and counts as a hang-up" {
+  with_relay(() => {
+    for agent in ["ann", "bob"] { _ = log_in(agent) }
+    bring_to_confirmation("kim")
+    _ = write_bytes("kim", "YES", 1s)
+    wait(4m)
+    expect receive("bob") == ""
+    wait(1m)
+    expect receive("bob") == "END hung_up\n"
+    expect late_rent_counts()
+      == "first=housing resolved=0 misled=0 transfers=1 circles=0 hang_ups=1 dropped=0"
+  })
+}
+
+test "a caller who leaves partway through a yes counts as a hang-up" {
+  with_relay(() => {
+    for agent in ["ann", "bob"] { _ = log_in(agent) }
+    bring_to_confirmation("kim")
+    _ = write_bytes("kim", "YES", 1s)
+    close("kim")
+    expect receive("bob") == "END hung_up\n"
+  })
+}
+
+test "an agent who stops reading is cut off, and the next one gets all that was said" {
+  with_relay(() => {
+    log_in_ready(["ann", "hal"])
+    _ = dial("kim")
+    words = "x".repeat(4_000)
+    for _ in 0..32 { expect send("kim", "SAY {words}") == "OK\n" }
+    wait(90s)
+    expect receive("kim") == "LEFT ann@housing\nJOINED hal@housing\n"
+    expect receive("hal").count("HISTORY caller {words}\n") == 32
+  })
+}
+
 // ## Starting and stopping
 
 test "the relay doesn't start with a mistake in its file" {
