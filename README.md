@@ -12,6 +12,8 @@ A caller answers a menu, and is connected to an agent. Each transfer takes along
 - **TOKENS** has a token for each member of staff. Outside a demo, make each from 16 random bytes.
 - **data** keeps the counts and the learned routes. Conversations are never saved, and a restart ends the calls in progress.
 
+It holds up to 10,000 calls. Those take about 130 MB, or 1.7 GB if every caller says as much as they may.
+
 The relay doesn't encrypt, so put it behind a TLS tunnel on any network that you don't trust.
 
 ## A call that goes in a circle
@@ -77,14 +79,17 @@ The first line is `CALL` or `LOGIN token`, and anything else closes the connecti
 In a `TOPIC` line, `menu` is the desk that the menu names, `first` is where calls go today, and `best` is who has resolved the most. `misled` counts the resolved calls that the menu's desk didn't resolve, and `circles` counts the calls that were sent back to a desk.
 
 ## What's proved
+The first three are about the record that the relay keeps of a call, or of a topic.
+
 - A call never has an agent at a desk that it has left unless it has a senior too, and it never forgets a desk that it has left. It only waits for a senior at such a desk.
-- Nothing that happens to a call restarts its waiting time. The order of the queues is only tested.
+- A call's waiting time isn't restarted by a transfer, or by anyone joining or leaving.
 - A topic's learned desk changes exactly when a call is resolved at another desk that then has enough of the latest 100, and two thirds of them. The desk that's picked for a new call is the learned one if it's still in the helpline's file, and otherwise the menu's.
 - Only a caller's `YES` ends a call as resolved. No hang-up, lost connection or agent's command does. A call that ends any other way adds nothing to the resolved counts or to the evidence.
 
 ## What's only tested
+- That a caller keeps one record for their whole call, and that their yes does resolve it once they're asked.
 - That the right people are connected and let go, in the order that callers arrived, and that each gets all of their own call's conversation and no other. Random shifts compare this with a plain model.
-- Reading and writing the protocol, signing in and roles, the helpline's file, and the report.
+- Reading and writing the protocol, clients that stall, signing in and roles, the helpline's file, and the report.
 - That an ended call is counted once under its own topic, and that new calls follow what was learned, through races, crashes and a full disk.
 - The built relay with a full queue, and with the longest conversations.
 
