@@ -28,3 +28,13 @@ test "every post needs staff, and nobody has two" {
   expect edited(`"sue"`, `"bob"`).mistake() == "bob is listed twice"
   expect edited(`"appeals"`, `"senior"`).mistake() == "a desk can't be named senior"
 }
+
+fn with_threshold(calls: Int) -> Helpline {
+  edited(`"menu"`, "\"calls_to_reroute\": {calls}, \"menu\"")
+}
+
+test "rerouting takes 20 calls, unless the file gives a number from 2 to 100" {
+  expect sample_helpline().calls_to_reroute == 20
+  for calls in [2, 100] { expect with_threshold(calls).calls_to_reroute == calls }
+  for calls in [-1, 0, 1, 101] { expect with_threshold(calls) fails json.Error { .. } }
+}

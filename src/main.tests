@@ -16,10 +16,13 @@ fn relay_settings() -> List<Text> {
   ["--listen", "127.0.0.1:8090", "--helpline", "helpline.json", "TOKENS={tokens}"]
 }
 
+fn with_helpline(file: [u8], scenario: fn()) {
+  scenarios.run(main, settings: relay_settings(), files: [("helpline.json", file)], scenario)
+}
+
 // In these tests, two resolved calls are enough to change a route.
 fn with_relay(scenario: fn()) {
-  file = helpline_file.replace(`"menu"`, `"calls_to_reroute": 2, "menu"`)
-  scenarios.run(main, settings: relay_settings(), files: [("helpline.json", file)], scenario)
+  with_helpline(helpline_file.replace(`"menu"`, `"calls_to_reroute": 2, "menu"`), scenario)
 }
 
 // Sends a line on the named connection, which stays open, and returns what arrives.
@@ -364,6 +367,18 @@ test "enough resolved calls change their own topic's first desk, even after a po
     start([])
     expect dial("mo") == "WAIT payments\n"
     expect send("ned", "CALL\nPRESS 1\nPRESS 1").ends_with("WAIT housing\n")
+  })
+}
+
+test "by default, the twentieth resolved call changes a route, and no earlier one does" {
+  with_helpline(helpline_file, () => {
+    for agent in ["ann", "bob"] { _ = log_in(agent) }
+    for number in 1..=19 { resolve_at_payments("caller-{number}") }
+    expect dial("kim") == "WAIT housing\n"
+    _ = send("kim", "HANGUP")
+
+    resolve_at_payments("caller-20")
+    expect dial("lee") == "WAIT payments\n"
   })
 }
 
