@@ -1,153 +1,245 @@
-// Runs random shifts on the switchboard, beside a plain model that's written from NOTES.md.
+// Runs random shifts on the switchboard, beside a plain model that's written from NOTES.md and
+// README.md. The model says every line that each person is sent, and how each command ends.
 import random
 import tasks
+import ./names { Phrase }
 
 const desks: List<Desk> = ["housing", "payments", "appeals"]
+
+// Two of these don't fit in one side of a conversation.
+const speech: Phrase = "x".repeat(70_000)
 
 data ModelCall {
   line: LineId,
   placed_at: Int,
   desk: Desk,
-  left: Set<Desk> = Set(),
+  left: List<Desk> = [],
   agent: Name? = none,
   senior: Name? = none,
   asked_by: Post? = none,
-  said: List<Text> = [],
+  said: List<(Text, Text)> = [],  // who, and what
+  is_owed_news: Bool = true,      // whether they have yet to hear who they're waiting for
 }
 
-// `heard` is the words that have reached them on their current call, and those that they spoke.
-data Person { post: Post, line: LineId, heard: List<Text> = [] }
+fn ModelCall.topic(self) -> Text { "topic-{@placed_at}" }
+
+fn ModelCall.has_room(self, who: Str, words: Str) -> Bool {
+  side = @said.filter(((other, _)) => (other == "caller") == (who == "caller"))
+  side.sum(((_, earlier)) => earlier.size + 96) + words.size + 96 <= 128 * 1024
+}
+
+data Person { post: Post, line: LineId }
+
+// How a command ends.
+type Answer = done | refused(Refusal) | ended(topic: Text, left: List<Desk>, outcome: Outcome)
 
 type Shift {
   board: Switchboard = Switchboard { desks: Frozen.of(desks), max_calls: 6 },
-  tx: Tx = Tx.for_test(),
   now: Int = 0,
   calls: List<ModelCall> = [],  // the earliest first
   ready: List<Name> = [],       // whoever has been ready longest first
   staff: Map<Name, Person> = Map(),
+  due: Map<LineId, List<Text>> = Map(),  // what each open line should be sent in this step
 }
 
-fn Shift.person(self, name: Name) -> edit Person {
-  edit person = @staff.get(name) else panic("everyone signs in first")
-  person
-}
+// ## The model
+
+fn Shift.person(self, name: Name) -> Person { @staff.get(name) else panic("all sign in first") }
+
+fn Shift.label(self, name: Name) -> Text { "{name}@{@person(name).post.title()}" }
 
 fn Shift.call_of(self, name: Name) -> Int? {
   @calls.find_where(call => call.agent == name or call.senior == name)
 }
 
-fn Shift.sign_in(edit self, name: Name, post: Post) {
-  @staff[name] = Person { post, line: @board.sign_in(edit @tx, name, post) }
-  @ready.retain(other => other != name)
-  edit call = @calls[@call_of(name) else return]
-  if call.senior == name { call.senior = none }
-  if call.agent == name or call.left.has(call.desk) { call.agent = none }
+fn Shift.send(edit self, line: LineId, text: Str) { @due.get_or_insert(line, []).push(text) }
+
+fn Shift.send_to(edit self, name: Name?, text: Str) { @send(@person(name else return).line, text) }
+
+fn Shift.send_to_call(edit self, index: Int, text: Str) {
+  @send(@calls[index].line, text)
+  @send_to(@calls[index].agent, text)
+  @send_to(@calls[index].senior, text)
 }
 
-fn Shift.place_call(edit self, desk: Desk) {
-  placed = @board.place_call(edit @tx, Call("topic", desk, Clock.monotonic()))
-  expect (placed is none) == (@calls.size == 6)
-  if placed is some(line) { @calls.push(ModelCall { line, placed_at: @now, desk }) }
+fn Shift.say(edit self, index: Int, from: LineId, who: Str, words: Str) -> Answer {
+  if not @calls[index].has_room(who, words) { return :refused(:conversation_full) }
+  @calls[index].said.push((who, words))
+  @send_to_call(index, "SAID {who} {words}")
+  @due[from] = ["OK"]
+  :done
 }
 
-fn Shift.caller_does(edit self, index: Int, command: CallerCommand) {
-  edit call = @calls[index]
-  ended = @board.run_for_caller(edit @tx, call.line, command) catch _ { none }
-  var expected: Outcome? = none
-  match command {
-    :press(_) => {}
-    :say(words) => call.said.push(words)
-    :yes => expected = call.asked_by.map(post => Outcome.resolved(post))
-    :no => call.asked_by = none
-    :hang_up => expected = :hung_up
+fn Shift.end_call(edit self, index: Int, outcome: Outcome, reason: Str) -> Answer {
+  call = @calls.remove(index)
+  @send(call.line, "BYE {reason}")
+  for name in [call.agent, call.senior] { @send_to(name, "END {reason}") }
+  :ended(call.topic(), call.left, outcome)
+}
+
+fn Shift.answer_caller(edit self, index: Int, command: CallerCommand) -> Answer {
+  match (command, @calls[index].asked_by) {
+    (:press(_), _) => :refused(:no_such_choice)
+    (:say(words), _) => @say(index, @calls[index].line, "caller", words)
+    (:hang_up, _) => @end_call(index, :hung_up, "hung_up")
+    (:yes | :no, none) => :refused(:not_asked)
+    (:yes, some(post)) => @end_call(index, :resolved(post), "resolved")
+    (:no, some(_)) => {
+      @calls[index].asked_by = none
+      @send_to_call(index, "UNRESOLVED")
+      :done
+    }
   }
-
-  expect ended?.outcome == expected
-  if expected is not none { _ = @calls.remove(index) }
 }
 
-fn Shift.agent_does(edit self, name: Name, command: AgentCommand) {
-  line = @person(name).line
-  ended = @board.run_for_agent(edit @tx, line, command) catch _ { none }
-  expect (ended is not none) == (command is :in_call(:drop) and @call_of(name) is not none)
-
-  index = @call_of(name) else {
-    if command is :ready | :away { @ready.retain(other => other != name) }
+fn Shift.answer_agent(edit self, name: Name, command: AgentCommand) -> Answer {
+  :in_call(action) = command else {
+    if @call_of(name) is not none { return :refused(:on_a_call) }
+    @ready.retain(other => other != name)
     if command is :ready { @ready.push(name) }
-    return
+    @send_to(name, "OK")
+    return :done
   }
 
-  if command is :in_call(:say(words)) { @person(name).heard.push(words) }
-  edit call = @calls[index]
-  match command {
-    :in_call(:say(words)) => call.said.push(words)
-    :in_call(:transfer(desk)) => if desk != call.desk {
-      call.left.add(call.desk)
-      call = ModelCall { ..call, desk, agent: none, asked_by: none }
+  index = @call_of(name) else return :refused(:no_call)
+  match action {
+    :say(words) => @say(index, @person(name).line, @label(name), words)
+    :transfer(desk) => @transfer(index, desk)
+    :drop => @end_call(index, :dropped, "dropped")
+    :resolve => {
+      edit call = @calls[index]
+      call.asked_by = if call.agent is none { :senior } else { :desk(call.desk) }
+      @send_to_call(index, "CONFIRM Is your question resolved? YES or NO")
+      :done
     }
-    :in_call(:resolve) => call.asked_by = if call.agent is none {
-      :senior
-    } else {
-      :desk(call.desk)
-    }
-    :in_call(:drop) => _ = @calls.remove(index)
-    :ready | :away => {}
   }
 }
 
-fn Shift.take_ready(edit self, post: Post) -> Name? {
-  index = try @ready.find_where(name => @person(name).post == post)
-  @ready.remove(index)
+fn Shift.transfer(edit self, index: Int, desk: Desk) -> Answer {
+  call = copy @calls[index]
+  if not desks.has(desk) { return :refused(:no_such_desk) }
+  if desk == call.desk { return :refused(:same_desk) }
+  left = call.left + [call.desk]
+  @send_to(call.agent, "END transferred")
+  @calls[index] = ModelCall { ..call, desk, left, agent: none, asked_by: none, is_owed_news: true }
+  @send_to_call(index, "MOVED {desk}")
+  :done
+}
+
+fn Shift.lose(edit self, name: Name) {
+  @ready.retain(other => other != name)
+  index = @call_of(name) else return
+  edit call = @calls[index]
+  if call.senior == name { call.senior = none } else { call.agent = none }
+  let_go = if call.left.has(call.desk) { call.agent.take() } else { none }
+  call.is_owed_news = true
+
+  @send_to_call(index, "LEFT {@label(name)}")
+  @send_to(let_go, "END senior_lost")
+  if let_go is some(agent) { @send_to_call(index, "LEFT {@label(agent)}") }
+}
+
+// Gives the call to whoever has been ready longest at the post. Returns false if nobody is ready.
+fn Shift.serve(edit self, index: Int, post: Post) -> Bool {
+  position = @ready.find_where(name => @person(name).post == post) else {
+    if @calls[index].is_owed_news { @send_to_call(index, "WAIT {post.title()}") }
+    @calls[index].is_owed_news = false
+    return false
+  }
+
+  name = @ready.remove(position)
+  call = copy @calls[index]
+  left = if call.left.is_empty() { "" } else { " left={call.left.join(",")}" }
+  @send_to_call(index, "JOINED {@label(name)}")
+  @send_to(name, "CALL {call.topic()} desk={call.desk} waited={@now - call.placed_at}{left}")
+  for (who, words) in call.said { @send_to(name, "HISTORY {who} {words}") }
+  if call.senior is some(senior) { @send_to(name, "JOINED {@label(senior)}") }
+
+  if post is :senior { @calls[index].senior = name } else { @calls[index].agent = name }
+  @calls[index].is_owed_news = true
+  true
 }
 
 // Offers the free staff to every caller, from the earliest on.
 fn Shift.serve_in_order(edit self) {
   for index in 0..@calls.size {
-    var call = copy @calls[index]
-    is_back = call.left.has(call.desk)
-    if is_back and call.senior is none { call.senior = @take_ready(:senior) }
-    if is_back and call.senior is none { continue }
-    if call.agent is none { call.agent = @take_ready(:desk(call.desk)) }
-    @calls[index] = call
+    is_back = @calls[index].left.has(@calls[index].desk)
+    if is_back and @calls[index].senior is none and not @serve(index, :senior) { continue }
+    if @calls[index].agent is none { _ = @serve(index, :desk(@calls[index].desk)) }
   }
 }
 
-// Reads what someone has been sent, which has to be their own call's conversation, and all of it.
-fn Shift.check_notices(edit self, name: Name) {
-  call = @call_of(name).map(index => copy @calls[index])
-  line = @person(name).line
-  outbox = @board.outboxes.collect(line)
-  for notice in outbox.text.lines() {
-    match notice.words().list() {
-      ["CALL", _, _, waited, ..] => {
-        expect call is some(joined) and waited == "waited={@now - joined.placed_at}"
-      }
-      ["HISTORY" | "SAID", _, words] => @person(name).heard.push(words)
-      ["END", _] => @person(name).heard.clear()
-      else => {}
-    }
-  }
+// ## Steps, which are taken on both the switchboard and the model
 
-  expect @person(name).heard == (call?.said else [])
+// As in the relay, a refused change is dropped.
+fn Shift.run(
+  edit self,
+  change: fn(edit Switchboard, edit Tx) -> EndedCall? fails Refusal,
+) -> Answer {
+  var draft = copy @board, tx = Tx.for_test()
+  ended = change(edit draft, edit tx) catch refusal { return :refused(refusal) }
+  @board = draft
+  if ended is some(end) { :ended(end.call.topic, end.call.left, end.outcome) } else { :done }
+}
+
+fn Shift.sign_in(edit self, name: Name, post: Post) {
+  var tx = Tx.for_test()
+  @lose(name)
+  @staff[name] = Person { post, line: @board.sign_in(edit tx, name, post) }
+  @send_to(name, "WELCOME {name} {post.title()}")
+}
+
+fn Shift.place_call(edit self, desk: Desk) {
+  var tx = Tx.for_test()
+  placed = @board.place_call(edit tx, Call("topic-{@now}", desk, Clock.monotonic()))
+  expect (placed is none) == (@calls.size == 6)
+  if placed is some(line) { @calls.push(ModelCall { line, placed_at: @now, desk }) }
+}
+
+fn Shift.caller_does(edit self, index: Int, command: CallerCommand) {
+  line = @calls[index].line
+  expect @run((board, tx) => board.run_for_caller(edit tx, line, command))
+    == @answer_caller(index, command)
+}
+
+fn Shift.agent_does(edit self, name: Name, command: AgentCommand) {
+  line = @person(name).line
+  expect @run((board, tx) => board.run_for_agent(edit tx, line, command))
+    == @answer_agent(name, command)
+}
+
+fn Shift.disconnect(edit self, line: LineId, expected: Answer) {
+  expect @run((board, tx) => board.disconnect(edit tx, line)) == expected
+  expect @run((board, tx) => board.disconnect(edit tx, line)) == :done
+  _ = @due.swap_remove(line)
 }
 
 fn pick<T: Copy + Owned>(edit rng: random.Rng, choices: [T]) -> T {
   choices[rng.below(choices.size)]
 }
 
+fn Shift.pick_words(self, edit rng: random.Rng) -> Phrase {
+  if rng.below(6) == 0 { speech } else { "words {@now}" }
+}
+
 fn Shift.take_random_step(edit self, edit rng: random.Rng) {
   name = pick(edit rng, @staff.keys())
-  person = copy @person(name)
+  person = @person(name)
   desk = pick(edit rng, desks)
   match rng.below(24) {
     0..=2 => @place_call(desk)
     3..=9 => @agent_does(name, :ready)
-    10..=14 => @agent_does(name, :in_call(:transfer(desk)))
-    15..=16 => @agent_does(name, :in_call(:say("words-{@now}")))
+    10..=14 => @agent_does(name, :in_call(:transfer(if rng.below(9) == 0 { "law" } else { desk })))
+    15..=16 => @agent_does(name, :in_call(:say(@pick_words(edit rng))))
     17..=18 => @agent_does(name, :in_call(:resolve))
     19 => @agent_does(name, pick(edit rng, [AgentCommand.away, AgentCommand.in_call(:drop)]))
     20 => {
-      if rng.below(2) == 0 { expect @board.disconnect(edit @tx, person.line) is none }
+      if rng.below(2) == 0 {
+        @disconnect(person.line, :done)
+      } else {
+        @send(person.line, "BYE replaced")
+      }
+
       @sign_in(name, person.post)
     }
     else => if not @calls.is_empty() { @take_caller_step(edit rng) }
@@ -156,20 +248,37 @@ fn Shift.take_random_step(edit self, edit rng: random.Rng) {
 
 fn Shift.take_caller_step(edit self, edit rng: random.Rng) {
   index = rng.below(@calls.size)
-  match rng.below(10) {
-    0..=3 => @caller_does(index, :say("words-{@now}"))
+  match rng.below(11) {
+    0..=3 => @caller_does(index, :say(@pick_words(edit rng)))
     4..=6 => @caller_does(index, :yes)
     7 => @caller_does(index, :no)
     8 => @caller_does(index, :hang_up)
+    9 => @caller_does(index, :press(1))
     else => {
-      call = @calls.remove(index)
-      expect @board.disconnect(edit @tx, call.line)?.outcome == :hung_up
-      expect @board.disconnect(edit @tx, call.line) is none
+      line = @calls[index].line
+      expected = @end_call(index, :hung_up, "hung_up")
+      @disconnect(line, expected)
     }
   }
 }
 
-test "the switchboard connects the same people as the model, and tells them all of it" (seed: u32) {
+// Reads what every caller and every member of staff has been sent.
+fn Shift.check_notices(edit self) {
+  for line in @due.keys() {
+    expected = @due.put(line, []) else []
+    outbox = @board.outboxes.collect(line)
+    expect outbox.text == expected.map(text => "{text}\n").join("")
+    expect outbox.is_last == expected.any(text => text.starts_with("BYE "))
+    if not outbox.is_last { continue }
+
+    // A command that crosses a goodbye does nothing.
+    expect @run((board, tx) => board.run_for_caller(edit tx, line, :yes)) == :done
+    expect @run((board, tx) => board.run_for_agent(edit tx, line, :in_call(:drop))) == :done
+    @disconnect(line, :done)
+  }
+}
+
+test "everyone is sent just what the model says, and refused only what it refuses" (seed: u32) {
   var shift = Shift {}, rng = random.new(seed)
   for desk in desks { shift.sign_in(desk, :desk(desk)) }
   shift.sign_in("hal", :desk("housing"))
@@ -190,6 +299,6 @@ test "the switchboard connects the same people as the model, and tells them all 
       expect call.senior == model.senior.map(name => shift.person(name).line)
     }
 
-    for name in shift.staff.keys() { shift.check_notices(name) }
+    shift.check_notices()
   }
 }
