@@ -20,7 +20,7 @@ SPEC.md leaves these open. Each has the answer that the program gives today.
 
 ## Other rules
 - A caller's place and waiting time date from their last menu answer.
-- A call goes to the agent who has been ready longest. After each call, an agent is away until they send `READY`.
+- A call goes to the agent who has been ready longest, and a second `READY` doesn't restart that. After each call, an agent is away until they send `READY`.
 - A transfer to the call's own desk is refused. A desk counts as left even if a senior moves the call on before anyone there answered.
 - A senior who joins a call stays through any later transfers, and can do all that its agent can.
 - If an agent is cut off, the caller keeps their place for the same desk. If a senior is cut off at a desk that the caller had left, its agent is let go, and the caller waits for another senior.

@@ -140,6 +140,14 @@ test "a call goes to the agent who has been ready longest, and not to one who is
   })
 }
 
+test "saying READY again doesn't cost an agent their turn" {
+  with_relay(() => {
+    log_in_ready(["ann", "hal"])
+    expect send("ann", "READY") == "OK\n"
+    expect dial("kim") == "JOINED ann@housing\n"
+  })
+}
+
 test "a caller whose agent is cut off is next in the queue" {
   with_relay(() => {
     log_in_ready(["ann"])

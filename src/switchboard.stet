@@ -120,7 +120,8 @@ pub fn Switchboard.run_for_agent(
     (:in_call(action), :on_call(caller)) => return @run_in_call(edit tx, caller, line, action)
     (:in_call(_), _) => fail Refusal.no_call
     (:ready | :away, :on_call(_)) => fail Refusal.on_a_call
-    (:ready, _) => {
+    (:ready, :ready(_)) => @outboxes.tell(edit tx, line, :ok)  // They keep their turn.
+    (:ready, :away) => {
       @agents.at_to_edit(line).status = :ready(Clock.monotonic())
       @outboxes.tell(edit tx, line, :ok)
       if @first_in_queue(agent.post) is some(caller) { @find_staff(edit tx, caller) }

@@ -95,8 +95,7 @@ fn Shift.answer_caller(edit self, index: Int, command: CallerCommand) -> Answer 
 fn Shift.answer_agent(edit self, name: Name, command: AgentCommand) -> Answer {
   :in_call(action) = command else {
     if @call_of(name) is not none { return :refused(:on_a_call) }
-    @ready.retain(other => other != name)
-    if command is :ready { @ready.push(name) }
+    if command is :ready { @ready.push_unique(name) } else { @ready.retain(other => other != name) }
     @send_to(name, "OK")
     return :done
   }
