@@ -2,7 +2,7 @@
 // about any caller.
 import server/saved_state
 import server/store
-import ./call { EndedCall }
+import ./call { EndedCall, Outcome }
 import ./evidence { Evidence, Threshold }
 import ./helpline { Helpline, Route }
 import ./names { Desk, Post, Topic }
@@ -31,9 +31,52 @@ pub const database = saved_state.Database<Records>.new()
 
 pub fn Records.new() -> Records { Records {} }
 
-pub fn Records.tally(self, topic: Topic) -> Tally { @tallies.get(topic) else Tally {} }
+pub fn Records.tally(self, topic: Topic) -> Tally {
+  // A topic only starts afresh if nothing has been saved for it.
+  claim identical(result, @tallies.row(topic) else Tally {})
+
+  @tallies.get(topic) else Tally {}
+}
+
+// The count for the call's outcome is one higher, and no other outcome's has changed.
+spec fn is_counted_once(before: Tally, after: Tally, ended: EndedCall) -> Bool {
+  after.hang_ups == before.hang_ups + Int(ended.outcome is :hung_up)
+    and after.dropped == before.dropped + Int(ended.outcome is :dropped)
+    and every post: Post {
+      (after.resolved_by.get(post) else 0)
+        == (before.resolved_by.get(post) else 0) + Int(ended.outcome == :resolved(post))
+    }
+    and after.transfers == before.transfers + ended.call.left.size
+    and after.circles == before.circles + Int(ended.call.has_circled())
+}
+
+// Only a call that a desk resolved is evidence, and it's evidence for that desk.
+spec fn is_learned_from(
+  before: Evidence,
+  after: Evidence,
+  outcome: Outcome,
+  threshold: Int,
+) -> Bool {
+  :resolved(:desk(desk)) = outcome else return identical(after, before)
+  after.recent == before.recent.last_items(99) + [desk]
+    and if evidence.is_strong(after.recent, desk, threshold) {
+      after.learned == desk
+    } else {
+      after.learned == before.learned
+    }
+}
 
 pub fn Records.add(edit self, ended: EndedCall, threshold: Threshold) {
+  // **Counting.** A call is added to what's saved for its own topic, and changes no other topic.
+  claim @tallies.differs_only_at(old @tallies, ended.call.topic)
+  claim is_counted_once((old self).tally(ended.call.topic), @tally(ended.call.topic), ended)
+  claim is_learned_from(
+    (old self).tally(ended.call.topic).evidence,
+    @tally(ended.call.topic).evidence,
+    ended.outcome,
+    threshold,
+  )
+
   var tally = @tally(ended.call.topic)
   tally.add(ended, threshold)
   @tallies.put(ended.call.topic, tally)
@@ -42,24 +85,14 @@ pub fn Records.add(edit self, ended: EndedCall, threshold: Threshold) {
 fn Tally.add(edit self, ended: EndedCall, threshold: Threshold) {
   // **Hang-ups.** A call that wasn't resolved is never counted as one that was.
   claim if ended.outcome is not :resolved(_) { identical(@resolved_by, old @resolved_by) }
-
-  // Only a call that a desk resolved is evidence, and it's evidence for that desk.
-  claim if ended.outcome is :resolved(:desk(desk)) {
-    @evidence.recent == (old @evidence.recent).last_items(99) + [desk]
-      and if evidence.is_strong(@evidence.recent, desk, threshold) {
-        @evidence.learned == desk
-      } else {
-        @evidence.learned == old @evidence.learned
-      }
-  } else {
-    identical(@evidence, old @evidence)
-  }
+  claim is_counted_once(old self, self, ended)
+  claim is_learned_from(old @evidence, @evidence, ended.outcome, threshold)
 
   @transfers += ended.call.left.size
   if ended.call.has_circled() { @circles += 1 }
   match ended.outcome {
     :resolved(post) => {
-      @resolved_by.increment(post)
+      @resolved_by.get_or_insert(post, 0) += 1
       if post is :desk(desk) { @evidence.add(desk, threshold) }
     }
     :hung_up => @hang_ups += 1

@@ -28,3 +28,16 @@ test "a call counts as one circle if it ever went back, wherever it ended" {
   round = tally_of(1, ["housing", "payments", "housing", "payments", "appeals"], :hung_up)
   expect (round.transfers, round.circles) == (4, 1)
 }
+
+test "calls about different topics are counted apart, however they're interleaved" {
+  var records = Records()
+  for _ in 0..3 {
+    records.add(ended_call("rent", ["housing"], :hung_up), 2)
+    records.add(ended_call("rent/late", ["payments"], :resolved(:desk("payments"))), 2)
+  }
+
+  (rent, late) = (records.tally("rent"), records.tally("rent/late"))
+  expect rent == Tally { hang_ups: 3 }
+  expect late.resolved_by == Map.of_pairs([(Post.desk("payments"), 3)])
+  expect late.hang_ups == 0 and late.evidence.learned == "payments"
+}
