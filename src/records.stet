@@ -18,13 +18,62 @@ pub type Tally {
 
 pub Tally is store.Row
 
+fn Tally.resolved_at(self, post: Post) -> Int { @resolved_by.get(post) else 0 }
+
+fn Tally.calls(self) -> Int { @resolved_by.values().sum() + @hang_ups + @dropped }
+
 pub type Records { tallies: store.Table<Topic, Tally> = store.Table() }
 
 pub Records is store.Tables
 
 pub Records is saved_state.Stored {
-  // A row only changes by Tally.add, whose claims are the rules.
-  fn rules(_before: Records, _after: Records, edit _tx: saved_state.Tx) {}
+  fn rules(before: Records, after: Records, edit tx: saved_state.Tx) {
+    kept_counts = tx.keeps_rule("no count is lost", each_change(before, after, loses_nothing))
+    proved require kept_counts
+
+    is_one_call = each_change(before, after, (was, now) => now.calls() == was.calls() + 1)
+    kept_one_call = tx.keeps_rule("a topic changes by one call at a time", is_one_call)
+    proved require kept_one_call
+
+    is_earned = each_change(before, after, is_evidence_earned)
+    kept_evidence = tx.keeps_rule("only a call that a desk resolved is evidence", is_earned)
+    proved require kept_evidence
+
+    is_supported = each_change(before, after, is_route_supported)
+    kept_route = tx.keeps_rule("a route only changes on strong evidence", is_supported)
+    proved require kept_route
+  }
+}
+
+// Tests each topic that has changed. One that has no row counts as having had no calls.
+inline fn each_change(before: Records, after: Records, rule: fn(Tally, Tally) -> Bool) -> Bool {
+  after.tallies.all_changes(
+    before.tallies,
+    (_, was, now) => rule(was else Tally {}, now else Tally {}),
+  )
+}
+
+fn loses_nothing(was: Tally, now: Tally) -> Bool {
+  now.hang_ups >= was.hang_ups
+    and now.dropped >= was.dropped
+    and now.transfers >= was.transfers
+    and now.circles >= was.circles
+    and was.resolved_by.all((post, count) => now.resolved_at(post) >= count)
+}
+
+fn is_evidence_earned(was: Tally, now: Tally) -> Bool {
+  if now.evidence == was.evidence { return true }
+  desk = now.evidence.recent.last() else return false
+  now.resolved_at(:desk(desk)) > was.resolved_at(:desk(desk))
+    and now.evidence.recent == was.evidence.recent.last_items(99) + [desk]
+}
+
+// The store doesn't know the helpline's threshold, so this uses the lowest that can be set.
+fn is_route_supported(was: Tally, now: Tally) -> Bool {
+  if now.evidence.learned == was.evidence.learned { return true }
+  desk = now.evidence.learned else return false
+  support = now.evidence.recent.count(other => other == desk)
+  support >= 2 and 3 * support >= 2 * now.evidence.recent.size
 }
 
 pub const database = saved_state.Database<Records>.new()
@@ -86,6 +135,8 @@ fn Tally.add(edit self, ended: EndedCall, threshold: Threshold) {
   // **Hang-ups.** A call that wasn't resolved is never counted as one that was.
   claim if ended.outcome is not :resolved(_) { identical(@resolved_by, old @resolved_by) }
   claim is_counted_once(old self, self, ended)
+  claim @resolved_by.values().sum()
+    == (old @resolved_by).values().sum() + Int(ended.outcome is :resolved(_))
   claim is_learned_from(old @evidence, @evidence, ended.outcome, threshold)
 
   @transfers += ended.call.left.size
