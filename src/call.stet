@@ -48,7 +48,11 @@ pub fn Call.waiting_for(self) -> Post? {
 pub fn Call.has_circled(self) -> Bool { @left.has(@desk) or Set.of(@left).size < @left.size }
 
 // Returns the staff who are on the call.
-pub fn Call.staff(self) -> List<LineId> { [@senior, @agent].filter_map(line => line) }
+pub fn Call.staff(self) -> List<LineId> {
+  claim every line: LineId { result.has(line) == (@agent == line or @senior == line) }
+
+  [@senior, @agent].filter_map(line => line)
+}
 
 // Adds someone from the post that the call is waiting for.
 pub fn Call.join(edit self, line: LineId, post: Post) {

@@ -11,7 +11,8 @@ const notice_added = tasks.Notify.new()
 // If `is_last` is set, the connection ends once the text has been sent.
 pub data Outbox { text: Text = "", is_last: Bool = false }
 
-pub type Outboxes { by_line: Table<LineId, Outbox> = Table(), lines_opened: Int = 0 }
+pub type Outboxes { by_line: Table<LineId, Outbox> = Table(), pub readonly lines_opened: Int = 0 }
+  claim every method except [open] { @lines_opened == old @lines_opened }
 
 pub fn Outboxes.new() -> Outboxes { Outboxes {} }
 

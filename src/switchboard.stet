@@ -1,10 +1,12 @@
 // The calls in progress, and the agents who take them. None of this is saved, since a call ends
 // with its connection. Each change runs on a draft, so a refused command leaves nothing behind.
+part switchboard_rules
+
 import shared_state { SharedState, Table, Tx, Visitor }
 import ./call { Call, EndedCall, Outcome }
 import ./conversation { Conversation, Remark, Speaker }
-import ./names { Desk, LineId, Name, Post }
-import ./outboxes { Outboxes }
+import ./names { Desk, LineId, Name, Post, Topic }
+import ./outboxes { Outbox, Outboxes }
 import ./protocol {
   AgentCommand, CallCommand, CallerCommand, Farewell, Notice, Parting, QueueSize, Refusal,
 }
@@ -18,15 +20,34 @@ type Status = away | ready(since: MonotonicTime) | on_call(caller: LineId)
 fn Agent.speaker(self) -> Speaker { :staff(@name, @post) }
 
 pub type Switchboard {
-  pub outboxes: Outboxes = Outboxes(),
+  outboxes: Outboxes = Outboxes(),
   calls: Table<LineId, Call> = Table(),                  // by the caller's line
   conversations: Table<LineId, Conversation> = Table(),  // one for each call
   agents: Table<LineId, Agent> = Table(),
   desks: Frozen<List<Desk>>,
   max_calls: Int,
 }
+  claim every method except [place_call, sign_in] {
+    @outboxes.lines_opened == old @outboxes.lines_opened
+  }
+  claim every pub method {
+    if succeeds and (old self).is_sound() { @is_sound() }
+  }
+  // **One record.** A caller keeps their waiting time, and the list of desks that they've left.
+  claim every pub method {
+    if succeeds and (old self).is_sound() { keeps_records(old self, self) }
+  }
+
+fn Switchboard.new(take desks: List<Desk>, max_calls: Int) -> Switchboard {
+  claim result.is_sound()
+
+  Switchboard { desks: Frozen.of(desks), max_calls }
+}
 
 fn Switchboard.visit_tables(edit self, edit visitor: Visitor) {
+  claim if (old self).is_sound() { @is_sound() }
+  claim every caller: LineId { @calls.get(caller) == (old @calls).get(caller) }
+
   @outboxes.visit_tables(edit visitor)
   @calls.visit(edit visitor)
   @conversations.visit_with_rows(edit visitor, Conversation.visit_tables)
@@ -34,16 +55,40 @@ fn Switchboard.visit_tables(edit self, edit visitor: Visitor) {
 }
 
 pub fn new(take desks: List<Desk>, max_calls: Int) -> SharedState<Switchboard> {
-  shared_state.new(Switchboard { desks: Frozen.of(desks), max_calls }, Switchboard.visit_tables)
+  shared_state.new(Switchboard(desks, max_calls), Switchboard.visit_tables)
+}
+
+// ## Lines
+
+pub fn Switchboard.has_news(self, line: LineId) -> Bool { @outboxes.has_news(line) }
+
+pub fn Switchboard.collect(edit self, line: LineId) -> Outbox { @outboxes.collect(line) }
+
+pub fn Switchboard.refuse(edit self, edit tx: Tx, line: LineId, refusal: Refusal) {
+  @outboxes.tell(edit tx, line, :refused(refusal))
 }
 
 // ## Callers
 
 // Puts a new call in its desk's queue. Returns the caller's line, or none if there's no room.
-pub fn Switchboard.place_call(edit self, edit tx: Tx, call: Call) -> LineId? {
+pub fn Switchboard.place_call(edit self, edit tx: Tx, topic: Topic, desk: Desk) -> LineId? {
+  claim (result is none) == ((old @calls).size() >= @max_calls)
+  claim keeps_callers(old self, self, result)
+
+  // A new caller is behind all the others.
+  claim if (old self).is_sound() and result is some(caller) {
+    @calls.get(caller) is some(placed)
+      and placed.topic == topic
+      and placed.desk == desk
+      and placed.left.is_empty()
+      and every other: LineId {
+        if (old @calls).has(other) { other < caller }
+      }
+  }
+
   if @calls.size() >= @max_calls { return none }
   caller = @outboxes.open()
-  @calls.put(caller, call)
+  @calls.put(caller, Call(topic, desk, Clock.monotonic()))
   @conversations.put(caller, Conversation())
   @find_staff(edit tx, caller)
   caller
@@ -58,6 +103,13 @@ pub fn Switchboard.run_for_caller(
 ) -> EndedCall? {
   // **Hang-ups.** A call is only resolved by its caller's yes.
   claim if succeeds and result?.outcome is some(:resolved(_)) { command is :yes }
+  claim if succeeds {
+    if result is some(ended) {
+      hands_over(old self, self, caller, ended)
+    } else {
+      keeps_callers(old self, self, none)
+    }
+  }
 
   edit call = @calls.get_to_edit(caller) else return none  // It was dropped, and they've been told.
   match command {
@@ -82,7 +134,9 @@ pub fn Switchboard.run_for_caller(
 
 // Returns the agent's line. It replaces any earlier one of theirs, whose connection may be dead.
 pub fn Switchboard.sign_in(edit self, edit tx: Tx, name: Name, post: Post) -> LineId {
-  for earlier in @agents.keys_where((_, agent) => agent.name == name) {
+  claim keeps_callers(old self, self, none)
+
+  if @agents.keys_where((_, agent) => agent.name == name).first() is some(earlier) {
     @sign_out(edit tx, earlier)
     @outboxes.tell(edit tx, earlier, :bye(:replaced))
   }
@@ -94,6 +148,9 @@ pub fn Switchboard.sign_in(edit self, edit tx: Tx, name: Name, post: Post) -> Li
 }
 
 fn Switchboard.sign_out(edit self, edit tx: Tx, line: LineId) {
+  claim keeps_callers(old self, self, none) and keeps_records(old self, self)
+  claim if (old self).is_sound() { @is_sound() }
+
   agent = copy @agents.at(line)
   @agents.remove(line)
   :on_call(caller) = agent.status else return
@@ -104,6 +161,7 @@ fn Switchboard.sign_out(edit self, edit tx: Tx, line: LineId) {
     @tell_call(edit tx, caller, :left(@agents.at(other).speaker()))
   }
 
+  prove if (old self).is_sound() { @is_sound() }
   @find_staff(edit tx, caller)
 }
 
@@ -114,6 +172,14 @@ pub fn Switchboard.run_for_agent(
   command: AgentCommand,
 ) -> EndedCall? {
   claim if succeeds and result is some(ended) { ended.outcome is :dropped }
+  claim if succeeds {
+    if result is some(ended) {
+      (old @agents).get(line)?.status is some(:on_call(caller))
+        and hands_over(old self, self, caller, ended)
+    } else {
+      keeps_callers(old self, self, none)
+    }
+  }
 
   agent = copy (@agents.get(line) else return none)  // It was replaced, and they've been told.
   match (command, agent.status) {
@@ -142,6 +208,17 @@ fn Switchboard.run_in_call(
   line: LineId,
   command: CallCommand,
 ) -> EndedCall? {
+  claim if succeeds {
+    if result is some(ended) {
+      ended.outcome is :dropped and hands_over(old self, self, caller, ended)
+    } else {
+      keeps_callers(old self, self, none)
+    }
+  }
+
+  claim if succeeds { keeps_records(old self, self) }
+  claim if succeeds and (old self).is_sound() { @is_sound() }
+
   speaker = @agents.at(line).speaker()
   match command {
     :say(words) => @say(edit tx, caller, line, Remark { speaker, words })
@@ -174,8 +251,12 @@ pub fn Switchboard.queues(self) -> List<QueueSize> {
 }
 
 fn Switchboard.longest_ready(self, post: Post) -> LineId? {
+  claim if result is some(line) { @is_ready(line, post) }
+
   var ready = List<(MonotonicTime, LineId)>()
   @agents.each((line, agent) => {
+    invariant every entry in ready { @is_ready(entry.1, post) }
+
     if agent.post == post and agent.status is :ready(since) { ready.push((since, line)) }
   })
 
@@ -184,7 +265,18 @@ fn Switchboard.longest_ready(self, post: Post) -> LineId? {
 
 // Connects the staff that a call is waiting for, or else tells everyone on it who is missing.
 fn Switchboard.find_staff(edit self, edit tx: Tx, caller: LineId) {
+  claim only_adds_staff(old self, self, caller)
+  claim if (old self).is_sound() { @is_sound() }
+
   while @calls.at(caller).waiting_for() is some(post) {
+    invariant if (old @calls).has(caller) {
+      only_adds_staff(old self, self, caller)
+    } else {
+      not @calls.has(caller)
+    }
+
+    invariant if (old self).is_sound() { @is_sound() }
+
     line = @longest_ready(post) else return @tell_call(edit tx, caller, :wait(post))
     @connect(edit tx, caller, line)
   }
@@ -193,6 +285,19 @@ fn Switchboard.find_staff(edit self, edit tx: Tx, caller: LineId) {
 // ## Calls
 
 fn Switchboard.connect(edit self, edit tx: Tx, caller: LineId, line: LineId) {
+  claim only_adds_staff(old self, self, caller)
+  claim has_new_status(old self, self, line, :on_call(caller))
+    and keeps_other_agents(old self, self, line)
+  claim (old @calls).get(caller) is some(was)
+    and @calls.get(caller) is some(now)
+    and @agents.get(line) is some(joined)
+    and was.waiting_for() == joined.post
+    and if joined.post is :senior {
+      now.senior == line and now.agent == was.agent
+    } else {
+      now.agent == line and now.senior == was.senior
+    }
+
   agent = copy @agents.at(line)
   @tell_call(edit tx, caller, :joined(agent.speaker()))
 
@@ -216,22 +321,45 @@ fn Switchboard.say(edit self, edit tx: Tx, caller: LineId, from: LineId, remark:
 }
 
 fn Switchboard.transfer(edit self, edit tx: Tx, caller: LineId, to: Desk) {
+  claim if succeeds {
+    changes_one_call(old self, self, caller) and @calls.get(caller)?.desk == to
+  }
+
+  claim if succeeds and (old self).is_sound() { @is_sound() }
+
   if not @desks.has(to) { fail Refusal.no_such_desk }
   edit call = @calls.at_to_edit(caller)
   if to == call.desk { fail Refusal.same_desk }
   if call.transfer(to) is some(agent) { @release(edit tx, agent, :transferred) }
   @tell_call(edit tx, caller, :moved(to))
+  prove if (old self).is_sound() { @is_sound() }
   @find_staff(edit tx, caller)
 }
 
 // An agent is away after a call. So a line that they meant for it can't reach the next caller.
 fn Switchboard.release(edit self, edit tx: Tx, line: LineId, parting: Parting) {
+  claim has_new_status(old self, self, line, :away) and keeps_other_agents(old self, self, line)
+
   @agents.at_to_edit(line).status = :away
   @outboxes.tell(edit tx, line, :end(parting))
 }
 
 fn Switchboard.end_call(edit self, edit tx: Tx, caller: LineId, outcome: Outcome) -> EndedCall {
   claim result.outcome == outcome
+  claim hands_over(old self, self, caller, result)
+  claim every other: LineId {
+    other == caller or @calls.get(other) == (old @calls).get(other)
+  }
+
+  claim every line: LineId {
+    if (old self).is_staff_on(line, caller) {
+      has_new_status(old self, self, line, :away)
+    } else {
+      @agents.get(line) == (old @agents).get(line)
+    }
+  }
+
+  claim if (old self).is_sound() { @is_sound() }
 
   (parting, farewell) = match outcome {
     :resolved(_) => (Parting.resolved, Farewell.resolved)
@@ -242,7 +370,8 @@ fn Switchboard.end_call(edit self, edit tx: Tx, caller: LineId, outcome: Outcome
   call = copy @calls.at(caller)
   @calls.remove(caller)
   @conversations.remove(caller)
-  for line in call.staff() { @release(edit tx, line, parting) }
+  if call.senior is some(senior) { @release(edit tx, senior, parting) }
+  if call.agent is some(agent) { @release(edit tx, agent, parting) }
   @outboxes.tell(edit tx, caller, :bye(farewell))
   EndedCall { call, outcome }
 }
@@ -261,6 +390,13 @@ fn Switchboard.lines_on_call(self, caller: LineId) -> List<LineId> {
 // to repeat.
 pub fn Switchboard.disconnect(edit self, edit tx: Tx, line: LineId) -> EndedCall? {
   claim if result is some(ended) { ended.outcome is :hung_up }
+  claim if (old self).is_sound() {
+    if result is some(ended) {
+      hands_over(old self, self, line, ended)
+    } else {
+      not (old @calls).has(line) and keeps_callers(old self, self, none)
+    }
+  }
 
   if @agents.has(line) { @sign_out(edit tx, line) }
   ended = if @calls.has(line) { some(@end_call(edit tx, line, :hung_up)) } else { none }

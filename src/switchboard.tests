@@ -34,7 +34,7 @@ data Person { post: Post, line: LineId }
 type Answer = done | refused(Refusal) | ended(topic: Text, left: List<Desk>, outcome: Outcome)
 
 type Shift {
-  board: Switchboard = Switchboard { desks: Frozen.of(desks), max_calls: 6 },
+  board: Switchboard = Switchboard(desks, max_calls: 6),
   now: Int = 0,
   calls: List<ModelCall> = [],  // the earliest first
   ready: List<Name> = [],       // whoever has been ready longest first
@@ -190,7 +190,7 @@ fn Shift.sign_in(edit self, name: Name, post: Post) {
 
 fn Shift.place_call(edit self, desk: Desk) {
   var tx = Tx.for_test()
-  placed = @board.place_call(edit tx, Call("topic-{@now}", desk, Clock.monotonic()))
+  placed = @board.place_call(edit tx, "topic-{@now}", desk)
   expect (placed is none) == (@calls.size == 6)
   if placed is some(line) { @calls.push(ModelCall { line, placed_at: @now, desk }) }
 }
@@ -265,7 +265,7 @@ fn Shift.take_caller_step(edit self, edit rng: random.Rng) {
 fn Shift.check_notices(edit self) {
   for line in @due.keys() {
     expected = @due.put(line, []) else []
-    outbox = @board.outboxes.collect(line)
+    outbox = @board.collect(line)
     expect outbox.text == expected.map(text => "{text}\n").join("")
     expect outbox.is_last == expected.any(text => text.starts_with("BYE "))
     if not outbox.is_last { continue }

@@ -6,7 +6,7 @@ import server/auth_throttle
 import server/config { Tokens }
 import server/listener { Connection }
 import server/rules
-import ./call { Call, EndedCall }
+import ./call { EndedCall }
 import ./conversation
 import ./evidence { Threshold }
 import ./helpline { Choice, Helpline, Menu, Route }
@@ -79,8 +79,7 @@ fn serve_caller(edit connection: Connection, helpline: Helpline) {
   route =
     walk_menu(edit connection, helpline.menu) else return send(edit connection, :bye(:hung_up))
   desk = database.state().tally(route.topic).first_desk(route, helpline)
-  call = Call(route.topic, desk, Clock.monotonic())
-  caller = shared_state.change(Live, (board, tx) => board.place_call(edit tx, call))
+  caller = shared_state.change(Live, (board, tx) => board.place_call(edit tx, route.topic, desk))
     else return send(edit connection, :bye(:busy))
 
   relay(edit connection, OpenLine { id: caller, threshold: helpline.calls_to_reroute }, request => {
@@ -178,7 +177,7 @@ fn relay(
   // A client may only be waiting. TCP keepalive drops a dead one.
   connection.idle_timeout = forever
   loop {
-    outbox = shared_state.change(Live, (board, _) => board.outboxes.collect(id))
+    outbox = shared_state.change(Live, (board, _) => board.collect(id))
     connection.send(outbox.text)
     if outbox.is_last { return }
 
@@ -186,14 +185,14 @@ fn relay(
     request = connection.read_line_or(
       max_line_size,
       outboxes.news_for(id),
-      () => shared_state.read(Live, board => board.outboxes.has_news(id)),
+      () => shared_state.read(Live, board => board.has_news(id)),
     ) catch :too_long {
       refuse_long_line(edit connection)
       continue
     }
 
     ended = run(request else continue) catch refusal {
-      shared_state.change(Live, (board, tx) => board.outboxes.tell(edit tx, id, :refused(refusal)))
+      shared_state.change(Live, (board, tx) => board.refuse(edit tx, id, refusal))
       continue
     }
 

@@ -1,0 +1,125 @@
+// The terms that the switchboard's claims use. None of this runs.
+part of switchboard
+
+// ## What's true between changes
+
+// A new switchboard is sound, and each change that's kept leaves it so. It isn't a claim on the
+// type, since the helpers pass the switchboard around halfway through a change.
+spec fn Switchboard.is_sound(self) -> Bool {
+  @has_distinct_lines() and @calls_match_staff() and @staff_match_calls()
+}
+
+// No line is both a caller's and an agent's, and the next one that's opened is nobody's.
+spec fn Switchboard.has_distinct_lines(self) -> Bool {
+  every line: LineId {
+    if @calls.has(line) or @agents.has(line) {
+      @calls.has(line) != @agents.has(line) and Int(line) <= @outboxes.lines_opened
+    }
+  }
+}
+
+spec fn Switchboard.is_serving(self, line: LineId, post: Post, caller: LineId) -> Bool {
+  @agents.get(line) is some(agent) and agent.post == post and agent.status == :on_call(caller)
+}
+
+// A call's agent is signed in at its desk, its senior as a senior, and neither is on another call.
+spec fn Switchboard.calls_match_staff(self) -> Bool {
+  every caller: LineId {
+    if @calls.get(caller) is some(call) {
+      (if call.agent is some(agent) { @is_serving(agent, :desk(call.desk), caller) })
+        and (if call.senior is some(senior) { @is_serving(senior, :senior, caller) })
+    }
+  }
+}
+
+spec fn Switchboard.is_staff_on(self, line: LineId, caller: LineId) -> Bool {
+  @calls.get(caller) is some(call) and (call.agent == line or call.senior == line)
+}
+
+// An agent's commands only act on a call that they're on.
+spec fn Switchboard.staff_match_calls(self) -> Bool {
+  every line: LineId {
+    if @agents.get(line) is some(agent) and agent.status is :on_call(caller) {
+      @is_staff_on(line, caller)
+    }
+  }
+}
+
+// ## What a change may do
+
+// The record is that of the same call, which has been transferred once at most.
+spec fn is_same_call(was: Call, now: Call) -> Bool {
+  now.since == was.since
+    and now.topic == was.topic
+    and if now.desk == was.desk { now.left == was.left } else { now.left == was.left + [was.desk] }
+}
+
+spec fn keeps_records(before: Switchboard, after: Switchboard) -> Bool {
+  every caller: LineId {
+    if before.calls.get(caller) is some(was) and after.calls.get(caller) is some(now) {
+      is_same_call(was, now)
+    }
+  }
+}
+
+// Both have the same callers, apart from the one on this line, if it's given.
+spec fn keeps_callers(before: Switchboard, after: Switchboard, except: LineId?) -> Bool {
+  every caller: LineId {
+    caller == except or after.calls.has(caller) == before.calls.has(caller)
+  }
+}
+
+// The caller's record was taken off the switchboard, and handed over as it was.
+spec fn hands_over(
+  before: Switchboard,
+  after: Switchboard,
+  caller: LineId,
+  ended: EndedCall,
+) -> Bool {
+  before.calls.get(caller) == ended.call
+    and not after.calls.has(caller)
+    and keeps_callers(before, after, caller)
+}
+
+// ## What the helpers do
+
+// Only this call's record has changed, and it's still there.
+spec fn changes_one_call(before: Switchboard, after: Switchboard, caller: LineId) -> Bool {
+  before.calls.get(caller) is some(was)
+    and after.calls.get(caller) is some(now)
+    and is_same_call(was, now)
+    and every other: LineId {
+      other == caller or after.calls.get(other) == before.calls.get(other)
+    }
+}
+
+// The call is where it was, but may have gained staff.
+spec fn only_adds_staff(before: Switchboard, after: Switchboard, caller: LineId) -> Bool {
+  changes_one_call(before, after, caller)
+    and before.calls.get(caller) is some(was)
+    and after.calls.get(caller) is some(now)
+    and now.desk == was.desk
+}
+
+spec fn Switchboard.is_ready(self, line: LineId, post: Post) -> Bool {
+  @agents.get(line) is some(agent) and agent.post == post and agent.status is :ready(_)
+}
+
+// The agent on this line is still signed in at their post, and now has this status.
+spec fn has_new_status(
+  before: Switchboard,
+  after: Switchboard,
+  line: LineId,
+  status: Status,
+) -> Bool {
+  before.agents.get(line) is some(was)
+    and after.agents.get(line) is some(now)
+    and now.post == was.post
+    and now.status == status
+}
+
+spec fn keeps_other_agents(before: Switchboard, after: Switchboard, line: LineId) -> Bool {
+  every other: LineId {
+    other == line or after.agents.get(other) == before.agents.get(other)
+  }
+}
