@@ -19,6 +19,11 @@ type Status = away | ready(since: MonotonicTime) | on_call(caller: LineId)
 
 fn Agent.speaker(self) -> Speaker { :staff(@name, @post) }
 
+fn Agent.ready_since(self) -> MonotonicTime {
+  :ready(since) = @status else panic("the agent isn't ready")
+  since
+}
+
 pub type Switchboard {
   outboxes: Outboxes = Outboxes(),
   calls: Table<LineId, Call> = Table(),                  // by the caller's line
@@ -36,6 +41,10 @@ pub type Switchboard {
   // **One record.** A caller keeps their waiting time, and the list of desks that they've left.
   claim every pub method {
     if succeeds and (old self).is_sound() { keeps_records(old self, self) }
+  }
+  // **First come, first served.** Nobody is connected ahead of an earlier caller in their queue.
+  claim every pub method {
+    if succeeds and (old self).is_sound() { serves_in_order(old self, self) }
   }
 
 fn Switchboard.new(take desks: List<Desk>, max_calls: Int) -> Switchboard {
@@ -76,7 +85,7 @@ pub fn Switchboard.place_call(edit self, edit tx: Tx, topic: Topic, desk: Desk) 
   claim keeps_callers(old self, self, result)
 
   // A new caller is behind all the others.
-  claim if (old self).is_sound() and result is some(caller) {
+  claim if (old self).is_consistent() and result is some(caller) {
     @calls.get(caller) is some(placed)
       and placed.topic == topic
       and placed.desk == desk
@@ -149,7 +158,7 @@ pub fn Switchboard.sign_in(edit self, edit tx: Tx, name: Name, post: Post) -> Li
 
 fn Switchboard.sign_out(edit self, edit tx: Tx, line: LineId) {
   claim keeps_callers(old self, self, none) and keeps_records(old self, self)
-  claim if (old self).is_sound() { @is_sound() }
+  claim if (old self).is_sound() { @is_sound() and serves_in_order(old self, self) }
 
   agent = copy @agents.at(line)
   @agents.remove(line)
@@ -161,7 +170,7 @@ fn Switchboard.sign_out(edit self, edit tx: Tx, line: LineId) {
     @tell_call(edit tx, caller, :left(@agents.at(other).speaker()))
   }
 
-  prove if (old self).is_sound() { @is_sound() }
+  prove if (old self).is_sound() { @is_consistent() and @has_no_needless_wait(caller) }
   @find_staff(edit tx, caller)
 }
 
@@ -187,11 +196,7 @@ pub fn Switchboard.run_for_agent(
     (:in_call(_), _) => fail Refusal.no_call
     (:ready | :away, :on_call(_)) => fail Refusal.on_a_call
     (:ready, :ready(_)) => @outboxes.tell(edit tx, line, :ok)  // They keep their turn.
-    (:ready, :away) => {
-      @agents.at_to_edit(line).status = :ready(Clock.monotonic())
-      @outboxes.tell(edit tx, line, :ok)
-      if @first_in_queue(agent.post) is some(caller) { @find_staff(edit tx, caller) }
-    }
+    (:ready, :away) => @make_ready(edit tx, line)
     (:away, _) => {
       @agents.at_to_edit(line).status = :away
       @outboxes.tell(edit tx, line, :ok)
@@ -199,6 +204,27 @@ pub fn Switchboard.run_for_agent(
   }
 
   none
+}
+
+fn Switchboard.make_ready(edit self, edit tx: Tx, line: LineId) {
+  claim keeps_callers(old self, self, none) and keeps_records(old self, self)
+  claim if (old self).is_sound() and (old @agents).get(line)?.status == :away {
+    @is_sound() and serves_in_order(old self, self)
+  }
+
+  @agents.at_to_edit(line).status = :ready(Clock.monotonic())
+  @outboxes.tell(edit tx, line, :ok)
+  caller = @first_in_queue(@agents.at(line).post) else return
+  prove if (old self).is_sound() and (old @agents).get(line)?.status == :away {
+    @is_consistent() and every other: LineId {
+      if @could_answer(other, caller) { other == line }
+    }
+  }
+
+  @find_staff(edit tx, caller)
+  prove if (old self).is_sound() and (old @agents).get(line)?.status == :away {
+    @is_staff_on(line, caller)
+  }
 }
 
 fn Switchboard.run_in_call(
@@ -217,7 +243,7 @@ fn Switchboard.run_in_call(
   }
 
   claim if succeeds { keeps_records(old self, self) }
-  claim if succeeds and (old self).is_sound() { @is_sound() }
+  claim if succeeds and (old self).is_sound() { @is_sound() and serves_in_order(old self, self) }
 
   speaker = @agents.at(line).speaker()
   match command {
@@ -238,7 +264,24 @@ fn Switchboard.run_in_call(
 // A queue isn't stored. It's the calls that wait for a post, in the order of their callers' lines,
 // and a caller has one line throughout. So there's no place in it for a transfer to lose.
 fn Switchboard.first_in_queue(self, post: Post) -> LineId? {
-  @calls.keys_where((_, call) => call.waiting_for() == post).min()
+  claim if result is some(first) { @queue_of(first) == post }
+  claim every caller: LineId {
+    if @queue_of(caller) == post { result is some(first) and first <= caller }
+  }
+
+  @callers_waiting_for(post).min()
+}
+
+fn Switchboard.callers_waiting_for(self, post: Post) -> List<LineId> {
+  claim every caller: LineId {
+    if result.has(caller) { @queue_of(caller) == post }
+  }
+
+  claim every caller: LineId {
+    if @queue_of(caller) == post { result.has(caller) }
+  }
+
+  @calls.keys_where((_, call) => call.waiting_for() == post)
 }
 
 pub fn Switchboard.queues(self) -> List<QueueSize> {
@@ -252,21 +295,33 @@ pub fn Switchboard.queues(self) -> List<QueueSize> {
 
 fn Switchboard.longest_ready(self, post: Post) -> LineId? {
   claim if result is some(line) { @is_ready(line, post) }
+  claim every line: LineId {
+    if @is_ready(line, post) { result is not none }
+  }
 
-  var ready = List<(MonotonicTime, LineId)>()
-  @agents.each((line, agent) => {
-    invariant every entry in ready { @is_ready(entry.1, post) }
+  @ready_at(post).min_by(line => (@agents.at(line).ready_since(), line))
+}
 
-    if agent.post == post and agent.status is :ready(since) { ready.push((since, line)) }
-  })
+fn Switchboard.ready_at(self, post: Post) -> List<LineId> {
+  claim every line: LineId {
+    if result.has(line) { @is_ready(line, post) }
+  }
 
-  (try ready.min()).1
+  claim every line: LineId {
+    if @is_ready(line, post) { result.has(line) }
+  }
+
+  @agents.keys_where((_, agent) => agent.post == post and agent.status is :ready(_))
 }
 
 // Connects the staff that a call is waiting for, or else tells everyone on it who is missing.
 fn Switchboard.find_staff(edit self, edit tx: Tx, caller: LineId) {
   claim only_adds_staff(old self, self, caller)
-  claim if (old self).is_sound() { @is_sound() }
+  claim if (old self).is_consistent() { @is_consistent() }
+  claim every line: LineId { not @could_answer(line, caller) }
+  claim if (old self).has_no_needless_wait(caller) {
+    @has_no_needless_wait(none) and serves_in_order(old self, self)
+  }
 
   while @calls.at(caller).waiting_for() is some(post) {
     invariant if (old @calls).has(caller) {
@@ -275,7 +330,7 @@ fn Switchboard.find_staff(edit self, edit tx: Tx, caller: LineId) {
       not @calls.has(caller)
     }
 
-    invariant if (old self).is_sound() { @is_sound() }
+    invariant if (old self).is_consistent() { @is_consistent() }
 
     line = @longest_ready(post) else return @tell_call(edit tx, caller, :wait(post))
     @connect(edit tx, caller, line)
@@ -285,7 +340,8 @@ fn Switchboard.find_staff(edit self, edit tx: Tx, caller: LineId) {
 // ## Calls
 
 fn Switchboard.connect(edit self, edit tx: Tx, caller: LineId, line: LineId) {
-  claim only_adds_staff(old self, self, caller)
+  claim changes_one_call(old self, self, caller)
+  claim if (old self).could_answer(line, caller) { only_adds_staff(old self, self, caller) }
   claim has_new_status(old self, self, line, :on_call(caller))
     and keeps_other_agents(old self, self, line)
   claim (old @calls).get(caller) is some(was)
@@ -325,14 +381,14 @@ fn Switchboard.transfer(edit self, edit tx: Tx, caller: LineId, to: Desk) {
     changes_one_call(old self, self, caller) and @calls.get(caller)?.desk == to
   }
 
-  claim if succeeds and (old self).is_sound() { @is_sound() }
+  claim if succeeds and (old self).is_sound() { @is_sound() and serves_in_order(old self, self) }
 
   if not @desks.has(to) { fail Refusal.no_such_desk }
   edit call = @calls.at_to_edit(caller)
   if to == call.desk { fail Refusal.same_desk }
   if call.transfer(to) is some(agent) { @release(edit tx, agent, :transferred) }
   @tell_call(edit tx, caller, :moved(to))
-  prove if (old self).is_sound() { @is_sound() }
+  prove if (old self).is_sound() { @is_consistent() and @has_no_needless_wait(caller) }
   @find_staff(edit tx, caller)
 }
 
@@ -359,7 +415,7 @@ fn Switchboard.end_call(edit self, edit tx: Tx, caller: LineId, outcome: Outcome
     }
   }
 
-  claim if (old self).is_sound() { @is_sound() }
+  claim if (old self).is_consistent() { @is_consistent() }
 
   (parting, farewell) = match outcome {
     :resolved(_) => (Parting.resolved, Farewell.resolved)
@@ -390,7 +446,7 @@ fn Switchboard.lines_on_call(self, caller: LineId) -> List<LineId> {
 // to repeat.
 pub fn Switchboard.disconnect(edit self, edit tx: Tx, line: LineId) -> EndedCall? {
   claim if result is some(ended) { ended.outcome is :hung_up }
-  claim if (old self).is_sound() {
+  claim if (old self).is_consistent() {
     if result is some(ended) {
       hands_over(old self, self, line, ended)
     } else {

@@ -5,7 +5,9 @@ part of switchboard
 
 // A new switchboard is sound, and each change that's kept leaves it so. It isn't a claim on the
 // type, since the helpers pass the switchboard around halfway through a change.
-spec fn Switchboard.is_sound(self) -> Bool {
+spec fn Switchboard.is_sound(self) -> Bool { @is_consistent() and @has_no_needless_wait(none) }
+
+spec fn Switchboard.is_consistent(self) -> Bool {
   @has_distinct_lines() and @calls_match_staff() and @staff_match_calls()
 }
 
@@ -45,6 +47,25 @@ spec fn Switchboard.staff_match_calls(self) -> Bool {
   }
 }
 
+spec fn Switchboard.is_ready(self, line: LineId, post: Post) -> Bool {
+  @agents.get(line) is some(agent) and agent.post == post and agent.status is :ready(_)
+}
+
+spec fn Switchboard.queue_of(self, caller: LineId) -> Post? {
+  if @calls.get(caller) is some(call) { call.waiting_for() } else { none }
+}
+
+spec fn Switchboard.could_answer(self, line: LineId, caller: LineId) -> Bool {
+  @queue_of(caller) is some(post) and @is_ready(line, post)
+}
+
+// No caller waits while someone who could answer is ready, apart from this one, if it's given.
+spec fn Switchboard.has_no_needless_wait(self, except: LineId?) -> Bool {
+  every caller: LineId {
+    every line: LineId { caller == except or not @could_answer(line, caller) }
+  }
+}
+
 // ## What a change may do
 
 // The record is that of the same call, which has been transferred once at most.
@@ -81,6 +102,27 @@ spec fn hands_over(
     and keeps_callers(before, after, caller)
 }
 
+// Nobody who called earlier is waiting for the post.
+spec fn Switchboard.has_nobody_ahead(self, caller: LineId, post: Post) -> Bool {
+  every other: LineId {
+    if @queue_of(other) == post { caller <= other }
+  }
+}
+
+spec fn serves_in_order(before: Switchboard, after: Switchboard) -> Bool {
+  every caller: LineId {
+    if after.calls.get(caller) is some(now) {
+      was = before.calls.get(caller)
+      (now.agent is none
+          or now.agent == was?.agent
+          or after.has_nobody_ahead(caller, :desk(now.desk)))
+        and (now.senior is none
+          or now.senior == was?.senior
+          or after.has_nobody_ahead(caller, :senior))
+    }
+  }
+}
+
 // ## What the helpers do
 
 // Only this call's record has changed, and it's still there.
@@ -93,16 +135,24 @@ spec fn changes_one_call(before: Switchboard, after: Switchboard, caller: LineId
     }
 }
 
-// The call is where it was, but may have gained staff.
+// The call is where it was, but may have gained staff who were ready.
 spec fn only_adds_staff(before: Switchboard, after: Switchboard, caller: LineId) -> Bool {
   changes_one_call(before, after, caller)
     and before.calls.get(caller) is some(was)
     and after.calls.get(caller) is some(now)
     and now.desk == was.desk
-}
-
-spec fn Switchboard.is_ready(self, line: LineId, post: Post) -> Bool {
-  @agents.get(line) is some(agent) and agent.post == post and agent.status is :ready(_)
+    and (now.agent == was.agent
+      or (was.agent is none
+        and now.agent is some(agent)
+        and before.is_ready(agent, :desk(was.desk))))
+    and (now.senior == was.senior
+      or (was.waiting_for() == :senior
+        and now.senior is some(senior)
+        and before.is_ready(senior, :senior)))
+    and every line: LineId {
+      after.agents.get(line) == before.agents.get(line)
+        or has_new_status(before, after, line, :on_call(caller))
+    }
 }
 
 // The agent on this line is still signed in at their post, and now has this status.
