@@ -26,7 +26,7 @@ SPEC.md leaves these open. Each has the answer that the program gives today.
 - If an agent is cut off, the caller keeps their place for the same desk. If a senior is cut off at a desk that the caller had left, its agent is let go, and the caller waits for another senior.
 - Signing in again ends an agent's earlier connection, as if they had been cut off.
 - A transfer or a `NO` takes back `CONFIRM`.
-- A joint call is credited to its desk. One that a senior resolves with no desk's agent on it is evidence for no desk.
+- A joint call is credited to its desk. One that a senior resolves with no desk's agent on it is evidence for no desk. The latest `RESOLVE` settles that, whoever joins or is cut off before the caller answers.
 - A learned desk stays until another's evidence is strong, even if the menu is edited. If it's no longer in the helpline's file, calls go to the menu's desk. Renaming a choice starts its topics afresh.
 - The report ranks topics by `misled / (resolved + 10)`, over all of their calls.
 - A hang-up in the menu isn't counted, and nor is a call that a shutdown cuts off.

@@ -19,6 +19,8 @@ pub type Call {
   }
   // **Waiting time.** Nothing restarts the caller's clock.
   claim every method { @since == old @since and @topic == old @topic }
+  // No desk gets the credit for a call that it has passed on.
+  claim if @resolver is some(:desk(desk)) { desk == @desk }
 
 pub type Outcome = resolved(by: Post) | hung_up | dropped
 pub data EndedCall { call: Call, outcome: Outcome }

@@ -478,6 +478,17 @@ test "a joint call is credited to the desk, or to the senior if the desk never j
   })
 }
 
+test "a desk keeps the credit if its agent is cut off after asking" {
+  with_relay(() => {
+    for agent in ["ann", "bob"] { _ = log_in(agent) }
+    bring_to_confirmation("kim")
+    close("bob")
+    expect receive("kim") == "LEFT bob@payments\nWAIT payments\n"
+    expect send("kim", "YES") == "BYE resolved\n"
+    expect late_rent_counts().starts_with("first=housing best=payments resolved=1 ")
+  })
+}
+
 test "a manager can see that a caller is waiting for a senior, with none signed in" {
   with_relay(() => {
     bring_kim_to_bob()

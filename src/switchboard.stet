@@ -46,6 +46,10 @@ pub type Switchboard {
   claim every pub method {
     if succeeds and (old self).is_sound() { serves_in_order(old self, self) }
   }
+  // **Asked first.** Only an agent's or a senior's command can put the question to a caller.
+  claim every pub method except [run_for_agent] {
+    if succeeds { asks_nobody(old self, self, none) }
+  }
 
 fn Switchboard.new(take desks: List<Desk>, max_calls: Int) -> Switchboard {
   claim result.is_sound()
@@ -112,6 +116,18 @@ pub fn Switchboard.run_for_caller(
 ) -> EndedCall? {
   // **Hang-ups.** A call is only resolved by its caller's yes.
   claim if succeeds and result?.outcome is some(:resolved(_)) { command is :yes }
+
+  // **Credit.** A yes resolves the call just if they've been asked, and credits whoever was noted
+  // then.
+  claim if command is :yes and (old @calls).get(caller) is some(was) {
+    if was.resolver is some(post) {
+      succeeds and result?.outcome == :resolved(post)
+    } else {
+      fails :not_asked
+    }
+  }
+
+  claim if succeeds and command is :no { @calls.get(caller)?.resolver is none }
   claim if succeeds {
     if result is some(ended) {
       hands_over(old self, self, caller, ended)
@@ -190,6 +206,23 @@ pub fn Switchboard.run_for_agent(
     }
   }
 
+  // That command is RESOLVE, which sends the question to their own caller.
+  claim if command is :in_call(:resolve)
+      and (old @agents).get(line)?.status is some(:on_call(caller)) {
+    succeeds
+      and asks(old self, self, caller)
+      and Outboxes.tell(line: caller, notice: :confirm) called
+  } else {
+    fails or asks_nobody(old self, self, none)
+  }
+
+  // A transfer to another desk is never refused, and takes the question back.
+  claim if command is :in_call(:transfer(to))
+      and (old @agents).get(line)?.status is some(:on_call(caller))
+      and (old self).may_transfer(caller, to) {
+    succeeds and @has_arrived(caller, to)
+  }
+
   agent = copy (@agents.get(line) else return none)  // It was replaced, and they've been told.
   match (command, agent.status) {
     (:in_call(action), :on_call(caller)) => return @run_in_call(edit tx, caller, line, action)
@@ -244,6 +277,18 @@ fn Switchboard.run_in_call(
 
   claim if succeeds { keeps_records(old self, self) }
   claim if succeeds and (old self).is_sound() { @is_sound() and serves_in_order(old self, self) }
+
+  claim if command is :resolve {
+    succeeds
+      and asks(old self, self, caller)
+      and Outboxes.tell(line: caller, notice: :confirm) called
+  } else {
+    fails or asks_nobody(old self, self, none)
+  }
+
+  claim if command is :transfer(to) and (old self).may_transfer(caller, to) {
+    succeeds and @has_arrived(caller, to)
+  }
 
   speaker = @agents.at(line).speaker()
   match command {

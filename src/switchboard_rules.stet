@@ -123,6 +123,31 @@ spec fn serves_in_order(before: Switchboard, after: Switchboard) -> Bool {
   }
 }
 
+// No caller, apart from this one, has a question to answer that they didn't have before.
+spec fn asks_nobody(before: Switchboard, after: Switchboard, except: LineId?) -> Bool {
+  every caller: LineId {
+    if caller != except and after.calls.get(caller) is some(now) {
+      now.resolver is none or now.resolver == before.calls.get(caller)?.resolver
+    }
+  }
+}
+
+// A yes would now credit the call's desk if its agent is on the call, and otherwise the seniors.
+spec fn asks(before: Switchboard, after: Switchboard, caller: LineId) -> Bool {
+  asks_nobody(before, after, caller)
+    and before.calls.get(caller) is some(was)
+    and after.calls.get(caller) is some(now)
+    and if was.agent is none { now.resolver == :senior } else { now.resolver == :desk(was.desk) }
+}
+
+spec fn Switchboard.may_transfer(self, caller: LineId, to: Desk) -> Bool {
+  @desks.has(to) and @calls.get(caller)?.desk != to
+}
+
+spec fn Switchboard.has_arrived(self, caller: LineId, desk: Desk) -> Bool {
+  @calls.get(caller) is some(call) and call.desk == desk and call.resolver is none
+}
+
 // ## What the helpers do
 
 // Only this call's record has changed, and it's still there.
@@ -141,6 +166,7 @@ spec fn only_adds_staff(before: Switchboard, after: Switchboard, caller: LineId)
     and before.calls.get(caller) is some(was)
     and after.calls.get(caller) is some(now)
     and now.desk == was.desk
+    and now.resolver == was.resolver
     and (now.agent == was.agent
       or (was.agent is none
         and now.agent is some(agent)
