@@ -518,6 +518,103 @@ test "only managers see reports, and they don't take calls" {
   })
 }
 
+// ## Privacy
+
+// What each client has been sent.
+type Transcripts = Map<Text, Text>
+
+// Every command but HANGUP, and a line that isn't one.
+const every_command = """
+  PRESS 1
+  SAY Hello.
+  NO
+  YES
+  REPORT
+  QUEUES
+  HISTORY
+  READY
+  SAY How can I help?
+  RESOLVE
+  AWAY
+  TRANSFER law
+  TRANSFER housing
+  TRANSFER disability
+  DROP
+  """
+
+// Has each client try every command, and notes what they get.
+fn pry(edit transcripts: Transcripts, clients: [Str]) {
+  for client in clients {
+    transcripts.get_or_insert(client, "").add(send(client, every_command))
+  }
+}
+
+// Bob and Kim say these things once Ann has passed the call on. Returns what everyone else is sent,
+// while that call lasts and after it.
+fn overheard(secrets: [Text], ending: Str) -> Transcripts {
+  var transcripts = Transcripts()
+  with_relay(() => {
+    bring_kim_to_bob()
+    for name in ["hal", "dee", "sam", "meg"] { _ = log_in(name) }
+    for caller in ["lee", "mo"] { _ = dial(caller) }
+    _ = send("ned", "CALL")
+
+    began = checkpoint().at
+    for speaker in ["kim", "bob"] {
+      for words in secrets {
+        expect send(speaker, "SAY {words}").ends_with("OK\n")
+        for listener in ["kim", "bob"] { _ = receive(listener) }
+      }
+    }
+
+    // Talking takes time, which would otherwise show in how long the others have waited.
+    wait(2m - Duration.from_ms(checkpoint().at - began))
+
+    outsiders = ["lee", "mo", "ned", "ann", "hal", "dee", "sam", "meg"]
+    pry(edit transcripts, outsiders)
+    _ = send("bob", "RESOLVE")
+    expect send("kim", ending).contains("BYE")
+    transcripts["oz"] = dial("oz")
+    pry(edit transcripts, outsiders)
+    pry(edit transcripts, ["oz", "bob"])
+  })
+
+  transcripts
+}
+
+test "nobody off a call can tell what's said on it, or how much" {
+  ending = each("YES", "HANGUP")
+  silence = overheard([], ending)
+  expect silence["lee"].contains("SAID ann@housing How") and silence["meg"].contains("TOPIC")
+  expect silence["sam"].contains("HISTORY caller Hello.")
+
+  expect overheard(["My number is 42."], ending) == silence
+  expect overheard(List.filled(32, "x".repeat(3_996)), ending) == silence  // nearly all that fits
+}
+
+// Returns what's sent to all but the managers, after an earlier caller has ended their call so.
+fn seen_after(ending: Str) -> Transcripts {
+  var transcripts = Transcripts()
+  with_relay(() => {
+    for name in ["ann", "bob"] { _ = log_in(name) }
+    bring_to_confirmation("kim")
+    _ = send("kim", ending)
+    _ = send("bob", "DROP")
+
+    for name in ["hal", "sam", "zoe"] { transcripts[name] = log_in(name) }
+    transcripts["lee"] = dial("lee")
+    transcripts["mo"] = send("mo", "CALL")
+    _ = late_rent_counts()
+    pry(edit transcripts, ["lee", "mo", "hal", "sam", "stranger"])
+  })
+
+  transcripts
+}
+
+test "until a route changes, only a manager can tell how other calls ended" {
+  expect seen_after(each("HANGUP", "NO")) == seen_after("YES")
+}
+
 // ## Clients that stall
 
 test "a caller who stops partway through a yes is cut off, and counts as a hang-up" {
