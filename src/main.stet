@@ -9,10 +9,15 @@ import tasks
 import server/config
 import server/listener
 import server/saved_state
+import ./conversation { Conversation }
 import ./helpline { Helpline }
 import ./records { database }
-import ./switchboard { Live }
+import ./switchboard { Live, Switchboard }
 import ./talk
+
+// A conversation is only added to by SAY, and only read to someone who joins its call.
+claim never uses Conversation.add except [Switchboard.say]
+claim never uses Conversation.each_remark except [Switchboard.connect]
 
 data Options is cli.Cli {
   listen: net.Address,  // where callers and staff connect

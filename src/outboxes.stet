@@ -30,7 +30,15 @@ pub fn Outboxes.open(edit self) -> LineId {
 
 pub fn Outboxes.close(edit self, line: LineId) { @by_line.remove(line) }
 
+pub spec fn Outboxes.unsent(self, line: LineId) -> Outbox? { @by_line.get(line) }
+
+pub spec fn Outboxes.differs_only_at(self, before: Outboxes, line: LineId) -> Bool {
+  every other: LineId { other == line or @unsent(other) == before.unsent(other) }
+}
+
 pub fn Outboxes.tell(edit self, edit tx: Tx, line: LineId, notice: Notice) {
+  claim @differs_only_at(old self, line)
+
   edit outbox = @by_line.at_to_edit(line)
   if outbox.is_last { return }
   outbox.text.add(notice.encode())

@@ -50,6 +50,11 @@ pub type Switchboard {
   claim every pub method except [run_for_agent] {
     if succeeds { asks_nobody(old self, self, none) }
   }
+  // **Conversations.** Only SAY changes one. The two methods that run commands claim that
+  // themselves.
+  claim every pub method except [run_for_caller, run_for_agent] {
+    if (old self).is_sound() { keeps_conversations(old self, self, none) }
+  }
 
 fn Switchboard.new(take desks: List<Desk>, max_calls: Int) -> Switchboard {
   claim result.is_sound()
@@ -136,7 +141,15 @@ pub fn Switchboard.run_for_caller(
     }
   }
 
-  edit call = @calls.get_to_edit(caller) else return none  // It was dropped, and they've been told.
+  claim if succeeds {
+    if command is :say(_) {
+      stays_on_call(old self, self, caller)
+    } else {
+      keeps_conversations(old self, self, none)
+    }
+  }
+
+  call = @calls.get(caller) else return none  // It was dropped, and they've been told.
   match command {
     :press(_) => fail Refusal.no_such_choice
     :say(words) => @say(edit tx, caller, caller, Remark { speaker: :caller, words })
@@ -146,7 +159,7 @@ pub fn Switchboard.run_for_caller(
     }
     :no => {
       if call.resolver is none { fail Refusal.not_asked }
-      call.deny_resolved()
+      @calls.at_to_edit(caller).deny_resolved()
       @tell_call(edit tx, caller, :unresolved)
     }
     :hang_up => return @end_call(edit tx, caller, :hung_up)
@@ -221,6 +234,14 @@ pub fn Switchboard.run_for_agent(
       and (old @agents).get(line)?.status is some(:on_call(caller))
       and (old self).may_transfer(caller, to) {
     succeeds and @has_arrived(caller, to)
+  }
+
+  claim if succeeds {
+    if command is :in_call(:say(_)) and (old @agents).get(line)?.status is some(:on_call(caller)) {
+      stays_on_call(old self, self, caller)
+    } else {
+      keeps_conversations(old self, self, none)
+    }
   }
 
   agent = copy (@agents.get(line) else return none)  // It was replaced, and they've been told.
@@ -385,6 +406,12 @@ fn Switchboard.find_staff(edit self, edit tx: Tx, caller: LineId) {
 // ## Calls
 
 fn Switchboard.connect(edit self, edit tx: Tx, caller: LineId, line: LineId) {
+  // **Privacy.** It reads only this call's conversation, and only to those who are on the call.
+  claim before Conversation.each_remark(replayed, _) {
+    identical(some(replayed), (old @conversations).get(caller))
+  }
+
+  claim only_tells_call(old self, self, caller)
   claim changes_one_call(old self, self, caller)
   claim if (old self).could_answer(line, caller) { only_adds_staff(old self, self, caller) }
   claim has_new_status(old self, self, line, :on_call(caller))
@@ -404,8 +431,16 @@ fn Switchboard.connect(edit self, edit tx: Tx, caller: LineId, line: LineId) {
 
   call = @calls.at(caller)
   @outboxes.tell(edit tx, line, :call(call, waited: Clock.monotonic() - call.since))
-  @conversations.at(caller).each_remark(remark => @outboxes.tell(edit tx, line, :history(remark)))
+  spec greeted = @outboxes
+  @conversations.at(caller).each_remark(remark => {
+    invariant @outboxes.differs_only_at(greeted, line)
+
+    @outboxes.tell(edit tx, line, :history(remark))
+  })
+
   for other in call.staff() {
+    invariant @outboxes.differs_only_at(greeted, line)
+
     @outboxes.tell(edit tx, line, :joined(@agents.at(other).speaker()))
   }
 
@@ -415,6 +450,8 @@ fn Switchboard.connect(edit self, edit tx: Tx, caller: LineId, line: LineId) {
 }
 
 fn Switchboard.say(edit self, edit tx: Tx, caller: LineId, from: LineId, remark: Remark) {
+  claim if succeeds { stays_on_call(old self, self, caller) }
+
   if not @conversations.at_to_edit(caller).add(remark) { fail Refusal.conversation_full }
   for line in @lines_on_call(caller) {
     @outboxes.tell(edit tx, line, if line == from { :ok } else { :said(remark) })
@@ -478,6 +515,8 @@ fn Switchboard.end_call(edit self, edit tx: Tx, caller: LineId, outcome: Outcome
 }
 
 fn Switchboard.tell_call(edit self, edit tx: Tx, caller: LineId, notice: Notice) {
+  claim only_tells_call(old self, self, caller)
+
   for line in @lines_on_call(caller) { @outboxes.tell(edit tx, line, notice) }
 }
 

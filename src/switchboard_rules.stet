@@ -148,6 +148,40 @@ spec fn Switchboard.has_arrived(self, caller: LineId, desk: Desk) -> Bool {
   @calls.get(caller) is some(call) and call.desk == desk and call.resolver is none
 }
 
+// Each call that goes on has the conversation that it had, apart from this one, if it's given. A
+// new call has an empty one.
+spec fn keeps_conversations(before: Switchboard, after: Switchboard, except: LineId?) -> Bool {
+  every caller: LineId {
+    if caller != except and after.calls.has(caller) {
+      if before.calls.has(caller) {
+        identical(after.conversations.get(caller), before.conversations.get(caller))
+      } else {
+        identical(after.conversations.get(caller), some(Conversation()))
+      }
+    }
+  }
+}
+
+// Nothing is sent to anyone but the caller, and the staff who are now on their call.
+spec fn only_tells_call(before: Switchboard, after: Switchboard, caller: LineId) -> Bool {
+  every line: LineId {
+    line == caller
+      or after.is_staff_on(line, caller)
+      or after.outboxes.unsent(line) == before.outboxes.unsent(line)
+  }
+}
+
+// What's said changes nothing but that call's conversation, and what those on it are sent.
+spec fn stays_on_call(before: Switchboard, after: Switchboard, caller: LineId) -> Bool {
+  identical(after, Switchboard {
+    ..before,
+    outboxes: after.outboxes,
+    conversations: after.conversations,
+  })
+    and keeps_conversations(before, after, caller)
+    and only_tells_call(before, after, caller)
+}
+
 // ## What the helpers do
 
 // Only this call's record has changed, and it's still there.
