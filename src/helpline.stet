@@ -35,7 +35,16 @@ pub fn Menu.routes(self, parent: Topic? = none) -> List<Route> {
   routes
 }
 
+pub spec fn Helpline.lists(self, name: Name, post: Post) -> Bool {
+  match post {
+    :desk(desk) => @desks.get(desk) is some(agents) and agents.has(name)
+    :senior => @seniors.has(name)
+  }
+}
+
 pub fn Helpline.post_of(self, name: Name) -> Post? {
+  claim if result is some(post) { @lists(name, post) }
+
   for desk, agents in @desks {
     if agents.has(name) { return :desk(desk) }
   }

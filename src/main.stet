@@ -12,12 +12,17 @@ import server/saved_state
 import ./conversation { Conversation }
 import ./helpline { Helpline }
 import ./records { database }
+import ./report
 import ./switchboard { Live, Switchboard }
 import ./talk
 
 // A conversation is only added to by SAY, and only read to someone who joins its call.
 claim never uses Conversation.add except [Switchboard.say]
 claim never uses Conversation.each_remark except [Switchboard.connect]
+
+// Nothing gets around handle_connection's claims about who may do what.
+claim never uses Live except [talk.handle_connection]
+claim never uses report.rows except [talk.handle_connection]
 
 data Options is cli.Cli {
   listen: net.Address,  // where callers and staff connect

@@ -15,7 +15,7 @@ import ./outboxes
 import ./protocol { Farewell, Notice, Refusal }
 import ./records { database }
 import ./report
-import ./switchboard { Live }
+import ./switchboard { Live, Switchboard }
 
 const max_line_size = 4_096
 
@@ -32,7 +32,35 @@ pub const options: listener.Options = listener.Options {
 // have to answer them.
 pub fn max_calls() -> Int { min(10_000, options.effective_max_connections() / 4 * 3) }
 
+// This connection has sent that person's token.
+spec fn has_proved_name(name: Name) -> Bool {
+  any auth_throttle.verify_token_text(_, _, _) returned answer {
+    answer is :valid(owner) and owner == name
+  }
+}
+
+spec fn is_manager(helpline: Helpline) -> Bool {
+  any name in helpline.managers { has_proved_name(name) }
+}
+
 pub fn handle_connection(edit connection: Connection, helpline: Helpline, tokens: Tokens) {
+  // **Roles.** A report is only made for a manager, and staff only sign in at their own post.
+  claim before report.rows(_, _) { is_manager(helpline) }
+  claim before Switchboard.queues(_) { is_manager(helpline) }
+  claim before Switchboard.sign_in(_, _, name, post) {
+    has_proved_name(name) and helpline.lists(name, post)
+  }
+
+  // A connection only gives commands for its own line, and only collects that line's notices.
+  claim before Switchboard.run_for_agent(_, _, line, _) { Switchboard.sign_in returned line }
+  claim before Switchboard.run_for_caller(_, _, line, _) {
+    Switchboard.place_call returned some(line)
+  }
+
+  claim before Switchboard.collect(_, line) {
+    Switchboard.sign_in returned line or Switchboard.place_call returned some(line)
+  }
+
   connection.mark_idle()
   match protocol.parse_greeting(connection.read_line(max_line_size)) {
     some(:call) => serve_caller(edit connection, helpline)
