@@ -35,6 +35,7 @@ pub type Switchboard {
   claim every method except [place_call, sign_in] {
     @outboxes.lines_opened == old @outboxes.lines_opened
   }
+  // The calls and the staff agree on who is with whom, and no caller waits for someone who's ready.
   claim every pub method {
     if succeeds and (old self).is_sound() { @is_sound() }
   }
@@ -122,8 +123,7 @@ pub fn Switchboard.run_for_caller(
   // **Hang-ups.** A call is only resolved by its caller's yes.
   claim if succeeds and result?.outcome is some(:resolved(_)) { command is :yes }
 
-  // **Credit.** A yes resolves the call just if they've been asked, and credits whoever was noted
-  // then.
+  // **Credit.** A yes is refused unless they've been asked. It credits the post that RESOLVE noted.
   claim if command is :yes and (old @calls).get(caller) is some(was) {
     if was.resolver is some(post) {
       succeeds and result?.outcome == :resolved(post)
@@ -172,6 +172,8 @@ pub fn Switchboard.run_for_caller(
 
 // Returns the agent's line. It replaces any earlier one of theirs, whose connection may be dead.
 pub fn Switchboard.sign_in(edit self, edit tx: Tx, name: Name, post: Post) -> LineId {
+  claim @agents.get(result) == Agent { name, post }
+  claim if (old self).is_sound() { not (old @agents).has(result) }
   claim keeps_callers(old self, self, none)
 
   if @agents.keys_where((_, agent) => agent.name == name).first() is some(earlier) {
@@ -219,7 +221,7 @@ pub fn Switchboard.run_for_agent(
     }
   }
 
-  // That command is RESOLVE, which sends the question to their own caller.
+  // Only RESOLVE asks whether a question is resolved, and it asks this agent's own caller.
   claim if command is :in_call(:resolve)
       and (old @agents).get(line)?.status is some(:on_call(caller)) {
     succeeds
