@@ -11,6 +11,7 @@ import server/listener
 import server/saved_state
 import ./conversation { Conversation }
 import ./helpline { Helpline }
+import ./outboxes { Outboxes }
 import ./records { database }
 import ./report
 import ./switchboard { Live, Switchboard }
@@ -19,6 +20,9 @@ import ./talk
 // A conversation is only added to by SAY, and only read to someone who joins its call.
 claim never uses Conversation.add except [Switchboard.say]
 claim never uses Conversation.each_remark except [Switchboard.connect]
+
+// Only those two send a call's words, and each claims that it only sends to those on the call.
+claim never uses Outboxes.confide except [Outboxes.tell, Switchboard.say, Switchboard.connect]
 
 // Nothing gets around handle_connection's claims about who may do what.
 claim never uses Live except [talk.handle_connection]

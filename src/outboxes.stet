@@ -37,6 +37,14 @@ pub spec fn Outboxes.differs_only_at(self, before: Outboxes, line: LineId) -> Bo
 }
 
 pub fn Outboxes.tell(edit self, edit tx: Tx, line: LineId, notice: Notice) {
+  proved require not notice.quotes_a_call()
+  claim @differs_only_at(old self, line)
+
+  @confide(edit tx, line, notice)
+}
+
+// Like `tell`, but the notice may quote a call. A claim in main.stet limits who calls this.
+pub fn Outboxes.confide(edit self, edit tx: Tx, line: LineId, notice: Notice) {
   claim @differs_only_at(old self, line)
 
   edit outbox = @by_line.at_to_edit(line)

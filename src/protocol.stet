@@ -69,6 +69,8 @@ pub type Notice =
   | refused(Refusal)
   | bye(Farewell)
 
+pub spec fn Notice.quotes_a_call(self) -> Bool { self is :history(_) | :said(_) }
+
 // Splits a line into its first word and the rest.
 fn split_command(line: [u8]) -> (Str, Str?)? { (try line.utf8()).trim().cut(' ') }
 

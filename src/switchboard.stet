@@ -437,7 +437,7 @@ fn Switchboard.connect(edit self, edit tx: Tx, caller: LineId, line: LineId) {
   @conversations.at(caller).each_remark(remark => {
     invariant @outboxes.differs_only_at(greeted, line)
 
-    @outboxes.tell(edit tx, line, :history(remark))
+    @outboxes.confide(edit tx, line, :history(remark))
   })
 
   for other in call.staff() {
@@ -456,7 +456,7 @@ fn Switchboard.say(edit self, edit tx: Tx, caller: LineId, from: LineId, remark:
 
   if not @conversations.at_to_edit(caller).add(remark) { fail Refusal.conversation_full }
   for line in @lines_on_call(caller) {
-    @outboxes.tell(edit tx, line, if line == from { :ok } else { :said(remark) })
+    @outboxes.confide(edit tx, line, if line == from { :ok } else { :said(remark) })
   }
 }
 
@@ -517,6 +517,7 @@ fn Switchboard.end_call(edit self, edit tx: Tx, caller: LineId, outcome: Outcome
 }
 
 fn Switchboard.tell_call(edit self, edit tx: Tx, caller: LineId, notice: Notice) {
+  proved require not notice.quotes_a_call()
   claim only_tells_call(old self, self, caller)
 
   for line in @lines_on_call(caller) { @outboxes.tell(edit tx, line, notice) }

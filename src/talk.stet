@@ -83,7 +83,11 @@ pub fn send_goodbye(socket: net.Conn, reason: listener.EndReason) {
   _ = Net.write(socket, Notice.bye(farewell).encode())
 }
 
-fn send(edit connection: Connection, notice: Notice) { connection.send(notice.encode()) }
+fn send(edit connection: Connection, notice: Notice) {
+  proved require not notice.quotes_a_call()
+
+  connection.send(notice.encode())
+}
 
 fn refuse_long_line(edit connection: Connection) {
   connection.skip_line()
