@@ -79,18 +79,34 @@ The first line is `CALL` or `LOGIN token`, and anything else closes the connecti
 In a `TOPIC` line, `menu` is the desk that the menu names, `first` is where calls go today, and `best` is who has resolved the most. `misled` counts the resolved calls that the menu's desk didn't resolve, and `circles` counts the calls that were sent back to a desk.
 
 ## What's proved
-The first three are about the record that the relay keeps of a call, or of a topic.
+**Calls and queues,** after any series of commands and lost connections:
+- A caller never has an agent at a desk that they've left unless a senior is on the call too, and no desk that they've left is forgotten. They only wait for a senior at such a desk. Their agent and senior are signed in at those posts, and are on no other call.
+- Their waiting time is never restarted. A call only ends by a hang-up, a `YES`, or a `DROP` from someone on it.
+- Nobody is connected while an earlier caller waits in the same queue, and nobody waits for a post where someone is ready.
+- A transfer to another of the helpline's desks is never refused.
 
-- A call never has an agent at a desk that it has left unless it has a senior too, and it never forgets a desk that it has left. It only waits for a senior at such a desk.
-- A call's waiting time isn't restarted by a transfer, or by anyone joining or leaving.
+**Resolving:**
+- Only a caller's `YES` resolves a call. No hang-up, lost connection or agent's command does.
+- That `YES` is refused unless someone on their call has sent `RESOLVE`, with no transfer or `NO` since. While the question stands, it's accepted.
+- The credit goes to the call's desk if its agent was on the call at that `RESOLVE`, and otherwise to the seniors.
+
+**Counting and learning:**
+- Counting a call adds exactly one to its topic's count for that outcome, and changes no other outcome or topic. Only a call that a desk resolved is evidence.
 - A topic's learned desk changes exactly when a call is resolved at another desk that then has enough of the latest 100, and two thirds of them. The desk that's picked for a new call is the learned one if it's still in the helpline's file, and otherwise the menu's.
-- Only a caller's `YES` ends a call as resolved. No hang-up, lost connection or agent's command does. A call that ends any other way adds nothing to the resolved counts or to the evidence.
+- No write to the saved data lowers a count, changes a topic without counting just one call, adds evidence without a resolved call, or moves a route to a desk with fewer than two calls or two thirds. The store also checks these at each write.
+
+**Privacy and roles:**
+- `SAY` changes only its own call's conversation, and only sends to those on that call. No other command changes a conversation, and a new call's is empty. Earlier words are only sent when someone joins, and only to those on the call that they join.
+- A report or a list of queues is only made for a connection that sent a manager's token. Staff only sign in with their own token, at the post that lists them. A connection only gives commands as the caller or the agent that it is, and only collects their notices.
+
+**Where the proofs stop.** They run from a command that has been parsed to a notice that's ready to send, and say nothing of a command that panics. They rely on the libraries to drop a refused change, to store rows and to check tokens.
 
 ## What's only tested
-- That a caller keeps one record for their whole call, and that their yes does resolve it once they're asked.
-- That the right people are connected and let go, in the order that callers arrived, and that each gets all of their own call's conversation and no other. Random shifts compare this with a plain model.
-- Reading and writing the protocol, clients that stall, signing in and roles, the helpline's file, and the report.
-- That an ended call is counted once under its own topic, and that new calls follow what was learned, through races, crashes and a full disk.
+- That everyone is sent exactly the right lines and refusals. That includes the whole of their own call's conversation for whoever joins, and the waiting time that they're shown. Random shifts compare this with a plain model. They also check who is let go from a call, who has been ready longest, and that nothing but a transfer or a `NO` takes a question back.
+- That outsiders' replies don't depend on a call's words or their length, and that only managers' replies depend on the counts until a route changes. Scenes are played with different secrets, and compared byte for byte. How long a reply takes isn't compared.
+- That each ended call is passed on to be counted, once, and that new calls follow what was learned, through races, crashes and a full disk.
+- That "enough" is the number in the helpline's file, and 20 by default.
+- Reading and writing the protocol, clients that stall, the helpline's file, and the report's figures and order.
 - The built relay with a full queue, and with the longest conversations.
 
 That someone only joins a call from the post that it's waiting for is checked at run time, whenever anyone joins.
