@@ -43,6 +43,10 @@ pub type Switchboard {
   claim every pub method {
     if succeeds and (old self).is_sound() { keeps_records(old self, self) }
   }
+  // No caller comes or goes unnoticed. Each of these methods claims who it adds or hands over.
+  claim every pub method except [place_call, run_for_caller, run_for_agent, disconnect] {
+    keeps_callers(old self, self, none)
+  }
   // **First come, first served.** Nobody is connected ahead of an earlier caller in their queue.
   claim every pub method {
     if succeeds and (old self).is_sound() { serves_in_order(old self, self) }
@@ -122,6 +126,9 @@ pub fn Switchboard.run_for_caller(
 ) -> EndedCall? {
   // **Hang-ups.** A call is only resolved by its caller's yes.
   claim if succeeds and result?.outcome is some(:resolved(_)) { command is :yes }
+  claim if succeeds and result is some(ended) {
+    command is :yes or (command is :hang_up and ended.outcome is :hung_up)
+  }
 
   // **Credit.** A yes is refused unless they've been asked. It credits the post that RESOLVE noted.
   claim if command is :yes and (old @calls).get(caller) is some(was) {
@@ -174,7 +181,6 @@ pub fn Switchboard.run_for_caller(
 pub fn Switchboard.sign_in(edit self, edit tx: Tx, name: Name, post: Post) -> LineId {
   claim @agents.get(result) == Agent { name, post }
   claim if (old self).is_sound() { not (old @agents).has(result) }
-  claim keeps_callers(old self, self, none)
 
   if @agents.keys_where((_, agent) => agent.name == name).first() is some(earlier) {
     @sign_out(edit tx, earlier)
@@ -211,7 +217,10 @@ pub fn Switchboard.run_for_agent(
   line: LineId,
   command: AgentCommand,
 ) -> EndedCall? {
-  claim if succeeds and result is some(ended) { ended.outcome is :dropped }
+  claim if succeeds and result is some(ended) {
+    command is :in_call(:drop) and ended.outcome is :dropped
+  }
+
   claim if succeeds {
     if result is some(ended) {
       (old @agents).get(line)?.status is some(:on_call(caller))
@@ -292,7 +301,7 @@ fn Switchboard.run_in_call(
 ) -> EndedCall? {
   claim if succeeds {
     if result is some(ended) {
-      ended.outcome is :dropped and hands_over(old self, self, caller, ended)
+      command is :drop and ended.outcome is :dropped and hands_over(old self, self, caller, ended)
     } else {
       keeps_callers(old self, self, none)
     }
