@@ -195,6 +195,7 @@ pub fn Switchboard.sign_in(edit self, edit tx: Tx, name: Name, post: Post) -> Li
 
 fn Switchboard.sign_out(edit self, edit tx: Tx, line: LineId) {
   claim keeps_callers(old self, self, none) and keeps_records(old self, self)
+  claim asks_nobody(old self, self, none)
   claim if (old self).is_sound() { @is_sound() and serves_in_order(old self, self) }
 
   agent = copy @agents.at(line)
@@ -273,6 +274,7 @@ pub fn Switchboard.run_for_agent(
 
 fn Switchboard.make_ready(edit self, edit tx: Tx, line: LineId) {
   claim keeps_callers(old self, self, none) and keeps_records(old self, self)
+  claim asks_nobody(old self, self, none)
   claim if (old self).is_sound() and (old @agents).get(line)?.status == :away {
     @is_sound() and serves_in_order(old self, self)
   }
