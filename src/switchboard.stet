@@ -324,6 +324,14 @@ fn Switchboard.run_in_call(
     succeeds and @has_arrived(caller, to)
   }
 
+  claim if succeeds {
+    if command is :say(_) {
+      stays_on_call(old self, self, caller)
+    } else {
+      keeps_conversations(old self, self, none)
+    }
+  }
+
   speaker = @agents.at(line).speaker()
   match command {
     :say(words) => @say(edit tx, caller, line, Remark { speaker, words })
@@ -445,11 +453,8 @@ fn Switchboard.connect(edit self, edit tx: Tx, caller: LineId, line: LineId) {
   call = @calls.at(caller)
   @outboxes.tell(edit tx, line, :call(call, waited: Clock.monotonic() - call.since))
   spec greeted = @outboxes
-  @conversations.at(caller).each_remark(remark => {
-    invariant @outboxes.differs_only_at(greeted, line)
-
-    @outboxes.confide(edit tx, line, :history(remark))
-  })
+  @conversations.at(caller)
+    .each_remark(remark => { @outboxes.confide(edit tx, line, :history(remark)) })
 
   for other in call.staff() {
     invariant @outboxes.differs_only_at(greeted, line)
