@@ -147,24 +147,49 @@ fn serve_full_queue(port: net.Port) {
   if latest.dial() != "WAIT payments" { panic("the route didn't change") }
 }
 
-fn main() {
+// Callers who never answer the menu fill the relay, and the staff can still reach one who did.
+fn serve_past_full_menu(port: net.Port) {
+  var kim = connect(port), crowd = List<Client>()
+  _ = kim.dial()
+  loop {
+    var caller = connect(port)
+    caller.send("CALL")
+    if caller.receive() == "BYE busy" { break }
+    crowd.push(caller)
+  }
+
+  Console.print("{crowd.size} callers are in the menu")
+  var ann = log_in(port, "ann", "housing")
+  ann.take_call()
+  kim.hears(["JOINED ann@housing"])
+}
+
+// Runs `check` on a relay that has these variables as well as its tokens.
+fn with_relay<E>(variables: List<exec.EnvVar>, check: fn(net.Port) fails E) {
   program = Env.get("PROGRAM") else panic("PROGRAM isn't set")
   port = settings.port("PORT") else panic("PORT isn't set")
-  io.save("helpline.json", helpline)
   command =
     exec.any_program(program, ["--listen", "127.0.0.1:{port}", "--helpline", "helpline.json"])
   start = exec.Start {
     output: :pipe,
     error: :inherit,
-    settings: [exec.EnvVar { name: "TOKENS", value: "{tokens}" }],
+    settings: variables + [exec.EnvVar { name: "TOKENS", value: "{tokens}" }],
   }
 
   :started(server) = exec.start(command, start) else panic("the relay didn't start")
   if Exec.stream(server, :output)?.next() is none { panic("the relay didn't start") }
-
-  carry_longest_conversation(port, size: 4_092, count: 31)
-  carry_longest_conversation(port, size: 1, count: 1_351)
-  serve_full_queue(port)
-
+  check(port)
   if exec.stop(server, :term, 10s) is not :exited(0) { panic("the relay didn't stop cleanly") }
+}
+
+fn main() {
+  io.save("helpline.json", helpline)
+  with_relay([], port => {
+    carry_longest_conversation(port, size: 4_092, count: 31)
+    carry_longest_conversation(port, size: 1, count: 1_351)
+    serve_full_queue(port)
+  })
+
+  // Only 85 connections fit in this much memory.
+  with_relay([exec.EnvVar { name: "STET_MEMORY", value: "64M" }], serve_past_full_menu)
 }
