@@ -14,6 +14,7 @@ import ./helpline { Helpline }
 import ./outboxes { Outboxes }
 import ./records { database }
 import ./report
+import ./seats { Seating, Seats }
 import ./switchboard { Live, Switchboard }
 import ./talk
 
@@ -64,7 +65,7 @@ fn main() {
   tokens = config.tokens_from_env("TOKENS")
   data: Path = options.data?.path() else "data"
   with saved_state.Store = database.open_in(data) {
-    with Live = switchboard.new(helpline.desks.keys(), talk.max_calls()) {
+    with Live = switchboard.new(helpline.desks.keys()), Seats = Seating(talk.max_callers()) {
       database.upkeep().run(() => run_listener(options.listen, helpline, tokens))
     }
   }

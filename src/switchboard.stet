@@ -30,7 +30,6 @@ pub type Switchboard {
   conversations: Table<LineId, Conversation> = Table(),  // one for each call
   agents: Table<LineId, Agent> = Table(),
   desks: Frozen<List<Desk>>,
-  max_calls: Int,
 }
   claim every method except [place_call, sign_in] {
     @outboxes.lines_opened == old @outboxes.lines_opened
@@ -61,10 +60,10 @@ pub type Switchboard {
     if (old self).is_sound() { keeps_conversations(old self, self, none) }
   }
 
-fn Switchboard.new(take desks: List<Desk>, max_calls: Int) -> Switchboard {
+fn Switchboard.new(take desks: List<Desk>) -> Switchboard {
   claim result.is_sound()
 
-  Switchboard { desks: Frozen.of(desks), max_calls }
+  Switchboard { desks: Frozen.of(desks) }
 }
 
 fn Switchboard.visit_tables(edit self, edit visitor: Visitor) {
@@ -77,8 +76,8 @@ fn Switchboard.visit_tables(edit self, edit visitor: Visitor) {
   @agents.visit(edit visitor)
 }
 
-pub fn new(take desks: List<Desk>, max_calls: Int) -> SharedState<Switchboard> {
-  shared_state.new(Switchboard(desks, max_calls), Switchboard.visit_tables)
+pub fn new(take desks: List<Desk>) -> SharedState<Switchboard> {
+  shared_state.new(Switchboard(desks), Switchboard.visit_tables)
 }
 
 // ## Lines
@@ -93,23 +92,21 @@ pub fn Switchboard.refuse(edit self, edit tx: Tx, line: LineId, refusal: Refusal
 
 // ## Callers
 
-// Puts a new call in its desk's queue. Returns the caller's line, or none if there's no room.
-pub fn Switchboard.place_call(edit self, edit tx: Tx, topic: Topic, desk: Desk) -> LineId? {
-  claim (result is none) == ((old @calls).size() >= @max_calls)
+// Puts a new call in its desk's queue, and returns the caller's line.
+pub fn Switchboard.place_call(edit self, edit tx: Tx, topic: Topic, desk: Desk) -> LineId {
   claim keeps_callers(old self, self, result)
 
   // A new caller is behind all the others.
-  claim if (old self).is_consistent() and result is some(caller) {
-    @calls.get(caller) is some(placed)
+  claim if (old self).is_consistent() {
+    @calls.get(result) is some(placed)
       and placed.topic == topic
       and placed.desk == desk
       and placed.left.is_empty()
       and every other: LineId {
-        if (old @calls).has(other) { other < caller }
+        if (old @calls).has(other) { other < result }
       }
   }
 
-  if @calls.size() >= @max_calls { return none }
   caller = @outboxes.open()
   @calls.put(caller, Call(topic, desk, Clock.monotonic()))
   @conversations.put(caller, Conversation())

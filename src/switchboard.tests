@@ -34,7 +34,7 @@ data Person { post: Post, line: LineId }
 type Answer = done | refused(Refusal) | ended(topic: Text, left: List<Desk>, outcome: Outcome)
 
 type Shift {
-  board: Switchboard = Switchboard(desks, max_calls: 6),
+  board: Switchboard = Switchboard(desks),
   now: Int = 0,
   calls: List<ModelCall> = [],  // the earliest first
   ready: List<Name> = [],       // whoever has been ready longest first
@@ -190,9 +190,8 @@ fn Shift.sign_in(edit self, name: Name, post: Post) {
 
 fn Shift.place_call(edit self, desk: Desk) {
   var tx = Tx.for_test()
-  placed = @board.place_call(edit tx, "topic-{@now}", desk)
-  expect (placed is none) == (@calls.size == 6)
-  if placed is some(line) { @calls.push(ModelCall { line, placed_at: @now, desk }) }
+  line = @board.place_call(edit tx, "topic-{@now}", desk)
+  @calls.push(ModelCall { line, placed_at: @now, desk })
 }
 
 fn Shift.caller_does(edit self, index: Int, command: CallerCommand) {
@@ -226,7 +225,7 @@ fn Shift.take_random_step(edit self, edit rng: random.Rng) {
   person = @person(name)
   desk = pick(edit rng, desks)
   match rng.below(24) {
-    0..=2 => @place_call(desk)
+    0..=2 => if @calls.size < 6 { @place_call(desk) }
     3..=9 => @agent_does(name, :ready)
     10..=14 => @agent_does(name, :in_call(:transfer(if rng.below(9) == 0 { "law" } else { desk })))
     15..=16 => @agent_does(name, :in_call(:say(@pick_words(edit rng))))

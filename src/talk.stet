@@ -15,6 +15,7 @@ import ./outboxes
 import ./protocol { Farewell, Notice, Refusal }
 import ./records { database }
 import ./report
+import ./seats { Seats }
 import ./switchboard { Live, Switchboard }
 
 const max_line_size = 4_096
@@ -28,9 +29,8 @@ pub const options: listener.Options = listener.Options {
   limits: tasks.Limits { cpu: :per_slice(10s), memory: 16 << 20 },
 }
 
-// Callers may wait for as long as they like, so some connections are kept back for the staff who
-// have to answer them.
-pub fn max_calls() -> Int { min(10_000, options.effective_max_connections() / 4 * 3) }
+// At least a quarter of the connections are kept back for the staff.
+pub fn max_callers() -> Int { min(10_000, options.effective_max_connections() / 4 * 3) }
 
 // This connection has sent that person's token.
 spec fn has_proved_name(name: Name) -> Bool {
@@ -43,6 +43,11 @@ spec fn is_manager(helpline: Helpline) -> Bool {
   any name in helpline.managers { has_proved_name(name) }
 }
 
+// This connection has been given a caller's seat, or has sent someone's token.
+spec fn is_admitted() -> Bool {
+  Seats.reserve returned some(_) or auth_throttle.verify_token_text returned :valid(_)
+}
+
 pub fn handle_connection(edit connection: Connection, helpline: Helpline, tokens: Tokens) {
   // **Roles.** A report is only made for a manager, and staff only sign in at their own post.
   claim before report.rows(_, _) { is_manager(helpline) }
@@ -53,13 +58,14 @@ pub fn handle_connection(edit connection: Connection, helpline: Helpline, tokens
 
   // A connection only gives commands for its own line, and only collects that line's notices.
   claim before Switchboard.run_for_agent(_, _, line, _) { Switchboard.sign_in returned line }
-  claim before Switchboard.run_for_caller(_, _, line, _) {
-    Switchboard.place_call returned some(line)
+  claim before Switchboard.run_for_caller(_, _, line, _) { Switchboard.place_call returned line }
+  claim before Switchboard.collect(_, line) {
+    Switchboard.sign_in returned line or Switchboard.place_call returned line
   }
 
-  claim before Switchboard.collect(_, line) {
-    Switchboard.sign_in returned line or Switchboard.place_call returned some(line)
-  }
+  // **Room for the staff.** After its greeting, a client is only waited for if it's been admitted.
+  claim before Connection.read_line(_, _) { Connection.read_line never called or is_admitted() }
+  claim before Connection.read_line_or(_, _, _, _) { is_admitted() }
 
   connection.mark_idle()
   match protocol.parse_greeting(connection.read_line(max_line_size)) {
@@ -110,9 +116,9 @@ fn next_request(edit connection: Connection) -> List<u8> {
 fn serve_caller(edit connection: Connection, helpline: Helpline) {
   route =
     walk_menu(edit connection, helpline.menu) else return send(edit connection, :bye(:hung_up))
+  _seat = Seats.reserve() else return send(edit connection, :bye(:busy))
   desk = database.state().tally(route.topic).first_desk(route, helpline)
   caller = shared_state.change(Live, (board, tx) => board.place_call(edit tx, route.topic, desk))
-    else return send(edit connection, :bye(:busy))
 
   relay(edit connection, OpenLine { id: caller, threshold: helpline.calls_to_reroute }, request => {
     command = protocol.parse_caller_command(request) else fail Refusal.bad_command

@@ -1,0 +1,22 @@
+// Limits how many connections callers hold. They may stay for as long as they like, so some have to
+// be kept back for the staff who answer them.
+
+pub shared port Seats = Seating { reserve, release }
+
+// However a caller's connection ends, this is dropped, and that frees it for another.
+pub unique type Seat { number: Int } cleanup Seats.release(number)
+
+pub type Seating { size: Int, taken: Set<Int> = Set(), issued: Int = 0 }
+
+pub fn Seating.new(size: Int) -> Seating { Seating { size } }
+
+pub fn Seating.reserve(edit self) -> Seat? {
+  claim (result is none) == ((old @taken).size >= @size)
+
+  if @taken.size >= @size { return none }
+  @issued += 1
+  @taken.add(@issued)
+  Seat { number: @issued }
+}
+
+pub fn Seating.release(edit self, number: Int) { @taken.swap_remove(number) }
