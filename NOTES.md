@@ -34,6 +34,6 @@ SPEC.md leaves these open. Each has the answer that the program gives today.
 - The helpline's file and the tokens are read at startup.
 - A line can have 4,096 bytes. Words can't hold control characters, such as tabs, or marks that change the direction of text.
 - On one call, the caller and the staff can each say 128 KiB, counting 96 bytes extra for each line. More is refused, and nothing is forgotten.
-- The relay holds 10,000 calls, or three quarters of the connections that fit on the machine if that's fewer. Further callers get `BYE busy`.
+- The relay holds 10,000 callers, counting those in the menu, or three quarters of the connections that fit on the machine if that's fewer. A further `CALL` gets `BYE busy`, and the staff can still sign in.
 - Five minutes of silence close a connection that is before its greeting, in the menu, partway through a line, or a manager's.
 - A client that takes none of what's being sent to it for a minute is cut off. A line that's unfinished when a connection ends does nothing.

@@ -114,9 +114,9 @@ fn next_request(edit connection: Connection) -> List<u8> {
 // ## Callers
 
 fn serve_caller(edit connection: Connection, helpline: Helpline) {
+  _seat = Seats.reserve() else return send(edit connection, :bye(:busy))
   route =
     walk_menu(edit connection, helpline.menu) else return send(edit connection, :bye(:hung_up))
-  _seat = Seats.reserve() else return send(edit connection, :bye(:busy))
   desk = database.state().tally(route.topic).first_desk(route, helpline)
   caller = shared_state.change(Live, (board, tx) => board.place_call(edit tx, route.topic, desk))
 

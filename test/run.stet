@@ -39,6 +39,16 @@ fn Client.hears(edit self, lines: [Str]) {
   }
 }
 
+// Returns false if the relay is busy.
+fn Client.enter_menu(edit self) -> Bool {
+  @send("CALL")
+  answer = @receive()
+  if answer == "BYE busy" { return false }
+  if answer != "ASK 1 Why?" { panic("a new caller got {answer}") }
+  @hears(["CHOICE 1 Rent"])
+  true
+}
+
 // Goes through the menu, and returns the line that follows it.
 fn Client.dial(edit self) -> Text {
   @send("CALL\nPRESS 1")
@@ -104,9 +114,10 @@ fn fill_queue(port: net.Port) -> List<Client> {
     batch = List.filled_by(100, _ => connect(port))
     for client in take batch {
       var caller = client
-      answer = caller.dial()
-      if answer == "BYE busy" { return callers }
-      if answer != "WAIT housing" or callers.size == 10_000 { panic("a new caller got {answer}") }
+      if not caller.enter_menu() { return callers }
+      if callers.size == 10_000 { panic("the relay took too many callers") }
+      caller.send("PRESS 1")
+      caller.hears(["WAIT housing"])
       callers.push(caller)
     }
   }
@@ -150,11 +161,10 @@ fn serve_full_queue(port: net.Port) {
 // Callers who never answer the menu fill the relay, and the staff can still reach one who did.
 fn serve_past_full_menu(port: net.Port) {
   var kim = connect(port), crowd = List<Client>()
-  _ = kim.dial()
+  if kim.dial() != "WAIT housing" { panic("the first caller didn't get through") }
   loop {
     var caller = connect(port)
-    caller.send("CALL")
-    if caller.receive() == "BYE busy" { break }
+    if not caller.enter_menu() { break }
     crowd.push(caller)
   }
 
@@ -162,14 +172,27 @@ fn serve_past_full_menu(port: net.Port) {
   var ann = log_in(port, "ann", "housing")
   ann.take_call()
   kim.hears(["JOINED ann@housing"])
+
+  // One who gives up makes room for just one more.
+  crowd[0].send("HANGUP")
+  crowd[0].hears(["BYE hung_up"])
+  var lee = connect(port), mo = connect(port)
+  if lee.dial() != "WAIT housing" { panic("the seat wasn't freed") }
+  if mo.enter_menu() { panic("two callers got one seat") }
 }
 
-// Runs `check` on a relay that has these variables as well as its tokens.
-fn with_relay<E>(variables: List<exec.EnvVar>, check: fn(net.Port) fails E) {
+// Runs `check` on a relay with this data folder, and these variables as well as its tokens.
+fn with_relay<E>(data: Literal, variables: List<exec.EnvVar>, check: fn(net.Port) fails E) {
   program = Env.get("PROGRAM") else panic("PROGRAM isn't set")
   port = settings.port("PORT") else panic("PORT isn't set")
-  command =
-    exec.any_program(program, ["--listen", "127.0.0.1:{port}", "--helpline", "helpline.json"])
+  command = exec.any_program(program, [
+    "--listen",
+    "127.0.0.1:{port}",
+    "--helpline",
+    "helpline.json",
+    "--data",
+    data,
+  ])
   start = exec.Start {
     output: :pipe,
     error: :inherit,
@@ -184,12 +207,12 @@ fn with_relay<E>(variables: List<exec.EnvVar>, check: fn(net.Port) fails E) {
 
 fn main() {
   io.save("helpline.json", helpline)
-  with_relay([], port => {
+  with_relay("large", [], port => {
     carry_longest_conversation(port, size: 4_092, count: 31)
     carry_longest_conversation(port, size: 1, count: 1_351)
     serve_full_queue(port)
   })
 
   // Only 85 connections fit in this much memory.
-  with_relay([exec.EnvVar { name: "STET_MEMORY", value: "64M" }], serve_past_full_menu)
+  with_relay("small", [exec.EnvVar { name: "STET_MEMORY", value: "64M" }], serve_past_full_menu)
 }
