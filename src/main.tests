@@ -641,6 +641,15 @@ test "a caller who leaves partway through a yes counts as a hang-up" {
   })
 }
 
+test "an agent partway through a line that's too long is still told of their caller" {
+  with_relay(() => {
+    log_in_ready(["ann"])
+    _ = write_bytes("ann", "x".repeat(5_000), 1s)
+    expect dial("kim") == "JOINED ann@housing\n"
+    expect receive("ann") == "CALL rent/late desk=housing waited=0\n"
+  })
+}
+
 test "an agent who stops reading is cut off, and the next one gets all that was said" {
   with_relay(() => {
     log_in_ready(["ann", "hal"])
