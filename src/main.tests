@@ -650,6 +650,33 @@ test "an agent partway through a line that's too long is still told of their cal
   })
 }
 
+// Sends a SAY in pieces of these sizes, and checks that Kim is sent what Ann says after each.
+fn say_in_pieces(sizes: [Int], ending: Str) {
+  with_relay(() => {
+    log_in_ready(["ann"])
+    _ = dial("kim")
+    for piece in ["SAY "] + sizes.map(size => "x".repeat(size)) {
+      expect write_bytes("kim", piece, 1s).bytes().is_empty()
+      _ = send("ann", "SAY Hello?")
+      expect receive("kim") == "SAID ann@housing Hello?\n"
+    }
+
+    fits = "SAY ".size + sizes.sum() + ending.trim().size <= 4_096
+    expect send("kim", ending) == if fits { "OK\n" } else { "ERR too_long\n" }
+    expect send("kim", "NO") == "ERR not_asked\n"
+  })
+}
+
+type PieceSize = Int where 0 <= it <= 10_000
+
+test "an unfinished line of any size holds up no notice" (sizes: [PieceSize; 3]) {
+  say_in_pieces(sizes.map(size => Int(size)), ".")
+}
+
+test "a line has one answer, and its end never runs as a command, wherever the limit falls" {
+  say_in_pieces([each(4_086, 4_087, 4_092, 4_093, 8_188)], each("HANGUP", "\r"))
+}
+
 test "an agent who stops reading is cut off, and the next one gets all that was said" {
   with_relay(() => {
     log_in_ready(["ann", "hal"])
