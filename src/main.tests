@@ -618,10 +618,11 @@ test "until a route changes, only a manager can tell how other calls ended" {
 // ## Clients that stall
 
 test "a caller who stops partway through a yes is cut off, and counts as a hang-up" {
+  unfinished = "YES".pad_end(each(3, 4_097, 8_192))
   with_relay(() => {
     for agent in ["ann", "bob"] { _ = log_in(agent) }
     bring_to_confirmation("kim")
-    _ = write_bytes("kim", "YES", 1s)
+    _ = write_bytes("kim", unfinished, 1s)
     wait(4m)
     expect receive("bob") == ""
     wait(1m)

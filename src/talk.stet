@@ -95,17 +95,13 @@ fn send(edit connection: Connection, notice: Notice) {
   connection.send(notice.encode())
 }
 
-fn refuse_long_line(edit connection: Connection) {
-  connection.skip_line()
-  send(edit connection, :refused(:too_long))
-}
-
 // Reads the next line of a client who isn't on the switchboard.
 fn next_request(edit connection: Connection) -> List<u8> {
   loop {
     connection.mark_idle()
     return connection.read_line(max_line_size) catch :too_long {
-      refuse_long_line(edit connection)
+      connection.skip_line()
+      send(edit connection, :refused(:too_long))
       continue
     }
   }
@@ -214,22 +210,32 @@ fn relay(
 
   // A client may only be waiting. TCP keepalive drops a dead one.
   connection.idle_timeout = forever
+  var is_too_long = false  // whether the request that's arriving has passed the limit
   loop {
     outbox = shared_state.change(Live, (board, _) => board.collect(id))
     connection.send(outbox.text)
     if outbox.is_last { return }
 
     connection.mark_idle()
-    request = connection.read_line_or(
+    received = connection.read_line_or(
       max_line_size,
       outboxes.news_for(id),
       () => shared_state.read(Live, board => board.has_news(id)),
     ) catch :too_long {
-      refuse_long_line(edit connection)
+      // Drop it a piece at a time, since no notice could be sent while waiting for its end.
+      connection.skip(max_line_size)
+      is_too_long = true
       continue
     }
 
-    ended = run(request else continue) catch refusal {
+    request = received else continue
+    if is_too_long {
+      is_too_long = false
+      send(edit connection, :refused(:too_long))
+      continue
+    }
+
+    ended = run(request) catch refusal {
       shared_state.change(Live, (board, tx) => board.refuse(edit tx, id, refusal))
       continue
     }
