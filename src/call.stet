@@ -23,7 +23,10 @@ pub type Call {
   claim if @resolver is some(:desk(desk)) { desk == @desk }
 
 pub type Outcome = resolved(by: Post) | hung_up | dropped
-pub data EndedCall { call: Call, outcome: Outcome }
+pub type EndedCall { pub readonly call: Call, pub readonly outcome: Outcome }
+
+// A claim in main.stet limits who calls this.
+pub fn EndedCall.new(take call: Call, outcome: Outcome) -> EndedCall { EndedCall { call, outcome } }
 
 pub fn Call.new(topic: Topic, desk: Desk, since: MonotonicTime) -> Call {
   claim result.left.is_empty() and result.desk == desk and result.since == since

@@ -9,6 +9,7 @@ import tasks
 import server/config
 import server/listener
 import server/saved_state
+import ./call { EndedCall }
 import ./conversation { Conversation }
 import ./helpline { Helpline }
 import ./outboxes { Outboxes }
@@ -24,6 +25,10 @@ claim never uses Conversation.each_remark except [Switchboard.connect]
 
 // Only those two send a call's words, and each claims that it only sends to those on the call.
 claim never uses Outboxes.confide except [Outboxes.tell, Switchboard.say, Switchboard.connect]
+
+// Only the switchboard says how a call ended, so a hang-up can't become a resolution on its way to
+// being counted.
+claim never uses EndedCall.new except [Switchboard.end_call]
 
 // Nothing gets around handle_connection's claims about who may do what.
 claim never uses Live except [talk.handle_connection]

@@ -12,5 +12,5 @@ pub fn sample_helpline() -> Helpline { json.decode_strict<Helpline>(helpline_fil
 pub fn ended_call(topic: Topic, desks: [Desk], outcome: Outcome) -> EndedCall {
   var call = Call(topic, desks[0], Clock.monotonic())
   for desk in desks[1..] { _ = call.transfer(desk) }
-  EndedCall { call, outcome }
+  EndedCall(call, outcome)
 }

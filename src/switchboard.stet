@@ -526,7 +526,7 @@ fn Switchboard.end_call(edit self, edit tx: Tx, caller: LineId, outcome: Outcome
   if call.senior is some(senior) { @release(edit tx, senior, parting) }
   if call.agent is some(agent) { @release(edit tx, agent, parting) }
   @outboxes.tell(edit tx, caller, :bye(farewell))
-  EndedCall { call, outcome }
+  EndedCall(call, outcome)
 }
 
 fn Switchboard.tell_call(edit self, edit tx: Tx, caller: LineId, notice: Notice) {
