@@ -427,6 +427,23 @@ test "calls go on while the disk is full, and learning resumes afterward" {
   })
 }
 
+test "a disk that hangs holds up nobody but whoever ends a call, and loses no count" {
+  with_relay(() => {
+    bring_kim_to_bob()
+    set_disk_fault(:slow(40s))
+    _ = send("bob", "DROP")
+    expect receive("kim") == "BYE dropped\n"
+    expect dial("lee") == "JOINED ann@housing\n"
+    close("lee")
+    expect receive("ann").ends_with("END hung_up\n")
+
+    wait(3m)
+    set_disk_fault(:ok)
+    expect receive("bob") == "END dropped\n"
+    expect late_rent_counts().ends_with(" hang_ups=1 dropped=1")
+  })
+}
+
 test "whatever fails while a call is saved, it isn't counted twice" {
   with_relay(() => {
     for agent in ["ann", "bob"] { _ = log_in(agent) }
