@@ -5,10 +5,16 @@ SPEC.md leaves these open. Each has the answer that the program gives today.
 
 - **Is a call spoken or typed?** Typed, as lines of text over TCP.
 - **Who says that a call is resolved?** An agent asks, and the caller has to say yes. Otherwise an agent could resolve a call whose caller had just gone. So a satisfied caller who leaves without answering counts as a hang-up.
+- **How long does `CONFIRM` stand?** Until a transfer or a `NO`, even if the talk goes on, and staff who join meanwhile aren't told of it. So a `YES` that's meant for a later question ends the call. If a senior asked before the desk's agent joined, the desk gets no credit. The alternative is to take it back whenever the staff speak, join or leave.
+- **Is someone who calls back the same caller?** No, since callers give no name. After a `DROP` or a lost connection they start afresh: at the back of the queue, and perhaps alone at a desk that they'd left. The alternative is a code that resumes a call.
 - **How much evidence is enough?** Of a topic's latest 100 calls that a desk resolved, one desk needs at least 20, and at least two thirds. The helpline's file can change the 20.
 - **Who is on a joint call?** The caller, a senior, and an agent of the desk that they go back to. The agent who made the transfer is let go.
 - **What if no senior is free, or a desk has nobody signed in?** The caller waits for one, with no time limit. While they wait for a senior, the desk serves other callers.
-- **What makes a menu choice misleading?** Its calls are resolved at desks other than the one that the menu names.
+- **What makes a menu choice misleading?** Its calls are resolved, but not by the desk that the menu names. That includes those that a senior resolves alone.
+- **What if an agent goes silent?** Their caller stays with them for as long as they're connected. The alternative is a time limit, after which the caller gets the next agent.
+- **May one client take all the callers' places?** Yes, since behind a tunnel every caller has the same address. The alternative is a quota for each address.
+- **How often can a call be transferred?** Without limit. Each transfer lengthens the call's record and its `left=` list, so tens of thousands on one call slow the relay down. The alternative is to refuse them past some number.
+- **Does ending a call wait for the disk?** Yes. Whoever sends `YES`, `HANGUP` or `DROP` gets no more answers until the count is saved or has failed. If the disk hangs, other calls go on, but callers who have left still count toward the relay's limit. The alternative is to answer first, and lose the count if the relay then stops.
 
 ## Rules that must always hold
 1. I'm never sent back alone to a desk that I've already left. A senior is with me.
@@ -17,6 +23,7 @@ SPEC.md leaves these open. Each has the answer that the program gives today.
 4. The desk that gets a question first changes only after enough resolved calls support it.
 5. If I hang up, my call never counts as resolved.
 6. Only agents and seniors can take my call, and only managers see the reports.
+7. However many people are calling, the staff can still sign in to answer me.
 
 ## Other rules
 - A caller's place and waiting time date from their last menu answer.
@@ -25,15 +32,14 @@ SPEC.md leaves these open. Each has the answer that the program gives today.
 - A senior who joins a call stays through any later transfers, and can do all that its agent can.
 - If an agent is cut off, the caller keeps their place for the same desk. If a senior is cut off at a desk that the caller had left, its agent is let go, and the caller waits for another senior.
 - Signing in again ends an agent's earlier connection, as if they had been cut off.
-- A transfer or a `NO` takes back `CONFIRM`.
 - A joint call is credited to its desk. One that a senior resolves with no desk's agent on it is evidence for no desk. The latest `RESOLVE` settles that, whoever joins or is cut off before the caller answers.
 - A learned desk stays until another's evidence is strong, even if the menu is edited. If it's no longer in the helpline's file, calls go to the menu's desk. Renaming a choice starts its topics afresh.
 - The report ranks topics by `misled / (resolved + 10)`, over all of their calls.
 - A hang-up in the menu isn't counted, and nor is a call that a shutdown cuts off.
 - If the disk fails, calls go on. Those that end meanwhile may not be counted, which is logged.
-- The helpline's file and the tokens are read at startup.
-- A line can have 4,096 bytes. Words can't hold control characters, such as tabs, or marks that change the direction of text.
+- The helpline's file and the tokens are read at startup. Someone in the file who has no token can't sign in, and the relay starts even if that's every senior.
+- A line can have 4,096 bytes, and a longer one is refused when it ends. An unfinished line holds up nothing that's sent to its client. Words can't hold control characters, such as tabs, or marks that change the direction of text.
 - On one call, the caller and the staff can each say 128 KiB, counting 96 bytes extra for each line. More is refused, and nothing is forgotten.
-- The relay holds 10,000 callers, counting those in the menu, or three quarters of the connections that fit on the machine if that's fewer. A further `CALL` gets `BYE busy`, and the staff can still sign in.
+- The relay holds 10,000 callers, counting those in the menu, or three quarters of the connections that fit on the machine if that's fewer. A further `CALL` gets `BYE busy`.
 - Five minutes of silence close a connection that is before its greeting, in the menu, partway through a line, or a manager's.
-- A client that takes none of what's being sent to it for a minute is cut off. A line that's unfinished when a connection ends does nothing.
+- A client that stops reading is cut off once the network's buffers have been full for a minute or two. They can hold a whole conversation. A line that's unfinished when a connection ends does nothing.

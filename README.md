@@ -12,9 +12,9 @@ A caller answers a menu, and is connected to an agent. Each transfer takes along
 - **TOKENS** has a token for each member of staff. Outside a demo, make each from 16 random bytes.
 - **data** keeps the counts and the learned routes. Conversations are never saved, and a restart ends the calls in progress.
 
-It holds up to 10,000 calls. Those take about 130 MB, or 1.7 GB if every caller says as much as they may.
+It holds up to 10,000 callers, counting those in the menu. Those take about 130 MB, or 1.7 GB if every caller says as much as they may.
 
-The relay doesn't encrypt, so put it behind a TLS tunnel on any network that you don't trust.
+The relay doesn't encrypt, so put it behind a TLS tunnel on any network that you don't trust. Run the tunnel on the same machine or a private network, since a nearly full relay limits each public address.
 
 ## A call that goes in a circle
 Connect once for each person, as with `nc 127.0.0.1 7000`. Lines with `>` are typed, and those with `<` are some of what arrives.
@@ -86,7 +86,7 @@ In a `TOPIC` line, `menu` is the desk that the menu names, `first` is where call
 - A transfer to another of the helpline's desks is never refused.
 
 **Resolving:**
-- Only a caller's `YES` resolves a call. No hang-up, lost connection or agent's command does.
+- Only a caller's `YES` resolves a call. No hang-up, lost connection or agent's command does, and a call's outcome can't be changed on its way to being counted.
 - That `YES` is refused unless someone on their call has sent `RESOLVE`, with no transfer or `NO` since. While the question stands, it's accepted.
 - The credit goes to the call's desk if its agent was on the call at that `RESOLVE`, and otherwise to the seniors.
 
@@ -98,15 +98,17 @@ In a `TOPIC` line, `menu` is the desk that the menu names, `first` is where call
 **Privacy and roles:**
 - `SAY` changes only its own call's conversation, and only sends to those on that call. No other command changes a conversation, and a new call's is empty. Earlier words are only sent when someone joins, and only to those on the call that they join.
 - A report or a list of queues is only made for a connection that sent a manager's token. Staff only sign in with their own token, at the post that lists them. A connection only gives commands as the caller or the agent that it is, and only collects their notices.
+- After its first line, a connection's commands are only read if it was given one of the callers' limited places, or has sent a valid token.
 
 **Where the proofs stop.** They run from a command that has been parsed to a notice that's ready to send, and say nothing of a command that panics. They rely on the libraries to drop a refused change, to store rows and to check tokens.
 
 ## What's only tested
-- That everyone is sent exactly the right lines and refusals. That includes the whole of their own call's conversation for whoever joins, and the waiting time that they're shown. Random shifts compare this with a plain model. They also check who is let go from a call, who has been ready longest, and that nothing but a transfer or a `NO` takes a question back.
+- That everyone is sent exactly the right lines and refusals. That includes the whole of their own call's conversation for whoever joins, and the waiting time that they're shown. Random shifts compare this with a plain model. They also check who is let go from a call, who has been ready longest, that only `TRANSFER` moves a call, and that nothing but a transfer or a `NO` takes a question back.
 - That outsiders' replies don't depend on a call's words or their length, and that only managers' replies depend on the counts until a route changes. Scenes are played with different secrets, and compared byte for byte. How long a reply takes isn't compared.
-- That each ended call is passed on to be counted, once, and that new calls follow what was learned, through races, crashes and a full disk.
+- That each ended call is passed on to be counted, once, and that new calls follow what was learned, through races, crashes and a disk that's full or hangs.
 - That "enough" is the number in the helpline's file, and 20 by default.
+- That a lost connection ends only its own call, or its own part in one.
 - Reading and writing the protocol, clients that stall, the helpline's file, and the report's figures and order.
-- The built relay with a full queue, and with the longest conversations.
+- The built relay with the longest conversations, and with a full queue or a full menu. That includes that the staff can still sign in, and that a caller holds their place until they leave.
 
 That someone only joins a call from the post that it's waiting for is checked at run time, whenever anyone joins.
