@@ -98,7 +98,7 @@ In a `TOPIC` line, `menu` is the desk that the menu names, `first` is where call
 **Privacy and roles:**
 - `SAY` changes only its own call's conversation, and only sends to those on that call. No other command changes a conversation, and a new call's is empty. Earlier words are only sent when someone joins, and only to those on the call that they join.
 - A report or a list of queues is only made for a connection that sent a manager's token. Staff only sign in with their own token, at the post that lists them. A connection only gives commands as the caller or the agent that it is, and only collects their notices.
-- After its first line, a connection's commands are only read if it was given one of the callers' limited places, or has sent a valid token.
+- After its first line, a connection's commands are only read if it was given one of the callers' places, or has sent a valid token.
 
 **Where the proofs stop.** They run from a command that has been parsed to a notice that's ready to send, and say nothing of a command that panics. They rely on the libraries to drop a refused change, to store rows and to check tokens.
 
@@ -109,6 +109,6 @@ In a `TOPIC` line, `menu` is the desk that the menu names, `first` is where call
 - That "enough" is the number in the helpline's file, and 20 by default.
 - That a lost connection ends only its own call, or its own part in one.
 - Reading and writing the protocol, clients that stall, the helpline's file, and the report's figures and order.
-- The built relay with the longest conversations, and with a full queue or a full menu. That includes that the staff can still sign in, and that a caller holds their place until they leave.
+- The built relay with the longest conversations, and with a full queue or a full menu. That includes the limit on callers, that the staff can still sign in, and that a caller holds their place until they leave.
 
 That someone only joins a call from the post that it's waiting for is checked at run time, whenever anyone joins.
