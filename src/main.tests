@@ -344,6 +344,81 @@ test "a transfer takes back the question" {
   })
 }
 
+// Kim calls, and Ann takes the call.
+fn bring_kim_to_ann() {
+  _ = dial("kim")
+  _ = log_in("ann")
+  expect send("ann", "READY") == "OK\nCALL rent/late desk=housing waited=0\n"
+  expect receive("kim") == "JOINED ann@housing\n"
+}
+
+// Takes Kim to payments and back, where Sam joins. Ann is left away.
+fn bring_kim_back_to_sam() {
+  log_in_ready(["sam"])
+  bring_kim_to_bob()
+  _ = send("ann", "AWAY")
+  _ = send("bob", "TRANSFER housing")
+  for client in ["kim", "sam"] { expect receive(client).ends_with("WAIT housing\n") }
+}
+
+test "a yes to the agent's next question doesn't resolve the call" {
+  with_relay(() => {
+    bring_kim_to_ann()
+    expect send("ann", "RESOLVE") == confirm
+    reply = send("ann", "SAY Is your postcode AB1?")
+    expect send("kim", "YES")
+      == "{confirm}WITHDRAWN\nSAID ann@housing Is your postcode AB1?\nERR not_asked\n"
+    expect reply == "WITHDRAWN\nOK\n"
+    expect late_rent_counts().contains(" resolved=0 ")
+
+    expect send("ann", "SAY Thanks.\nRESOLVE") == "OK\n{confirm}"
+    expect send("kim", "YES") == "SAID ann@housing Thanks.\n{confirm}BYE resolved\n"
+    expect late_rent_counts().contains(" resolved=1 misled=0 ")
+  })
+}
+
+test "an agent who joins is told of the senior's question, and takes it back by speaking" {
+  with_relay(() => {
+    bring_kim_back_to_sam()
+    expect send("sam", "RESOLVE") == confirm
+    expect receive("kim") == confirm
+    expect send("ann", "READY")
+      == "OK\nCALL rent/late desk=housing waited=1 left=housing,payments\n"
+        + "HISTORY caller It's late.\nJOINED sam@senior\n{confirm}"
+    for other in ["kim", "sam"] { expect receive(other) == "JOINED ann@housing\n" }
+
+    expect send("ann", "SAY Do you rent from the council?") == "WITHDRAWN\nOK\n"
+    for other in ["kim", "sam"] {
+      expect receive(other) == "WITHDRAWN\nSAID ann@housing Do you rent from the council?\n"
+    }
+
+    expect send("kim", "YES") == "ERR not_asked\n"
+    _ = send("ann", "RESOLVE")
+    expect send("kim", "YES") == "{confirm}BYE resolved\n"
+    expect late_rent_counts().contains(" best=housing resolved=1 misled=0 transfers=2 circles=1 ")
+  })
+}
+
+test "the question stands after a refused command, and after the caller's own words" {
+  with_relay(() => {
+    bring_kim_to_ann()
+    expect send("ann", "RESOLVE\nTRANSFER housing") == "{confirm}ERR same_desk\n"
+    expect send("kim", "SAY Thank you.") == "{confirm}OK\n"
+    expect send("kim", "YES") == "BYE resolved\n"
+  })
+}
+
+test "a caller needn't queue again to say yes" {
+  with_relay(() => {
+    bring_kim_to_ann()
+    _ = send("ann", "RESOLVE")
+    close("ann")
+    expect receive("kim") == "{confirm}LEFT ann@housing\nWAIT housing\n"
+    expect send("kim", "YES") == "BYE resolved\n"
+    expect late_rent_counts().contains(" best=housing resolved=1 ")
+  })
+}
+
 test "an agent can end a call without resolving it" {
   with_relay(() => {
     bring_kim_to_bob()
