@@ -54,6 +54,10 @@ pub type Switchboard {
   claim every pub method except [run_for_agent] {
     if succeeds { asks_nobody(old self, self, none) }
   }
+  // **The last word.** The staff never add to a conversation and leave its question standing.
+  claim every pub method except [run_for_caller] {
+    if succeeds and (old self).is_sound() { talks_over_no_question(old self, self) }
+  }
   // **Conversations.** Only SAY changes one. The two methods that run commands claim that
   // themselves.
   claim every pub method except [run_for_caller, run_for_agent] {

@@ -5,6 +5,7 @@ import tasks
 import ./names { Phrase }
 
 const desks: List<Desk> = ["housing", "payments", "appeals"]
+const confirm = "CONFIRM Is your question resolved? YES or NO"
 
 // Two of these don't fit in one side of a conversation.
 const speech: Phrase = "x".repeat(70_000)
@@ -22,6 +23,11 @@ data ModelCall {
 }
 
 fn ModelCall.topic(self) -> Text { "topic-{@placed_at}" }
+
+fn ModelCall.missing(self) -> Post? {
+  if @agent is not none { return none }
+  if @senior is none and @left.has(@desk) { :senior } else { :desk(@desk) }
+}
 
 fn ModelCall.has_room(self, who: Str, words: Str) -> Bool {
   side = @said.filter(((other, _)) => (other == "caller") == (who == "caller"))
@@ -65,8 +71,14 @@ fn Shift.send_to_call(edit self, index: Int, text: Str) {
 fn Shift.say(edit self, index: Int, from: LineId, who: Str, words: Str) -> Answer {
   if not @calls[index].has_room(who, words) { return :refused(:conversation_full) }
   @calls[index].said.push((who, words))
+  if who != "caller" and @calls[index].asked_by is not none {
+    @calls[index].asked_by = none
+    @send_to_call(index, "WITHDRAWN")
+  }
+
   @send_to_call(index, "SAID {who} {words}")
-  @due[from] = ["OK"]
+  _ = @due[from].pop()
+  @send(from, "OK")
   :done
 }
 
@@ -108,7 +120,7 @@ fn Shift.answer_agent(edit self, name: Name, command: AgentCommand) -> Answer {
     :resolve => {
       edit call = @calls[index]
       call.asked_by = if call.agent is none { :senior } else { :desk(call.desk) }
-      @send_to_call(index, "CONFIRM Is your question resolved? YES or NO")
+      @send_to_call(index, confirm)
       :done
     }
   }
@@ -138,15 +150,9 @@ fn Shift.lose(edit self, name: Name) {
   if let_go is some(agent) { @send_to_call(index, "LEFT {@label(agent)}") }
 }
 
-// Gives the call to whoever has been ready longest at the post. Returns false if nobody is ready.
-fn Shift.serve(edit self, index: Int, post: Post) -> Bool {
-  position = @ready.find_where(name => @person(name).post == post) else {
-    if @calls[index].is_owed_news { @send_to_call(index, "WAIT {post.title()}") }
-    @calls[index].is_owed_news = false
-    return false
-  }
-
-  name = @ready.remove(position)
+// Gives the call to whoever has been ready longest at the post. Returns none if nobody is ready.
+fn Shift.serve(edit self, index: Int, post: Post) -> Name? {
+  name = @ready.remove(try @ready.find_where(other => @person(other).post == post))
   call = copy @calls[index]
   left = if call.left.is_empty() { "" } else { " left={call.left.join(",")}" }
   @send_to_call(index, "JOINED {@label(name)}")
@@ -156,15 +162,26 @@ fn Shift.serve(edit self, index: Int, post: Post) -> Bool {
 
   if post is :senior { @calls[index].senior = name } else { @calls[index].agent = name }
   @calls[index].is_owed_news = true
-  true
+  name
 }
 
 // Offers the free staff to every caller, from the earliest on.
 fn Shift.serve_in_order(edit self) {
   for index in 0..@calls.size {
-    is_back = @calls[index].left.has(@calls[index].desk)
-    if is_back and @calls[index].senior is none and not @serve(index, :senior) { continue }
-    if @calls[index].agent is none { _ = @serve(index, :desk(@calls[index].desk)) }
+    var newcomers = List<Name>()
+    while @calls[index].missing() is some(post) and @serve(index, post) is some(name) {
+      newcomers.push(name)
+    }
+
+    if @calls[index].asked_by is not none {
+      for name in newcomers { @send_to(name, confirm) }
+    }
+
+    if @calls[index].is_owed_news and @calls[index].missing() is some(post) {
+      @send_to_call(index, "WAIT {post.title()}")
+    }
+
+    @calls[index].is_owed_news = false
   }
 }
 

@@ -132,6 +132,15 @@ spec fn asks_nobody(before: Switchboard, after: Switchboard, except: LineId?) ->
   }
 }
 
+// Nothing has been said on any call whose caller can now say yes.
+spec fn talks_over_no_question(before: Switchboard, after: Switchboard) -> Bool {
+  every caller: LineId {
+    if after.calls.get(caller)?.resolver is not none {
+      identical(after.conversations.get(caller), before.conversations.get(caller))
+    }
+  }
+}
+
 // A yes would now credit the call's desk if its agent is on the call, and otherwise the seniors.
 spec fn asks(before: Switchboard, after: Switchboard, caller: LineId) -> Bool {
   asks_nobody(before, after, caller)
