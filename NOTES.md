@@ -5,7 +5,6 @@ SPEC.md leaves these open. Each has the answer that the program gives today.
 
 - **Is a call spoken or typed?** Typed, as lines of text over TCP.
 - **Who says that a call is resolved?** An agent asks, and the caller has to say yes. Otherwise an agent could resolve a call whose caller had just gone. So a satisfied caller who leaves without answering counts as a hang-up.
-- **How long does `CONFIRM` stand?** Until a transfer or a `NO`, even if the talk goes on, and staff who join meanwhile aren't told of it. So a `YES` that's meant for a later question ends the call. If a senior asked before the desk's agent joined, the desk gets no credit. The alternative is to take it back whenever the staff speak, join or leave.
 - **Is someone who calls back the same caller?** No, since callers give no name. After a `DROP` or a lost connection they start afresh: at the back of the queue, and perhaps alone at a desk that they'd left. The alternative is a code that resumes a call.
 - **How much evidence is enough?** Of a topic's latest 100 calls that a desk resolved, one desk needs at least 20, and at least two thirds. The helpline's file can change the 20.
 - **Who is on a joint call?** The caller, a senior, and an agent of the desk that they go back to. The agent who made the transfer is let go.
@@ -24,6 +23,7 @@ SPEC.md leaves these open. Each has the answer that the program gives today.
 5. If I hang up, my call never counts as resolved.
 6. Only agents and seniors can take my call, and only managers see the reports.
 7. However many people are calling, the staff can still sign in to answer me.
+8. My `YES` only resolves my call if the staff have said nothing since I was last asked whether it's resolved.
 
 ## Other rules
 - A caller's place and waiting time date from their last menu answer.
@@ -32,6 +32,8 @@ SPEC.md leaves these open. Each has the answer that the program gives today.
 - A senior who joins a call stays through any later transfers, and can do all that its agent can.
 - If an agent is cut off, the caller keeps their place for the same desk. If a senior is cut off at a desk that the caller had left, its agent is let go, and the caller waits for another senior.
 - Signing in again ends an agent's earlier connection, as if they had been cut off.
+- `CONFIRM` stands until a transfer, a `NO`, or an accepted `SAY` from the call's staff. Only that `SAY` brings `WITHDRAWN`, just before its `SAID` or `OK`.
+- Whoever joins while `CONFIRM` stands is sent it, after their `JOINED` lines and before any `WAIT`. If a senior and an agent join at once, both hear of each other first.
 - A joint call is credited to its desk. One that a senior resolves with no desk's agent on it is evidence for no desk. The latest `RESOLVE` settles that, whoever joins or is cut off before the caller answers.
 - A learned desk stays until another's evidence is strong, even if the menu is edited. If it's no longer in the helpline's file, calls go to the menu's desk. Renaming a choice starts its topics afresh.
 - The report ranks topics by `misled / (resolved + 10)`, over all of their calls.

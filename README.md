@@ -71,6 +71,7 @@ The first line is `CALL` or `LOGIN token`, and anything else closes the connecti
 | `HISTORY who words`, `SAID who words` | something was said before they joined, or is said now |
 | `JOINED name@post`, `LEFT name@post`, `MOVED desk` | someone is on the call, someone is cut off, or it's transferred |
 | `CONFIRM …`, `UNRESOLVED` | the caller is asked whether it's resolved, or says no |
+| `WITHDRAWN` | the staff speak while `CONFIRM` stands, which takes it back until the next `RESOLVE` |
 | `END reason` | an agent's part in a call is over |
 | `REPORT n`, and n lines of `TOPIC …` | a manager asks. The most misleading is first |
 | `QUEUES n`, and n lines of `QUEUE post waiting=… signed_in=…` | a manager asks |

@@ -96,4 +96,4 @@ pub fn Call.ask_if_resolved(edit self) {
   @resolver = if @agent is none { Post.senior } else { Post.desk(@desk) }
 }
 
-pub fn Call.deny_resolved(edit self) { @resolver = none }
+pub fn Call.withdraw_question(edit self) { @resolver = none }

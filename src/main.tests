@@ -399,6 +399,34 @@ test "an agent who joins is told of the senior's question, and takes it back by 
   })
 }
 
+test "a senior who joins is told of the question after who is there, and before any wait" {
+  (desk_status, ending) =
+    each(("READY", "JOINED ann@housing\n{confirm}"), ("AWAY", "{confirm}WAIT housing\n"))
+  with_relay(() => {
+    bring_kim_back_to_sam()
+    _ = send("sam", "RESOLVE")
+    close("sam")
+    _ = send("ann", desk_status)
+    _ = log_in("sue")
+    expect send("sue", "READY").ends_with("HISTORY caller It's late.\n{ending}")
+    expect receive("kim").count(confirm) == 1
+  })
+}
+
+test "when a yes crosses the agent's next words, it only counts if it came first" {
+  with_relay(() => {
+    bring_kim_to_ann()
+    _ = send("ann", "RESOLVE")
+    _ = receive("kim")
+    (caller, agent) =
+      simulate(only: [], () => tasks.all(() => send("kim", "YES"), () => send("ann", "SAY AB1?")))
+    expect [
+      ("BYE resolved\n", "END resolved\nERR no_call\n"),
+      ("WITHDRAWN\nSAID ann@housing AB1?\nERR not_asked\n", "WITHDRAWN\nOK\n"),
+    ].has((caller, agent))
+  })
+}
+
 test "the question stands after a refused command, and after the caller's own words" {
   with_relay(() => {
     bring_kim_to_ann()

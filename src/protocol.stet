@@ -62,6 +62,7 @@ pub type Notice =
   | left(Speaker)
   | moved(Desk)
   | confirm
+  | withdrawn
   | unresolved
   | end(Parting)
   | report(List<report.Row>)
@@ -134,6 +135,7 @@ pub fn Notice.encode(self) -> Text {
     :left(speaker) => "LEFT {label(speaker)}\n"
     :moved(desk) => "MOVED {desk}\n"
     :confirm => "CONFIRM Is your question resolved? YES or NO\n"
+    :withdrawn => "WITHDRAWN\n"
     :unresolved => "UNRESOLVED\n"
     :end(parting) => "END {parting.name}\n"
     :report(rows) => "REPORT {rows.size}\n" + rows.map(topic_line).join("")

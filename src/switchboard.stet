@@ -167,7 +167,7 @@ pub fn Switchboard.run_for_caller(
     }
     :no => {
       if call.resolver is none { fail Refusal.not_asked }
-      @calls.at_to_edit(caller).deny_resolved()
+      @calls.at_to_edit(caller).withdraw_question()
       @tell_call(edit tx, caller, :unresolved)
     }
     :hang_up => return @end_call(edit tx, caller, :hung_up)
@@ -311,6 +311,7 @@ fn Switchboard.run_in_call(
   }
 
   claim if succeeds { keeps_records(old self, self) }
+  claim if succeeds { talks_over_no_question(old self, self) }
   claim if succeeds and (old self).is_sound() { @is_sound() and serves_in_order(old self, self) }
 
   claim if command is :resolve {
@@ -403,6 +404,7 @@ fn Switchboard.ready_at(self, post: Post) -> List<LineId> {
 }
 
 // Connects the staff that a call is waiting for, or else tells everyone on it who is missing.
+// Whoever joins is told of a question that the caller has yet to answer.
 fn Switchboard.find_staff(edit self, edit tx: Tx, caller: LineId) {
   claim only_adds_staff(old self, self, caller)
   claim if (old self).is_consistent() { @is_consistent() }
@@ -411,7 +413,8 @@ fn Switchboard.find_staff(edit self, edit tx: Tx, caller: LineId) {
     @has_no_needless_wait(none) and serves_in_order(old self, self)
   }
 
-  while @calls.at(caller).waiting_for() is some(post) {
+  earlier_staff = @calls.at(caller).staff()
+  while @calls.at(caller).waiting_for() is some(post) and @longest_ready(post) is some(line) {
     invariant if (old @calls).has(caller) {
       only_adds_staff(old self, self, caller)
     } else {
@@ -420,9 +423,17 @@ fn Switchboard.find_staff(edit self, edit tx: Tx, caller: LineId) {
 
     invariant if (old self).is_consistent() { @is_consistent() }
 
-    line = @longest_ready(post) else return @tell_call(edit tx, caller, :wait(post))
     @connect(edit tx, caller, line)
   }
+
+  call = @calls.at(caller)
+  if call.resolver is not none {
+    for line in call.staff() {
+      if not earlier_staff.has(line) { @outboxes.tell(edit tx, line, :confirm) }
+    }
+  }
+
+  if call.waiting_for() is some(post) { @tell_call(edit tx, caller, :wait(post)) }
 }
 
 // ## Calls
@@ -470,9 +481,19 @@ fn Switchboard.connect(edit self, edit tx: Tx, caller: LineId, line: LineId) {
 
 fn Switchboard.say(edit self, edit tx: Tx, caller: LineId, from: LineId, remark: Remark) {
   claim if succeeds { stays_on_call(old self, self, caller) }
+  claim if succeeds and remark.speaker is :staff(_, _) { @calls.get(caller)?.resolver is none }
 
   if not @conversations.at_to_edit(caller).add(remark) { fail Refusal.conversation_full }
+
+  // These words may be another question, so the caller's next yes may be meant for them.
+  if remark.speaker is :staff(_, _) and @calls.at(caller).resolver is not none {
+    @calls.at_to_edit(caller).withdraw_question()
+    @tell_call(edit tx, caller, :withdrawn)
+  }
+
   for line in @lines_on_call(caller) {
+    invariant only_tells_call(old self, self, caller)
+
     @outboxes.confide(edit tx, line, if line == from { :ok } else { :said(remark) })
   }
 }

@@ -180,13 +180,16 @@ spec fn only_tells_call(before: Switchboard, after: Switchboard, caller: LineId)
   }
 }
 
-// What's said changes nothing but that call's conversation, and what those on it are sent.
+// What's said changes nothing but that call's conversation and question, and what those on it are
+// sent.
 spec fn stays_on_call(before: Switchboard, after: Switchboard, caller: LineId) -> Bool {
   identical(after, Switchboard {
     ..before,
     outboxes: after.outboxes,
+    calls: after.calls,
     conversations: after.conversations,
   })
+    and (identical(after.calls, before.calls) or keeps_desk_and_staff(before, after, caller))
     and keeps_conversations(before, after, caller)
     and only_tells_call(before, after, caller)
 }
@@ -201,6 +204,17 @@ spec fn changes_one_call(before: Switchboard, after: Switchboard, caller: LineId
     and every other: LineId {
       other == caller or after.calls.get(other) == before.calls.get(other)
     }
+}
+
+// The call is where it was, with the same staff and no new question.
+spec fn keeps_desk_and_staff(before: Switchboard, after: Switchboard, caller: LineId) -> Bool {
+  changes_one_call(before, after, caller)
+    and before.calls.get(caller) is some(was)
+    and after.calls.get(caller) is some(now)
+    and now.desk == was.desk
+    and now.agent == was.agent
+    and now.senior == was.senior
+    and (now.resolver is none or now.resolver == was.resolver)
 }
 
 // The call is where it was, but may have gained staff who were ready.
