@@ -455,6 +455,20 @@ test "an agent can end a call without resolving it" {
   })
 }
 
+// ## Agents who don't answer
+
+test "a caller whose agent has walked away gets the next one" {
+  with_relay(() => {
+    bring_kim_to_ann()
+    log_in_ready(["hal"])
+    _ = send("kim", "SAY Hello?")
+    wait(7m)
+    expect receive("kim") == "LEFT ann@housing\nJOINED hal@housing\n"
+    expect receive("ann") == "SAID caller Hello?\nEND no_answer\n"
+    expect receive("hal") == "CALL rent/late desk=housing waited=300\nHISTORY caller Hello?\n"
+  })
+}
+
 // ## Learning
 
 // Takes a caller through housing to payments, where Bob asks if their question is resolved.
