@@ -2,6 +2,7 @@
 import tasks
 import server/scenarios {
   checkpoint, close, power_loss, send_sigterm, set_disk_fault, start, wait, write_bytes,
+  write_bytes_until,
 }
 import ./samples { helpline_file }
 
@@ -466,6 +467,49 @@ test "a caller whose agent has walked away gets the next one" {
     expect receive("kim") == "LEFT ann@housing\nJOINED hal@housing\n"
     expect receive("ann") == "SAID caller Hello?\nEND no_answer\n"
     expect receive("hal") == "CALL rent/late desk=housing waited=300\nHISTORY caller Hello?\n"
+  })
+}
+
+// What can be sent on a joint call, without ending anyone's part in it.
+table Move        | client: Str | line: Str {
+  caller_says     | "kim"       | "SAY Hello?"
+  caller_says_no  | "kim"       | "NO"
+  caller_slips    | "kim"       | "PRESS 1"
+  agent_says      | "ann"       | "SAY One moment."
+  agent_resolves  | "ann"       | "RESOLVE"
+  agent_is_ready  | "ann"       | "READY"
+  agent_slips     | "ann"       | "TRANSFER housing"
+  senior_says     | "sam"       | "SAY One moment."
+  senior_resolves | "sam"       | "RESOLVE"
+}
+
+test "an agent is taken off just when they've owed an answer for five minutes" (moves: [Move; 12]) {
+  with_relay(() => {
+    bring_kim_back_to_sam()
+    var is_on_call = false
+    var due_at: Int? = none
+    for move in [Move.agent_is_ready] + moves[..] {
+      sent_at = checkpoint().at
+      is_accepted = not send(move.client, move.line).contains("ERR ")
+      if is_accepted {
+        if move is :agent_is_ready { is_on_call = true }
+        if move.client != "kim" and move is not :agent_is_ready {
+          due_at = none
+        } else if is_on_call and due_at is none {
+          due_at = sent_at + 300_000
+        }
+      }
+
+      heard = write_bytes_until("ann", "", 130s, reply => reply.bytes().contains("END "))
+      now = checkpoint().at
+      if due_at is some(due) and due <= now {
+        expect heard.bytes().ends_with("END no_answer\n") and now <= due + 2_000
+        is_on_call = false
+        due_at = none
+      } else {
+        expect not heard.bytes().contains("END ")
+      }
+    }
   })
 }
 
