@@ -10,7 +10,6 @@ SPEC.md leaves these open. Each has the answer that the program gives today.
 - **Who is on a joint call?** The caller, a senior, and an agent of the desk that they go back to. The agent who made the transfer is let go.
 - **What if no senior is free, or a desk has nobody signed in?** The caller waits for one, with no time limit. While they wait for a senior, the desk serves other callers.
 - **What makes a menu choice misleading?** Its calls are resolved, but not by the desk that the menu names. That includes those that a senior resolves alone.
-- **What if an agent goes silent?** Their caller stays with them for as long as they're connected. The alternative is a time limit, after which the caller gets the next agent.
 - **May one client take all the callers' places?** Yes, since behind a tunnel every caller has the same address. The alternative is a quota for each address.
 - **How often can a call be transferred?** Without limit. Each transfer lengthens the call's record and its `left=` list, so tens of thousands on one call slow the relay down. The alternative is to refuse them past some number.
 - **Does ending a call wait for the disk?** Yes. Whoever sends `YES`, `HANGUP` or `DROP` gets no more answers until the count is saved or has failed. If the disk hangs, other calls go on, but callers who have left still count toward the relay's limit. The alternative is to answer first, and lose the count if the relay then stops.
@@ -24,6 +23,8 @@ SPEC.md leaves these open. Each has the answer that the program gives today.
 6. Only agents and seniors can take my call, and only managers see the reports.
 7. However many people are calling, the staff can still sign in to answer me.
 8. My `YES` only resolves my call if the staff have said nothing since I was last asked whether it's resolved.
+9. An agent who leaves me unanswered for the time limit is taken off my call, and I lose neither my place nor anything that was said.
+10. As an agent, I'm never taken off a call for silence while I owe no answer.
 
 ## Other rules
 - A caller's place and waiting time date from their last menu answer.
@@ -31,6 +32,8 @@ SPEC.md leaves these open. Each has the answer that the program gives today.
 - A transfer to the call's own desk is refused. A desk counts as left even if a senior moves the call on before anyone there answered.
 - A senior who joins a call stays through any later transfers, and can do all that its agent can.
 - If an agent is cut off, the caller keeps their place for the same desk. If a senior is cut off at a desk that the caller had left, its agent is let go, and the caller waits for another senior.
+- A desk's agent owes an answer from when they join a call, and from the caller's accepted `SAY` or `NO` if they didn't owe one already. That ends only with an accepted `SAY` or `RESOLVE` from them or the call's senior, or with their part in the call.
+- An agent who has owed an answer for the time limit gets `END no_answer` within two seconds, and is away. The call goes on as if they had been cut off, and the report counts nothing.
 - Signing in again ends an agent's earlier connection, as if they had been cut off.
 - `CONFIRM` stands until a transfer, a `NO`, or an accepted `SAY` from the call's staff. Only that `SAY` brings `WITHDRAWN`, just before its `SAID` or `OK`.
 - Whoever joins while `CONFIRM` stands is sent it, after their `JOINED` lines and before any `WAIT`. If a senior and an agent join at once, both hear of each other first.

@@ -9,7 +9,8 @@ pub type Call {
   pub readonly left: List<Desk> = [],  // the desk that each transfer took them from, in order
   pub readonly agent: LineId? = none,  // the agent at `desk`
   pub readonly senior: LineId? = none,
-  pub readonly resolver: Post? = none,  // who gets the credit if the caller now says yes
+  pub readonly resolver: Post? = none,             // who gets the credit if the caller now says yes
+  pub readonly owed_since: MonotonicTime? = none,  // since when the agent has owed an answer
 }
   // **Never alone.** At a desk that they've left before, a caller has a senior with them.
   claim if @agent is not none and @left.has(@desk) { @senior is not none }
@@ -21,6 +22,8 @@ pub type Call {
   claim every method { @since == old @since and @topic == old @topic }
   // No desk gets the credit for a call that it has passed on.
   claim if @resolver is some(:desk(desk)) { desk == @desk }
+  // No agent inherits another's clock.
+  claim if @agent is none { @owed_since is none }
 
 pub type Outcome = resolved(by: Post) | hung_up | dropped
 pub type EndedCall { pub readonly call: Call, pub readonly outcome: Outcome }
@@ -60,13 +63,21 @@ pub fn Call.staff(self) -> List<LineId> {
 }
 
 // Adds someone from the post that the call is waiting for.
-pub fn Call.join(edit self, line: LineId, post: Post) {
+pub fn Call.join(edit self, line: LineId, post: Post, now: MonotonicTime) {
   require @waiting_for() == post
 
   match post {
-    :desk(_) => @agent = line
+    :desk(_) => {
+      @agent = line
+      @owed_since = now
+    }
     :senior => @senior = line
   }
+}
+
+fn Call.remove_agent(edit self) -> LineId? {
+  @owed_since = none
+  @agent.take()
 }
 
 // Sends the call to another desk, and returns the agent who is let go. A senior stays on the call.
@@ -76,24 +87,34 @@ pub fn Call.transfer(edit self, to: Desk) -> LineId? {
   claim result == old @agent
   claim @resolver is none
 
+  released = @remove_agent()
   @resolver = none
   @left.push(replace(edit @desk, to))
-  @agent.take()
+  released
 }
 
-// Takes off someone whose connection has ended, so that the call waits for another like them. If it
+// Takes off someone who is cut off or silent, so that the call waits for another like them. If it
 // can't go on without the senior that it lost, the desk's agent is let go too, and is returned.
 pub fn Call.lose(edit self, line: LineId) -> LineId? {
-  if @agent == line { @agent = none }
+  if @agent == line { _ = @remove_agent() }
   if @senior != line { return none }
+  released = if @left.has(@desk) { @remove_agent() } else { none }
   @senior = none
-  if @left.has(@desk) { @agent.take() } else { none }
+  released
 }
 
 // Notes that the caller has been asked whether their question is resolved. On a joint call the
 // credit is the desk's, unless its agent has yet to join.
 pub fn Call.ask_if_resolved(edit self) {
   @resolver = if @agent is none { Post.senior } else { Post.desk(@desk) }
+  @note_answer()
 }
 
 pub fn Call.withdraw_question(edit self) { @resolver = none }
+
+// Starts the agent's clock. A caller who speaks again doesn't give them more time.
+pub fn Call.await_answer(edit self, now: MonotonicTime) {
+  if @agent is not none and @owed_since is none { @owed_since = now }
+}
+
+pub fn Call.note_answer(edit self) { @owed_since = none }

@@ -46,6 +46,7 @@ pub type Parting =
   | dropped      // One of the staff ended the call.
   | transferred  // The call went to another desk.
   | senior_lost  // The joint call lost its senior, and waits for another.
+  | no_answer    // They left the caller unanswered for too long.
   | hung_up      // The caller hung up, or lost their connection.
 
 pub data QueueSize { post: Post, waiting: Int, signed_in: Int }

@@ -168,6 +168,7 @@ pub fn Switchboard.run_for_caller(
     :no => {
       if call.resolver is none { fail Refusal.not_asked }
       @calls.at_to_edit(caller).withdraw_question()
+      @calls.at_to_edit(caller).await_answer(Clock.monotonic())
       @tell_call(edit tx, caller, :unresolved)
     }
     :hang_up => return @end_call(edit tx, caller, :hung_up)
@@ -475,7 +476,7 @@ fn Switchboard.connect(edit self, edit tx: Tx, caller: LineId, line: LineId) {
   }
 
   // allow(slow-guard): it only goes through the desks that this caller has left.
-  @calls.at_to_edit(caller).join(line, agent.post)
+  @calls.at_to_edit(caller).join(line, agent.post, Clock.monotonic())
   @agents.at_to_edit(line).status = :on_call(caller)
 }
 
@@ -485,9 +486,12 @@ fn Switchboard.say(edit self, edit tx: Tx, caller: LineId, from: LineId, remark:
 
   if not @conversations.at_to_edit(caller).add(remark) { fail Refusal.conversation_full }
 
+  edit call = @calls.at_to_edit(caller)
+  if remark.speaker is :caller { call.await_answer(Clock.monotonic()) } else { call.note_answer() }
+
   // These words may be another question, so the caller's next yes may be meant for them.
-  if remark.speaker is :staff(_, _) and @calls.at(caller).resolver is not none {
-    @calls.at_to_edit(caller).withdraw_question()
+  if remark.speaker is :staff(_, _) and call.resolver is not none {
+    call.withdraw_question()
     @tell_call(edit tx, caller, :withdrawn)
   }
 
@@ -563,6 +567,31 @@ fn Switchboard.tell_call(edit self, edit tx: Tx, caller: LineId, notice: Notice)
 
 fn Switchboard.lines_on_call(self, caller: LineId) -> List<LineId> {
   @calls.at(caller).staff() + [caller]
+}
+
+// ## Agents who don't answer
+
+// Takes the agent off their call if they've owed an answer for `limit`. Returns how soon that could
+// next be so. A clock that starts later also runs out later, so nothing has to wake whoever waits.
+pub fn Switchboard.check_clock(
+  edit self,
+  edit tx: Tx,
+  line: LineId,
+  limit: Duration,
+  now: MonotonicTime,
+) -> Duration {
+  some(:on_call(caller)) = @agents.get(line)?.status else return limit
+  call = @calls.at(caller)
+  if call.agent != line { return limit }  // A senior has no clock.
+  silence = now - (call.owed_since else return limit)
+  if silence < limit { return limit - silence }
+
+  _ = @calls.at_to_edit(caller).lose(line)
+  @release(edit tx, line, :no_answer)
+  @tell_call(edit tx, caller, :left(@agents.at(line).speaker()))
+  prove if (old self).is_sound() { @is_consistent() and @has_no_needless_wait(caller) }
+  @find_staff(edit tx, caller)
+  limit
 }
 
 // ## Lost connections

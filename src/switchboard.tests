@@ -6,6 +6,7 @@ import ./names { Phrase }
 
 const desks: List<Desk> = ["housing", "payments", "appeals"]
 const confirm = "CONFIRM Is your question resolved? YES or NO"
+const seconds_to_answer = 25
 
 // Two of these don't fit in one side of a conversation.
 const speech: Phrase = "x".repeat(70_000)
@@ -18,6 +19,7 @@ data ModelCall {
   agent: Name? = none,
   senior: Name? = none,
   asked_by: Post? = none,
+  silent_for: Int? = none,        // the seconds on the agent's clock, while it runs
   said: List<(Text, Text)> = [],  // who, and what
   is_owed_news: Bool = true,      // whether they have yet to hear who they're waiting for
 }
@@ -27,6 +29,10 @@ fn ModelCall.topic(self) -> Text { "topic-{@placed_at}" }
 fn ModelCall.missing(self) -> Post? {
   if @agent is not none { return none }
   if @senior is none and @left.has(@desk) { :senior } else { :desk(@desk) }
+}
+
+fn ModelCall.prompt(edit self) {
+  if @agent is not none { @silent_for = @silent_for else 0 }
 }
 
 fn ModelCall.has_room(self, who: Str, words: Str) -> Bool {
@@ -71,6 +77,7 @@ fn Shift.send_to_call(edit self, index: Int, text: Str) {
 fn Shift.say(edit self, index: Int, from: LineId, who: Str, words: Str) -> Answer {
   if not @calls[index].has_room(who, words) { return :refused(:conversation_full) }
   @calls[index].said.push((who, words))
+  if who == "caller" { @calls[index].prompt() } else { @calls[index].silent_for = none }
   if who != "caller" and @calls[index].asked_by is not none {
     @calls[index].asked_by = none
     @send_to_call(index, "WITHDRAWN")
@@ -98,6 +105,7 @@ fn Shift.answer_caller(edit self, index: Int, command: CallerCommand) -> Answer 
     (:yes, some(post)) => @end_call(index, :resolved(post), "resolved")
     (:no, some(_)) => {
       @calls[index].asked_by = none
+      @calls[index].prompt()
       @send_to_call(index, "UNRESOLVED")
       :done
     }
@@ -120,6 +128,7 @@ fn Shift.answer_agent(edit self, name: Name, command: AgentCommand) -> Answer {
     :resolve => {
       edit call = @calls[index]
       call.asked_by = if call.agent is none { :senior } else { :desk(call.desk) }
+      call.silent_for = none
       @send_to_call(index, confirm)
       :done
     }
@@ -150,6 +159,26 @@ fn Shift.lose(edit self, name: Name) {
   if let_go is some(agent) { @send_to_call(index, "LEFT {@label(agent)}") }
 }
 
+fn Shift.pass_a_second(edit self) {
+  @now += 1
+  for edit call in @calls {
+    call.silent_for = if call.agent is none {
+      none
+    } else {
+      call.silent_for.map(seconds => seconds + 1)
+    }
+  }
+}
+
+// Takes the agent off if their time is up, and returns the seconds until it next could be.
+fn Shift.time_out(edit self, name: Name) -> Int {
+  silent_for = @calls.first_where(call => call.agent == name)?.silent_for else 0
+  if silent_for < seconds_to_answer { return seconds_to_answer - silent_for }
+  @send_to(name, "END no_answer")
+  @lose(name)
+  seconds_to_answer
+}
+
 // Gives the call to whoever has been ready longest at the post. Returns none if nobody is ready.
 fn Shift.serve(edit self, index: Int, post: Post) -> Name? {
   name = @ready.remove(try @ready.find_where(other => @person(other).post == post))
@@ -161,6 +190,7 @@ fn Shift.serve(edit self, index: Int, post: Post) -> Name? {
   if call.senior is some(senior) { @send_to(name, "JOINED {@label(senior)}") }
 
   if post is :senior { @calls[index].senior = name } else { @calls[index].agent = name }
+  if post is :desk(_) { @calls[index].silent_for = 0 }
   @calls[index].is_owed_news = true
   name
 }
@@ -227,6 +257,16 @@ fn Shift.disconnect(edit self, line: LineId, expected: Answer) {
   expect @run((board, tx) => board.disconnect(edit tx, line)) == expected
   expect @run((board, tx) => board.disconnect(edit tx, line)) == :done
   _ = @due.swap_remove(line)
+}
+
+fn Shift.check_clocks(edit self) {
+  var tx = Tx.for_test()
+  limit = Duration.from_seconds(seconds_to_answer)
+  for name in @staff.keys() {
+    time_left = @board.check_clock(edit tx, @person(name).line, limit, Clock.monotonic())
+    expect time_left == Duration.from_seconds(@time_out(name))
+    @serve_in_order()
+  }
 }
 
 fn pick<T: Copy + Owned>(edit rng: random.Rng, choices: [T]) -> T {
@@ -302,7 +342,8 @@ test "everyone is sent just what the model says, and refused only what it refuse
 
   for _ in 0..300 {
     _ = tasks.sleep(1s)
-    shift.now += 1
+    shift.pass_a_second()
+    shift.check_clocks()
     shift.take_random_step(edit rng)
     shift.serve_in_order()
 

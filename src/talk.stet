@@ -161,10 +161,24 @@ fn serve_staff(edit connection: Connection, helpline: Helpline, tokens: Tokens, 
 
 fn serve_agent(edit connection: Connection, helpline: Helpline, name: Name, post: Post) {
   line = shared_state.change(Live, (board, tx) => board.sign_in(edit tx, name, post))
-  relay(edit connection, OpenLine { id: line, threshold: helpline.calls_to_reroute }, request => {
-    command = protocol.parse_agent_command(request) else fail Refusal.bad_command
-    shared_state.change(Live, (board, tx) => board.run_for_agent(edit tx, line, command))
-  })
+  open_line = OpenLine { id: line, threshold: helpline.calls_to_reroute }
+  tasks.cancel_when(
+    () => relay(edit connection, open_line, request => {
+      command = protocol.parse_agent_command(request) else fail Refusal.bad_command
+      shared_state.change(Live, (board, tx) => board.run_for_agent(edit tx, line, command))
+    }),
+    () => watch_clock(line, 300s),
+  )
+}
+
+// This has a task of its own, since the connection's may be stuck writing to an absent agent.
+fn watch_clock(line: LineId, limit: Duration) {
+  var time_left = limit
+  while tasks.sleep(time_left) is :woke {
+    now = Clock.monotonic()
+    time_left =
+      shared_state.change(Live, (board, tx) => board.check_clock(edit tx, line, limit, now))
+  }
 }
 
 fn serve_manager(edit connection: Connection, helpline: Helpline, name: Name) {
@@ -201,11 +215,7 @@ fn record(ended: EndedCall, threshold: Threshold) {
 }
 
 // Sends the line's notices and runs its requests, until the connection ends.
-fn relay(
-  edit connection: Connection,
-  take line: OpenLine,
-  run: fn([u8]) -> EndedCall? fails Refusal,
-) {
+fn relay(edit connection: Connection, line: OpenLine, run: fn([u8]) -> EndedCall? fails Refusal) {
   id = line.id
 
   // A client may only be waiting. TCP keepalive drops a dead one.
