@@ -8,7 +8,7 @@ A caller answers a menu, and is connected to an agent. Each transfer takes along
     export TOKENS=ann:ann-demo-token-0001,bob:bob-demo-token-0001,sam:sam-demo-token-0001,meg:meg-demo-token-0001
     tmp/main --listen 127.0.0.1:7000 --helpline helpline.json --data data
 
-- **helpline.json** is a sample. It lists the desks and their agents, the seniors, the managers and the menu. Add `"calls_to_reroute"` (2 to 100, and 20 by default) to set how many of a topic's latest 100 resolved calls a desk needs. It also needs two thirds of them.
+- **helpline.json** is a sample. It lists the desks and their agents, the seniors, the managers and the menu. Add `"calls_to_reroute"` (2 to 100, and 20 by default) to set how many of a topic's latest 100 resolved calls a desk needs. It also needs two thirds of them. Add `"seconds_to_answer"` (1 to 3,600, and 300 by default) to set how long a desk's agent may leave a caller unanswered before they're taken off the call.
 - **TOKENS** has a token for each member of staff. Outside a demo, make each from 16 random bytes.
 - **data** keeps the counts and the learned routes. Conversations are never saved, and a restart ends the calls in progress.
 
@@ -72,7 +72,7 @@ The first line is `CALL` or `LOGIN token`, and anything else closes the connecti
 | `JOINED name@post`, `LEFT name@post`, `MOVED desk` | someone is on the call, someone is cut off, or it's transferred |
 | `CONFIRM …`, `UNRESOLVED` | the caller is asked whether it's resolved, or says no |
 | `WITHDRAWN` | the staff speak while `CONFIRM` stands, which takes it back until the next `RESOLVE` |
-| `END reason` | an agent's part in a call is over |
+| `END reason` | an agent's part in a call is over. `no_answer` means that they ran out of time to answer, and are away until their next `READY` |
 | `REPORT n`, and n lines of `TOPIC …` | a manager asks. The most misleading is first |
 | `QUEUES n`, and n lines of `QUEUE post waiting=… signed_in=…` | a manager asks |
 | `ERR reason`, `BYE reason` | it refuses a command, or closes the connection. src/protocol.stet lists the reasons |

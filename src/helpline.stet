@@ -9,7 +9,11 @@ pub data Helpline is Json {
   managers: List<Name>,
   menu: Menu,
   calls_to_reroute: Threshold = 20,
+  seconds_to_answer: SecondsToAnswer = 300,
 }
+
+// How long a desk's agent may leave their caller unanswered.
+pub type SecondsToAnswer = Int where 1 <= it <= 3_600
 
 pub data Menu is Json { question: Phrase, choices: List<Choice> }
 pub data Choice is Json { name: Name, label: Phrase, then: Next }

@@ -470,6 +470,103 @@ test "a caller whose agent has walked away gets the next one" {
   })
 }
 
+fn file_with_limit(seconds: Str) -> List<u8> {
+  helpline_file.replace(`"menu"`, "\"seconds_to_answer\": {seconds}, \"menu\"")
+}
+
+// Checks that Ann is taken off her call from four to six seconds after this point.
+fn expect_no_answer(since: scenarios.Checkpoint) {
+  heard = write_bytes_until("ann", "", 10s, reply => reply.bytes().contains("END "))
+  expect heard.bytes().ends_with("END no_answer\n")
+  expect 4_000 <= checkpoint().at - since.at <= 6_000
+}
+
+test "a caller who gets no answer keeps their place and their words, and nothing is counted" {
+  with_helpline(file_with_limit("4"), () => {
+    for caller in ["kim", "lee"] { _ = dial(caller) }
+    for agent in ["ann", "hal"] { _ = log_in(agent) }
+    joined = checkpoint()
+    _ = send("ann", "READY")
+    wait(3s)
+    _ = send("kim", "SAY Hello?")
+    expect_no_answer(joined)
+    expect receive("kim") == "LEFT ann@housing\nWAIT housing\n"
+    expect send("ann", "SAY Sorry.") == "ERR no_call\n"
+
+    expect send("hal", "READY")
+      == "OK\nCALL rent/late desk=housing waited=4\nHISTORY caller Hello?\n"
+    _ = send("ann", "READY")
+    expect receive("lee") == "JOINED ann@housing\n"
+    expect late_rent_counts()
+      == "first=housing resolved=0 misled=0 transfers=0 circles=0 hang_ups=0 dropped=0"
+  })
+}
+
+test "an agent who has answered may wait for their caller" {
+  with_helpline(file_with_limit("4"), () => {
+    bring_kim_to_ann()
+    _ = send("ann", "SAY Please find your letter.")
+    _ = receive("kim")
+    wait(7s)
+    for client in ["kim", "ann"] { expect receive(client) == "" }
+
+    spoke = checkpoint()
+    _ = send("kim", "SAY I have it.")
+    expect_no_answer(spoke)
+  })
+}
+
+test "a senior can answer for the agent, and stays when the agent is taken off" {
+  with_helpline(file_with_limit("4"), () => {
+    bring_kim_back_to_sam()
+    _ = send("ann", "READY")
+    _ = send("sam", "SAY Hello.")
+    wait(7s)
+    expect receive("ann") == "SAID sam@senior Hello.\n"
+
+    spoke = checkpoint()
+    _ = send("kim", "SAY Any news?")
+    expect_no_answer(spoke)
+    expect receive("kim") == "LEFT ann@housing\nWAIT housing\n"
+    wait(1m)
+    expect receive("sam") == "SAID caller Any news?\nLEFT ann@housing\nWAIT housing\n"
+  })
+}
+
+test "an agent who isn't reading, or is partway through a line, is taken off on time" {
+  (unread_lines, unfinished) = each((32, ""), (0, "SAY One mo"))
+  with_helpline(file_with_limit("4"), () => {
+    _ = dial("kim")
+    for _ in 0..unread_lines { _ = send("kim", "SAY {"x".repeat(4_000)}") }
+    log_in_ready(["bob"])
+    _ = write_bytes("bob", unfinished, 1s)
+    _ = log_in("ann")
+    _ = send("ann", "READY")
+    _ = send("ann", "TRANSFER payments")
+    expect receive("kim").ends_with("JOINED bob@payments\n")
+    wait(4s)
+    expect receive("kim") == "LEFT bob@payments\nWAIT payments\n"
+    expect send("bob", "SAY Sorry.").ends_with("END no_answer\nERR no_call\n")
+  })
+}
+
+test "when an answer crosses the limit, both sides agree on which came first" {
+  with_helpline(file_with_limit("4"), () => {
+    _ = dial("kim")
+    _ = log_in("ann")
+    joined = checkpoint()
+    _ = send("ann", "READY")
+    _ = receive("kim")
+    wait(Duration.from_ms(joined.at + each(3_999..=4_001) - checkpoint().at))
+    (agent, caller) =
+      simulate(only: [], () => tasks.all(() => send("ann", "SAY Hello."), () => receive("kim")))
+    expect [
+      ("OK\n", "SAID ann@housing Hello.\n"),
+      ("END no_answer\nERR no_call\n", "LEFT ann@housing\nWAIT housing\n"),
+    ].has((agent, caller))
+  })
+}
+
 // What can be sent on a joint call, without ending anyone's part in it.
 table Move        | client: Str | line: Str {
   caller_says     | "kim"       | "SAY Hello?"
@@ -871,7 +968,15 @@ test "an agent who stops reading is cut off, and the next one gets all that was 
 // ## Starting and stopping
 
 test "the relay doesn't start with a mistake in its file" {
-  broken = helpline_file.replace(`"desk": "appeals"`, `"desk": "law"`)
+  broken = each(
+    helpline_file.replace(`"desk": "appeals"`, `"desk": "law"`),
+    file_with_limit("0"),
+    file_with_limit("3601"),
+    file_with_limit("4.5"),
+    file_with_limit("null"),
+    file_with_limit(`"4"`),
+    file_with_limit(`"soon"`),
+  )
   scenarios.run(
     main,
     autostart: false,
@@ -883,6 +988,27 @@ test "the relay doesn't start with a mistake in its file" {
       expect since.exit_codes() == [2]
     },
   )
+}
+
+test "the time to answer can be from a second to an hour" {
+  seconds = each(1, 3_600)
+  with_helpline(file_with_limit("{seconds}"), () => {
+    log_in_ready(["ann", "hal"])
+    _ = dial("kim")
+    wait(Duration.from_seconds(seconds))
+    expect receive("hal") == "CALL rent/late desk=housing waited={seconds}\n"
+  })
+}
+
+test "a shutdown tells an agent, and doesn't wait for their clock" {
+  with_relay(() => {
+    log_in_ready(["ann"])
+    since = checkpoint()
+    send_sigterm()
+    expect since.exit_codes() == [0]
+    expect checkpoint().at - since.at < 1000
+    expect receive("ann") == "BYE closing\n"
+  })
 }
 
 test "a shutdown tells a waiting caller, and neither waits for them nor counts their call" {

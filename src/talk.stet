@@ -167,7 +167,7 @@ fn serve_agent(edit connection: Connection, helpline: Helpline, name: Name, post
       command = protocol.parse_agent_command(request) else fail Refusal.bad_command
       shared_state.change(Live, (board, tx) => board.run_for_agent(edit tx, line, command))
     }),
-    () => watch_clock(line, 300s),
+    () => watch_clock(line, Duration.from_seconds(helpline.seconds_to_answer)),
   )
 }
 
