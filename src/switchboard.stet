@@ -58,6 +58,14 @@ pub type Switchboard {
   claim every pub method except [run_for_caller] {
     if succeeds and (old self).is_sound() { talks_over_no_question(old self, self) }
   }
+  // **The agent's clock.** The two methods that run commands claim which of those start or stop it.
+  claim every pub method except [run_for_caller, run_for_agent] {
+    if (old self).is_sound() { keeps_clocks(old self, self, none) }
+  }
+  // Nothing but that clock takes an agent off for silence.
+  claim every pub method except [check_clock] {
+    Switchboard.release(parting: :no_answer) never called
+  }
   // **Conversations.** Only SAY changes one. The two methods that run commands claim that
   // themselves.
   claim every pub method except [run_for_caller, run_for_agent] {
@@ -157,6 +165,14 @@ pub fn Switchboard.run_for_caller(
     }
   }
 
+  claim if succeeds {
+    if command is :say(_) | :no and (old @calls).has(caller) {
+      runs_clock(old self, self, caller)
+    } else {
+      keeps_clocks(old self, self, none)
+    }
+  }
+
   call = @calls.get(caller) else return none  // It was dropped, and they've been told.
   match command {
     :press(_) => fail Refusal.no_such_choice
@@ -198,6 +214,7 @@ pub fn Switchboard.sign_in(edit self, edit tx: Tx, name: Name, post: Post) -> Li
 fn Switchboard.sign_out(edit self, edit tx: Tx, line: LineId) {
   claim keeps_callers(old self, self, none) and keeps_records(old self, self)
   claim asks_nobody(old self, self, none)
+  claim if (old self).is_sound() { keeps_clocks(old self, self, none) }
   claim if (old self).is_sound() { @is_sound() and serves_in_order(old self, self) }
 
   agent = copy @agents.at(line)
@@ -258,6 +275,15 @@ pub fn Switchboard.run_for_agent(
     }
   }
 
+  claim if succeeds and (old self).is_sound() {
+    if command is :in_call(:say(_) | :resolve)
+        and (old @agents).get(line)?.status is some(:on_call(caller)) {
+      stops_clock(old self, self, caller)
+    } else {
+      keeps_clocks(old self, self, none)
+    }
+  }
+
   agent = copy (@agents.get(line) else return none)  // It was replaced, and they've been told.
   match (command, agent.status) {
     (:in_call(action), :on_call(caller)) => return @run_in_call(edit tx, caller, line, action)
@@ -277,6 +303,7 @@ pub fn Switchboard.run_for_agent(
 fn Switchboard.make_ready(edit self, edit tx: Tx, line: LineId) {
   claim keeps_callers(old self, self, none) and keeps_records(old self, self)
   claim asks_nobody(old self, self, none)
+  claim if (old self).is_sound() { keeps_clocks(old self, self, none) }
   claim if (old self).is_sound() and (old @agents).get(line)?.status == :away {
     @is_sound() and serves_in_order(old self, self)
   }
@@ -332,6 +359,14 @@ fn Switchboard.run_in_call(
       stays_on_call(old self, self, caller)
     } else {
       keeps_conversations(old self, self, none)
+    }
+  }
+
+  claim if succeeds and (old self).is_sound() {
+    if command is :say(_) | :resolve {
+      stops_clock(old self, self, caller)
+    } else {
+      keeps_clocks(old self, self, none)
     }
   }
 
@@ -580,18 +615,39 @@ pub fn Switchboard.check_clock(
   limit: Duration,
   now: MonotonicTime,
 ) -> Duration {
+  // **No answer.** An agent whose time is up is taken off. Nothing happens to anyone else.
+  claim if (old self).overdue_call(line, limit, now) is some(caller) {
+    if (old self).is_sound() {
+      takes_off(old self, self, line, caller)
+        and Outboxes.tell(line: line, notice: :end(:no_answer)) called
+    }
+  } else {
+    identical(self, old self)
+  }
+
   some(:on_call(caller)) = @agents.get(line)?.status else return limit
   call = @calls.at(caller)
   if call.agent != line { return limit }  // A senior has no clock.
   silence = now - (call.owed_since else return limit)
   if silence < limit { return limit - silence }
 
+  @take_off(edit tx, caller, line)
+  @find_staff(edit tx, caller)
+  limit
+}
+
+fn Switchboard.take_off(edit self, edit tx: Tx, caller: LineId, line: LineId) {
+  claim changes_one_call(old self, self, caller)
+  claim if (old self).is_sound() and (old @calls).get(caller)?.agent == line {
+    @is_consistent()
+      and @has_no_needless_wait(caller)
+      and @queue_of(caller) is some(:desk(_))
+      and takes_off(old self, self, line, caller)
+  }
+
   _ = @calls.at_to_edit(caller).lose(line)
   @release(edit tx, line, :no_answer)
   @tell_call(edit tx, caller, :left(@agents.at(line).speaker()))
-  prove if (old self).is_sound() { @is_consistent() and @has_no_needless_wait(caller) }
-  @find_staff(edit tx, caller)
-  limit
 }
 
 // ## Lost connections

@@ -157,6 +157,61 @@ spec fn Switchboard.has_arrived(self, caller: LineId, desk: Desk) -> Bool {
   @calls.get(caller) is some(call) and call.desk == desk and call.resolver is none
 }
 
+// An agent who stays on a call has the clock that they had, and one who joins has a running one.
+// That's so of every call but this one, if it's given.
+spec fn keeps_clocks(before: Switchboard, after: Switchboard, except: LineId?) -> Bool {
+  every caller: LineId {
+    if caller != except and after.calls.get(caller) is some(now) and now.agent is not none {
+      was = before.calls.get(caller)
+      if now.agent == was?.agent {
+        now.owed_since == was?.owed_since
+      } else {
+        now.owed_since is not none
+      }
+    }
+  }
+}
+
+// If the call has an agent, their clock is running. If it was already, it hasn't been restarted.
+spec fn runs_clock(before: Switchboard, after: Switchboard, caller: LineId) -> Bool {
+  keeps_clocks(before, after, caller)
+    and before.calls.get(caller) is some(was)
+    and after.calls.get(caller) is some(now)
+    and (now.agent is none or now.owed_since is not none)
+    and (was.owed_since is none or now.owed_since == was.owed_since)
+}
+
+spec fn stops_clock(before: Switchboard, after: Switchboard, caller: LineId) -> Bool {
+  keeps_clocks(before, after, caller) and after.calls.get(caller)?.owed_since is none
+}
+
+// The caller to whom the desk's agent on this line has owed an answer for `limit` or longer.
+spec fn Switchboard.overdue_call(
+  self,
+  line: LineId,
+  limit: Duration,
+  now: MonotonicTime,
+) -> LineId? {
+  some(:on_call(caller)) = @agents.get(line)?.status else return none
+  call = try @calls.get(caller)
+  if call.agent == line and call.owed_since is some(since) and now - since >= limit {
+    caller
+  } else {
+    none
+  }
+}
+
+// The agent is away, and the call goes on without them, with the same desk, senior and question.
+spec fn takes_off(before: Switchboard, after: Switchboard, line: LineId, caller: LineId) -> Bool {
+  has_new_status(before, after, line, :away)
+    and before.calls.get(caller) is some(was)
+    and after.calls.get(caller) is some(now)
+    and now.agent != line
+    and now.desk == was.desk
+    and now.senior == was.senior
+    and now.resolver == was.resolver
+}
+
 // Each call that goes on has the conversation that it had, apart from this one, if it's given. A
 // new call has an empty one.
 spec fn keeps_conversations(before: Switchboard, after: Switchboard, except: LineId?) -> Bool {
@@ -180,8 +235,8 @@ spec fn only_tells_call(before: Switchboard, after: Switchboard, caller: LineId)
   }
 }
 
-// What's said changes nothing but that call's conversation and question, and what those on it are
-// sent.
+// What's said changes nothing but that call's conversation, question and clock, and what those on
+// it are sent.
 spec fn stays_on_call(before: Switchboard, after: Switchboard, caller: LineId) -> Bool {
   identical(after, Switchboard {
     ..before,
@@ -224,9 +279,10 @@ spec fn only_adds_staff(before: Switchboard, after: Switchboard, caller: LineId)
     and after.calls.get(caller) is some(now)
     and now.desk == was.desk
     and now.resolver == was.resolver
-    and (now.agent == was.agent
+    and ((now.agent == was.agent and now.owed_since == was.owed_since)
       or (was.agent is none
         and now.agent is some(agent)
+        and now.owed_since is not none
         and before.is_ready(agent, :desk(was.desk))))
     and (now.senior == was.senior
       or (was.waiting_for() == :senior
@@ -234,7 +290,8 @@ spec fn only_adds_staff(before: Switchboard, after: Switchboard, caller: LineId)
         and before.is_ready(senior, :senior)))
     and every line: LineId {
       after.agents.get(line) == before.agents.get(line)
-        or has_new_status(before, after, line, :on_call(caller))
+        or (before.agents.get(line)?.status is some(:ready(_))
+          and has_new_status(before, after, line, :on_call(caller)))
     }
 }
 
