@@ -181,6 +181,28 @@ fn serve_past_full_menu(port: net.Port) {
   if mo.enter_menu() { panic("two callers got one seat") }
 }
 
+// With the queue full, an agent reads none of the longest history, and is taken off on time.
+fn replace_silent_agent(port: net.Port) {
+  var callers = fill_queue(port), ann = log_in(port, "ann", "housing")
+  edit kim = callers[0]
+  words = "x".repeat(4_092)
+  for _ in 0..31 {
+    kim.send("SAY {words}")
+    kim.hears(["OK"])
+  }
+
+  began = Clock.monotonic()
+  ann.take_call()
+  kim.hears(["JOINED ann@housing", "LEFT ann@housing", "WAIT housing"])
+  took = Clock.monotonic() - began
+  if not (1s <= took <= 3s) { panic("the agent was taken off after {took}") }
+
+  for _ in 0..31 { ann.hears(["HISTORY caller {words}"]) }
+  ann.hears(["END no_answer"])
+  ann.take_call()
+  for _ in 0..31 { ann.hears(["HISTORY caller {words}"]) }
+}
+
 // Runs `check` on a relay with this data folder, and these variables as well as its tokens.
 fn with_relay<E>(data: Literal, variables: List<exec.EnvVar>, check: fn(net.Port) fails E) {
   program = Env.get("PROGRAM") else panic("PROGRAM isn't set")
@@ -215,4 +237,7 @@ fn main() {
 
   // Only 85 connections fit in this much memory.
   with_relay("small", [exec.EnvVar { name: "STET_MEMORY", value: "64M" }], serve_past_full_menu)
+
+  io.save("helpline.json", helpline.replace(`"menu"`, `"seconds_to_answer": 1, "menu"`))
+  with_relay("hurried", [], replace_silent_agent)
 }
