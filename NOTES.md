@@ -1,18 +1,9 @@
 # Notes
 
 ## Open questions
-SPEC.md leaves these open. Each has the answer that the program gives today.
+SPEC.md leaves this open. It has the answer that the program gives today.
 
-- **Is a call spoken or typed?** Typed, as lines of text over TCP.
-- **Who says that a call is resolved?** An agent asks, and the caller has to say yes. Otherwise an agent could resolve a call whose caller had just gone. So a satisfied caller who leaves without answering counts as a hang-up.
-- **Is someone who calls back the same caller?** No, since callers give no name. After a `DROP` or a lost connection they start afresh: at the back of the queue, and perhaps alone at a desk that they'd left. The alternative is a code that resumes a call.
-- **How much evidence is enough?** Of a topic's latest 100 calls that a desk resolved, one desk needs at least 20, and at least two thirds. The helpline's file can change the 20.
-- **Who is on a joint call?** The caller, a senior, and an agent of the desk that they go back to. The agent who made the transfer is let go.
-- **What if no senior is free, or a desk has nobody signed in?** The caller waits for one, with no time limit. While they wait for a senior, the desk serves other callers.
-- **What makes a menu choice misleading?** Its calls are resolved, but not by the desk that the menu names. That includes those that a senior resolves alone.
-- **May one client take all the callers' places?** Yes, since behind a tunnel every caller has the same address. The alternative is a quota for each address.
-- **How often can a call be transferred?** Without limit. Each transfer lengthens the call's record and its `left=` list, so tens of thousands on one call slow the relay down. The alternative is to refuse them past some number.
-- **Does ending a call wait for the disk?** Yes. Whoever sends `YES`, `HANGUP` or `DROP` gets no more answers until the count is saved or has failed. If the disk hangs, other calls go on, but callers who have left still count toward the relay's limit. The alternative is to answer first, and lose the count if the relay then stops.
+- **Does an agent owe an answer once the staff have said all that they may?** Yes. Their `SAY` is refused, so it doesn't stop the clock, and each agent in turn is taken off unless they send `RESOLVE`, `TRANSFER` or `DROP`. The alternative is to run no clock on such a call.
 
 ## Rules that must always hold
 1. I'm never sent back alone to a desk that I've already left. A senior is with me.
@@ -33,7 +24,7 @@ SPEC.md leaves these open. Each has the answer that the program gives today.
 - A senior who joins a call stays through any later transfers, and can do all that its agent can.
 - If an agent is cut off, the caller keeps their place for the same desk. If a senior is cut off at a desk that the caller had left, its agent is let go, and the caller waits for another senior.
 - A desk's agent owes an answer from when they join a call, and from the caller's accepted `SAY` or `NO` if they didn't owe one already. That ends only with an accepted `SAY` or `RESOLVE` from them or the call's senior, or with their part in the call.
-- An agent who has owed an answer for the time limit gets `END no_answer` within two seconds, and is away. The call goes on as if they had been cut off, and the report counts nothing.
+- An agent who has owed an answer for the time limit gets `END no_answer` within two seconds, and is away. The call goes on as if they had been cut off, and the report counts nothing. Their next `READY` may get them the same caller. A senior is never taken off for silence.
 - Signing in again ends an agent's earlier connection, as if they had been cut off.
 - `CONFIRM` stands until a transfer, a `NO`, or an accepted `SAY` from the call's staff. Only that `SAY` brings `WITHDRAWN`, just before its `SAID` or `OK`.
 - Whoever joins while `CONFIRM` stands is sent it, after their `JOINED` lines and before any `WAIT`. If a senior and an agent join at once, both hear of each other first.
@@ -42,9 +33,22 @@ SPEC.md leaves these open. Each has the answer that the program gives today.
 - The report ranks topics by `misled / (resolved + 10)`, over all of their calls.
 - A hang-up in the menu isn't counted, and nor is a call that a shutdown cuts off.
 - If the disk fails, calls go on. Those that end meanwhile may not be counted, which is logged.
-- The helpline's file and the tokens are read at startup. Someone in the file who has no token can't sign in, and the relay starts even if that's every senior.
+- The helpline's file and the tokens are read at startup. Someone in the file who has no token can't sign in.
 - A line can have 4,096 bytes, and a longer one is refused when it ends. An unfinished line holds up nothing that's sent to its client. Words can't hold control characters, such as tabs, or marks that change the direction of text.
 - On one call, the caller and the staff can each say 128 KiB, counting 96 bytes extra for each line. More is refused, and nothing is forgotten.
 - The relay holds 10,000 callers, counting those in the menu, or three quarters of the connections that fit on the machine if that's fewer. A further `CALL` gets `BYE busy`.
 - Five minutes of silence close a connection that is before its greeting, in the menu, partway through a line, or a manager's.
 - A client that stops reading is cut off once the network's buffers have been full for a minute or two. They can hold a whole conversation. A line that's unfinished when a connection ends does nothing.
+
+### Settled by the owner
+- A call is typed, as lines of text over TCP.
+- A call is resolved when the staff ask and the caller says yes. A satisfied caller who leaves without answering counts as a hang-up.
+- Someone who calls back is a new caller: at the back of the queue, and perhaps alone at a desk that they'd left.
+- Of a topic's latest 100 calls that a desk resolved, one desk needs at least 20, and at least two thirds. The helpline's file can change the 20.
+- A joint call has the caller, a senior, and an agent of the desk that they go back to. The agent who made the transfer is let go.
+- If no senior is free, or a desk has nobody signed in, the caller waits with no time limit. While they wait for a senior, the desk serves other callers.
+- A menu choice is misleading if its calls are resolved, but not by the desk that the menu names. That includes those that a senior resolves alone.
+- One client may take all the callers' places, since behind a tunnel every caller has the same address.
+- A call can be transferred without limit, though tens of thousands of transfers on one call slow the relay down.
+- Whoever sends `YES`, `HANGUP` or `DROP` gets no more answers until the count is saved or has failed. If the disk hangs, other calls go on, but callers who have left still count toward the relay's limit.
+- The relay starts even if no senior has a token.

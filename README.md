@@ -1,7 +1,7 @@
 # End the Runaround
 A helpline relay that learns which desk really resolves each kind of question, and stops callers from being bounced in circles. It speaks lines of UTF-8 text over TCP, so `nc` will do as a client.
 
-A caller answers a menu, and is connected to an agent. Each transfer takes along the conversation and the caller's place in the queue. A transfer back to a desk that they've left becomes a joint call with a senior. The relay counts where each *topic* (a way through the menu) is resolved, sends it there first once the evidence is strong, and shows managers the most misleading choices.
+A caller answers a menu, and is connected to an agent. Each transfer takes along the conversation and the caller's place in the queue. A transfer back to a desk that they've left becomes a joint call with a senior. An agent who doesn't answer in time is replaced. The relay counts where each *topic* (a way through the menu) is resolved, sends it there first once the evidence is strong, and shows managers the most misleading choices.
 
 ## Running it
     stet build
@@ -80,7 +80,7 @@ The first line is `CALL` or `LOGIN token`, and anything else closes the connecti
 In a `TOPIC` line, `menu` is the desk that the menu names, `first` is where calls go today, and `best` is who has resolved the most. `misled` counts the resolved calls that the menu's desk didn't resolve, and `circles` counts the calls that were sent back to a desk.
 
 ## What's proved
-**Calls and queues,** after any series of commands and lost connections:
+**Calls and queues,** after any series of commands, lost connections and silences:
 - A caller never has an agent at a desk that they've left unless a senior is on the call too, and no desk that they've left is forgotten. They only wait for a senior at such a desk. Their agent and senior are signed in at those posts, and are on no other call.
 - Their waiting time is never restarted. A call only ends by a hang-up, a `YES`, or a `DROP` from someone on it.
 - Nobody is connected while an earlier caller waits in the same queue, and nobody waits for a post where someone is ready.
@@ -88,8 +88,12 @@ In a `TOPIC` line, `menu` is the desk that the menu names, `first` is where call
 
 **Resolving:**
 - Only a caller's `YES` resolves a call. No hang-up, lost connection or agent's command does, and a call's outcome can't be changed on its way to being counted.
-- That `YES` is refused unless someone on their call has sent `RESOLVE`, with no transfer or `NO` since. While the question stands, it's accepted.
+- That `YES` is refused unless someone on their call has sent `RESOLVE`, with no transfer, `NO` or accepted `SAY` from the staff since. While the question stands, it's accepted.
 - The credit goes to the call's desk if its agent was on the call at that `RESOLVE`, and otherwise to the seniors.
+
+**Agents who don't answer:**
+- An agent's clock runs once they join a call, and after their caller's accepted `SAY` or `NO`. An accepted `SAY` or `RESOLVE` from the call's staff stops it, and so does leaving the call. Nothing else starts, restarts or stops it.
+- When the clock is checked, its agent is taken off exactly if it has reached the limit, and nobody is taken off for silence at any other time. The caller keeps their place, their desk, their senior and all that was said. That the clock starts from zero, and is checked on time, is only tested.
 
 **Counting and learning:**
 - Counting a call adds exactly one to its topic's count for that outcome, and changes no other outcome or topic. Only a call that a desk resolved is evidence.
@@ -104,10 +108,11 @@ In a `TOPIC` line, `menu` is the desk that the menu names, `first` is where call
 **Where the proofs stop.** They run from a command that has been parsed to a notice that's ready to send, and say nothing of a command that panics. They rely on the libraries to drop a refused change, to store rows and to check tokens.
 
 ## What's only tested
-- That everyone is sent exactly the right lines and refusals. That includes the whole of their own call's conversation for whoever joins, and the waiting time that they're shown. Random shifts compare this with a plain model. They also check who is let go from a call, who has been ready longest, that only `TRANSFER` moves a call, and that nothing but a transfer or a `NO` takes a question back.
+- That everyone is sent exactly the right lines and refusals. That includes the whole of their own call's conversation for whoever joins, and the waiting time that they're shown. Random shifts compare this with a plain model. They also check who is let go from a call, who has been ready longest, that only `TRANSFER` moves a call, and that nothing but a transfer, a `NO` or the staff's `SAY` takes a question back.
 - That outsiders' replies don't depend on a call's words or their length, and that only managers' replies depend on the counts until a route changes. Scenes are played with different secrets, and compared byte for byte. How long a reply takes isn't compared.
 - That each ended call is passed on to be counted, once, and that new calls follow what was learned, through races, crashes and a disk that's full or hangs.
 - That "enough" is the number in the helpline's file, and 20 by default.
+- That an agent is taken off within two seconds of `seconds_to_answer` and never before, even if they aren't reading.
 - That a lost connection ends only its own call, or its own part in one.
 - Reading and writing the protocol, clients that stall, the helpline's file, and the report's figures and order.
 - The built relay with the longest conversations, and with a full queue or a full menu. That includes the limit on callers, that the staff can still sign in, and that a caller holds their place until they leave.
