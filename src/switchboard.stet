@@ -517,7 +517,10 @@ fn Switchboard.connect(edit self, edit tx: Tx, caller: LineId, line: LineId) {
 
 fn Switchboard.say(edit self, edit tx: Tx, caller: LineId, from: LineId, remark: Remark) {
   claim if succeeds { stays_on_call(old self, self, caller) }
-  claim if succeeds and remark.speaker is :staff(_, _) { @calls.get(caller)?.resolver is none }
+  claim if succeeds and remark.speaker is :caller { runs_clock(old self, self, caller) }
+  claim if succeeds and remark.speaker is :staff(_, _) {
+    @calls.get(caller)?.resolver is none and stops_clock(old self, self, caller)
+  }
 
   if not @conversations.at_to_edit(caller).add(remark) { fail Refusal.conversation_full }
 
