@@ -1,9 +1,7 @@
 # Notes
 
 ## Open questions
-SPEC.md leaves this open. It has the answer that the program gives today.
-
-- **Does an agent owe an answer once the staff have said all that they may?** Yes. Their `SAY` is refused, so it doesn't stop the clock, and each agent in turn is taken off unless they send `RESOLVE`, `TRANSFER` or `DROP`. The alternative is to run no clock on such a call.
+None.
 
 ## Rules that must always hold
 1. I'm never sent back alone to a desk that I've already left. A senior is with me.
@@ -16,6 +14,9 @@ SPEC.md leaves this open. It has the answer that the program gives today.
 8. My `YES` only resolves my call if the staff have said nothing since I was last asked whether it's resolved.
 9. An agent who leaves me unanswered for the time limit is taken off my call, and I lose neither my place nor anything that was said.
 10. As an agent, I'm never taken off a call for silence while I owe no answer.
+11. If I come back with my code in time, I have my place, my waiting time and all that was said, and I'm still never alone at a desk that I've left.
+12. Nobody can come back as me without my code, and only one connection at a time speaks for me.
+13. However often I'm cut off, my call is counted once at most, and never as resolved without my `YES`.
 
 ## Other rules
 - A caller's place and waiting time date from their last menu answer.
@@ -28,22 +29,28 @@ SPEC.md leaves this open. It has the answer that the program gives today.
 - Signing in again ends an agent's earlier connection, as if they had been cut off.
 - `CONFIRM` stands until a transfer, a `NO`, or an accepted `SAY` from the call's staff. Only that `SAY` brings `WITHDRAWN`, just before its `SAID` or `OK`.
 - Whoever joins while `CONFIRM` stands is sent it, after their `JOINED` lines and before any `WAIT`. If a senior and an agent join at once, both hear of each other first.
+- A call's code is 20 random digits, which no other current call has. It lasts the whole call, is sent once, to its caller alone, and is never logged or saved.
+- A call is held if its caller's connection ends after the menu, even if it's the relay that cuts them off. Its agent and senior are let go, no desk counts as left, and a standing `CONFIRM` keeps its credit. Nobody is connected to it.
+- A caller who comes back gets `RESUMED`, the `HISTORY`, `JOINED` for each of the staff (senior first), `CONFIRM` if it stands, and any `WAIT`. A held call queues for its own desk, whatever has been learned since, and needs a senior just if they've left that desk.
+- Coming back to a call that still has a connection ends that one with `BYE replaced`. The staff are sent nothing, and the agent's clock is untouched.
+- Any wrong code gets `BYE no_such_call`, even one that isn't UTF-8 or is too long for a line. `RESUME` with nothing after it gets `BYE bad_greeting`.
+- A held call ends within two seconds of `seconds_to_return` after its latest loss, and never before. Only then is it counted, as a hang-up.
 - A joint call is credited to its desk. One that a senior resolves with no desk's agent on it is evidence for no desk. The latest `RESOLVE` settles that, whoever joins or is cut off before the caller answers.
 - A learned desk stays until another's evidence is strong, even if the menu is edited. If it's no longer in the helpline's file, calls go to the menu's desk. Renaming a choice starts its topics afresh.
 - The report ranks topics by `misled / (resolved + 10)`, over all of their calls.
-- A hang-up in the menu isn't counted, and nor is a call that a shutdown cuts off.
+- A hang-up in the menu isn't counted, and nor is a call that a shutdown ends, whether or not it's held.
 - If the disk fails, calls go on. Those that end meanwhile may not be counted, which is logged.
 - The helpline's file and the tokens are read at startup. Someone in the file who has no token can't sign in.
 - A line can have 4,096 bytes, and a longer one is refused when it ends. An unfinished line holds up nothing that's sent to its client. Words can't hold control characters, such as tabs, or marks that change the direction of text.
 - On one call, the caller and the staff can each say 128 KiB, counting 96 bytes extra for each line. More is refused, and nothing is forgotten.
-- The relay holds 10,000 callers, counting those in the menu, or three quarters of the connections that fit on the machine if that's fewer. A further `CALL` gets `BYE busy`.
+- The relay holds 10,000 callers, counting those in the menu and held calls, or three quarters of the connections that fit on the machine if that's fewer. A further `CALL` gets `BYE busy`, but a right code is never refused for that.
 - Five minutes of silence close a connection that is before its greeting, in the menu, partway through a line, or a manager's.
 - A client that stops reading is cut off once the network's buffers have been full for a minute or two. They can hold a whole conversation. A line that's unfinished when a connection ends does nothing.
 
 ### Settled by the owner
 - A call is typed, as lines of text over TCP.
 - A call is resolved when the staff ask and the caller says yes. A satisfied caller who leaves without answering counts as a hang-up.
-- Someone who calls back is a new caller: at the back of the queue, and perhaps alone at a desk that they'd left.
+- Someone who sends `CALL` again, and not `RESUME`, is a new caller: at the back of the queue, and perhaps alone at a desk that they'd left.
 - Of a topic's latest 100 calls that a desk resolved, one desk needs at least 20, and at least two thirds. The helpline's file can change the 20.
 - A joint call has the caller, a senior, and an agent of the desk that they go back to. The agent who made the transfer is let go.
 - If no senior is free, or a desk has nobody signed in, the caller waits with no time limit. While they wait for a senior, the desk serves other callers.
@@ -52,3 +59,4 @@ SPEC.md leaves this open. It has the answer that the program gives today.
 - A call can be transferred without limit, though tens of thousands of transfers on one call slow the relay down.
 - Whoever sends `YES`, `HANGUP` or `DROP` gets no more answers until the count is saved or has failed. If the disk hangs, other calls go on, but callers who have left still count toward the relay's limit.
 - The relay starts even if no senior has a token.
+- An agent still owes an answer once the staff have said all that they may. Their `SAY` is refused, so each agent in turn is taken off unless they send `RESOLVE`, `TRANSFER` or `DROP`.
