@@ -4,6 +4,7 @@ import ./names { Desk, LineId, Post, Topic }
 
 pub type Call {
   pub readonly topic: Topic,
+  pub readonly line: LineId,           // the caller's
   pub readonly since: MonotonicTime,   // when the caller first joined a queue
   pub readonly desk: Desk,             // the desk that they're at, or are waiting for
   pub readonly left: List<Desk> = [],  // the desk that each transfer took them from, in order
@@ -31,10 +32,10 @@ pub type EndedCall { pub readonly call: Call, pub readonly outcome: Outcome }
 // A claim in main.stet limits who calls this.
 pub fn EndedCall.new(take call: Call, outcome: Outcome) -> EndedCall { EndedCall { call, outcome } }
 
-pub fn Call.new(topic: Topic, desk: Desk, since: MonotonicTime) -> Call {
+pub fn Call.new(line: LineId, topic: Topic, desk: Desk, since: MonotonicTime) -> Call {
   claim result.left.is_empty() and result.desk == desk and result.since == since
 
-  Call { topic, desk, since }
+  Call { topic, line, desk, since }
 }
 
 fn Call.needs_senior(self) -> Bool { @left.has(@desk) and @senior is none }

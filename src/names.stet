@@ -10,6 +10,9 @@ pub type Topic = Text
 // One client's line into the switchboard. A line that's opened later has a larger id.
 pub type LineId = distinct Int
 
+// A caller, for the whole of one call, whichever line they're on. A later caller has a larger id.
+pub type CallerId = distinct Int
+
 // Where a member of staff takes calls. Each post has a queue.
 pub type Post = desk(Desk) | senior
 

@@ -2,7 +2,7 @@
 import json
 import ./call { Call, EndedCall, Outcome }
 import ./helpline { Helpline }
-import ./names { Desk, Topic }
+import ./names { Desk, LineId, Topic }
 
 pub const helpline_file: [u8] = embed "../helpline.json"
 
@@ -10,7 +10,7 @@ pub fn sample_helpline() -> Helpline { json.decode_strict<Helpline>(helpline_fil
 
 // A call that was sent to each of these desks in turn.
 pub fn ended_call(topic: Topic, desks: [Desk], outcome: Outcome) -> EndedCall {
-  var call = Call(topic, desks[0], Clock.monotonic())
+  var call = Call(LineId(1), topic, desks[0], Clock.monotonic())
   for desk in desks[1..] { _ = call.transfer(desk) }
   EndedCall(call, outcome)
 }

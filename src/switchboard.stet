@@ -5,7 +5,7 @@ part switchboard_rules
 import shared_state { SharedState, Table, Tx, Visitor }
 import ./call { Call, EndedCall, Outcome }
 import ./conversation { Conversation, Remark, Speaker }
-import ./names { Desk, LineId, Name, Post, Topic }
+import ./names { CallerId, Desk, LineId, Name, Post, Topic }
 import ./outboxes { Outbox, Outboxes }
 import ./protocol {
   AgentCommand, CallCommand, CallerCommand, Farewell, Notice, Parting, QueueSize, Refusal,
@@ -15,7 +15,7 @@ pub shared port Live = SharedState<Switchboard>
 
 // Someone who is signed in to take calls, at a desk or as a senior.
 data Agent { name: Name, post: Post, status: Status = :away }
-type Status = away | ready(since: MonotonicTime) | on_call(caller: LineId)
+type Status = away | ready(since: MonotonicTime) | on_call(caller: CallerId)
 
 fn Agent.speaker(self) -> Speaker { :staff(@name, @post) }
 
@@ -26,8 +26,9 @@ fn Agent.ready_since(self) -> MonotonicTime {
 
 pub type Switchboard {
   outboxes: Outboxes = Outboxes(),
-  calls: Table<LineId, Call> = Table(),                  // by the caller's line
-  conversations: Table<LineId, Conversation> = Table(),  // one for each call
+  calls: Table<CallerId, Call> = Table(),
+  conversations: Table<CallerId, Conversation> = Table(),  // one for each call
+  callers: Table<LineId, CallerId> = Table(),              // who each caller's line speaks for
   agents: Table<LineId, Agent> = Table(),
   desks: Frozen<List<Desk>>,
 }
@@ -80,11 +81,12 @@ fn Switchboard.new(take desks: List<Desk>) -> Switchboard {
 
 fn Switchboard.visit_tables(edit self, edit visitor: Visitor) {
   claim if (old self).is_sound() { @is_sound() }
-  claim every caller: LineId { @calls.get(caller) == (old @calls).get(caller) }
+  claim every caller: CallerId { @calls.get(caller) == (old @calls).get(caller) }
 
   @outboxes.visit_tables(edit visitor)
   @calls.visit(edit visitor)
   @conversations.visit_with_rows(edit visitor, Conversation.visit_tables)
+  @callers.visit(edit visitor)
   @agents.visit(edit visitor)
 }
 
@@ -106,33 +108,38 @@ pub fn Switchboard.refuse(edit self, edit tx: Tx, line: LineId, refusal: Refusal
 
 // Puts a new call in its desk's queue, and returns the caller's line.
 pub fn Switchboard.place_call(edit self, edit tx: Tx, topic: Topic, desk: Desk) -> LineId {
-  claim keeps_callers(old self, self, result)
+  claim keeps_callers(old self, self, @callers.get(result))
 
   // A new caller is behind all the others.
   claim if (old self).is_consistent() {
-    @calls.get(result) is some(placed)
+    @callers.get(result) is some(caller)
+      and @calls.get(caller) is some(placed)
       and placed.topic == topic
       and placed.desk == desk
       and placed.left.is_empty()
-      and every other: LineId {
-        if (old @calls).has(other) { other < result }
+      and every other: CallerId {
+        if (old @calls).has(other) { other < caller }
       }
   }
 
-  caller = @outboxes.open()
-  @calls.put(caller, Call(topic, desk, Clock.monotonic()))
+  line = @outboxes.open()
+  caller = CallerId(Int(line))
+  @calls.put(caller, Call(line, topic, desk, Clock.monotonic()))
   @conversations.put(caller, Conversation())
+  @callers.put(line, caller)
   @find_staff(edit tx, caller)
-  caller
+  line
 }
 
 // Like the other commands' functions, this returns the call if the command ended it.
 pub fn Switchboard.run_for_caller(
   edit self,
   edit tx: Tx,
-  caller: LineId,
+  line: LineId,
   command: CallerCommand,
 ) -> EndedCall? {
+  spec sender = (old @callers).get(line)
+
   // **Hang-ups.** A call is only resolved by its caller's yes.
   claim if succeeds and result?.outcome is some(:resolved(_)) { command is :yes }
   claim if succeeds and result is some(ended) {
@@ -140,7 +147,7 @@ pub fn Switchboard.run_for_caller(
   }
 
   // **Credit.** A yes is refused unless they've been asked. It credits the post that RESOLVE noted.
-  claim if command is :yes and (old @calls).get(caller) is some(was) {
+  claim if command is :yes and sender is some(caller) and (old @calls).get(caller) is some(was) {
     if was.resolver is some(post) {
       succeeds and result?.outcome == :resolved(post)
     } else {
@@ -148,17 +155,20 @@ pub fn Switchboard.run_for_caller(
     }
   }
 
-  claim if succeeds and command is :no { @calls.get(caller)?.resolver is none }
+  claim if succeeds and command is :no and sender is some(caller) {
+    @calls.get(caller)?.resolver is none
+  }
+
   claim if succeeds {
     if result is some(ended) {
-      hands_over(old self, self, caller, ended)
+      sender is some(caller) and hands_over(old self, self, caller, ended)
     } else {
       keeps_callers(old self, self, none)
     }
   }
 
   claim if succeeds {
-    if command is :say(_) {
+    if command is :say(_) and sender is some(caller) {
       stays_on_call(old self, self, caller)
     } else {
       keeps_conversations(old self, self, none)
@@ -166,17 +176,18 @@ pub fn Switchboard.run_for_caller(
   }
 
   claim if succeeds {
-    if command is :say(_) | :no and (old @calls).has(caller) {
+    if command is :say(_) | :no and sender is some(caller) {
       runs_clock(old self, self, caller)
     } else {
       keeps_clocks(old self, self, none)
     }
   }
 
-  call = @calls.get(caller) else return none  // It was dropped, and they've been told.
+  caller = @callers.get(line) else return none  // It was dropped, and they've been told.
+  call = @calls.at(caller)
   match command {
     :press(_) => fail Refusal.no_such_choice
-    :say(words) => @say(edit tx, caller, caller, Remark { speaker: :caller, words })
+    :say(words) => @say(edit tx, caller, line, Remark { speaker: :caller, words })
     :yes => {
       outcome = Outcome.resolved(call.resolver else fail Refusal.not_asked)
       return @end_call(edit tx, caller, outcome)
@@ -255,7 +266,8 @@ pub fn Switchboard.run_for_agent(
       and (old @agents).get(line)?.status is some(:on_call(caller)) {
     succeeds
       and asks(old self, self, caller)
-      and Outboxes.tell(line: caller, notice: :confirm) called
+      and @calls.get(caller)?.line is some(asked)
+      and Outboxes.tell(line: asked, notice: :confirm) called
   } else {
     fails or asks_nobody(old self, self, none)
   }
@@ -326,7 +338,7 @@ fn Switchboard.make_ready(edit self, edit tx: Tx, line: LineId) {
 fn Switchboard.run_in_call(
   edit self,
   edit tx: Tx,
-  caller: LineId,
+  caller: CallerId,
   line: LineId,
   command: CallCommand,
 ) -> EndedCall? {
@@ -345,7 +357,8 @@ fn Switchboard.run_in_call(
   claim if command is :resolve {
     succeeds
       and asks(old self, self, caller)
-      and Outboxes.tell(line: caller, notice: :confirm) called
+      and @calls.get(caller)?.line is some(asked)
+      and Outboxes.tell(line: asked, notice: :confirm) called
   } else {
     fails or asks_nobody(old self, self, none)
   }
@@ -386,23 +399,23 @@ fn Switchboard.run_in_call(
 
 // ## Queues
 
-// A queue isn't stored. It's the calls that wait for a post, in the order of their callers' lines,
-// and a caller has one line throughout. So there's no place in it for a transfer to lose.
-fn Switchboard.first_in_queue(self, post: Post) -> LineId? {
+// A queue isn't stored. It's the calls that wait for a post, in the order of their callers' ids,
+// and a caller has one id throughout. So there's no place in it for a transfer to lose.
+fn Switchboard.first_in_queue(self, post: Post) -> CallerId? {
   claim if result is some(first) { @queue_of(first) == post }
-  claim every caller: LineId {
+  claim every caller: CallerId {
     if @queue_of(caller) == post { result is some(first) and first <= caller }
   }
 
   @callers_waiting_for(post).min()
 }
 
-fn Switchboard.callers_waiting_for(self, post: Post) -> List<LineId> {
-  claim every caller: LineId {
+fn Switchboard.callers_waiting_for(self, post: Post) -> List<CallerId> {
+  claim every caller: CallerId {
     if result.has(caller) { @queue_of(caller) == post }
   }
 
-  claim every caller: LineId {
+  claim every caller: CallerId {
     if @queue_of(caller) == post { result.has(caller) }
   }
 
@@ -441,7 +454,7 @@ fn Switchboard.ready_at(self, post: Post) -> List<LineId> {
 
 // Connects the staff that a call is waiting for, or else tells everyone on it who is missing.
 // Whoever joins is told of a question that the caller has yet to answer.
-fn Switchboard.find_staff(edit self, edit tx: Tx, caller: LineId) {
+fn Switchboard.find_staff(edit self, edit tx: Tx, caller: CallerId) {
   claim only_adds_staff(old self, self, caller)
   claim if (old self).is_consistent() { @is_consistent() }
   claim every line: LineId { not @could_answer(line, caller) }
@@ -474,7 +487,7 @@ fn Switchboard.find_staff(edit self, edit tx: Tx, caller: LineId) {
 
 // ## Calls
 
-fn Switchboard.connect(edit self, edit tx: Tx, caller: LineId, line: LineId) {
+fn Switchboard.connect(edit self, edit tx: Tx, caller: CallerId, line: LineId) {
   // **Privacy.** It reads only this call's conversation, and only to those who are on the call.
   claim before Conversation.each_remark(replayed, _) {
     identical(some(replayed), (old @conversations).get(caller))
@@ -515,7 +528,7 @@ fn Switchboard.connect(edit self, edit tx: Tx, caller: LineId, line: LineId) {
   @agents.at_to_edit(line).status = :on_call(caller)
 }
 
-fn Switchboard.say(edit self, edit tx: Tx, caller: LineId, from: LineId, remark: Remark) {
+fn Switchboard.say(edit self, edit tx: Tx, caller: CallerId, from: LineId, remark: Remark) {
   claim if succeeds { stays_on_call(old self, self, caller) }
   claim if succeeds and remark.speaker is :caller { runs_clock(old self, self, caller) }
   claim if succeeds and remark.speaker is :staff(_, _) {
@@ -540,7 +553,7 @@ fn Switchboard.say(edit self, edit tx: Tx, caller: LineId, from: LineId, remark:
   }
 }
 
-fn Switchboard.transfer(edit self, edit tx: Tx, caller: LineId, to: Desk) {
+fn Switchboard.transfer(edit self, edit tx: Tx, caller: CallerId, to: Desk) {
   claim if succeeds {
     changes_one_call(old self, self, caller) and @calls.get(caller)?.desk == to
   }
@@ -564,10 +577,10 @@ fn Switchboard.release(edit self, edit tx: Tx, line: LineId, parting: Parting) {
   @outboxes.tell(edit tx, line, :end(parting))
 }
 
-fn Switchboard.end_call(edit self, edit tx: Tx, caller: LineId, outcome: Outcome) -> EndedCall {
+fn Switchboard.end_call(edit self, edit tx: Tx, caller: CallerId, outcome: Outcome) -> EndedCall {
   claim result.outcome == outcome
   claim hands_over(old self, self, caller, result)
-  claim every other: LineId {
+  claim every other: CallerId {
     other == caller or @calls.get(other) == (old @calls).get(other)
   }
 
@@ -590,21 +603,23 @@ fn Switchboard.end_call(edit self, edit tx: Tx, caller: LineId, outcome: Outcome
   call = copy @calls.at(caller)
   @calls.remove(caller)
   @conversations.remove(caller)
+  @callers.remove(call.line)
   if call.senior is some(senior) { @release(edit tx, senior, parting) }
   if call.agent is some(agent) { @release(edit tx, agent, parting) }
-  @outboxes.tell(edit tx, caller, :bye(farewell))
+  @outboxes.tell(edit tx, call.line, :bye(farewell))
   EndedCall(call, outcome)
 }
 
-fn Switchboard.tell_call(edit self, edit tx: Tx, caller: LineId, notice: Notice) {
+fn Switchboard.tell_call(edit self, edit tx: Tx, caller: CallerId, notice: Notice) {
   proved require not notice.quotes_a_call()
   claim only_tells_call(old self, self, caller)
 
   for line in @lines_on_call(caller) { @outboxes.tell(edit tx, line, notice) }
 }
 
-fn Switchboard.lines_on_call(self, caller: LineId) -> List<LineId> {
-  @calls.at(caller).staff() + [caller]
+fn Switchboard.lines_on_call(self, caller: CallerId) -> List<LineId> {
+  call = @calls.at(caller)
+  call.staff() + [call.line]
 }
 
 // ## Agents who don't answer
@@ -639,7 +654,7 @@ pub fn Switchboard.check_clock(
   limit
 }
 
-fn Switchboard.take_off(edit self, edit tx: Tx, caller: LineId, line: LineId) {
+fn Switchboard.take_off(edit self, edit tx: Tx, caller: CallerId, line: LineId) {
   claim changes_one_call(old self, self, caller)
   claim if (old self).is_sound() and (old @calls).get(caller)?.agent == line {
     @is_consistent()
@@ -661,14 +676,19 @@ pub fn Switchboard.disconnect(edit self, edit tx: Tx, line: LineId) -> EndedCall
   claim if result is some(ended) { ended.outcome is :hung_up }
   claim if (old self).is_consistent() {
     if result is some(ended) {
-      hands_over(old self, self, line, ended)
+      (old @callers).get(line) is some(caller) and hands_over(old self, self, caller, ended)
     } else {
-      not (old @calls).has(line) and keeps_callers(old self, self, none)
+      not (old @callers).has(line) and keeps_callers(old self, self, none)
     }
   }
 
   if @agents.has(line) { @sign_out(edit tx, line) }
-  ended = if @calls.has(line) { some(@end_call(edit tx, line, :hung_up)) } else { none }
+  ended = if @callers.get(line) is some(caller) {
+    some(@end_call(edit tx, caller, :hung_up))
+  } else {
+    none
+  }
+
   @outboxes.close(line)
   ended
 }

@@ -350,7 +350,7 @@ test "everyone is sent just what the model says, and refused only what it refuse
     expect shift.board.calls.size() == shift.calls.size
     expect shift.board.conversations.size() == shift.calls.size
     for model in shift.calls {
-      call = shift.board.calls.at(model.line)
+      call = shift.board.calls.at(shift.board.callers.at(model.line))
       expect call.agent == model.agent.map(name => shift.person(name).line)
       expect call.senior == model.senior.map(name => shift.person(name).line)
     }

@@ -8,25 +8,45 @@ part of switchboard
 spec fn Switchboard.is_sound(self) -> Bool { @is_consistent() and @has_no_needless_wait(none) }
 
 spec fn Switchboard.is_consistent(self) -> Bool {
-  @has_distinct_lines() and @calls_match_staff() and @staff_match_calls()
+  @has_distinct_lines()
+    and @calls_match_lines()
+    and @lines_match_calls()
+    and @calls_match_staff()
+    and @staff_match_calls()
 }
 
 // No line is both a caller's and an agent's, and the next one that's opened is nobody's.
 spec fn Switchboard.has_distinct_lines(self) -> Bool {
   every line: LineId {
-    if @calls.has(line) or @agents.has(line) {
-      @calls.has(line) != @agents.has(line) and Int(line) <= @outboxes.lines_opened
+    if @callers.has(line) or @agents.has(line) {
+      @callers.has(line) != @agents.has(line) and Int(line) <= @outboxes.lines_opened
     }
   }
 }
 
-spec fn Switchboard.is_serving(self, line: LineId, post: Post, caller: LineId) -> Bool {
+// A call's line speaks for its own caller, and the next caller's id is nobody's.
+spec fn Switchboard.calls_match_lines(self) -> Bool {
+  every caller: CallerId {
+    if @calls.get(caller) is some(call) {
+      Int(caller) <= @outboxes.lines_opened and @callers.get(call.line) == caller
+    }
+  }
+}
+
+// **One voice.** No line speaks for a caller but the one that their call has.
+spec fn Switchboard.lines_match_calls(self) -> Bool {
+  every line: LineId {
+    if @callers.get(line) is some(caller) { @calls.get(caller)?.line == line }
+  }
+}
+
+spec fn Switchboard.is_serving(self, line: LineId, post: Post, caller: CallerId) -> Bool {
   @agents.get(line) is some(agent) and agent.post == post and agent.status == :on_call(caller)
 }
 
 // A call's agent is signed in at its desk, its senior as a senior, and neither is on another call.
 spec fn Switchboard.calls_match_staff(self) -> Bool {
-  every caller: LineId {
+  every caller: CallerId {
     if @calls.get(caller) is some(call) {
       (if call.agent is some(agent) { @is_serving(agent, :desk(call.desk), caller) })
         and (if call.senior is some(senior) { @is_serving(senior, :senior, caller) })
@@ -34,7 +54,7 @@ spec fn Switchboard.calls_match_staff(self) -> Bool {
   }
 }
 
-spec fn Switchboard.is_staff_on(self, line: LineId, caller: LineId) -> Bool {
+spec fn Switchboard.is_staff_on(self, line: LineId, caller: CallerId) -> Bool {
   @calls.get(caller) is some(call) and (call.agent == line or call.senior == line)
 }
 
@@ -51,17 +71,17 @@ spec fn Switchboard.is_ready(self, line: LineId, post: Post) -> Bool {
   @agents.get(line) is some(agent) and agent.post == post and agent.status is :ready(_)
 }
 
-spec fn Switchboard.queue_of(self, caller: LineId) -> Post? {
+spec fn Switchboard.queue_of(self, caller: CallerId) -> Post? {
   if @calls.get(caller) is some(call) { call.waiting_for() } else { none }
 }
 
-spec fn Switchboard.could_answer(self, line: LineId, caller: LineId) -> Bool {
+spec fn Switchboard.could_answer(self, line: LineId, caller: CallerId) -> Bool {
   @queue_of(caller) is some(post) and @is_ready(line, post)
 }
 
 // No caller waits while someone who could answer is ready, apart from this one, if it's given.
-spec fn Switchboard.has_no_needless_wait(self, except: LineId?) -> Bool {
-  every caller: LineId {
+spec fn Switchboard.has_no_needless_wait(self, except: CallerId?) -> Bool {
+  every caller: CallerId {
     every line: LineId { caller == except or not @could_answer(line, caller) }
   }
 }
@@ -76,16 +96,16 @@ spec fn is_same_call(was: Call, now: Call) -> Bool {
 }
 
 spec fn keeps_records(before: Switchboard, after: Switchboard) -> Bool {
-  every caller: LineId {
+  every caller: CallerId {
     if before.calls.get(caller) is some(was) and after.calls.get(caller) is some(now) {
       is_same_call(was, now)
     }
   }
 }
 
-// Both have the same callers, apart from the one on this line, if it's given.
-spec fn keeps_callers(before: Switchboard, after: Switchboard, except: LineId?) -> Bool {
-  every caller: LineId {
+// Both have the same callers, apart from this one, if it's given.
+spec fn keeps_callers(before: Switchboard, after: Switchboard, except: CallerId?) -> Bool {
+  every caller: CallerId {
     caller == except or after.calls.has(caller) == before.calls.has(caller)
   }
 }
@@ -94,7 +114,7 @@ spec fn keeps_callers(before: Switchboard, after: Switchboard, except: LineId?) 
 spec fn hands_over(
   before: Switchboard,
   after: Switchboard,
-  caller: LineId,
+  caller: CallerId,
   ended: EndedCall,
 ) -> Bool {
   before.calls.get(caller) == ended.call
@@ -103,14 +123,14 @@ spec fn hands_over(
 }
 
 // Nobody who called earlier is waiting for the post.
-spec fn Switchboard.has_nobody_ahead(self, caller: LineId, post: Post) -> Bool {
-  every other: LineId {
+spec fn Switchboard.has_nobody_ahead(self, caller: CallerId, post: Post) -> Bool {
+  every other: CallerId {
     if @queue_of(other) == post { caller <= other }
   }
 }
 
 spec fn serves_in_order(before: Switchboard, after: Switchboard) -> Bool {
-  every caller: LineId {
+  every caller: CallerId {
     if after.calls.get(caller) is some(now) {
       was = before.calls.get(caller)
       (now.agent is none
@@ -124,8 +144,8 @@ spec fn serves_in_order(before: Switchboard, after: Switchboard) -> Bool {
 }
 
 // No caller, apart from this one, has a question to answer that they didn't have before.
-spec fn asks_nobody(before: Switchboard, after: Switchboard, except: LineId?) -> Bool {
-  every caller: LineId {
+spec fn asks_nobody(before: Switchboard, after: Switchboard, except: CallerId?) -> Bool {
+  every caller: CallerId {
     if caller != except and after.calls.get(caller) is some(now) {
       now.resolver is none or now.resolver == before.calls.get(caller)?.resolver
     }
@@ -134,7 +154,7 @@ spec fn asks_nobody(before: Switchboard, after: Switchboard, except: LineId?) ->
 
 // Nothing has been said on any call whose caller can now say yes.
 spec fn talks_over_no_question(before: Switchboard, after: Switchboard) -> Bool {
-  every caller: LineId {
+  every caller: CallerId {
     if after.calls.get(caller)?.resolver is not none {
       identical(after.conversations.get(caller), before.conversations.get(caller))
     }
@@ -142,25 +162,25 @@ spec fn talks_over_no_question(before: Switchboard, after: Switchboard) -> Bool 
 }
 
 // A yes would now credit the call's desk if its agent is on the call, and otherwise the seniors.
-spec fn asks(before: Switchboard, after: Switchboard, caller: LineId) -> Bool {
+spec fn asks(before: Switchboard, after: Switchboard, caller: CallerId) -> Bool {
   asks_nobody(before, after, caller)
     and before.calls.get(caller) is some(was)
     and after.calls.get(caller) is some(now)
     and if was.agent is none { now.resolver == :senior } else { now.resolver == :desk(was.desk) }
 }
 
-spec fn Switchboard.may_transfer(self, caller: LineId, to: Desk) -> Bool {
+spec fn Switchboard.may_transfer(self, caller: CallerId, to: Desk) -> Bool {
   @desks.has(to) and @calls.get(caller)?.desk != to
 }
 
-spec fn Switchboard.has_arrived(self, caller: LineId, desk: Desk) -> Bool {
+spec fn Switchboard.has_arrived(self, caller: CallerId, desk: Desk) -> Bool {
   @calls.get(caller) is some(call) and call.desk == desk and call.resolver is none
 }
 
 // An agent who stays on a call has the clock that they had, and one who joins has a running one.
 // That's so of every call but this one, if it's given.
-spec fn keeps_clocks(before: Switchboard, after: Switchboard, except: LineId?) -> Bool {
-  every caller: LineId {
+spec fn keeps_clocks(before: Switchboard, after: Switchboard, except: CallerId?) -> Bool {
+  every caller: CallerId {
     if caller != except and after.calls.get(caller) is some(now) and now.agent is not none {
       was = before.calls.get(caller)
       if now.agent == was?.agent {
@@ -173,7 +193,7 @@ spec fn keeps_clocks(before: Switchboard, after: Switchboard, except: LineId?) -
 }
 
 // If the call has an agent, their clock is running. If it was already, it hasn't been restarted.
-spec fn runs_clock(before: Switchboard, after: Switchboard, caller: LineId) -> Bool {
+spec fn runs_clock(before: Switchboard, after: Switchboard, caller: CallerId) -> Bool {
   keeps_clocks(before, after, caller)
     and before.calls.get(caller) is some(was)
     and after.calls.get(caller) is some(now)
@@ -181,7 +201,7 @@ spec fn runs_clock(before: Switchboard, after: Switchboard, caller: LineId) -> B
     and (was.owed_since is none or now.owed_since == was.owed_since)
 }
 
-spec fn stops_clock(before: Switchboard, after: Switchboard, caller: LineId) -> Bool {
+spec fn stops_clock(before: Switchboard, after: Switchboard, caller: CallerId) -> Bool {
   keeps_clocks(before, after, caller) and after.calls.get(caller)?.owed_since is none
 }
 
@@ -191,7 +211,7 @@ spec fn Switchboard.overdue_call(
   line: LineId,
   limit: Duration,
   now: MonotonicTime,
-) -> LineId? {
+) -> CallerId? {
   some(:on_call(caller)) = @agents.get(line)?.status else return none
   call = try @calls.get(caller)
   if call.agent == line and call.owed_since is some(since) and now - since >= limit {
@@ -202,7 +222,7 @@ spec fn Switchboard.overdue_call(
 }
 
 // The agent is away, and the call goes on without them, with the same desk, senior and question.
-spec fn takes_off(before: Switchboard, after: Switchboard, line: LineId, caller: LineId) -> Bool {
+spec fn takes_off(before: Switchboard, after: Switchboard, line: LineId, caller: CallerId) -> Bool {
   has_new_status(before, after, line, :away)
     and before.calls.get(caller) is some(was)
     and after.calls.get(caller) is some(now)
@@ -214,8 +234,8 @@ spec fn takes_off(before: Switchboard, after: Switchboard, line: LineId, caller:
 
 // Each call that goes on has the conversation that it had, apart from this one, if it's given. A
 // new call has an empty one.
-spec fn keeps_conversations(before: Switchboard, after: Switchboard, except: LineId?) -> Bool {
-  every caller: LineId {
+spec fn keeps_conversations(before: Switchboard, after: Switchboard, except: CallerId?) -> Bool {
+  every caller: CallerId {
     if caller != except and after.calls.has(caller) {
       if before.calls.has(caller) {
         identical(after.conversations.get(caller), before.conversations.get(caller))
@@ -227,9 +247,9 @@ spec fn keeps_conversations(before: Switchboard, after: Switchboard, except: Lin
 }
 
 // Nothing is sent to anyone but the caller, and the staff who are now on their call.
-spec fn only_tells_call(before: Switchboard, after: Switchboard, caller: LineId) -> Bool {
+spec fn only_tells_call(before: Switchboard, after: Switchboard, caller: CallerId) -> Bool {
   every line: LineId {
-    line == caller
+    after.calls.get(caller)?.line == line
       or after.is_staff_on(line, caller)
       or after.outboxes.unsent(line) == before.outboxes.unsent(line)
   }
@@ -237,7 +257,7 @@ spec fn only_tells_call(before: Switchboard, after: Switchboard, caller: LineId)
 
 // What's said changes nothing but that call's conversation, question and clock, and what those on
 // it are sent.
-spec fn stays_on_call(before: Switchboard, after: Switchboard, caller: LineId) -> Bool {
+spec fn stays_on_call(before: Switchboard, after: Switchboard, caller: CallerId) -> Bool {
   identical(after, Switchboard {
     ..before,
     outboxes: after.outboxes,
@@ -252,17 +272,17 @@ spec fn stays_on_call(before: Switchboard, after: Switchboard, caller: LineId) -
 // ## What the helpers do
 
 // Only this call's record has changed, and it's still there.
-spec fn changes_one_call(before: Switchboard, after: Switchboard, caller: LineId) -> Bool {
+spec fn changes_one_call(before: Switchboard, after: Switchboard, caller: CallerId) -> Bool {
   before.calls.get(caller) is some(was)
     and after.calls.get(caller) is some(now)
     and is_same_call(was, now)
-    and every other: LineId {
+    and every other: CallerId {
       other == caller or after.calls.get(other) == before.calls.get(other)
     }
 }
 
 // The call is where it was, with the same staff and no new question.
-spec fn keeps_desk_and_staff(before: Switchboard, after: Switchboard, caller: LineId) -> Bool {
+spec fn keeps_desk_and_staff(before: Switchboard, after: Switchboard, caller: CallerId) -> Bool {
   changes_one_call(before, after, caller)
     and before.calls.get(caller) is some(was)
     and after.calls.get(caller) is some(now)
@@ -273,7 +293,7 @@ spec fn keeps_desk_and_staff(before: Switchboard, after: Switchboard, caller: Li
 }
 
 // The call is where it was, but may have gained staff who were ready.
-spec fn only_adds_staff(before: Switchboard, after: Switchboard, caller: LineId) -> Bool {
+spec fn only_adds_staff(before: Switchboard, after: Switchboard, caller: CallerId) -> Bool {
   changes_one_call(before, after, caller)
     and before.calls.get(caller) is some(was)
     and after.calls.get(caller) is some(now)
