@@ -1,9 +1,11 @@
 // One call, and the rules for moving it between desks. Other modules can't write its fields, so
 // these claims hold of every call on the switchboard.
+import ./code { Code }
 import ./names { Desk, LineId, Post, Topic }
 
 pub type Call {
   pub readonly topic: Topic,
+  pub readonly code: Code,
   pub readonly line: LineId,           // the caller's
   pub readonly since: MonotonicTime,   // when the caller first joined a queue
   pub readonly desk: Desk,             // the desk that they're at, or are waiting for
@@ -21,6 +23,8 @@ pub type Call {
   }
   // **Waiting time.** Nothing restarts the caller's clock.
   claim every method { @since == old @since and @topic == old @topic }
+  // A code lasts the whole call.
+  claim every method { @code == old @code }
   // No desk gets the credit for a call that it has passed on.
   claim if @resolver is some(:desk(desk)) { desk == @desk }
   // No agent inherits another's clock.
@@ -32,10 +36,10 @@ pub type EndedCall { pub readonly call: Call, pub readonly outcome: Outcome }
 // A claim in main.stet limits who calls this.
 pub fn EndedCall.new(take call: Call, outcome: Outcome) -> EndedCall { EndedCall { call, outcome } }
 
-pub fn Call.new(line: LineId, topic: Topic, desk: Desk, since: MonotonicTime) -> Call {
+pub fn Call.new(line: LineId, code: Code, topic: Topic, desk: Desk, since: MonotonicTime) -> Call {
   claim result.left.is_empty() and result.desk == desk and result.since == since
 
-  Call { topic, line, desk, since }
+  Call { topic, code, line, desk, since }
 }
 
 fn Call.needs_senior(self) -> Bool { @left.has(@desk) and @senior is none }

@@ -10,9 +10,11 @@ import server/config
 import server/listener
 import server/saved_state
 import ./call { EndedCall }
+import ./code { Code }
 import ./conversation { Conversation }
 import ./helpline { Helpline }
 import ./outboxes { Outboxes }
+import ./protocol { Notice }
 import ./records { database }
 import ./report
 import ./seats { Seating, Seats }
@@ -23,8 +25,16 @@ import ./talk
 claim never uses Conversation.add except [Switchboard.say]
 claim never uses Conversation.each_remark except [Switchboard.connect]
 
-// Only those two send a call's words, and each claims that it only sends to those on the call.
-claim never uses Outboxes.confide except [Outboxes.tell, Switchboard.say, Switchboard.connect]
+// Only these send a call's words or its code, and each claims who it sends them to.
+claim never uses Outboxes.confide except [
+  Outboxes.tell,
+  Switchboard.say,
+  Switchboard.connect,
+  Switchboard.issue_code,
+]
+
+// A code's digits are only read to make its CODE line.
+claim never uses Code.expose except [Notice.encode]
 
 // Only the switchboard says how a call ended, so a hang-up can't become a resolution on its way to
 // being counted.

@@ -4,9 +4,20 @@ import server/scenarios {
   checkpoint, close, power_loss, send_sigterm, set_disk_fault, start, wait, write_bytes,
   write_bytes_until,
 }
-import ./samples { helpline_file }
+import ./samples { code_advice, helpline_file }
 
 with scenarios
+
+// Where each caller writes down their code.
+shared port Notepad = NotedCodes { note, code_of }
+
+type NotedCodes { by_caller: Map<Text, Text> = Map() }
+
+fn NotedCodes.note(edit self, caller: Str, code: Str) { @by_caller[caller] = code }
+
+fn NotedCodes.code_of(self, caller: Str) -> Text { @by_caller[caller] }
+
+with Notepad = NotedCodes {}
 
 fn token_of(name: Str) -> Text { "{name}-0123456789abcdef" }
 
@@ -33,10 +44,20 @@ fn receive(client: Str) -> Text { write_bytes(client, "", 1s).bytes().utf8_lossy
 
 fn is_closed(client: Str) -> Bool { write_bytes(client, "", 1s).is_closed() }
 
-// Calls about late rent money, and returns what arrives after the last menu answer.
+// Gives the last menu answer. Checks that a code comes first, notes it, and returns what follows.
+fn finish_menu(caller: Str, answer: Str) -> Text {
+  reply = send(caller, answer)
+  (heading, rest) = reply.cut_text(" {code_advice}\n")
+  code = heading.strip_prefix("CODE ") else panic("no code came")
+  expect code.size == 20 and code.bytes.all(byte => byte.is_digit())
+  Notepad.note(caller, code)
+  rest else panic("no advice came")
+}
+
+// Calls about late rent money, and returns what arrives after the code.
 fn dial(caller: Str) -> Text {
   _ = send(caller, "CALL\nPRESS 1")
-  send(caller, "PRESS 2")
+  finish_menu(caller, "PRESS 2")
 }
 
 fn log_in(name: Str) -> Text { send(name, "LOGIN {token_of(name)}") }
@@ -61,7 +82,7 @@ test "a caller's answers lead to a desk's queue" {
       """
     expect send("kim", "PRESS 2\r")
       == "ASK 2 What do you need?\nCHOICE 1 An assessment\nCHOICE 2 I was turned down\n"
-    expect send("kim", "PRESS 2") == "WAIT appeals\n"
+    expect finish_menu("kim", "PRESS 2") == "WAIT appeals\n"
     expect send("kim", "HANGUP") == "BYE hung_up\n"
   })
 }
@@ -75,7 +96,7 @@ test "a slip in the menu or in a queue doesn't end the call" {
     }
 
     expect send("kim", "x".repeat(5_000)) == "ERR too_long\n"
-    expect send("kim", "PRESS 3") == "WAIT payments\n"
+    expect finish_menu("kim", "PRESS 3") == "WAIT payments\n"
     expect send("kim", "hello?") == "ERR bad_command\n"
     expect send("kim", "x".repeat(5_000)) == "ERR too_long\n"
     expect send("kim", "PRESS 1") == "ERR no_such_choice\n"
@@ -820,7 +841,11 @@ const every_command = """
 // Has each client try every command, and notes what they get.
 fn pry(edit transcripts: Transcripts, clients: [Str]) {
   for client in clients {
-    transcripts.get_or_insert(client, "").add(send(client, every_command))
+    var reply = send(client, every_command)
+
+    // Someone who leaves the menu gets their own code, which differs from run to run.
+    if reply.starts_with("CODE ") { reply = "CODE " + reply["CODE ".size + 20..] }
+    transcripts.get_or_insert(client, "").add(reply)
   }
 }
 
@@ -865,6 +890,23 @@ test "nobody off a call can tell what's said on it, or how much" {
 
   expect overheard(["My number is 42."], ending) == silence
   expect overheard(List.filled(32, "x".repeat(3_996)), ending) == silence  // nearly all that fits
+}
+
+test "a code is sent to nobody else, and is never logged or saved" {
+  with_relay(() => {
+    since = checkpoint()
+    for name in ["ann", "dee", "sam", "meg"] { _ = log_in(name) }
+    for caller in ["kim", "lee"] { _ = dial(caller) }
+    code = Notepad.code_of("kim")
+    expect code != Notepad.code_of("lee")
+
+    var transcripts = Transcripts()
+    pry(edit transcripts, ["lee", "ann", "dee", "sam", "meg"])
+    expect late_rent_counts().ends_with(" dropped=1")
+    expect not transcripts.any((_, text) => text.contains(code))
+    expect since.places_reached(code).is_empty() and not since.output().contains(code)
+    expect scenarios.count_files_containing(code) == 0
+  })
 }
 
 // Returns what's sent to all but the managers, after an earlier caller has ended their call so.

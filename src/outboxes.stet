@@ -44,7 +44,8 @@ pub fn Outboxes.tell(edit self, edit tx: Tx, line: LineId, notice: Notice) {
   @confide(edit tx, line, notice)
 }
 
-// Like `tell`, but the notice may quote a call. A claim in main.stet limits who calls this.
+// Like `tell`, but the notice may quote a call's words or its code. A claim in main.stet limits who
+// calls this.
 pub fn Outboxes.confide(edit self, edit tx: Tx, line: LineId, notice: Notice) {
   claim @differs_only_at(old self, line)
 

@@ -1,5 +1,6 @@
 // The lines that clients send, and the lines that they get. README.md explains each.
 import ./call { Call }
+import ./code { Code }
 import ./conversation { Remark, Speaker }
 import ./helpline { Menu }
 import ./names { Desk, Name, Phrase, Post }
@@ -53,6 +54,7 @@ pub data QueueSize { post: Post, waiting: Int, signed_in: Int }
 
 pub type Notice =
   | ask(Menu)
+  | code(Code)
   | welcome(name: Name, title: Text)
   | ok
   | wait(Post)
@@ -71,7 +73,7 @@ pub type Notice =
   | refused(Refusal)
   | bye(Farewell)
 
-pub spec fn Notice.quotes_a_call(self) -> Bool { self is :history(_) | :said(_) }
+pub spec fn Notice.quotes_a_call(self) -> Bool { self is :history(_) | :said(_) | :code(_) }
 
 // Splits a line into its first word and the rest.
 fn split_command(line: [u8]) -> (Str, Str?)? { (try line.utf8()).trim().cut(' ') }
@@ -123,6 +125,8 @@ pub fn Notice.encode(self) -> Text {
       for index, choice in menu.choices { text.add("CHOICE {index + 1} {choice.label}\n") }
       text
     }
+    :code(code) =>
+      "CODE {code.expose()} If you are cut off, connect again and send RESUME and this code\n"
     :welcome(name, title) => "WELCOME {name} {title}\n"
     :ok => "OK\n"
     :wait(post) => "WAIT {post.title()}\n"

@@ -4,6 +4,7 @@ part switchboard_rules
 
 import shared_state { SharedState, Table, Tx, Visitor }
 import ./call { Call, EndedCall, Outcome }
+import ./code { Code }
 import ./conversation { Conversation, Remark, Speaker }
 import ./names { CallerId, Desk, LineId, Name, Post, Topic }
 import ./outboxes { Outbox, Outboxes }
@@ -29,6 +30,7 @@ pub type Switchboard {
   calls: Table<CallerId, Call> = Table(),
   conversations: Table<CallerId, Conversation> = Table(),  // one for each call
   callers: Table<LineId, CallerId> = Table(),              // who each caller's line speaks for
+  codes: Table<Code, CallerId> = Table(),
   agents: Table<LineId, Agent> = Table(),
   desks: Frozen<List<Desk>>,
 }
@@ -87,6 +89,7 @@ fn Switchboard.visit_tables(edit self, edit visitor: Visitor) {
   @calls.visit(edit visitor)
   @conversations.visit_with_rows(edit visitor, Conversation.visit_tables)
   @callers.visit(edit visitor)
+  @codes.visit(edit visitor)
   @agents.visit(edit visitor)
 }
 
@@ -124,11 +127,23 @@ pub fn Switchboard.place_call(edit self, edit tx: Tx, topic: Topic, desk: Desk) 
 
   line = @outboxes.open()
   caller = CallerId(Int(line))
-  @calls.put(caller, Call(line, topic, desk, Clock.monotonic()))
+  code = @issue_code(edit tx, caller, line)
+  @calls.put(caller, Call(line, code, topic, desk, Clock.monotonic()))
   @conversations.put(caller, Conversation())
   @callers.put(line, caller)
   @find_staff(edit tx, caller)
   line
+}
+
+fn Switchboard.issue_code(edit self, edit tx: Tx, caller: CallerId, line: LineId) -> Code {
+  claim not (old @codes).has(result)
+  claim @outboxes.differs_only_at(old @outboxes, line)
+
+  var code = Code.draw()
+  while @codes.has(code) { code = Code.draw() }
+  @codes.put(code, caller)
+  @outboxes.confide(edit tx, line, :code(code))
+  code
 }
 
 // Like the other commands' functions, this returns the call if the command ended it.
@@ -604,6 +619,7 @@ fn Switchboard.end_call(edit self, edit tx: Tx, caller: CallerId, outcome: Outco
   @calls.remove(caller)
   @conversations.remove(caller)
   @callers.remove(call.line)
+  @codes.remove(call.code)
   if call.senior is some(senior) { @release(edit tx, senior, parting) }
   if call.agent is some(agent) { @release(edit tx, agent, parting) }
   @outboxes.tell(edit tx, call.line, :bye(farewell))

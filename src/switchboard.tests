@@ -3,6 +3,7 @@
 import random
 import tasks
 import ./names { Phrase }
+import ./samples { code_advice }
 
 const desks: List<Desk> = ["housing", "payments", "appeals"]
 const confirm = "CONFIRM Is your question resolved? YES or NO"
@@ -13,6 +14,7 @@ const speech: Phrase = "x".repeat(70_000)
 
 data ModelCall {
   line: LineId,
+  code: Code,
   placed_at: Int,
   desk: Desk,
   left: List<Desk> = [],
@@ -238,7 +240,9 @@ fn Shift.sign_in(edit self, name: Name, post: Post) {
 fn Shift.place_call(edit self, desk: Desk) {
   var tx = Tx.for_test()
   line = @board.place_call(edit tx, "topic-{@now}", desk)
-  @calls.push(ModelCall { line, placed_at: @now, desk })
+  code = copy @board.calls.at(@board.callers.at(line)).code
+  @send(line, "CODE {code.expose()} {code_advice}")
+  @calls.push(ModelCall { line, code, placed_at: @now, desk })
 }
 
 fn Shift.caller_does(edit self, index: Int, command: CallerCommand) {
@@ -349,6 +353,7 @@ test "everyone is sent just what the model says, and refused only what it refuse
 
     expect shift.board.calls.size() == shift.calls.size
     expect shift.board.conversations.size() == shift.calls.size
+    expect shift.board.codes.size() == shift.calls.size
     for model in shift.calls {
       call = shift.board.calls.at(shift.board.callers.at(model.line))
       expect call.agent == model.agent.map(name => shift.person(name).line)

@@ -11,6 +11,7 @@ spec fn Switchboard.is_consistent(self) -> Bool {
   @has_distinct_lines()
     and @calls_match_lines()
     and @lines_match_calls()
+    and @codes_match_calls()
     and @calls_match_staff()
     and @staff_match_calls()
 }
@@ -24,11 +25,13 @@ spec fn Switchboard.has_distinct_lines(self) -> Bool {
   }
 }
 
-// A call's line speaks for its own caller, and the next caller's id is nobody's.
+// A call's line and its code both lead to it, and the next caller's id is nobody's.
 spec fn Switchboard.calls_match_lines(self) -> Bool {
   every caller: CallerId {
     if @calls.get(caller) is some(call) {
-      Int(caller) <= @outboxes.lines_opened and @callers.get(call.line) == caller
+      Int(caller) <= @outboxes.lines_opened
+        and @callers.get(call.line) == caller
+        and @codes.get(call.code) == caller
     }
   }
 }
@@ -37,6 +40,13 @@ spec fn Switchboard.calls_match_lines(self) -> Bool {
 spec fn Switchboard.lines_match_calls(self) -> Bool {
   every line: LineId {
     if @callers.get(line) is some(caller) { @calls.get(caller)?.line == line }
+  }
+}
+
+// A code leads to no call but the one that it was issued for, and only while that lasts.
+spec fn Switchboard.codes_match_calls(self) -> Bool {
+  every code: Code {
+    if @codes.get(code) is some(caller) { @calls.get(caller)?.code == code }
   }
 }
 
@@ -92,6 +102,7 @@ spec fn Switchboard.has_no_needless_wait(self, except: CallerId?) -> Bool {
 spec fn is_same_call(was: Call, now: Call) -> Bool {
   now.since == was.since
     and now.topic == was.topic
+    and now.code == was.code
     and if now.desk == was.desk { now.left == was.left } else { now.left == was.left + [was.desk] }
 }
 

@@ -49,10 +49,18 @@ fn Client.enter_menu(edit self) -> Bool {
   true
 }
 
-// Goes through the menu, and returns the line that follows it.
+// Answers the menu, and returns the call's code.
+fn Client.leave_menu(edit self) -> Text {
+  @send("PRESS 1")
+  line = @receive()
+  ["CODE", code, ..] = line.words().list() else panic("expected a code, but got {line}")
+  code
+}
+
+// Goes through the menu, and returns the line that follows the code.
 fn Client.dial(edit self) -> Text {
-  @send("CALL\nPRESS 1")
-  @hears(["ASK 1 Why?", "CHOICE 1 Rent"])
+  if not @enter_menu() { panic("the relay is busy") }
+  _ = @leave_menu()
   @receive()
 }
 
@@ -116,7 +124,7 @@ fn fill_queue(port: net.Port) -> List<Client> {
       var caller = client
       if not caller.enter_menu() { return callers }
       if callers.size == 10_000 { panic("the relay took too many callers") }
-      caller.send("PRESS 1")
+      _ = caller.leave_menu()
       caller.hears(["WAIT housing"])
       callers.push(caller)
     }
