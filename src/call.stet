@@ -108,6 +108,8 @@ pub fn Call.lose(edit self, line: LineId) -> LineId? {
   released
 }
 
+pub fn Call.resume(edit self, line: LineId) { @line = line }
+
 // Notes that the caller has been asked whether their question is resolved. On a joint call the
 // credit is the desk's, unless its agent has yet to join.
 pub fn Call.ask_if_resolved(edit self) {

@@ -11,5 +11,8 @@ pub fn Code.draw() -> Code { Code { digits: ten_digits() + ten_digits() } }
 
 fn ten_digits() -> Text { clock.random_id(10_000_000_000).zero_pad(10) }
 
+// What a caller gave as their code, which may be any text at all.
+pub fn Code.given(text: Str) -> Code { Code { digits: text } }
+
 // A claim in main.stet limits who calls this.
 pub fn Code.expose(self) -> Str { @digits }

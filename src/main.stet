@@ -21,15 +21,17 @@ import ./seats { Seating, Seats }
 import ./switchboard { Live, Switchboard }
 import ./talk
 
-// A conversation is only added to by SAY, and only read to someone who joins its call.
+// A conversation is only added to by SAY, and only read to someone who joins its call or comes back
+// to it.
 claim never uses Conversation.add except [Switchboard.say]
-claim never uses Conversation.each_remark except [Switchboard.connect]
+claim never uses Conversation.each_remark except [Switchboard.connect, Switchboard.resume]
 
 // Only these send a call's words or its code, and each claims who it sends them to.
 claim never uses Outboxes.confide except [
   Outboxes.tell,
   Switchboard.say,
   Switchboard.connect,
+  Switchboard.resume,
   Switchboard.issue_code,
 ]
 

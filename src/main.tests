@@ -118,6 +118,7 @@ test "a first line that isn't a greeting closes the connection" {
     reply = write_bytes("stranger", "EHLO there\nCALL\n", 1s)
     expect reply.bytes() == "BYE bad_greeting\n"
     expect reply.is_closed()
+    expect send("rambler", "CALL".pad_end(5_000)) == "BYE bad_greeting\n"
   })
 }
 
@@ -518,8 +519,7 @@ test "a caller who gets no answer keeps their place and their words, and nothing
       == "OK\nCALL rent/late desk=housing waited=4\nHISTORY caller Hello?\n"
     _ = send("ann", "READY")
     expect receive("lee") == "JOINED ann@housing\n"
-    expect late_rent_counts()
-      == "first=housing resolved=0 misled=0 transfers=0 circles=0 hang_ups=0 dropped=0"
+    expect late_rent_counts() == nothing_counted
   })
 }
 
@@ -631,6 +631,97 @@ test "an agent is taken off just when they've owed an answer for five minutes" (
   })
 }
 
+// ## Coming back
+
+const resumed_at_housing = "RESUMED rent/late desk=housing\n"
+
+// Sends the caller's code on this connection, and returns what arrives.
+fn resume(caller: Str, connection: Str) -> Text {
+  send(connection, "RESUME {Notepad.code_of(caller)}")
+}
+
+test "a caller who comes back replaces their connection, and the staff don't notice" {
+  with_relay(() => {
+    bring_kim_to_ann()
+    _ = send("ann", "SAY Hello.")
+    _ = receive("kim")
+    expect resume("kim", "phone")
+      == "{resumed_at_housing}HISTORY ann@housing Hello.\nJOINED ann@housing\n"
+
+    farewell = write_bytes("kim", "HANGUP\n", 1s)
+    expect farewell.bytes() == "BYE replaced\n" and farewell.is_closed()
+    close("kim")
+    expect receive("ann") == ""
+
+    expect send("phone", "SAY I'm back.") == "OK\n"
+    expect receive("ann") == "SAID caller I'm back.\n"
+    expect late_rent_counts() == nothing_counted
+  })
+}
+
+test "replacing a connection gives the agent no more time to answer" {
+  with_helpline(file_with_limit("4"), () => {
+    _ = dial("kim")
+    _ = log_in("ann")
+    joined = checkpoint()
+    _ = send("ann", "READY")
+    wait(3s)
+    _ = resume("kim", "phone")
+    expect_no_answer(joined)
+  })
+}
+
+test "a wrong code of any form gets no call, and changes nothing" {
+  with_relay(() => {
+    bring_kim_to_ann()
+    code = Notepad.code_of("kim")
+    texts = [
+      "0".repeat(20),
+      "hello",
+      code[..19],
+      "{code}0",
+      "+{code}",
+      "{code} x",
+      code.repeat(250),
+    ]
+    for wrong in texts.map(text => copy text.bytes) + [[u8(0xff)]] {
+      reply = write_bytes("eve", concat(["RESUME ", wrong, "\nHANGUP\n"]), 1s)
+      expect reply.bytes() == "BYE no_such_call\n" and reply.is_closed()
+      close("eve")
+    }
+
+    for line in ["RESUME", "RESUME \r"] { expect send(line, line) == "BYE bad_greeting\n" }
+    for client in ["kim", "ann"] { expect send(client, "RESUME {code}") == "ERR bad_command\n" }
+  })
+}
+
+test "when several come back with one code at once, just one of them speaks for the caller" {
+  with_relay(() => {
+    bring_kim_to_ann()
+    phones = ["first", "second", "third"]
+    replies = simulate(only: [], () => tasks.map(phones, phone => resume("kim", phone)))
+    welcome = "{resumed_at_housing}JOINED ann@housing\n"
+    expect replies.sorted() == [welcome, "{welcome}BYE replaced\n", "{welcome}BYE replaced\n"]
+
+    for phone in phones { _ = send(phone, "SAY Hello?") }
+    expect receive("ann") == "SAID caller Hello?\n"
+  })
+}
+
+test "when a yes crosses a new connection, it only counts if it came first" {
+  with_relay(() => {
+    bring_kim_to_ann()
+    _ = send("ann", "RESOLVE")
+    _ = receive("kim")
+    (first, second) =
+      simulate(only: [], () => tasks.all(() => send("kim", "YES"), () => resume("kim", "phone")))
+    expect [
+      ("BYE resolved\n", "BYE no_such_call\n", "END resolved\n"),
+      ("BYE replaced\n", "{resumed_at_housing}JOINED ann@housing\n{confirm}", ""),
+    ].has((first, second, receive("ann")))
+  })
+}
+
 // ## Learning
 
 // Takes a caller through housing to payments, where Bob asks if their question is resolved.
@@ -733,6 +824,9 @@ test "whatever fails while a call is saved, it isn't counted twice" {
 }
 
 // ## Managers
+
+const nothing_counted =
+  "first=housing resolved=0 misled=0 transfers=0 circles=0 hang_ups=0 dropped=0"
 
 // Returns the report's line on late rent money, from `first` on.
 fn late_rent_counts() -> Text {
@@ -1063,7 +1157,6 @@ test "a shutdown tells a waiting caller, and neither waits for them nor counts t
     expect receive("kim") == "BYE closing\n"
 
     start([])
-    expect late_rent_counts()
-      == "first=housing resolved=0 misled=0 transfers=0 circles=0 hang_ups=0 dropped=0"
+    expect late_rent_counts() == nothing_counted
   })
 }

@@ -3,11 +3,11 @@ import ./call { Call }
 import ./code { Code }
 import ./conversation { Remark, Speaker }
 import ./helpline { Menu }
-import ./names { Desk, Name, Phrase, Post }
+import ./names { Desk, Name, Phrase, Post, Topic }
 import ./report
 
 // A connection's first line.
-pub type Greeting = call | log_in(token: Text)
+pub type Greeting = call | resume(Code) | log_in(token: Text)
 
 pub type CallerCommand = press(Int) | say(Phrase) | yes | no | hang_up
 pub type AgentCommand = ready | away | in_call(CallCommand)
@@ -33,7 +33,8 @@ pub type Refusal =
 pub type Farewell =
   | bad_greeting  // The first line wasn't a greeting.
   | denied        // The token isn't that of anyone on the staff.
-  | replaced      // The agent has signed in on another connection.
+  | no_such_call  // The code isn't that of a call in progress.
+  | replaced      // The agent has signed in, or the caller has come back, on another connection.
   | hung_up       // The caller asked to end the call.
   | resolved      // The caller said that their question is resolved.
   | dropped       // One of the staff ended the call.
@@ -55,6 +56,7 @@ pub data QueueSize { post: Post, waiting: Int, signed_in: Int }
 pub type Notice =
   | ask(Menu)
   | code(Code)
+  | resumed(topic: Topic, desk: Desk)
   | welcome(name: Name, title: Text)
   | ok
   | wait(Post)
@@ -79,6 +81,11 @@ pub spec fn Notice.quotes_a_call(self) -> Bool { self is :history(_) | :said(_) 
 fn split_command(line: [u8]) -> (Str, Str?)? { (try line.utf8()).trim().cut(' ') }
 
 pub fn parse_greeting(line: [u8]) -> Greeting? {
+  // A code that isn't even text is just a wrong one.
+  if line.trim().strip_prefix("RESUME ") is some(code) {
+    return :resume(Code.given(code.utf8_lossy()))
+  }
+
   match try split_command(line) {
     ("CALL", none) => :call
     ("LOGIN", some(token)) => :log_in(token)
@@ -127,6 +134,7 @@ pub fn Notice.encode(self) -> Text {
     }
     :code(code) =>
       "CODE {code.expose()} If you are cut off, connect again and send RESUME and this code\n"
+    :resumed(topic, desk) => "RESUMED {topic} desk={desk}\n"
     :welcome(name, title) => "WELCOME {name} {title}\n"
     :ok => "OK\n"
     :wait(post) => "WAIT {post.title()}\n"

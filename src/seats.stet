@@ -1,7 +1,7 @@
 // Limits how many connections callers hold. They may stay for as long as they like, so some have to
 // be kept back for the staff who answer them.
 
-pub shared port Seats = Seating { reserve, release }
+pub shared port Seats = Seating { reserve, reclaim, release }
 
 // However a caller's connection ends, this is dropped, and that frees it for another.
 pub unique type Seat { number: Int } cleanup Seats.release(number)
@@ -13,7 +13,11 @@ pub fn Seating.new(size: Int) -> Seating { Seating { size } }
 pub fn Seating.reserve(edit self) -> Seat? {
   claim (result is none) == ((old @taken).size >= @size)
 
-  if @taken.size >= @size { return none }
+  if @taken.size >= @size { none } else { @reclaim() }
+}
+
+// Seats someone who already counted toward the limit, and so is never refused.
+pub fn Seating.reclaim(edit self) -> Seat {
   @issued += 1
   @taken.add(@issued)
   Seat { number: @issued }

@@ -34,7 +34,7 @@ pub type Switchboard {
   agents: Table<LineId, Agent> = Table(),
   desks: Frozen<List<Desk>>,
 }
-  claim every method except [place_call, sign_in] {
+  claim every method except [place_call, resume, open_line_for, sign_in] {
     @outboxes.lines_opened == old @outboxes.lines_opened
   }
   // The calls and the staff agree on who is with whom, and no caller waits for someone who's ready.
@@ -198,7 +198,8 @@ pub fn Switchboard.run_for_caller(
     }
   }
 
-  caller = @callers.get(line) else return none  // It was dropped, and they've been told.
+  // It was dropped or replaced, and they've been told.
+  caller = @callers.get(line) else return none
   call = @calls.at(caller)
   match command {
     :press(_) => fail Refusal.no_such_choice
@@ -468,14 +469,16 @@ fn Switchboard.ready_at(self, post: Post) -> List<LineId> {
 }
 
 // Connects the staff that a call is waiting for, or else tells everyone on it who is missing.
-// Whoever joins is told of a question that the caller has yet to answer.
 fn Switchboard.find_staff(edit self, edit tx: Tx, caller: CallerId) {
-  claim only_adds_staff(old self, self, caller)
-  claim if (old self).is_consistent() { @is_consistent() }
-  claim every line: LineId { not @could_answer(line, caller) }
-  claim if (old self).has_no_needless_wait(caller) {
-    @has_no_needless_wait(none) and serves_in_order(old self, self)
-  }
+  claim finds_staff(old self, self, caller)
+
+  @connect_ready_staff(edit tx, caller)
+  if @calls.at(caller).waiting_for() is some(post) { @tell_call(edit tx, caller, :wait(post)) }
+}
+
+// Whoever joins is told of a question that the caller has yet to answer.
+fn Switchboard.connect_ready_staff(edit self, edit tx: Tx, caller: CallerId) {
+  claim finds_staff(old self, self, caller)
 
   earlier_staff = @calls.at(caller).staff()
   while @calls.at(caller).waiting_for() is some(post) and @longest_ready(post) is some(line) {
@@ -496,8 +499,6 @@ fn Switchboard.find_staff(edit self, edit tx: Tx, caller: CallerId) {
       if not earlier_staff.has(line) { @outboxes.tell(edit tx, line, :confirm) }
     }
   }
-
-  if call.waiting_for() is some(post) { @tell_call(edit tx, caller, :wait(post)) }
 }
 
 // ## Calls
@@ -528,19 +529,25 @@ fn Switchboard.connect(edit self, edit tx: Tx, caller: CallerId, line: LineId) {
 
   call = @calls.at(caller)
   @outboxes.tell(edit tx, line, :call(call, waited: Clock.monotonic() - call.since))
-  spec greeted = @outboxes
-  @conversations.at(caller)
-    .each_remark(remark => { @outboxes.confide(edit tx, line, :history(remark)) })
-
-  for other in call.staff() {
-    invariant @outboxes.differs_only_at(greeted, line)
-
-    @outboxes.tell(edit tx, line, :joined(@agents.at(other).speaker()))
-  }
+  @catch_up(edit tx, caller, line)
 
   // allow(slow-guard): it only goes through the desks that this caller has left.
   @calls.at_to_edit(caller).join(line, agent.post, Clock.monotonic())
   @agents.at_to_edit(line).status = :on_call(caller)
+}
+
+// Sends the line all that has been said on the call, and then who is on it.
+fn Switchboard.catch_up(edit self, edit tx: Tx, caller: CallerId, line: LineId) {
+  claim @outboxes.differs_only_at(old @outboxes, line)
+
+  @conversations.at(caller)
+    .each_remark(remark => { @outboxes.confide(edit tx, line, :history(remark)) })
+
+  for other in @calls.at(caller).staff() {
+    invariant @outboxes.differs_only_at(old @outboxes, line)
+
+    @outboxes.tell(edit tx, line, :joined(@agents.at(other).speaker()))
+  }
 }
 
 fn Switchboard.say(edit self, edit tx: Tx, caller: CallerId, from: LineId, remark: Remark) {
@@ -707,4 +714,30 @@ pub fn Switchboard.disconnect(edit self, edit tx: Tx, line: LineId) -> EndedCall
 
   @outboxes.close(line)
   ended
+}
+
+// ## Coming back
+
+// Returns the caller's new line, or none if no call has this code.
+pub fn Switchboard.resume(edit self, edit tx: Tx, code: Code) -> LineId? {
+  caller = try @codes.get(code)
+  line = @open_line_for(edit tx, caller)
+  call = copy @calls.at(caller)
+  @outboxes.tell(edit tx, line, :resumed(call.topic, call.desk))
+  @catch_up(edit tx, caller, line)
+  if call.resolver is not none { @outboxes.tell(edit tx, line, :confirm) }
+  if call.waiting_for() is some(post) { @outboxes.tell(edit tx, line, :wait(post)) }
+  line
+}
+
+// Gives the caller a new line. It replaces their earlier one, whose connection may be dead.
+fn Switchboard.open_line_for(edit self, edit tx: Tx, caller: CallerId) -> LineId {
+  earlier = @calls.at(caller).line
+  @callers.remove(earlier)
+  @outboxes.tell(edit tx, earlier, :bye(:replaced))
+
+  line = @outboxes.open()
+  @calls.at_to_edit(caller).resume(line)
+  @callers.put(line, caller)
+  line
 }

@@ -52,6 +52,7 @@ type Shift {
   now: Int = 0,
   calls: List<ModelCall> = [],  // the earliest first
   ready: List<Name> = [],       // whoever has been ready longest first
+  codes: List<Code> = [],       // every one that has been given out
   staff: Map<Name, Person> = Map(),
   due: Map<LineId, List<Text>> = Map(),  // what each open line should be sent in this step
 }
@@ -161,6 +162,21 @@ fn Shift.lose(edit self, name: Name) {
   if let_go is some(agent) { @send_to_call(index, "LEFT {@label(agent)}") }
 }
 
+fn Shift.come_back(edit self, index: Int, line: LineId) {
+  call = copy @calls[index]
+  @send(call.line, "BYE replaced")
+  @calls[index].line = line
+
+  @send(line, "RESUMED {call.topic()} desk={call.desk}")
+  for (who, words) in call.said { @send(line, "HISTORY {who} {words}") }
+  for name in [call.senior, call.agent].filter_map(name => name) {
+    @send(line, "JOINED {@label(name)}")
+  }
+
+  if call.asked_by is not none { @send(line, confirm) }
+  if call.missing() is some(post) { @send(line, "WAIT {post.title()}") }
+}
+
 fn Shift.pass_a_second(edit self) {
   @now += 1
   for edit call in @calls {
@@ -242,7 +258,16 @@ fn Shift.place_call(edit self, desk: Desk) {
   line = @board.place_call(edit tx, "topic-{@now}", desk)
   code = copy @board.calls.at(@board.callers.at(line)).code
   @send(line, "CODE {code.expose()} {code_advice}")
+  @codes.push(code)
   @calls.push(ModelCall { line, code, placed_at: @now, desk })
+}
+
+fn Shift.resume(edit self, code: Code) {
+  var tx = Tx.for_test()
+  resumed = @board.resume(edit tx, code)
+  found = @calls.find_where(call => call.code == code)
+  expect (resumed is none) == (found is none)
+  if resumed is some(line) and found is some(index) { @come_back(index, line) }
 }
 
 fn Shift.caller_does(edit self, index: Int, command: CallerCommand) {
@@ -285,7 +310,7 @@ fn Shift.take_random_step(edit self, edit rng: random.Rng) {
   name = pick(edit rng, @staff.keys())
   person = @person(name)
   desk = pick(edit rng, desks)
-  match rng.below(24) {
+  match rng.below(26) {
     0..=2 => if @calls.size < 6 { @place_call(desk) }
     3..=9 => @agent_does(name, :ready)
     10..=14 => @agent_does(name, :in_call(:transfer(if rng.below(9) == 0 { "law" } else { desk })))
@@ -301,6 +326,7 @@ fn Shift.take_random_step(edit self, edit rng: random.Rng) {
 
       @sign_in(name, person.post)
     }
+    21..=22 => if not @codes.is_empty() { @resume(pick(edit rng, @codes.last_items(8))) }
     else => if not @calls.is_empty() { @take_caller_step(edit rng) }
   }
 }

@@ -326,6 +326,16 @@ spec fn only_adds_staff(before: Switchboard, after: Switchboard, caller: CallerI
     }
 }
 
+// The call has gained all the staff that it could, and has passed nobody in a queue.
+spec fn finds_staff(before: Switchboard, after: Switchboard, caller: CallerId) -> Bool {
+  only_adds_staff(before, after, caller)
+    and (if before.is_consistent() { after.is_consistent() })
+    and (every line: LineId { not after.could_answer(line, caller) })
+    and if before.has_no_needless_wait(caller) {
+      after.has_no_needless_wait(none) and serves_in_order(before, after)
+    }
+}
+
 // The agent on this line is still signed in at their post, and now has this status.
 spec fn has_new_status(
   before: Switchboard,

@@ -7,6 +7,7 @@ import server/config { Tokens }
 import server/listener { Connection }
 import server/rules
 import ./call { EndedCall }
+import ./code { Code }
 import ./conversation
 import ./evidence { Threshold }
 import ./helpline { Choice, Helpline, Menu, Route }
@@ -43,9 +44,16 @@ spec fn is_manager(helpline: Helpline) -> Bool {
   any name in helpline.managers { has_proved_name(name) }
 }
 
-// This connection has been given a caller's seat, or has sent someone's token.
+// This connection has been given a caller's seat, or has sent a call's code or someone's token.
 spec fn is_admitted() -> Bool {
-  Seats.reserve returned some(_) or auth_throttle.verify_token_text returned :valid(_)
+  Seats.reserve returned some(_)
+    or Switchboard.resume returned some(_)
+    or auth_throttle.verify_token_text returned :valid(_)
+}
+
+// This connection was given the line for a new call, or for the code of one in progress.
+spec fn is_own_call(line: LineId) -> Bool {
+  Switchboard.place_call returned line or Switchboard.resume returned some(line)
 }
 
 pub fn handle_connection(edit connection: Connection, helpline: Helpline, tokens: Tokens) {
@@ -58,9 +66,9 @@ pub fn handle_connection(edit connection: Connection, helpline: Helpline, tokens
 
   // A connection only gives commands for its own line, and only collects that line's notices.
   claim before Switchboard.run_for_agent(_, _, line, _) { Switchboard.sign_in returned line }
-  claim before Switchboard.run_for_caller(_, _, line, _) { Switchboard.place_call returned line }
+  claim before Switchboard.run_for_caller(_, _, line, _) { is_own_call(line) }
   claim before Switchboard.collect(_, line) {
-    Switchboard.sign_in returned line or Switchboard.place_call returned line
+    Switchboard.sign_in returned line or is_own_call(line)
   }
 
   // **Room for the staff.** After its greeting, a client is only waited for if it's been admitted.
@@ -68,8 +76,14 @@ pub fn handle_connection(edit connection: Connection, helpline: Helpline, tokens
   claim before Connection.read_line_or(_, _, _, _) { is_admitted() }
 
   connection.mark_idle()
-  match protocol.parse_greeting(connection.read_line(max_line_size)) {
-    some(:call) => serve_caller(edit connection, helpline)
+  greeting = connection.read_line(max_line_size) catch :too_long {
+    is_code = protocol.parse_greeting(connection.buffered()[..max_line_size]) is some(:resume(_))
+    return send(edit connection, :bye(if is_code { :no_such_call } else { :bad_greeting }))
+  }
+
+  match protocol.parse_greeting(greeting) {
+    some(:call) => serve_new_caller(edit connection, helpline)
+    some(:resume(code)) => serve_returning_caller(edit connection, helpline, code)
     some(:log_in(token)) => serve_staff(edit connection, helpline, tokens, token)
     // The client may be speaking another protocol, so its later lines mustn't run as commands.
     none => send(edit connection, :bye(:bad_greeting))
@@ -82,8 +96,7 @@ pub fn send_goodbye(socket: net.Conn, reason: listener.EndReason) {
     :full => :busy
     :idle => :idle
     :draining => :closing
-    :too_long => :bad_greeting  // Any later line that's too long is only refused.
-    :stopped(_) | :closed | :aborted => return
+    :stopped(_) | :closed | :aborted | :too_long => return
   }
 
   _ = Net.write(socket, Notice.bye(farewell).encode())
@@ -109,16 +122,26 @@ fn next_request(edit connection: Connection) -> List<u8> {
 
 // ## Callers
 
-fn serve_caller(edit connection: Connection, helpline: Helpline) {
+fn serve_new_caller(edit connection: Connection, helpline: Helpline) {
   _seat = Seats.reserve() else return send(edit connection, :bye(:busy))
   route =
     walk_menu(edit connection, helpline.menu) else return send(edit connection, :bye(:hung_up))
   desk = database.state().tally(route.topic).first_desk(route, helpline)
-  caller = shared_state.change(Live, (board, tx) => board.place_call(edit tx, route.topic, desk))
+  line = shared_state.change(Live, (board, tx) => board.place_call(edit tx, route.topic, desk))
+  serve_call(edit connection, helpline, line)
+}
 
-  relay(edit connection, OpenLine { id: caller, threshold: helpline.calls_to_reroute }, request => {
+fn serve_returning_caller(edit connection: Connection, helpline: Helpline, code: Code) {
+  resumed = shared_state.change(Live, (board, tx) => board.resume(edit tx, code))
+  line = resumed else return send(edit connection, :bye(:no_such_call))
+  _seat = Seats.reclaim()
+  serve_call(edit connection, helpline, line)
+}
+
+fn serve_call(edit connection: Connection, helpline: Helpline, line: LineId) {
+  relay(edit connection, OpenLine { id: line, threshold: helpline.calls_to_reroute }, request => {
     command = protocol.parse_caller_command(request) else fail Refusal.bad_command
-    shared_state.change(Live, (board, tx) => board.run_for_caller(edit tx, caller, command))
+    shared_state.change(Live, (board, tx) => board.run_for_caller(edit tx, line, command))
   })
 }
 
