@@ -3,10 +3,13 @@
 import ./code { Code }
 import ./names { Desk, LineId, Post, Topic }
 
+// Where the caller is. A call is held for one who has been cut off.
+pub type Presence = on_line(LineId) | held(since: MonotonicTime)
+
 pub type Call {
   pub readonly topic: Topic,
   pub readonly code: Code,
-  pub readonly line: LineId,           // the caller's
+  pub readonly presence: Presence,
   pub readonly since: MonotonicTime,   // when the caller first joined a queue
   pub readonly desk: Desk,             // the desk that they're at, or are waiting for
   pub readonly left: List<Desk> = [],  // the desk that each transfer took them from, in order
@@ -29,6 +32,8 @@ pub type Call {
   claim if @resolver is some(:desk(desk)) { desk == @desk }
   // No agent inherits another's clock.
   claim if @agent is none { @owed_since is none }
+  // Nobody is connected to a held call.
+  claim if @presence is :held(_) { @agent is none and @senior is none }
 
 pub type Outcome = resolved(by: Post) | hung_up | dropped
 pub type EndedCall { pub readonly call: Call, pub readonly outcome: Outcome }
@@ -39,23 +44,34 @@ pub fn EndedCall.new(take call: Call, outcome: Outcome) -> EndedCall { EndedCall
 pub fn Call.new(line: LineId, code: Code, topic: Topic, desk: Desk, since: MonotonicTime) -> Call {
   claim result.left.is_empty() and result.desk == desk and result.since == since
 
-  Call { topic, code, line, desk, since }
+  Call { topic, code, presence: :on_line(line), desk, since }
 }
+
+pub fn Call.line(self) -> LineId? {
+  if @presence is :on_line(line) { line } else { none }
+}
+
+pub fn Call.is_held(self) -> Bool { @presence is :held(_) }
 
 fn Call.needs_senior(self) -> Bool { @left.has(@desk) and @senior is none }
 
-// Returns the post whose queue the call is in, or none if it has everyone that it needs. The senior
-// comes first, so that no agent is kept idle while a senior is found.
-pub fn Call.waiting_for(self) -> Post? {
-  // A caller who has no agent is never left out of the queues.
-  claim (result is none) == (@agent is not none)
-
-  // Seniors are only called for a circle.
-  claim (result == :senior) == (@left.has(@desk) and @senior is none)
-  claim if result is some(:desk(desk)) { desk == @desk }
-
+// Returns the post that the call needs next, or none if it has everyone. The senior comes first, so
+// that no agent is kept idle while a senior is found.
+pub fn Call.needed_post(self) -> Post? {
   if @needs_senior() { return :senior }
   if @agent is none { :desk(@desk) } else { none }
+}
+
+// Returns the post whose queue the call is in.
+pub fn Call.waiting_for(self) -> Post? {
+  // A caller who is on the line with no agent is never left out of the queues.
+  claim (result is none) == (@agent is not none or @presence is :held(_))
+
+  // Seniors are only called for a circle.
+  claim (result == :senior) == (@left.has(@desk) and @senior is none and @presence is :on_line(_))
+  claim if result is some(:desk(desk)) { desk == @desk }
+
+  if @is_held() { none } else { @needed_post() }
 }
 
 pub fn Call.has_circled(self) -> Bool { @left.has(@desk) or Set.of(@left).size < @left.size }
@@ -108,7 +124,14 @@ pub fn Call.lose(edit self, line: LineId) -> LineId? {
   released
 }
 
-pub fn Call.resume(edit self, line: LineId) { @line = line }
+// Takes off the staff, since the caller has been cut off.
+pub fn Call.hold(edit self, now: MonotonicTime) {
+  _ = @remove_agent()
+  @senior = none
+  @presence = :held(now)
+}
+
+pub fn Call.resume(edit self, line: LineId) { @presence = :on_line(line) }
 
 // Notes that the caller has been asked whether their question is resolved. On a joint call the
 // credit is the desk's, unless its agent has yet to join.

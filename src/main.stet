@@ -43,7 +43,7 @@ claim never uses Code.expose except [Notice.encode]
 claim never uses EndedCall.new except [Switchboard.end_call]
 
 // Nothing gets around handle_connection's claims about who may do what.
-claim never uses Live except [talk.handle_connection]
+claim never uses Live except [talk.handle_connection, talk.next_expired_call]
 claim never uses report.rows except [talk.handle_connection]
 
 data Options is cli.Cli {
@@ -69,6 +69,7 @@ fn run_listener(address: net.Address, helpline: Helpline, tokens: config.Tokens)
     port => Console.line("listening on {address.line_with_port(port)}"),
     connection => talk.handle_connection(edit connection, helpline, tokens),
     talk.send_goodbye,
+    background: () => talk.end_held_calls(helpline),
   )
   if not has_listened { tasks.quit(1) }
 }

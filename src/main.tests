@@ -146,7 +146,7 @@ test "an agent gets their own desk's callers, one at a time, in order" {
     expect send("ann", "READY") == "ERR on_a_call\n"
 
     close("kim")
-    expect receive("ann") == "END hung_up\n"
+    expect receive("ann") == "END caller_lost\n"
     expect receive("lee") == ""
     _ = send("ann", "READY")
     expect receive("lee") == "JOINED ann@housing\n"
@@ -640,6 +640,66 @@ fn resume(caller: Str, connection: Str) -> Text {
   send(connection, "RESUME {Notepad.code_of(caller)}")
 }
 
+test "a caller who is cut off comes back to their place, their waiting time and their words" {
+  with_relay(() => {
+    bring_kim_to_ann()
+    _ = send("kim", "SAY My rent money is late.")
+    for caller in ["lee", "max"] { expect dial(caller) == "WAIT housing\n" }
+    _ = receive("ann")
+    close("kim")
+    expect receive("ann") == "END caller_lost\n"
+    expect queues().has("QUEUE housing waiting=2 signed_in=1 held=1")
+    expect late_rent_counts() == nothing_counted
+    _ = send("ann", "READY")
+    expect receive("lee") == "JOINED ann@housing\n"
+
+    wait(2s)
+    history = "HISTORY caller My rent money is late.\n"
+    expect resume("kim", "kim") == "{resumed_at_housing}{history}WAIT housing\n"
+    _ = log_in("hal")
+    expect send("hal", "READY") == "OK\nCALL rent/late desk=housing waited=3\n{history}"
+    expect receive("max") == ""
+  })
+}
+
+test "a caller who comes back to a desk that they've left waits for a senior" {
+  with_relay(() => {
+    bring_kim_back_to_sam()
+    _ = send("ann", "READY")
+    _ = receive("sam")
+    close("kim")
+    for name in ["sam", "ann"] { expect receive(name) == "END caller_lost\n" }
+    expect queues().has("QUEUE senior waiting=0 signed_in=1 held=1")
+    expect send("ann", "READY") == "OK\n"
+    expect resume("kim", "kim") == "{resumed_at_housing}HISTORY caller It's late.\nWAIT senior\n"
+    expect receive("ann") == ""
+
+    for news in [send("sam", "READY"), receive("ann")] {
+      expect news.contains(" left=housing,payments\n")
+    }
+
+    expect receive("kim") == "JOINED sam@senior\nJOINED ann@housing\n"
+    _ = send("ann", "RESOLVE")
+    _ = send("kim", "YES")
+    expect late_rent_counts().contains(" resolved=1 misled=0 transfers=2 circles=1 hang_ups=0 ")
+  })
+}
+
+test "the question still stands for a caller who comes back" {
+  with_relay(() => {
+    bring_kim_to_ann()
+    _ = send("ann", "RESOLVE")
+    close("kim")
+    log_in_ready(["hal"])
+    expect resume("kim", "kim") == "{resumed_at_housing}JOINED hal@housing\n{confirm}"
+    expect receive("hal") == "CALL rent/late desk=housing waited=0\n{confirm}"
+    expect send("kim", "YES") == "BYE resolved\n"
+    expect late_rent_counts()
+      == "first=housing best=housing resolved=1 misled=0 transfers=0 circles=0 hang_ups=0 dropped=0"
+    expect resume("kim", "phone") == "BYE no_such_call\n"
+  })
+}
+
 test "a caller who comes back replaces their connection, and the staff don't notice" {
   with_relay(() => {
     bring_kim_to_ann()
@@ -655,6 +715,7 @@ test "a caller who comes back replaces their connection, and the staff don't not
 
     expect send("phone", "SAY I'm back.") == "OK\n"
     expect receive("ann") == "SAID caller I'm back.\n"
+    expect queues().count(line => line.ends_with(" held=0")) == 5
     expect late_rent_counts() == nothing_counted
   })
 }
@@ -766,6 +827,7 @@ test "a caller who hangs up while being asked isn't evidence" {
     resolve_at_payments("kim")
     bring_to_confirmation("lee")
     close("lee")
+    wait(30m)
     bring_to_confirmation("mo")
     expect send("mo", "HANGUP\nYES") == "BYE hung_up\n"
     expect dial("ned") == "WAIT housing\n"
@@ -804,6 +866,7 @@ test "a disk that hangs holds up nobody but whoever ends a call, and loses no co
     _ = send("bob", "DROP")
     expect receive("kim") == "BYE dropped\n"
     expect dial("lee") == "JOINED ann@housing\n"
+    _ = send("lee", "HANGUP")
     close("lee")
     expect receive("ann").ends_with("END hung_up\n")
 
@@ -837,11 +900,19 @@ fn late_rent_counts() -> Text {
   line.cut('\n').0.trim_prefix("menu=housing ")
 }
 
+fn queues() -> List<Text> {
+  _ = log_in("meg")
+  reply = send("meg", "QUEUES")
+  close("meg")
+  reply.lines().map(line => "{line}")
+}
+
 test "the report begins with the misleading choice" {
   with_relay(() => {
     for agent in ["ann", "bob"] { _ = log_in(agent) }
     bring_to_confirmation("kim")
     close("kim")
+    wait(30m)
     bring_to_confirmation("lee")
     _ = send("bob", "DROP")
     for caller in ["mo", "ned"] { resolve_at_payments(caller) }
@@ -886,11 +957,11 @@ test "a manager can see that a caller is waiting for a senior, with none signed 
     _ = log_in("meg")
     expect send("meg", "QUEUES").lines() == [
       "QUEUES 5",
-      "QUEUE housing waiting=0 signed_in=1",
-      "QUEUE payments waiting=0 signed_in=1",
-      "QUEUE disability waiting=0 signed_in=0",
-      "QUEUE appeals waiting=0 signed_in=0",
-      "QUEUE senior waiting=1 signed_in=0",
+      "QUEUE housing waiting=0 signed_in=1 held=0",
+      "QUEUE payments waiting=0 signed_in=1 held=0",
+      "QUEUE disability waiting=0 signed_in=0 held=0",
+      "QUEUE appeals waiting=0 signed_in=0 held=0",
+      "QUEUE senior waiting=1 signed_in=0 held=0",
     ]
   })
 }
@@ -1037,7 +1108,8 @@ test "a caller who stops partway through a yes is cut off, and counts as a hang-
     wait(4m)
     expect receive("bob") == ""
     wait(1m)
-    expect receive("bob") == "END hung_up\n"
+    expect receive("bob") == "END caller_lost\n"
+    wait(30m)
     expect late_rent_counts()
       == "first=housing resolved=0 misled=0 transfers=1 circles=0 hang_ups=1 dropped=0"
   })
@@ -1049,7 +1121,10 @@ test "a caller who leaves partway through a yes counts as a hang-up" {
     bring_to_confirmation("kim")
     _ = write_bytes("kim", "YES", 1s)
     close("kim")
-    expect receive("bob") == "END hung_up\n"
+    expect receive("bob") == "END caller_lost\n"
+    wait(30m)
+    expect late_rent_counts()
+      == "first=housing resolved=0 misled=0 transfers=1 circles=0 hang_ups=1 dropped=0"
   })
 }
 

@@ -49,9 +49,10 @@ pub type Parting =
   | transferred  // The call went to another desk.
   | senior_lost  // The joint call lost its senior, and waits for another.
   | no_answer    // They left the caller unanswered for too long.
-  | hung_up      // The caller hung up, or lost their connection.
+  | hung_up      // The caller hung up.
+  | caller_lost  // The caller was cut off, and their call is held.
 
-pub data QueueSize { post: Post, waiting: Int, signed_in: Int }
+pub data QueueSize { post: Post, waiting: Int, signed_in: Int, held: Int }
 
 pub type Notice =
   | ask(Menu)
@@ -174,5 +175,6 @@ fn topic_line(row: report.Row) -> Text {
 }
 
 fn queue_line(queue: QueueSize) -> Text {
-  "QUEUE {queue.post.title()} waiting={queue.waiting} signed_in={queue.signed_in}\n"
+  "QUEUE {queue.post.title()} waiting={queue.waiting} signed_in={queue.signed_in}"
+    + " held={queue.held}\n"
 }

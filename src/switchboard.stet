@@ -1,8 +1,8 @@
-// The calls in progress, and the agents who take them. None of this is saved, since a call ends
-// with its connection. Each change runs on a draft, so a refused command leaves nothing behind.
+// The calls in progress, and the agents who take them. None of this is saved, since a restart ends
+// every call. Each change runs on a draft, so a refused command leaves nothing behind.
 part switchboard_rules
 
-import shared_state { SharedState, Table, Tx, Visitor }
+import shared_state { KeyQueue, SharedState, Table, Tx, Visitor }
 import ./call { Call, EndedCall, Outcome }
 import ./code { Code }
 import ./conversation { Conversation, Remark, Speaker }
@@ -31,6 +31,7 @@ pub type Switchboard {
   conversations: Table<CallerId, Conversation> = Table(),  // one for each call
   callers: Table<LineId, CallerId> = Table(),              // who each caller's line speaks for
   codes: Table<Code, CallerId> = Table(),
+  held: KeyQueue<CallerId> = KeyQueue(),  // whoever was cut off earliest first
   agents: Table<LineId, Agent> = Table(),
   desks: Frozen<List<Desk>>,
 }
@@ -46,7 +47,7 @@ pub type Switchboard {
     if succeeds and (old self).is_sound() { keeps_records(old self, self) }
   }
   // No caller comes or goes unnoticed. Each of these methods claims who it adds or hands over.
-  claim every pub method except [place_call, run_for_caller, run_for_agent, disconnect] {
+  claim every pub method except [place_call, run_for_caller, run_for_agent, expire_call] {
     keeps_callers(old self, self, none)
   }
   // **First come, first served.** Nobody is connected ahead of an earlier caller in their queue.
@@ -90,6 +91,7 @@ fn Switchboard.visit_tables(edit self, edit visitor: Visitor) {
   @conversations.visit_with_rows(edit visitor, Conversation.visit_tables)
   @callers.visit(edit visitor)
   @codes.visit(edit visitor)
+  @held.visit(edit visitor)
   @agents.visit(edit visitor)
 }
 
@@ -282,7 +284,7 @@ pub fn Switchboard.run_for_agent(
       and (old @agents).get(line)?.status is some(:on_call(caller)) {
     succeeds
       and asks(old self, self, caller)
-      and @calls.get(caller)?.line is some(asked)
+      and @calls.get(caller)?.line() is some(asked)
       and Outboxes.tell(line: asked, notice: :confirm) called
   } else {
     fails or asks_nobody(old self, self, none)
@@ -373,7 +375,7 @@ fn Switchboard.run_in_call(
   claim if command is :resolve {
     succeeds
       and asks(old self, self, caller)
-      and @calls.get(caller)?.line is some(asked)
+      and @calls.get(caller)?.line() is some(asked)
       and Outboxes.tell(line: asked, notice: :confirm) called
   } else {
     fails or asks_nobody(old self, self, none)
@@ -444,6 +446,7 @@ pub fn Switchboard.queues(self) -> List<QueueSize> {
     post,
     waiting: @calls.count((_, call) => call.waiting_for() == post),
     signed_in: @agents.count((_, agent) => agent.post == post),
+    held: @calls.count((_, call) => call.is_held() and call.needed_post() == post),
   })
 }
 
@@ -625,12 +628,18 @@ fn Switchboard.end_call(edit self, edit tx: Tx, caller: CallerId, outcome: Outco
   call = copy @calls.at(caller)
   @calls.remove(caller)
   @conversations.remove(caller)
-  @callers.remove(call.line)
+  @held.remove(caller)
   @codes.remove(call.code)
   if call.senior is some(senior) { @release(edit tx, senior, parting) }
   if call.agent is some(agent) { @release(edit tx, agent, parting) }
-  @outboxes.tell(edit tx, call.line, :bye(farewell))
+  if call.line() is some(line) { @dismiss(edit tx, line, farewell) }
   EndedCall(call, outcome)
+}
+
+// Says goodbye to a caller's line. Nothing that it sends from now on does anything.
+fn Switchboard.dismiss(edit self, edit tx: Tx, line: LineId, farewell: Farewell) {
+  @callers.remove(line)
+  @outboxes.tell(edit tx, line, :bye(farewell))
 }
 
 fn Switchboard.tell_call(edit self, edit tx: Tx, caller: CallerId, notice: Notice) {
@@ -642,7 +651,7 @@ fn Switchboard.tell_call(edit self, edit tx: Tx, caller: CallerId, notice: Notic
 
 fn Switchboard.lines_on_call(self, caller: CallerId) -> List<LineId> {
   call = @calls.at(caller)
-  call.staff() + [call.line]
+  [call.senior, call.agent, call.line()].filter_map(line => line)
 }
 
 // ## Agents who don't answer
@@ -693,27 +702,50 @@ fn Switchboard.take_off(edit self, edit tx: Tx, caller: CallerId, line: LineId) 
 
 // ## Lost connections
 
-// Forgets a line whose connection has ended, and returns the call if it was a caller's. It's safe
-// to repeat.
-pub fn Switchboard.disconnect(edit self, edit tx: Tx, line: LineId) -> EndedCall? {
+// Forgets a line whose connection has ended, and holds the call if it was a caller's. It's safe to
+// repeat.
+pub fn Switchboard.disconnect(edit self, edit tx: Tx, line: LineId, now: MonotonicTime) {
+  if @agents.has(line) { @sign_out(edit tx, line) }
+  if @callers.get(line) is some(caller) { @hold(edit tx, caller, line, now) }
+  @outboxes.close(line)
+}
+
+fn Switchboard.hold(edit self, edit tx: Tx, caller: CallerId, line: LineId, now: MonotonicTime) {
+  call = copy @calls.at(caller)
+  @calls.at_to_edit(caller).hold(now)
+  @callers.remove(line)
+  @held.push_back(caller)
+  if call.senior is some(senior) { @release(edit tx, senior, :caller_lost) }
+  if call.agent is some(agent) { @release(edit tx, agent, :caller_lost) }
+}
+
+// Returns how soon a call could have been held for `limit`. One that's held later also runs out
+// later, so nothing has to wake whoever waits.
+pub fn Switchboard.time_to_expiry(self, limit: Duration, now: MonotonicTime) -> Duration {
+  caller = @held.first() else return limit
+  :held(since) = @calls.at(caller).presence else panic("the call isn't held")
+  limit - (now - since)
+}
+
+// Ends the call that has been held longest, if its time is up.
+pub fn Switchboard.expire_call(
+  edit self,
+  edit tx: Tx,
+  limit: Duration,
+  now: MonotonicTime,
+) -> EndedCall? {
   claim if result is some(ended) { ended.outcome is :hung_up }
   claim if (old self).is_consistent() {
     if result is some(ended) {
-      (old @callers).get(line) is some(caller) and hands_over(old self, self, caller, ended)
+      (old @codes).get(ended.call.code) is some(caller)
+        and hands_over(old self, self, caller, ended)
     } else {
-      not (old @callers).has(line) and keeps_callers(old self, self, none)
+      identical(self, old self)
     }
   }
 
-  if @agents.has(line) { @sign_out(edit tx, line) }
-  ended = if @callers.get(line) is some(caller) {
-    some(@end_call(edit tx, caller, :hung_up))
-  } else {
-    none
-  }
-
-  @outboxes.close(line)
-  ended
+  if @time_to_expiry(limit, now) > 0s { return none }
+  @end_call(edit tx, try @held.first(), :hung_up)
 }
 
 // ## Coming back
@@ -721,20 +753,29 @@ pub fn Switchboard.disconnect(edit self, edit tx: Tx, line: LineId) -> EndedCall
 // Returns the caller's new line, or none if no call has this code.
 pub fn Switchboard.resume(edit self, edit tx: Tx, code: Code) -> LineId? {
   caller = try @codes.get(code)
+  was = copy @calls.at(caller)
   line = @open_line_for(edit tx, caller)
-  call = copy @calls.at(caller)
-  @outboxes.tell(edit tx, line, :resumed(call.topic, call.desk))
+  @outboxes.tell(edit tx, line, :resumed(was.topic, was.desk))
   @catch_up(edit tx, caller, line)
-  if call.resolver is not none { @outboxes.tell(edit tx, line, :confirm) }
-  if call.waiting_for() is some(post) { @outboxes.tell(edit tx, line, :wait(post)) }
+  if was.is_held() { @connect_ready_staff(edit tx, caller) }
+  if was.resolver is not none { @outboxes.tell(edit tx, line, :confirm) }
+
+  // A senior who has stayed on the call already knows who is missing.
+  if @calls.at(caller).waiting_for() is some(post) {
+    if was.is_held() {
+      @tell_call(edit tx, caller, :wait(post))
+    } else {
+      @outboxes.tell(edit tx, line, :wait(post))
+    }
+  }
+
   line
 }
 
-// Gives the caller a new line. It replaces their earlier one, whose connection may be dead.
+// Gives the caller a new line. It replaces any earlier one, whose connection may be dead.
 fn Switchboard.open_line_for(edit self, edit tx: Tx, caller: CallerId) -> LineId {
-  earlier = @calls.at(caller).line
-  @callers.remove(earlier)
-  @outboxes.tell(edit tx, earlier, :bye(:replaced))
+  if @calls.at(caller).line() is some(earlier) { @dismiss(edit tx, earlier, :replaced) }
+  @held.remove(caller)
 
   line = @outboxes.open()
   @calls.at_to_edit(caller).resume(line)

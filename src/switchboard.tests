@@ -8,6 +8,7 @@ import ./samples { code_advice }
 const desks: List<Desk> = ["housing", "payments", "appeals"]
 const confirm = "CONFIRM Is your question resolved? YES or NO"
 const seconds_to_answer = 25
+const seconds_to_return = 30
 
 // Two of these don't fit in one side of a conversation.
 const speech: Phrase = "x".repeat(70_000)
@@ -22,8 +23,10 @@ data ModelCall {
   senior: Name? = none,
   asked_by: Post? = none,
   silent_for: Int? = none,        // the seconds on the agent's clock, while it runs
+  lost_at: Int? = none,           // when they were cut off, while the call is held
   said: List<(Text, Text)> = [],  // who, and what
   is_owed_news: Bool = true,      // whether they have yet to hear who they're waiting for
+  is_just_back: Bool = false,     // whether they have yet to hear of any question
 }
 
 fn ModelCall.topic(self) -> Text { "topic-{@placed_at}" }
@@ -162,13 +165,24 @@ fn Shift.lose(edit self, name: Name) {
   if let_go is some(agent) { @send_to_call(index, "LEFT {@label(agent)}") }
 }
 
+fn Shift.cut_off(edit self, index: Int) {
+  call = copy @calls[index]
+  for name in [call.agent, call.senior] { @send_to(name, "END caller_lost") }
+  @calls[index] = ModelCall { ..call, agent: none, senior: none, lost_at: @now }
+}
+
 fn Shift.come_back(edit self, index: Int, line: LineId) {
   call = copy @calls[index]
-  @send(call.line, "BYE replaced")
-  @calls[index].line = line
-
+  @calls[index] = ModelCall { ..call, line, lost_at: none }
   @send(line, "RESUMED {call.topic()} desk={call.desk}")
   for (who, words) in call.said { @send(line, "HISTORY {who} {words}") }
+  if call.lost_at is not none {
+    @calls[index].is_just_back = true
+    @calls[index].is_owed_news = true
+    return
+  }
+
+  @send(call.line, "BYE replaced")
   for name in [call.senior, call.agent].filter_map(name => name) {
     @send(line, "JOINED {@label(name)}")
   }
@@ -216,6 +230,7 @@ fn Shift.serve(edit self, index: Int, post: Post) -> Name? {
 // Offers the free staff to every caller, from the earliest on.
 fn Shift.serve_in_order(edit self) {
   for index in 0..@calls.size {
+    if @calls[index].lost_at is not none { continue }
     var newcomers = List<Name>()
     while @calls[index].missing() is some(post) and @serve(index, post) is some(name) {
       newcomers.push(name)
@@ -223,6 +238,7 @@ fn Shift.serve_in_order(edit self) {
 
     if @calls[index].asked_by is not none {
       for name in newcomers { @send_to(name, confirm) }
+      if @calls[index].is_just_back { @send(@calls[index].line, confirm) }
     }
 
     if @calls[index].is_owed_news and @calls[index].missing() is some(post) {
@@ -230,6 +246,7 @@ fn Shift.serve_in_order(edit self) {
     }
 
     @calls[index].is_owed_news = false
+    @calls[index].is_just_back = false
   }
 }
 
@@ -282,10 +299,30 @@ fn Shift.agent_does(edit self, name: Name, command: AgentCommand) {
     == @answer_agent(name, command)
 }
 
-fn Shift.disconnect(edit self, line: LineId, expected: Answer) {
-  expect @run((board, tx) => board.disconnect(edit tx, line)) == expected
-  expect @run((board, tx) => board.disconnect(edit tx, line)) == :done
+fn Shift.disconnect(edit self, line: LineId) {
+  var tx = Tx.for_test()
+  for _ in 0..2 { @board.disconnect(edit tx, line, Clock.monotonic()) }
   _ = @due.swap_remove(line)
+}
+
+// Only one caller is cut off in a step, so only one can run out of time.
+fn Shift.expire_call(edit self) {
+  var expected = Answer.done
+  if @calls.find_where(call => call.lost_at == @now - seconds_to_return) is some(index) {
+    call = @calls.remove(index)
+    expected = :ended(call.topic(), call.left, :hung_up)
+  }
+
+  limit = Duration.from_seconds(seconds_to_return)
+  expect @run((board, tx) => board.expire_call(edit tx, limit, Clock.monotonic())) == expected
+}
+
+fn Shift.check_queues(self) {
+  for queue in @board.queues() {
+    calls = @calls.filter(call => call.missing() == queue.post)
+    expect queue.waiting == calls.count(call => call.lost_at is none)
+    expect queue.held == calls.count(call => call.lost_at is not none)
+  }
 }
 
 fn Shift.check_clocks(edit self) {
@@ -310,7 +347,7 @@ fn Shift.take_random_step(edit self, edit rng: random.Rng) {
   name = pick(edit rng, @staff.keys())
   person = @person(name)
   desk = pick(edit rng, desks)
-  match rng.below(26) {
+  match rng.below(28) {
     0..=2 => if @calls.size < 6 { @place_call(desk) }
     3..=9 => @agent_does(name, :ready)
     10..=14 => @agent_does(name, :in_call(:transfer(if rng.below(9) == 0 { "law" } else { desk })))
@@ -318,11 +355,7 @@ fn Shift.take_random_step(edit self, edit rng: random.Rng) {
     17..=18 => @agent_does(name, :in_call(:resolve))
     19 => @agent_does(name, pick(edit rng, [AgentCommand.away, AgentCommand.in_call(:drop)]))
     20 => {
-      if rng.below(2) == 0 {
-        @disconnect(person.line, :done)
-      } else {
-        @send(person.line, "BYE replaced")
-      }
+      if rng.below(2) == 0 { @disconnect(person.line) } else { @send(person.line, "BYE replaced") }
 
       @sign_in(name, person.post)
     }
@@ -333,16 +366,16 @@ fn Shift.take_random_step(edit self, edit rng: random.Rng) {
 
 fn Shift.take_caller_step(edit self, edit rng: random.Rng) {
   index = rng.below(@calls.size)
-  match rng.below(11) {
+  if @calls[index].lost_at is not none { return @resume(@calls[index].code) }
+  match rng.below(15) {
     0..=3 => @caller_does(index, :say(@pick_words(edit rng)))
     4..=6 => @caller_does(index, :yes)
     7 => @caller_does(index, :no)
     8 => @caller_does(index, :hang_up)
     9 => @caller_does(index, :press(1))
     else => {
-      line = @calls[index].line
-      expected = @end_call(index, :hung_up, "hung_up")
-      @disconnect(line, expected)
+      @cut_off(index)
+      @disconnect(@calls[index].line)
     }
   }
 }
@@ -359,7 +392,7 @@ fn Shift.check_notices(edit self) {
     // A command that crosses a goodbye does nothing.
     expect @run((board, tx) => board.run_for_caller(edit tx, line, :yes)) == :done
     expect @run((board, tx) => board.run_for_agent(edit tx, line, :in_call(:drop))) == :done
-    @disconnect(line, :done)
+    @disconnect(line)
   }
 }
 
@@ -374,6 +407,7 @@ test "everyone is sent just what the model says, and refused only what it refuse
     _ = tasks.sleep(1s)
     shift.pass_a_second()
     shift.check_clocks()
+    shift.expire_call()
     shift.take_random_step(edit rng)
     shift.serve_in_order()
 
@@ -381,11 +415,12 @@ test "everyone is sent just what the model says, and refused only what it refuse
     expect shift.board.conversations.size() == shift.calls.size
     expect shift.board.codes.size() == shift.calls.size
     for model in shift.calls {
-      call = shift.board.calls.at(shift.board.callers.at(model.line))
+      call = shift.board.calls.at(shift.board.codes.at(model.code))
       expect call.agent == model.agent.map(name => shift.person(name).line)
       expect call.senior == model.senior.map(name => shift.person(name).line)
     }
 
+    shift.check_queues()
     shift.check_notices()
   }
 }

@@ -30,7 +30,7 @@ spec fn Switchboard.calls_match_lines(self) -> Bool {
   every caller: CallerId {
     if @calls.get(caller) is some(call) {
       Int(caller) <= @outboxes.lines_opened
-        and @callers.get(call.line) == caller
+        and (if call.line() is some(line) { @callers.get(line) == caller })
         and @codes.get(call.code) == caller
     }
   }
@@ -39,7 +39,7 @@ spec fn Switchboard.calls_match_lines(self) -> Bool {
 // **One voice.** No line speaks for a caller but the one that their call has.
 spec fn Switchboard.lines_match_calls(self) -> Bool {
   every line: LineId {
-    if @callers.get(line) is some(caller) { @calls.get(caller)?.line == line }
+    if @callers.get(line) is some(caller) { @calls.get(caller)?.line() == line }
   }
 }
 
@@ -260,7 +260,7 @@ spec fn keeps_conversations(before: Switchboard, after: Switchboard, except: Cal
 // Nothing is sent to anyone but the caller, and the staff who are now on their call.
 spec fn only_tells_call(before: Switchboard, after: Switchboard, caller: CallerId) -> Bool {
   every line: LineId {
-    after.calls.get(caller)?.line == line
+    after.calls.get(caller)?.line() == line
       or after.is_staff_on(line, caller)
       or after.outboxes.unsent(line) == before.outboxes.unsent(line)
   }

@@ -139,7 +139,7 @@ fn serve_returning_caller(edit connection: Connection, helpline: Helpline, code:
 }
 
 fn serve_call(edit connection: Connection, helpline: Helpline, line: LineId) {
-  relay(edit connection, OpenLine { id: line, threshold: helpline.calls_to_reroute }, request => {
+  relay(edit connection, OpenLine { id: line }, helpline.calls_to_reroute, request => {
     command = protocol.parse_caller_command(request) else fail Refusal.bad_command
     shared_state.change(Live, (board, tx) => board.run_for_caller(edit tx, line, command))
   })
@@ -167,6 +167,31 @@ fn ask(edit connection: Connection, menu: Menu) -> Choice? {
   }
 }
 
+// ## Callers who don't come back
+
+// Each call is counted by a task of its own, so that a slow disk doesn't make the next one late.
+pub fn end_held_calls(helpline: Helpline) {
+  limit = 30m
+  tasks.workers(
+    max_tasks: tasks.unlimited,
+    () => next_expired_call(limit),
+    ended => { as_cleanup(() => record(ended, helpline.calls_to_reroute)) },
+  )
+}
+
+fn next_expired_call(limit: Duration) -> tasks.Next<EndedCall> {
+  // Nobody can come back to a relay that's shutting down, so they haven't hung up.
+  while not listener.is_stopping() {
+    now = Clock.monotonic()
+    expired = shared_state.change(Live, (board, tx) => board.expire_call(edit tx, limit, now))
+    if expired is some(ended) { return :ok(ended) }
+    time_left = shared_state.read(Live, board => board.time_to_expiry(limit, now))
+    if tasks.sleep(time_left) is not :woke { break }
+  }
+
+  :done
+}
+
 // ## Staff
 
 fn serve_staff(edit connection: Connection, helpline: Helpline, tokens: Tokens, token: Str) {
@@ -184,9 +209,9 @@ fn serve_staff(edit connection: Connection, helpline: Helpline, tokens: Tokens, 
 
 fn serve_agent(edit connection: Connection, helpline: Helpline, name: Name, post: Post) {
   line = shared_state.change(Live, (board, tx) => board.sign_in(edit tx, name, post))
-  open_line = OpenLine { id: line, threshold: helpline.calls_to_reroute }
+  open_line = OpenLine { id: line }
   tasks.cancel_when(
-    () => relay(edit connection, open_line, request => {
+    () => relay(edit connection, open_line, helpline.calls_to_reroute, request => {
       command = protocol.parse_agent_command(request) else fail Refusal.bad_command
       shared_state.change(Live, (board, tx) => board.run_for_agent(edit tx, line, command))
     }),
@@ -220,13 +245,10 @@ fn serve_manager(edit connection: Connection, helpline: Helpline, name: Name) {
 // ## Lines on the switchboard
 
 // However the connection ends, even in a panic, this is dropped, and that runs the cleanup.
-unique type OpenLine { id: LineId, threshold: Threshold } cleanup disconnect(id, threshold)
+unique type OpenLine { id: LineId } cleanup disconnect(id)
 
-fn disconnect(line: LineId, threshold: Threshold) {
-  ended = shared_state.change(Live, (board, tx) => board.disconnect(edit tx, line)) else return
-
-  // A caller whom a shutdown cuts off didn't hang up.
-  if not listener.is_stopping() { record(ended, threshold) }
+fn disconnect(line: LineId) {
+  shared_state.change(Live, (board, tx) => board.disconnect(edit tx, line, Clock.monotonic()))
 }
 
 // The switchboard hands over an ended call once, and a failed save may still have reached the disk.
@@ -238,7 +260,12 @@ fn record(ended: EndedCall, threshold: Threshold) {
 }
 
 // Sends the line's notices and runs its requests, until the connection ends.
-fn relay(edit connection: Connection, line: OpenLine, run: fn([u8]) -> EndedCall? fails Refusal) {
+fn relay(
+  edit connection: Connection,
+  line: OpenLine,
+  threshold: Threshold,
+  run: fn([u8]) -> EndedCall? fails Refusal,
+) {
   id = line.id
 
   // A client may only be waiting. TCP keepalive drops a dead one.
@@ -273,6 +300,6 @@ fn relay(edit connection: Connection, line: OpenLine, run: fn([u8]) -> EndedCall
       continue
     }
 
-    if ended is some(call) { record(call, line.threshold) }
+    if ended is some(call) { record(call, threshold) }
   }
 }
