@@ -10,10 +10,14 @@ pub data Helpline is Json {
   menu: Menu,
   calls_to_reroute: Threshold = 20,
   seconds_to_answer: SecondsToAnswer = 300,
+  seconds_to_return: SecondsToReturn = 1_800,
 }
 
 // How long a desk's agent may leave their caller unanswered.
 pub type SecondsToAnswer = Int where 1 <= it <= 3_600
+
+// How long a call is held for a caller who has been cut off.
+pub type SecondsToReturn = Int where 1 <= it <= 86_400
 
 pub data Menu is Json { question: Phrase, choices: List<Choice> }
 pub data Choice is Json { name: Name, label: Phrase, then: Next }

@@ -783,6 +783,111 @@ test "when a yes crosses a new connection, it only counts if it came first" {
   })
 }
 
+// ## Not coming back
+
+fn file_with_return(seconds: Str) -> List<u8> {
+  helpline_file.replace(`"menu"`, "\"seconds_to_return\": {seconds}, \"menu\"")
+}
+
+test "each loss starts the time from zero, and the call is only counted when that runs out" {
+  with_helpline(file_with_return("4"), () => {
+    for agent in ["ann", "bob"] { _ = log_in(agent) }
+    bring_to_confirmation("kim")
+    close("kim")
+    wait(3s)
+    expect resume("kim", "kim") == "RESUMED rent/late desk=payments\n{confirm}WAIT payments\n"
+    close("kim")
+    wait(3s)
+    expect queues().has("QUEUE payments waiting=0 signed_in=1 held=1")
+    expect late_rent_counts() == nothing_counted
+
+    wait(2s)
+    expect queues().has("QUEUE payments waiting=0 signed_in=1 held=0")
+    expect late_rent_counts().contains(" resolved=0 misled=0 transfers=1 circles=0 hang_ups=1 ")
+    expect resume("kim", "kim") == "BYE no_such_call\n"
+  })
+}
+
+test "a call is held for half an hour, unless the file gives from a second to a day" {
+  seconds = each(1, 1_800, 86_400)
+  file = if seconds == 1_800 { copy helpline_file } else { file_with_return("{seconds}") }
+  with_helpline(file, () => {
+    for caller in ["kim", "lee"] { _ = dial(caller) }
+    for caller in ["lee", "kim"] { close(caller) }
+    wait(Duration.from_seconds(seconds) - 200ms)
+    expect resume("kim", "kim") == "{resumed_at_housing}WAIT housing\n"
+    wait(1s)
+    expect resume("lee", "lee") == "BYE no_such_call\n"
+    expect late_rent_counts().ends_with(" hang_ups=1 dropped=0")
+  })
+}
+
+test "when a code crosses the limit, the call either goes on or is counted" {
+  with_helpline(file_with_return("4"), () => {
+    _ = dial("kim")
+    lost = checkpoint()
+    close("kim")
+    wait(Duration.from_ms(lost.at + each(3_999..=4_001) - checkpoint().at))
+    reply = simulate(only: [], () => resume("kim", "kim"))
+    wait(10s)
+    expect [
+      ("{resumed_at_housing}WAIT housing\n", nothing_counted),
+      ("BYE no_such_call\n", nothing_counted.replace("hang_ups=0", "hang_ups=1")),
+    ].has((reply, late_rent_counts()))
+  })
+}
+
+test "held calls end on time while the disk hangs, and each is counted" {
+  with_helpline(file_with_return("4"), () => {
+    set_disk_fault(:slow(40s))
+    for caller in ["kim", "lee", "max"] {
+      _ = dial(caller)
+      close(caller)
+    }
+
+    wait(5s)
+    expect resume("max", "max") == "BYE no_such_call\n"
+    wait(3m)
+    set_disk_fault(:ok)
+    expect late_rent_counts().ends_with(" hang_ups=3 dropped=0")
+  })
+}
+
+test "nobody comes back after a hang-up, a drop or a restart" {
+  with_relay(() => {
+    _ = dial("kim")
+    expect send("kim", "HANGUP") == "BYE hung_up\n"
+    expect late_rent_counts().ends_with(" hang_ups=1 dropped=0")
+    log_in_ready(["ann"])
+    _ = dial("lee")
+    _ = send("ann", "DROP")
+    for caller in ["kim", "lee"] {
+      expect resume(caller, "{caller}-again") == "BYE no_such_call\n"
+    }
+
+    _ = dial("max")
+    close("max")
+    since = checkpoint()
+    send_sigterm()
+    expect since.exit_codes() == [0] and checkpoint().at - since.at < 1000
+    start([])
+    expect resume("max", "max") == "BYE no_such_call\n"
+    expect late_rent_counts().ends_with(" hang_ups=1 dropped=1")
+  })
+}
+
+test "a shutdown that outlasts the time to return doesn't count the callers that it cut off" {
+  with_helpline(file_with_return("1"), () => {
+    for caller in ["kim", "lee"] { _ = dial(caller) }
+    _ = write_bytes("lee", "SAY Hold o", 1s)
+    since = checkpoint()
+    send_sigterm()
+    expect checkpoint().at - since.at > 1_500
+    start([])
+    expect late_rent_counts() == nothing_counted
+  })
+}
+
 // ## Learning
 
 // Takes a caller through housing to payments, where Bob asks if their question is resolved.
@@ -806,6 +911,17 @@ test "enough resolved calls change their own topic's first desk, even after a po
     start([])
     expect dial("mo") == "WAIT payments\n"
     expect send("ned", "CALL\nPRESS 1\nPRESS 1").ends_with("WAIT housing\n")
+  })
+}
+
+test "a held call keeps its desk, whatever is learned meanwhile" {
+  with_relay(() => {
+    for agent in ["ann", "bob"] { _ = log_in(agent) }
+    _ = dial("kim")
+    close("kim")
+    for caller in ["lee", "mo"] { resolve_at_payments(caller) }
+    expect dial("ned") == "WAIT payments\n"
+    expect resume("kim", "kim") == "{resumed_at_housing}WAIT housing\n"
   })
 }
 
@@ -1187,6 +1303,12 @@ test "the relay doesn't start with a mistake in its file" {
     file_with_limit("null"),
     file_with_limit(`"4"`),
     file_with_limit(`"soon"`),
+    file_with_return("0"),
+    file_with_return("86401"),
+    file_with_return("4.5"),
+    file_with_return("null"),
+    file_with_return(`"4"`),
+    file_with_return(`"soon"`),
   )
   scenarios.run(
     main,

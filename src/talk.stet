@@ -171,7 +171,7 @@ fn ask(edit connection: Connection, menu: Menu) -> Choice? {
 
 // Each call is counted by a task of its own, so that a slow disk doesn't make the next one late.
 pub fn end_held_calls(helpline: Helpline) {
-  limit = 30m
+  limit = Duration.from_seconds(helpline.seconds_to_return)
   tasks.workers(
     max_tasks: tasks.unlimited,
     () => next_expired_call(limit),
