@@ -1,5 +1,6 @@
 // Limits how many connections callers hold. They may stay for as long as they like, so some have to
-// be kept back for the staff who answer them.
+// be kept back for the staff who answer them. A held call has no connection, but a seat is kept
+// free for it.
 
 pub shared port Seats = Seating { reserve, reclaim, release }
 
@@ -10,10 +11,10 @@ pub type Seating { size: Int, taken: Set<Int> = Set(), issued: Int = 0 }
 
 pub fn Seating.new(size: Int) -> Seating { Seating { size } }
 
-pub fn Seating.reserve(edit self) -> Seat? {
-  claim (result is none) == ((old @taken).size >= @size)
+pub fn Seating.reserve(edit self, held_calls: Size) -> Seat? {
+  claim (result is none) == ((old @taken).size + held_calls >= @size)
 
-  if @taken.size >= @size { none } else { @reclaim() }
+  if @taken.size + held_calls >= @size { none } else { @reclaim() }
 }
 
 // Seats someone who already counted toward the limit, and so is never refused.

@@ -719,6 +719,8 @@ fn Switchboard.hold(edit self, edit tx: Tx, caller: CallerId, line: LineId, now:
   if call.agent is some(agent) { @release(edit tx, agent, :caller_lost) }
 }
 
+pub fn Switchboard.held_calls(self) -> Size { @held.size() }
+
 // Returns how soon a call could have been held for `limit`. One that's held later also runs out
 // later, so nothing has to wake whoever waits.
 pub fn Switchboard.time_to_expiry(self, limit: Duration, now: MonotonicTime) -> Duration {

@@ -122,8 +122,10 @@ fn next_request(edit connection: Connection) -> List<u8> {
 
 // ## Callers
 
+fn held_calls() -> Size { shared_state.read(Live, board => board.held_calls()) }
+
 fn serve_new_caller(edit connection: Connection, helpline: Helpline) {
-  _seat = Seats.reserve() else return send(edit connection, :bye(:busy))
+  _seat = Seats.reserve(held_calls()) else return send(edit connection, :bye(:busy))
   route =
     walk_menu(edit connection, helpline.menu) else return send(edit connection, :bye(:hung_up))
   desk = database.state().tally(route.topic).first_desk(route, helpline)
@@ -175,7 +177,10 @@ pub fn end_held_calls(helpline: Helpline) {
   tasks.workers(
     max_tasks: tasks.unlimited,
     () => next_expired_call(limit),
-    ended => { as_cleanup(() => record(ended, helpline.calls_to_reroute)) },
+    ended => {
+      _seat = Seats.reclaim()  // so that these tasks can't pile up without limit
+      as_cleanup(() => record(ended, helpline.calls_to_reroute))
+    },
   )
 }
 

@@ -3,6 +3,7 @@ import exec
 import io
 import net
 import settings
+import tasks
 import server/listener
 
 const helpline = `
@@ -211,6 +212,70 @@ fn replace_silent_agent(port: net.Port) {
   for _ in 0..31 { ann.hears(["HISTORY caller {words}"]) }
 }
 
+fn resume(port: net.Port, code: Str) -> Client {
+  var caller = connect(port)
+  caller.send("RESUME {code}")
+  caller.hears(["RESUMED rent desk=housing"])
+  caller
+}
+
+fn is_busy(port: net.Port) -> Bool {
+  var caller = connect(port)
+  not caller.enter_menu()
+}
+
+// Places a call, drops its connection, and returns its code.
+fn call_and_vanish(port: net.Port) -> Text {
+  var caller = connect(port)
+  if not caller.enter_menu() { panic("the relay is busy") }
+  caller.leave_menu()
+}
+
+// Repeats a manager's command until the first row of its answer is this one.
+fn await_row(port: net.Port, command: Str, expected: Str) {
+  var meg = log_in(port, "meg", "manager")
+  for _ in 0..600 {
+    meg.send(command)
+    count = meg.receive().trim_prefix("{command} ").to_int() else panic("no answer came")
+    if List.filled_by(count, _ => meg.receive())[0] == expected { return }
+    _ = tasks.sleep(50ms)
+  }
+
+  panic("a manager never saw {expected}")
+}
+
+// A held call keeps its place on a full relay, which never refuses its code.
+fn resume_on_full_relay(port: net.Port) {
+  code = call_and_vanish(port)
+  await_row(port, "QUEUES", "QUEUE housing waiting=0 signed_in=0 held=1")
+  var others = fill_queue(port)
+
+  var kim = resume(port, code), phone = resume(port, code)
+  kim.hears(["WAIT housing", "BYE replaced"])
+  if not is_busy(port) { panic("coming back freed a place") }
+
+  var ann = log_in(port, "ann", "housing")
+  ann.take_call()
+  phone.hears(["WAIT housing", "JOINED ann@housing"])
+
+  // The relay was full, and not over its limit, so one who gives up makes room.
+  others[0].send("HANGUP")
+  others[0].hears(["BYE hung_up"])
+  if is_busy(port) { panic("the held call's place was given away") }
+}
+
+// A whole relay's callers are cut off at once, and each is counted.
+fn lose_full_queue(port: net.Port) {
+  count = fill_queue(port).size
+  await_row(
+    port,
+    "REPORT",
+    "TOPIC rent menu=housing first=housing resolved=0 misled=0 transfers=0 circles=0"
+      + " hang_ups={count} dropped=0",
+  )
+  if is_busy(port) { panic("their places weren't freed") }
+}
+
 // Runs `check` on a relay with this data folder, and these variables as well as its tokens.
 fn with_relay<E>(data: Literal, variables: List<exec.EnvVar>, check: fn(net.Port) fails E) {
   program = Env.get("PROGRAM") else panic("PROGRAM isn't set")
@@ -244,8 +309,13 @@ fn main() {
   })
 
   // Only 85 connections fit in this much memory.
-  with_relay("small", [exec.EnvVar { name: "STET_MEMORY", value: "64M" }], serve_past_full_menu)
+  small = exec.EnvVar { name: "STET_MEMORY", value: "64M" }
+  with_relay("small", [small], serve_past_full_menu)
+  with_relay("held", [small], resume_on_full_relay)
 
   io.save("helpline.json", helpline.replace(`"menu"`, `"seconds_to_answer": 1, "menu"`))
   with_relay("hurried", [], replace_silent_agent)
+
+  io.save("helpline.json", helpline.replace(`"menu"`, `"seconds_to_return": 1, "menu"`))
+  with_relay("lost", [], lose_full_queue)
 }
