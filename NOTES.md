@@ -33,6 +33,7 @@ None.
 - A call is held if its caller's connection ends after the menu, even if it's the relay that cuts them off. Its agent and senior are let go, no desk counts as left, and a standing `CONFIRM` keeps its credit. Nobody is connected to it.
 - A caller who comes back gets `RESUMED`, the `HISTORY`, `JOINED` for each of the staff (senior first), `CONFIRM` if it stands, and any `WAIT`. A held call queues for its own desk, whatever has been learned since, and needs a senior just if they've left that desk.
 - Coming back to a call that still has a connection ends that one with `BYE replaced`. The staff are sent nothing, and the agent's clock is untouched.
+- A replaced connection has a place of its own until its `BYE replaced` can be sent. If it isn't reading and the callers' places are all taken, it's cut off within a second, without that line. Rule 7 needs that.
 - Any wrong code gets `BYE no_such_call`, even one that isn't UTF-8 or is too long for a line. `RESUME` with nothing after it gets `BYE bad_greeting`.
 - A held call ends within two seconds of `seconds_to_return` after its latest loss, and never before. Only then is it counted, as a hang-up.
 - A joint call is credited to its desk. One that a senior resolves with no desk's agent on it is evidence for no desk. The latest `RESOLVE` settles that, whoever joins or is cut off before the caller answers.

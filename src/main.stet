@@ -74,17 +74,19 @@ fn run_listener(address: net.Address, helpline: Helpline, tokens: config.Tokens)
   if not has_listened { tasks.quit(1) }
 }
 
-// The exit code is 2 for a bad setting, 3 if the data is in use, 4 if it's damaged, and 1 for any
-// other failure.
-fn main() {
+fn run_relay(max_callers: Int) {
   system.private_file_modes()  // so that this machine's other users can't read what it saves
   options = cli.read<Options>("relay")
   helpline = load_helpline()
   tokens = config.tokens_from_env("TOKENS")
   data: Path = options.data?.path() else "data"
   with saved_state.Store = database.open_in(data) {
-    with Live = switchboard.new(helpline.desks.keys()), Seats = Seating(talk.max_callers()) {
+    with Live = switchboard.new(helpline.desks.keys()), Seats = Seating(max_callers) {
       database.upkeep().run(() => run_listener(options.listen, helpline, tokens))
     }
   }
 }
+
+// The exit code is 2 for a bad setting, 3 if the data is in use, 4 if it's damaged, and 1 for any
+// other failure.
+fn main() { run_relay(talk.max_callers()) }

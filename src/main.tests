@@ -888,6 +888,49 @@ test "a shutdown that outlasts the time to return doesn't count the callers that
   })
 }
 
+// ## A full relay
+
+fn with_three_places(scenario: fn()) {
+  scenarios.run(
+    () => {
+      run_relay(max_callers: 3) catch e { panic("the relay failed: {e}") }
+      0
+    },
+    settings: relay_settings(),
+    files: [("helpline.json", file_with_return("4"))],
+    scenario,
+  )
+}
+
+test "a held call has a place until it has been counted" {
+  with_three_places(() => {
+    for caller in ["kim", "lee", "max"] { _ = dial(caller) }
+    set_disk_fault(:slow(40s))
+    close("kim")
+    expect send("ned", "CALL") == "BYE busy\n"
+    wait(6s)
+    expect send("oz", "CALL") == "BYE busy\n"
+    wait(3m)
+    set_disk_fault(:ok)
+    expect dial("pat") == "WAIT housing\n"
+  })
+}
+
+test "a replaced connection that isn't reading is cut off, but only if the relay is full" {
+  is_full = each(false, true)
+  with_three_places(() => {
+    log_in_ready(["ann"])
+    _ = dial("kim")
+    if is_full { _ = dial("lee") }
+    for _ in 0..32 { _ = send("ann", "SAY {"x".repeat(4_000)}") }
+    expect resume("kim", "phone").count("HISTORY") == 32
+    wait(2s)
+    expect receive("kim").ends_with("BYE replaced\n") == not is_full
+    expect dial("max") == "WAIT housing\n"
+    expect receive("ann") == ""
+  })
+}
+
 // ## Learning
 
 // Takes a caller through housing to payments, where Bob asks if their question is resolved.

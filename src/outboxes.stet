@@ -8,9 +8,10 @@ import ./names { LineId }
 import ./protocol { Notice }
 
 const notice_added = tasks.Notify.new()
+const line_replaced = tasks.Notify.new()
 
 // If `is_last` is set, the connection ends once the text has been sent.
-pub data Outbox { text: Text = "", is_last: Bool = false }
+pub data Outbox { text: Text = "", is_last: Bool = false, is_replaced: Bool = false }
 
 pub type Outboxes { by_line: Table<LineId, Outbox> = Table(), pub readonly lines_opened: Int = 0 }
   claim every method except [open] { @lines_opened == old @lines_opened }
@@ -21,6 +22,9 @@ pub fn Outboxes.visit_tables(edit self, edit visitor: Visitor) { @by_line.visit(
 
 // This is woken whenever the line gets a notice.
 pub fn news_for(line: LineId) -> tasks.Notify { notice_added.derive(Int(line)) }
+
+// This is woken when another line takes this one's place.
+pub fn replacement_of(line: LineId) -> tasks.Notify { line_replaced.derive(Int(line)) }
 
 pub fn Outboxes.open(edit self) -> LineId {
   @lines_opened += 1
@@ -54,10 +58,18 @@ pub fn Outboxes.confide(edit self, edit tx: Tx, line: LineId, notice: Notice) {
   outbox.text.add(notice.encode())
   outbox.is_last = notice is :bye(_)
   tx.wake_all(news_for(line))
+  if notice is :bye(:replaced) {
+    outbox.is_replaced = true
+    tx.wake_all(replacement_of(line))
+  }
 }
 
 pub fn Outboxes.has_news(self, line: LineId) -> Bool { not @by_line.at(line).text.is_empty() }
 
+pub fn Outboxes.is_replaced(self, line: LineId) -> Bool { @by_line.at(line).is_replaced }
+
 pub fn Outboxes.collect(edit self, line: LineId) -> Outbox {
-  replace(edit @by_line.at_to_edit(line), Outbox {})
+  edit outbox = @by_line.at_to_edit(line)
+  emptied = Outbox { is_replaced: outbox.is_replaced }
+  replace(edit outbox, emptied)
 }

@@ -103,6 +103,8 @@ pub fn new(take desks: List<Desk>) -> SharedState<Switchboard> {
 
 pub fn Switchboard.has_news(self, line: LineId) -> Bool { @outboxes.has_news(line) }
 
+pub fn Switchboard.is_replaced(self, line: LineId) -> Bool { @outboxes.is_replaced(line) }
+
 pub fn Switchboard.collect(edit self, line: LineId) -> Outbox { @outboxes.collect(line) }
 
 pub fn Switchboard.refuse(edit self, edit tx: Tx, line: LineId, refusal: Refusal) {

@@ -141,10 +141,22 @@ fn serve_returning_caller(edit connection: Connection, helpline: Helpline, code:
 }
 
 fn serve_call(edit connection: Connection, helpline: Helpline, line: LineId) {
-  relay(edit connection, OpenLine { id: line }, helpline.calls_to_reroute, request => {
-    command = protocol.parse_caller_command(request) else fail Refusal.bad_command
-    shared_state.change(Live, (board, tx) => board.run_for_caller(edit tx, line, command))
-  })
+  open_line = OpenLine { id: line }
+  tasks.cancel_when(
+    () => relay(edit connection, open_line, helpline.calls_to_reroute, request => {
+      command = protocol.parse_caller_command(request) else fail Refusal.bad_command
+      shared_state.change(Live, (board, tx) => board.run_for_caller(edit tx, line, command))
+    }),
+    () => wait_until_in_the_way(line),
+  )
+}
+
+// Returns once the line has been replaced and its seat is needed. It may be stuck writing, and a
+// right code is never refused, so one caller could otherwise take the staff's connections too.
+fn wait_until_in_the_way(line: LineId) {
+  _ = outboxes.replacement_of(line)
+    .wait_until(() => shared_state.read(Live, board => board.is_replaced(line)))
+  while tasks.sleep(1s) is :woke and not Seats.is_full(held_calls()) {}
 }
 
 // Asks questions until the answers lead to a desk. Returns none if the caller hangs up.
