@@ -291,7 +291,9 @@ fn relay(
   loop {
     outbox = shared_state.change(Live, (board, _) => board.collect(id))
     connection.send(outbox.text)
-    if outbox.is_last { return }
+
+    // The listener would flush this too, but by then a caller has given up their seat.
+    if outbox.is_last { return connection.flush() }
 
     connection.mark_idle()
     received = connection.read_line_or(

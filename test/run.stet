@@ -116,11 +116,12 @@ fn carry_longest_conversation(port: net.Port, size: Int, count: Int) {
   sam.hears(["WAIT housing", "END dropped"])
 }
 
-// Calls until the relay is busy. Connecting in batches is much quicker than one by one.
-fn fill_queue(port: net.Port) -> List<Client> {
+// Calls until the relay is busy. Connecting in batches is much quicker than one by one, but
+// a batch has to fit in the connections that are kept for the staff.
+fn fill_queue(port: net.Port, batch_size: Int = 100) -> List<Client> {
   var callers = List<Client>()
   loop {
-    batch = List.filled_by(100, _ => connect(port))
+    batch = List.filled_by(batch_size, _ => connect(port))
     for client in take batch {
       var caller = client
       if not caller.enter_menu() { return callers }
@@ -191,8 +192,8 @@ fn serve_past_full_menu(port: net.Port) {
 }
 
 // With the queue full, an agent reads none of the longest history, and is taken off on time.
-fn replace_silent_agent(port: net.Port) {
-  var callers = fill_queue(port), ann = log_in(port, "ann", "housing")
+fn replace_silent_agent(port: net.Port, edit callers: List<Client>) {
+  var ann = log_in(port, "ann", "housing")
   edit kim = callers[0]
   words = "x".repeat(4_092)
   for _ in 0..31 {
@@ -248,7 +249,7 @@ fn await_row(port: net.Port, command: Str, expected: Str) {
 fn resume_on_full_relay(port: net.Port) {
   code = call_and_vanish(port)
   await_row(port, "QUEUES", "QUEUE housing waiting=0 signed_in=0 held=1")
-  var others = fill_queue(port)
+  var others = fill_queue(port, batch_size: 1)
 
   var kim = resume(port, code), phone = resume(port, code)
   kim.hears(["WAIT housing", "BYE replaced"])
@@ -264,9 +265,28 @@ fn resume_on_full_relay(port: net.Port) {
   if is_busy(port) { panic("the held call's place was given away") }
 }
 
+// On a full relay, a connection that never reads its refusals is closed soon after it's replaced.
+fn replace_stuck_connection(port: net.Port) {
+  code = call_and_vanish(port)
+  _crowd = fill_queue(port, batch_size: 1)
+  kim = resume(port, code)
+  began = Clock.monotonic()
+  _ = tasks.all(
+    () => Net.write(kim.socket, "\n".repeat(16 << 20)),  // This waits until it's closed.
+    () => {
+      _ = tasks.sleep(1s)
+      resume(port, code)
+    },
+  )
+
+  took = Clock.monotonic() - began
+  if took > 10s { panic("the replaced connection was kept for {took}") }
+}
+
 // A whole relay's callers are cut off at once, and each is counted.
-fn lose_full_queue(port: net.Port) {
-  count = fill_queue(port).size
+fn lose_full_queue(port: net.Port, edit callers: List<Client>) {
+  count = callers.size
+  callers.clear()
   await_row(
     port,
     "REPORT",
@@ -312,10 +332,13 @@ fn main() {
   small = exec.EnvVar { name: "STET_MEMORY", value: "64M" }
   with_relay("small", [small], serve_past_full_menu)
   with_relay("held", [small], resume_on_full_relay)
+  with_relay("stuck", [small], replace_stuck_connection)
 
-  io.save("helpline.json", helpline.replace(`"menu"`, `"seconds_to_answer": 1, "menu"`))
-  with_relay("hurried", [], replace_silent_agent)
-
-  io.save("helpline.json", helpline.replace(`"menu"`, `"seconds_to_return": 1, "menu"`))
-  with_relay("lost", [], lose_full_queue)
+  limits = `"seconds_to_answer": 1, "seconds_to_return": 1, "menu"`
+  io.save("helpline.json", helpline.replace(`"menu"`, limits))
+  with_relay("hurried", [], port => {
+    var callers = fill_queue(port)
+    replace_silent_agent(port, edit callers)
+    lose_full_queue(port, edit callers)
+  })
 }
