@@ -444,11 +444,12 @@ fn Switchboard.callers_waiting_for(self, post: Post) -> List<CallerId> {
 
 pub fn Switchboard.queues(self) -> List<QueueSize> {
   posts = @desks.map(desk => Post.desk(desk)) + [Post.senior]
+  held_for = @held.keys().map(caller => @calls.at(caller).needed_post())
   posts.map(post => QueueSize {
     post,
     waiting: @calls.count((_, call) => call.waiting_for() == post),
     signed_in: @agents.count((_, agent) => agent.post == post),
-    held: @calls.count((_, call) => call.is_held() and call.needed_post() == post),
+    held: held_for.count(needed => needed == post),
   })
 }
 
