@@ -35,7 +35,8 @@ claim never uses Outboxes.confide except [
   Switchboard.issue_code,
 ]
 
-// A code's digits are only read to make its CODE line.
+// A code is only sent for a new call, and its digits are only read to make that CODE line.
+claim never uses Switchboard.issue_code except [Switchboard.place_call]
 claim never uses Code.expose except [Notice.encode]
 
 // Only the switchboard says how a call ended, so a hang-up can't become a resolution on its way to

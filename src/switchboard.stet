@@ -3,7 +3,7 @@
 part switchboard_rules
 
 import shared_state { KeyQueue, SharedState, Table, Tx, Visitor }
-import ./call { Call, EndedCall, Outcome }
+import ./call { Call, EndedCall, Outcome, Presence }
 import ./code { Code }
 import ./conversation { Conversation, Remark, Speaker }
 import ./names { CallerId, Desk, LineId, Name, Post, Topic }
@@ -49,6 +49,10 @@ pub type Switchboard {
   // No caller comes or goes unnoticed. Each of these methods claims who it adds or hands over.
   claim every pub method except [place_call, run_for_caller, run_for_agent, expire_call] {
     keeps_callers(old self, self, none)
+  }
+  // **One voice.** Only a lost connection or the call's code changes who speaks for a caller.
+  claim every pub method except [disconnect, resume] {
+    if succeeds and (old self).is_sound() { keeps_lines(old self, self) }
   }
   // **First come, first served.** Nobody is connected ahead of an earlier caller in their queue.
   claim every pub method {
@@ -117,10 +121,14 @@ pub fn Switchboard.refuse(edit self, edit tx: Tx, line: LineId, refusal: Refusal
 pub fn Switchboard.place_call(edit self, edit tx: Tx, topic: Topic, desk: Desk) -> LineId {
   claim keeps_callers(old self, self, @callers.get(result))
 
+  // Only the new caller is sent the code.
+  claim Switchboard.issue_code(line: result) called and Switchboard.issue_code.calls.size == 1
+
   // A new caller is behind all the others.
   claim if (old self).is_consistent() {
     @callers.get(result) is some(caller)
       and @calls.get(caller) is some(placed)
+      and placed.line() == result
       and placed.topic == topic
       and placed.desk == desk
       and placed.left.is_empty()
@@ -135,6 +143,11 @@ pub fn Switchboard.place_call(edit self, edit tx: Tx, topic: Topic, desk: Desk) 
   @calls.put(caller, Call(line, code, topic, desk, Clock.monotonic()))
   @conversations.put(caller, Conversation())
   @callers.put(line, caller)
+  prove if (old self).is_sound() { @has_distinct_lines() and not (old @calls).has(caller) }
+  prove if (old self).is_sound() { @calls_match_lines() }
+  prove if (old self).is_sound() { @lines_match_calls() }
+  prove if (old self).is_sound() { @codes_match_calls() }
+  prove if (old self).is_sound() { @is_consistent() and @has_no_needless_wait(caller) }
   @find_staff(edit tx, caller)
   line
 }
@@ -158,6 +171,9 @@ pub fn Switchboard.run_for_caller(
   command: CallerCommand,
 ) -> EndedCall? {
   spec sender = (old @callers).get(line)
+
+  // A line that has been replaced, or whose call is over, can do nothing.
+  claim if sender is none { succeeds and result is none and identical(self, old self) }
 
   // **Hang-ups.** A call is only resolved by its caller's yes.
   claim if succeeds and result?.outcome is some(:resolved(_)) { command is :yes }
@@ -244,7 +260,7 @@ pub fn Switchboard.sign_in(edit self, edit tx: Tx, name: Name, post: Post) -> Li
 
 fn Switchboard.sign_out(edit self, edit tx: Tx, line: LineId) {
   claim keeps_callers(old self, self, none) and keeps_records(old self, self)
-  claim asks_nobody(old self, self, none)
+  claim asks_nobody(old self, self, none) and keeps_lines(old self, self)
   claim if (old self).is_sound() { keeps_clocks(old self, self, none) }
   claim if (old self).is_sound() { @is_sound() and serves_in_order(old self, self) }
 
@@ -256,6 +272,12 @@ fn Switchboard.sign_out(edit self, edit tx: Tx, line: LineId) {
   if released is some(other) {
     @release(edit tx, other, :senior_lost)
     @tell_call(edit tx, caller, :left(@agents.at(other).speaker()))
+  }
+
+  prove changes_one_call(old self, self, caller)
+  prove if (old self).is_sound() { keeps_clocks(old self, self, none) }
+  prove if (old self).is_sound() {
+    @calls_match_lines() and @lines_match_calls() and @codes_match_calls()
   }
 
   prove if (old self).is_sound() { @is_consistent() and @has_no_needless_wait(caller) }
@@ -286,8 +308,9 @@ pub fn Switchboard.run_for_agent(
       and (old @agents).get(line)?.status is some(:on_call(caller)) {
     succeeds
       and asks(old self, self, caller)
-      and @calls.get(caller)?.line() is some(asked)
-      and Outboxes.tell(line: asked, notice: :confirm) called
+      and if @calls.get(caller)?.line() is some(asked) {
+        Outboxes.tell(line: asked, notice: :confirm) called
+      }
   } else {
     fails or asks_nobody(old self, self, none)
   }
@@ -334,24 +357,43 @@ pub fn Switchboard.run_for_agent(
 
 fn Switchboard.make_ready(edit self, edit tx: Tx, line: LineId) {
   claim keeps_callers(old self, self, none) and keeps_records(old self, self)
-  claim asks_nobody(old self, self, none)
+  claim asks_nobody(old self, self, none) and keeps_lines(old self, self)
   claim if (old self).is_sound() { keeps_clocks(old self, self, none) }
   claim if (old self).is_sound() and (old @agents).get(line)?.status == :away {
     @is_sound() and serves_in_order(old self, self)
   }
 
+  spec was_away = (old self).is_sound() and (old @agents).get(line)?.status == :away
   @agents.at_to_edit(line).status = :ready(Clock.monotonic())
   @outboxes.tell(edit tx, line, :ok)
-  caller = @first_in_queue(@agents.at(line).post) else return
-  prove if (old self).is_sound() and (old @agents).get(line)?.status == :away {
-    @is_consistent() and every other: LineId {
+  prove if was_away { @has_distinct_lines() }
+  prove if was_away { @is_consistent() }
+  post = copy @agents.at(line).post
+  caller = @first_in_queue(post) else return
+  prove if was_away {
+    every other: LineId {
       if @could_answer(other, caller) { other == line }
     }
   }
 
   @find_staff(edit tx, caller)
-  prove if (old self).is_sound() and (old @agents).get(line)?.status == :away {
-    @is_staff_on(line, caller)
+  prove if was_away { @is_staff_on(line, caller) }
+  prove if was_away {
+    every other: LineId {
+      every theirs: Post {
+        if @is_ready(other, theirs) { (old self).is_ready(other, theirs) }
+      }
+    }
+  }
+
+  prove if was_away { @has_no_needless_wait(none) }
+  prove if was_away { @has_nobody_ahead(caller, post) }
+  prove if was_away {
+    every other: LineId {
+      every theirs: Post {
+        if (old self).is_ready(other, theirs) { @has_nobody_ahead(caller, theirs) }
+      }
+    }
   }
 }
 
@@ -370,15 +412,19 @@ fn Switchboard.run_in_call(
     }
   }
 
-  claim if succeeds { keeps_records(old self, self) }
+  claim if succeeds {
+    keeps_records(old self, self) and keeps_lines(old self, self)
+  }
+
   claim if succeeds { talks_over_no_question(old self, self) }
   claim if succeeds and (old self).is_sound() { @is_sound() and serves_in_order(old self, self) }
 
   claim if command is :resolve {
     succeeds
       and asks(old self, self, caller)
-      and @calls.get(caller)?.line() is some(asked)
-      and Outboxes.tell(line: asked, notice: :confirm) called
+      and if @calls.get(caller)?.line() is some(asked) {
+        Outboxes.tell(line: asked, notice: :confirm) called
+      }
   } else {
     fails or asks_nobody(old self, self, none)
   }
@@ -410,6 +456,8 @@ fn Switchboard.run_in_call(
     :resolve => {
       @calls.at_to_edit(caller).ask_if_resolved()
       @tell_call(edit tx, caller, :confirm)
+      prove changes_one_call(old self, self, caller)
+      prove if (old self).is_sound() { @is_sound() }
     }
     :drop => return @end_call(edit tx, caller, :dropped)
   }
@@ -484,7 +532,7 @@ fn Switchboard.find_staff(edit self, edit tx: Tx, caller: CallerId) {
 
 // Whoever joins is told of a question that the caller has yet to answer.
 fn Switchboard.connect_ready_staff(edit self, edit tx: Tx, caller: CallerId) {
-  claim finds_staff(old self, self, caller)
+  claim finds_staff(old self, self, caller) and only_tells_call(old self, self, caller)
 
   earlier_staff = @calls.at(caller).staff()
   while @calls.at(caller).waiting_for() is some(post) and @longest_ready(post) is some(line) {
@@ -495,6 +543,7 @@ fn Switchboard.connect_ready_staff(edit self, edit tx: Tx, caller: CallerId) {
     }
 
     invariant if (old self).is_consistent() { @is_consistent() }
+    invariant only_tells_call(old self, self, caller)
 
     @connect(edit tx, caller, line)
   }
@@ -558,6 +607,7 @@ fn Switchboard.catch_up(edit self, edit tx: Tx, caller: CallerId, line: LineId) 
 
 fn Switchboard.say(edit self, edit tx: Tx, caller: CallerId, from: LineId, remark: Remark) {
   claim if succeeds { stays_on_call(old self, self, caller) }
+  claim if succeeds and (old self).is_sound() { @is_sound() }
   claim if succeeds and remark.speaker is :caller { runs_clock(old self, self, caller) }
   claim if succeeds and remark.speaker is :staff(_, _) {
     @calls.get(caller)?.resolver is none and stops_clock(old self, self, caller)
@@ -608,19 +658,8 @@ fn Switchboard.release(edit self, edit tx: Tx, line: LineId, parting: Parting) {
 fn Switchboard.end_call(edit self, edit tx: Tx, caller: CallerId, outcome: Outcome) -> EndedCall {
   claim result.outcome == outcome
   claim hands_over(old self, self, caller, result)
-  claim every other: CallerId {
-    other == caller or @calls.get(other) == (old @calls).get(other)
-  }
-
-  claim every line: LineId {
-    if (old self).is_staff_on(line, caller) {
-      has_new_status(old self, self, line, :away)
-    } else {
-      @agents.get(line) == (old @agents).get(line)
-    }
-  }
-
-  claim if (old self).is_consistent() { @is_consistent() }
+  claim keeps_other_calls(old self, self, caller) and releases_staff(old self, self, caller)
+  claim if (old self).is_sound() { @is_sound() }
 
   (parting, farewell) = match outcome {
     :resolved(_) => (Parting.resolved, Farewell.resolved)
@@ -708,18 +747,45 @@ fn Switchboard.take_off(edit self, edit tx: Tx, caller: CallerId, line: LineId) 
 // Forgets a line whose connection has ended, and holds the call if it was a caller's. It's safe to
 // repeat.
 pub fn Switchboard.disconnect(edit self, edit tx: Tx, line: LineId, now: MonotonicTime) {
+  // **Held calls.** Losing a caller's line holds their call from now, and no other line's loss
+  // does.
+  claim if (old self).is_sound() {
+    if (old @callers).get(line) is some(caller) {
+      moves_caller(old self, self, caller, :held(now)) and releases_staff(old self, self, caller)
+    } else {
+      keeps_lines(old self, self)
+    }
+  }
+
+  // The loss of a line that has been replaced changes nothing but its own outbox.
+  claim if not (old @callers).has(line) and not (old @agents).has(line) {
+    identical(self, Switchboard { ..old self, outboxes: @outboxes })
+      and @outboxes.differs_only_at(old @outboxes, line)
+  }
+
   if @agents.has(line) { @sign_out(edit tx, line) }
   if @callers.get(line) is some(caller) { @hold(edit tx, caller, line, now) }
   @outboxes.close(line)
 }
 
 fn Switchboard.hold(edit self, edit tx: Tx, caller: CallerId, line: LineId, now: MonotonicTime) {
+  claim moves_caller(old self, self, caller, :held(now)) and releases_staff(old self, self, caller)
+  claim if (old self).is_sound() and (old @callers).get(line) == caller { @is_sound() }
+
   call = copy @calls.at(caller)
   @calls.at_to_edit(caller).hold(now)
   @callers.remove(line)
   @held.push_back(caller)
   if call.senior is some(senior) { @release(edit tx, senior, :caller_lost) }
   if call.agent is some(agent) { @release(edit tx, agent, :caller_lost) }
+  spec was_sound = (old self).is_sound() and (old @callers).get(line) == caller
+  prove releases_staff(old self, self, caller)
+  prove if was_sound { @has_distinct_lines() }
+  prove if was_sound { @calls_match_lines() }
+  prove if was_sound { @lines_match_calls() }
+  prove if was_sound { @codes_match_calls() }
+  prove if was_sound { @calls_match_staff() }
+  prove if was_sound { @staff_match_calls() }
 }
 
 pub fn Switchboard.held_calls(self) -> Size { @held.size() }
@@ -739,7 +805,11 @@ pub fn Switchboard.expire_call(
   limit: Duration,
   now: MonotonicTime,
 ) -> EndedCall? {
-  claim if result is some(ended) { ended.outcome is :hung_up }
+  // **Time to return.** No call ends this way until it has been held for the whole limit.
+  claim if result is some(ended) {
+    ended.outcome is :hung_up and ended.call.presence is :held(since) and now - since >= limit
+  }
+
   claim if (old self).is_consistent() {
     if result is some(ended) {
       (old @codes).get(ended.call.code) is some(caller)
@@ -757,6 +827,29 @@ pub fn Switchboard.expire_call(
 
 // Returns the caller's new line, or none if no call has this code.
 pub fn Switchboard.resume(edit self, edit tx: Tx, code: Code) -> LineId? {
+  // **Coming back.** A call's code is never refused, and gives its caller that call on a new line.
+  claim every caller: CallerId {
+    if (old self).is_sound() and (old @calls).get(caller) is some(was) and was.code == code {
+      result is some(line)
+        and Int(line) > old @outboxes.lines_opened
+        and moves_caller(old self, self, caller, :on_line(line))
+        and only_tells_call(old self, self, caller)
+        and (was.is_held() or leaves_staff_alone(old self, self))
+    }
+  }
+
+  // Any other code gets no line, and changes nothing.
+  claim if result is none { identical(self, old self) }
+  claim if result is not none and (old self).is_sound() {
+    (old @codes).get(code) is some(caller) and (old @calls).get(caller)?.code == code
+  }
+
+  // **Privacy.** It reads only that call's conversation.
+  claim before Conversation.each_remark(replayed, _) {
+    (old @codes).get(code) is some(caller)
+      and identical(some(replayed), (old @conversations).get(caller))
+  }
+
   caller = try @codes.get(code)
   was = copy @calls.at(caller)
   line = @open_line_for(edit tx, caller)
@@ -779,6 +872,18 @@ pub fn Switchboard.resume(edit self, edit tx: Tx, code: Code) -> LineId? {
 
 // Gives the caller a new line. It replaces any earlier one, whose connection may be dead.
 fn Switchboard.open_line_for(edit self, edit tx: Tx, caller: CallerId) -> LineId {
+  claim Int(result) > old @outboxes.lines_opened
+  claim moves_caller(old self, self, caller, :on_line(result))
+  claim (old @calls).get(caller) is some(was)
+    and @calls.get(caller) is some(now)
+    and now.agent == was.agent
+    and now.senior == was.senior
+    and now.owed_since == was.owed_since
+  claim only_tells_call(old self, self, caller)
+  claim if (old self).is_sound() {
+    @is_consistent() and @has_no_needless_wait(caller) and leaves_staff_alone(old self, self)
+  }
+
   if @calls.at(caller).line() is some(earlier) { @dismiss(edit tx, earlier, :replaced) }
   @held.remove(caller)
 

@@ -260,7 +260,8 @@ spec fn keeps_conversations(before: Switchboard, after: Switchboard, except: Cal
 // Nothing is sent to anyone but the caller, and the staff who are now on their call.
 spec fn only_tells_call(before: Switchboard, after: Switchboard, caller: CallerId) -> Bool {
   every line: LineId {
-    after.calls.get(caller)?.line() == line
+    before.calls.get(caller)?.line() == line
+      or after.calls.get(caller)?.line() == line
       or after.is_staff_on(line, caller)
       or after.outboxes.unsent(line) == before.outboxes.unsent(line)
   }
@@ -280,6 +281,39 @@ spec fn stays_on_call(before: Switchboard, after: Switchboard, caller: CallerId)
     and only_tells_call(before, after, caller)
 }
 
+// Each caller is on the line that they were on, or has been held since the same time.
+spec fn keeps_lines(before: Switchboard, after: Switchboard) -> Bool {
+  every caller: CallerId {
+    if before.calls.get(caller) is some(was) and after.calls.get(caller) is some(now) {
+      now.presence == was.presence
+    }
+  }
+}
+
+// The call has the desk and the question that it had, but its caller is now there.
+spec fn moves_caller(
+  before: Switchboard,
+  after: Switchboard,
+  caller: CallerId,
+  to: Presence,
+) -> Bool {
+  before.calls.get(caller) is some(was)
+    and after.calls.get(caller) is some(now)
+    and is_same_call(was, now)
+    and now.presence == to
+    and now.desk == was.desk
+    and now.resolver == was.resolver
+    and keeps_other_calls(before, after, caller)
+}
+
+// The staff are where they were, and have been sent nothing.
+spec fn leaves_staff_alone(before: Switchboard, after: Switchboard) -> Bool {
+  every line: LineId {
+    after.agents.get(line) == before.agents.get(line)
+      and if before.agents.has(line) { after.outboxes.unsent(line) == before.outboxes.unsent(line) }
+  }
+}
+
 // ## What the helpers do
 
 // Only this call's record has changed, and it's still there.
@@ -287,9 +321,25 @@ spec fn changes_one_call(before: Switchboard, after: Switchboard, caller: Caller
   before.calls.get(caller) is some(was)
     and after.calls.get(caller) is some(now)
     and is_same_call(was, now)
-    and every other: CallerId {
-      other == caller or after.calls.get(other) == before.calls.get(other)
+    and now.presence == was.presence
+    and keeps_other_calls(before, after, caller)
+}
+
+spec fn keeps_other_calls(before: Switchboard, after: Switchboard, caller: CallerId) -> Bool {
+  every other: CallerId {
+    other == caller or after.calls.get(other) == before.calls.get(other)
+  }
+}
+
+// The call's staff are away, and everyone else is as they were.
+spec fn releases_staff(before: Switchboard, after: Switchboard, caller: CallerId) -> Bool {
+  every line: LineId {
+    if before.is_staff_on(line, caller) {
+      has_new_status(before, after, line, :away)
+    } else {
+      after.agents.get(line) == before.agents.get(line)
     }
+  }
 }
 
 // The call is where it was, with the same staff and no new question.

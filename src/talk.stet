@@ -71,6 +71,11 @@ pub fn handle_connection(edit connection: Connection, helpline: Helpline, tokens
     Switchboard.sign_in returned line or is_own_call(line)
   }
 
+  // It only comes back to a call with the code that it sent.
+  claim before Switchboard.resume(_, _, code) {
+    any protocol.parse_greeting(_) returned greeting { greeting == :resume(code) }
+  }
+
   // **Room for the staff.** After its greeting, a client is only waited for if it's been admitted.
   claim before Connection.read_line(_, _) { Connection.read_line never called or is_admitted() }
   claim before Connection.read_line_or(_, _, _, _) { is_admitted() }
@@ -197,6 +202,11 @@ pub fn end_held_calls(helpline: Helpline) {
 }
 
 fn next_expired_call(limit: Duration) -> tasks.Next<EndedCall> {
+  // This has no connection, so it does none of the things that handle_connection's claims limit.
+  claim Switchboard.queues never called and Switchboard.collect never called
+  claim Switchboard.sign_in never called and Switchboard.resume never called
+  claim Switchboard.run_for_agent never called and Switchboard.run_for_caller never called
+
   // Nobody can come back to a relay that's shutting down, so they haven't hung up.
   while not listener.is_stopping() {
     now = Clock.monotonic()
