@@ -368,32 +368,20 @@ fn Switchboard.make_ready(edit self, edit tx: Tx, line: LineId) {
   @outboxes.tell(edit tx, line, :ok)
   prove if was_away { @has_distinct_lines() }
   prove if was_away { @is_consistent() }
-  post = copy @agents.at(line).post
-  caller = @first_in_queue(post) else return
+  caller = @first_in_queue(@agents.at(line).post) else return
   prove if was_away {
     every other: LineId {
       if @could_answer(other, caller) { other == line }
     }
   }
 
+  spec ready = self
   @find_staff(edit tx, caller)
   prove if was_away { @is_staff_on(line, caller) }
   prove if was_away {
-    every other: LineId {
-      every theirs: Post {
-        if @is_ready(other, theirs) { (old self).is_ready(other, theirs) }
-      }
-    }
-  }
-
-  prove if was_away { @has_no_needless_wait(none) }
-  prove if was_away { @has_nobody_ahead(caller, post) }
-  prove if was_away {
-    every other: LineId {
-      every theirs: Post {
-        if (old self).is_ready(other, theirs) { @has_nobody_ahead(caller, theirs) }
-      }
-    }
+    @has_no_needless_wait(none) and serves_in_order(old self, self)
+  } by {
+    serving_the_first_is_fair(old self, ready, self, line, caller)
   }
 }
 
