@@ -1,18 +1,18 @@
 # End the Runaround
 A helpline relay that learns which desk really resolves each kind of question, and stops callers from being bounced in circles. It speaks lines of UTF-8 text over TCP, so `nc` will do as a client.
 
-A caller answers a menu, and is connected to an agent. Each transfer takes along the conversation and the caller's place in the queue. A transfer back to a desk that they've left becomes a joint call with a senior. An agent who doesn't answer in time is replaced. The relay counts where each *topic* (a way through the menu) is resolved, sends it there first once the evidence is strong, and shows managers the most misleading choices.
+A caller answers a menu, and is connected to an agent. Each transfer takes along the conversation and the caller's place in the queue. A transfer back to a desk that they've left becomes a joint call with a senior. An agent who doesn't answer in time is replaced. A caller who is cut off can come back to their call. The relay counts where each *topic* (a way through the menu) is resolved, sends it there first once the evidence is strong, and shows managers the most misleading choices.
 
 ## Running it
     stet build
     export TOKENS=ann:ann-demo-token-0001,bob:bob-demo-token-0001,sam:sam-demo-token-0001,meg:meg-demo-token-0001
     tmp/main --listen 127.0.0.1:7000 --helpline helpline.json --data data
 
-- **helpline.json** is a sample. It lists the desks and their agents, the seniors, the managers and the menu. Add `"calls_to_reroute"` (2 to 100, and 20 by default) to set how many of a topic's latest 100 resolved calls a desk needs. It also needs two thirds of them. Add `"seconds_to_answer"` (1 to 3,600, and 300 by default) to set how long a desk's agent may leave a caller unanswered before they're taken off the call.
+- **helpline.json** is a sample. It lists the desks and their agents, the seniors, the managers and the menu. Add `"calls_to_reroute"` (2 to 100, and 20 by default) to set how many of a topic's latest 100 resolved calls a desk needs. It also needs two thirds of them. Add `"seconds_to_answer"` (1 to 3,600, and 300 by default) to set how long a desk's agent may leave a caller unanswered before they're taken off the call. Add `"seconds_to_return"` (1 to 86,400, and 1,800 by default) to set how long a call is *held* for a caller who is cut off, before it counts as a hang-up.
 - **TOKENS** has a token for each member of staff. Outside a demo, make each from 16 random bytes.
-- **data** keeps the counts and the learned routes. Conversations are never saved, and a restart ends the calls in progress.
+- **data** keeps the counts and the learned routes. Conversations and codes are never saved, and a restart ends the calls in progress, including held ones.
 
-It holds up to 10,000 callers, counting those in the menu. Those take about 130 MB, or 1.7 GB if every caller says as much as they may.
+It holds up to 10,000 callers, counting those in the menu and held calls. Those take about 170 MB, or 1.7 GB if every caller says as much as they may.
 
 The relay doesn't encrypt, so put it behind a TLS tunnel on any network that you don't trust. Run the tunnel on the same machine or a private network, since a nearly full relay limits each public address.
 
@@ -26,6 +26,7 @@ Connect once for each person, as with `nc 127.0.0.1 7000`. Lines with `>` are ty
     kim< ASK 3 What are you calling about?
     kim> PRESS 1
     kim> PRESS 2
+    kim< CODE 40718265930184726501 If you are cut off, connect again and send RESUME and this code
     kim< WAIT housing
     ann> READY
     kim> SAY My rent money is late.
@@ -46,14 +47,14 @@ Connect once for each person, as with `nc 127.0.0.1 7000`. Lines with `>` are ty
     meg< TOPIC rent/late menu=housing first=housing best=housing resolved=1 misled=0 transfers=2 circles=1 hang_ups=0 dropped=0
 
 ## The protocol
-The first line is `CALL` or `LOGIN token`, and anything else closes the connection.
+The first line is `CALL`, `RESUME code` or `LOGIN token`, and anything else closes the connection. A wrong code gets `BYE no_such_call`. With a right one, any connection that the call still has gets `BYE replaced`.
 
 | Who | Sends | To |
 |-|-|-|
 | A caller | `PRESS n` | answer the menu |
 | | `SAY words` | talk, even while they wait in a queue |
 | | `YES`, `NO` | answer `CONFIRM` |
-| | `HANGUP` | end the call, as closing the connection does |
+| | `HANGUP` | end the call for good. After the menu, closing the connection only holds it |
 | An agent or a senior | `READY`, `AWAY` | take one call, or stop waiting for one |
 | | `SAY words` | talk to everyone on the call |
 | | `TRANSFER desk` | send the call on |
@@ -64,17 +65,19 @@ The first line is `CALL` or `LOGIN token`, and anything else closes the connecti
 | The relay sends | When |
 |-|-|
 | `ASK n question`, and n lines of `CHOICE number label` | the menu has a question |
+| `CODE n …` | a caller has finished the menu. n is the 20 digits for `RESUME` |
+| `RESUMED topic desk=…` | a caller comes back. `HISTORY`, `JOINED`, `CONFIRM` and `WAIT` follow, as they apply |
 | `WELCOME name post` | someone signs in |
 | `OK` | it accepts `SAY`, `READY` or `AWAY` |
 | `WAIT post` | the call is in the queue for a desk, or for a `senior` |
-| `CALL topic desk=… waited=… left=…,…` | an agent gets a call. `waited` is the seconds since the caller first queued, and `left` is there once they've left a desk |
+| `CALL topic desk=… waited=… left=…,…` | an agent gets a call. `waited` is the seconds since the caller first queued, including any time away, and `left` is there once they've left a desk |
 | `HISTORY who words`, `SAID who words` | something was said before they joined, or is said now |
 | `JOINED name@post`, `LEFT name@post`, `MOVED desk` | someone is on the call, someone is cut off, or it's transferred |
 | `CONFIRM …`, `UNRESOLVED` | the caller is asked whether it's resolved, or says no |
 | `WITHDRAWN` | the staff speak while `CONFIRM` stands, which takes it back until the next `RESOLVE` |
-| `END reason` | an agent's part in a call is over. `no_answer` means that they ran out of time to answer, and are away until their next `READY` |
+| `END reason` | an agent's part in a call is over. `no_answer` means that they ran out of time to answer, and are away until their next `READY`. `caller_lost` means that the caller was cut off |
 | `REPORT n`, and n lines of `TOPIC …` | a manager asks. The most misleading is first |
-| `QUEUES n`, and n lines of `QUEUE post waiting=… signed_in=…` | a manager asks |
+| `QUEUES n`, and n lines of `QUEUE post waiting=… signed_in=… held=…` | a manager asks. `held` counts the held calls that would need that post first, which aren't in `waiting` |
 | `ERR reason`, `BYE reason` | it refuses a command, or closes the connection. src/protocol.stet lists the reasons |
 
 In a `TOPIC` line, `menu` is the desk that the menu names, `first` is where calls go today, and `best` is who has resolved the most. `misled` counts the resolved calls that the menu's desk didn't resolve, and `circles` counts the calls that were sent back to a desk.
@@ -82,9 +85,16 @@ In a `TOPIC` line, `menu` is the desk that the menu names, `first` is where call
 ## What's proved
 **Calls and queues,** after any series of commands, lost connections and silences:
 - A caller never has an agent at a desk that they've left unless a senior is on the call too, and no desk that they've left is forgotten. They only wait for a senior at such a desk. Their agent and senior are signed in at those posts, and are on no other call.
-- Their waiting time is never restarted. A call only ends by a hang-up, a `YES`, or a `DROP` from someone on it.
-- Nobody is connected while an earlier caller waits in the same queue, and nobody waits for a post where someone is ready.
+- Their waiting time is never restarted. A call only ends by `HANGUP`, a `YES`, a `DROP` from someone on it, or being held for the whole time limit.
+- Nobody is connected while an earlier caller waits in the same queue, and nobody waits for a post where someone is ready. A held call is in no queue, and has no staff.
 - A transfer to another of the helpline's desks is never refused.
+
+**Coming back:**
+- Losing a caller's connection holds their call, with its time starting from zero, and leaves its staff away. No other call changes.
+- A current call's code is never refused, and no two calls share one. Any other code gets no call, and changes nothing.
+- Through both, the caller keeps their place, their waiting time, their desk, the desks that they've left, all that was said, and any standing question with its credit.
+- Only one connection at a time speaks for a caller, and only their code gives the call another. The commands and the loss of a replaced one do nothing to any call. Replacing it sends the staff nothing, and leaves them and the agent's clock as they were.
+- A `CODE` line is only made for a new call, and only sent to its caller.
 
 **Resolving:**
 - Only a caller's `YES` resolves a call. No hang-up, lost connection or agent's command does, and a call's outcome can't be changed on its way to being counted.
@@ -101,9 +111,9 @@ In a `TOPIC` line, `menu` is the desk that the menu names, `first` is where call
 - No write to the saved data lowers a count, changes a topic without counting just one call, adds evidence without a resolved call, or moves a route to a desk with fewer than two calls or two thirds. The store also checks these at each write.
 
 **Privacy and roles:**
-- `SAY` changes only its own call's conversation, and only sends to those on that call. No other command changes a conversation, and a new call's is empty. Earlier words are only sent when someone joins, and only to those on the call that they join.
+- `SAY` changes only its own call's conversation, and only sends to those on that call. No other command changes a conversation, and a new call's is empty. Earlier words are only sent when someone joins a call or comes back to it, and only to that call's connections. That a replaced connection isn't sent them is only tested.
 - A report or a list of queues is only made for a connection that sent a manager's token. Staff only sign in with their own token, at the post that lists them. A connection only gives commands as the caller or the agent that it is, and only collects their notices.
-- After its first line, a connection's commands are only read if it was given one of the callers' places, or has sent a valid token.
+- After its first line, a connection's commands are only read if it was given one of the callers' places, or has sent a right code or a valid token.
 
 **Where the proofs stop.** They run from a command that has been parsed to a notice that's ready to send, and say nothing of a command that panics. They rely on the libraries to drop a refused change, to store rows and to check tokens.
 
@@ -113,8 +123,10 @@ In a `TOPIC` line, `menu` is the desk that the menu names, `first` is where call
 - That each ended call is passed on to be counted, once, and that new calls follow what was learned, through races, crashes and a disk that's full or hangs.
 - That "enough" is the number in the helpline's file, and 20 by default.
 - That an agent is taken off within two seconds of `seconds_to_answer` and never before, even if they aren't reading.
-- That a lost connection ends only its own call, or its own part in one.
+- That a held call ends within two seconds of `seconds_to_return`, even if the disk hangs, and isn't counted if a shutdown ends it.
+- That a code is 20 random digits, and isn't in the log or the saved data.
+- That a connection's end is noticed, and that an agent's ends only their own part in a call.
 - Reading and writing the protocol, clients that stall, the helpline's file, and the report's figures and order.
-- The built relay with the longest conversations, and with a full queue or a full menu. That includes the limit on callers, that the staff can still sign in, and that a caller holds their place until they leave.
+- The built relay with the longest conversations, and with a full queue or a full menu. That includes the limit on callers, that the staff can still sign in, that a caller or a held call keeps its place, and that a replaced connection which isn't reading gives its place up.
 
 That someone only joins a call from the post that it's waiting for is checked at run time, whenever anyone joins.
