@@ -552,6 +552,7 @@ fn Switchboard.connect(edit self, edit tx: Tx, caller: CallerId, line: LineId) {
     identical(some(replayed), (old @conversations).get(caller))
   }
 
+  claim before Outboxes.confide(_, _, _, notice) { notice is not :code(_) }
   claim only_tells_call(old self, self, caller)
   claim changes_one_call(old self, self, caller)
   claim if (old self).could_answer(line, caller) { only_adds_staff(old self, self, caller) }
@@ -594,6 +595,7 @@ fn Switchboard.catch_up(edit self, edit tx: Tx, caller: CallerId, line: LineId) 
 }
 
 fn Switchboard.say(edit self, edit tx: Tx, caller: CallerId, from: LineId, remark: Remark) {
+  claim before Outboxes.confide(_, _, _, notice) { notice is not :code(_) }
   claim if succeeds { stays_on_call(old self, self, caller) }
   claim if succeeds and (old self).is_sound() { @is_sound() }
   claim if succeeds and remark.speaker is :caller { runs_clock(old self, self, caller) }
@@ -837,6 +839,8 @@ pub fn Switchboard.resume(edit self, edit tx: Tx, code: Code) -> LineId? {
     (old @codes).get(code) is some(caller)
       and identical(some(replayed), (old @conversations).get(caller))
   }
+
+  claim before Outboxes.confide(_, _, _, notice) { notice is not :code(_) }
 
   caller = try @codes.get(code)
   was = copy @calls.at(caller)
