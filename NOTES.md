@@ -1,7 +1,8 @@
 # Notes
 
 ## Open questions
-None.
+- Does `MOVE` add a desk to `left=` if the caller did more than wait there? For now it does, once an agent of that desk has joined the call, even one who was then cut off or never spoke. Otherwise the caller could be sent back there alone (rule 1).
+- Is a call that `MOVE` sends back to a desk in `left=` one of the report's `circles`? For now it is, since the caller is sent back just the same. So a topic can have more circles than transfers.
 
 ## Rules that must always hold
 1. I'm never sent back alone to a desk that I've already left. A senior is with me.
@@ -17,25 +18,31 @@ None.
 11. If I come back with my code in time, I have my place, my waiting time and all that was said, and I'm still never alone at a desk that I've left.
 12. Nobody can come back as me without my code, and only one connection at a time speaks for me.
 13. However often I'm cut off, my call is counted once at most, and never as resolved without my `YES`.
+14. Only a manager can move a queue.
+15. A move never ends my call, or takes me from someone I'm talking to.
 
 ## Other rules
 - A caller's place and waiting time date from their last menu answer.
 - A call goes to the agent who has been ready longest, and a second `READY` doesn't restart that. After each call, an agent is away until they send `READY`.
-- A transfer to the call's own desk is refused. A desk counts as left even if a senior moves the call on before anyone there answered.
-- A senior who joins a call stays through any later transfers, and can do all that its agent can.
+- A transfer to the call's own desk is refused. A desk counts as left even if a senior transfers the call before anyone there answered.
+- A senior who joins a call stays through any later transfers and moves, and can do all that its agent can.
 - If an agent is cut off, the caller keeps their place for the same desk. If a senior is cut off at a desk that the caller had left, its agent is let go, and the caller waits for another senior.
 - A desk's agent owes an answer from when they join a call, and from the caller's accepted `SAY` or `NO` if they didn't owe one already. That ends only with an accepted `SAY` or `RESOLVE` from them or the call's senior, or with their part in the call.
 - An agent who has owed an answer for the time limit gets `END no_answer` within two seconds, and is away. The call goes on as if they had been cut off, and the report counts nothing. Their next `READY` may get them the same caller. A senior is never taken off for silence.
 - Signing in again ends an agent's earlier connection, as if they had been cut off.
-- `CONFIRM` stands until a transfer, a `NO`, or an accepted `SAY` from the call's staff. Only that `SAY` brings `WITHDRAWN`, just before its `SAID` or `OK`.
+- `CONFIRM` stands until a transfer, a move, a `NO`, or an accepted `SAY` from the call's staff. Only that `SAY` brings `WITHDRAWN`, just before its `SAID` or `OK`.
 - Whoever joins while `CONFIRM` stands is sent it, after their `JOINED` lines and before any `WAIT`. If a senior and an agent join at once, both hear of each other first.
 - A call's code is 20 random digits, which no other current call has. It lasts the whole call, is sent once, to its caller alone, and is never logged or saved.
 - A call is held if its caller's connection ends after the menu, even if it's the relay that cuts them off. Its agent and senior are let go, no desk counts as left, and a standing `CONFIRM` keeps its credit. Nobody is connected to it.
 - A caller who comes back gets `RESUMED`, the `HISTORY`, `JOINED` for each of the staff (senior first), `CONFIRM` if it stands, and any `WAIT`. A held call queues for its own desk, whatever has been learned since, and needs a senior just if they've left that desk.
 - Coming back to a call that still has a connection ends that one with `BYE replaced`. The staff are sent nothing, and the agent's clock is untouched.
-- A replaced connection has a place of its own until its `BYE replaced` can be sent. If it isn't reading and the callers' places are all taken, it's cut off within a second, without that line. Rule 7 needs that.
-- Any wrong code gets `BYE no_such_call`, even one that isn't UTF-8 or is too long for a line. `RESUME` with nothing after it gets `BYE bad_greeting`.
+- `RESUME` with nothing after it gets `BYE bad_greeting`.
 - A held call ends within two seconds of `seconds_to_return` after its latest loss, and never before. Only then is it counted, as a hang-up.
+- `MOVE` acts once, on just the calls that its first desk's `QUEUE` line counts. So a call that needs a senior first stays at that desk, whether it's waiting or held.
+- A moved caller keeps their place, their waiting time and all that was said. One who is moved to a desk that they've left needs a senior first, even if its agents are ready. Rule 1 needs that.
+- A held call that's moved stays held, and its time to return runs on. It loses any standing `CONFIRM`, and its caller learns of the move only from `RESUMED`.
+- A move isn't counted as a transfer, and doesn't undo a circle. It doesn't add to `left=` a desk where the caller has only waited.
+- Any two words after `MOVE` are read as desks, so one like `Housing` gets `ERR no_such_desk`.
 - A joint call is credited to its desk. One that a senior resolves with no desk's agent on it is evidence for no desk. The latest `RESOLVE` settles that, whoever joins or is cut off before the caller answers.
 - A learned desk stays until another's evidence is strong, even if the menu is edited. If it's no longer in the helpline's file, calls go to the menu's desk. Renaming a choice starts its topics afresh.
 - The report ranks topics by `misled / (resolved + 10)`, over all of their calls.
@@ -61,3 +68,5 @@ None.
 - Whoever sends `YES`, `HANGUP` or `DROP` gets no more answers until the count is saved or has failed. If the disk hangs, other calls go on, but callers who have left still count toward the relay's limit.
 - The relay starts even if no senior has a token.
 - An agent still owes an answer once the staff have said all that they may. Their `SAY` is refused, so each agent in turn is taken off unless they send `RESOLVE`, `TRANSFER` or `DROP`.
+- A replaced connection has a place of its own until its `BYE replaced` can be sent. If it isn't reading and the callers' places are all taken, it's cut off within a second, without that line. Rule 7 needs that.
+- Any wrong code gets `BYE no_such_call`, even one that isn't UTF-8 or is too long for a line.
