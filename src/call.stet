@@ -17,6 +17,8 @@ pub type Call {
   pub readonly senior: LineId? = none,
   pub readonly resolver: Post? = none,             // who gets the credit if the caller now says yes
   pub readonly owed_since: MonotonicTime? = none,  // since when the agent has owed an answer
+  pub readonly transfers: Size = 0,
+  pub readonly has_circled: Bool = false,  // whether they've ever been sent back to a desk
 }
   // **Never alone.** At a desk that they've left before, a caller has a senior with them.
   claim if @agent is not none and @left.has(@desk) { @senior is not none }
@@ -74,8 +76,6 @@ pub fn Call.waiting_for(self) -> Post? {
   if @is_held() { none } else { @needed_post() }
 }
 
-pub fn Call.has_circled(self) -> Bool { @left.has(@desk) or Set.of(@left).size < @left.size }
-
 // Returns the staff who are on the call.
 pub fn Call.staff(self) -> List<LineId> {
   claim every line: LineId { result.has(line) == (@agent == line or @senior == line) }
@@ -110,6 +110,8 @@ pub fn Call.transfer(edit self, to: Desk) -> LineId? {
 
   released = @remove_agent()
   @resolver = none
+  @transfers += 1
+  if @left.has(to) { @has_circled = true }
   @left.push(replace(edit @desk, to))
   released
 }

@@ -95,8 +95,8 @@ spec fn is_counted_once(before: Tally, after: Tally, ended: EndedCall) -> Bool {
       (after.resolved_by.get(post) else 0)
         == (before.resolved_by.get(post) else 0) + Int(ended.outcome == :resolved(post))
     }
-    and after.transfers == before.transfers + ended.call.left.size
-    and after.circles == before.circles + Int(ended.call.has_circled())
+    and after.transfers == before.transfers + ended.call.transfers
+    and after.circles == before.circles + Int(ended.call.has_circled)
 }
 
 // Only a call that a desk resolved is evidence, and it's evidence for that desk.
@@ -139,8 +139,8 @@ fn Tally.add(edit self, ended: EndedCall, threshold: Threshold) {
     == (old @resolved_by).values().sum() + Int(ended.outcome is :resolved(_))
   claim is_learned_from(old @evidence, @evidence, ended.outcome, threshold)
 
-  @transfers += ended.call.left.size
-  if ended.call.has_circled() { @circles += 1 }
+  @transfers += ended.call.transfers
+  if ended.call.has_circled { @circles += 1 }
   match ended.outcome {
     :resolved(post) => {
       @resolved_by.get_or_insert(post, 0) += 1

@@ -19,6 +19,8 @@ data ModelCall {
   placed_at: Int,
   desk: Desk,
   left: List<Desk> = [],
+  transfers: Int = 0,
+  returns: Int = 0,  // how often they've been sent to a desk that they'd left
   agent: Name? = none,
   senior: Name? = none,
   asked_by: Post? = none,
@@ -48,7 +50,14 @@ fn ModelCall.has_room(self, who: Str, words: Str) -> Bool {
 data Person { post: Post, line: LineId }
 
 // How a command ends.
-type Answer = done | refused(Refusal) | ended(topic: Text, left: List<Desk>, outcome: Outcome)
+type Answer =
+  | done
+  | refused(Refusal)
+  | ended(topic: Text, left: List<Desk>, transfers: Int, has_circled: Bool, outcome: Outcome)
+
+fn ModelCall.ending(self, outcome: Outcome) -> Answer {
+  :ended(@topic(), @left, @transfers, @returns > 0, outcome)
+}
 
 type Shift {
   board: Switchboard = Switchboard(desks),
@@ -99,7 +108,7 @@ fn Shift.end_call(edit self, index: Int, outcome: Outcome, reason: Str) -> Answe
   call = @calls.remove(index)
   @send(call.line, "BYE {reason}")
   for name in [call.agent, call.senior] { @send_to(name, "END {reason}") }
-  :ended(call.topic(), call.left, outcome)
+  call.ending(outcome)
 }
 
 fn Shift.answer_caller(edit self, index: Int, command: CallerCommand) -> Answer {
@@ -148,6 +157,8 @@ fn Shift.transfer(edit self, index: Int, desk: Desk) -> Answer {
   left = call.left + [call.desk]
   @send_to(call.agent, "END transferred")
   @calls[index] = ModelCall { ..call, desk, left, agent: none, asked_by: none, is_owed_news: true }
+  @calls[index].transfers += 1
+  if left.has(desk) { @calls[index].returns += 1 }
   @send_to_call(index, "MOVED {desk}")
   :done
 }
@@ -260,7 +271,8 @@ fn Shift.run(
   var draft = copy @board, tx = Tx.for_test()
   ended = change(edit draft, edit tx) catch refusal { return :refused(refusal) }
   @board = draft
-  if ended is some(end) { :ended(end.call.topic, end.call.left, end.outcome) } else { :done }
+  EndedCall { call, outcome } = ended else return :done
+  :ended(call.topic, call.left, call.transfers, call.has_circled, outcome)
 }
 
 fn Shift.sign_in(edit self, name: Name, post: Post) {
@@ -309,8 +321,7 @@ fn Shift.disconnect(edit self, line: LineId) {
 fn Shift.expire_call(edit self) {
   var expected = Answer.done
   if @calls.find_where(call => call.lost_at == @now - seconds_to_return) is some(index) {
-    call = @calls.remove(index)
-    expected = :ended(call.topic(), call.left, :hung_up)
+    expected = @calls.remove(index).ending(:hung_up)
   }
 
   limit = Duration.from_seconds(seconds_to_return)
