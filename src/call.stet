@@ -12,18 +12,19 @@ pub type Call {
   pub readonly presence: Presence,
   pub readonly since: MonotonicTime,   // when the caller first joined a queue
   pub readonly desk: Desk,             // the desk that they're at, or are waiting for
-  pub readonly left: List<Desk> = [],  // the desk that each transfer took them from, in order
+  pub readonly left: List<Desk> = [],  // the desks that they've left, in order
   pub readonly agent: LineId? = none,  // the agent at `desk`
   pub readonly senior: LineId? = none,
   pub readonly resolver: Post? = none,             // who gets the credit if the caller now says yes
   pub readonly owed_since: MonotonicTime? = none,  // since when the agent has owed an answer
   pub readonly transfers: Size = 0,
-  pub readonly has_circled: Bool = false,  // whether they've ever been sent back to a desk
+  pub readonly has_circled: Bool = false,    // whether they've ever been sent back to a desk
+  pub readonly has_met_agent: Bool = false,  // whether one has joined since they came to `desk`
 }
   // **Never alone.** At a desk that they've left before, a caller has a senior with them.
   claim if @agent is not none and @left.has(@desk) { @senior is not none }
-  // Every desk that they leave is remembered, and no other.
-  claim every method {
+  // Every desk that they leave is remembered, and no other. `move` claims that itself.
+  claim every method except [move, change_desk] {
     if @desk == old @desk { @left == old @left } else { @left == old @left + [old @desk] }
   }
   // **Waiting time.** Nothing restarts the caller's clock.
@@ -91,6 +92,7 @@ pub fn Call.join(edit self, line: LineId, post: Post, now: MonotonicTime) {
     :desk(_) => {
       @agent = line
       @owed_since = now
+      @has_met_agent = true
     }
     :senior => @senior = line
   }
@@ -109,11 +111,26 @@ pub fn Call.transfer(edit self, to: Desk) -> LineId? {
   claim @resolver is none
 
   released = @remove_agent()
-  @resolver = none
   @transfers += 1
-  if @left.has(to) { @has_circled = true }
-  @left.push(replace(edit @desk, to))
+  @change_desk(to, counts_as_left: true)
   released
+}
+
+// Sends a call with no agent to another desk, for a manager. Waiting for a desk isn't being at it.
+pub fn Call.move(edit self, to: Desk) {
+  require to != @desk and @agent is none
+
+  @change_desk(to, counts_as_left: @has_met_agent)
+}
+
+fn Call.change_desk(edit self, to: Desk, counts_as_left: Bool) {
+  proved require @agent is none
+
+  if @left.has(to) { @has_circled = true }
+  from = replace(edit @desk, to)
+  if counts_as_left { @left.push(from) }
+  @has_met_agent = false
+  @resolver = none
 }
 
 // Takes off someone who is cut off or silent, so that the call waits for another like them. If it

@@ -23,7 +23,7 @@ fn token_of(name: Str) -> Text { "{name}-0123456789abcdef" }
 
 // Zoe has a token, but isn't in the helpline's file.
 fn relay_settings() -> List<Text> {
-  staff = ["ann", "hal", "bob", "dee", "sam", "sue", "meg", "zoe"]
+  staff = ["ann", "hal", "bob", "dee", "abe", "sam", "sue", "meg", "zoe"]
   tokens = staff.map(name => "{name}:{token_of(name)}").join(",")
   ["--listen", "127.0.0.1:8090", "--helpline", "helpline.json", "TOKENS={tokens}"]
 }
@@ -1050,21 +1050,24 @@ test "whatever fails while a call is saved, it isn't counted twice" {
 const nothing_counted =
   "first=housing resolved=0 misled=0 transfers=0 circles=0 hang_ups=0 dropped=0"
 
-// Returns the report's line on late rent money, from `first` on.
-fn late_rent_counts() -> Text {
+// Meg signs in, sends this, and leaves.
+fn as_manager(command: Str) -> Text {
   _ = log_in("meg")
-  report = send("meg", "REPORT")
+  reply = send("meg", command)
   close("meg")
-  line = report.cut_text("TOPIC rent/late ").1 else panic("the report has every topic")
-  line.cut('\n').0.trim_prefix("menu=housing ")
+  reply
 }
 
-fn queues() -> List<Text> {
-  _ = log_in("meg")
-  reply = send("meg", "QUEUES")
-  close("meg")
-  reply.lines().map(line => "{line}")
+// Returns the report's line on a topic, from `menu` on.
+fn counts_of(topic: Str) -> Text {
+  report = as_manager("REPORT")
+  line = report.cut_text("TOPIC {topic} ").1 else panic("the report has every topic")
+  line.cut('\n').0
 }
+
+fn late_rent_counts() -> Text { counts_of("rent/late").trim_prefix("menu=housing ") }
+
+fn queues() -> List<Text> { as_manager("QUEUES").lines().map(line => "{line}") }
 
 test "the report begins with the misleading choice" {
   with_relay(() => {
@@ -1135,6 +1138,136 @@ test "only managers see reports, and they don't take calls" {
 
     expect send("stranger", "REPORT") == "BYE bad_greeting\n"
     expect send("meg", "READY") == "ERR bad_command\n"
+  })
+}
+
+// ## Moving a queue
+
+fn dial_about_assessment(caller: Str) {
+  _ = send(caller, "CALL\nPRESS 2")
+  expect finish_menu(caller, "PRESS 1") == "WAIT disability\n"
+}
+
+fn dial_about_bank(caller: Str) {
+  _ = send(caller, "CALL")
+  expect finish_menu(caller, "PRESS 3") == "WAIT payments\n"
+}
+
+test "a moved queue is served at once and in order, and later calls go where they did" {
+  with_relay(() => {
+    for caller in ["kim", "lee"] { dial_about_assessment(caller) }
+    _ = send("kim", "SAY I need a new date.")
+    log_in_ready(["abe"])
+    expect as_manager("MOVE disability appeals") == "OK moved=2\n"
+    expect receive("kim") == "MOVED appeals\nJOINED abe@appeals\n"
+    expect receive("lee") == "MOVED appeals\nWAIT appeals\n"
+    expect receive("abe")
+      == "CALL disability/assessment desk=appeals waited=0\nHISTORY caller I need a new date.\n"
+
+    _ = send("abe", "RESOLVE")
+    _ = send("kim", "YES")
+    expect counts_of("disability/assessment")
+      .contains(" first=disability best=appeals resolved=1 misled=1 transfers=0 circles=0 ")
+    dial_about_assessment("max")
+  })
+}
+
+test "a desk where a moved caller only waited isn't one that they've left" {
+  with_relay(() => {
+    bring_kim_to_ann()
+    _ = send("ann", "TRANSFER disability")
+    _ = receive("kim")
+    expect as_manager("MOVE disability payments") == "OK moved=1\n"
+    expect receive("kim") == "MOVED payments\nWAIT payments\n"
+    _ = log_in("bob")
+    expect send("bob", "READY") == "OK\nCALL rent/late desk=payments waited=1 left=housing\n"
+
+    _ = send("bob", "RESOLVE")
+    _ = send("kim", "YES")
+    expect late_rent_counts().contains(" best=payments resolved=1 misled=1 transfers=1 circles=0 ")
+  })
+}
+
+test "a move takes held calls too, but no call that has an agent" {
+  with_relay(() => {
+    for caller in ["kim", "lee", "max"] { dial_about_assessment(caller) }
+    _ = log_in("dee")
+    _ = send("dee", "READY")
+    expect receive("kim") == "JOINED dee@disability\n"
+    close("max")
+    expect as_manager("MOVE disability appeals") == "OK moved=2\n"
+    for client in ["kim", "dee"] { expect receive(client) == "" }
+    expect queues().has("QUEUE disability waiting=0 signed_in=1 held=0")
+    expect queues().has("QUEUE appeals waiting=1 signed_in=0 held=1")
+    expect resume("max", "max") == "RESUMED disability/assessment desk=appeals\nWAIT appeals\n"
+  })
+}
+
+test "a senior stays with a moved call, and is told" {
+  with_relay(() => {
+    bring_kim_back_to_sam()
+    _ = send("ann", "READY\nTRANSFER disability")
+    for client in ["kim", "sam"] { _ = receive(client) }
+    expect as_manager("MOVE disability appeals") == "OK moved=1\n"
+    for client in ["kim", "sam"] { expect receive(client) == "MOVED appeals\nWAIT appeals\n" }
+    _ = log_in("abe")
+    _ = send("abe", "READY")
+    for client in ["kim", "sam"] { expect receive(client) == "JOINED abe@appeals\n" }
+  })
+}
+
+test "a move takes back the question, and counts nothing" {
+  with_relay(() => {
+    empty_report = as_manager("REPORT")
+    dial_about_bank("kim")
+    _ = log_in("bob")
+    _ = send("bob", "READY\nRESOLVE")
+    close("bob")
+    expect receive("kim").ends_with("{confirm}LEFT bob@payments\nWAIT payments\n")
+    expect as_manager("MOVE payments appeals") == "OK moved=1\n"
+    expect send("kim", "YES") == "MOVED appeals\nWAIT appeals\nERR not_asked\n"
+    expect as_manager("REPORT") == empty_report
+  })
+}
+
+test "a move needs a manager, and two different desks" {
+  with_relay(() => {
+    for name in ["ann", "sam", "meg"] { _ = log_in(name) }
+    _ = dial("kim")
+    _ = send("lee", "CALL")
+    expect send("meg", "MOVE payments appeals") == "OK moved=0\n"
+    unknown = [
+      "housing pensions", "pensions pensions", "housing senior", "senior housing",
+      "Housing payments",
+    ]
+    for desks in unknown { expect send("meg", "MOVE {desks}") == "ERR no_such_desk\n" }
+    expect send("meg", "MOVE housing housing") == "ERR same_desk\n"
+    for line in ["MOVE", "MOVE housing", "MOVE  housing", "MOVE housing payments now"] {
+      expect send("meg", line) == "ERR bad_command\n"
+    }
+
+    for client in ["kim", "lee", "ann", "sam"] {
+      expect send(client, "MOVE housing payments") == "ERR bad_command\n"
+    }
+
+    expect send("stranger", "MOVE housing payments") == "BYE bad_greeting\n"
+    expect receive("kim") == ""
+    expect send("meg", "QUEUES").contains("QUEUE housing waiting=1 ")
+  })
+}
+
+test "a move gives a held call no more time" {
+  with_helpline(file_with_return("4"), () => {
+    dial_about_bank("kim")
+    lost = checkpoint()
+    close("kim")
+    wait(3s)
+    expect as_manager("MOVE payments housing") == "OK moved=1\n"
+    expect queues().has("QUEUE housing waiting=0 signed_in=0 held=1")
+
+    wait(Duration.from_ms(lost.at + 6_500 - checkpoint().at))
+    expect queues()[1..].all(queue => queue.ends_with(" held=0"))
+    expect counts_of("bank").contains(" resolved=0 misled=0 transfers=0 circles=0 hang_ups=1 ")
   })
 }
 

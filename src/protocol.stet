@@ -15,7 +15,7 @@ pub type AgentCommand = ready | away | in_call(CallCommand)
 // What an agent or a senior can do during a call.
 pub type CallCommand = say(Phrase) | transfer(Desk) | resolve | drop
 
-pub type ManagerCommand = report | queues
+pub type ManagerCommand = report | queues | move(from: Text, to: Text)
 
 // Why a command was refused. The client gets "ERR" and the case's name.
 pub type Refusal =
@@ -26,7 +26,7 @@ pub type Refusal =
   | on_a_call          // The agent has to finish their call first.
   | no_call            // The agent isn't on a call.
   | no_such_desk       // The helpline has no desk by that name.
-  | same_desk          // The call is at that desk already.
+  | same_desk          // The call or the queue is at that desk already.
   | conversation_full  // This side of the call has said as much as the relay can carry.
 
 // Why the relay is closing a connection. The client gets "BYE" and the case's name.
@@ -73,6 +73,7 @@ pub type Notice =
   | end(Parting)
   | report(List<report.Row>)
   | queues(List<QueueSize>)
+  | queue_moved(calls: Int)
   | refused(Refusal)
   | bye(Farewell)
 
@@ -121,6 +122,7 @@ pub fn parse_manager_command(line: [u8]) -> ManagerCommand? {
   match try split_command(line) {
     ("REPORT", none) => :report
     ("QUEUES", none) => :queues
+    ("MOVE", some(desks)) if desks.words().list() is [from, to] => :move(from, to)
     else => none
   }
 }
@@ -154,6 +156,7 @@ pub fn Notice.encode(self) -> Text {
     :end(parting) => "END {parting.name}\n"
     :report(rows) => "REPORT {rows.size}\n" + rows.map(topic_line).join("")
     :queues(queues) => "QUEUES {queues.size}\n" + queues.map(queue_line).join("")
+    :queue_moved(calls) => "OK moved={calls}\n"
     :refused(refusal) => "ERR {refusal.name}\n"
     :bye(farewell) => "BYE {farewell.name}\n"
   }

@@ -544,6 +544,30 @@ fn Switchboard.connect_ready_staff(edit self, edit tx: Tx, caller: CallerId) {
   }
 }
 
+// Sends the calls that need a desk next, waiting or held, to another desk. Returns how many it
+// sent.
+pub fn Switchboard.move_queue(edit self, edit tx: Tx, from_name: Str, to_name: Str) -> Size {
+  from = @desk_named(from_name)
+  to = @desk_named(to_name)
+  if from == to { fail Refusal.same_desk }
+
+  // The earliest go first, since each takes any staff who are ready.
+  callers = @calls.keys_where((_, call) => call.needed_post() == :desk(from)).sorted()
+  for caller in callers { @move_call(edit tx, caller, to) }
+  callers.size
+}
+
+fn Switchboard.desk_named(self, name: Str) -> Desk {
+  @desks.first_where(desk => desk == name) else fail Refusal.no_such_desk
+}
+
+// A held call has nobody on it to tell, and is in no queue.
+fn Switchboard.move_call(edit self, edit tx: Tx, caller: CallerId, to: Desk) {
+  @calls.at_to_edit(caller).move(to)
+  @tell_call(edit tx, caller, :moved(to))
+  @find_staff(edit tx, caller)
+}
+
 // ## Calls
 
 fn Switchboard.connect(edit self, edit tx: Tx, caller: CallerId, line: LineId) {

@@ -57,9 +57,11 @@ spec fn is_own_call(line: LineId) -> Bool {
 }
 
 pub fn handle_connection(edit connection: Connection, helpline: Helpline, tokens: Tokens) {
-  // **Roles.** A report is only made for a manager, and staff only sign in at their own post.
+  // **Roles.** Only a manager gets a report or moves a queue, and staff only sign in at their own
+  // post.
   claim before report.rows(_, _) { is_manager(helpline) }
   claim before Switchboard.queues(_) { is_manager(helpline) }
+  claim before Switchboard.move_queue(_, _, _, _) { is_manager(helpline) }
   claim before Switchboard.sign_in(_, _, name, post) {
     has_proved_name(name) and helpline.lists(name, post)
   }
@@ -206,6 +208,7 @@ fn next_expired_call(limit: Duration) -> tasks.Next<EndedCall> {
   claim Switchboard.queues never called and Switchboard.collect never called
   claim Switchboard.sign_in never called and Switchboard.resume never called
   claim Switchboard.run_for_agent never called and Switchboard.run_for_caller never called
+  claim Switchboard.move_queue never called
 
   // Nobody can come back to a relay that's shutting down, so they haven't hung up.
   while not listener.is_stopping() {
@@ -262,11 +265,23 @@ fn serve_manager(edit connection: Connection, helpline: Helpline, name: Name) {
     reply: Notice = match protocol.parse_manager_command(next_request(edit connection)) {
       some(:report) => :report(report.rows(database.state(), helpline))
       some(:queues) => :queues(shared_state.read(Live, board => board.queues()))
+      some(:move(from, to)) => move_queue(from, to)
       none => :refused(:bad_command)
     }
 
     send(edit connection, reply)
   }
+}
+
+fn move_queue(from: Str, to: Str) -> Notice {
+  calls = shared_state.change(
+    Live,
+    (board, tx) => board.move_queue(edit tx, from, to),
+  ) catch refusal {
+    return :refused(refusal)
+  }
+
+  :queue_moved(calls)
 }
 
 // ## Lines on the switchboard
