@@ -1271,6 +1271,77 @@ test "a move gives a held call no more time" {
   })
 }
 
+test "a caller who is moved to a desk that they've left waits for a senior, and isn't moved on" {
+  with_relay(() => {
+    bring_kim_to_ann()
+    _ = send("ann", "TRANSFER disability\nREADY")
+    _ = receive("kim")
+    dial_about_assessment("lee")
+    expect as_manager("MOVE disability housing") == "OK moved=2\n"
+    expect receive("kim") == "MOVED housing\nWAIT senior\n"
+    expect receive("lee") == "MOVED housing\nJOINED ann@housing\n"
+    expect as_manager("MOVE housing appeals") == "OK moved=0\n"
+
+    _ = send("kim", "HANGUP")
+    expect late_rent_counts().contains(" transfers=1 circles=1 hang_ups=1 ")
+  })
+}
+
+test "a moved caller has left a desk if its agent had joined them, whoever was then cut off" {
+  lost = each("kim", "ann")
+  with_relay(() => {
+    bring_kim_to_ann()
+    _ = dial("lee")
+    close(lost)
+    expect as_manager("MOVE housing appeals\nMOVE appeals housing") == "OK moved=2\nOK moved=2\n"
+    expect resume("kim", "phone") == "{resumed_at_housing}WAIT senior\n"
+    expect receive("lee") == "MOVED appeals\nWAIT appeals\nMOVED housing\nWAIT housing\n"
+    _ = log_in("sam")
+    expect send("sam", "READY").ends_with(" left=housing\nWAIT housing\n")
+
+    _ = send("phone", "HANGUP")
+    expect late_rent_counts().contains(" transfers=0 circles=1 hang_ups=1 ")
+  })
+}
+
+test "a move doesn't undo a circle" {
+  with_relay(() => {
+    bring_kim_back_to_sam()
+    expect as_manager("MOVE housing appeals") == "OK moved=1\n"
+    _ = send("kim", "HANGUP")
+    expect late_rent_counts().contains(" transfers=2 circles=1 hang_ups=1 ")
+  })
+}
+
+test "moved callers keep their places among those who were in the queue already" {
+  with_relay(() => {
+    _ = dial("kim")
+    dial_about_bank("lee")
+    _ = dial("max")
+    expect as_manager("MOVE housing payments") == "OK moved=2\n"
+    _ = log_in("bob")
+    for caller in ["kim", "lee", "max"] {
+      _ = send("bob", "READY\nDROP")
+      expect receive(caller).ends_with("JOINED bob@payments\nBYE dropped\n")
+    }
+  })
+}
+
+test "when a move crosses an agent's READY, the caller is either moved or answered" {
+  with_relay(() => {
+    for name in ["ann", "meg"] { _ = log_in(name) }
+    _ = dial("kim")
+    (manager, _) = simulate(
+      only: [],
+      () => tasks.all(() => send("meg", "MOVE housing appeals"), () => send("ann", "READY")),
+    )
+    expect [
+      ("OK moved=1\n", "MOVED appeals\nWAIT appeals\n"),
+      ("OK moved=0\n", "JOINED ann@housing\n"),
+    ].has((manager, receive("kim")))
+  })
+}
+
 // ## Privacy
 
 // What each client has been sent.
@@ -1284,6 +1355,7 @@ const every_command = """
   YES
   REPORT
   QUEUES
+  MOVE payments appeals
   HISTORY
   READY
   SAY How can I help?

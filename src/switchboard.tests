@@ -20,7 +20,8 @@ data ModelCall {
   desk: Desk,
   left: List<Desk> = [],
   transfers: Int = 0,
-  returns: Int = 0,  // how often they've been sent to a desk that they'd left
+  returns: Int = 0,              // how often they've been sent to a desk that they'd left
+  has_only_waited: Bool = true,  // since they came to this desk
   agent: Name? = none,
   senior: Name? = none,
   asked_by: Post? = none,
@@ -53,6 +54,7 @@ data Person { post: Post, line: LineId }
 type Answer =
   | done
   | refused(Refusal)
+  | moved(calls: Int)
   | ended(topic: Text, left: List<Desk>, transfers: Int, has_circled: Bool, outcome: Outcome)
 
 fn ModelCall.ending(self, outcome: Outcome) -> Answer {
@@ -158,9 +160,30 @@ fn Shift.transfer(edit self, index: Int, desk: Desk) -> Answer {
   @send_to(call.agent, "END transferred")
   @calls[index] = ModelCall { ..call, desk, left, agent: none, asked_by: none, is_owed_news: true }
   @calls[index].transfers += 1
+  @calls[index].has_only_waited = true
   if left.has(desk) { @calls[index].returns += 1 }
   @send_to_call(index, "MOVED {desk}")
   :done
+}
+
+fn Shift.answer_move(edit self, from: Desk, to: Desk) -> Answer {
+  if not desks.has(from) or not desks.has(to) { return :refused(:no_such_desk) }
+  if from == to { return :refused(:same_desk) }
+  var count = 0
+  for index in 0..@calls.size {
+    edit call = @calls[index]
+    if call.missing() != :desk(from) { continue }
+    count += 1
+    if not call.has_only_waited { call.left.push(from) }
+    if call.left.has(to) { call.returns += 1 }
+    call.desk = to
+    call.has_only_waited = true
+    call.asked_by = none
+    call.is_owed_news = true
+    if call.lost_at is none { @send_to_call(index, "MOVED {to}") }
+  }
+
+  :moved(count)
 }
 
 fn Shift.lose(edit self, name: Name) {
@@ -233,7 +256,11 @@ fn Shift.serve(edit self, index: Int, post: Post) -> Name? {
   if call.senior is some(senior) { @send_to(name, "JOINED {@label(senior)}") }
 
   if post is :senior { @calls[index].senior = name } else { @calls[index].agent = name }
-  if post is :desk(_) { @calls[index].silent_for = 0 }
+  if post is :desk(_) {
+    @calls[index].silent_for = 0
+    @calls[index].has_only_waited = false
+  }
+
   @calls[index].is_owed_news = true
   name
 }
@@ -311,6 +338,12 @@ fn Shift.agent_does(edit self, name: Name, command: AgentCommand) {
     == @answer_agent(name, command)
 }
 
+fn Shift.manager_moves(edit self, from: Desk, to: Desk) {
+  var tx = Tx.for_test()
+  answer = Answer.moved(@board.move_queue(edit tx, from, to)) catch refusal { :refused(refusal) }
+  expect answer == @answer_move(from, to)
+}
+
 fn Shift.disconnect(edit self, line: LineId) {
   var tx = Tx.for_test()
   for _ in 0..2 { @board.disconnect(edit tx, line, Clock.monotonic()) }
@@ -358,7 +391,7 @@ fn Shift.take_random_step(edit self, edit rng: random.Rng) {
   name = pick(edit rng, @staff.keys())
   person = @person(name)
   desk = pick(edit rng, desks)
-  match rng.below(28) {
+  match rng.below(30) {
     0..=2 => if @calls.size < 6 { @place_call(desk) }
     3..=9 => @agent_does(name, :ready)
     10..=14 => @agent_does(name, :in_call(:transfer(if rng.below(9) == 0 { "law" } else { desk })))
@@ -371,6 +404,7 @@ fn Shift.take_random_step(edit self, edit rng: random.Rng) {
       @sign_in(name, person.post)
     }
     21..=22 => if not @codes.is_empty() { @resume(pick(edit rng, @codes.last_items(8))) }
+    23..=24 => @manager_moves(pick(edit rng, desks + ["senior"]), pick(edit rng, desks + ["law"]))
     else => if not @calls.is_empty() { @take_caller_step(edit rng) }
   }
 }
@@ -427,6 +461,7 @@ test "everyone is sent just what the model says, and refused only what it refuse
     expect shift.board.codes.size() == shift.calls.size
     for model in shift.calls {
       call = shift.board.calls.at(shift.board.codes.at(model.code))
+      expect (call.desk, call.left) == (model.desk, model.left)
       expect call.agent == model.agent.map(name => shift.person(name).line)
       expect call.senior == model.senior.map(name => shift.person(name).line)
     }
