@@ -1,7 +1,7 @@
 // What each client has yet to be sent. Only a client's own task writes to its socket, so its lines
 // stay in order, and a slow client holds up nobody else. An outbox has no limit of its own. A
-// conversation has one, and only the staff on a call can keep adding other notices, which pile up
-// until the listener cuts off a client who isn't reading.
+// conversation has one, and only managers and the staff on a call can keep adding other notices,
+// which pile up until the listener cuts off a client who isn't reading.
 import shared_state { Table, Tx, Visitor }
 import tasks
 import ./names { LineId }

@@ -27,7 +27,9 @@ pub const options: listener.Options = listener.Options {
   shutdown_timeout: 4s,
   files_per_connection: 0,
   memory_per_connection: 3 * conversation.max_size_per_side,
-  limits: tasks.Limits { cpu: :per_slice(10s), memory: 16 << 20 },
+  // Only the process's memory is limited, since one MOVE can send every ready agent a whole
+  // conversation. What a client can make us hold is limited by the size of a line and of a call.
+  limits: tasks.Limits { cpu: :per_slice(10s) },
 }
 
 // At least a quarter of the connections are kept back for the staff.

@@ -68,6 +68,14 @@ fn Client.dial(edit self) -> Text {
 const tokens: Literal =
   "ann:ann-0123456789ab,bob:bob-0123456789ab,sam:sam-0123456789ab,meg:meg-0123456789ab"
 
+// Payments also has this many agents for one check, from temp-0 on.
+const temp_count = 200
+
+fn all_tokens() -> exec.EnvVar {
+  temps = List.filled_by(temp_count, i => "temp-{i}:temp-{i}-0123456789ab")
+  exec.any_env("TOKENS", "{tokens},{temps.join(",")}")
+}
+
 fn log_in(port: net.Port, name: Str, title: Str) -> Client {
   var client = connect(port)
   client.send("LOGIN {name}-0123456789ab")
@@ -133,11 +141,21 @@ fn fill_queue(port: net.Port, batch_size: Int = 100) -> List<Client> {
   }
 }
 
-// The staff can sign in to a relay that's full of callers, and serve them all in order.
+fn move_queue(port: net.Port, edit callers: List<Client>, from: Str, to: Str) {
+  var meg = log_in(port, "meg", "manager")
+  meg.send("MOVE {from} {to}")
+  meg.hears(["OK moved={callers.size}"])
+  for edit caller in callers { caller.hears(["MOVED {to}", "WAIT {to}"]) }
+}
+
+// The staff can sign in to a relay that's full of callers, move them, and serve them all in order.
 fn serve_full_queue(port: net.Port) {
   var callers = fill_queue(port)
   count = callers.size
   Console.print("{count} callers are waiting")
+  move_queue(port, edit callers, "housing", "payments")
+  move_queue(port, edit callers, "payments", "housing")
+
   var ann = log_in(port, "ann", "housing"), bob = log_in(port, "bob", "payments")
   for _ in 0..count {
     ann.take_call()
@@ -296,6 +314,28 @@ fn lose_full_queue(port: net.Port, edit callers: List<Client>) {
   if is_busy(port) { panic("their places weren't freed") }
 }
 
+// One move sends each of many ready agents the most that a caller can say.
+fn move_long_conversations(port: net.Port) {
+  var callers = List.filled_by(temp_count, _ => connect(port)), meg = log_in(port, "meg", "manager")
+  var temps = List.filled_by(temp_count, i => log_in(port, "temp-{i}", "payments"))
+  words = "x".repeat(4_092)
+  for i in 0..temp_count {
+    _ = callers[i].dial()
+    for _ in 0..31 { callers[i].send("SAY {words}") }
+    for _ in 0..31 { callers[i].hears(["OK"]) }
+    temps[i].send("READY")
+    temps[i].hears(["OK"])
+  }
+
+  meg.send("MOVE housing payments")
+  meg.hears(["OK moved={callers.size}"])
+  for i in 0..temp_count {
+    callers[i].hears(["MOVED payments", "JOINED temp-{i}@payments"])
+    if not temps[i].receive().starts_with("CALL rent desk=payments ") { panic("no call came") }
+    for _ in 0..31 { temps[i].hears(["HISTORY caller {words}"]) }
+  }
+}
+
 // Runs `check` on a relay with this data folder, and these variables as well as its tokens.
 fn with_relay<E>(data: Literal, variables: List<exec.EnvVar>, check: fn(net.Port) fails E) {
   program = Env.get("PROGRAM") else panic("PROGRAM isn't set")
@@ -308,11 +348,7 @@ fn with_relay<E>(data: Literal, variables: List<exec.EnvVar>, check: fn(net.Port
     "--data",
     data,
   ])
-  start = exec.Start {
-    output: :pipe,
-    error: :inherit,
-    settings: variables + [exec.EnvVar { name: "TOKENS", value: "{tokens}" }],
-  }
+  start = exec.Start { output: :pipe, error: :inherit, settings: variables + [all_tokens()] }
 
   :started(server) = exec.start(command, start) else panic("the relay didn't start")
   if Exec.stream(server, :output)?.next() is none { panic("the relay didn't start") }
@@ -333,6 +369,10 @@ fn main() {
   with_relay("small", [small], serve_past_full_menu)
   with_relay("held", [small], resume_on_full_relay)
   with_relay("stuck", [small], replace_stuck_connection)
+
+  temps = List.filled_by(temp_count, i => "\"temp-{i}\"").join(", ")
+  io.save("helpline.json", helpline.replace(`"bob"`, "\"bob\", {temps}"))
+  with_relay("moved", [], move_long_conversations)
 
   limits = `"seconds_to_answer": 1, "seconds_to_return": 1, "menu"`
   io.save("helpline.json", helpline.replace(`"menu"`, limits))
