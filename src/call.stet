@@ -35,6 +35,8 @@ pub type Call {
   claim if @resolver is some(:desk(desk)) { desk == @desk }
   // No agent inherits another's clock.
   claim if @agent is none { @owed_since is none }
+  // A caller who has an agent has done more than wait at that desk.
+  claim if @agent is not none { @has_met_agent }
   // Nobody is connected to a held call.
   claim if @presence is :held(_) { @agent is none and @senior is none }
 
@@ -119,6 +121,7 @@ pub fn Call.transfer(edit self, to: Desk) -> LineId? {
 // Sends a call with no agent to another desk, for a manager. Waiting for a desk isn't being at it.
 pub fn Call.move(edit self, to: Desk) {
   require to != @desk and @agent is none
+  claim if old @has_met_agent { @left == old @left + [old @desk] } else { @left == old @left }
 
   @change_desk(to, counts_as_left: @has_met_agent)
 }

@@ -43,7 +43,8 @@ pub type Switchboard {
     if succeeds and (old self).is_sound() { @is_sound() }
   }
   // **One record.** A caller keeps their waiting time, and the list of desks that they've left.
-  claim every pub method {
+  // `move_queue` claims that itself, since a move isn't a transfer.
+  claim every pub method except [move_queue] {
     if succeeds and (old self).is_sound() { keeps_records(old self, self) }
   }
   // No caller comes or goes unnoticed. Each of these methods claims who it adds or hands over.
@@ -547,14 +548,69 @@ fn Switchboard.connect_ready_staff(edit self, edit tx: Tx, caller: CallerId) {
 // Sends the calls that need a desk next, waiting or held, to another desk. Returns how many it
 // sent.
 pub fn Switchboard.move_queue(edit self, edit tx: Tx, from_name: Str, to_name: Str) -> Size {
+  // **Moves.** Just that desk's queue is moved, and any two of the helpline's desks will do.
+  claim if not (old @desks).any(desk => desk == from_name)
+      or not (old @desks).any(desk => desk == to_name) {
+    fails :no_such_desk
+  } else if from_name == to_name {
+    fails :same_desk
+  } else {
+    succeeds and moves_queue(old self, self, from_name, to_name)
+  }
+
+  claim if fails { identical(self, old self) }
+
+  // A move never ends a call, or takes a caller from someone they're talking to.
+  claim parts_nobody(old self, self)
+
   from = @desk_named(from_name)
   to = @desk_named(to_name)
   if from == to { fail Refusal.same_desk }
 
   // The earliest go first, since each takes any staff who are ready.
-  callers = @calls.keys_where((_, call) => call.needed_post() == :desk(from)).sorted()
-  for caller in callers { @move_call(edit tx, caller, to) }
+  callers = @callers_queued_for(from)
+  for at, caller in callers {
+    invariant moves_calls(old self, self, callers[..at], to)
+    invariant if (old self).is_sound() { @is_sound() and serves_in_order(old self, self) }
+
+    spec midway = self
+    @move_call(edit tx, caller, to)
+    prove if (old self).is_sound() { serves_in_order(old self, self) } by {
+      moving_in_order_is_fair(old self, midway, self, callers[..at], caller, to)
+    }
+  }
+
+  prove moves_queue(old self, self, from, to) by {
+    moving_each_moves_the_queue(old self, self, callers, from, to)
+  }
+
   callers.size
+}
+
+fn Switchboard.callers_queued_for(self, desk: Desk) -> List<CallerId> {
+  claim @is_queue_of(result, desk)
+  claim every at, caller in result {
+    every earlier in result[..at] { earlier <= caller }
+  }
+
+  callers = @calls.keys_where((_, call) => call.needed_post() == :desk(desk))
+  prove every caller: CallerId {
+    if callers.has(caller) {
+      @calls.get(caller) is some(call) and is_queued_for(call, desk)
+    }
+  }
+
+  prove every caller: CallerId {
+    if @calls.get(caller) is some(call) and is_queued_for(call, desk) { callers.has(caller) }
+  }
+
+  spec found = callers
+  in_order = callers.sorted()
+  prove every caller: CallerId { in_order.has(caller) == found.has(caller) } by {
+    permutation_count_of(in_order, found, caller)
+  }
+
+  in_order
 }
 
 fn Switchboard.desk_named(self, name: Str) -> Desk {
@@ -563,8 +619,16 @@ fn Switchboard.desk_named(self, name: Str) -> Desk {
 
 // A held call has nobody on it to tell, and is in no queue.
 fn Switchboard.move_call(edit self, edit tx: Tx, caller: CallerId, to: Desk) {
+  claim (old @calls).get(caller) is some(was)
+    and was.desk != to
+    and @calls.get(caller) is some(now)
+    and is_moved_call(was, now, to)
+  claim keeps_other_calls(old self, self, caller)
+  claim if (old self).is_sound() { @is_sound() and serves_in_order(old self, self) }
+
   @calls.at_to_edit(caller).move(to)
   @tell_call(edit tx, caller, :moved(to))
+  prove if (old self).is_sound() { @is_consistent() and @has_no_needless_wait(caller) }
   @find_staff(edit tx, caller)
 }
 
@@ -643,6 +707,10 @@ fn Switchboard.say(edit self, edit tx: Tx, caller: CallerId, from: LineId, remar
 
     @outboxes.confide(edit tx, line, if line == from { :ok } else { :said(remark) })
   }
+
+  prove changes_one_call(old self, self, caller)
+  prove keeps_desk_and_staff(old self, self, caller)
+  prove keeps_clocks(old self, self, caller)
 }
 
 fn Switchboard.transfer(edit self, edit tx: Tx, caller: CallerId, to: Desk) {
@@ -739,11 +807,12 @@ pub fn Switchboard.check_clock(
 
   @take_off(edit tx, caller, line)
   @find_staff(edit tx, caller)
+  prove keeps_other_calls(old self, self, caller)
   limit
 }
 
 fn Switchboard.take_off(edit self, edit tx: Tx, caller: CallerId, line: LineId) {
-  claim changes_one_call(old self, self, caller)
+  claim changes_one_call(old self, self, caller) and asks_nobody(old self, self, none)
   claim if (old self).is_sound() and (old @calls).get(caller)?.agent == line {
     @is_consistent()
       and @has_no_needless_wait(caller)

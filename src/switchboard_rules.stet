@@ -103,7 +103,22 @@ spec fn is_same_call(was: Call, now: Call) -> Bool {
   now.since == was.since
     and now.topic == was.topic
     and now.code == was.code
-    and if now.desk == was.desk { now.left == was.left } else { now.left == was.left + [was.desk] }
+    and if now.desk == was.desk {
+      now.left == was.left
+        and now.transfers == was.transfers
+        and now.has_circled == was.has_circled
+        and (now.has_met_agent == was.has_met_agent or now.agent is not none)
+    } else {
+      now.left == was.left + [was.desk]
+        and now.transfers == was.transfers + 1
+        and is_new_at_desk(was, now)
+    }
+}
+
+// The call has just come to its desk, which makes a circle if the caller had left that one before.
+spec fn is_new_at_desk(was: Call, now: Call) -> Bool {
+  now.has_circled == (was.has_circled or was.left.has(now.desk))
+    and (not now.has_met_agent or now.agent is not none)
 }
 
 spec fn keeps_records(before: Switchboard, after: Switchboard) -> Bool {
@@ -314,7 +329,76 @@ spec fn leaves_staff_alone(before: Switchboard, after: Switchboard) -> Bool {
   }
 }
 
+// The call, held or not, lacks nobody but an agent of this desk.
+spec fn is_queued_for(call: Call, desk: Str) -> Bool {
+  call.desk == desk
+    and call.agent is none
+    and (call.senior is not none or not call.left.has(call.desk))
+}
+
+// The record is that of the same call, which a manager has sent to this desk.
+spec fn is_moved_call(was: Call, now: Call, to: Str) -> Bool {
+  now.since == was.since
+    and now.topic == was.topic
+    and now.code == was.code
+    and now.presence == was.presence
+    and now.transfers == was.transfers
+    and now.desk == to
+    and now.resolver is none
+    and is_new_at_desk(was, now)
+    and (was.senior is none or now.senior == was.senior)
+    and (now.agent is none or now.owed_since is not none)
+    and if was.has_met_agent { now.left == was.left + [was.desk] } else { now.left == was.left }
+}
+
+// The calls that were queued for one desk have been moved to the other, and no other has changed.
+spec fn moves_queue(before: Switchboard, after: Switchboard, from: Str, to: Str) -> Bool {
+  every caller: CallerId {
+    if before.calls.get(caller) is some(was) and is_queued_for(was, from) {
+      after.calls.get(caller) is some(now) and is_moved_call(was, now, to)
+    } else {
+      after.calls.get(caller) == before.calls.get(caller)
+    }
+  }
+}
+
+// Every call goes on, with everyone who was on it.
+spec fn parts_nobody(before: Switchboard, after: Switchboard) -> Bool {
+  every caller: CallerId {
+    if before.calls.get(caller) is some(was) {
+      after.calls.get(caller) is some(now)
+        and now.presence == was.presence
+        and (was.agent is none or now.agent == was.agent)
+        and (was.senior is none or now.senior == was.senior)
+    }
+  }
+}
+
 // ## What the helpers do
+
+spec fn Switchboard.is_queue_of(self, callers: [CallerId], desk: Desk) -> Bool {
+  every caller: CallerId {
+    callers.has(caller) == (@calls.get(caller) is some(call) and is_queued_for(call, desk))
+  }
+}
+
+// These callers have been moved to the desk, and no other call has changed.
+spec fn moves_calls(
+  before: Switchboard,
+  after: Switchboard,
+  callers: [CallerId],
+  to: Desk,
+) -> Bool {
+  every caller: CallerId {
+    if callers.has(caller) {
+      before.calls.get(caller) is some(was)
+        and after.calls.get(caller) is some(now)
+        and is_moved_call(was, now, to)
+    } else {
+      after.calls.get(caller) == before.calls.get(caller)
+    }
+  }
+}
 
 // Only this call's record has changed, and it's still there.
 spec fn changes_one_call(before: Switchboard, after: Switchboard, caller: CallerId) -> Bool {
@@ -421,4 +505,31 @@ proof fn serving_the_first_is_fair(
   require after.agents.get(line)?.status == :on_call(caller)
   require every other: LineId { not after.could_answer(other, caller) }
   claim after.has_no_needless_wait(none) and serves_in_order(before, after)
+}
+
+proof fn moving_each_moves_the_queue(
+  before: Switchboard,
+  after: Switchboard,
+  callers: [CallerId],
+  from: Desk,
+  to: Desk,
+) {
+  require before.is_queue_of(callers, from) and moves_calls(before, after, callers, to)
+  claim moves_queue(before, after, from, to)
+}
+
+// A caller who is moved into a queue is behind all who have been served by the same move.
+proof fn moving_in_order_is_fair(
+  before: Switchboard,
+  midway: Switchboard,
+  after: Switchboard,
+  moved: [CallerId],
+  caller: CallerId,
+  to: Desk,
+) {
+  require every earlier in moved { earlier <= caller }
+  require moves_calls(before, midway, moved, to) and serves_in_order(before, midway)
+  require midway.calls.get(caller)?.desk != to
+  require keeps_other_calls(midway, after, caller) and serves_in_order(midway, after)
+  claim serves_in_order(before, after)
 }
