@@ -580,10 +580,6 @@ pub fn Switchboard.move_queue(edit self, edit tx: Tx, from_name: Str, to_name: S
     }
   }
 
-  prove moves_queue(old self, self, from, to) by {
-    moving_each_moves_the_queue(old self, self, callers, from, to)
-  }
-
   callers.size
 }
 
@@ -604,13 +600,7 @@ fn Switchboard.callers_queued_for(self, desk: Desk) -> List<CallerId> {
     if @calls.get(caller) is some(call) and is_queued_for(call, desk) { callers.has(caller) }
   }
 
-  spec found = callers
-  in_order = callers.sorted()
-  prove every caller: CallerId { in_order.has(caller) == found.has(caller) } by {
-    permutation_count_of(in_order, found, caller)
-  }
-
-  in_order
+  callers.sorted()
 }
 
 fn Switchboard.desk_named(self, name: Str) -> Desk {

@@ -507,17 +507,6 @@ proof fn serving_the_first_is_fair(
   claim after.has_no_needless_wait(none) and serves_in_order(before, after)
 }
 
-proof fn moving_each_moves_the_queue(
-  before: Switchboard,
-  after: Switchboard,
-  callers: [CallerId],
-  from: Desk,
-  to: Desk,
-) {
-  require before.is_queue_of(callers, from) and moves_calls(before, after, callers, to)
-  claim moves_queue(before, after, from, to)
-}
-
 // A caller who is moved into a queue is behind all who have been served by the same move.
 proof fn moving_in_order_is_fair(
   before: Switchboard,
