@@ -1,7 +1,7 @@
 # End the Runaround
 A helpline relay that learns which desk really resolves each kind of question, and stops callers from being bounced in circles. It speaks lines of UTF-8 text over TCP, so `nc` will do as a client.
 
-A caller answers a menu, and is connected to an agent. Each transfer takes along the conversation and the caller's place in the queue. A transfer back to a desk that they've left becomes a joint call with a senior. An agent who doesn't answer in time is replaced. A caller who is cut off can come back to their call. The relay counts where each *topic* (a way through the menu) is resolved, sends it there first once the evidence is strong, and shows managers the most misleading choices.
+A caller answers a menu, and is connected to an agent. Each transfer takes along the conversation and the caller's place in the queue. A transfer back to a desk that they've left becomes a joint call with a senior. An agent who doesn't answer in time is replaced. A caller who is cut off can come back to their call. A manager can move a desk's queue to another desk. The relay counts where each *topic* (a way through the menu) is resolved, sends it there first once the evidence is strong, and shows managers the most misleading choices.
 
 ## Running it
     stet build
@@ -61,6 +61,7 @@ The first line is `CALL`, `RESUME code` or `LOGIN token`, and anything else clos
 | | `RESOLVE` | ask the caller whether their question is resolved |
 | | `DROP` | end the call unresolved |
 | A manager | `REPORT`, `QUEUES` | see the topics, or who is waiting now |
+| | `MOVE from to` | send the calls that are `waiting` or `held` for one desk to another, once |
 
 | The relay sends | When |
 |-|-|
@@ -69,10 +70,11 @@ The first line is `CALL`, `RESUME code` or `LOGIN token`, and anything else clos
 | `RESUMED topic desk=…` | a caller comes back. `HISTORY`, `JOINED`, `CONFIRM` and `WAIT` follow, as they apply |
 | `WELCOME name post` | someone signs in |
 | `OK` | it accepts `SAY`, `READY` or `AWAY` |
+| `OK moved=n` | it accepts `MOVE`, which moved n calls |
 | `WAIT post` | the call is in the queue for a desk, or for a `senior` |
 | `CALL topic desk=… waited=… left=…,…` | an agent gets a call. `waited` is the seconds since the caller first queued, including any time away, and `left` is there once they've left a desk |
 | `HISTORY who words`, `SAID who words` | something was said before they joined, or is said now |
-| `JOINED name@post`, `LEFT name@post`, `MOVED desk` | someone is on the call, someone is cut off, or it's transferred |
+| `JOINED name@post`, `LEFT name@post`, `MOVED desk` | someone is on the call, someone is cut off, or it's transferred or moved |
 | `CONFIRM …`, `UNRESOLVED` | the caller is asked whether it's resolved, or says no |
 | `WITHDRAWN` | the staff speak while `CONFIRM` stands, which takes it back until the next `RESOLVE` |
 | `END reason` | an agent's part in a call is over. `no_answer` means that they ran out of time to answer, and are away until their next `READY`. `caller_lost` means that the caller was cut off |
@@ -80,7 +82,9 @@ The first line is `CALL`, `RESUME code` or `LOGIN token`, and anything else clos
 | `QUEUES n`, and n lines of `QUEUE post waiting=… signed_in=… held=…` | a manager asks. `held` counts the held calls that would need that post first, which aren't in `waiting` |
 | `ERR reason`, `BYE reason` | it refuses a command, or closes the connection. src/protocol.stet lists the reasons |
 
-In a `TOPIC` line, `menu` is the desk that the menu names, `first` is where calls go today, and `best` is who has resolved the most. `misled` counts the resolved calls that the menu's desk didn't resolve, and `circles` counts the calls that were sent back to a desk.
+In a `TOPIC` line, `menu` is the desk that the menu names, `first` is where calls go today, and `best` is who has resolved the most. `misled` counts the resolved calls that the menu's desk didn't resolve, and `circles` counts the calls that were sent back to a desk, by a transfer or a move.
+
+A move isn't counted in `transfers`, and only adds a desk to `left` if one of its agents had joined the call. It takes back a standing `CONFIRM`, with no `WITHDRAWN`. A caller who is moved to a desk that they've left gets a senior first.
 
 ## What's proved
 **Calls and queues,** after any series of commands, lost connections and silences:
@@ -88,6 +92,13 @@ In a `TOPIC` line, `menu` is the desk that the menu names, `first` is where call
 - Their waiting time is never restarted. A call only ends by `HANGUP`, a `YES`, a `DROP` from someone on it, or being held for the whole time limit.
 - Nobody is connected while an earlier caller waits in the same queue, and nobody waits for a post where someone is ready. A held call is in no queue, and has no staff.
 - A transfer to another of the helpline's desks is never refused.
+
+**Moving a queue:**
+- A queue is only moved for a connection that sent a manager's token.
+- A move never ends a call, or takes its caller, agent or senior off it.
+- It's refused exactly if a desk is unknown or both are the same, and then nothing changes. Otherwise it moves every call that lacks only an agent of the first desk, waiting or held, and changes no other call.
+- A moved caller keeps their place, their waiting time and all that was said, and has no standing question. A held call stays held, from the same time as before.
+- A move adds no transfer to a call, and takes away no circle. It adds the desk to those that the caller has left just if one of its agents has joined since they came to it.
 
 **Coming back:**
 - Losing a caller's connection holds their call, with its time starting from zero, and leaves its staff away. No other call changes.
@@ -98,7 +109,7 @@ In a `TOPIC` line, `menu` is the desk that the menu names, `first` is where call
 
 **Resolving:**
 - Only a caller's `YES` resolves a call. No hang-up, lost connection or agent's command does, and a call's outcome can't be changed on its way to being counted.
-- That `YES` is refused unless someone on their call has sent `RESOLVE`, with no transfer, `NO` or accepted `SAY` from the staff since. While the question stands, it's accepted.
+- That `YES` is refused unless someone on their call has sent `RESOLVE`, with no transfer, move, `NO` or accepted `SAY` from the staff since. While the question stands, it's accepted.
 - The credit goes to the call's desk if its agent was on the call at that `RESOLVE`, and otherwise to the seniors.
 
 **Agents who don't answer:**
@@ -118,7 +129,7 @@ In a `TOPIC` line, `menu` is the desk that the menu names, `first` is where call
 **Where the proofs stop.** They run from a command that has been parsed to a notice that's ready to send, and say nothing of a command that panics. They rely on the libraries to drop a refused change, to store rows and to check tokens.
 
 ## What's only tested
-- That everyone is sent exactly the right lines and refusals. That includes the whole of their own call's conversation for whoever joins, and the waiting time that they're shown. Random shifts compare this with a plain model. They also check who is let go from a call, who has been ready longest, that only `TRANSFER` moves a call, and that nothing but a transfer, a `NO` or the staff's `SAY` takes a question back.
+- That everyone is sent exactly the right lines and refusals. That includes the whole of their own call's conversation for whoever joins, the waiting time that they're shown, and the number in `OK moved=n`. Random shifts compare this with a plain model. They also check who is let go from a call, who has been ready longest, that only `TRANSFER` and `MOVE` change a call's desk, and that nothing but a transfer, a move, a `NO` or the staff's `SAY` takes a question back.
 - That outsiders' replies don't depend on a call's words or their length, and that only managers' replies depend on the counts until a route changes. Scenes are played with different secrets, and compared byte for byte. How long a reply takes isn't compared.
 - That each ended call is passed on to be counted, once, and that new calls follow what was learned, through races, crashes and a disk that's full or hangs.
 - That "enough" is the number in the helpline's file, and 20 by default.
@@ -127,6 +138,6 @@ In a `TOPIC` line, `menu` is the desk that the menu names, `first` is where call
 - That a code is 20 random digits, and isn't in the log or the saved data.
 - That a connection's end is noticed, and that an agent's ends only their own part in a call.
 - Reading and writing the protocol, clients that stall, the helpline's file, and the report's figures and order.
-- The built relay with the longest conversations, and with a full queue or a full menu. That includes the limit on callers, that the staff can still sign in, that a caller or a held call keeps its place, and that a replaced connection which isn't reading gives its place up.
+- The built relay with the longest conversations, and with a full queue or a full menu. That includes the limit on callers, that the staff can still sign in, that a full queue can be moved, that a caller or a held call keeps its place, and that a replaced connection which isn't reading gives its place up.
 
 That someone only joins a call from the post that it's waiting for is checked at run time, whenever anyone joins.
