@@ -96,15 +96,16 @@ A move isn't counted in `transfers`, and only adds a desk to `left` if one of it
 **Moving a queue:**
 - A queue is only moved for a connection that sent a manager's token.
 - A move never ends a call, or takes its caller, agent or senior off it.
-- It's refused exactly if a desk is unknown or both are the same, and then nothing changes. Otherwise it moves every call that lacks only an agent of the first desk, waiting or held, and changes no other call.
-- A moved caller keeps their place, their waiting time and all that was said, and has no standing question. A held call stays held, from the same time as before.
-- A move adds no transfer to a call, and takes away no circle. It adds the desk to those that the caller has left just if one of its agents has joined since they came to it.
+- It's refused exactly if a desk is unknown or both are the same, and then nothing changes.
+- Otherwise it moves every waiting or held call that needs an agent of the first desk next. It changes no other call, so one that needs a senior first stays behind.
+- A moved caller keeps their place, their waiting time and all that was said. Any `CONFIRM` is taken back. A held call stays held, and its time to return runs on.
+- A move isn't counted as a transfer, and doesn't undo a circle. It adds the first desk to those that the caller has left if one of its agents had joined them, but not if they only waited there.
 
 **Coming back:**
 - Losing a caller's connection holds their call, with its time starting from zero, and leaves its staff away. No other call changes.
 - A current call's code is never refused, and no two calls share one. Any other code gets no call, and changes nothing.
-- Through both, the caller keeps their place, their waiting time, their desk, the desks that they've left, all that was said, and any standing question with its credit.
-- Only one connection at a time speaks for a caller, and only their code gives the call another. The commands and the loss of a replaced one do nothing to any call. Replacing it sends the staff nothing, and leaves them and the agent's clock as they were.
+- A caller who is cut off and comes back keeps their place, their waiting time, their desk, the desks that they've left, and all that was said. A `CONFIRM` still stands, and who would get the credit is unchanged.
+- Only one connection at a time speaks for a caller, and only their code lets another replace it. After that, the old one can't affect any call, by a command or by closing. The staff are sent nothing and stay on the call, and the agent's clock is untouched.
 - A `CODE` line is only made for a new call, and only sent to its caller.
 
 **Resolving:**
@@ -126,13 +127,19 @@ A move isn't counted in `transfers`, and only adds a desk to `left` if one of it
 - A report or a list of queues is only made for a connection that sent a manager's token. Staff only sign in with their own token, at the post that lists them. A connection only gives commands as the caller or the agent that it is, and only collects their notices.
 - After its first line, a connection's commands are only read if it was given one of the callers' places, or has sent a right code or a valid token.
 
-**Where the proofs stop.** They run from a command that has been parsed to a notice that's ready to send, and say nothing of a command that panics. They rely on the libraries to drop a refused change, to store rows and to check tokens.
+**Where the proofs stop.** Everything above depends on these, which are only tested:
+- The command that's carried out is the one that was typed. No proof would notice `HANGUP` being passed on as `YES`, or `MOVE`'s desks being swapped.
+- The desks, the time limits and the number of calls that's "enough" are those in the helpline's file.
+- `SAY` adds its words to the conversation, and keeps the earlier ones. "Keeps all that was said" only means that nothing else changes them.
+- Each line is written out as it should be. That includes keeping a caller's code out of every line but `CODE`, and the figures in `QUEUES` and `REPORT`.
+
+The proofs say nothing of a command that panics or never finishes. They rely on the libraries to drop a refused change, to store rows and to check tokens.
 
 ## What's only tested
 - That everyone is sent exactly the right lines and refusals. That includes the whole of their own call's conversation for whoever joins, the waiting time that they're shown, and the number in `OK moved=n`. Random shifts compare this with a plain model. They also check who is let go from a call, who has been ready longest, that only `TRANSFER` and `MOVE` change a call's desk, and that nothing but a transfer, a move, a `NO` or the staff's `SAY` takes a question back.
 - That outsiders' replies don't depend on a call's words or their length, and that only managers' replies depend on the counts until a route changes. Scenes are played with different secrets, and compared byte for byte. How long a reply takes isn't compared.
 - That each ended call is passed on to be counted, once, and that new calls follow what was learned, through races, crashes and a disk that's full or hangs.
-- That "enough" is the number in the helpline's file, and 20 by default.
+- That "enough" is 20 by default.
 - That an agent is taken off within two seconds of `seconds_to_answer` and never before, even if they aren't reading.
 - That a held call ends within two seconds of `seconds_to_return`, even if the disk hangs, and isn't counted if a shutdown ends it.
 - That a code is 20 random digits, and isn't in the log or the saved data.
