@@ -21,3 +21,31 @@ Each of these follows the written rules, but could hurt a caller.
 - **Size:** moving 10,000 calls, of which 3,000 were held and the rest had said 124 KiB each (11 ms, 1.6 GB). A 64 MB relay with every conversation full. Signing in past silent connections and refused callers.
 - **Saved data:** a kill and a restart, a shutdown during 3,000 hang-ups, two relays on one folder, a linked folder, a folder renamed while in use, and files cut short, altered or removed. The counts were kept, or the relay logged the loss or refused to start.
 - **The helpline's file:** repeated, misspelled and out-of-range keys, a file cut short, and a menu 12 deep with long names.
+
+## 2027-01-08, second review, at 44d60c2
+The code is the same as at the review above, so its bug is still open.
+
+### Bug: ordinary callers lock out a large staff, and then a held call can be lost
+- **Input.** Give the sample helpline's payments desk 200 agents, each with a token, and start it under `ulimit -n 1024` (soft and hard). Callers dial and wait until one gets `BYE busy`, which lets 528 in. Then each agent sends `LOGIN` once. Nobody is hostile.
+- **Right answer.** `WELCOME` for all 200, since the staff can sign in however many are calling (rule 7 in NOTES.md). A caller who comes back in time gets `RESUMED` (rule 11).
+- **What it did.** 176 signed in. The other 24 got `BYE busy`, and so did Sam and Meg. Nothing warned of it at startup.
+- **The lost call.** With `seconds_to_return` at 10, and 176 agents and 528 callers connected, one caller was cut off, and one more agent signed in. Her right code got `BYE busy` on all 9 tries, and then `BYE no_such_call`. She was counted as a hang-up.
+- **How far it goes.** It takes more staff than a quarter of the connections that fit. By `STET_MEMORY`, 22 of 30 got in at 64M, 86 of 100 at 256M, 172 of 200 at 512M, and 684 of 800 at 2G. When the agents signed in before the callers came, Sam, Meg and a right code were still refused.
+
+### For the owner to decide
+1. **One caller can stop a whole desk.** Eve is first in housing's queue, ahead of five others. At each `JOINED`, she closes her connection, and resumes 10 ms later. Ann and Hal sent `READY` 20 times, and got Eve and `END caller_lost` every time. A `DROP` 50 ms later got `ERR no_call`. Nobody else was served, the report and the log showed nothing, and `MOVE` took her along. Sending `READY` and `DROP` in one write did end it, but that drops a caller unseen. Should a caller keep their place however often they do this?
+2. **An edit to the menu doesn't move a busy topic.** Payments resolves 100 calls about bank, with no transfers. The operator then points bank at appeals, and restarts. The next 67 callers were still sent to payments, and had to be transferred. NOTES.md allows that, but should it when the relay had only learned the old menu's own desk?
+3. **Renaming a desk makes a perfect choice the most misleading.** After those same 100 calls, rename payments to finance throughout the file. Bank then tops the report, with `menu=finance best=payments resolved=100 misled=100`. Should the counts follow the desk?
+4. **A senior who has walked away lets the runaround go on.** Sam sends `READY` and nothing more, and is put on Kim's first circle. Ann and Bob sent her round twice more, with Sam silent past `seconds_to_answer` each time. Sue was ready, and was never called. Should seniors have a clock too?
+5. **A senior can be stuck in a closed desk's queue.** Sam, the only one signed in, transfers his joint call to appeals, where nobody is. His `AWAY` and `READY` get `ERR on_a_call`, while Lee waits for a senior with Ann ready. Should he be able to leave the call without ending it or reconnecting?
+6. **Does rule 7 have to hold in any flood?** These two look like the listener's way of holding off clients, so I don't count them as bugs.
+   - A stranger opens connections, sends `HELLO` on each, and then a byte every half second. Ann's `LOGIN` got `BYE busy` on 13 of 48 tries at 64M and 100 a second, and on 10 of 46 at 512M and 1,000. Unlike the first review's bug, it needs no code and no small buffer. It didn't happen with room for 14,936 connections.
+   - While 300 callers in the menu poured in blank lines, one `LOGIN` took 12 seconds, and with 3,000, one took 21. It comes and goes, and a run of two minutes had no such delay.
+
+### Tried on the built relay, with no bug found
+- **Learning:** 9,000 calls against a separate model, with `calls_to_reroute` at 2, 3, 20, 66, 67 and 100, and a kill every 211 calls. Every first desk matched, through 37 changes of route. A tie for `best` is the same after a restart.
+- **The real clock:** the five-minute limits before the greeting, in the menu, partway through a line, and for a manager and a silent agent. Typing a byte at a time after five minutes' wait. A caller who stops reading, whose call was held after a minute.
+- **A failing disk:** failed writes and syncs, and a disk that turns full or read-only. Calls went on, the losses were logged, and the report was the same after a restart.
+- **Long use:** 100,000 calls at 64M, each cut off, resumed and resolved. Memory stayed at 6 MB, and all were counted.
+- **Size:** 10,000 held calls running out at once, all counted within a quarter of a second. Serving a queue of 10,000 (2.5 s). 10,000 callers saying all that they may in lines of 60, 1,025 and 4,092 bytes (1.5 to 1.75 GB).
+- **Leaving:** whole sessions sent at once and half-closed, and 2,500 callers who said thanks and `YES`, and left. An agent who sends `SAY` and `TRANSFER`, and resets the connection without reading the replies, can lose the transfer. The call then goes on as if they'd been cut off.
