@@ -254,6 +254,34 @@ test "a caller who has said too much can still be answered" {
   })
 }
 
+// ## Ordinary typing
+
+test "two spaces after a command's first word are as good as one" {
+  with_relay(() => {
+    _ = send("kim", "CALL")
+    expect finish_menu("kim", "PRESS  3") == "WAIT payments\n"
+    close("kim")
+    expect send("kim", "RESUME  {Notepad.code_of("kim")}")
+      == "RESUMED bank desk=payments\nWAIT payments\n"
+    expect send("bob", "LOGIN  {token_of("bob")}") == "WELCOME bob payments\n"
+    _ = send("bob", "READY")
+    expect send("bob", "TRANSFER  housing") == "END transferred\n"
+  })
+}
+
+test "Hebrew with a right-to-left mark is passed on as it was typed" {
+  with_relay(() => {
+    dial_about_bank("kim")
+    expect send("kim", "SAY שלום\u{200f}") == "OK\n"
+    _ = log_in("bob")
+    expect send("bob", "READY").ends_with("\nHISTORY caller שלום\u{200f}\n")
+    _ = receive("kim")
+    for words in ["\u{200f}", "a\u{202e}b", "a\u{2067}b", "a\tb"] {
+      expect send("kim", "SAY {words}") == "ERR bad_command\n"
+    }
+  })
+}
+
 // ## Transfers
 
 // Takes Kim from Ann at housing to Bob at payments, and leaves Ann ready for another call.
