@@ -49,7 +49,8 @@
 - A hang-up in the menu isn't counted, and nor is a call that a shutdown ends, whether or not it's held.
 - If the disk fails, calls go on. Those that end meanwhile may not be counted, which is logged.
 - The helpline's file and the tokens are read at startup. Someone in the file who has no token can't sign in.
-- A line can have 4,096 bytes, and a longer one is refused when it ends. An unfinished line holds up nothing that's sent to its client. Words can't hold control characters, such as tabs, or marks that change the direction of text.
+- A line can have 4,096 bytes, and a longer one is refused when it ends. An unfinished line holds up nothing that's sent to its client. Any number of spaces can follow a command's first word, and only `SAY` keeps those after the first.
+- Words can't hold control characters, such as tabs, or any direction mark but U+200E, U+200F and U+061C. Those three are passed on unchanged, but words need something besides them and spaces. The same goes for the menu's questions and labels.
 - On one call, the caller and the staff can each say 128 KiB, counting 96 bytes extra for each line. More is refused, and nothing is forgotten.
 - The relay holds 10,000 callers, counting those in the menu and held calls, or three quarters of the connections that fit on the machine if that's fewer. A further `CALL` gets `BYE busy`, but a right code is never refused for that.
 - Five minutes of silence close a connection that is before its greeting, in the menu, partway through a line, or a manager's.

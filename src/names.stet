@@ -34,5 +34,10 @@ fn is_name(text: Str) -> Bool {
 pub type Phrase = Text where is_phrase(it), "must be one line of printable text"
 
 fn is_phrase(text: Str) -> Bool {
-  not text.is_blank() and not text.char_list().any(char => char.is_unsafe_to_print())
+  chars = text.char_list().filter(char => not is_direction_hint(char))
+  chars.any(char => not "{char}".is_blank()) and not chars.any(char => char.is_unsafe_to_print())
 }
+
+// Keyboards add these marks to right-to-left text. Each acts as an invisible letter, and unlike an
+// override, it can't turn the text after it around.
+fn is_direction_hint(char: Char) -> Bool { char is '\u{200e}' | '\u{200f}' | '\u{61c}' }

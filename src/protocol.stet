@@ -79,13 +79,16 @@ pub type Notice =
 
 pub spec fn Notice.quotes_a_call(self) -> Bool { self is :history(_) | :said(_) | :code(_) }
 
-// Splits a line into its first word and the rest.
-fn split_command(line: [u8]) -> (Str, Str?)? { (try line.utf8()).trim().cut(' ') }
+// Splits a line into its first word and the rest. Only SAY keeps any further spaces between them.
+fn split_command(line: [u8]) -> (Str, Str?)? {
+  (word, rest) = (try line.utf8()).trim().cut(' ')
+  (word, if word == "SAY" { rest } else { rest?.trim_start_chars(" ") })
+}
 
 pub fn parse_greeting(line: [u8]) -> Greeting? {
   // A code that isn't even text is just a wrong one.
   if line.trim().strip_prefix("RESUME ") is some(code) {
-    return :resume(Code.given(code.utf8_lossy()))
+    return :resume(Code.given(code.utf8_lossy().trim_start_chars(" ")))
   }
 
   match try split_command(line) {
