@@ -1370,6 +1370,45 @@ test "when a move crosses an agent's READY, the caller is either moved or answer
   })
 }
 
+// The agent takes the next call, which is this caller's, and they agree that it's resolved.
+fn resolve_next_call(agent: Str, caller: Str) {
+  _ = send(agent, "READY\nRESOLVE")
+  expect send(caller, "YES").ends_with("{confirm}BYE resolved\n")
+}
+
+test "covering for a closed desk is counted, but changes no route" {
+  with_helpline(helpline_file, () => {
+    callers = List.filled_by(20, i => "caller-{i}")
+    for caller in callers { dial_about_assessment(caller) }
+    expect as_manager("MOVE disability appeals") == "OK moved=20\n"
+    _ = log_in("abe")
+    for caller in callers { resolve_next_call("abe", caller) }
+    expect counts_of("disability/assessment")
+      .contains(" first=disability best=appeals resolved=20 misled=20 transfers=0 ")
+
+    dial_about_assessment("kim")
+    send_sigterm()
+    start([])
+    dial_about_assessment("lee")
+  })
+}
+
+test "a moved call is evidence again once it has been transferred" {
+  with_relay(() => {
+    for caller in ["kim", "lee", "max", "ned", "oz"] { dial_about_assessment(caller) }
+    expect as_manager("MOVE disability appeals") == "OK moved=5\n"
+    for agent in ["abe", "bob"] { _ = log_in(agent) }
+    for caller in ["kim", "lee", "max"] { resolve_next_call("abe", caller) }
+    for _ in 0..2 { _ = send("abe", "READY\nTRANSFER payments") }
+
+    resolve_next_call("bob", "ned")
+    expect counts_of("disability/assessment").contains(" first=disability ")
+    resolve_next_call("bob", "oz")
+    expect counts_of("disability/assessment")
+      .contains(" first=payments best=appeals resolved=5 misled=5 transfers=2 ")
+  })
+}
+
 // ## Privacy
 
 // What each client has been sent.
