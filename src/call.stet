@@ -20,6 +20,7 @@ pub type Call {
   pub readonly transfers: Size = 0,
   pub readonly has_circled: Bool = false,    // whether they've ever been sent back to a desk
   pub readonly has_met_agent: Bool = false,  // whether one has joined since they came to `desk`
+  pub readonly was_moved: Bool = false,      // whether it was a manager who sent them to `desk`
 }
   // **Never alone.** At a desk that they've left before, a caller has a senior with them.
   claim if @agent is not none and @left.has(@desk) { @senior is not none }
@@ -114,6 +115,7 @@ pub fn Call.transfer(edit self, to: Desk) -> LineId? {
 
   released = @remove_agent()
   @transfers += 1
+  @was_moved = false
   @change_desk(to, counts_as_left: true)
   released
 }
@@ -123,6 +125,7 @@ pub fn Call.move(edit self, to: Desk) {
   require to != @desk and @agent is none
   claim if old @has_met_agent { @left == old @left + [old @desk] } else { @left == old @left }
 
+  @was_moved = true
   @change_desk(to, counts_as_left: @has_met_agent)
 }
 

@@ -2,7 +2,7 @@
 // about any caller.
 import server/saved_state
 import server/store
-import ./call { EndedCall, Outcome }
+import ./call { EndedCall }
 import ./evidence { Evidence, Threshold }
 import ./helpline { Helpline, Route }
 import ./names { Desk, Post, Topic }
@@ -99,14 +99,15 @@ spec fn is_counted_once(before: Tally, after: Tally, ended: EndedCall) -> Bool {
     and after.circles == before.circles + Int(ended.call.has_circled)
 }
 
-// Only a call that a desk resolved is evidence, and it's evidence for that desk.
+// A call that a desk resolved is evidence for that desk, unless it was moved there. No other is.
 spec fn is_learned_from(
   before: Evidence,
   after: Evidence,
-  outcome: Outcome,
+  ended: EndedCall,
   threshold: Int,
 ) -> Bool {
-  :resolved(:desk(desk)) = outcome else return identical(after, before)
+  :resolved(:desk(desk)) = ended.outcome else return identical(after, before)
+  if ended.call.was_moved { return identical(after, before) }
   after.recent == before.recent.last_items(99) + [desk]
     and if evidence.is_strong(after.recent, desk, threshold) {
       after.learned == desk
@@ -122,7 +123,7 @@ pub fn Records.add(edit self, ended: EndedCall, threshold: Threshold) {
   claim is_learned_from(
     (old self).tally(ended.call.topic).evidence,
     @tally(ended.call.topic).evidence,
-    ended.outcome,
+    ended,
     threshold,
   )
 
@@ -137,7 +138,7 @@ fn Tally.add(edit self, ended: EndedCall, threshold: Threshold) {
   claim is_counted_once(old self, self, ended)
   claim @resolved_by.values().sum()
     == (old @resolved_by).values().sum() + Int(ended.outcome is :resolved(_))
-  claim is_learned_from(old @evidence, @evidence, ended.outcome, threshold)
+  claim is_learned_from(old @evidence, @evidence, ended, threshold)
 
   @transfers += ended.call.transfers
   if ended.call.has_circled { @circles += 1 }

@@ -1,4 +1,7 @@
+import ./call { Call, Outcome }
+import ./code { Code }
 import ./evidence { evidence_of }
+import ./names { LineId }
 import ./samples { ended_call, sample_helpline }
 
 const route = Route { topic: "rent/late", menu_desk: "housing" }
@@ -13,6 +16,26 @@ test "calls that no desk resolved never change a route, however many there are" 
   outcome = each(Outcome.hung_up, Outcome.dropped, Outcome.resolved(:senior))
   tally = tally_of(500, ["housing", "payments"], outcome)
   expect tally.first_desk(route, sample_helpline()) == "housing"
+}
+
+type Step = move | transfer
+
+test "a desk learns from its calls, unless it was only covering for another" (steps: List<Step>) {
+  var call = Call(LineId(1), Code.draw(), route.topic, "housing", Clock.monotonic())
+  for at, step in steps {
+    desk: Desk = if at % 2 == 0 { "payments" } else { "appeals" }
+    if step is :move { call.move(desk) } else { _ = call.transfer(desk) }
+  }
+
+  var records = Records()
+  for _ in 0..2 { records.add(EndedCall(call, :resolved(:desk(call.desk))), 2) }
+  tally = records.tally(route.topic)
+  expect tally.resolved_at(:desk(call.desk)) == 2
+  if steps.last() == :move {
+    expect tally.evidence == Evidence()
+  } else {
+    expect tally.evidence.learned == call.desk
+  }
 }
 
 test "nobody is sent to a learned desk that has closed" {

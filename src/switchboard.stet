@@ -135,6 +135,7 @@ pub fn Switchboard.place_call(edit self, edit tx: Tx, topic: Topic, desk: Desk) 
       and placed.left.is_empty()
       and placed.transfers == 0
       and not placed.has_circled
+      and not placed.was_moved
       and placed.has_met_agent == (placed.agent is not none)
       and every other: CallerId {
         if (old @calls).has(other) { other < caller }

@@ -107,10 +107,12 @@ spec fn is_same_call(was: Call, now: Call) -> Bool {
       now.left == was.left
         and now.transfers == was.transfers
         and now.has_circled == was.has_circled
+        and now.was_moved == was.was_moved
         and (now.has_met_agent == was.has_met_agent or now.agent is not none)
     } else {
       now.left == was.left + [was.desk]
         and now.transfers == was.transfers + 1
+        and not now.was_moved
         and is_new_at_desk(was, now)
     }
 }
@@ -344,6 +346,7 @@ spec fn is_moved_call(was: Call, now: Call, to: Str) -> Bool {
     and now.presence == was.presence
     and now.transfers == was.transfers
     and now.desk == to
+    and now.was_moved
     and now.resolver is none
     and is_new_at_desk(was, now)
     and (was.senior is none or now.senior == was.senior)
