@@ -1,8 +1,7 @@
 # Notes
 
 ## Open questions
-- Does `MOVE` add a desk to `left=` if the caller did more than wait there? For now it does, once an agent of that desk has joined the call, even one who was then cut off or never spoke. Otherwise the caller could be sent back there alone (rule 1).
-- Is a call that `MOVE` sends back to a desk in `left=` one of the report's `circles`? For now it is, since the caller is sent back just the same. So a topic can have more circles than transfers.
+None.
 
 ## Rules that must always hold
 1. I'm never sent back alone to a desk that I've already left. A senior is with me.
@@ -20,6 +19,7 @@
 13. However often I'm cut off, my call is counted once at most, and never as resolved without my `YES`.
 14. Only a manager can move a queue.
 15. A move never ends my call, or takes me from someone I'm talking to.
+16. A desk that only covers for another teaches the relay no route.
 
 ## Other rules
 - A caller's place and waiting time date from their last menu answer.
@@ -44,6 +44,7 @@
 - A move isn't counted as a transfer, and doesn't undo a circle. It doesn't add to `left=` a desk where the caller has only waited.
 - Any two words after `MOVE` are read as desks, so one like `Housing` gets `ERR no_such_desk`.
 - A joint call is credited to its desk. One that a senior resolves with no desk's agent on it is evidence for no desk. The latest `RESOLVE` settles that, whoever joins or is cut off before the caller answers.
+- A call that has been moved, and not transferred since, is evidence for no desk, even if it was moved back to its first one. It doesn't join its topic's latest 100, but the report's counts and `best` include it. Evidence that's already saved stays.
 - A learned desk stays until another's evidence is strong, even if the menu is edited. If it's no longer in the helpline's file, calls go to the menu's desk. Renaming a choice starts its topics afresh.
 - The report ranks topics by `misled / (resolved + 10)`, over all of their calls.
 - A hang-up in the menu isn't counted, and nor is a call that a shutdown ends, whether or not it's held.
@@ -71,3 +72,5 @@
 - An agent still owes an answer once the staff have said all that they may. Their `SAY` is refused, so each agent in turn is taken off unless they send `RESOLVE`, `TRANSFER` or `DROP`.
 - A replaced connection has a place of its own until its `BYE replaced` can be sent. If it isn't reading and the callers' places are all taken, it's cut off within a second, without that line. Rule 7 needs that.
 - Any wrong code gets `BYE no_such_call`, even one that isn't UTF-8 or is too long for a line.
+- `MOVE` adds a desk to `left=` once an agent of that desk has joined the call, even one who was then cut off or never spoke.
+- A call that `MOVE` sends back to a desk in `left=` is one of the report's `circles`. So a topic can have more circles than transfers.

@@ -84,7 +84,7 @@ The first line is `CALL`, `RESUME code` or `LOGIN token`, and anything else clos
 
 In a `TOPIC` line, `menu` is the desk that the menu names, `first` is where calls go today, and `best` is who has resolved the most. `misled` counts the resolved calls that the menu's desk didn't resolve, and `circles` counts the calls that were sent back to a desk, by a transfer or a move.
 
-A move isn't counted in `transfers`, and only adds a desk to `left` if one of its agents had joined the call. It takes back a standing `CONFIRM`, with no `WITHDRAWN`. A caller who is moved to a desk that they've left gets a senior first.
+A move isn't counted in `transfers`, and only adds a desk to `left` if one of its agents had joined the call. It takes back a standing `CONFIRM`, with no `WITHDRAWN`. A caller who is moved to a desk that they've left gets a senior first. A desk that resolves a moved call is only covering for another, so the call is in the report but changes no route, unless it has been transferred since.
 
 ## What's proved
 **Calls and queues,** after any series of commands, lost connections and silences:
@@ -118,8 +118,8 @@ A move isn't counted in `transfers`, and only adds a desk to `left` if one of it
 - When the clock is checked, its agent is taken off exactly if it has reached the limit, and nobody is taken off for silence at any other time. The caller keeps their place, their desk, their senior and all that was said. That the clock starts from zero, and is checked on time, is only tested.
 
 **Counting and learning:**
-- Counting a call adds exactly one to its topic's count for that outcome, and changes no other outcome or topic. Only a call that a desk resolved is evidence.
-- A topic's learned desk changes exactly when a call is resolved at another desk that then has enough of the latest 100, and two thirds of them. The desk that's picked for a new call is the learned one if it's still in the helpline's file, and otherwise the menu's.
+- Counting a call adds exactly one to its topic's count for that outcome, and changes no other outcome or topic. A call is evidence exactly if a desk resolved it, and it has never been moved or has been transferred since.
+- A topic's learned desk changes exactly when a call is evidence for another desk that then has enough of the latest 100, and two thirds of them. The desk that's picked for a new call is the learned one if it's still in the helpline's file, and otherwise the menu's.
 - No write to the saved data lowers a count, changes a topic without counting just one call, adds evidence without a resolved call, or moves a route to a desk with fewer than two calls or two thirds. The store also checks these at each write.
 
 **Privacy and roles:**

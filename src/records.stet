@@ -145,7 +145,9 @@ fn Tally.add(edit self, ended: EndedCall, threshold: Threshold) {
   match ended.outcome {
     :resolved(post) => {
       @resolved_by.get_or_insert(post, 0) += 1
-      if post is :desk(desk) { @evidence.add(desk, threshold) }
+
+      // A desk that a call was moved to was only covering for another.
+      if post is :desk(desk) and not ended.call.was_moved { @evidence.add(desk, threshold) }
     }
     :hung_up => @hang_ups += 1
     :dropped => @dropped += 1
