@@ -659,6 +659,35 @@ test "an agent is taken off just when they've owed an answer for five minutes" (
   })
 }
 
+// ## Seniors who don't answer
+
+test "a senior who has walked away is replaced, and one who has spoken stays" {
+  with_helpline(file_with_limit("2"), () => {
+    bring_kim_to_bob()
+    _ = send("ann", "AWAY")
+    _ = send("bob", "TRANSFER housing")
+    for senior in ["sam", "sue"] { _ = log_in(senior) }
+    joined = checkpoint()
+    for name in ["sam", "sue", "ann"] { _ = send(name, "READY") }
+    _ = send("ann", "SAY Hello.")
+    _ = receive("kim")
+
+    heard = write_bytes_until("sam", "", 10s, reply => reply.bytes().contains("END "))
+    expect heard.bytes().ends_with("SAID ann@housing Hello.\nEND no_answer\n")
+    expect 2_000 <= checkpoint().at - joined.at <= 4_000
+    expect receive("ann") == "END senior_lost\n"
+    expect receive("kim") == "LEFT sam@senior\nLEFT ann@housing\nJOINED sue@senior\nWAIT housing\n"
+
+    _ = send("sue", "SAY I'm here.")
+    _ = send("kim", "SAY Thanks.")
+    wait(5s)
+    expect receive("sue") == "SAID caller Thanks.\n"
+    expect receive("kim") == ""
+    expect send("sam", "SAY Sorry.") == "ERR no_call\n"
+    expect late_rent_counts() == nothing_counted
+  })
+}
+
 // ## Coming back
 
 const resumed_at_housing = "RESUMED rent/late desk=housing\n"
