@@ -25,11 +25,12 @@ data ModelCall {
   agent: Name? = none,
   senior: Name? = none,
   asked_by: Post? = none,
-  silent_for: Int? = none,        // the seconds on the agent's clock, while it runs
-  lost_at: Int? = none,           // when they were cut off, while the call is held
-  said: List<(Text, Text)> = [],  // who, and what
-  is_owed_news: Bool = true,      // whether they have yet to hear who they're waiting for
-  is_just_back: Bool = false,     // whether they have yet to hear of any question
+  silent_for: Int? = none,         // the seconds on the agent's clock, while it runs
+  senior_silent_for: Int? = none,  // the seconds since the senior joined, until they answer
+  lost_at: Int? = none,            // when they were cut off, while the call is held
+  said: List<(Text, Text)> = [],   // who, and what
+  is_owed_news: Bool = true,       // whether they have yet to hear who they're waiting for
+  is_just_back: Bool = false,      // whether they have yet to hear of any question
 }
 
 fn ModelCall.topic(self) -> Text { "topic-{@placed_at}" }
@@ -138,6 +139,12 @@ fn Shift.answer_agent(edit self, name: Name, command: AgentCommand) -> Answer {
   }
 
   index = @call_of(name) else return :refused(:no_call)
+  answer = @answer_in_call(index, name, action)
+  if answer is :done and @calls[index].senior == name { @calls[index].senior_silent_for = none }
+  answer
+}
+
+fn Shift.answer_in_call(edit self, index: Int, name: Name, action: CallCommand) -> Answer {
   match action {
     :say(words) => @say(index, @person(name).line, @label(name), words)
     :transfer(desk) => @transfer(index, desk)
@@ -233,12 +240,16 @@ fn Shift.pass_a_second(edit self) {
     } else {
       call.silent_for.map(seconds => seconds + 1)
     }
+
+    call.senior_silent_for = call.senior_silent_for.map(seconds => seconds + 1)
   }
 }
 
-// Takes the agent off if their time is up, and returns the seconds until it next could be.
+// Takes the agent or senior off if their time is up, and returns the seconds until it next could
+// be.
 fn Shift.time_out(edit self, name: Name) -> Int {
-  silent_for = @calls.first_where(call => call.agent == name)?.silent_for else 0
+  as_senior = @calls.first_where(call => call.senior == name)?.senior_silent_for
+  silent_for = @calls.first_where(call => call.agent == name)?.silent_for else as_senior else 0
   if silent_for < seconds_to_answer { return seconds_to_answer - silent_for }
   @send_to(name, "END no_answer")
   @lose(name)
@@ -259,6 +270,8 @@ fn Shift.serve(edit self, index: Int, post: Post) -> Name? {
   if post is :desk(_) {
     @calls[index].silent_for = 0
     @calls[index].has_only_waited = false
+  } else {
+    @calls[index].senior_silent_for = 0
   }
 
   @calls[index].is_owed_news = true
