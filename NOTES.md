@@ -13,13 +13,14 @@ None.
 7. However many people are calling, the staff can still sign in to answer me.
 8. My `YES` only resolves my call if the staff have said nothing since I was last asked whether it's resolved.
 9. An agent who leaves me unanswered for the time limit is taken off my call, and I lose neither my place nor anything that was said.
-10. As an agent, I'm never taken off a call for silence while I owe no answer.
+10. As an agent or a senior, I'm never taken off a call for silence while I owe no answer.
 11. If I come back with my code in time, I have my place, my waiting time and all that was said, and I'm still never alone at a desk that I've left.
 12. Nobody can come back as me without my code, and only one connection at a time speaks for me.
 13. However often I'm cut off, my call is counted once at most, and never as resolved without my `YES`.
 14. Only a manager can move a queue.
 15. A move never ends my call, or takes me from someone I'm talking to.
 16. A desk that only covers for another teaches the relay no route.
+17. A senior who never answers is taken off my call, and I keep my place and am never alone at a desk that I've left.
 
 ## Other rules
 - A caller's place and waiting time date from their last menu answer.
@@ -28,7 +29,8 @@ None.
 - A senior who joins a call stays through any later transfers and moves, and can do all that its agent can.
 - If an agent is cut off, the caller keeps their place for the same desk. If a senior is cut off at a desk that the caller had left, its agent is let go, and the caller waits for another senior.
 - A desk's agent owes an answer from when they join a call, and from the caller's accepted `SAY` or `NO` if they didn't owe one already. That ends only with an accepted `SAY` or `RESOLVE` from them or the call's senior, or with their part in the call.
-- An agent who has owed an answer for the time limit gets `END no_answer` within two seconds, and is away. The call goes on as if they had been cut off, and the report counts nothing. Their next `READY` may get them the same caller. A senior is never taken off for silence.
+- An agent who has owed an answer for the time limit gets `END no_answer` within two seconds, and is away. The call goes on as if they had been cut off, and the report counts nothing. Their next `READY` may get them the same caller.
+- A senior owes an answer from when they join a call until their own accepted `SAY`, `RESOLVE` or `TRANSFER`, and never again on that call unless they rejoin it. At the time limit they're taken off, just as an agent is.
 - Signing in again ends an agent's earlier connection, as if they had been cut off.
 - `CONFIRM` stands until a transfer, a move, a `NO`, or an accepted `SAY` from the call's staff. Only that `SAY` brings `WITHDRAWN`, just before its `SAID` or `OK`.
 - Whoever joins while `CONFIRM` stands is sent it, after their `JOINED` lines and before any `WAIT`. If a senior and an agent join at once, both hear of each other first.

@@ -1,14 +1,14 @@
 # End the Runaround
 A helpline relay that learns which desk really resolves each kind of question, and stops callers from being bounced in circles. It speaks lines of UTF-8 text over TCP, so `nc` will do as a client.
 
-A caller answers a menu, and is connected to an agent. Each transfer takes along the conversation and the caller's place in the queue. A transfer back to a desk that they've left becomes a joint call with a senior. An agent who doesn't answer in time is replaced. A caller who is cut off can come back to their call. A manager can move a desk's queue to another desk. The relay counts where each *topic* (a way through the menu) is resolved, sends it there first once the evidence is strong, and shows managers the most misleading choices.
+A caller answers a menu, and is connected to an agent. Each transfer takes along the conversation and the caller's place in the queue. A transfer back to a desk that they've left becomes a joint call with a senior. An agent or a senior who doesn't answer in time is replaced. A caller who is cut off can come back to their call. A manager can move a desk's queue to another desk. The relay counts where each *topic* (a way through the menu) is resolved, sends it there first once the evidence is strong, and shows managers the most misleading choices.
 
 ## Running it
     stet build
     export TOKENS=ann:ann-demo-token-0001,bob:bob-demo-token-0001,sam:sam-demo-token-0001,meg:meg-demo-token-0001
     tmp/main --listen 127.0.0.1:7000 --helpline helpline.json --data data
 
-- **helpline.json** is a sample. It lists the desks and their agents, the seniors, the managers and the menu. Add `"calls_to_reroute"` (2 to 100, and 20 by default) to set how many of a topic's latest 100 resolved calls a desk needs. It also needs two thirds of them. Add `"seconds_to_answer"` (1 to 3,600, and 300 by default) to set how long a desk's agent may leave a caller unanswered before they're taken off the call. Add `"seconds_to_return"` (1 to 86,400, and 1,800 by default) to set how long a call is *held* for a caller who is cut off, before it counts as a hang-up.
+- **helpline.json** is a sample. It lists the desks and their agents, the seniors, the managers and the menu. Add `"calls_to_reroute"` (2 to 100, and 20 by default) to set how many of a topic's latest 100 resolved calls a desk needs. It also needs two thirds of them. Add `"seconds_to_answer"` (1 to 3,600, and 300 by default) to set how long a desk's agent may leave a caller unanswered before they're taken off the call. A senior has as long from joining a call to send their first `SAY`, `RESOLVE` or `TRANSFER`. Add `"seconds_to_return"` (1 to 86,400, and 1,800 by default) to set how long a call is *held* for a caller who is cut off, before it counts as a hang-up.
 - **TOKENS** has a token for each member of staff. Outside a demo, make each from 16 random bytes.
 - **data** keeps the counts and the learned routes. Conversations and codes are never saved, and a restart ends the calls in progress, including held ones.
 
@@ -113,9 +113,10 @@ A move isn't counted in `transfers`, and only adds a desk to `left` if one of it
 - That `YES` is refused unless someone on their call has sent `RESOLVE`, with no transfer, move, `NO` or accepted `SAY` from the staff since. While the question stands, it's accepted.
 - The credit goes to the call's desk if its agent was on the call at that `RESOLVE`, and otherwise to the seniors.
 
-**Agents who don't answer:**
+**Staff who don't answer:**
 - An agent's clock runs once they join a call, and after their caller's accepted `SAY` or `NO`. An accepted `SAY` or `RESOLVE` from the call's staff stops it, and so does leaving the call. Nothing else starts, restarts or stops it.
-- When the clock is checked, its agent is taken off exactly if it has reached the limit, and nobody is taken off for silence at any other time. The caller keeps their place, their desk, their senior and all that was said. That the clock starts from zero, and is checked on time, is only tested.
+- A senior's clock runs once they join a call. Their own accepted `SAY`, `RESOLVE` or `TRANSFER` stops it, and so does leaving the call. Nothing else starts, restarts or stops it.
+- When a clock is checked, its agent or senior is taken off exactly if it has reached the limit, and nobody is taken off for silence at any other time. The caller keeps their place, their desk and all that was said. Their senior stays if the agent is taken off. Their agent stays if the senior is, except at a desk that they've left. That a clock starts from zero, and is checked on time, is only tested.
 
 **Counting and learning:**
 - Counting a call adds exactly one to its topic's count for that outcome, and changes no other outcome or topic. A call is evidence exactly if a desk resolved it, and it has never been moved or has been transferred since.
@@ -140,7 +141,7 @@ The proofs say nothing of a command that panics or never finishes. They rely on 
 - That outsiders' replies don't depend on a call's words or their length, and that only managers' replies depend on the counts until a route changes. Scenes are played with different secrets, and compared byte for byte. How long a reply takes isn't compared.
 - That each ended call is passed on to be counted, once, and that new calls follow what was learned, through races, crashes and a disk that's full or hangs.
 - That "enough" is 20 by default.
-- That an agent is taken off within two seconds of `seconds_to_answer` and never before, even if they aren't reading.
+- That an agent or a senior is taken off within two seconds of `seconds_to_answer` and never before, even if they aren't reading.
 - That a held call ends within two seconds of `seconds_to_return`, even if the disk hangs, and isn't counted if a shutdown ends it.
 - That a code is 20 random digits, and isn't in the log or the saved data.
 - That a connection's end is noticed, and that an agent's ends only their own part in a call.

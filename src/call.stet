@@ -17,6 +17,8 @@ pub type Call {
   pub readonly senior: LineId? = none,
   pub readonly resolver: Post? = none,             // who gets the credit if the caller now says yes
   pub readonly owed_since: MonotonicTime? = none,  // since when the agent has owed an answer
+  // when the senior joined, until they answer
+  pub readonly senior_owed_since: MonotonicTime? = none,
   pub readonly transfers: Size = 0,
   pub readonly has_circled: Bool = false,    // whether they've ever been sent back to a desk
   pub readonly has_met_agent: Bool = false,  // whether one has joined since they came to `desk`
@@ -34,8 +36,9 @@ pub type Call {
   claim every method { @code == old @code }
   // No desk gets the credit for a call that it has passed on.
   claim if @resolver is some(:desk(desk)) { desk == @desk }
-  // No agent inherits another's clock.
+  // No agent or senior inherits another's clock.
   claim if @agent is none { @owed_since is none }
+  claim if @senior is none { @senior_owed_since is none }
   // A caller who has an agent has done more than wait at that desk.
   claim if @agent is not none { @has_met_agent }
   // Nobody is connected to a held call.
@@ -97,13 +100,23 @@ pub fn Call.join(edit self, line: LineId, post: Post, now: MonotonicTime) {
       @owed_since = now
       @has_met_agent = true
     }
-    :senior => @senior = line
+    :senior => {
+      @senior = line
+      @senior_owed_since = now
+    }
   }
 }
 
 fn Call.remove_agent(edit self) -> LineId? {
   @owed_since = none
   @agent.take()
+}
+
+fn Call.remove_senior(edit self) {
+  proved require @agent is none or not @left.has(@desk)
+
+  @senior_owed_since = none
+  @senior = none
 }
 
 // Sends the call to another desk, and returns the agent who is let go. A senior stays on the call.
@@ -145,14 +158,14 @@ pub fn Call.lose(edit self, line: LineId) -> LineId? {
   if @agent == line { _ = @remove_agent() }
   if @senior != line { return none }
   released = if @left.has(@desk) { @remove_agent() } else { none }
-  @senior = none
+  @remove_senior()
   released
 }
 
 // Takes off the staff, since the caller has been cut off.
 pub fn Call.hold(edit self, now: MonotonicTime) {
   _ = @remove_agent()
-  @senior = none
+  @remove_senior()
   @presence = :held(now)
 }
 
@@ -173,3 +186,13 @@ pub fn Call.await_answer(edit self, now: MonotonicTime) {
 }
 
 pub fn Call.note_answer(edit self) { @owed_since = none }
+
+// Stops the senior's clock if this is their line. Nobody else can answer for a senior.
+pub fn Call.note_answer_by(edit self, line: LineId) {
+  if @senior == line { @senior_owed_since = none }
+}
+
+// Returns since when the agent or senior on this line has owed an answer.
+pub fn Call.owed_by(self, line: LineId) -> MonotonicTime? {
+  if @agent == line { @owed_since } else if @senior == line { @senior_owed_since } else { none }
+}

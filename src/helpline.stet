@@ -13,7 +13,7 @@ pub data Helpline is Json {
   seconds_to_return: SecondsToReturn = 1_800,
 }
 
-// How long a desk's agent may leave their caller unanswered.
+// How long an agent or a senior may leave their caller unanswered.
 pub type SecondsToAnswer = Int where 1 <= it <= 3_600
 
 // How long a call is held for a caller who has been cut off.

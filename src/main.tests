@@ -632,6 +632,7 @@ table Move        | client: Str | line: Str {
 test "an agent is taken off just when they've owed an answer for five minutes" (moves: [Move; 12]) {
   with_relay(() => {
     bring_kim_back_to_sam()
+    _ = send("sam", "SAY I'll stay with you.")
     var is_on_call = false
     var due_at: Int? = none
     for move in [Move.agent_is_ready] + moves[..] {
@@ -685,6 +686,42 @@ test "a senior who has walked away is replaced, and one who has spoken stays" {
     expect receive("kim") == ""
     expect send("sam", "SAY Sorry.") == "ERR no_call\n"
     expect late_rent_counts() == nothing_counted
+  })
+}
+
+test "a silent senior is taken off on time, however the others pass the call on" {
+  with_helpline(file_with_limit("4"), () => {
+    bring_kim_back_to_sam()
+    _ = send("ann", "READY\nRESOLVE\nTRANSFER disability")
+    expect as_manager("MOVE disability appeals") == "OK moved=1\n"
+    _ = log_in("abe")
+    _ = send("abe", "READY\nSAY Hello.")
+    expect send("sam", "TRANSFER appeals").ends_with("ERR same_desk\n")
+    _ = receive("kim")
+
+    // She has never left appeals, so its agent can stay without him.
+    wait(3s)
+    expect receive("sam") == "END no_answer\n"
+    for other in ["kim", "abe"] { expect receive(other) == "LEFT sam@senior\n" }
+  })
+}
+
+test "when a senior's answer crosses the limit, everyone agrees on which came first" {
+  with_helpline(file_with_limit("4"), () => {
+    bring_kim_to_bob()
+    _ = send("bob", "TRANSFER housing")
+    _ = log_in("sam")
+    joined = checkpoint()
+    _ = send("sam", "READY")
+    _ = send("ann", "SAY Hello.")
+    for client in ["kim", "sam"] { _ = receive(client) }
+    wait(Duration.from_ms(joined.at + each(3_999..=4_001) - checkpoint().at))
+    (senior, agent) =
+      simulate(only: [], () => tasks.all(() => send("sam", "SAY Hello."), () => receive("ann")))
+    expect [
+      ("OK\n", "SAID sam@senior Hello.\n"),
+      ("END no_answer\nERR no_call\n", "END senior_lost\n"),
+    ].has((senior, agent))
   })
 }
 

@@ -71,7 +71,11 @@ pub type Switchboard {
   claim every pub method except [run_for_caller, run_for_agent] {
     if (old self).is_sound() { keeps_clocks(old self, self, none) }
   }
-  // Nothing but that clock takes an agent off for silence.
+  // **The senior's clock.** Only joining starts it. `run_for_agent` claims what stops it.
+  claim every pub method except [run_for_agent] {
+    if succeeds and (old self).is_sound() { keeps_senior_clocks(old self, self, none) }
+  }
+  // Nothing but those clocks takes anyone off for silence.
   claim every pub method except [check_clock] {
     Switchboard.release(parting: :no_answer) never called
   }
@@ -267,17 +271,13 @@ fn Switchboard.sign_out(edit self, edit tx: Tx, line: LineId) {
   claim keeps_callers(old self, self, none) and keeps_records(old self, self)
   claim asks_nobody(old self, self, none) and keeps_lines(old self, self)
   claim if (old self).is_sound() { keeps_clocks(old self, self, none) }
+  claim if (old self).is_sound() { keeps_senior_clocks(old self, self, none) }
   claim if (old self).is_sound() { @is_sound() and serves_in_order(old self, self) }
 
   agent = copy @agents.at(line)
   @agents.remove(line)
   :on_call(caller) = agent.status else return
-  released = @calls.at_to_edit(caller).lose(line)
-  @tell_call(edit tx, caller, :left(agent.speaker()))
-  if released is some(other) {
-    @release(edit tx, other, :senior_lost)
-    @tell_call(edit tx, caller, :left(@agents.at(other).speaker()))
-  }
+  @go_on_without(edit tx, caller, line, agent.speaker())
 
   prove changes_one_call(old self, self, caller)
   prove if (old self).is_sound() { keeps_clocks(old self, self, none) }
@@ -287,6 +287,16 @@ fn Switchboard.sign_out(edit self, edit tx: Tx, line: LineId) {
 
   prove if (old self).is_sound() { @is_consistent() and @has_no_needless_wait(caller) }
   @find_staff(edit tx, caller)
+}
+
+// Takes someone who is cut off or silent off the call, with any agent who can't stay without them.
+fn Switchboard.go_on_without(edit self, edit tx: Tx, caller: CallerId, line: LineId, who: Speaker) {
+  released = @calls.at_to_edit(caller).lose(line)
+  @tell_call(edit tx, caller, :left(who))
+  if released is some(other) {
+    @release(edit tx, other, :senior_lost)
+    @tell_call(edit tx, caller, :left(@agents.at(other).speaker()))
+  }
 }
 
 pub fn Switchboard.run_for_agent(
@@ -344,6 +354,14 @@ pub fn Switchboard.run_for_agent(
     }
   }
 
+  claim if succeeds and (old self).is_sound() {
+    if command is :in_call(:say(_) | :resolve | :transfer(_)) {
+      keeps_senior_clocks(old self, self, line)
+    } else {
+      keeps_senior_clocks(old self, self, none)
+    }
+  }
+
   agent = copy (@agents.get(line) else return none)  // It was replaced, and they've been told.
   match (command, agent.status) {
     (:in_call(action), :on_call(caller)) => return @run_in_call(edit tx, caller, line, action)
@@ -364,6 +382,7 @@ fn Switchboard.make_ready(edit self, edit tx: Tx, line: LineId) {
   claim keeps_callers(old self, self, none) and keeps_records(old self, self)
   claim asks_nobody(old self, self, none) and keeps_lines(old self, self)
   claim if (old self).is_sound() { keeps_clocks(old self, self, none) }
+  claim if (old self).is_sound() { keeps_senior_clocks(old self, self, none) }
   claim if (old self).is_sound() and (old @agents).get(line)?.status == :away {
     @is_sound() and serves_in_order(old self, self)
   }
@@ -442,12 +461,21 @@ fn Switchboard.run_in_call(
     }
   }
 
+  claim if succeeds and (old self).is_sound() and (old self).is_staff_on(line, caller) {
+    if command is :drop {
+      keeps_senior_clocks(old self, self, none)
+    } else {
+      keeps_senior_clocks(old self, self, line)
+    }
+  }
+
   speaker = @agents.at(line).speaker()
   match command {
     :say(words) => @say(edit tx, caller, line, Remark { speaker, words })
-    :transfer(desk) => @transfer(edit tx, caller, desk)
+    :transfer(desk) => @transfer(edit tx, caller, line, desk)
     :resolve => {
       @calls.at_to_edit(caller).ask_if_resolved()
+      @calls.at_to_edit(caller).note_answer_by(line)
       @tell_call(edit tx, caller, :confirm)
       prove changes_one_call(old self, self, caller)
       prove if (old self).is_sound() { @is_sound() }
@@ -685,10 +713,19 @@ fn Switchboard.say(edit self, edit tx: Tx, caller: CallerId, from: LineId, remar
     @calls.get(caller)?.resolver is none and stops_clock(old self, self, caller)
   }
 
+  claim if succeeds and (old self).is_sound() {
+    if (old self).is_staff_on(from, caller) {
+      keeps_senior_clocks(old self, self, from)
+    } else {
+      keeps_senior_clocks(old self, self, none)
+    }
+  }
+
   if not @conversations.at_to_edit(caller).add(remark) { fail Refusal.conversation_full }
 
   edit call = @calls.at_to_edit(caller)
   if remark.speaker is :caller { call.await_answer(Clock.monotonic()) } else { call.note_answer() }
+  call.note_answer_by(from)
 
   // These words may be another question, so the caller's next yes may be meant for them.
   if remark.speaker is :staff(_, _) and call.resolver is not none {
@@ -707,16 +744,20 @@ fn Switchboard.say(edit self, edit tx: Tx, caller: CallerId, from: LineId, remar
   prove keeps_clocks(old self, self, caller)
 }
 
-fn Switchboard.transfer(edit self, edit tx: Tx, caller: CallerId, to: Desk) {
+fn Switchboard.transfer(edit self, edit tx: Tx, caller: CallerId, from: LineId, to: Desk) {
   claim if succeeds {
     changes_one_call(old self, self, caller) and @calls.get(caller)?.desk == to
   }
 
   claim if succeeds and (old self).is_sound() { @is_sound() and serves_in_order(old self, self) }
+  claim if succeeds and (old self).is_sound() and (old self).is_staff_on(from, caller) {
+    keeps_senior_clocks(old self, self, from)
+  }
 
   if not @desks.has(to) { fail Refusal.no_such_desk }
   edit call = @calls.at_to_edit(caller)
   if to == call.desk { fail Refusal.same_desk }
+  call.note_answer_by(from)
   if call.transfer(to) is some(agent) { @release(edit tx, agent, :transferred) }
   @tell_call(edit tx, caller, :moved(to))
   prove if (old self).is_sound() { @is_consistent() and @has_no_needless_wait(caller) }
@@ -772,10 +813,11 @@ fn Switchboard.lines_on_call(self, caller: CallerId) -> List<LineId> {
   [call.senior, call.agent, call.line()].filter_map(line => line)
 }
 
-// ## Agents who don't answer
+// ## Staff who don't answer
 
-// Takes the agent off their call if they've owed an answer for `limit`. Returns how soon that could
-// next be so. A clock that starts later also runs out later, so nothing has to wake whoever waits.
+// Takes the agent or senior off their call if they've owed an answer for `limit`. Returns how soon
+// that could next be so. A clock that starts later also runs out later, so nothing has to wake
+// whoever waits.
 pub fn Switchboard.check_clock(
   edit self,
   edit tx: Tx,
@@ -783,7 +825,7 @@ pub fn Switchboard.check_clock(
   limit: Duration,
   now: MonotonicTime,
 ) -> Duration {
-  // **No answer.** An agent whose time is up is taken off. Nothing happens to anyone else.
+  // **No answer.** Whoever's time is up is taken off. Otherwise nothing happens.
   claim if (old self).overdue_call(line, limit, now) is some(caller) {
     if (old self).is_sound() {
       takes_off(old self, self, line, caller)
@@ -794,9 +836,7 @@ pub fn Switchboard.check_clock(
   }
 
   some(:on_call(caller)) = @agents.get(line)?.status else return limit
-  call = @calls.at(caller)
-  if call.agent != line { return limit }  // A senior has no clock.
-  silence = now - (call.owed_since else return limit)
+  silence = now - (@calls.at(caller).owed_by(line) else return limit)
   if silence < limit { return limit - silence }
 
   @take_off(edit tx, caller, line)
@@ -807,16 +847,12 @@ pub fn Switchboard.check_clock(
 
 fn Switchboard.take_off(edit self, edit tx: Tx, caller: CallerId, line: LineId) {
   claim changes_one_call(old self, self, caller) and asks_nobody(old self, self, none)
-  claim if (old self).is_sound() and (old @calls).get(caller)?.agent == line {
-    @is_consistent()
-      and @has_no_needless_wait(caller)
-      and @queue_of(caller) is some(:desk(_))
-      and takes_off(old self, self, line, caller)
+  claim if (old self).is_sound() and (old self).is_staff_on(line, caller) {
+    @is_consistent() and @has_no_needless_wait(caller) and takes_off(old self, self, line, caller)
   }
 
-  _ = @calls.at_to_edit(caller).lose(line)
   @release(edit tx, line, :no_answer)
-  @tell_call(edit tx, caller, :left(@agents.at(line).speaker()))
+  @go_on_without(edit tx, caller, line, @agents.at(line).speaker())
 }
 
 // ## Lost connections
@@ -958,6 +994,7 @@ fn Switchboard.open_line_for(edit self, edit tx: Tx, caller: CallerId) -> LineId
     and now.agent == was.agent
     and now.senior == was.senior
     and now.owed_since == was.owed_since
+    and now.senior_owed_since == was.senior_owed_since
   claim only_tells_call(old self, self, caller)
   claim if (old self).is_sound() {
     @is_consistent() and @has_no_needless_wait(caller) and leaves_staff_alone(old self, self)

@@ -233,7 +233,30 @@ spec fn stops_clock(before: Switchboard, after: Switchboard, caller: CallerId) -
   keeps_clocks(before, after, caller) and after.calls.get(caller)?.owed_since is none
 }
 
-// The caller to whom the desk's agent on this line has owed an answer for `limit` or longer.
+// A senior who stays on the call has the clock that they had, and one who joins has a running one.
+spec fn keeps_senior_clock(was: Call?, now: Call) -> Bool {
+  now.senior is none
+    or if now.senior == was?.senior {
+      now.senior_owed_since == was?.senior_owed_since
+    } else {
+      now.senior_owed_since is not none
+    }
+}
+
+// That's so of every call, except that the senior on `answered`, if it's given, now owes nothing.
+spec fn keeps_senior_clocks(before: Switchboard, after: Switchboard, answered: LineId?) -> Bool {
+  every caller: CallerId {
+    if after.calls.get(caller) is some(now) {
+      if answered is not none and now.senior == answered {
+        now.senior_owed_since is none
+      } else {
+        keeps_senior_clock(before.calls.get(caller), now)
+      }
+    }
+  }
+}
+
+// The caller to whom the agent or senior on this line has owed an answer for `limit` or longer.
 spec fn Switchboard.overdue_call(
   self,
   line: LineId,
@@ -242,22 +265,24 @@ spec fn Switchboard.overdue_call(
 ) -> CallerId? {
   some(:on_call(caller)) = @agents.get(line)?.status else return none
   call = try @calls.get(caller)
-  if call.agent == line and call.owed_since is some(since) and now - since >= limit {
-    caller
-  } else {
-    none
-  }
+  since = try if call.agent == line { call.owed_since } else { call.senior_owed_since }
+  if @is_staff_on(line, caller) and now - since >= limit { caller } else { none }
 }
 
-// The agent is away, and the call goes on without them, with the same desk, senior and question.
+// They're away, and the call goes on without them, with the same desk and question. An agent leaves
+// the senior on it, and a senior leaves the agent, unless it's at a desk that the caller has left.
 spec fn takes_off(before: Switchboard, after: Switchboard, line: LineId, caller: CallerId) -> Bool {
   has_new_status(before, after, line, :away)
     and before.calls.get(caller) is some(was)
     and after.calls.get(caller) is some(now)
-    and now.agent != line
+    and not after.is_staff_on(line, caller)
     and now.desk == was.desk
-    and now.senior == was.senior
     and now.resolver == was.resolver
+    and if was.agent == line {
+      now.senior == was.senior
+    } else {
+      was.agent is none or was.left.has(was.desk) or now.agent == was.agent
+    }
 }
 
 // Each call that goes on has the conversation that it had, apart from this one, if it's given. A
@@ -351,6 +376,7 @@ spec fn is_moved_call(was: Call, now: Call, to: Str) -> Bool {
     and is_new_at_desk(was, now)
     and (was.senior is none or now.senior == was.senior)
     and (now.agent is none or now.owed_since is not none)
+    and keeps_senior_clock(was, now)
     and if was.has_met_agent { now.left == was.left + [was.desk] } else { now.left == was.left }
 }
 
@@ -447,6 +473,7 @@ spec fn only_adds_staff(before: Switchboard, after: Switchboard, caller: CallerI
     and after.calls.get(caller) is some(now)
     and now.desk == was.desk
     and now.resolver == was.resolver
+    and keeps_senior_clock(was, now)
     and ((now.agent == was.agent and now.owed_since == was.owed_since)
       or (was.agent is none
         and now.agent is some(agent)
