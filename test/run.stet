@@ -1,93 +1,10 @@
 // Checks the built relay, for what a simulation can't show: real sockets, speed and memory.
-import exec
-import io
 import net
-import settings
 import tasks
-import server/listener
-
-const helpline = `
-  {
-    "desks": {"housing": ["ann"], "payments": ["bob"]},
-    "seniors": ["sam"],
-    "managers": ["meg"],
-    "menu": {
-      "question": "Why?",
-      "choices": [{"name": "rent", "label": "Rent", "then": {"desk": "housing"}}]
-    }
-  }
-  `
-
-type Client { connection: listener.Connection, socket: net.Conn }
-
-fn connect(port: net.Port) -> Client {
-  socket = net.connect("127.0.0.1", port)
-  Client { connection: listener.wrap_outgoing(socket.id(), 30s), socket }
-}
-
-fn Client.send(edit self, line: Str) {
-  @connection.send("{line}\n")
-  @connection.flush()
-}
-
-fn Client.receive(edit self) -> Text { @connection.read_line(8_192).utf8_lossy() }
-
-// Checks that these are the next lines to arrive.
-fn Client.hears(edit self, lines: [Str]) {
-  for expected in lines {
-    line = @receive()
-    if line != expected { panic("expected {expected}, but got {line}") }
-  }
-}
-
-// Returns false if the relay is busy.
-fn Client.enter_menu(edit self) -> Bool {
-  @send("CALL")
-  answer = @receive()
-  if answer == "BYE busy" { return false }
-  if answer != "ASK 1 Why?" { panic("a new caller got {answer}") }
-  @hears(["CHOICE 1 Rent"])
-  true
-}
-
-// Answers the menu, and returns the call's code.
-fn Client.leave_menu(edit self) -> Text {
-  @send("PRESS 1")
-  line = @receive()
-  ["CODE", code, ..] = line.words().list() else panic("expected a code, but got {line}")
-  code
-}
-
-// Goes through the menu, and returns the line that follows the code.
-fn Client.dial(edit self) -> Text {
-  if not @enter_menu() { panic("the relay is busy") }
-  _ = @leave_menu()
-  @receive()
-}
-
-const tokens: Literal =
-  "ann:ann-0123456789ab,bob:bob-0123456789ab,sam:sam-0123456789ab,meg:meg-0123456789ab"
+import ./harness { Client, Setup, connect, helpline, log_in, small_memory, with_relay }
 
 // Payments also has this many agents for one check, from temp-0 on.
 const temp_count = 200
-
-fn all_tokens() -> exec.EnvVar {
-  temps = List.filled_by(temp_count, i => "temp-{i}:temp-{i}-0123456789ab")
-  exec.any_env("TOKENS", "{tokens},{temps.join(",")}")
-}
-
-fn log_in(port: net.Port, name: Str, title: Str) -> Client {
-  var client = connect(port)
-  client.send("LOGIN {name}-0123456789ab")
-  client.hears(["WELCOME {name} {title}"])
-  client
-}
-
-fn Client.take_call(edit self) {
-  @send("READY")
-  @hears(["OK"])
-  if not @receive().starts_with("CALL rent ") { panic("no call came") }
-}
 
 // Both sides say as much as they may, in lines of this size, and a senior gets all of it.
 fn carry_longest_conversation(port: net.Port, size: Int, count: Int) {
@@ -336,49 +253,33 @@ fn move_long_conversations(port: net.Port) {
   }
 }
 
-// Runs `check` on a relay with this data folder, and these variables as well as its tokens.
-fn with_relay<E>(data: Literal, variables: List<exec.EnvVar>, check: fn(net.Port) fails E) {
-  program = Env.get("PROGRAM") else panic("PROGRAM isn't set")
-  port = settings.port("PORT") else panic("PORT isn't set")
-  command = exec.any_program(program, [
-    "--listen",
-    "127.0.0.1:{port}",
-    "--helpline",
-    "helpline.json",
-    "--data",
-    data,
-  ])
-  start = exec.Start { output: :pipe, error: :inherit, settings: variables + [all_tokens()] }
-
-  :started(server) = exec.start(command, start) else panic("the relay didn't start")
-  if Exec.stream(server, :output)?.next() is none { panic("the relay didn't start") }
-  check(port)
-  if exec.stop(server, :term, 10s) is not :exited(0) { panic("the relay didn't stop cleanly") }
-}
-
 fn main() {
-  io.save("helpline.json", helpline)
-  with_relay("large", [], port => {
+  usual = Setup { name: "large", helpline, staff: ["ann", "bob", "sam", "meg"] }
+  with_relay(usual, port => {
     carry_longest_conversation(port, size: 4_092, count: 31)
     carry_longest_conversation(port, size: 1, count: 1_351)
     serve_full_queue(port)
   })
 
-  // Only 85 connections fit in this much memory.
-  small = exec.EnvVar { name: "STET_MEMORY", value: "64M" }
-  with_relay("small", [small], serve_past_full_menu)
-  with_relay("held", [small], resume_on_full_relay)
-  with_relay("stuck", [small], replace_stuck_connection)
+  small = Setup { ..usual, name: "small", variables: [small_memory] }
+  with_relay(small, serve_past_full_menu)
+  with_relay(Setup { ..small, name: "held" }, resume_on_full_relay)
+  with_relay(Setup { ..small, name: "stuck" }, replace_stuck_connection)
 
-  temps = List.filled_by(temp_count, i => "\"temp-{i}\"").join(", ")
-  io.save("helpline.json", helpline.replace(`"bob"`, "\"bob\", {temps}"))
-  with_relay("moved", [], move_long_conversations)
+  temps = List.filled_by(temp_count, i => "temp-{i}")
+  with_temps = helpline.replace("bob", (["bob"] + temps).join(`", "`))
+  with_relay(
+    Setup { name: "moved", helpline: with_temps, staff: usual.staff + temps },
+    move_long_conversations,
+  )
 
   limits = `"seconds_to_answer": 1, "seconds_to_return": 1, "menu"`
-  io.save("helpline.json", helpline.replace(`"menu"`, limits))
-  with_relay("hurried", [], port => {
-    var callers = fill_queue(port)
-    replace_silent_agent(port, edit callers)
-    lose_full_queue(port, edit callers)
-  })
+  with_relay(
+    Setup { ..usual, name: "hurried", helpline: helpline.replace(`"menu"`, limits) },
+    port => {
+      var callers = fill_queue(port)
+      replace_silent_agent(port, edit callers)
+      lose_full_queue(port, edit callers)
+    },
+  )
 }
