@@ -62,11 +62,16 @@ fn load_helpline() -> Helpline {
   helpline
 }
 
-fn run_listener(address: net.Address, helpline: Helpline, tokens: config.Tokens) {
+fn run_listener(
+  address: net.Address,
+  limits: listener.Options,
+  helpline: Helpline,
+  tokens: config.Tokens,
+) {
   has_listened = listener.serve(
     address.host,
     address.port,
-    talk.options,
+    limits,
     port => Console.line("listening on {address.line_with_port(port)}"),
     connection => talk.handle_connection(edit connection, helpline, tokens),
     talk.send_goodbye,
@@ -75,19 +80,20 @@ fn run_listener(address: net.Address, helpline: Helpline, tokens: config.Tokens)
   if not has_listened { tasks.quit(1) }
 }
 
-fn run_relay(max_callers: Int) {
+fn run_relay(limits: listener.Options) {
   system.private_file_modes()  // so that this machine's other users can't read what it saves
   options = cli.read<Options>("relay")
   helpline = load_helpline()
   tokens = config.tokens_from_env("TOKENS")
+  max_callers = talk.max_callers(limits.effective_max_connections())
   data: Path = options.data?.path() else "data"
   with saved_state.Store = database.open_in(data) {
     with Live = switchboard.new(helpline.desks.keys()), Seats = Seating(max_callers) {
-      database.upkeep().run(() => run_listener(options.listen, helpline, tokens))
+      database.upkeep().run(() => run_listener(options.listen, limits, helpline, tokens))
     }
   }
 }
 
 // The exit code is 2 for a bad setting, 3 if the data is in use, 4 if it's damaged, and 1 for any
 // other failure.
-fn main() { run_relay(talk.max_callers()) }
+fn main() { run_relay(talk.options) }

@@ -21,10 +21,11 @@ with Notepad = NotedCodes {}
 
 fn token_of(name: Str) -> Text { "{name}-0123456789abcdef" }
 
+const sample_staff: List<Text> = ["ann", "hal", "bob", "dee", "abe", "sam", "sue", "meg"]
+
 // Zoe has a token, but isn't in the helpline's file.
-fn relay_settings() -> List<Text> {
-  staff = ["ann", "hal", "bob", "dee", "abe", "sam", "sue", "meg", "zoe"]
-  tokens = staff.map(name => "{name}:{token_of(name)}").join(",")
+fn relay_settings(temps: [Text] = []) -> List<Text> {
+  tokens = (sample_staff + ["zoe"] + temps).map(name => "{name}:{token_of(name)}").join(",")
   ["--listen", "127.0.0.1:8090", "--helpline", "helpline.json", "TOKENS={tokens}"]
 }
 
@@ -984,16 +985,63 @@ test "a shutdown that outlasts the time to return doesn't count the callers that
 
 // ## A full relay
 
-fn with_three_places(scenario: fn()) {
+// Only this many connections fit, and payments has the temps as well as Bob.
+fn with_connections(count: Int, temps: [Text], scenario: fn()) {
+  file = file_with_return("4").replace("bob", (["bob"] + temps).join(`", "`))
   scenarios.run(
     () => {
-      run_relay(max_callers: 3) catch e { panic("the relay failed: {e}") }
+      run_relay(listener.Options { ..talk.options, max_connections: count }) catch e {
+        panic("the relay failed: {e}")
+      }
+
       0
     },
-    settings: relay_settings(),
-    files: [("helpline.json", file_with_return("4"))],
+    settings: relay_settings(temps),
+    files: [("helpline.json", file)],
     scenario,
   )
+}
+
+fn with_three_places(scenario: fn()) { with_connections(7, [], scenario) }
+
+// Calls about bank until the relay is busy, and returns the callers who got in.
+fn fill_with_callers() -> List<Text> {
+  var callers = List<Text>()
+  loop {
+    caller = "caller-{callers.size}"
+    if send(caller, "CALL") == "BYE busy\n" { return callers }
+    _ = finish_menu(caller, "PRESS 3")
+    callers.push(caller)
+  }
+}
+
+type TempCount = Int where 0 <= it <= 15
+type ConnectionCount = Int where 36 <= it <= 48
+
+test "however many are calling, all of the staff can sign in twice, and every caller can come back" (
+  connections: ConnectionCount,
+  temp_count: TempCount,
+  are_staff_first: Bool,
+) {
+  temps = List.filled_by(temp_count, i => "temp-{i}")
+  staff = sample_staff + temps
+  with_connections(connections, temps, () => {
+    if are_staff_first {
+      for name in staff { _ = log_in(name) }
+    }
+
+    callers = fill_with_callers()
+    expect not callers.is_empty()
+    for device in ["desk", "laptop"] {
+      for name in staff {
+        expect send("{name}-{device}", "LOGIN {token_of(name)}").starts_with("WELCOME {name} ")
+      }
+    }
+
+    for caller in callers {
+      expect resume(caller, "{caller}-phone").starts_with("RESUMED bank ")
+    }
+  })
 }
 
 test "a held call has a place until it has been counted" {

@@ -33,7 +33,7 @@ pub const options: listener.Options = listener.Options {
 }
 
 // At least a quarter of the connections are kept back for the staff.
-pub fn max_callers() -> Int { min(10_000, options.effective_max_connections() / 4 * 3) }
+pub fn max_callers(connections: Int) -> Int { min(10_000, connections / 4 * 3) }
 
 // This connection has sent that person's token.
 spec fn has_proved_name(name: Name) -> Bool {
