@@ -10,7 +10,7 @@ None.
 4. The desk that gets a question first changes only after enough resolved calls support it.
 5. If I hang up, my call never counts as resolved.
 6. Only agents and seniors can take my call, and only managers see the reports.
-7. However many people are calling, the staff can still sign in to answer me.
+7. However many people are calling, all of the staff can sign in, and my right code gets me back.
 8. My `YES` only resolves my call if the staff have said nothing since I was last asked whether it's resolved.
 9. An agent who leaves me unanswered for the time limit is taken off my call, and I lose neither my place nor anything that was said.
 10. As an agent or a senior, I'm never taken off a call for silence while I owe no answer.
@@ -55,7 +55,7 @@ None.
 - A line can have 4,096 bytes, and a longer one is refused when it ends. An unfinished line holds up nothing that's sent to its client. Any number of spaces can follow a command's first word, and only `SAY` keeps those after the first.
 - Words can't hold control characters, such as tabs, or any direction mark but U+200E, U+200F and U+061C. Those three are passed on unchanged, but words need something besides them and spaces. The same goes for the menu's questions and labels.
 - On one call, the caller and the staff can each say 128 KiB, counting 96 bytes extra for each line. More is refused, and nothing is forgotten.
-- The relay holds 10,000 callers, counting those in the menu and held calls, or three quarters of the connections that fit on the machine if that's fewer. A further `CALL` gets `BYE busy`, but a right code is never refused for that.
+- The relay holds 10,000 callers, counting those in the menu and held calls, or three quarters of the connections that fit on the machine if that's fewer. It holds fewer still if that wouldn't leave a connection for everyone in the file who has a token, and 12 to spare. If that leaves no caller, it exits with code 2. A further `CALL` gets `BYE busy`, but a right code is never refused for that.
 - Five minutes of silence close a connection that is before its greeting, in the menu, partway through a line, or a manager's.
 - A client that stops reading is cut off once the network's buffers have been full for a minute or two. They can hold a whole conversation. A line that's unfinished when a connection ends does nothing.
 

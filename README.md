@@ -14,6 +14,8 @@ A caller answers a menu, and is connected to an agent. Each transfer takes along
 
 It holds up to 10,000 callers, counting those in the menu and held calls. Those take about 170 MB, or 1.7 GB if every caller says as much as they may.
 
+It takes fewer if memory or open files are short. A connection needs 768 KiB of the memory limit (`STET_MEMORY`, or the container's), and 1,024 open files allow 704. Callers get three quarters of the connections at most, and always leave one for each member of staff who has a token, and 12 to spare. So with 1,024 files and 207 staff, it takes 485 callers. If there's no room for even one, it exits with code 2, and says so.
+
 The relay doesn't encrypt, so put it behind a TLS tunnel on any network that you don't trust. Run the tunnel on the same machine or a private network, since a nearly full relay limits each public address.
 
 ## A call that goes in a circle

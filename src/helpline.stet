@@ -60,6 +60,10 @@ pub fn Helpline.post_of(self, name: Name) -> Post? {
   if @seniors.has(name) { :senior } else { none }
 }
 
+pub fn Helpline.staff(self) -> List<Name> {
+  @desks.values().flat_map(agents => agents) + @seniors + @managers
+}
+
 // Returns what's wrong with the helpline, if anything is.
 pub fn Helpline.mistake(self) -> Text? {
   if @seniors.is_empty() { return "there's no senior to take joint calls" }
@@ -68,8 +72,7 @@ pub fn Helpline.mistake(self) -> Text? {
     if agents.is_empty() { return "the desk {desk} has no agents" }
   }
 
-  staff = @desks.values().flat_map(agents => agents) + @seniors + @managers
-  if first_repeat(staff) is some(name) { return "{name} is listed twice" }
+  if first_repeat(@staff()) is some(name) { return "{name} is listed twice" }
   @menu.mistake(@desks.keys())
 }
 

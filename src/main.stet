@@ -62,6 +62,14 @@ fn load_helpline() -> Helpline {
   helpline
 }
 
+fn count_seats(connections: Int, helpline: Helpline, tokens: config.Tokens) -> Int {
+  staff = helpline.staff().count(name => tokens.has(name))
+  seats.that_fit(connections, staff) else fail config.exit_error(
+    2,
+    "the relay has no room for its staff and a caller: only {connections} connections fit, and {staff} staff need {staff + seats.spare_connections}. Give it more memory or open files",
+  )
+}
+
 fn run_listener(
   address: net.Address,
   limits: listener.Options,
@@ -85,7 +93,7 @@ fn run_relay(limits: listener.Options) {
   options = cli.read<Options>("relay")
   helpline = load_helpline()
   tokens = config.tokens_from_env("TOKENS")
-  max_callers = talk.max_callers(limits.effective_max_connections())
+  max_callers = count_seats(limits.effective_max_connections(), helpline, tokens)
   data: Path = options.data?.path() else "data"
   with saved_state.Store = database.open_in(data) {
     with Live = switchboard.new(helpline.desks.keys()), Seats = Seating(max_callers) {

@@ -1002,7 +1002,9 @@ fn with_connections(count: Int, temps: [Text], scenario: fn()) {
   )
 }
 
-fn with_three_places(scenario: fn()) { with_connections(7, [], scenario) }
+fn with_three_places(scenario: fn()) {
+  with_connections(3 + sample_staff.size + seats.spare_connections, [], scenario)
+}
 
 // Calls about bank until the relay is busy, and returns the callers who got in.
 fn fill_with_callers() -> List<Text> {

@@ -2,6 +2,26 @@
 // be kept back for the staff who answer them. A held call has no connection, but a seat is kept
 // free for it.
 
+// Signing in again, or coming back, takes a second connection until the first has closed.
+pub const spare_connections = 12
+
+// Returns how many seats there can be, or none if the staff leave no room for a caller.
+pub fn that_fit(connections: Int, staff: Size) -> Int? {
+  // **Room for the staff.** With every seat taken, they all fit, and there's still room to spare.
+  claim if result is some(seats) {
+    1 <= seats and seats + staff + spare_connections <= connections
+  }
+
+  // Callers only get less than their usual share where that's needed.
+  claim (result is none) == (connections <= staff + spare_connections)
+  claim if result is some(seats) {
+    seats == min(10_000, connections / 4 * 3) or seats + staff + spare_connections == connections
+  }
+
+  if connections <= staff + spare_connections { return none }
+  min(min(10_000, connections / 4 * 3), connections - staff - spare_connections)
+}
+
 pub shared port Seats = Seating { is_full, reserve, reclaim, release }
 
 // However a caller's connection ends, this is dropped, and that frees it for another.

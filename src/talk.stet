@@ -32,9 +32,6 @@ pub const options: listener.Options = listener.Options {
   limits: tasks.Limits { cpu: :per_slice(10s) },
 }
 
-// At least a quarter of the connections are kept back for the staff.
-pub fn max_callers(connections: Int) -> Int { min(10_000, connections / 4 * 3) }
-
 // This connection has sent that person's token.
 spec fn has_proved_name(name: Name) -> Bool {
   any auth_throttle.verify_token_text(_, _, _) returned answer {
