@@ -1,6 +1,7 @@
 // Checks that the built relay keeps room for its staff, within the machine's real limits.
 import exec
 import net
+import sockets { Sockets }
 import tasks
 import ./harness { Client, Setup, connect, log_in, small_memory, with_relay }
 
@@ -71,6 +72,59 @@ fn refuse_to_start(setup: Setup) {
   }
 }
 
+// Opens a connection with a small buffer, and uses it for 12 seconds without reading.
+fn pester(port: net.Port, misuse: fn(net.Conn)) {
+  :ok(socket) = Sockets.open(:ipv4) else panic("there's no socket to flood with")
+  if Sockets.set_option(socket, :receive_buffer, :number(2_048)) is not :done {
+    panic("the buffer's size wasn't set")
+  }
+
+  if Sockets.connect(socket, "127.0.0.1", port) is not :connected { return }
+  _ = tasks.within(12s, () => {
+    misuse(socket)
+    _ = tasks.sleep(12s)
+  })
+}
+
+// From 8 seconds into a flood of 100 connections a second, Ann signs in four times a second.
+fn sign_in_through_flood(port: net.Port, misuse: concurrent fn(net.Conn)) {
+  tasks.cancel_when(
+    () => {
+      _ = tasks.sleep(8s)
+      for _ in 0..50 {
+        _ann = log_in(port, "ann", "housing")
+        _ = tasks.sleep(250ms)
+      }
+    },
+    () => tasks.each_index(3_000, i => if tasks.sleep(10ms * i) is :woke { pester(port, misuse) }),
+  )
+}
+
+type Flood = resumes | slips | strangers
+
+fn hold_off(port: net.Port, flood: Flood) {
+  match flood {
+    :resumes => {
+      var kim = connect(port)
+      code = call_about_bank(edit kim) else panic("the relay is busy")
+      for _ in 0..31 {
+        kim.send("SAY {"x".repeat(4_092)}")
+        kim.hears(["OK"])
+      }
+
+      sign_in_through_flood(port, socket => _ = Net.write(socket, "RESUME {code}\n"))
+    }
+    :slips => {
+      lines = "CALL\n{"X\n".repeat(600)}HANGUP\n"
+      sign_in_through_flood(port, socket => _ = Net.write(socket, lines))
+    }
+    :strangers => sign_in_through_flood(port, socket => {
+      _ = Net.write(socket, "HELLO\n")
+      while tasks.sleep(500ms) is :woke { _ = Net.write(socket, "x") }
+    })
+  }
+}
+
 fn main() {
   few_files = exec.ResourceLimit { resource: :files, soft: 1_024, hard: 1_024 }
   large = Setup { ..helpline_with("large", 200), variables: [], limits: [few_files] }
@@ -86,5 +140,10 @@ fn main() {
   few_tokens = Setup { ..helpline_with("few-tokens", 100), staff: ["ann", "sam"] }
   with_relay(few_tokens, port => {
     if fill(port).0.size != 63 { panic("room was kept for staff who can't sign in") }
+  })
+
+  _ = tasks.map(Flood.all, flood => {
+    setup = Setup { ..helpline_with(flood.name, 1), port_offset: Int(flood) }
+    with_relay(setup, port => hold_off(port, flood))
   })
 }
