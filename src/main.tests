@@ -1075,6 +1075,88 @@ test "a replaced connection that isn't reading is cut off, but only if the relay
   })
 }
 
+// ## Floods
+
+// How a flooder's connection can begin. KIM stands for her code.
+table Opening | bytes: Text {
+  silent      | ""
+  unfinished  | "LOG"
+  stranger    | "HELLO\n"
+  browser     | "GET / HTTP/1.1\r\n"
+  rambler     | "x".repeat(5_000)
+  caller      | "CALL\nX\nHANGUP\n"
+  wrong_code  | "RESUME 0\n"
+  right_code  | "RESUME KIM\n"
+  wrong_token | "LOGIN {token_of("eve")}\n"
+  agent       | "LOGIN {token_of("bob")}\n"
+  manager     | "LOGIN {token_of("meg")}\n"
+}
+
+// The callers' places are taken, and all but Ann have signed in. Kim has more to hear than a
+// connection can hold unread.
+fn with_full_relay(scenario: fn([Text])) {
+  with_connections(4 + sample_staff.size + seats.spare_connections, [], () => {
+    dial_about_bank("kim")
+    for _ in 0..20 { _ = send("kim", "SAY {"x".repeat(4_000)}") }
+    for name in sample_staff[1..] { _ = log_in(name) }
+    scenario(fill_with_callers())
+  })
+}
+
+// Opens 30 connections, which read nothing, and sends each of them a byte now and then.
+fn flood(round: Int, openings: [Opening]) {
+  for i in 0..30 {
+    opening = openings[i % openings.size].bytes.replace("KIM", Notepad.code_of("kim"))
+    _ = write_bytes("flood-{round}-{i}", opening, 0s)
+    wait(10ms)
+    if i % 10 == 9 {
+      for earlier in 0..i { _ = write_bytes("flood-{round}-{earlier}", "x", 0s) }
+    }
+  }
+}
+
+fn expect_to_hold_off(openings: [Opening]) {
+  with_full_relay(callers => {
+    for round in 0..3 {
+      flood(round, openings)
+      expect send("ann-{round}", "LOGIN {token_of("ann")}") == "WELCOME ann housing\n"
+      expect resume(callers[round], "phone-{round}")
+        == "RESUMED bank desk=payments\nWAIT payments\n"
+      expect receive(callers[round]) == "BYE replaced\n"
+      expect send("eve-{round}", "LOGIN {token_of("eve")}\nREADY") == "BYE denied\n"
+    }
+
+    // Nobody who had a place has lost it.
+    for name in ["hal", "sam", "ann-2"] { expect send(name, "AWAY") == "OK\n" }
+    for round in 0..3 { expect send("phone-{round}", "HANGUP") == "BYE hung_up\n" }
+  })
+}
+
+test "no flood keeps out the staff or a right code, or costs an ordinary client its goodbye" {
+  expect_to_hold_off([each(Opening.all)])
+}
+
+test "nor does any mix of floods" (openings: [Opening; 4]) { expect_to_hold_off(openings) }
+
+test "on a full relay, everyone can connect again at once, and take a moment over their greeting" {
+  with_full_relay(callers => {
+    _ = log_in("ann")
+    staff: List<(Text, Text)> =
+      sample_staff.map(name => ("LOGIN {token_of(name)}", "WELCOME {name} "))
+    returning: List<(Text, Text)> =
+      callers.map(caller => ("RESUME {Notepad.code_of(caller)}", "RESUMED bank "))
+    newcomers: List<(Text, Text)> = List.filled(20, ("CALL", "BYE busy\n"))
+    clients = newcomers + staff + returning
+    tasks.each_index(clients.size, i => {
+      (greeting, answer) = clients[i]
+      _ = write_bytes("client-{i}", "", 300ms)
+      expect write_bytes("client-{i}", "{greeting}\n", 3s).bytes().starts_with(answer)
+    })
+
+    for name in ["ann", "sam"] + callers { expect receive(name) == "BYE replaced\n" }
+  })
+}
+
 // ## Learning
 
 // Takes a caller through housing to payments, where Bob asks if their question is resolved.
