@@ -56,6 +56,7 @@ None.
 - Words can't hold control characters, such as tabs, or any direction mark but U+200E, U+200F and U+061C. Those three are passed on unchanged, but words need something besides them and spaces. The same goes for the menu's questions and labels.
 - On one call, the caller and the staff can each say 128 KiB, counting 96 bytes extra for each line. More is refused, and nothing is forgotten.
 - The relay holds 10,000 callers, counting those in the menu and held calls, or three quarters of the connections that fit on the machine if that's fewer. It holds fewer still if that wouldn't leave a connection for everyone in the file who has a token, and 12 to spare. If that leaves no caller, it exits with code 2. A further `CALL` gets `BYE busy`, but a right code is never refused for that.
+- When the connections run out, a newcomer takes the room of one that has been refused or replaced, or has finished, and which may then miss its last line. A manager's earlier connection counts as replaced for this, and otherwise goes on working. If there are four such or fewer, the one that has gone longest without a greeting gets `BYE busy` instead. That has a second to greet, unless another was cut like this in the last second.
 - Five minutes of silence close a connection that is before its greeting, in the menu, partway through a line, or a manager's.
 - A client that stops reading is cut off once the network's buffers have been full for a minute or two. They can hold a whole conversation. A line that's unfinished when a connection ends does nothing.
 
@@ -72,7 +73,7 @@ None.
 - Whoever sends `YES`, `HANGUP` or `DROP` gets no more answers until the count is saved or has failed. If the disk hangs, other calls go on, but callers who have left still count toward the relay's limit.
 - The relay starts even if no senior has a token.
 - An agent still owes an answer once the staff have said all that they may. Their `SAY` is refused, so each agent in turn is taken off unless they send `RESOLVE`, `TRANSFER` or `DROP`.
-- A replaced connection has a place of its own until its `BYE replaced` can be sent. If it isn't reading and the callers' places are all taken, it's cut off within a second, without that line. Rule 7 needs that.
+- A replaced connection has a place of its own until its `BYE replaced` can be sent. If it isn't reading and the callers' places are all taken, it's cut off within a second, without that line. The staff's `WELCOME` outranks a flooder's last line too, but an ordinary client still gets its `BYE`.
 - Any wrong code gets `BYE no_such_call`, even one that isn't UTF-8 or is too long for a line.
 - `MOVE` adds a desk to `left=` once an agent of that desk has joined the call, even one who was then cut off or never spoke.
 - A call that `MOVE` sends back to a desk in `left=` is one of the report's `circles`. So a topic can have more circles than transfers.

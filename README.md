@@ -18,6 +18,14 @@ It takes fewer if memory or open files are short. A connection needs 768 KiB of 
 
 The relay doesn't encrypt, so put it behind a TLS tunnel on any network that you don't trust. Run the tunnel on the same machine or a private network, since a nearly full relay limits each public address.
 
+### Floods
+When connections run out, a newcomer takes the room of one that has been refused or replaced, or has finished, or else of one that hasn't sent its first line. So a flood doesn't turn away the staff or a right code, and cuts off no caller, agent or senior. These are its limits:
+- **A flood that sends no first line** looks just like staff who have yet to send `LOGIN`. A first line then has to arrive before the flood has used up the free connections, which takes only five more on a full relay. A program that sends it as it connects gets in, but someone who types it may get `BYE busy`.
+- **A flood that uses all of a core, or of the network,** delays the staff, and the system may drop their connections before the relay sees them. Hold that off with a firewall.
+- **One client can take all the callers' places,** and new callers then get `BYE busy`.
+- **A manager who is signed in twice** may lose the earlier connection.
+- **While the disk hangs,** an agent's connection that has sent `DROP` can't make way, so a dozen of those can use up the spare ones.
+
 ## A call that goes in a circle
 Connect once for each person, as with `nc 127.0.0.1 7000`. Lines with `>` are typed, and those with `<` are some of what arrives.
 
@@ -130,6 +138,9 @@ A move isn't counted in `transfers`, and only adds a desk to `left` if one of it
 - A report or a list of queues is only made for a connection that sent a manager's token. Staff only sign in with their own token, at the post that lists them. A connection only gives commands as the caller or the agent that it is, and only collects their notices.
 - After its first line, a connection's commands are only read if it was given one of the callers' places, or has sent a right code or a valid token.
 
+**Room for the staff:**
+- The limit on callers leaves a connection for each member of staff, and 12 to spare. It's only lowered as far as that needs, and the relay only finds no room if that leaves none for a caller. Counting the staff and the connections, and keeping to the limit, are only tested.
+
 **Where the proofs stop.** Everything above depends on these, which are only tested:
 - The command that's carried out is the one that was typed. No proof would notice `HANGUP` being passed on as `YES`, or `MOVE`'s desks being swapped.
 - The desks, the time limits and the number of calls that's "enough" are those in the helpline's file.
@@ -149,5 +160,6 @@ The proofs say nothing of a command that panics or never finishes. They rely on 
 - That a connection's end is noticed, and that an agent's ends only their own part in a call.
 - Reading and writing the protocol, clients that stall, the helpline's file, and the report's figures and order.
 - The built relay with the longest conversations, and with a full queue or a full menu. That includes the limit on callers, that the staff can still sign in, that a full queue can be moved, that a caller or a held call keeps its place, and that a replaced connection which isn't reading gives its place up.
+- That all of the staff can sign in, and callers can come back, when memory or files are short, when everyone connects at once, and through floods. That a newcomer never takes the room of a caller or of someone's latest sign-in.
 
 That someone only joins a call from the post that it's waiting for is checked at run time, whenever anyone joins.

@@ -2,10 +2,10 @@
 //
 // A helpline relay with a line-based protocol of its own. README.md lists the commands.
 import cli
-import net
+import net { LocalPort }
+import serving
 import settings
 import system
-import tasks
 import server/config
 import server/listener
 import server/saved_state
@@ -13,6 +13,7 @@ import ./call { EndedCall }
 import ./code { Code }
 import ./conversation { Conversation }
 import ./helpline { Helpline }
+import ./lobby { Crowd, Lobby }
 import ./outboxes { Outboxes }
 import ./protocol { Notice }
 import ./records { database }
@@ -76,16 +77,18 @@ fn run_listener(
   helpline: Helpline,
   tokens: config.Tokens,
 ) {
-  has_listened = listener.serve(
-    address.host,
-    address.port,
+  _serving = serving.begin()
+  socket = net.listen(address.host, address.port)
+  port = LocalPort.of_conn(socket) else panic("a TCP listener has a port")
+  Console.line("listening on {address.line_with_port(port)}")
+  listener.serve_on(
+    socket,
     limits,
-    port => Console.line("listening on {address.line_with_port(port)}"),
+    () => lobby.accept(socket),
     connection => talk.handle_connection(edit connection, helpline, tokens),
     talk.send_goodbye,
     background: () => talk.end_held_calls(helpline),
   )
-  if not has_listened { tasks.quit(1) }
 }
 
 fn run_relay(limits: listener.Options) {
@@ -93,10 +96,13 @@ fn run_relay(limits: listener.Options) {
   options = cli.read<Options>("relay")
   helpline = load_helpline()
   tokens = config.tokens_from_env("TOKENS")
-  max_callers = count_seats(limits.effective_max_connections(), helpline, tokens)
+  connections = limits.effective_max_connections()
+  max_callers = count_seats(connections, helpline, tokens)
   data: Path = options.data?.path() else "data"
   with saved_state.Store = database.open_in(data) {
-    with Live = switchboard.new(helpline.desks.keys()), Seats = Seating(max_callers) {
+    with Live = switchboard.new(helpline.desks.keys()),
+        Seats = Seating(max_callers),
+        Lobby = Crowd(connections) {
       database.upkeep().run(() => run_listener(options.listen, limits, helpline, tokens))
     }
   }

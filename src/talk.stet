@@ -11,6 +11,7 @@ import ./code { Code }
 import ./conversation
 import ./evidence { Threshold }
 import ./helpline { Choice, Helpline, Menu, Route }
+import ./lobby { Lobby, Visit }
 import ./names { LineId, Name, Post, Topic }
 import ./outboxes
 import ./protocol { Farewell, Notice, Refusal }
@@ -25,6 +26,9 @@ pub const options: listener.Options = listener.Options {
   idle_timeout: 5m,
   read_timeout: 5m,
   shutdown_timeout: 4s,
+  // A newcomer may be one of the staff, so none is refused or held back because the relay is busy.
+  accept_queue_timeout: forever,
+  queues_new_callers: false,
   files_per_connection: 0,
   memory_per_connection: 3 * conversation.max_size_per_side,
   // Only the process's memory is limited, since one MOVE can send every ready agent a whole
@@ -81,6 +85,7 @@ pub fn handle_connection(edit connection: Connection, helpline: Helpline, tokens
   claim before Connection.read_line(_, _) { Connection.read_line never called or is_admitted() }
   claim before Connection.read_line_or(_, _, _, _) { is_admitted() }
 
+  _visit = Visit(connection.socket)
   connection.mark_idle()
   greeting = connection.read_line(max_line_size) catch :too_long {
     is_code = protocol.parse_greeting(connection.buffered()[..max_line_size]) is some(:resume(_))
@@ -98,6 +103,7 @@ pub fn handle_connection(edit connection: Connection, helpline: Helpline, tokens
 
 // The listener calls this whenever a connection ends, unless handle_connection returned normally.
 pub fn send_goodbye(socket: net.Conn, reason: listener.EndReason) {
+  Lobby.displace(socket.id().key())  // It may have been refused before handle_connection began.
   farewell: Farewell = match reason {
     :full => :busy
     :idle => :idle
@@ -132,6 +138,7 @@ fn held_calls() -> Size { shared_state.read(Live, board => board.held_calls()) }
 
 fn serve_new_caller(edit connection: Connection, helpline: Helpline) {
   _seat = Seats.reserve(held_calls()) else return send(edit connection, :bye(:busy))
+  Lobby.place(connection.socket.key())
   route =
     walk_menu(edit connection, helpline.menu) else return send(edit connection, :bye(:hung_up))
   desk = database.state().tally(route.topic).first_desk(route, helpline)
@@ -143,25 +150,28 @@ fn serve_returning_caller(edit connection: Connection, helpline: Helpline, code:
   resumed = shared_state.change(Live, (board, tx) => board.resume(edit tx, code))
   line = resumed else return send(edit connection, :bye(:no_such_call))
   _seat = Seats.reclaim()
+  Lobby.place(connection.socket.key())
   serve_call(edit connection, helpline, line)
 }
 
 fn serve_call(edit connection: Connection, helpline: Helpline, line: LineId) {
   open_line = OpenLine { id: line }
+  key = connection.socket.key()
   tasks.cancel_when(
     () => relay(edit connection, open_line, helpline.calls_to_reroute, request => {
       command = protocol.parse_caller_command(request) else fail Refusal.bad_command
       shared_state.change(Live, (board, tx) => board.run_for_caller(edit tx, line, command))
     }),
-    () => wait_until_in_the_way(line),
+    () => wait_until_in_the_way(line, key),
   )
 }
 
-// Returns once the line has been replaced and its seat is needed. It may be stuck writing, and a
-// right code is never refused, so one caller could otherwise take the staff's connections too.
-fn wait_until_in_the_way(line: LineId) {
+// Returns once the line has been replaced and its seat is needed. It may be stuck writing, and
+// would otherwise keep new callers out.
+fn wait_until_in_the_way(line: LineId, key: net.ConnKey) {
   _ = outboxes.replacement_of(line)
     .wait_until(() => shared_state.read(Live, board => board.is_replaced(line)))
+  Lobby.displace(key)
   while tasks.sleep(1s) is :woke and not Seats.is_full(held_calls()) {}
 }
 
@@ -237,6 +247,7 @@ fn serve_staff(edit connection: Connection, helpline: Helpline, tokens: Tokens, 
 }
 
 fn serve_agent(edit connection: Connection, helpline: Helpline, name: Name, post: Post) {
+  Lobby.place_staff(connection.socket.key(), name)
   line = shared_state.change(Live, (board, tx) => board.sign_in(edit tx, name, post))
   open_line = OpenLine { id: line }
   tasks.cancel_when(
@@ -259,6 +270,7 @@ fn watch_clock(line: LineId, limit: Duration) {
 }
 
 fn serve_manager(edit connection: Connection, helpline: Helpline, name: Name) {
+  Lobby.place_staff(connection.socket.key(), name)
   send(edit connection, :welcome(name, "manager"))
   loop {
     reply: Notice = match protocol.parse_manager_command(next_request(edit connection)) {
