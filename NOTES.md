@@ -57,6 +57,7 @@ None.
 - On one call, the caller and the staff can each say 128 KiB, counting 96 bytes extra for each line. More is refused, and nothing is forgotten.
 - The relay holds 10,000 callers, counting those in the menu and held calls, or three quarters of the connections that fit on the machine if that's fewer. It holds fewer still if that wouldn't leave a connection for everyone in the file who has a token, and 12 to spare. If that leaves no caller, it exits with code 2. A further `CALL` gets `BYE busy`, but a right code is never refused for that.
 - When the connections run out, a newcomer takes the room of one that has been refused or replaced, or has finished, and which may then miss its last line. A manager's earlier connection counts as replaced for this, and otherwise goes on working. If there are four such or fewer, the one that has gone longest without a greeting gets `BYE busy` instead. That has a second to greet, unless another was cut like this in the last second.
+- A connection that needs more than 16 MB of memory is cut off. A manager's commands and their replies don't count toward that.
 - Five minutes of silence close a connection that is before its greeting, in the menu, partway through a line, or a manager's.
 - A client that stops reading is cut off once the network's buffers have been full for a minute or two. They can hold a whole conversation. A line that's unfinished when a connection ends does nothing.
 

@@ -12,7 +12,7 @@ A caller answers a menu, and is connected to an agent. Each transfer takes along
 - **TOKENS** has a token for each member of staff. Outside a demo, make each from 16 random bytes.
 - **data** keeps the counts and the learned routes. Conversations and codes are never saved, and a restart ends the calls in progress, including held ones.
 
-It holds up to 10,000 callers, counting those in the menu and held calls. Those take about 170 MB, or 1.7 GB if every caller says as much as they may.
+It holds up to 10,000 callers, counting those in the menu and held calls. Those take about 170 MB, or 1.7 GB if every caller says as much as they may. A connection that needs more than 16 MB is cut off, but a manager's commands aren't limited, so a move can be of any size.
 
 It takes fewer if memory or open files are short. A connection needs 768 KiB of the memory limit (`STET_MEMORY`, or the container's), and 1,024 open files allow 704. Callers get three quarters of the connections at most, and always leave one for each member of staff who has a token, and 12 to spare. So with 1,024 files and 207 staff, it takes 485 callers. If there's no room for even one, it exits with code 2, and says so.
 
@@ -147,7 +147,7 @@ A move isn't counted in `transfers`, and only adds a desk to `left` if one of it
 - `SAY` adds its words to the conversation, and keeps the earlier ones. "Keeps all that was said" only means that nothing else changes them.
 - Each line is written out as it should be. That includes keeping a caller's code out of every line but `CODE`, and the figures in `QUEUES` and `REPORT`.
 
-The proofs say nothing of a command that panics or never finishes. They rely on the libraries to drop a refused change, to store rows and to check tokens.
+The proofs say nothing of a command that panics or never finishes. They rely on the libraries to drop a refused change, to store rows, to check tokens, and to pass a manager's command to the task that runs it and its reply back.
 
 ## What's only tested
 - That everyone is sent exactly the right lines and refusals. That includes the whole of their own call's conversation for whoever joins, the waiting time that they're shown, and the number in `OK moved=n`. Random shifts compare this with a plain model. They also check who is let go from a call, who has been ready longest, that only `TRANSFER` and `MOVE` change a call's desk, and that nothing but a transfer, a move, a `NO` or the staff's `SAY` takes a question back.
@@ -159,7 +159,7 @@ The proofs say nothing of a command that panics or never finishes. They rely on 
 - That a code is 20 random digits, and isn't in the log or the saved data.
 - That a connection's end is noticed, and that an agent's ends only their own part in a call.
 - Reading and writing the protocol, clients that stall, the helpline's file, and the report's figures and order.
-- The built relay with the longest conversations, and with a full queue or a full menu. That includes the limit on callers, that the staff can still sign in, that a full queue can be moved, that a caller or a held call keeps its place, and that a replaced connection which isn't reading gives its place up.
+- The built relay with the longest conversations, and with a full queue or a full menu. That includes the limit on callers, that the staff can still sign in, that a full queue can be moved, that a caller or a held call keeps its place, that a replaced connection which isn't reading gives its place up, and that only managers can use more than 16 MB.
 - That all of the staff can sign in, and callers can come back, when memory or files are short, when everyone connects at once, and through floods. That a newcomer never takes the room of a caller or of someone's latest sign-in.
 
 That someone only joins a call from the post that it's waiting for is checked at run time, whenever anyone joins.

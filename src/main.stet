@@ -6,8 +6,10 @@ import net { LocalPort }
 import serving
 import settings
 import system
+import tasks
 import server/config
 import server/listener
+import server/mailbox
 import server/saved_state
 import ./call { EndedCall }
 import ./code { Code }
@@ -20,7 +22,7 @@ import ./records { database }
 import ./report
 import ./seats { Seating, Seats }
 import ./switchboard { Live, Switchboard }
-import ./talk
+import ./talk { Office }
 
 // A conversation is only added to by SAY, and only read to someone who joins its call or comes back
 // to it.
@@ -45,8 +47,10 @@ claim never uses Code.expose except [Notice.encode]
 claim never uses EndedCall.new except [Switchboard.end_call]
 
 // Nothing gets around handle_connection's claims about who may do what.
-claim never uses Live except [talk.handle_connection, talk.next_expired_call]
-claim never uses report.rows except [talk.handle_connection]
+claim never uses Live except [talk.handle_connection, talk.next_expired_call, talk.run_office]
+claim never uses report.rows except [talk.run_office]
+claim never uses Office except [talk.ask_office, talk.run_office]
+claim never uses talk.ask_office except [talk.handle_connection]
 
 data Options is cli.Cli {
   listen: net.Address,  // where callers and staff connect
@@ -71,6 +75,10 @@ fn count_seats(connections: Int, helpline: Helpline, tokens: config.Tokens) -> I
   )
 }
 
+fn run_background(helpline: Helpline) {
+  _ = tasks.all(() => talk.end_held_calls(helpline), () => talk.run_office(helpline))
+}
+
 fn run_listener(
   address: net.Address,
   limits: listener.Options,
@@ -87,7 +95,7 @@ fn run_listener(
     () => lobby.accept(socket),
     connection => talk.handle_connection(edit connection, helpline, tokens),
     talk.send_goodbye,
-    background: () => talk.end_held_calls(helpline),
+    background: () => run_background(helpline),
   )
 }
 
@@ -102,7 +110,8 @@ fn run_relay(limits: listener.Options) {
   with saved_state.Store = database.open_in(data) {
     with Live = switchboard.new(helpline.desks.keys()),
         Seats = Seating(max_callers),
-        Lobby = Crowd(connections) {
+        Lobby = Crowd(connections),
+        Office = mailbox.new() {
       database.upkeep().run(() => run_listener(options.listen, limits, helpline, tokens))
     }
   }

@@ -5,6 +5,7 @@ import tasks
 import server/auth_throttle
 import server/config { Tokens }
 import server/listener { Connection }
+import server/mailbox { Mailbox }
 import server/rules
 import ./call { EndedCall }
 import ./code { Code }
@@ -14,7 +15,7 @@ import ./helpline { Choice, Helpline, Menu, Route }
 import ./lobby { Lobby, Visit }
 import ./names { LineId, Name, Post, Topic }
 import ./outboxes
-import ./protocol { Farewell, Notice, Refusal }
+import ./protocol { Farewell, ManagerCommand, Notice, Refusal }
 import ./records { database }
 import ./report
 import ./seats { Seats }
@@ -31,9 +32,7 @@ pub const options: listener.Options = listener.Options {
   queues_new_callers: false,
   files_per_connection: 0,
   memory_per_connection: 3 * conversation.max_size_per_side,
-  // Only the process's memory is limited, since one MOVE can send every ready agent a whole
-  // conversation. What a client can make us hold is limited by the size of a line and of a call.
-  limits: tasks.Limits { cpu: :per_slice(10s) },
+  limits: tasks.Limits { cpu: :per_slice(10s), memory: 16 << 20 },
 }
 
 // This connection has sent that person's token.
@@ -62,9 +61,8 @@ spec fn is_own_call(line: LineId) -> Bool {
 pub fn handle_connection(edit connection: Connection, helpline: Helpline, tokens: Tokens) {
   // **Roles.** Only a manager gets a report or moves a queue, and staff only sign in at their own
   // post.
-  claim before report.rows(_, _) { is_manager(helpline) }
-  claim before Switchboard.queues(_) { is_manager(helpline) }
-  claim before Switchboard.move_queue(_, _, _, _) { is_manager(helpline) }
+  claim before ask_office(_) { is_manager(helpline) }
+  claim Switchboard.queues never called and Switchboard.move_queue never called
   claim before Switchboard.sign_in(_, _, name, post) {
     has_proved_name(name) and helpline.lists(name, post)
   }
@@ -241,7 +239,7 @@ fn serve_staff(edit connection: Connection, helpline: Helpline, tokens: Tokens, 
   }
 
   name = owner else return send(edit connection, :bye(:denied))
-  if helpline.managers.has(name) { return serve_manager(edit connection, helpline, name) }
+  if helpline.managers.has(name) { return serve_manager(edit connection, name) }
   post = helpline.post_of(name) else return send(edit connection, :bye(:denied))
   serve_agent(edit connection, helpline, name, post)
 }
@@ -269,19 +267,45 @@ fn watch_clock(line: LineId, limit: Duration) {
   }
 }
 
-fn serve_manager(edit connection: Connection, helpline: Helpline, name: Name) {
+// ## Managers
+
+// A manager's commands run here, outside their connection's limit on memory. One MOVE can send
+// every ready agent a whole conversation. The replies are frozen, so the limit doesn't count them.
+pub shared port Office = Mailbox<ManagerCommand, Frozen<Text>>
+
+fn serve_manager(edit connection: Connection, name: Name) {
   Lobby.place_staff(connection.socket.key(), name)
   send(edit connection, :welcome(name, "manager"))
   loop {
-    reply: Notice = match protocol.parse_manager_command(next_request(edit connection)) {
-      some(:report) => :report(report.rows(database.state(), helpline))
-      some(:queues) => :queues(shared_state.read(Live, board => board.queues()))
-      some(:move(from, to)) => move_queue(from, to)
-      none => :refused(:bad_command)
+    match protocol.parse_manager_command(next_request(edit connection)) {
+      some(command) => connection.send(ask_office(command))
+      none => send(edit connection, :refused(:bad_command))
+    }
+  }
+}
+
+// This only fails if the command panicked or the relay is stopping, when it may or may not have
+// run.
+fn ask_office(command: ManagerCommand) -> Frozen<Text> {
+  mailbox.call(Office, command) catch _ { fail listener.EndReason.aborted }
+}
+
+pub fn run_office(helpline: Helpline) {
+  // This has no connection, so it does nothing that a caller or an agent could.
+  claim Switchboard.sign_in never called and Switchboard.resume never called
+  claim Switchboard.run_for_agent never called and Switchboard.run_for_caller never called
+  claim Switchboard.collect never called
+
+  mailbox.serve_each(Office, command => {
+    reply: Notice = match command {
+      :report => :report(report.rows(database.state(), helpline))
+      :queues => :queues(shared_state.read(Live, board => board.queues()))
+      :move(from, to) => move_queue(from, to)
     }
 
-    send(edit connection, reply)
-  }
+    prove not reply.quotes_a_call()
+    Frozen.of(reply.encode())
+  })
 }
 
 fn move_queue(from: Str, to: Str) -> Notice {

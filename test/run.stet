@@ -253,6 +253,21 @@ fn move_long_conversations(port: net.Port) {
   }
 }
 
+// A menu with a name of this size is more than a connection may hold.
+const huge_size = 40 << 20
+
+// Whoever needs the huge menu is cut off and harms nobody else, unless they're a manager.
+fn cap_all_but_managers(port: net.Port) {
+  var kim = connect(port), meg = log_in(port, "meg", "manager")
+  kim.send("CALL")
+  is_cut_off = kim.connection.read_line(8_192).is_empty() catch reason { reason is :aborted }
+  if not is_cut_off { panic("a caller's connection went over its limit") }
+
+  meg.send("REPORT")
+  meg.hears(["REPORT 1"])
+  if meg.connection.read_line(2 * huge_size).size < huge_size { panic("the report was cut short") }
+}
+
 fn main() {
   usual = Setup { name: "large", helpline, staff: ["ann", "bob", "sam", "meg"] }
   with_relay(usual, port => {
@@ -272,6 +287,9 @@ fn main() {
     Setup { name: "moved", helpline: with_temps, staff: usual.staff + temps },
     move_long_conversations,
   )
+
+  with_huge_topic = helpline.replace("rent", "x".repeat(huge_size))
+  with_relay(Setup { ..usual, name: "capped", helpline: with_huge_topic }, cap_all_but_managers)
 
   limits = `"seconds_to_answer": 1, "seconds_to_return": 1, "menu"`
   with_relay(
