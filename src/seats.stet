@@ -8,14 +8,12 @@ pub const spare_connections = 12
 // Returns how many seats there can be, or none if the staff leave no room for a caller.
 pub fn that_fit(connections: Int, staff: Size) -> Int? {
   // **Room for the staff.** With every seat taken, they all fit, and there's still room to spare.
-  claim if result is some(seats) {
-    1 <= seats and seats + staff + spare_connections <= connections
-  }
+  claim if result is some(seats) { 1 <= seats and seats + staff + 12 <= connections }
 
   // Callers only get less than their usual share where that's needed.
-  claim (result is none) == (connections <= staff + spare_connections)
+  claim (result is none) == (connections <= staff + 12)
   claim if result is some(seats) {
-    seats == min(10_000, connections / 4 * 3) or seats + staff + spare_connections == connections
+    seats == min(10_000, connections / 4 * 3) or seats + staff + 12 == connections
   }
 
   if connections <= staff + spare_connections { return none }

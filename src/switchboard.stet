@@ -285,12 +285,24 @@ fn Switchboard.sign_out(edit self, edit tx: Tx, line: LineId) {
     @calls_match_lines() and @lines_match_calls() and @codes_match_calls()
   }
 
+  prove if (old self).is_sound() { @has_distinct_lines() }
+  prove if (old self).is_sound() { @calls_match_staff() }
+  prove if (old self).is_sound() { @staff_match_calls() }
   prove if (old self).is_sound() { @is_consistent() and @has_no_needless_wait(caller) }
   @find_staff(edit tx, caller)
 }
 
 // Takes someone who is cut off or silent off the call, with any agent who can't stay without them.
 fn Switchboard.go_on_without(edit self, edit tx: Tx, caller: CallerId, line: LineId, who: Speaker) {
+  claim loses_staff(old self, self, caller, line)
+  claim every other: LineId {
+    if other != line and (old self).is_staff_on(other, caller) and not @is_staff_on(other, caller) {
+      has_new_status(old self, self, other, :away)
+    } else {
+      @agents.get(other) == (old @agents).get(other)
+    }
+  }
+
   released = @calls.at_to_edit(caller).lose(line)
   @tell_call(edit tx, caller, :left(who))
   if released is some(other) {
@@ -846,13 +858,24 @@ pub fn Switchboard.check_clock(
 }
 
 fn Switchboard.take_off(edit self, edit tx: Tx, caller: CallerId, line: LineId) {
-  claim changes_one_call(old self, self, caller) and asks_nobody(old self, self, none)
+  claim loses_staff(old self, self, caller, line)
   claim if (old self).is_sound() and (old self).is_staff_on(line, caller) {
-    @is_consistent() and @has_no_needless_wait(caller) and takes_off(old self, self, line, caller)
+    @is_consistent()
+      and @has_no_needless_wait(caller)
+      and takes_off(old self, self, line, caller)
+      and ((old @calls).get(caller)?.agent != line or @queue_of(caller) is some(:desk(_)))
   }
 
   @release(edit tx, line, :no_answer)
   @go_on_without(edit tx, caller, line, @agents.at(line).speaker())
+  spec was_sound = (old self).is_sound() and (old self).is_staff_on(line, caller)
+  prove if was_sound { @has_distinct_lines() }
+  prove if was_sound {
+    @calls_match_lines() and @lines_match_calls() and @codes_match_calls()
+  }
+
+  prove if was_sound { @calls_match_staff() }
+  prove if was_sound { @staff_match_calls() }
 }
 
 // ## Lost connections

@@ -466,6 +466,31 @@ spec fn keeps_desk_and_staff(before: Switchboard, after: Switchboard, caller: Ca
     and (now.resolver is none or now.resolver == was.resolver)
 }
 
+// The call is where it was, without whoever is on this line. If that's its senior, at a desk that
+// the caller has left, it has lost its agent too.
+spec fn loses_staff(
+  before: Switchboard,
+  after: Switchboard,
+  caller: CallerId,
+  line: LineId,
+) -> Bool {
+  changes_one_call(before, after, caller)
+    and before.calls.get(caller) is some(was)
+    and after.calls.get(caller) is some(now)
+    and now.desk == was.desk
+    and now.resolver == was.resolver
+    and (if was.senior == line {
+      now.senior is none
+    } else {
+      now.senior == was.senior and now.senior_owed_since == was.senior_owed_since
+    })
+    and if was.agent == line or (was.senior == line and was.left.has(was.desk)) {
+      now.agent is none
+    } else {
+      now.agent == was.agent and now.owed_since == was.owed_since
+    }
+}
+
 // The call is where it was, but may have gained staff who were ready.
 spec fn only_adds_staff(before: Switchboard, after: Switchboard, caller: CallerId) -> Bool {
   changes_one_call(before, after, caller)
