@@ -303,6 +303,7 @@ pub fn run_office(helpline: Helpline) {
       :move(from, to) => move_queue(from, to)
     }
 
+    // This reply doesn't go through `send`, so it has to meet that rule here.
     prove not reply.quotes_a_call()
     Frozen.of(reply.encode())
   })
