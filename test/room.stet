@@ -125,6 +125,33 @@ fn hold_off(port: net.Port, flood: Flood) {
   }
 }
 
+// Pours blank lines into the menu, and throws the refusals away.
+fn chatter(port: net.Port) {
+  socket = net.connect("127.0.0.1", port) catch e { panic("a caller could not connect: {e}") }
+  _ = Net.write(socket, "CALL\n")
+  tasks.cancel_when(
+    () => while Net.write(socket, "\n".repeat(4_096)) is :sent {},
+    () => {
+      var refusals = List<u8>()
+      while Net.read(socket, edit refusals, 1 << 16) is :ok(_) { refusals.clear() }
+    },
+  )
+}
+
+// Callers who keep the relay's core busy don't make the staff wait in line behind them.
+fn sign_in_past_chatter(port: net.Port) {
+  tasks.cancel_when(
+    () => for _ in 0..5 {
+      _ = tasks.sleep(500ms)
+      began = Clock.monotonic()
+      _ann = log_in(port, "ann", "housing")
+      took = Clock.monotonic() - began
+      if took > 10s { panic("signing in took {took}") }
+    },
+    () => tasks.each_index(300, _ => chatter(port)),
+  )
+}
+
 fn main() {
   few_files = exec.ResourceLimit { resource: :files, soft: 1_024, hard: 1_024 }
   large = Setup { ..helpline_with("large", 200), variables: [], limits: [few_files] }
@@ -142,6 +169,7 @@ fn main() {
     if fill(port).0.size != 63 { panic("room was kept for staff who can't sign in") }
   })
 
+  with_relay(Setup { ..helpline_with("chatter", 1), variables: [] }, sign_in_past_chatter)
   _ = tasks.map(Flood.all, flood => {
     setup = Setup { ..helpline_with(flood.name, 1), port_offset: Int(flood) }
     with_relay(setup, port => hold_off(port, flood))
