@@ -96,6 +96,15 @@ In a `TOPIC` line, `menu` is the desk that the menu names, `first` is where call
 
 A move isn't counted in `transfers`, and only adds a desk to `left` if one of its agents had joined the call. It takes back a standing `CONFIRM`, with no `WITHDRAWN`. A caller who is moved to a desk that they've left gets a senior first. A desk that resolves a moved call is only covering for another, so the call is in the report but changes no route, unless it has been transferred since.
 
+The parts of a command can be separated by any number of spaces, but `SAY` passes on all but the first. Words can hold the marks that keyboards add to right-to-left text (U+200E, U+200F and U+061C), but no other direction mark and no control character.
+
+## What may surprise you
+- **A call that needs a senior first can't be moved.** It stays at its desk until a senior joins, even if it was a move that sent it there.
+- **A caller keeps their place however often they're cut off.** So one who closes and resumes whenever an agent joins stays first in the queue, and can hold up a desk.
+- **A learned desk outlasts a menu edit, unless the choice is renamed.** After you point a choice at another desk, its calls go to the learned one until the evidence changes. Give the choice a new `name` to start it afresh.
+- **Counts don't follow a renamed desk.** Its earlier calls stay under the old name, and so count as `misled`.
+- **A senior can leave a waiting call by signing in again.** `AWAY` is refused while they're on it. The caller keeps their place, and waits for another senior if they need one.
+
 ## What's proved
 **Calls and queues,** after any series of commands, lost connections and silences:
 - A caller never has an agent at a desk that they've left unless a senior is on the call too, and no desk that they've left is forgotten. They only wait for a senior at such a desk. Their agent and senior are signed in at those posts, and are on no other call.
