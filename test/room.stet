@@ -3,7 +3,7 @@ import exec
 import net
 import sockets { Sockets }
 import tasks
-import ./harness { Client, Setup, connect, log_in, small_memory, with_relay }
+import ./harness { Client, Setup, connect, log_in, small_memory, token_of, with_relay }
 
 const sample: [u8] = embed "../helpline.json"
 
@@ -152,6 +152,20 @@ fn sign_in_past_chatter(port: net.Port) {
   )
 }
 
+// A connection that's cut gives up its slot at once, however many commands it has sent ahead.
+fn sign_in_past_busy_manager(port: net.Port) {
+  _crowd = fill(port)
+  for _ in 0..5 {
+    _windows = List.filled_by(100, _ => {
+      meg = connect(port)
+      _ = Net.write(meg.socket, "LOGIN {token_of("meg")}\n{"REPORT\n".repeat(2_000)}")
+      meg
+    })
+
+    _ann = log_in(port, "ann", "housing")
+  }
+}
+
 fn main() {
   few_files = exec.ResourceLimit { resource: :files, soft: 1_024, hard: 1_024 }
   large = Setup { ..helpline_with("large", 200), variables: [], limits: [few_files] }
@@ -170,6 +184,7 @@ fn main() {
   })
 
   with_relay(Setup { ..helpline_with("chatter", 1), variables: [] }, sign_in_past_chatter)
+  with_relay(helpline_with("windows", 1), sign_in_past_busy_manager)
   _ = tasks.map(Flood.all, flood => {
     setup = Setup { ..helpline_with(flood.name, 1), port_offset: Int(flood) }
     with_relay(setup, port => hold_off(port, flood))
