@@ -276,7 +276,9 @@ pub shared port Office = Mailbox<ManagerCommand, Frozen<Text>>
 fn serve_manager(edit connection: Connection, name: Name) {
   Lobby.place_staff(connection.socket.key(), name)
   send(edit connection, :welcome(name, "manager"))
-  loop {
+
+  // If the lobby has cut this connection, a newcomer is waiting for its slot.
+  while Net.is_open(connection.socket) {
     match protocol.parse_manager_command(next_request(edit connection)) {
       some(command) => connection.send(ask_office(command))
       none => send(edit connection, :refused(:bad_command))
