@@ -1,7 +1,7 @@
 # Notes
 
 ## Open questions
-None.
+- Should transfers have a limit, now that a connection's memory has one again? For now they don't. A call's `left=` would outgrow 16 MB after some hundreds of thousands, and whoever then acted on the call would be cut off.
 
 ## Rules that must always hold
 1. I'm never sent back alone to a desk that I've already left. A senior is with me.
