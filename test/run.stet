@@ -253,7 +253,7 @@ fn move_long_conversations(port: net.Port) {
   }
 }
 
-// A menu with a name of this size is more than a connection may hold.
+// A menu's label or a topic's name of this size is more than a connection may hold.
 const huge_size = 40 << 20
 
 // Whoever needs the huge menu is cut off and harms nobody else, unless they're a manager.
@@ -288,8 +288,9 @@ fn main() {
     move_long_conversations,
   )
 
-  with_huge_topic = helpline.replace("rent", "x".repeat(huge_size))
-  with_relay(Setup { ..usual, name: "capped", helpline: with_huge_topic }, cap_all_but_managers)
+  huge = "x".repeat(huge_size)
+  with_huge_menu = helpline.replace("rent", huge).replace("Rent", huge)
+  with_relay(Setup { ..usual, name: "capped", helpline: with_huge_menu }, cap_all_but_managers)
 
   limits = `"seconds_to_answer": 1, "seconds_to_return": 1, "menu"`
   with_relay(
