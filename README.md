@@ -14,6 +14,8 @@ A caller answers a menu, and is connected to an agent. Each transfer takes along
 
 It holds up to 10,000 callers, counting those in the menu and held calls. Those take about 170 MB, or 1.7 GB if every caller says as much as they may. A connection that needs more than 16 MB is cut off, but a manager's commands aren't limited, so a move can be of any size.
 
+A line can have 4,096 bytes. On one call, the caller and the staff can each say 128 KiB, counting 96 bytes extra for each line. More is refused, and nothing is forgotten. Transfers have no limit, but very many on one call slow the relay down, and some hundreds of thousands are estimated to outgrow a connection's memory.
+
 It takes fewer if memory or open files are short. A connection needs 768 KiB of the memory limit (`STET_MEMORY`, or the container's), and 1,024 open files allow 704. Callers get three quarters of the connections at most, and always leave one for each member of staff who has a token, and 12 to spare. So with 1,024 files and 207 staff, it takes 485 callers. If there's no room for even one, it exits with code 2, and says so.
 
 The relay doesn't encrypt, so put it behind a TLS tunnel on any network that you don't trust. Run the tunnel on the same machine or a private network, since a nearly full relay limits each public address.
@@ -22,7 +24,7 @@ The relay doesn't encrypt, so put it behind a TLS tunnel on any network that you
 When connections run out, a newcomer takes the room of one that has been refused or replaced, or has finished, or else of one that hasn't sent its first line. So a flood doesn't turn away the staff or a right code, and cuts off no caller, agent or senior. These are its limits:
 - **A flood that sends no first line** looks just like staff who have yet to send `LOGIN`. A first line then has to arrive before the flood has used up the free connections, which takes only five more on a full relay. A program that sends it as it connects gets in, but someone who types it may get `BYE busy`.
 - **A flood that uses all of a core, or of the network,** delays the staff, and the system may drop their connections before the relay sees them. Hold that off with a firewall.
-- **One client can take all the callers' places,** and new callers then get `BYE busy`.
+- **One client can take all the callers' places,** since behind a tunnel every caller has the same address. New callers then get `BYE busy`.
 - **A manager who is signed in twice** may lose the earlier connection.
 - **While the disk hangs,** an agent's connection that has sent `DROP` can't make way, so a dozen of those can use up the spare ones.
 
