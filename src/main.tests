@@ -2,7 +2,7 @@
 import tasks
 import server/scenarios {
   checkpoint, close, power_loss, send_sigterm, set_disk_fault, start, wait, write_bytes,
-  write_bytes_until,
+  write_bytes_until, write_file,
 }
 import ./samples { code_advice, helpline_file }
 
@@ -369,6 +369,25 @@ test "a joint call that loses its senior doesn't go on without one" {
     close("sam")
     expect receive("kim") == "LEFT sam@senior\nLEFT ann@housing\nWAIT senior\n"
     expect send("ann", "READY") == "END senior_lost\nOK\n"
+  })
+}
+
+test "a senior can leave a waiting call by signing in again, and it then needs no other" {
+  with_relay(() => {
+    bring_kim_back_to_sam()
+    expect send("sam", "TRANSFER appeals") == "MOVED appeals\nWAIT appeals\n"
+    expect send("sam", "AWAY") == "ERR on_a_call\n"
+    _ = receive("kim")
+
+    expect send("laptop", "LOGIN {token_of("sam")}") == "WELCOME sam senior\n"
+    expect receive("sam") == "BYE replaced\n"
+    expect receive("kim") == "LEFT sam@senior\nWAIT appeals\n"
+    expect send("laptop", "READY") == "OK\n"
+
+    _ = log_in("abe")
+    expect send("abe", "READY").lines()[1].ends_with(" left=housing,payments,housing")
+    expect receive("kim") == "JOINED abe@appeals\n"
+    expect receive("laptop") == ""
   })
 }
 
@@ -754,6 +773,25 @@ test "a caller who is cut off comes back to their place, their waiting time and 
     _ = log_in("hal")
     expect send("hal", "READY") == "OK\nCALL rent/late desk=housing waited=3\n{history}"
     expect receive("max") == ""
+  })
+}
+
+test "a caller stays first in the queue, however often they're cut off" {
+  with_relay(() => {
+    empty_report = as_manager("REPORT")
+    for caller in ["kim", "lee"] { expect dial(caller) == "WAIT housing\n" }
+    _ = log_in("ann")
+    for _ in 0..3 {
+      _ = send("ann", "READY")
+      expect receive("kim") == "JOINED ann@housing\n"
+      close("kim")
+      expect receive("ann") == "END caller_lost\n"
+      expect resume("kim", "kim") == "{resumed_at_housing}WAIT housing\n"
+    }
+
+    expect receive("lee") == ""
+    expect as_manager("REPORT") == empty_report
+    expect late_rent_counts() == nothing_counted
   })
 }
 
@@ -1183,6 +1221,49 @@ test "enough resolved calls change their own topic's first desk, even after a po
   })
 }
 
+fn restart_with(file: [u8]) {
+  send_sigterm()
+  write_file("helpline.json", file)
+  start([])
+}
+
+fn resolve_two_calls_about_bank() {
+  _ = log_in("bob")
+  for caller in ["kim", "lee"] {
+    dial_about_bank(caller)
+    resolve_next_call("bob", caller)
+  }
+}
+
+test "a learned desk outlasts an edit to the menu, unless the choice is renamed" {
+  file = helpline_file.replace(`"menu"`, `"calls_to_reroute": 2, "menu"`)
+  with_helpline(file, () => {
+    resolve_two_calls_about_bank()
+    repointed = file.replace(`"desk": "payments"`, `"desk": "appeals"`)
+    restart_with(repointed)
+    dial_about_bank("max")
+    expect counts_of("bank")
+      .starts_with("menu=appeals first=payments best=payments resolved=2 misled=2 ")
+
+    restart_with(repointed.replace(`"bank"`, `"account"`))
+    _ = send("ned", "CALL")
+    expect finish_menu("ned", "PRESS 3") == "WAIT appeals\n"
+    expect counts_of("account").starts_with("menu=appeals first=appeals resolved=0 ")
+  })
+}
+
+test "calls follow a renamed desk, but its counts don't" {
+  file = helpline_file.replace(`"menu"`, `"calls_to_reroute": 2, "menu"`)
+  with_helpline(file, () => {
+    resolve_two_calls_about_bank()
+    restart_with(file.replace("payments", "finance"))
+    _ = send("max", "CALL")
+    expect finish_menu("max", "PRESS 3") == "WAIT finance\n"
+    expect counts_of("bank")
+      .starts_with("menu=finance first=finance best=payments resolved=2 misled=2 ")
+  })
+}
+
 test "a held call keeps its desk, whatever is learned meanwhile" {
   with_relay(() => {
     for agent in ["ann", "bob"] { _ = log_in(agent) }
@@ -1364,6 +1445,24 @@ test "only managers see reports, and they don't take calls" {
 
     expect send("stranger", "REPORT") == "BYE bad_greeting\n"
     expect send("meg", "READY") == "ERR bad_command\n"
+  })
+}
+
+test "a manager can use two connections at once, and go on after a line that's too long" {
+  with_relay(() => {
+    windows = ["first", "second"]
+    for window in windows {
+      expect send(window, "LOGIN {token_of("meg")}") == "WELCOME meg manager\n"
+    }
+
+    for window in windows {
+      reply = send(window, "QUEUES")
+      expect reply.starts_with("QUEUES 5\n") and reply.count("\nQUEUE ") == 5
+    }
+
+    expect send("first", "x".repeat(5_000)) == "ERR too_long\n"
+    report = send("first", "REPORT")
+    expect report.starts_with("REPORT 5\n") and report.count("\nTOPIC ") == 5
   })
 }
 
@@ -1604,6 +1703,22 @@ test "a moved call is evidence again once it has been transferred" {
     resolve_next_call("bob", "oz")
     expect counts_of("disability/assessment")
       .contains(" first=payments best=appeals resolved=5 misled=5 transfers=2 ")
+  })
+}
+
+test "a call that's moved away and back is no evidence, though it was transferred there first" {
+  with_relay(() => {
+    for agent in ["ann", "bob"] { _ = log_in(agent) }
+    for caller in ["kim", "lee"] {
+      _ = dial(caller)
+      _ = send("ann", "READY\nTRANSFER payments")
+    }
+
+    expect as_manager("MOVE payments appeals\nMOVE appeals payments") == "OK moved=2\nOK moved=2\n"
+    for caller in ["kim", "lee"] { resolve_next_call("bob", caller) }
+    expect late_rent_counts()
+      .starts_with("first=housing best=payments resolved=2 misled=2 transfers=2 circles=0 ")
+    expect dial("max") == "WAIT housing\n"
   })
 }
 
