@@ -33,10 +33,19 @@ fn with_helpline(file: [u8], scenario: fn()) {
   scenarios.run(main, settings: relay_settings(), files: [("helpline.json", file)], scenario)
 }
 
-// In these tests, two resolved calls are enough to change a route.
-fn with_relay(scenario: fn()) {
-  with_helpline(helpline_file.replace(`"menu"`, `"calls_to_reroute": 2, "menu"`), scenario)
+type Setting = calls_to_reroute | seconds_to_answer | seconds_to_return
+
+// Returns the sample helpline's file, with this JSON for one of the settings that it leaves out.
+fn file_with(setting: Setting, value: Str) -> List<u8> {
+  helpline_file.replace(`"menu"`, "\"{setting.name}\": {value}, \"menu\"")
 }
+
+fn with_setting(setting: Setting, value: Int, scenario: fn()) {
+  with_helpline(file_with(setting, "{value}"), scenario)
+}
+
+// Most scenes use this relay, where two resolved calls are enough to change a route.
+fn with_relay(scenario: fn()) { with_setting(:calls_to_reroute, 2, scenario) }
 
 // Sends a line on the named connection, which stays open, and returns what arrives.
 fn send(client: Str, line: Str) -> Text { write_bytes(client, "{line}\n", 1s).bytes().utf8_lossy() }
@@ -55,10 +64,17 @@ fn finish_menu(caller: Str, answer: Str) -> Text {
   rest else panic("no advice came")
 }
 
-// Calls about late rent money, and returns what arrives after the code.
-fn dial(caller: Str) -> Text {
-  _ = send(caller, "CALL\nPRESS 1")
-  finish_menu(caller, "PRESS 2")
+// What a caller can call about, and the lines that take them through the sample's menu.
+table Subject | first_lines: Str | last_answer: Str {
+  late_rent   | "CALL\nPRESS 1"  | "PRESS 2"
+  assessment  | "CALL\nPRESS 2"  | "PRESS 1"
+  bank        | "CALL"           | "PRESS 3"
+}
+
+// Goes through the menu, and returns what arrives after the code.
+fn dial(caller: Str, subject: Subject) -> Text {
+  _ = send(caller, subject.first_lines)
+  finish_menu(caller, subject.last_answer)
 }
 
 fn log_in(name: Str) -> Text { send(name, "LOGIN {token_of(name)}") }
@@ -107,7 +123,7 @@ test "a slip in the menu or in a queue doesn't end the call" {
 test "silence ends a call in the menu, but not in a queue" {
   with_relay(() => {
     _ = send("lee", "CALL")
-    expect dial("kim") == "WAIT housing\n"
+    expect dial("kim", :late_rent) == "WAIT housing\n"
     wait(1h)
     expect receive("lee") == "BYE idle\n"
     expect not is_closed("kim")
@@ -131,7 +147,7 @@ test "only the staff can sign in, and a caller can't use their commands" {
     expect log_in("zoe") == "BYE denied\n"
     expect log_in("ann") == "WELCOME ann housing\n"
     expect log_in("sam") == "WELCOME sam senior\n"
-    _ = dial("kim")
+    _ = dial("kim", :late_rent)
     expect send("kim", "READY") == "ERR bad_command\n"
   })
 }
@@ -140,7 +156,7 @@ test "an agent gets their own desk's callers, one at a time, in order" {
   with_relay(() => {
     log_in_ready(["bob", "sam"])
     _ = log_in("ann")
-    for caller in ["kim", "lee"] { expect dial(caller) == "WAIT housing\n" }
+    for caller in ["kim", "lee"] { expect dial(caller, :late_rent) == "WAIT housing\n" }
     wait(30s)
     expect send("ann", "READY") == "OK\nCALL rent/late desk=housing waited=30\n"
     expect receive("kim") == "JOINED ann@housing\n"
@@ -158,9 +174,9 @@ test "a call goes to the agent who has been ready longest, and not to one who is
   with_relay(() => {
     log_in_ready(["ann", "hal"])
     expect send("ann", "AWAY\nREADY") == "OK\nOK\n"
-    expect dial("kim") == "JOINED hal@housing\n"
+    expect dial("kim", :late_rent) == "JOINED hal@housing\n"
     _ = send("ann", "AWAY")
-    expect dial("lee") == "WAIT housing\n"
+    expect dial("lee", :late_rent) == "WAIT housing\n"
   })
 }
 
@@ -168,14 +184,14 @@ test "saying READY again doesn't cost an agent their turn" {
   with_relay(() => {
     log_in_ready(["ann", "hal"])
     expect send("ann", "READY") == "OK\n"
-    expect dial("kim") == "JOINED ann@housing\n"
+    expect dial("kim", :late_rent) == "JOINED ann@housing\n"
   })
 }
 
 test "a caller whose agent is cut off is next in the queue" {
   with_relay(() => {
     log_in_ready(["ann"])
-    for caller in ["kim", "lee"] { _ = dial(caller) }
+    for caller in ["kim", "lee"] { _ = dial(caller, :late_rent) }
     close("ann")
     expect receive("kim") == "LEFT ann@housing\nWAIT housing\n"
     _ = log_in("hal")
@@ -189,14 +205,14 @@ test "signing in again ends the earlier connection" {
     log_in_ready(["ann"])
     expect send("laptop", "LOGIN {token_of("ann")}") == "WELCOME ann housing\n"
     expect receive("ann") == "BYE replaced\n"
-    expect dial("kim") == "WAIT housing\n"
+    expect dial("kim", :late_rent) == "WAIT housing\n"
   })
 }
 
 test "callers who arrive at once never share an agent" {
   with_relay(() => {
     log_in_ready(["ann", "hal"])
-    replies = simulate(only: [], () => tasks.map_index(3, i => dial("caller-{i}")))
+    replies = simulate(only: [], () => tasks.map_index(3, i => dial("caller-{i}", :late_rent)))
     expect replies.sorted() == ["JOINED ann@housing\n", "JOINED hal@housing\n", "WAIT housing\n"]
   })
 }
@@ -206,7 +222,7 @@ test "callers who arrive at once never share an agent" {
 test "a caller and their agent hear each other, and nobody else does" {
   with_relay(() => {
     log_in_ready(["ann", "hal", "sam"])
-    for caller in ["kim", "lee"] { _ = dial(caller) }
+    for caller in ["kim", "lee"] { _ = dial(caller, :late_rent) }
     for agent in ["ann", "hal"] { _ = receive(agent) }
 
     expect send("kim", "SAY Where's my £90?") == "OK\n"
@@ -220,7 +236,7 @@ test "a caller and their agent hear each other, and nobody else does" {
 test "what was said, even in the queue, reaches the next agent and not the next caller" {
   with_relay(() => {
     for agent in ["ann", "hal"] { _ = log_in(agent) }
-    for caller in ["kim", "lee"] { _ = dial(caller) }
+    for caller in ["kim", "lee"] { _ = dial(caller, :late_rent) }
     _ = send("kim", "SAY My number is 42.")
     _ = send("ann", "READY\nSAY Thanks.")
     close("ann")
@@ -236,7 +252,7 @@ test "what was said, even in the queue, reaches the next agent and not the next 
 
 test "words that could pass for another line, or drive a terminal, are refused" {
   with_relay(() => {
-    _ = dial("kim")
+    _ = dial("kim", :late_rent)
     for words in ["", "a\rEND hung_up", "a\u{2028}b", "\u{1b}[2J"] {
       expect send("kim", "SAY {words}") == "ERR bad_command\n"
     }
@@ -245,7 +261,7 @@ test "words that could pass for another line, or drive a terminal, are refused" 
 
 test "a caller who has said too much can still be answered" {
   with_relay(() => {
-    _ = dial("kim")
+    _ = dial("kim", :late_rent)
     for _ in 0..32 { expect send("kim", "SAY {"x".repeat(4_000)}") == "OK\n" }
     expect send("kim", "SAY x") == "ERR conversation_full\n"
 
@@ -272,7 +288,7 @@ test "two spaces after a command's first word are as good as one" {
 
 test "Hebrew with a right-to-left mark is passed on as it was typed" {
   with_relay(() => {
-    dial_about_bank("kim")
+    expect dial("kim", :bank) == "WAIT payments\n"
     expect send("kim", "SAY שלום\u{200f}") == "OK\n"
     _ = log_in("bob")
     expect send("bob", "READY").ends_with("\nHISTORY caller שלום\u{200f}\n")
@@ -288,7 +304,7 @@ test "Hebrew with a right-to-left mark is passed on as it was typed" {
 // Takes Kim from Ann at housing to Bob at payments, and leaves Ann ready for another call.
 fn bring_kim_to_bob() {
   log_in_ready(["ann", "bob"])
-  _ = dial("kim")
+  _ = dial("kim", :late_rent)
   _ = send("kim", "SAY It's late.")
   _ = send("ann", "TRANSFER payments\nREADY")
   expect receive("kim") == "MOVED payments\nJOINED bob@payments\n"
@@ -301,7 +317,7 @@ test "a transferred caller keeps their waiting time, between earlier and later c
     log_in_ready(["ann"])
     _ = log_in("bob")
     _ = send("early", "CALL\nPRESS 3")
-    _ = dial("kim")
+    _ = dial("kim", :late_rent)
     _ = send("late", "CALL\nPRESS 3")
     wait(90s)
     _ = send("ann", "TRANSFER payments")
@@ -417,7 +433,7 @@ test "a transfer takes back the question" {
 
 // Kim calls, and Ann takes the call.
 fn bring_kim_to_ann() {
-  _ = dial("kim")
+  _ = dial("kim", :late_rent)
   _ = log_in("ann")
   expect send("ann", "READY") == "OK\nCALL rent/late desk=housing waited=0\n"
   expect receive("kim") == "JOINED ann@housing\n"
@@ -540,10 +556,6 @@ test "a caller whose agent has walked away gets the next one" {
   })
 }
 
-fn file_with_limit(seconds: Str) -> List<u8> {
-  helpline_file.replace(`"menu"`, "\"seconds_to_answer\": {seconds}, \"menu\"")
-}
-
 // Checks that Ann is taken off her call from four to six seconds after this point.
 fn expect_no_answer(since: scenarios.Checkpoint) {
   heard = write_bytes_until("ann", "", 10s, reply => reply.bytes().contains("END "))
@@ -552,8 +564,8 @@ fn expect_no_answer(since: scenarios.Checkpoint) {
 }
 
 test "a caller who gets no answer keeps their place and their words, and nothing is counted" {
-  with_helpline(file_with_limit("4"), () => {
-    for caller in ["kim", "lee"] { _ = dial(caller) }
+  with_setting(:seconds_to_answer, 4, () => {
+    for caller in ["kim", "lee"] { _ = dial(caller, :late_rent) }
     for agent in ["ann", "hal"] { _ = log_in(agent) }
     joined = checkpoint()
     _ = send("ann", "READY")
@@ -572,7 +584,7 @@ test "a caller who gets no answer keeps their place and their words, and nothing
 }
 
 test "an agent who has answered may wait for their caller" {
-  with_helpline(file_with_limit("4"), () => {
+  with_setting(:seconds_to_answer, 4, () => {
     bring_kim_to_ann()
     _ = send("ann", "SAY Please find your letter.")
     _ = receive("kim")
@@ -586,7 +598,7 @@ test "an agent who has answered may wait for their caller" {
 }
 
 test "a senior can answer for the agent, and stays when the agent is taken off" {
-  with_helpline(file_with_limit("4"), () => {
+  with_setting(:seconds_to_answer, 4, () => {
     bring_kim_back_to_sam()
     _ = send("ann", "READY")
     _ = send("sam", "SAY Hello.")
@@ -604,8 +616,8 @@ test "a senior can answer for the agent, and stays when the agent is taken off" 
 
 test "an agent who isn't reading, or is partway through a line, is taken off on time" {
   (unread_lines, unfinished) = each((32, ""), (0, "SAY One mo"))
-  with_helpline(file_with_limit("4"), () => {
-    _ = dial("kim")
+  with_setting(:seconds_to_answer, 4, () => {
+    _ = dial("kim", :late_rent)
     for _ in 0..unread_lines { _ = send("kim", "SAY {"x".repeat(4_000)}") }
     log_in_ready(["bob"])
     _ = write_bytes("bob", unfinished, 1s)
@@ -620,8 +632,8 @@ test "an agent who isn't reading, or is partway through a line, is taken off on 
 }
 
 test "when an answer crosses the limit, both sides agree on which came first" {
-  with_helpline(file_with_limit("4"), () => {
-    _ = dial("kim")
+  with_setting(:seconds_to_answer, 4, () => {
+    _ = dial("kim", :late_rent)
     _ = log_in("ann")
     joined = checkpoint()
     _ = send("ann", "READY")
@@ -637,30 +649,32 @@ test "when an answer crosses the limit, both sides agree on which came first" {
 }
 
 // What can be sent on a joint call, without ending anyone's part in it.
-table Move        | client: Str | line: Str {
-  caller_says     | "kim"       | "SAY Hello?"
-  caller_says_no  | "kim"       | "NO"
-  caller_slips    | "kim"       | "PRESS 1"
-  agent_says      | "ann"       | "SAY One moment."
-  agent_resolves  | "ann"       | "RESOLVE"
-  agent_is_ready  | "ann"       | "READY"
-  agent_slips     | "ann"       | "TRANSFER housing"
-  senior_says     | "sam"       | "SAY One moment."
-  senior_resolves | "sam"       | "RESOLVE"
+table JointCallStep | client: Str | line: Str {
+  caller_says       | "kim"       | "SAY Hello?"
+  caller_says_no    | "kim"       | "NO"
+  caller_slips      | "kim"       | "PRESS 1"
+  agent_says        | "ann"       | "SAY One moment."
+  agent_resolves    | "ann"       | "RESOLVE"
+  agent_is_ready    | "ann"       | "READY"
+  agent_slips       | "ann"       | "TRANSFER housing"
+  senior_says       | "sam"       | "SAY One moment."
+  senior_resolves   | "sam"       | "RESOLVE"
 }
 
-test "an agent is taken off just when they've owed an answer for five minutes" (moves: [Move; 12]) {
+test "an agent is taken off just when they've owed an answer for five minutes" (
+  steps: [JointCallStep; 12],
+) {
   with_relay(() => {
     bring_kim_back_to_sam()
     _ = send("sam", "SAY I'll stay with you.")
     var is_on_call = false
     var due_at: Int? = none
-    for move in [Move.agent_is_ready] + moves[..] {
+    for step in [JointCallStep.agent_is_ready] + steps[..] {
       sent_at = checkpoint().at
-      is_accepted = not send(move.client, move.line).contains("ERR ")
+      is_accepted = not send(step.client, step.line).contains("ERR ")
       if is_accepted {
-        if move is :agent_is_ready { is_on_call = true }
-        if move.client != "kim" and move is not :agent_is_ready {
+        if step is :agent_is_ready { is_on_call = true }
+        if step.client != "kim" and step is not :agent_is_ready {
           due_at = none
         } else if is_on_call and due_at is none {
           due_at = sent_at + 300_000
@@ -683,7 +697,7 @@ test "an agent is taken off just when they've owed an answer for five minutes" (
 // ## Seniors who don't answer
 
 test "a senior who has walked away is replaced, and one who has spoken stays" {
-  with_helpline(file_with_limit("2"), () => {
+  with_setting(:seconds_to_answer, 2, () => {
     bring_kim_to_bob()
     _ = send("ann", "AWAY")
     _ = send("bob", "TRANSFER housing")
@@ -710,7 +724,7 @@ test "a senior who has walked away is replaced, and one who has spoken stays" {
 }
 
 test "a silent senior is taken off on time, however the others pass the call on" {
-  with_helpline(file_with_limit("4"), () => {
+  with_setting(:seconds_to_answer, 4, () => {
     bring_kim_back_to_sam()
     _ = send("ann", "READY\nRESOLVE\nTRANSFER disability")
     expect as_manager("MOVE disability appeals") == "OK moved=1\n"
@@ -727,7 +741,7 @@ test "a silent senior is taken off on time, however the others pass the call on"
 }
 
 test "when a senior's answer crosses the limit, everyone agrees on which came first" {
-  with_helpline(file_with_limit("4"), () => {
+  with_setting(:seconds_to_answer, 4, () => {
     bring_kim_to_bob()
     _ = send("bob", "TRANSFER housing")
     _ = log_in("sam")
@@ -758,7 +772,7 @@ test "a caller who is cut off comes back to their place, their waiting time and 
   with_relay(() => {
     bring_kim_to_ann()
     _ = send("kim", "SAY My rent money is late.")
-    for caller in ["lee", "max"] { expect dial(caller) == "WAIT housing\n" }
+    for caller in ["lee", "max"] { expect dial(caller, :late_rent) == "WAIT housing\n" }
     _ = receive("ann")
     close("kim")
     expect receive("ann") == "END caller_lost\n"
@@ -779,7 +793,7 @@ test "a caller who is cut off comes back to their place, their waiting time and 
 test "a caller stays first in the queue, however often they're cut off" {
   with_relay(() => {
     empty_report = as_manager("REPORT")
-    for caller in ["kim", "lee"] { expect dial(caller) == "WAIT housing\n" }
+    for caller in ["kim", "lee"] { expect dial(caller, :late_rent) == "WAIT housing\n" }
     _ = log_in("ann")
     for _ in 0..3 {
       _ = send("ann", "READY")
@@ -854,8 +868,8 @@ test "a caller who comes back replaces their connection, and the staff don't not
 }
 
 test "replacing a connection gives the agent no more time to answer" {
-  with_helpline(file_with_limit("4"), () => {
-    _ = dial("kim")
+  with_setting(:seconds_to_answer, 4, () => {
+    _ = dial("kim", :late_rent)
     _ = log_in("ann")
     joined = checkpoint()
     _ = send("ann", "READY")
@@ -918,12 +932,8 @@ test "when a yes crosses a new connection, it only counts if it came first" {
 
 // ## Not coming back
 
-fn file_with_return(seconds: Str) -> List<u8> {
-  helpline_file.replace(`"menu"`, "\"seconds_to_return\": {seconds}, \"menu\"")
-}
-
 test "each loss starts the time from zero, and the call is only counted when that runs out" {
-  with_helpline(file_with_return("4"), () => {
+  with_setting(:seconds_to_return, 4, () => {
     for agent in ["ann", "bob"] { _ = log_in(agent) }
     bring_to_confirmation("kim")
     close("kim")
@@ -943,9 +953,14 @@ test "each loss starts the time from zero, and the call is only counted when tha
 
 test "a call is held for half an hour, unless the file gives from a second to a day" {
   seconds = each(1, 1_800, 86_400)
-  file = if seconds == 1_800 { copy helpline_file } else { file_with_return("{seconds}") }
+  file = if seconds == 1_800 {
+    copy helpline_file
+  } else {
+    file_with(:seconds_to_return, "{seconds}")
+  }
+
   with_helpline(file, () => {
-    for caller in ["kim", "lee"] { _ = dial(caller) }
+    for caller in ["kim", "lee"] { _ = dial(caller, :late_rent) }
     for caller in ["lee", "kim"] { close(caller) }
     wait(Duration.from_seconds(seconds) - 200ms)
     expect resume("kim", "kim") == "{resumed_at_housing}WAIT housing\n"
@@ -956,8 +971,8 @@ test "a call is held for half an hour, unless the file gives from a second to a 
 }
 
 test "when a code crosses the limit, the call either goes on or is counted" {
-  with_helpline(file_with_return("4"), () => {
-    _ = dial("kim")
+  with_setting(:seconds_to_return, 4, () => {
+    _ = dial("kim", :late_rent)
     lost = checkpoint()
     close("kim")
     wait(Duration.from_ms(lost.at + each(3_999..=4_001) - checkpoint().at))
@@ -971,10 +986,10 @@ test "when a code crosses the limit, the call either goes on or is counted" {
 }
 
 test "held calls end on time while the disk hangs, and each is counted" {
-  with_helpline(file_with_return("4"), () => {
+  with_setting(:seconds_to_return, 4, () => {
     set_disk_fault(:slow(40s))
     for caller in ["kim", "lee", "max"] {
-      _ = dial(caller)
+      _ = dial(caller, :late_rent)
       close(caller)
     }
 
@@ -988,17 +1003,17 @@ test "held calls end on time while the disk hangs, and each is counted" {
 
 test "nobody comes back after a hang-up, a drop or a restart" {
   with_relay(() => {
-    _ = dial("kim")
+    _ = dial("kim", :late_rent)
     expect send("kim", "HANGUP") == "BYE hung_up\n"
     expect late_rent_counts().ends_with(" hang_ups=1 dropped=0")
     log_in_ready(["ann"])
-    _ = dial("lee")
+    _ = dial("lee", :late_rent)
     _ = send("ann", "DROP")
     for caller in ["kim", "lee"] {
       expect resume(caller, "{caller}-again") == "BYE no_such_call\n"
     }
 
-    _ = dial("max")
+    _ = dial("max", :late_rent)
     close("max")
     since = checkpoint()
     send_sigterm()
@@ -1010,8 +1025,8 @@ test "nobody comes back after a hang-up, a drop or a restart" {
 }
 
 test "a shutdown that outlasts the time to return doesn't count the callers that it cut off" {
-  with_helpline(file_with_return("1"), () => {
-    for caller in ["kim", "lee"] { _ = dial(caller) }
+  with_setting(:seconds_to_return, 1, () => {
+    for caller in ["kim", "lee"] { _ = dial(caller, :late_rent) }
     _ = write_bytes("lee", "SAY Hold o", 1s)
     since = checkpoint()
     send_sigterm()
@@ -1025,7 +1040,7 @@ test "a shutdown that outlasts the time to return doesn't count the callers that
 
 // Only this many connections fit, and payments has the temps as well as Bob.
 fn with_connections(count: Int, temps: [Text], scenario: fn()) {
-  file = file_with_return("4").replace("bob", (["bob"] + temps).join(`", "`))
+  file = file_with(:seconds_to_return, "4").replace("bob", (["bob"] + temps).join(`", "`))
   scenarios.run(
     () => {
       run_relay(listener.Options { ..talk.options, max_connections: count }) catch e {
@@ -1086,7 +1101,7 @@ test "however many are calling, all of the staff can sign in twice, and every ca
 
 test "a held call has a place until it has been counted" {
   with_three_places(() => {
-    for caller in ["kim", "lee", "max"] { _ = dial(caller) }
+    for caller in ["kim", "lee", "max"] { _ = dial(caller, :late_rent) }
     set_disk_fault(:slow(40s))
     close("kim")
     expect send("ned", "CALL") == "BYE busy\n"
@@ -1094,7 +1109,7 @@ test "a held call has a place until it has been counted" {
     expect send("oz", "CALL") == "BYE busy\n"
     wait(3m)
     set_disk_fault(:ok)
-    expect dial("pat") == "WAIT housing\n"
+    expect dial("pat", :late_rent) == "WAIT housing\n"
   })
 }
 
@@ -1102,13 +1117,13 @@ test "a replaced connection that isn't reading is cut off, but only if the relay
   is_full = each(false, true)
   with_three_places(() => {
     log_in_ready(["ann"])
-    _ = dial("kim")
-    if is_full { _ = dial("lee") }
+    _ = dial("kim", :late_rent)
+    if is_full { _ = dial("lee", :late_rent) }
     for _ in 0..32 { _ = send("ann", "SAY {"x".repeat(4_000)}") }
     expect resume("kim", "phone").count("HISTORY") == 32
     wait(2s)
     expect receive("kim").ends_with("BYE replaced\n") == not is_full
-    expect dial("max") == "WAIT housing\n"
+    expect dial("max", :late_rent) == "WAIT housing\n"
     expect receive("ann") == ""
   })
 }
@@ -1134,7 +1149,7 @@ table Opening | bytes: Text {
 // connection can hold unread.
 fn with_full_relay(scenario: fn([Text])) {
   with_connections(4 + sample_staff.size + seats.spare_connections, [], () => {
-    dial_about_bank("kim")
+    expect dial("kim", :bank) == "WAIT payments\n"
     for _ in 0..20 { _ = send("kim", "SAY {"x".repeat(4_000)}") }
     for name in sample_staff[1..] { _ = log_in(name) }
     scenario(fill_with_callers())
@@ -1199,7 +1214,7 @@ test "on a full relay, everyone can connect again at once, and take a moment ove
 
 // Takes a caller through housing to payments, where Bob asks if their question is resolved.
 fn bring_to_confirmation(caller: Str) {
-  _ = dial(caller)
+  _ = dial(caller, :late_rent)
   _ = send("ann", "READY\nTRANSFER payments")
   _ = send("bob", "READY\nRESOLVE")
   expect receive(caller).ends_with(confirm)
@@ -1216,7 +1231,7 @@ test "enough resolved calls change their own topic's first desk, even after a po
     for caller in ["kim", "lee"] { resolve_at_payments(caller) }
     power_loss()
     start([])
-    expect dial("mo") == "WAIT payments\n"
+    expect dial("mo", :late_rent) == "WAIT payments\n"
     expect send("ned", "CALL\nPRESS 1\nPRESS 1").ends_with("WAIT housing\n")
   })
 }
@@ -1230,35 +1245,33 @@ fn restart_with(file: [u8]) {
 fn resolve_two_calls_about_bank() {
   _ = log_in("bob")
   for caller in ["kim", "lee"] {
-    dial_about_bank(caller)
+    expect dial(caller, :bank) == "WAIT payments\n"
     resolve_next_call("bob", caller)
   }
 }
 
 test "a learned desk outlasts an edit to the menu, unless the choice is renamed" {
-  file = helpline_file.replace(`"menu"`, `"calls_to_reroute": 2, "menu"`)
+  file = file_with(:calls_to_reroute, "2")
   with_helpline(file, () => {
     resolve_two_calls_about_bank()
     repointed = file.replace(`"desk": "payments"`, `"desk": "appeals"`)
     restart_with(repointed)
-    dial_about_bank("max")
+    expect dial("max", :bank) == "WAIT payments\n"
     expect counts_of("bank")
       .starts_with("menu=appeals first=payments best=payments resolved=2 misled=2 ")
 
     restart_with(repointed.replace(`"bank"`, `"account"`))
-    _ = send("ned", "CALL")
-    expect finish_menu("ned", "PRESS 3") == "WAIT appeals\n"
+    expect dial("ned", :bank) == "WAIT appeals\n"
     expect counts_of("account").starts_with("menu=appeals first=appeals resolved=0 ")
   })
 }
 
 test "calls follow a renamed desk, but its counts don't" {
-  file = helpline_file.replace(`"menu"`, `"calls_to_reroute": 2, "menu"`)
+  file = file_with(:calls_to_reroute, "2")
   with_helpline(file, () => {
     resolve_two_calls_about_bank()
     restart_with(file.replace("payments", "finance"))
-    _ = send("max", "CALL")
-    expect finish_menu("max", "PRESS 3") == "WAIT finance\n"
+    expect dial("max", :bank) == "WAIT finance\n"
     expect counts_of("bank")
       .starts_with("menu=finance first=finance best=payments resolved=2 misled=2 ")
   })
@@ -1267,10 +1280,10 @@ test "calls follow a renamed desk, but its counts don't" {
 test "a held call keeps its desk, whatever is learned meanwhile" {
   with_relay(() => {
     for agent in ["ann", "bob"] { _ = log_in(agent) }
-    _ = dial("kim")
+    _ = dial("kim", :late_rent)
     close("kim")
     for caller in ["lee", "mo"] { resolve_at_payments(caller) }
-    expect dial("ned") == "WAIT payments\n"
+    expect dial("ned", :late_rent) == "WAIT payments\n"
     expect resume("kim", "kim") == "{resumed_at_housing}WAIT housing\n"
   })
 }
@@ -1279,11 +1292,11 @@ test "by default, the twentieth resolved call changes a route, and no earlier on
   with_helpline(helpline_file, () => {
     for agent in ["ann", "bob"] { _ = log_in(agent) }
     for number in 1..=19 { resolve_at_payments("caller-{number}") }
-    expect dial("kim") == "WAIT housing\n"
+    expect dial("kim", :late_rent) == "WAIT housing\n"
     _ = send("kim", "HANGUP")
 
     resolve_at_payments("caller-20")
-    expect dial("lee") == "WAIT payments\n"
+    expect dial("lee", :late_rent) == "WAIT payments\n"
   })
 }
 
@@ -1296,7 +1309,7 @@ test "a caller who hangs up while being asked isn't evidence" {
     wait(30m)
     bring_to_confirmation("mo")
     expect send("mo", "HANGUP\nYES") == "BYE hung_up\n"
-    expect dial("ned") == "WAIT housing\n"
+    expect dial("ned", :late_rent) == "WAIT housing\n"
   })
 }
 
@@ -1310,7 +1323,7 @@ test "when a yes and a drop cross, both sides and the evidence agree on which ca
     expect [
       ("BYE resolved\n", "END resolved\nERR no_call\n", "WAIT payments\n"),
       ("BYE dropped\n", "END dropped\n", "WAIT housing\n"),
-    ].has((caller, agent, dial("mo")))
+    ].has((caller, agent, dial("mo", :late_rent)))
   })
 }
 
@@ -1321,7 +1334,7 @@ test "calls go on while the disk is full, and learning resumes afterward" {
     for caller in ["kim", "lee"] { resolve_at_payments(caller) }
     set_disk_fault(:ok)
     for caller in ["mo", "ned"] { resolve_at_payments(caller) }
-    expect dial("oz") == "WAIT payments\n"
+    expect dial("oz", :late_rent) == "WAIT payments\n"
   })
 }
 
@@ -1331,7 +1344,7 @@ test "a disk that hangs holds up nobody but whoever ends a call, and loses no co
     set_disk_fault(:slow(40s))
     _ = send("bob", "DROP")
     expect receive("kim") == "BYE dropped\n"
-    expect dial("lee") == "JOINED ann@housing\n"
+    expect dial("lee", :late_rent) == "JOINED ann@housing\n"
     _ = send("lee", "HANGUP")
     close("lee")
     expect receive("ann").ends_with("END hung_up\n")
@@ -1348,7 +1361,7 @@ test "whatever fails while a call is saved, it isn't counted twice" {
     for agent in ["ann", "bob"] { _ = log_in(agent) }
     bring_to_confirmation("kim")
     _ = simulate(() => send("kim", "YES\nYES"))
-    expect dial("lee") == "WAIT housing\n"
+    expect dial("lee", :late_rent) == "WAIT housing\n"
   })
 }
 
@@ -1438,7 +1451,7 @@ test "a manager can see that a caller is waiting for a senior, with none signed 
 test "only managers see reports, and they don't take calls" {
   with_relay(() => {
     for name in ["ann", "sam", "meg"] { _ = log_in(name) }
-    _ = dial("kim")
+    _ = dial("kim", :late_rent)
     for client in ["ann", "sam", "kim"] {
       expect send(client, "REPORT\nQUEUES") == "ERR bad_command\nERR bad_command\n"
     }
@@ -1468,19 +1481,9 @@ test "a manager can use two connections at once, and go on after a line that's t
 
 // ## Moving a queue
 
-fn dial_about_assessment(caller: Str) {
-  _ = send(caller, "CALL\nPRESS 2")
-  expect finish_menu(caller, "PRESS 1") == "WAIT disability\n"
-}
-
-fn dial_about_bank(caller: Str) {
-  _ = send(caller, "CALL")
-  expect finish_menu(caller, "PRESS 3") == "WAIT payments\n"
-}
-
 test "a moved queue is served at once and in order, and later calls go where they did" {
   with_relay(() => {
-    for caller in ["kim", "lee"] { dial_about_assessment(caller) }
+    for caller in ["kim", "lee"] { expect dial(caller, :assessment) == "WAIT disability\n" }
     _ = send("kim", "SAY I need a new date.")
     log_in_ready(["abe"])
     expect as_manager("MOVE disability appeals") == "OK moved=2\n"
@@ -1493,7 +1496,7 @@ test "a moved queue is served at once and in order, and later calls go where the
     _ = send("kim", "YES")
     expect counts_of("disability/assessment")
       .contains(" first=disability best=appeals resolved=1 misled=1 transfers=0 circles=0 ")
-    dial_about_assessment("max")
+    expect dial("max", :assessment) == "WAIT disability\n"
   })
 }
 
@@ -1515,7 +1518,7 @@ test "a desk where a moved caller only waited isn't one that they've left" {
 
 test "a move takes held calls too, but no call that has an agent" {
   with_relay(() => {
-    for caller in ["kim", "lee", "max"] { dial_about_assessment(caller) }
+    for caller in ["kim", "lee", "max"] { expect dial(caller, :assessment) == "WAIT disability\n" }
     _ = log_in("dee")
     _ = send("dee", "READY")
     expect receive("kim") == "JOINED dee@disability\n"
@@ -1544,7 +1547,7 @@ test "a senior stays with a moved call, and is told" {
 test "a move takes back the question, and counts nothing" {
   with_relay(() => {
     empty_report = as_manager("REPORT")
-    dial_about_bank("kim")
+    expect dial("kim", :bank) == "WAIT payments\n"
     _ = log_in("bob")
     _ = send("bob", "READY\nRESOLVE")
     close("bob")
@@ -1558,7 +1561,7 @@ test "a move takes back the question, and counts nothing" {
 test "a move needs a manager, and two different desks" {
   with_relay(() => {
     for name in ["ann", "sam", "meg"] { _ = log_in(name) }
-    _ = dial("kim")
+    _ = dial("kim", :late_rent)
     _ = send("lee", "CALL")
     expect send("meg", "MOVE payments appeals") == "OK moved=0\n"
     unknown = [
@@ -1582,8 +1585,8 @@ test "a move needs a manager, and two different desks" {
 }
 
 test "a move gives a held call no more time" {
-  with_helpline(file_with_return("4"), () => {
-    dial_about_bank("kim")
+  with_setting(:seconds_to_return, 4, () => {
+    expect dial("kim", :bank) == "WAIT payments\n"
     lost = checkpoint()
     close("kim")
     wait(3s)
@@ -1601,7 +1604,7 @@ test "a caller who is moved to a desk that they've left waits for a senior, and 
     bring_kim_to_ann()
     _ = send("ann", "TRANSFER disability\nREADY")
     _ = receive("kim")
-    dial_about_assessment("lee")
+    expect dial("lee", :assessment) == "WAIT disability\n"
     expect as_manager("MOVE disability housing") == "OK moved=2\n"
     expect receive("kim") == "MOVED housing\nWAIT senior\n"
     expect receive("lee") == "MOVED housing\nJOINED ann@housing\n"
@@ -1616,7 +1619,7 @@ test "a moved caller has left a desk if its agent had joined them, whoever was t
   lost = each("kim", "ann")
   with_relay(() => {
     bring_kim_to_ann()
-    _ = dial("lee")
+    _ = dial("lee", :late_rent)
     close(lost)
     expect as_manager("MOVE housing appeals\nMOVE appeals housing") == "OK moved=2\nOK moved=2\n"
     expect resume("kim", "phone") == "{resumed_at_housing}WAIT senior\n"
@@ -1640,9 +1643,9 @@ test "a move doesn't undo a circle" {
 
 test "moved callers keep their places among those who were in the queue already" {
   with_relay(() => {
-    _ = dial("kim")
-    dial_about_bank("lee")
-    _ = dial("max")
+    _ = dial("kim", :late_rent)
+    expect dial("lee", :bank) == "WAIT payments\n"
+    _ = dial("max", :late_rent)
     expect as_manager("MOVE housing payments") == "OK moved=2\n"
     _ = log_in("bob")
     for caller in ["kim", "lee", "max"] {
@@ -1655,7 +1658,7 @@ test "moved callers keep their places among those who were in the queue already"
 test "when a move crosses an agent's READY, the caller is either moved or answered" {
   with_relay(() => {
     for name in ["ann", "meg"] { _ = log_in(name) }
-    _ = dial("kim")
+    _ = dial("kim", :late_rent)
     (manager, _) = simulate(
       only: [],
       () => tasks.all(() => send("meg", "MOVE housing appeals"), () => send("ann", "READY")),
@@ -1676,23 +1679,26 @@ fn resolve_next_call(agent: Str, caller: Str) {
 test "covering for a closed desk is counted, but changes no route" {
   with_helpline(helpline_file, () => {
     callers = List.filled_by(20, i => "caller-{i}")
-    for caller in callers { dial_about_assessment(caller) }
+    for caller in callers { expect dial(caller, :assessment) == "WAIT disability\n" }
     expect as_manager("MOVE disability appeals") == "OK moved=20\n"
     _ = log_in("abe")
     for caller in callers { resolve_next_call("abe", caller) }
     expect counts_of("disability/assessment")
       .contains(" first=disability best=appeals resolved=20 misled=20 transfers=0 ")
 
-    dial_about_assessment("kim")
+    expect dial("kim", :assessment) == "WAIT disability\n"
     send_sigterm()
     start([])
-    dial_about_assessment("lee")
+    expect dial("lee", :assessment) == "WAIT disability\n"
   })
 }
 
 test "a moved call is evidence again once it has been transferred" {
   with_relay(() => {
-    for caller in ["kim", "lee", "max", "ned", "oz"] { dial_about_assessment(caller) }
+    for caller in ["kim", "lee", "max", "ned", "oz"] {
+      expect dial(caller, :assessment) == "WAIT disability\n"
+    }
+
     expect as_manager("MOVE disability appeals") == "OK moved=5\n"
     for agent in ["abe", "bob"] { _ = log_in(agent) }
     for caller in ["kim", "lee", "max"] { resolve_next_call("abe", caller) }
@@ -1710,7 +1716,7 @@ test "a call that's moved away and back is no evidence, though it was transferre
   with_relay(() => {
     for agent in ["ann", "bob"] { _ = log_in(agent) }
     for caller in ["kim", "lee"] {
-      _ = dial(caller)
+      _ = dial(caller, :late_rent)
       _ = send("ann", "READY\nTRANSFER payments")
     }
 
@@ -1718,7 +1724,7 @@ test "a call that's moved away and back is no evidence, though it was transferre
     for caller in ["kim", "lee"] { resolve_next_call("bob", caller) }
     expect late_rent_counts()
       .starts_with("first=housing best=payments resolved=2 misled=2 transfers=2 circles=0 ")
-    expect dial("max") == "WAIT housing\n"
+    expect dial("max", :late_rent) == "WAIT housing\n"
   })
 }
 
@@ -1765,7 +1771,7 @@ fn overheard(secrets: [Text], ending: Str) -> Transcripts {
   with_relay(() => {
     bring_kim_to_bob()
     for name in ["hal", "dee", "sam", "meg"] { _ = log_in(name) }
-    for caller in ["lee", "mo"] { _ = dial(caller) }
+    for caller in ["lee", "mo"] { _ = dial(caller, :late_rent) }
     _ = send("ned", "CALL")
 
     began = checkpoint().at
@@ -1783,7 +1789,7 @@ fn overheard(secrets: [Text], ending: Str) -> Transcripts {
     pry(edit transcripts, outsiders)
     _ = send("bob", "RESOLVE")
     expect send("kim", ending).contains("BYE")
-    transcripts["oz"] = dial("oz")
+    transcripts["oz"] = dial("oz", :late_rent)
     pry(edit transcripts, outsiders)
     pry(edit transcripts, ["oz", "bob"])
   })
@@ -1805,7 +1811,7 @@ test "a code is sent to nobody else, and is never logged or saved" {
   with_relay(() => {
     since = checkpoint()
     for name in ["ann", "dee", "sam", "meg"] { _ = log_in(name) }
-    for caller in ["kim", "lee"] { _ = dial(caller) }
+    for caller in ["kim", "lee"] { _ = dial(caller, :late_rent) }
     code = Notepad.code_of("kim")
     expect code != Notepad.code_of("lee")
 
@@ -1828,7 +1834,7 @@ fn seen_after(ending: Str) -> Transcripts {
     _ = send("bob", "DROP")
 
     for name in ["hal", "sam", "zoe"] { transcripts[name] = log_in(name) }
-    transcripts["lee"] = dial("lee")
+    transcripts["lee"] = dial("lee", :late_rent)
     transcripts["mo"] = send("mo", "CALL")
     _ = late_rent_counts()
     pry(edit transcripts, ["lee", "mo", "hal", "sam", "stranger"])
@@ -1876,7 +1882,7 @@ test "an agent partway through a line that's too long is still told of their cal
   with_relay(() => {
     log_in_ready(["ann"])
     _ = write_bytes("ann", "x".repeat(5_000), 1s)
-    expect dial("kim") == "JOINED ann@housing\n"
+    expect dial("kim", :late_rent) == "JOINED ann@housing\n"
     expect receive("ann") == "CALL rent/late desk=housing waited=0\n"
   })
 }
@@ -1885,7 +1891,7 @@ test "an agent partway through a line that's too long is still told of their cal
 fn say_in_pieces(sizes: [Int], ending: Str) {
   with_relay(() => {
     log_in_ready(["ann"])
-    _ = dial("kim")
+    _ = dial("kim", :late_rent)
     for piece in ["SAY "] + sizes.map(size => "x".repeat(size)) {
       expect write_bytes("kim", piece, 1s).bytes().is_empty()
       _ = send("ann", "SAY Hello?")
@@ -1911,7 +1917,7 @@ test "a line has one answer, and its end never runs as a command, wherever the l
 test "an agent who stops reading is cut off, and the next one gets all that was said" {
   with_relay(() => {
     log_in_ready(["ann", "hal"])
-    _ = dial("kim")
+    _ = dial("kim", :late_rent)
     words = "x".repeat(4_000)
     for _ in 0..32 { expect send("kim", "SAY {words}") == "OK\n" }
     wait(90s)
@@ -1925,18 +1931,18 @@ test "an agent who stops reading is cut off, and the next one gets all that was 
 test "the relay doesn't start with a mistake in its file" {
   broken = each(
     helpline_file.replace(`"desk": "appeals"`, `"desk": "law"`),
-    file_with_limit("0"),
-    file_with_limit("3601"),
-    file_with_limit("4.5"),
-    file_with_limit("null"),
-    file_with_limit(`"4"`),
-    file_with_limit(`"soon"`),
-    file_with_return("0"),
-    file_with_return("86401"),
-    file_with_return("4.5"),
-    file_with_return("null"),
-    file_with_return(`"4"`),
-    file_with_return(`"soon"`),
+    file_with(:seconds_to_answer, "0"),
+    file_with(:seconds_to_answer, "3601"),
+    file_with(:seconds_to_answer, "4.5"),
+    file_with(:seconds_to_answer, "null"),
+    file_with(:seconds_to_answer, `"4"`),
+    file_with(:seconds_to_answer, `"soon"`),
+    file_with(:seconds_to_return, "0"),
+    file_with(:seconds_to_return, "86401"),
+    file_with(:seconds_to_return, "4.5"),
+    file_with(:seconds_to_return, "null"),
+    file_with(:seconds_to_return, `"4"`),
+    file_with(:seconds_to_return, `"soon"`),
   )
   scenarios.run(
     main,
@@ -1953,9 +1959,9 @@ test "the relay doesn't start with a mistake in its file" {
 
 test "the time to answer can be from a second to an hour" {
   seconds = each(1, 3_600)
-  with_helpline(file_with_limit("{seconds}"), () => {
+  with_setting(:seconds_to_answer, seconds, () => {
     log_in_ready(["ann", "hal"])
-    _ = dial("kim")
+    _ = dial("kim", :late_rent)
     wait(Duration.from_seconds(seconds))
     expect receive("hal") == "CALL rent/late desk=housing waited={seconds}\n"
   })
@@ -1974,7 +1980,7 @@ test "a shutdown tells an agent, and doesn't wait for their clock" {
 
 test "a shutdown tells a waiting caller, and neither waits for them nor counts their call" {
   with_relay(() => {
-    _ = dial("kim")
+    _ = dial("kim", :late_rent)
     since = checkpoint()
     send_sigterm()
     expect since.exit_codes() == [0]
