@@ -4,22 +4,18 @@ import server/scenarios {
   checkpoint, close, power_loss, send_sigterm, set_disk_fault, start, wait, write_bytes,
   write_bytes_until, write_file,
 }
-import ./samples { code_advice, helpline_file }
+import ./samples { helpline_file }
+import ./scenes/calls {
+  bring_kim_back_to_sam, bring_kim_to_ann, bring_kim_to_bob, bring_to_confirmation,
+  resolve_at_payments, resolve_next_call,
+}
+import ./scenes/clients {
+  NotedCodes, Notepad, as_manager, confirm, counts_of, dial, finish_menu, is_closed,
+  late_rent_counts, log_in, log_in_ready, nothing_counted, queues, receive, resume,
+  resumed_at_housing, send, token_of,
+}
 
-with scenarios
-
-// Where each caller writes down their code.
-shared port Notepad = NotedCodes { note, code_of }
-
-type NotedCodes { by_caller: Map<Text, Text> = Map() }
-
-fn NotedCodes.note(edit self, caller: Str, code: Str) { @by_caller[caller] = code }
-
-fn NotedCodes.code_of(self, caller: Str) -> Text { @by_caller[caller] }
-
-with Notepad = NotedCodes {}
-
-fn token_of(name: Str) -> Text { "{name}-0123456789abcdef" }
+with scenarios, Notepad = NotedCodes {}
 
 const sample_staff: List<Text> = ["ann", "hal", "bob", "dee", "abe", "sam", "sue", "meg"]
 
@@ -46,45 +42,6 @@ fn with_setting(setting: Setting, value: Int, scenario: fn()) {
 
 // Most scenes use this relay, where two resolved calls are enough to change a route.
 fn with_relay(scenario: fn()) { with_setting(:calls_to_reroute, 2, scenario) }
-
-// Sends a line on the named connection, which stays open, and returns what arrives.
-fn send(client: Str, line: Str) -> Text { write_bytes(client, "{line}\n", 1s).bytes().utf8_lossy() }
-
-fn receive(client: Str) -> Text { write_bytes(client, "", 1s).bytes().utf8_lossy() }
-
-fn is_closed(client: Str) -> Bool { write_bytes(client, "", 1s).is_closed() }
-
-// Gives the last menu answer. Checks that a code comes first, notes it, and returns what follows.
-fn finish_menu(caller: Str, answer: Str) -> Text {
-  reply = send(caller, answer)
-  (heading, rest) = reply.cut_text(" {code_advice}\n")
-  code = heading.strip_prefix("CODE ") else panic("no code came")
-  expect code.size == 20 and code.bytes.all(byte => byte.is_digit())
-  Notepad.note(caller, code)
-  rest else panic("no advice came")
-}
-
-// What a caller can call about, and the lines that take them through the sample's menu.
-table Subject | first_lines: Str | last_answer: Str {
-  late_rent   | "CALL\nPRESS 1"  | "PRESS 2"
-  assessment  | "CALL\nPRESS 2"  | "PRESS 1"
-  bank        | "CALL"           | "PRESS 3"
-}
-
-// Goes through the menu, and returns what arrives after the code.
-fn dial(caller: Str, subject: Subject) -> Text {
-  _ = send(caller, subject.first_lines)
-  finish_menu(caller, subject.last_answer)
-}
-
-fn log_in(name: Str) -> Text { send(name, "LOGIN {token_of(name)}") }
-
-fn log_in_ready(staff: [Str]) {
-  for name in staff {
-    _ = log_in(name)
-    expect send(name, "READY") == "OK\n"
-  }
-}
 
 // ## Calling
 
@@ -301,17 +258,6 @@ test "Hebrew with a right-to-left mark is passed on as it was typed" {
 
 // ## Transfers
 
-// Takes Kim from Ann at housing to Bob at payments, and leaves Ann ready for another call.
-fn bring_kim_to_bob() {
-  log_in_ready(["ann", "bob"])
-  _ = dial("kim", :late_rent)
-  _ = send("kim", "SAY It's late.")
-  _ = send("ann", "TRANSFER payments\nREADY")
-  expect receive("kim") == "MOVED payments\nJOINED bob@payments\n"
-  expect receive("bob")
-    == "CALL rent/late desk=payments waited=0 left=housing\nHISTORY caller It's late.\n"
-}
-
 test "a transferred caller keeps their waiting time, between earlier and later callers" {
   with_relay(() => {
     log_in_ready(["ann"])
@@ -409,8 +355,6 @@ test "a senior can leave a waiting call by signing in again, and it then needs n
 
 // ## Endings
 
-const confirm = "CONFIRM Is your question resolved? YES or NO\n"
-
 test "a call is resolved when the agent asks and the caller agrees" {
   with_relay(() => {
     bring_kim_to_bob()
@@ -429,23 +373,6 @@ test "a transfer takes back the question" {
     _ = send("bob", "RESOLVE\nTRANSFER appeals")
     expect send("kim", "YES") == "{confirm}MOVED appeals\nWAIT appeals\nERR not_asked\n"
   })
-}
-
-// Kim calls, and Ann takes the call.
-fn bring_kim_to_ann() {
-  _ = dial("kim", :late_rent)
-  _ = log_in("ann")
-  expect send("ann", "READY") == "OK\nCALL rent/late desk=housing waited=0\n"
-  expect receive("kim") == "JOINED ann@housing\n"
-}
-
-// Takes Kim to payments and back, where Sam joins. Ann is left away.
-fn bring_kim_back_to_sam() {
-  log_in_ready(["sam"])
-  bring_kim_to_bob()
-  _ = send("ann", "AWAY")
-  _ = send("bob", "TRANSFER housing")
-  for client in ["kim", "sam"] { expect receive(client).ends_with("WAIT housing\n") }
 }
 
 test "a yes to the agent's next question doesn't resolve the call" {
@@ -760,13 +687,6 @@ test "when a senior's answer crosses the limit, everyone agrees on which came fi
 }
 
 // ## Coming back
-
-const resumed_at_housing = "RESUMED rent/late desk=housing\n"
-
-// Sends the caller's code on this connection, and returns what arrives.
-fn resume(caller: Str, connection: Str) -> Text {
-  send(connection, "RESUME {Notepad.code_of(caller)}")
-}
 
 test "a caller who is cut off comes back to their place, their waiting time and their words" {
   with_relay(() => {
@@ -1212,19 +1132,6 @@ test "on a full relay, everyone can connect again at once, and take a moment ove
 
 // ## Learning
 
-// Takes a caller through housing to payments, where Bob asks if their question is resolved.
-fn bring_to_confirmation(caller: Str) {
-  _ = dial(caller, :late_rent)
-  _ = send("ann", "READY\nTRANSFER payments")
-  _ = send("bob", "READY\nRESOLVE")
-  expect receive(caller).ends_with(confirm)
-}
-
-fn resolve_at_payments(caller: Str) {
-  bring_to_confirmation(caller)
-  expect send(caller, "YES") == "BYE resolved\n"
-}
-
 test "enough resolved calls change their own topic's first desk, even after a power failure" {
   with_relay(() => {
     for agent in ["ann", "bob"] { _ = log_in(agent) }
@@ -1366,28 +1273,6 @@ test "whatever fails while a call is saved, it isn't counted twice" {
 }
 
 // ## Managers
-
-const nothing_counted =
-  "first=housing resolved=0 misled=0 transfers=0 circles=0 hang_ups=0 dropped=0"
-
-// Meg signs in, sends this, and leaves.
-fn as_manager(command: Str) -> Text {
-  _ = log_in("meg")
-  reply = send("meg", command)
-  close("meg")
-  reply
-}
-
-// Returns the report's line on a topic, from `menu` on.
-fn counts_of(topic: Str) -> Text {
-  report = as_manager("REPORT")
-  line = report.cut_text("TOPIC {topic} ").1 else panic("the report has every topic")
-  line.cut('\n').0
-}
-
-fn late_rent_counts() -> Text { counts_of("rent/late").trim_prefix("menu=housing ") }
-
-fn queues() -> List<Text> { as_manager("QUEUES").lines().map(line => "{line}") }
 
 test "the report begins with the misleading choice" {
   with_relay(() => {
@@ -1668,12 +1553,6 @@ test "when a move crosses an agent's READY, the caller is either moved or answer
       ("OK moved=0\n", "JOINED ann@housing\n"),
     ].has((manager, receive("kim")))
   })
-}
-
-// The agent takes the next call, which is this caller's, and they agree that it's resolved.
-fn resolve_next_call(agent: Str, caller: Str) {
-  _ = send(agent, "READY\nRESOLVE")
-  expect send(caller, "YES").ends_with("{confirm}BYE resolved\n")
 }
 
 test "covering for a closed desk is counted, but changes no route" {
