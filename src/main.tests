@@ -1,4 +1,5 @@
-// These tests run the real main on a simulated network, disk and clock.
+// Starts the real main on a simulated network, disk and clock, for the tests in scenes/. Those of
+// starting and stopping are here.
 import tasks
 import server/scenarios {
   checkpoint, close, power_loss, send_sigterm, set_disk_fault, start, wait, write_bytes,
@@ -10,14 +11,13 @@ import ./scenes/calls {
   resolve_at_payments, resolve_next_call,
 }
 import ./scenes/clients {
-  NotedCodes, Notepad, as_manager, confirm, counts_of, dial, finish_menu, is_closed,
-  late_rent_counts, log_in, log_in_ready, nothing_counted, queues, receive, resume,
-  resumed_at_housing, send, token_of,
+  NotedCodes, Notepad, as_manager, confirm, counts_of, dial, finish_menu, late_rent_counts, log_in,
+  log_in_ready, nothing_counted, queues, receive, resume, resumed_at_housing, send, token_of,
 }
 
 with scenarios, Notepad = NotedCodes {}
 
-const sample_staff: List<Text> = ["ann", "hal", "bob", "dee", "abe", "sam", "sue", "meg"]
+pub const sample_staff: List<Text> = ["ann", "hal", "bob", "dee", "abe", "sam", "sue", "meg"]
 
 // Zoe has a token, but isn't in the helpline's file.
 fn relay_settings(temps: [Text] = []) -> List<Text> {
@@ -25,449 +25,23 @@ fn relay_settings(temps: [Text] = []) -> List<Text> {
   ["--listen", "127.0.0.1:8090", "--helpline", "helpline.json", "TOKENS={tokens}"]
 }
 
-fn with_helpline(file: [u8], scenario: fn()) {
+pub fn with_helpline(file: [u8], scenario: fn()) {
   scenarios.run(main, settings: relay_settings(), files: [("helpline.json", file)], scenario)
 }
 
-type Setting = calls_to_reroute | seconds_to_answer | seconds_to_return
+pub type Setting = calls_to_reroute | seconds_to_answer | seconds_to_return
 
 // Returns the sample helpline's file, with this JSON for one of the settings that it leaves out.
-fn file_with(setting: Setting, value: Str) -> List<u8> {
+pub fn file_with(setting: Setting, value: Str) -> List<u8> {
   helpline_file.replace(`"menu"`, "\"{setting.name}\": {value}, \"menu\"")
 }
 
-fn with_setting(setting: Setting, value: Int, scenario: fn()) {
+pub fn with_setting(setting: Setting, value: Int, scenario: fn()) {
   with_helpline(file_with(setting, "{value}"), scenario)
 }
 
 // Most scenes use this relay, where two resolved calls are enough to change a route.
-fn with_relay(scenario: fn()) { with_setting(:calls_to_reroute, 2, scenario) }
-
-// ## Calling
-
-test "a caller's answers lead to a desk's queue" {
-  with_relay(() => {
-    expect send("kim", "CALL") == """
-      ASK 3 What are you calling about?
-      CHOICE 1 Help with rent
-      CHOICE 2 Disability benefit
-      CHOICE 3 New bank details
-
-      """
-    expect send("kim", "PRESS 2\r")
-      == "ASK 2 What do you need?\nCHOICE 1 An assessment\nCHOICE 2 I was turned down\n"
-    expect finish_menu("kim", "PRESS 2") == "WAIT appeals\n"
-    expect send("kim", "HANGUP") == "BYE hung_up\n"
-  })
-}
-
-test "a slip in the menu or in a queue doesn't end the call" {
-  with_relay(() => {
-    _ = send("kim", "CALL")
-    for line in ["PRESS 0", "PRESS 4"] { expect send("kim", line) == "ERR no_such_choice\n" }
-    for line in ["", "PRESS -1", "PRESS 99999999999999999999"] {
-      expect send("kim", line) == "ERR bad_command\n"
-    }
-
-    expect send("kim", "x".repeat(5_000)) == "ERR too_long\n"
-    expect finish_menu("kim", "PRESS 3") == "WAIT payments\n"
-    expect send("kim", "hello?") == "ERR bad_command\n"
-    expect send("kim", "x".repeat(5_000)) == "ERR too_long\n"
-    expect send("kim", "PRESS 1") == "ERR no_such_choice\n"
-  })
-}
-
-test "silence ends a call in the menu, but not in a queue" {
-  with_relay(() => {
-    _ = send("lee", "CALL")
-    expect dial("kim", :late_rent) == "WAIT housing\n"
-    wait(1h)
-    expect receive("lee") == "BYE idle\n"
-    expect not is_closed("kim")
-  })
-}
-
-test "a first line that isn't a greeting closes the connection" {
-  with_relay(() => {
-    reply = write_bytes("stranger", "EHLO there\nCALL\n", 1s)
-    expect reply.bytes() == "BYE bad_greeting\n"
-    expect reply.is_closed()
-    expect send("rambler", "CALL".pad_end(5_000)) == "BYE bad_greeting\n"
-  })
-}
-
-// ## Answering
-
-test "only the staff can sign in, and a caller can't use their commands" {
-  with_relay(() => {
-    expect send("stranger", "LOGIN {token_of("eve")}\nREADY") == "BYE denied\n"
-    expect log_in("zoe") == "BYE denied\n"
-    expect log_in("ann") == "WELCOME ann housing\n"
-    expect log_in("sam") == "WELCOME sam senior\n"
-    _ = dial("kim", :late_rent)
-    expect send("kim", "READY") == "ERR bad_command\n"
-  })
-}
-
-test "an agent gets their own desk's callers, one at a time, in order" {
-  with_relay(() => {
-    log_in_ready(["bob", "sam"])
-    _ = log_in("ann")
-    for caller in ["kim", "lee"] { expect dial(caller, :late_rent) == "WAIT housing\n" }
-    wait(30s)
-    expect send("ann", "READY") == "OK\nCALL rent/late desk=housing waited=30\n"
-    expect receive("kim") == "JOINED ann@housing\n"
-    expect send("ann", "READY") == "ERR on_a_call\n"
-
-    close("kim")
-    expect receive("ann") == "END caller_lost\n"
-    expect receive("lee") == ""
-    _ = send("ann", "READY")
-    expect receive("lee") == "JOINED ann@housing\n"
-  })
-}
-
-test "a call goes to the agent who has been ready longest, and not to one who is away" {
-  with_relay(() => {
-    log_in_ready(["ann", "hal"])
-    expect send("ann", "AWAY\nREADY") == "OK\nOK\n"
-    expect dial("kim", :late_rent) == "JOINED hal@housing\n"
-    _ = send("ann", "AWAY")
-    expect dial("lee", :late_rent) == "WAIT housing\n"
-  })
-}
-
-test "saying READY again doesn't cost an agent their turn" {
-  with_relay(() => {
-    log_in_ready(["ann", "hal"])
-    expect send("ann", "READY") == "OK\n"
-    expect dial("kim", :late_rent) == "JOINED ann@housing\n"
-  })
-}
-
-test "a caller whose agent is cut off is next in the queue" {
-  with_relay(() => {
-    log_in_ready(["ann"])
-    for caller in ["kim", "lee"] { _ = dial(caller, :late_rent) }
-    close("ann")
-    expect receive("kim") == "LEFT ann@housing\nWAIT housing\n"
-    _ = log_in("hal")
-    _ = send("hal", "READY")
-    expect receive("kim") == "JOINED hal@housing\n"
-  })
-}
-
-test "signing in again ends the earlier connection" {
-  with_relay(() => {
-    log_in_ready(["ann"])
-    expect send("laptop", "LOGIN {token_of("ann")}") == "WELCOME ann housing\n"
-    expect receive("ann") == "BYE replaced\n"
-    expect dial("kim", :late_rent) == "WAIT housing\n"
-  })
-}
-
-test "callers who arrive at once never share an agent" {
-  with_relay(() => {
-    log_in_ready(["ann", "hal"])
-    replies = simulate(only: [], () => tasks.map_index(3, i => dial("caller-{i}", :late_rent)))
-    expect replies.sorted() == ["JOINED ann@housing\n", "JOINED hal@housing\n", "WAIT housing\n"]
-  })
-}
-
-// ## Talking
-
-test "a caller and their agent hear each other, and nobody else does" {
-  with_relay(() => {
-    log_in_ready(["ann", "hal", "sam"])
-    for caller in ["kim", "lee"] { _ = dial(caller, :late_rent) }
-    for agent in ["ann", "hal"] { _ = receive(agent) }
-
-    expect send("kim", "SAY Where's my £90?") == "OK\n"
-    expect receive("ann") == "SAID caller Where's my £90?\n"
-    expect send("ann", "SAY Let me look.") == "OK\n"
-    expect receive("kim") == "SAID ann@housing Let me look.\n"
-    for other in ["lee", "hal", "sam"] { expect receive(other) == "" }
-  })
-}
-
-test "what was said, even in the queue, reaches the next agent and not the next caller" {
-  with_relay(() => {
-    for agent in ["ann", "hal"] { _ = log_in(agent) }
-    for caller in ["kim", "lee"] { _ = dial(caller, :late_rent) }
-    _ = send("kim", "SAY My number is 42.")
-    _ = send("ann", "READY\nSAY Thanks.")
-    close("ann")
-    expect send("hal", "READY").lines()[2..]
-      == ["HISTORY caller My number is 42.", "HISTORY ann@housing Thanks."]
-
-    _ = send("kim", "HANGUP")
-    expect send("hal", "SAY About number 42") == "END hung_up\nERR no_call\n"
-    expect not send("hal", "READY").contains("HISTORY")
-    expect receive("lee") == "JOINED hal@housing\n"
-  })
-}
-
-test "words that could pass for another line, or drive a terminal, are refused" {
-  with_relay(() => {
-    _ = dial("kim", :late_rent)
-    for words in ["", "a\rEND hung_up", "a\u{2028}b", "\u{1b}[2J"] {
-      expect send("kim", "SAY {words}") == "ERR bad_command\n"
-    }
-  })
-}
-
-test "a caller who has said too much can still be answered" {
-  with_relay(() => {
-    _ = dial("kim", :late_rent)
-    for _ in 0..32 { expect send("kim", "SAY {"x".repeat(4_000)}") == "OK\n" }
-    expect send("kim", "SAY x") == "ERR conversation_full\n"
-
-    _ = log_in("ann")
-    expect send("ann", "READY\nSAY I see.").count("HISTORY") == 32
-    expect receive("kim") == "JOINED ann@housing\nSAID ann@housing I see.\n"
-  })
-}
-
-// ## Ordinary typing
-
-test "two spaces after a command's first word are as good as one" {
-  with_relay(() => {
-    _ = send("kim", "CALL")
-    expect finish_menu("kim", "PRESS  3") == "WAIT payments\n"
-    close("kim")
-    expect send("kim", "RESUME  {Notepad.code_of("kim")}")
-      == "RESUMED bank desk=payments\nWAIT payments\n"
-    expect send("bob", "LOGIN  {token_of("bob")}") == "WELCOME bob payments\n"
-    _ = send("bob", "READY")
-    expect send("bob", "TRANSFER  housing") == "END transferred\n"
-  })
-}
-
-test "Hebrew with a right-to-left mark is passed on as it was typed" {
-  with_relay(() => {
-    expect dial("kim", :bank) == "WAIT payments\n"
-    expect send("kim", "SAY שלום\u{200f}") == "OK\n"
-    _ = log_in("bob")
-    expect send("bob", "READY").ends_with("\nHISTORY caller שלום\u{200f}\n")
-    _ = receive("kim")
-    for words in ["\u{200f}", "a\u{202e}b", "a\u{2067}b", "a\tb"] {
-      expect send("kim", "SAY {words}") == "ERR bad_command\n"
-    }
-  })
-}
-
-// ## Transfers
-
-test "a transferred caller keeps their waiting time, between earlier and later callers" {
-  with_relay(() => {
-    log_in_ready(["ann"])
-    _ = log_in("bob")
-    _ = send("early", "CALL\nPRESS 3")
-    _ = dial("kim", :late_rent)
-    _ = send("late", "CALL\nPRESS 3")
-    wait(90s)
-    _ = send("ann", "TRANSFER payments")
-    expect receive("kim") == "MOVED payments\nWAIT payments\n"
-
-    _ = send("bob", "READY")
-    expect send("early", "HANGUP") == "JOINED bob@payments\nBYE hung_up\n"
-    expect send("bob", "READY")
-      == "END hung_up\nOK\nCALL rent/late desk=payments waited=90 left=housing\n"
-  })
-}
-
-test "a transfer has to name another desk" {
-  with_relay(() => {
-    bring_kim_to_bob()
-    expect send("bob", "TRANSFER payments") == "ERR same_desk\n"
-    expect send("bob", "TRANSFER senior") == "ERR no_such_desk\n"
-    expect send("ann", "TRANSFER appeals") == "ERR no_call\n"
-    expect receive("kim") == ""
-  })
-}
-
-test "a transfer that completes a circle becomes a joint call, and the senior stays to the end" {
-  with_relay(() => {
-    log_in_ready(["sam", "dee"])
-    bring_kim_to_bob()
-    expect send("bob", "TRANSFER housing") == "END transferred\n"
-    expect receive("kim") == "MOVED housing\nJOINED sam@senior\nJOINED ann@housing\n"
-    call = "CALL rent/late desk=housing waited=0 left=housing,payments\nHISTORY caller It's late.\n"
-    expect receive("sam") == call + "JOINED ann@housing\n"
-    expect receive("ann") == call + "JOINED sam@senior\n"
-
-    _ = send("sam", "SAY I'll stay with you.")
-    for other in ["kim", "ann"] {
-      expect receive(other) == "SAID sam@senior I'll stay with you.\n"
-    }
-
-    expect receive("bob") == ""
-
-    _ = send("ann", "TRANSFER disability")
-    expect receive("sam") == "MOVED disability\nJOINED dee@disability\n"
-  })
-}
-
-test "a caller who is sent back waits for a senior, though the desk is free" {
-  with_relay(() => {
-    bring_kim_to_bob()
-    _ = send("bob", "TRANSFER housing")
-    expect receive("kim") == "MOVED housing\nWAIT senior\n"
-    expect receive("ann") == ""
-
-    _ = log_in("sam")
-    _ = send("sam", "READY")
-    expect receive("kim") == "JOINED sam@senior\nJOINED ann@housing\n"
-  })
-}
-
-test "a joint call that loses its senior doesn't go on without one" {
-  with_relay(() => {
-    log_in_ready(["sam"])
-    bring_kim_to_bob()
-    _ = send("bob", "TRANSFER housing")
-    for client in ["kim", "ann"] { _ = receive(client) }
-
-    close("sam")
-    expect receive("kim") == "LEFT sam@senior\nLEFT ann@housing\nWAIT senior\n"
-    expect send("ann", "READY") == "END senior_lost\nOK\n"
-  })
-}
-
-test "a senior can leave a waiting call by signing in again, and it then needs no other" {
-  with_relay(() => {
-    bring_kim_back_to_sam()
-    expect send("sam", "TRANSFER appeals") == "MOVED appeals\nWAIT appeals\n"
-    expect send("sam", "AWAY") == "ERR on_a_call\n"
-    _ = receive("kim")
-
-    expect send("laptop", "LOGIN {token_of("sam")}") == "WELCOME sam senior\n"
-    expect receive("sam") == "BYE replaced\n"
-    expect receive("kim") == "LEFT sam@senior\nWAIT appeals\n"
-    expect send("laptop", "READY") == "OK\n"
-
-    _ = log_in("abe")
-    expect send("abe", "READY").lines()[1].ends_with(" left=housing,payments,housing")
-    expect receive("kim") == "JOINED abe@appeals\n"
-    expect receive("laptop") == ""
-  })
-}
-
-// ## Endings
-
-test "a call is resolved when the agent asks and the caller agrees" {
-  with_relay(() => {
-    bring_kim_to_bob()
-    expect send("kim", "YES\nNO") == "ERR not_asked\nERR not_asked\n"
-    expect send("bob", "RESOLVE") == confirm
-    expect send("kim", "NO\nYES") == "{confirm}UNRESOLVED\nERR not_asked\n"
-    expect send("bob", "RESOLVE") == "UNRESOLVED\n{confirm}"
-    expect send("kim", "YES") == "{confirm}BYE resolved\n"
-    expect receive("bob") == "END resolved\n"
-  })
-}
-
-test "a transfer takes back the question" {
-  with_relay(() => {
-    bring_kim_to_bob()
-    _ = send("bob", "RESOLVE\nTRANSFER appeals")
-    expect send("kim", "YES") == "{confirm}MOVED appeals\nWAIT appeals\nERR not_asked\n"
-  })
-}
-
-test "a yes to the agent's next question doesn't resolve the call" {
-  with_relay(() => {
-    bring_kim_to_ann()
-    expect send("ann", "RESOLVE") == confirm
-    reply = send("ann", "SAY Is your postcode AB1?")
-    expect send("kim", "YES")
-      == "{confirm}WITHDRAWN\nSAID ann@housing Is your postcode AB1?\nERR not_asked\n"
-    expect reply == "WITHDRAWN\nOK\n"
-    expect late_rent_counts().contains(" resolved=0 ")
-
-    expect send("ann", "SAY Thanks.\nRESOLVE") == "OK\n{confirm}"
-    expect send("kim", "YES") == "SAID ann@housing Thanks.\n{confirm}BYE resolved\n"
-    expect late_rent_counts().contains(" resolved=1 misled=0 ")
-  })
-}
-
-test "an agent who joins is told of the senior's question, and takes it back by speaking" {
-  with_relay(() => {
-    bring_kim_back_to_sam()
-    expect send("sam", "RESOLVE") == confirm
-    expect receive("kim") == confirm
-    expect send("ann", "READY")
-      == "OK\nCALL rent/late desk=housing waited=1 left=housing,payments\n"
-        + "HISTORY caller It's late.\nJOINED sam@senior\n{confirm}"
-    for other in ["kim", "sam"] { expect receive(other) == "JOINED ann@housing\n" }
-
-    expect send("ann", "SAY Do you rent from the council?") == "WITHDRAWN\nOK\n"
-    for other in ["kim", "sam"] {
-      expect receive(other) == "WITHDRAWN\nSAID ann@housing Do you rent from the council?\n"
-    }
-
-    expect send("kim", "YES") == "ERR not_asked\n"
-    _ = send("ann", "RESOLVE")
-    expect send("kim", "YES") == "{confirm}BYE resolved\n"
-    expect late_rent_counts().contains(" best=housing resolved=1 misled=0 transfers=2 circles=1 ")
-  })
-}
-
-test "a senior who joins is told of the question after who is there, and before any wait" {
-  (desk_status, ending) =
-    each(("READY", "JOINED ann@housing\n{confirm}"), ("AWAY", "{confirm}WAIT housing\n"))
-  with_relay(() => {
-    bring_kim_back_to_sam()
-    _ = send("sam", "RESOLVE")
-    close("sam")
-    _ = send("ann", desk_status)
-    _ = log_in("sue")
-    expect send("sue", "READY").ends_with("HISTORY caller It's late.\n{ending}")
-    expect receive("kim").count(confirm) == 1
-  })
-}
-
-test "when a yes crosses the agent's next words, it only counts if it came first" {
-  with_relay(() => {
-    bring_kim_to_ann()
-    _ = send("ann", "RESOLVE")
-    _ = receive("kim")
-    (caller, agent) =
-      simulate(only: [], () => tasks.all(() => send("kim", "YES"), () => send("ann", "SAY AB1?")))
-    expect [
-      ("BYE resolved\n", "END resolved\nERR no_call\n"),
-      ("WITHDRAWN\nSAID ann@housing AB1?\nERR not_asked\n", "WITHDRAWN\nOK\n"),
-    ].has((caller, agent))
-  })
-}
-
-test "the question stands after a refused command, and after the caller's own words" {
-  with_relay(() => {
-    bring_kim_to_ann()
-    expect send("ann", "RESOLVE\nTRANSFER housing") == "{confirm}ERR same_desk\n"
-    expect send("kim", "SAY Thank you.") == "{confirm}OK\n"
-    expect send("kim", "YES") == "BYE resolved\n"
-  })
-}
-
-test "a caller needn't queue again to say yes" {
-  with_relay(() => {
-    bring_kim_to_ann()
-    _ = send("ann", "RESOLVE")
-    close("ann")
-    expect receive("kim") == "{confirm}LEFT ann@housing\nWAIT housing\n"
-    expect send("kim", "YES") == "BYE resolved\n"
-    expect late_rent_counts().contains(" best=housing resolved=1 ")
-  })
-}
-
-test "an agent can end a call without resolving it" {
-  with_relay(() => {
-    bring_kim_to_bob()
-    expect send("bob", "DROP") == "END dropped\n"
-    expect receive("kim") == "BYE dropped\n"
-  })
-}
+pub fn with_relay(scenario: fn()) { with_setting(:calls_to_reroute, 2, scenario) }
 
 // ## Agents who don't answer
 
