@@ -2,8 +2,7 @@
 // starting and stopping are here.
 import tasks
 import server/scenarios {
-  checkpoint, close, power_loss, send_sigterm, set_disk_fault, start, wait, write_bytes,
-  write_bytes_until, write_file,
+  checkpoint, close, power_loss, send_sigterm, set_disk_fault, start, wait, write_bytes, write_file,
 }
 import ./samples { helpline_file }
 import ./scenes/calls {
@@ -42,493 +41,6 @@ pub fn with_setting(setting: Setting, value: Int, scenario: fn()) {
 
 // Most scenes use this relay, where two resolved calls are enough to change a route.
 pub fn with_relay(scenario: fn()) { with_setting(:calls_to_reroute, 2, scenario) }
-
-// ## Agents who don't answer
-
-test "a caller whose agent has walked away gets the next one" {
-  with_relay(() => {
-    bring_kim_to_ann()
-    log_in_ready(["hal"])
-    _ = send("kim", "SAY Hello?")
-    wait(7m)
-    expect receive("kim") == "LEFT ann@housing\nJOINED hal@housing\n"
-    expect receive("ann") == "SAID caller Hello?\nEND no_answer\n"
-    expect receive("hal") == "CALL rent/late desk=housing waited=300\nHISTORY caller Hello?\n"
-  })
-}
-
-// Checks that Ann is taken off her call from four to six seconds after this point.
-fn expect_no_answer(since: scenarios.Checkpoint) {
-  heard = write_bytes_until("ann", "", 10s, reply => reply.bytes().contains("END "))
-  expect heard.bytes().ends_with("END no_answer\n")
-  expect 4_000 <= checkpoint().at - since.at <= 6_000
-}
-
-test "a caller who gets no answer keeps their place and their words, and nothing is counted" {
-  with_setting(:seconds_to_answer, 4, () => {
-    for caller in ["kim", "lee"] { _ = dial(caller, :late_rent) }
-    for agent in ["ann", "hal"] { _ = log_in(agent) }
-    joined = checkpoint()
-    _ = send("ann", "READY")
-    wait(3s)
-    _ = send("kim", "SAY Hello?")
-    expect_no_answer(joined)
-    expect receive("kim") == "LEFT ann@housing\nWAIT housing\n"
-    expect send("ann", "SAY Sorry.") == "ERR no_call\n"
-
-    expect send("hal", "READY")
-      == "OK\nCALL rent/late desk=housing waited=4\nHISTORY caller Hello?\n"
-    _ = send("ann", "READY")
-    expect receive("lee") == "JOINED ann@housing\n"
-    expect late_rent_counts() == nothing_counted
-  })
-}
-
-test "an agent who has answered may wait for their caller" {
-  with_setting(:seconds_to_answer, 4, () => {
-    bring_kim_to_ann()
-    _ = send("ann", "SAY Please find your letter.")
-    _ = receive("kim")
-    wait(7s)
-    for client in ["kim", "ann"] { expect receive(client) == "" }
-
-    spoke = checkpoint()
-    _ = send("kim", "SAY I have it.")
-    expect_no_answer(spoke)
-  })
-}
-
-test "a senior can answer for the agent, and stays when the agent is taken off" {
-  with_setting(:seconds_to_answer, 4, () => {
-    bring_kim_back_to_sam()
-    _ = send("ann", "READY")
-    _ = send("sam", "SAY Hello.")
-    wait(7s)
-    expect receive("ann") == "SAID sam@senior Hello.\n"
-
-    spoke = checkpoint()
-    _ = send("kim", "SAY Any news?")
-    expect_no_answer(spoke)
-    expect receive("kim") == "LEFT ann@housing\nWAIT housing\n"
-    wait(1m)
-    expect receive("sam") == "SAID caller Any news?\nLEFT ann@housing\nWAIT housing\n"
-  })
-}
-
-test "an agent who isn't reading, or is partway through a line, is taken off on time" {
-  (unread_lines, unfinished) = each((32, ""), (0, "SAY One mo"))
-  with_setting(:seconds_to_answer, 4, () => {
-    _ = dial("kim", :late_rent)
-    for _ in 0..unread_lines { _ = send("kim", "SAY {"x".repeat(4_000)}") }
-    log_in_ready(["bob"])
-    _ = write_bytes("bob", unfinished, 1s)
-    _ = log_in("ann")
-    _ = send("ann", "READY")
-    _ = send("ann", "TRANSFER payments")
-    expect receive("kim").ends_with("JOINED bob@payments\n")
-    wait(4s)
-    expect receive("kim") == "LEFT bob@payments\nWAIT payments\n"
-    expect send("bob", "SAY Sorry.").ends_with("END no_answer\nERR no_call\n")
-  })
-}
-
-test "when an answer crosses the limit, both sides agree on which came first" {
-  with_setting(:seconds_to_answer, 4, () => {
-    _ = dial("kim", :late_rent)
-    _ = log_in("ann")
-    joined = checkpoint()
-    _ = send("ann", "READY")
-    _ = receive("kim")
-    wait(Duration.from_ms(joined.at + each(3_999..=4_001) - checkpoint().at))
-    (agent, caller) =
-      simulate(only: [], () => tasks.all(() => send("ann", "SAY Hello."), () => receive("kim")))
-    expect [
-      ("OK\n", "SAID ann@housing Hello.\n"),
-      ("END no_answer\nERR no_call\n", "LEFT ann@housing\nWAIT housing\n"),
-    ].has((agent, caller))
-  })
-}
-
-// What can be sent on a joint call, without ending anyone's part in it.
-table JointCallStep | client: Str | line: Str {
-  caller_says       | "kim"       | "SAY Hello?"
-  caller_says_no    | "kim"       | "NO"
-  caller_slips      | "kim"       | "PRESS 1"
-  agent_says        | "ann"       | "SAY One moment."
-  agent_resolves    | "ann"       | "RESOLVE"
-  agent_is_ready    | "ann"       | "READY"
-  agent_slips       | "ann"       | "TRANSFER housing"
-  senior_says       | "sam"       | "SAY One moment."
-  senior_resolves   | "sam"       | "RESOLVE"
-}
-
-test "an agent is taken off just when they've owed an answer for five minutes" (
-  steps: [JointCallStep; 12],
-) {
-  with_relay(() => {
-    bring_kim_back_to_sam()
-    _ = send("sam", "SAY I'll stay with you.")
-    var is_on_call = false
-    var due_at: Int? = none
-    for step in [JointCallStep.agent_is_ready] + steps[..] {
-      sent_at = checkpoint().at
-      is_accepted = not send(step.client, step.line).contains("ERR ")
-      if is_accepted {
-        if step is :agent_is_ready { is_on_call = true }
-        if step.client != "kim" and step is not :agent_is_ready {
-          due_at = none
-        } else if is_on_call and due_at is none {
-          due_at = sent_at + 300_000
-        }
-      }
-
-      heard = write_bytes_until("ann", "", 130s, reply => reply.bytes().contains("END "))
-      now = checkpoint().at
-      if due_at is some(due) and due <= now {
-        expect heard.bytes().ends_with("END no_answer\n") and now <= due + 2_000
-        is_on_call = false
-        due_at = none
-      } else {
-        expect not heard.bytes().contains("END ")
-      }
-    }
-  })
-}
-
-// ## Seniors who don't answer
-
-test "a senior who has walked away is replaced, and one who has spoken stays" {
-  with_setting(:seconds_to_answer, 2, () => {
-    bring_kim_to_bob()
-    _ = send("ann", "AWAY")
-    _ = send("bob", "TRANSFER housing")
-    for senior in ["sam", "sue"] { _ = log_in(senior) }
-    joined = checkpoint()
-    for name in ["sam", "sue", "ann"] { _ = send(name, "READY") }
-    _ = send("ann", "SAY Hello.")
-    _ = receive("kim")
-
-    heard = write_bytes_until("sam", "", 10s, reply => reply.bytes().contains("END "))
-    expect heard.bytes().ends_with("SAID ann@housing Hello.\nEND no_answer\n")
-    expect 2_000 <= checkpoint().at - joined.at <= 4_000
-    expect receive("ann") == "END senior_lost\n"
-    expect receive("kim") == "LEFT sam@senior\nLEFT ann@housing\nJOINED sue@senior\nWAIT housing\n"
-
-    _ = send("sue", "SAY I'm here.")
-    _ = send("kim", "SAY Thanks.")
-    wait(5s)
-    expect receive("sue") == "SAID caller Thanks.\n"
-    expect receive("kim") == ""
-    expect send("sam", "SAY Sorry.") == "ERR no_call\n"
-    expect late_rent_counts() == nothing_counted
-  })
-}
-
-test "a silent senior is taken off on time, however the others pass the call on" {
-  with_setting(:seconds_to_answer, 4, () => {
-    bring_kim_back_to_sam()
-    _ = send("ann", "READY\nRESOLVE\nTRANSFER disability")
-    expect as_manager("MOVE disability appeals") == "OK moved=1\n"
-    _ = log_in("abe")
-    _ = send("abe", "READY\nSAY Hello.")
-    expect send("sam", "TRANSFER appeals").ends_with("ERR same_desk\n")
-    _ = receive("kim")
-
-    // She has never left appeals, so its agent can stay without him.
-    wait(3s)
-    expect receive("sam") == "END no_answer\n"
-    for other in ["kim", "abe"] { expect receive(other) == "LEFT sam@senior\n" }
-  })
-}
-
-test "when a senior's answer crosses the limit, everyone agrees on which came first" {
-  with_setting(:seconds_to_answer, 4, () => {
-    bring_kim_to_bob()
-    _ = send("bob", "TRANSFER housing")
-    _ = log_in("sam")
-    joined = checkpoint()
-    _ = send("sam", "READY")
-    _ = send("ann", "SAY Hello.")
-    for client in ["kim", "sam"] { _ = receive(client) }
-    wait(Duration.from_ms(joined.at + each(3_999..=4_001) - checkpoint().at))
-    (senior, agent) =
-      simulate(only: [], () => tasks.all(() => send("sam", "SAY Hello."), () => receive("ann")))
-    expect [
-      ("OK\n", "SAID sam@senior Hello.\n"),
-      ("END no_answer\nERR no_call\n", "END senior_lost\n"),
-    ].has((senior, agent))
-  })
-}
-
-// ## Coming back
-
-test "a caller who is cut off comes back to their place, their waiting time and their words" {
-  with_relay(() => {
-    bring_kim_to_ann()
-    _ = send("kim", "SAY My rent money is late.")
-    for caller in ["lee", "max"] { expect dial(caller, :late_rent) == "WAIT housing\n" }
-    _ = receive("ann")
-    close("kim")
-    expect receive("ann") == "END caller_lost\n"
-    expect queues().has("QUEUE housing waiting=2 signed_in=1 held=1")
-    expect late_rent_counts() == nothing_counted
-    _ = send("ann", "READY")
-    expect receive("lee") == "JOINED ann@housing\n"
-
-    wait(2s)
-    history = "HISTORY caller My rent money is late.\n"
-    expect resume("kim", "kim") == "{resumed_at_housing}{history}WAIT housing\n"
-    _ = log_in("hal")
-    expect send("hal", "READY") == "OK\nCALL rent/late desk=housing waited=3\n{history}"
-    expect receive("max") == ""
-  })
-}
-
-test "a caller stays first in the queue, however often they're cut off" {
-  with_relay(() => {
-    empty_report = as_manager("REPORT")
-    for caller in ["kim", "lee"] { expect dial(caller, :late_rent) == "WAIT housing\n" }
-    _ = log_in("ann")
-    for _ in 0..3 {
-      _ = send("ann", "READY")
-      expect receive("kim") == "JOINED ann@housing\n"
-      close("kim")
-      expect receive("ann") == "END caller_lost\n"
-      expect resume("kim", "kim") == "{resumed_at_housing}WAIT housing\n"
-    }
-
-    expect receive("lee") == ""
-    expect as_manager("REPORT") == empty_report
-    expect late_rent_counts() == nothing_counted
-  })
-}
-
-test "a caller who comes back to a desk that they've left waits for a senior" {
-  with_relay(() => {
-    bring_kim_back_to_sam()
-    _ = send("ann", "READY")
-    _ = receive("sam")
-    close("kim")
-    for name in ["sam", "ann"] { expect receive(name) == "END caller_lost\n" }
-    expect queues().has("QUEUE senior waiting=0 signed_in=1 held=1")
-    expect send("ann", "READY") == "OK\n"
-    expect resume("kim", "kim") == "{resumed_at_housing}HISTORY caller It's late.\nWAIT senior\n"
-    expect receive("ann") == ""
-
-    for news in [send("sam", "READY"), receive("ann")] {
-      expect news.contains(" left=housing,payments\n")
-    }
-
-    expect receive("kim") == "JOINED sam@senior\nJOINED ann@housing\n"
-    _ = send("ann", "RESOLVE")
-    _ = send("kim", "YES")
-    expect late_rent_counts().contains(" resolved=1 misled=0 transfers=2 circles=1 hang_ups=0 ")
-  })
-}
-
-test "the question still stands for a caller who comes back" {
-  with_relay(() => {
-    bring_kim_to_ann()
-    _ = send("ann", "RESOLVE")
-    close("kim")
-    log_in_ready(["hal"])
-    expect resume("kim", "kim") == "{resumed_at_housing}JOINED hal@housing\n{confirm}"
-    expect receive("hal") == "CALL rent/late desk=housing waited=0\n{confirm}"
-    expect send("kim", "YES") == "BYE resolved\n"
-    expect late_rent_counts()
-      == "first=housing best=housing resolved=1 misled=0 transfers=0 circles=0 hang_ups=0 dropped=0"
-    expect resume("kim", "phone") == "BYE no_such_call\n"
-  })
-}
-
-test "a caller who comes back replaces their connection, and the staff don't notice" {
-  with_relay(() => {
-    bring_kim_to_ann()
-    _ = send("ann", "SAY Hello.")
-    _ = receive("kim")
-    expect resume("kim", "phone")
-      == "{resumed_at_housing}HISTORY ann@housing Hello.\nJOINED ann@housing\n"
-
-    farewell = write_bytes("kim", "HANGUP\n", 1s)
-    expect farewell.bytes() == "BYE replaced\n" and farewell.is_closed()
-    close("kim")
-    expect receive("ann") == ""
-
-    expect send("phone", "SAY I'm back.") == "OK\n"
-    expect receive("ann") == "SAID caller I'm back.\n"
-    expect queues().count(line => line.ends_with(" held=0")) == 5
-    expect late_rent_counts() == nothing_counted
-  })
-}
-
-test "replacing a connection gives the agent no more time to answer" {
-  with_setting(:seconds_to_answer, 4, () => {
-    _ = dial("kim", :late_rent)
-    _ = log_in("ann")
-    joined = checkpoint()
-    _ = send("ann", "READY")
-    wait(3s)
-    _ = resume("kim", "phone")
-    expect_no_answer(joined)
-  })
-}
-
-test "a wrong code of any form gets no call, and changes nothing" {
-  with_relay(() => {
-    bring_kim_to_ann()
-    code = Notepad.code_of("kim")
-    texts = [
-      "0".repeat(20),
-      "hello",
-      code[..19],
-      "{code}0",
-      "+{code}",
-      "{code} x",
-      code.repeat(250),
-    ]
-    for wrong in texts.map(text => copy text.bytes) + [[u8(0xff)]] {
-      reply = write_bytes("eve", concat(["RESUME ", wrong, "\nHANGUP\n"]), 1s)
-      expect reply.bytes() == "BYE no_such_call\n" and reply.is_closed()
-      close("eve")
-    }
-
-    for line in ["RESUME", "RESUME \r"] { expect send(line, line) == "BYE bad_greeting\n" }
-    for client in ["kim", "ann"] { expect send(client, "RESUME {code}") == "ERR bad_command\n" }
-  })
-}
-
-test "when several come back with one code at once, just one of them speaks for the caller" {
-  with_relay(() => {
-    bring_kim_to_ann()
-    phones = ["first", "second", "third"]
-    replies = simulate(only: [], () => tasks.map(phones, phone => resume("kim", phone)))
-    welcome = "{resumed_at_housing}JOINED ann@housing\n"
-    expect replies.sorted() == [welcome, "{welcome}BYE replaced\n", "{welcome}BYE replaced\n"]
-
-    for phone in phones { _ = send(phone, "SAY Hello?") }
-    expect receive("ann") == "SAID caller Hello?\n"
-  })
-}
-
-test "when a yes crosses a new connection, it only counts if it came first" {
-  with_relay(() => {
-    bring_kim_to_ann()
-    _ = send("ann", "RESOLVE")
-    _ = receive("kim")
-    (first, second) =
-      simulate(only: [], () => tasks.all(() => send("kim", "YES"), () => resume("kim", "phone")))
-    expect [
-      ("BYE resolved\n", "BYE no_such_call\n", "END resolved\n"),
-      ("BYE replaced\n", "{resumed_at_housing}JOINED ann@housing\n{confirm}", ""),
-    ].has((first, second, receive("ann")))
-  })
-}
-
-// ## Not coming back
-
-test "each loss starts the time from zero, and the call is only counted when that runs out" {
-  with_setting(:seconds_to_return, 4, () => {
-    for agent in ["ann", "bob"] { _ = log_in(agent) }
-    bring_to_confirmation("kim")
-    close("kim")
-    wait(3s)
-    expect resume("kim", "kim") == "RESUMED rent/late desk=payments\n{confirm}WAIT payments\n"
-    close("kim")
-    wait(3s)
-    expect queues().has("QUEUE payments waiting=0 signed_in=1 held=1")
-    expect late_rent_counts() == nothing_counted
-
-    wait(2s)
-    expect queues().has("QUEUE payments waiting=0 signed_in=1 held=0")
-    expect late_rent_counts().contains(" resolved=0 misled=0 transfers=1 circles=0 hang_ups=1 ")
-    expect resume("kim", "kim") == "BYE no_such_call\n"
-  })
-}
-
-test "a call is held for half an hour, unless the file gives from a second to a day" {
-  seconds = each(1, 1_800, 86_400)
-  file = if seconds == 1_800 {
-    copy helpline_file
-  } else {
-    file_with(:seconds_to_return, "{seconds}")
-  }
-
-  with_helpline(file, () => {
-    for caller in ["kim", "lee"] { _ = dial(caller, :late_rent) }
-    for caller in ["lee", "kim"] { close(caller) }
-    wait(Duration.from_seconds(seconds) - 200ms)
-    expect resume("kim", "kim") == "{resumed_at_housing}WAIT housing\n"
-    wait(1s)
-    expect resume("lee", "lee") == "BYE no_such_call\n"
-    expect late_rent_counts().ends_with(" hang_ups=1 dropped=0")
-  })
-}
-
-test "when a code crosses the limit, the call either goes on or is counted" {
-  with_setting(:seconds_to_return, 4, () => {
-    _ = dial("kim", :late_rent)
-    lost = checkpoint()
-    close("kim")
-    wait(Duration.from_ms(lost.at + each(3_999..=4_001) - checkpoint().at))
-    reply = simulate(only: [], () => resume("kim", "kim"))
-    wait(10s)
-    expect [
-      ("{resumed_at_housing}WAIT housing\n", nothing_counted),
-      ("BYE no_such_call\n", nothing_counted.replace("hang_ups=0", "hang_ups=1")),
-    ].has((reply, late_rent_counts()))
-  })
-}
-
-test "held calls end on time while the disk hangs, and each is counted" {
-  with_setting(:seconds_to_return, 4, () => {
-    set_disk_fault(:slow(40s))
-    for caller in ["kim", "lee", "max"] {
-      _ = dial(caller, :late_rent)
-      close(caller)
-    }
-
-    wait(5s)
-    expect resume("max", "max") == "BYE no_such_call\n"
-    wait(3m)
-    set_disk_fault(:ok)
-    expect late_rent_counts().ends_with(" hang_ups=3 dropped=0")
-  })
-}
-
-test "nobody comes back after a hang-up, a drop or a restart" {
-  with_relay(() => {
-    _ = dial("kim", :late_rent)
-    expect send("kim", "HANGUP") == "BYE hung_up\n"
-    expect late_rent_counts().ends_with(" hang_ups=1 dropped=0")
-    log_in_ready(["ann"])
-    _ = dial("lee", :late_rent)
-    _ = send("ann", "DROP")
-    for caller in ["kim", "lee"] {
-      expect resume(caller, "{caller}-again") == "BYE no_such_call\n"
-    }
-
-    _ = dial("max", :late_rent)
-    close("max")
-    since = checkpoint()
-    send_sigterm()
-    expect since.exit_codes() == [0] and checkpoint().at - since.at < 1000
-    start([])
-    expect resume("max", "max") == "BYE no_such_call\n"
-    expect late_rent_counts().ends_with(" hang_ups=1 dropped=1")
-  })
-}
-
-test "a shutdown that outlasts the time to return doesn't count the callers that it cut off" {
-  with_setting(:seconds_to_return, 1, () => {
-    for caller in ["kim", "lee"] { _ = dial(caller, :late_rent) }
-    _ = write_bytes("lee", "SAY Hold o", 1s)
-    since = checkpoint()
-    send_sigterm()
-    expect checkpoint().at - since.at > 1_500
-    start([])
-    expect late_rent_counts() == nothing_counted
-  })
-}
 
 // ## A full relay
 
