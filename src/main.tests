@@ -2,7 +2,7 @@
 // starting and stopping are here.
 import tasks
 import server/scenarios {
-  checkpoint, close, power_loss, send_sigterm, set_disk_fault, start, wait, write_bytes, write_file,
+  checkpoint, close, power_loss, send_sigterm, set_disk_fault, start, wait, write_file,
 }
 import ./samples { helpline_file }
 import ./scenes/calls {
@@ -10,8 +10,8 @@ import ./scenes/calls {
   resolve_at_payments, resolve_next_call,
 }
 import ./scenes/clients {
-  NotedCodes, Notepad, as_manager, confirm, counts_of, dial, finish_menu, late_rent_counts, log_in,
-  log_in_ready, nothing_counted, queues, receive, resume, resumed_at_housing, send, token_of,
+  NotedCodes, Notepad, as_manager, confirm, counts_of, dial, late_rent_counts, log_in, log_in_ready,
+  nothing_counted, queues, receive, resume, resumed_at_housing, send, token_of,
 }
 
 with scenarios, Notepad = NotedCodes {}
@@ -42,10 +42,8 @@ pub fn with_setting(setting: Setting, value: Int, scenario: fn()) {
 // Most scenes use this relay, where two resolved calls are enough to change a route.
 pub fn with_relay(scenario: fn()) { with_setting(:calls_to_reroute, 2, scenario) }
 
-// ## A full relay
-
 // Only this many connections fit, and payments has the temps as well as Bob.
-fn with_connections(count: Int, temps: [Text], scenario: fn()) {
+pub fn with_connections(count: Int, temps: [Text], scenario: fn()) {
   file = file_with(:seconds_to_return, "4").replace("bob", (["bob"] + temps).join(`", "`))
   scenarios.run(
     () => {
@@ -59,161 +57,6 @@ fn with_connections(count: Int, temps: [Text], scenario: fn()) {
     files: [("helpline.json", file)],
     scenario,
   )
-}
-
-fn with_three_places(scenario: fn()) {
-  with_connections(3 + sample_staff.size + seats.spare_connections, [], scenario)
-}
-
-// Calls about bank until the relay is busy, and returns the callers who got in.
-fn fill_with_callers() -> List<Text> {
-  var callers = List<Text>()
-  loop {
-    caller = "caller-{callers.size}"
-    if send(caller, "CALL") == "BYE busy\n" { return callers }
-    _ = finish_menu(caller, "PRESS 3")
-    callers.push(caller)
-  }
-}
-
-type TempCount = Int where 0 <= it <= 15
-type ConnectionCount = Int where 36 <= it <= 48
-
-test "however many are calling, all of the staff can sign in twice, and every caller can come back" (
-  connections: ConnectionCount,
-  temp_count: TempCount,
-  are_staff_first: Bool,
-) {
-  temps = List.filled_by(temp_count, i => "temp-{i}")
-  staff = sample_staff + temps
-  with_connections(connections, temps, () => {
-    if are_staff_first {
-      for name in staff { _ = log_in(name) }
-    }
-
-    callers = fill_with_callers()
-    expect not callers.is_empty()
-    for device in ["desk", "laptop"] {
-      for name in staff {
-        expect send("{name}-{device}", "LOGIN {token_of(name)}").starts_with("WELCOME {name} ")
-      }
-    }
-
-    for caller in callers {
-      expect resume(caller, "{caller}-phone").starts_with("RESUMED bank ")
-    }
-  })
-}
-
-test "a held call has a place until it has been counted" {
-  with_three_places(() => {
-    for caller in ["kim", "lee", "max"] { _ = dial(caller, :late_rent) }
-    set_disk_fault(:slow(40s))
-    close("kim")
-    expect send("ned", "CALL") == "BYE busy\n"
-    wait(6s)
-    expect send("oz", "CALL") == "BYE busy\n"
-    wait(3m)
-    set_disk_fault(:ok)
-    expect dial("pat", :late_rent) == "WAIT housing\n"
-  })
-}
-
-test "a replaced connection that isn't reading is cut off, but only if the relay is full" {
-  is_full = each(false, true)
-  with_three_places(() => {
-    log_in_ready(["ann"])
-    _ = dial("kim", :late_rent)
-    if is_full { _ = dial("lee", :late_rent) }
-    for _ in 0..32 { _ = send("ann", "SAY {"x".repeat(4_000)}") }
-    expect resume("kim", "phone").count("HISTORY") == 32
-    wait(2s)
-    expect receive("kim").ends_with("BYE replaced\n") == not is_full
-    expect dial("max", :late_rent) == "WAIT housing\n"
-    expect receive("ann") == ""
-  })
-}
-
-// ## Floods
-
-// How a flooder's connection can begin. KIM stands for her code.
-table Opening | bytes: Text {
-  silent      | ""
-  unfinished  | "LOG"
-  stranger    | "HELLO\n"
-  browser     | "GET / HTTP/1.1\r\n"
-  rambler     | "x".repeat(5_000)
-  caller      | "CALL\nX\nHANGUP\n"
-  wrong_code  | "RESUME 0\n"
-  right_code  | "RESUME KIM\n"
-  wrong_token | "LOGIN {token_of("eve")}\n"
-  agent       | "LOGIN {token_of("bob")}\n"
-  manager     | "LOGIN {token_of("meg")}\n"
-}
-
-// The callers' places are taken, and all but Ann have signed in. Kim has more to hear than a
-// connection can hold unread.
-fn with_full_relay(scenario: fn([Text])) {
-  with_connections(4 + sample_staff.size + seats.spare_connections, [], () => {
-    expect dial("kim", :bank) == "WAIT payments\n"
-    for _ in 0..20 { _ = send("kim", "SAY {"x".repeat(4_000)}") }
-    for name in sample_staff[1..] { _ = log_in(name) }
-    scenario(fill_with_callers())
-  })
-}
-
-// Opens 30 connections, which read nothing, and sends each of them a byte now and then.
-fn flood(round: Int, openings: [Opening]) {
-  for i in 0..30 {
-    opening = openings[i % openings.size].bytes.replace("KIM", Notepad.code_of("kim"))
-    _ = write_bytes("flood-{round}-{i}", opening, 0s)
-    wait(10ms)
-    if i % 10 == 9 {
-      for earlier in 0..i { _ = write_bytes("flood-{round}-{earlier}", "x", 0s) }
-    }
-  }
-}
-
-fn expect_to_hold_off(openings: [Opening]) {
-  with_full_relay(callers => {
-    for round in 0..3 {
-      flood(round, openings)
-      expect send("ann-{round}", "LOGIN {token_of("ann")}") == "WELCOME ann housing\n"
-      expect resume(callers[round], "phone-{round}")
-        == "RESUMED bank desk=payments\nWAIT payments\n"
-      expect receive(callers[round]) == "BYE replaced\n"
-      expect send("eve-{round}", "LOGIN {token_of("eve")}\nREADY") == "BYE denied\n"
-    }
-
-    // Nobody who had a place has lost it.
-    for name in ["hal", "sam", "ann-2"] { expect send(name, "AWAY") == "OK\n" }
-    for round in 0..3 { expect send("phone-{round}", "HANGUP") == "BYE hung_up\n" }
-  })
-}
-
-test "no flood keeps out the staff or a right code, or costs an ordinary client its goodbye" {
-  expect_to_hold_off([each(Opening.all)])
-}
-
-test "nor does any mix of floods" (openings: [Opening; 4]) { expect_to_hold_off(openings) }
-
-test "on a full relay, everyone can connect again at once, and take a moment over their greeting" {
-  with_full_relay(callers => {
-    _ = log_in("ann")
-    staff: List<(Text, Text)> =
-      sample_staff.map(name => ("LOGIN {token_of(name)}", "WELCOME {name} "))
-    returning: List<(Text, Text)> =
-      callers.map(caller => ("RESUME {Notepad.code_of(caller)}", "RESUMED bank "))
-    newcomers: List<(Text, Text)> = List.filled(20, ("CALL", "BYE busy\n"))
-    clients = newcomers + staff + returning
-    tasks.each_index(clients.size, i => {
-      (greeting, answer) = clients[i]
-      _ = write_bytes("client-{i}", "", 300ms)
-      expect write_bytes("client-{i}", "{greeting}\n", 3s).bytes().starts_with(answer)
-    })
-
-    for name in ["ann", "sam"] + callers { expect receive(name) == "BYE replaced\n" }
-  })
 }
 
 // ## Learning
@@ -810,85 +653,6 @@ fn seen_after(ending: Str) -> Transcripts {
 
 test "until a route changes, only a manager can tell how other calls ended" {
   expect seen_after(each("HANGUP", "NO")) == seen_after("YES")
-}
-
-// ## Clients that stall
-
-test "a caller who stops partway through a yes is cut off, and counts as a hang-up" {
-  unfinished = "YES".pad_end(each(3, 4_097, 8_192))
-  with_relay(() => {
-    for agent in ["ann", "bob"] { _ = log_in(agent) }
-    bring_to_confirmation("kim")
-    _ = write_bytes("kim", unfinished, 1s)
-    wait(4m)
-    expect receive("bob") == ""
-    wait(1m)
-    expect receive("bob") == "END caller_lost\n"
-    wait(30m)
-    expect late_rent_counts()
-      == "first=housing resolved=0 misled=0 transfers=1 circles=0 hang_ups=1 dropped=0"
-  })
-}
-
-test "a caller who leaves partway through a yes counts as a hang-up" {
-  with_relay(() => {
-    for agent in ["ann", "bob"] { _ = log_in(agent) }
-    bring_to_confirmation("kim")
-    _ = write_bytes("kim", "YES", 1s)
-    close("kim")
-    expect receive("bob") == "END caller_lost\n"
-    wait(30m)
-    expect late_rent_counts()
-      == "first=housing resolved=0 misled=0 transfers=1 circles=0 hang_ups=1 dropped=0"
-  })
-}
-
-test "an agent partway through a line that's too long is still told of their caller" {
-  with_relay(() => {
-    log_in_ready(["ann"])
-    _ = write_bytes("ann", "x".repeat(5_000), 1s)
-    expect dial("kim", :late_rent) == "JOINED ann@housing\n"
-    expect receive("ann") == "CALL rent/late desk=housing waited=0\n"
-  })
-}
-
-// Sends a SAY in pieces of these sizes, and checks that Kim is sent what Ann says after each.
-fn say_in_pieces(sizes: [Int], ending: Str) {
-  with_relay(() => {
-    log_in_ready(["ann"])
-    _ = dial("kim", :late_rent)
-    for piece in ["SAY "] + sizes.map(size => "x".repeat(size)) {
-      expect write_bytes("kim", piece, 1s).bytes().is_empty()
-      _ = send("ann", "SAY Hello?")
-      expect receive("kim") == "SAID ann@housing Hello?\n"
-    }
-
-    fits = "SAY ".size + sizes.sum() + ending.trim().size <= 4_096
-    expect send("kim", ending) == if fits { "OK\n" } else { "ERR too_long\n" }
-    expect send("kim", "NO") == "ERR not_asked\n"
-  })
-}
-
-type PieceSize = Int where 0 <= it <= 10_000
-
-test "an unfinished line of any size holds up no notice" (sizes: [PieceSize; 3]) {
-  say_in_pieces(sizes.map(size => Int(size)), ".")
-}
-
-test "a line has one answer, and its end never runs as a command, wherever the limit falls" {
-  say_in_pieces([each(4_086, 4_087, 4_092, 4_093, 8_188)], each("HANGUP", "\r"))
-}
-
-test "an agent who stops reading is cut off, and the next one gets all that was said" {
-  with_relay(() => {
-    log_in_ready(["ann", "hal"])
-    _ = dial("kim", :late_rent)
-    words = "x".repeat(4_000)
-    for _ in 0..32 { expect send("kim", "SAY {words}") == "OK\n" }
-    wait(90s)
-    expect receive("kim") == "LEFT ann@housing\nJOINED hal@housing\n"
-    expect receive("hal").count("HISTORY caller {words}\n") == 32
-  })
 }
 
 // ## Starting and stopping
