@@ -1,13 +1,11 @@
 // Starts the real main on a simulated network, disk and clock, for the tests in scenes/. Those of
 // starting and stopping are here.
 import tasks
-import server/scenarios {
-  checkpoint, close, power_loss, send_sigterm, set_disk_fault, start, wait, write_file,
-}
+import server/scenarios { checkpoint, close, send_sigterm, start, wait }
 import ./samples { helpline_file }
 import ./scenes/calls {
   bring_kim_back_to_sam, bring_kim_to_ann, bring_kim_to_bob, bring_to_confirmation,
-  resolve_at_payments, resolve_next_call,
+  resolve_next_call,
 }
 import ./scenes/clients {
   NotedCodes, Notepad, as_manager, confirm, counts_of, dial, late_rent_counts, log_in, log_in_ready,
@@ -57,240 +55,6 @@ pub fn with_connections(count: Int, temps: [Text], scenario: fn()) {
     files: [("helpline.json", file)],
     scenario,
   )
-}
-
-// ## Learning
-
-test "enough resolved calls change their own topic's first desk, even after a power failure" {
-  with_relay(() => {
-    for agent in ["ann", "bob"] { _ = log_in(agent) }
-    for caller in ["kim", "lee"] { resolve_at_payments(caller) }
-    power_loss()
-    start([])
-    expect dial("mo", :late_rent) == "WAIT payments\n"
-    expect send("ned", "CALL\nPRESS 1\nPRESS 1").ends_with("WAIT housing\n")
-  })
-}
-
-fn restart_with(file: [u8]) {
-  send_sigterm()
-  write_file("helpline.json", file)
-  start([])
-}
-
-fn resolve_two_calls_about_bank() {
-  _ = log_in("bob")
-  for caller in ["kim", "lee"] {
-    expect dial(caller, :bank) == "WAIT payments\n"
-    resolve_next_call("bob", caller)
-  }
-}
-
-test "a learned desk outlasts an edit to the menu, unless the choice is renamed" {
-  file = file_with(:calls_to_reroute, "2")
-  with_helpline(file, () => {
-    resolve_two_calls_about_bank()
-    repointed = file.replace(`"desk": "payments"`, `"desk": "appeals"`)
-    restart_with(repointed)
-    expect dial("max", :bank) == "WAIT payments\n"
-    expect counts_of("bank")
-      .starts_with("menu=appeals first=payments best=payments resolved=2 misled=2 ")
-
-    restart_with(repointed.replace(`"bank"`, `"account"`))
-    expect dial("ned", :bank) == "WAIT appeals\n"
-    expect counts_of("account").starts_with("menu=appeals first=appeals resolved=0 ")
-  })
-}
-
-test "calls follow a renamed desk, but its counts don't" {
-  file = file_with(:calls_to_reroute, "2")
-  with_helpline(file, () => {
-    resolve_two_calls_about_bank()
-    restart_with(file.replace("payments", "finance"))
-    expect dial("max", :bank) == "WAIT finance\n"
-    expect counts_of("bank")
-      .starts_with("menu=finance first=finance best=payments resolved=2 misled=2 ")
-  })
-}
-
-test "a held call keeps its desk, whatever is learned meanwhile" {
-  with_relay(() => {
-    for agent in ["ann", "bob"] { _ = log_in(agent) }
-    _ = dial("kim", :late_rent)
-    close("kim")
-    for caller in ["lee", "mo"] { resolve_at_payments(caller) }
-    expect dial("ned", :late_rent) == "WAIT payments\n"
-    expect resume("kim", "kim") == "{resumed_at_housing}WAIT housing\n"
-  })
-}
-
-test "by default, the twentieth resolved call changes a route, and no earlier one does" {
-  with_helpline(helpline_file, () => {
-    for agent in ["ann", "bob"] { _ = log_in(agent) }
-    for number in 1..=19 { resolve_at_payments("caller-{number}") }
-    expect dial("kim", :late_rent) == "WAIT housing\n"
-    _ = send("kim", "HANGUP")
-
-    resolve_at_payments("caller-20")
-    expect dial("lee", :late_rent) == "WAIT payments\n"
-  })
-}
-
-test "a caller who hangs up while being asked isn't evidence" {
-  with_relay(() => {
-    for agent in ["ann", "bob"] { _ = log_in(agent) }
-    resolve_at_payments("kim")
-    bring_to_confirmation("lee")
-    close("lee")
-    wait(30m)
-    bring_to_confirmation("mo")
-    expect send("mo", "HANGUP\nYES") == "BYE hung_up\n"
-    expect dial("ned", :late_rent) == "WAIT housing\n"
-  })
-}
-
-test "when a yes and a drop cross, both sides and the evidence agree on which came first" {
-  with_relay(() => {
-    for agent in ["ann", "bob"] { _ = log_in(agent) }
-    resolve_at_payments("kim")
-    bring_to_confirmation("lee")
-    (caller, agent) =
-      simulate(only: [], () => tasks.all(() => send("lee", "YES"), () => send("bob", "DROP")))
-    expect [
-      ("BYE resolved\n", "END resolved\nERR no_call\n", "WAIT payments\n"),
-      ("BYE dropped\n", "END dropped\n", "WAIT housing\n"),
-    ].has((caller, agent, dial("mo", :late_rent)))
-  })
-}
-
-test "calls go on while the disk is full, and learning resumes afterward" {
-  with_relay(() => {
-    for agent in ["ann", "bob"] { _ = log_in(agent) }
-    set_disk_fault(:full)
-    for caller in ["kim", "lee"] { resolve_at_payments(caller) }
-    set_disk_fault(:ok)
-    for caller in ["mo", "ned"] { resolve_at_payments(caller) }
-    expect dial("oz", :late_rent) == "WAIT payments\n"
-  })
-}
-
-test "a disk that hangs holds up nobody but whoever ends a call, and loses no count" {
-  with_relay(() => {
-    bring_kim_to_bob()
-    set_disk_fault(:slow(40s))
-    _ = send("bob", "DROP")
-    expect receive("kim") == "BYE dropped\n"
-    expect dial("lee", :late_rent) == "JOINED ann@housing\n"
-    _ = send("lee", "HANGUP")
-    close("lee")
-    expect receive("ann").ends_with("END hung_up\n")
-
-    wait(3m)
-    set_disk_fault(:ok)
-    expect receive("bob") == "END dropped\n"
-    expect late_rent_counts().ends_with(" hang_ups=1 dropped=1")
-  })
-}
-
-test "whatever fails while a call is saved, it isn't counted twice" {
-  with_relay(() => {
-    for agent in ["ann", "bob"] { _ = log_in(agent) }
-    bring_to_confirmation("kim")
-    _ = simulate(() => send("kim", "YES\nYES"))
-    expect dial("lee", :late_rent) == "WAIT housing\n"
-  })
-}
-
-// ## Managers
-
-test "the report begins with the misleading choice" {
-  with_relay(() => {
-    for agent in ["ann", "bob"] { _ = log_in(agent) }
-    bring_to_confirmation("kim")
-    close("kim")
-    wait(30m)
-    bring_to_confirmation("lee")
-    _ = send("bob", "DROP")
-    for caller in ["mo", "ned"] { resolve_at_payments(caller) }
-
-    expect log_in("meg") == "WELCOME meg manager\n"
-    expect send("meg", "REPORT").starts_with(
-      "REPORT 5\nTOPIC rent/late menu=housing first=payments best=payments"
-        + " resolved=2 misled=2 transfers=4 circles=0 hang_ups=1 dropped=1\n"
-    )
-  })
-}
-
-test "a joint call is credited to the desk, or to the senior if the desk never joined" {
-  (desk_status, credit) =
-    each(("READY", "best=housing resolved=1 misled=0"), ("AWAY", "best=senior resolved=1 misled=1"))
-  with_relay(() => {
-    log_in_ready(["sam"])
-    bring_kim_to_bob()
-    _ = send("ann", desk_status)
-    _ = send("bob", "TRANSFER housing")
-    _ = send("sam", "RESOLVE")
-    _ = send("kim", "YES")
-    expect late_rent_counts() == "first=housing {credit} transfers=2 circles=1 hang_ups=0 dropped=0"
-  })
-}
-
-test "a desk keeps the credit if its agent is cut off after asking" {
-  with_relay(() => {
-    for agent in ["ann", "bob"] { _ = log_in(agent) }
-    bring_to_confirmation("kim")
-    close("bob")
-    expect receive("kim") == "LEFT bob@payments\nWAIT payments\n"
-    expect send("kim", "YES") == "BYE resolved\n"
-    expect late_rent_counts().starts_with("first=housing best=payments resolved=1 ")
-  })
-}
-
-test "a manager can see that a caller is waiting for a senior, with none signed in" {
-  with_relay(() => {
-    bring_kim_to_bob()
-    _ = send("bob", "TRANSFER housing")
-    _ = log_in("meg")
-    expect send("meg", "QUEUES").lines() == [
-      "QUEUES 5",
-      "QUEUE housing waiting=0 signed_in=1 held=0",
-      "QUEUE payments waiting=0 signed_in=1 held=0",
-      "QUEUE disability waiting=0 signed_in=0 held=0",
-      "QUEUE appeals waiting=0 signed_in=0 held=0",
-      "QUEUE senior waiting=1 signed_in=0 held=0",
-    ]
-  })
-}
-
-test "only managers see reports, and they don't take calls" {
-  with_relay(() => {
-    for name in ["ann", "sam", "meg"] { _ = log_in(name) }
-    _ = dial("kim", :late_rent)
-    for client in ["ann", "sam", "kim"] {
-      expect send(client, "REPORT\nQUEUES") == "ERR bad_command\nERR bad_command\n"
-    }
-
-    expect send("stranger", "REPORT") == "BYE bad_greeting\n"
-    expect send("meg", "READY") == "ERR bad_command\n"
-  })
-}
-
-test "a manager can use two connections at once, and go on after a line that's too long" {
-  with_relay(() => {
-    windows = ["first", "second"]
-    for window in windows {
-      expect send(window, "LOGIN {token_of("meg")}") == "WELCOME meg manager\n"
-    }
-
-    for window in windows {
-      reply = send(window, "QUEUES")
-      expect reply.starts_with("QUEUES 5\n") and reply.count("\nQUEUE ") == 5
-    }
-
-    expect send("first", "x".repeat(5_000)) == "ERR too_long\n"
-    report = send("first", "REPORT")
-    expect report.starts_with("REPORT 5\n") and report.count("\nTOPIC ") == 5
-  })
 }
 
 // ## Moving a queue
