@@ -2,7 +2,7 @@
 import tasks
 import server/scenarios { close }
 import ../main { with_relay }
-import ./calls { bring_kim_back_to_sam, bring_kim_to_ann, bring_kim_to_bob }
+import ./setups { bring_kim_back_to_sam, bring_kim_to_ann, bring_kim_to_bob }
 import ./clients { NotedCodes, Notepad, confirm, late_rent_counts, log_in, receive, send }
 
 with scenarios, Notepad = NotedCodes {}

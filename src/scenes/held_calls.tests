@@ -5,7 +5,7 @@ import server/scenarios {
 }
 import ../main { file_with, with_helpline, with_relay, with_setting }
 import ../samples { helpline_file }
-import ./calls { bring_kim_back_to_sam, bring_kim_to_ann, bring_to_confirmation }
+import ./setups { bring_kim_back_to_sam, bring_kim_to_ann, bring_to_confirmation }
 import ./clients {
   NotedCodes, Notepad, as_manager, confirm, dial, late_rent_counts, log_in, log_in_ready,
   nothing_counted, queues, receive, resume, resumed_at_housing, send,

@@ -3,7 +3,7 @@ import tasks
 import server/scenarios { close, power_loss, send_sigterm, set_disk_fault, start, wait, write_file }
 import ../main { file_with, with_helpline, with_relay }
 import ../samples { helpline_file }
-import ./calls { bring_kim_to_bob, bring_to_confirmation, resolve_at_payments, resolve_next_call }
+import ./setups { bring_kim_to_bob, bring_to_confirmation, resolve_at_payments, resolve_next_call }
 import ./clients {
   NotedCodes, Notepad, counts_of, dial, late_rent_counts, log_in, receive, resume,
   resumed_at_housing, send,

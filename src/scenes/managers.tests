@@ -1,7 +1,7 @@
 // Scenes of REPORT and QUEUES.
 import server/scenarios { close, wait }
 import ../main { with_relay }
-import ./calls { bring_kim_to_bob, bring_to_confirmation, resolve_at_payments }
+import ./setups { bring_kim_to_bob, bring_to_confirmation, resolve_at_payments }
 import ./clients {
   NotedCodes, Notepad, dial, late_rent_counts, log_in, log_in_ready, receive, send, token_of,
 }

@@ -3,7 +3,7 @@ import tasks
 import server/scenarios { checkpoint, close, send_sigterm, start, wait }
 import ../main { with_helpline, with_relay, with_setting }
 import ../samples { helpline_file }
-import ./calls { bring_kim_back_to_sam, bring_kim_to_ann, resolve_next_call }
+import ./setups { bring_kim_back_to_sam, bring_kim_to_ann, resolve_next_call }
 import ./clients {
   NotedCodes, Notepad, as_manager, confirm, counts_of, dial, late_rent_counts, log_in, log_in_ready,
   queues, receive, resume, resumed_at_housing, send,

@@ -1,7 +1,7 @@
 // Scenes that are played with different secrets, to see that outsiders are sent the same.
 import server/scenarios { checkpoint, wait }
 import ../main { with_relay }
-import ./calls { bring_kim_to_bob, bring_to_confirmation }
+import ./setups { bring_kim_to_bob, bring_to_confirmation }
 import ./clients { NotedCodes, Notepad, dial, late_rent_counts, log_in, receive, send }
 
 with scenarios, Notepad = NotedCodes {}

@@ -2,7 +2,7 @@
 import tasks
 import server/scenarios { checkpoint, wait, write_bytes, write_bytes_until }
 import ../main { with_relay, with_setting }
-import ./calls { bring_kim_back_to_sam, bring_kim_to_ann, bring_kim_to_bob }
+import ./setups { bring_kim_back_to_sam, bring_kim_to_ann, bring_kim_to_bob }
 import ./clients {
   NotedCodes, Notepad, as_manager, dial, late_rent_counts, log_in, log_in_ready, nothing_counted,
   receive, resume, send,

@@ -1,7 +1,7 @@
 // Scenes of clients that stop partway through a line, or stop reading.
 import server/scenarios { close, wait, write_bytes }
 import ../main { with_relay }
-import ./calls { bring_to_confirmation }
+import ./setups { bring_to_confirmation }
 import ./clients {
   NotedCodes, Notepad, dial, late_rent_counts, log_in, log_in_ready, receive, send,
 }

@@ -1,7 +1,7 @@
 // Scenes of transfers, and of the joint call that a circle becomes.
 import server/scenarios { close, wait }
 import ../main { with_relay }
-import ./calls { bring_kim_back_to_sam, bring_kim_to_bob }
+import ./setups { bring_kim_back_to_sam, bring_kim_to_bob }
 import ./clients { NotedCodes, Notepad, dial, log_in, log_in_ready, receive, send, token_of }
 
 with scenarios, Notepad = NotedCodes {}
