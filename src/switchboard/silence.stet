@@ -1,0 +1,53 @@
+// Taking off staff who don't answer.
+part of switchboard
+
+// Takes the agent or senior off their call if they've owed an answer for `limit`. Returns how soon
+// that could next be so. A clock that starts later also runs out later, so nothing has to wake
+// whoever waits.
+pub fn Switchboard.check_clock(
+  edit self,
+  edit tx: Tx,
+  line: LineId,
+  limit: Duration,
+  now: MonotonicTime,
+) -> Duration {
+  // **No answer.** Whoever's time is up is taken off. Otherwise nothing happens.
+  claim if (old self).overdue_call(line, limit, now) is some(caller) {
+    if (old self).is_sound() {
+      takes_off(old self, self, line, caller)
+        and Outboxes.tell(line: line, notice: :end(:no_answer)) called
+    }
+  } else {
+    identical(self, old self)
+  }
+
+  some(:on_call(caller)) = @agents.get(line)?.status else return limit
+  silence = now - (@calls.at(caller).owed_by(line) else return limit)
+  if silence < limit { return limit - silence }
+
+  @take_off(edit tx, caller, line)
+  @find_staff(edit tx, caller)
+  prove keeps_other_calls(old self, self, caller)
+  limit
+}
+
+fn Switchboard.take_off(edit self, edit tx: Tx, caller: CallerId, line: LineId) {
+  claim loses_staff(old self, self, caller, line)
+  claim if (old self).is_sound() and (old self).is_staff_on(line, caller) {
+    @is_consistent()
+      and @has_no_needless_wait(caller)
+      and takes_off(old self, self, line, caller)
+      and ((old @calls).get(caller)?.agent != line or @queue_of(caller) is some(:desk(_)))
+  }
+
+  @release(edit tx, line, :no_answer)
+  @go_on_without(edit tx, caller, line, @agents.at(line).speaker())
+  spec was_sound = (old self).is_sound() and (old self).is_staff_on(line, caller)
+  prove if was_sound { @has_distinct_lines() }
+  prove if was_sound {
+    @calls_match_lines() and @lines_match_calls() and @codes_match_calls()
+  }
+
+  prove if was_sound { @calls_match_staff() }
+  prove if was_sound { @staff_match_calls() }
+}
