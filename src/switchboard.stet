@@ -132,7 +132,7 @@ pub fn Switchboard.disconnect(edit self, edit tx: Tx, line: LineId, now: Monoton
   // does.
   claim if (old self).is_sound() {
     if (old @callers).get(line) is some(caller) {
-      moves_caller(old self, self, caller, :held(now)) and releases_staff(old self, self, caller)
+      sets_presence(old self, self, caller, :held(now)) and releases_staff(old self, self, caller)
     } else {
       keeps_lines(old self, self)
     }

@@ -92,7 +92,7 @@ pub fn Switchboard.run_for_caller(
 
   claim if succeeds {
     if command is :say(_) and sender is some(caller) {
-      stays_on_call(old self, self, caller)
+      changes_only_what_say_may(old self, self, caller)
     } else {
       keeps_conversations(old self, self, none)
     }

@@ -3,7 +3,7 @@ part of switchboard
 
 fn Switchboard.say(edit self, edit tx: Tx, caller: CallerId, from: LineId, remark: Remark) {
   claim before Outboxes.confide(_, _, _, notice) { notice is not :code(_) }
-  claim if succeeds { stays_on_call(old self, self, caller) }
+  claim if succeeds { changes_only_what_say_may(old self, self, caller) }
   claim if succeeds and (old self).is_sound() { @is_sound() }
   claim if succeeds and remark.speaker is :caller { runs_clock(old self, self, caller) }
   claim if succeeds and remark.speaker is :staff(_, _) {

@@ -2,7 +2,7 @@
 part of switchboard
 
 fn Switchboard.hold(edit self, edit tx: Tx, caller: CallerId, line: LineId, now: MonotonicTime) {
-  claim moves_caller(old self, self, caller, :held(now)) and releases_staff(old self, self, caller)
+  claim sets_presence(old self, self, caller, :held(now)) and releases_staff(old self, self, caller)
   claim if (old self).is_sound() and (old @callers).get(line) == caller { @is_sound() }
 
   call = copy @calls.at(caller)
@@ -63,7 +63,7 @@ pub fn Switchboard.resume(edit self, edit tx: Tx, code: Code) -> LineId? {
     if (old self).is_sound() and (old @calls).get(caller) is some(was) and was.code == code {
       result is some(line)
         and Int(line) > old @outboxes.lines_opened
-        and moves_caller(old self, self, caller, :on_line(line))
+        and sets_presence(old self, self, caller, :on_line(line))
         and only_tells_call(old self, self, caller)
         and (was.is_held() or leaves_staff_alone(old self, self))
     }
@@ -106,7 +106,7 @@ pub fn Switchboard.resume(edit self, edit tx: Tx, code: Code) -> LineId? {
 // Gives the caller a new line. It replaces any earlier one, whose connection may be dead.
 fn Switchboard.open_line_for(edit self, edit tx: Tx, caller: CallerId) -> LineId {
   claim Int(result) > old @outboxes.lines_opened
-  claim moves_caller(old self, self, caller, :on_line(result))
+  claim sets_presence(old self, self, caller, :on_line(result))
   claim (old @calls).get(caller) is some(was)
     and @calls.get(caller) is some(now)
     and now.agent == was.agent

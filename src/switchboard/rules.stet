@@ -11,6 +11,7 @@ spec fn Switchboard.is_consistent(self) -> Bool {
   @has_distinct_lines()
     and @calls_match_lines()
     and @lines_match_calls()
+    and @calls_match_codes()
     and @codes_match_calls()
     and @calls_match_staff()
     and @staff_match_calls()
@@ -25,13 +26,12 @@ spec fn Switchboard.has_distinct_lines(self) -> Bool {
   }
 }
 
-// A call's line and its code both lead to it, and the next caller's id is nobody's.
+// A call's line leads to it, and the next caller's id is nobody's.
 spec fn Switchboard.calls_match_lines(self) -> Bool {
   every caller: CallerId {
     if @calls.get(caller) is some(call) {
       Int(caller) <= @outboxes.lines_opened
         and (if call.line() is some(line) { @callers.get(line) == caller })
-        and @codes.get(call.code) == caller
     }
   }
 }
@@ -40,6 +40,13 @@ spec fn Switchboard.calls_match_lines(self) -> Bool {
 spec fn Switchboard.lines_match_calls(self) -> Bool {
   every line: LineId {
     if @callers.get(line) is some(caller) { @calls.get(caller)?.line() == line }
+  }
+}
+
+// A call's code leads to it.
+spec fn Switchboard.calls_match_codes(self) -> Bool {
+  every caller: CallerId {
+    if @calls.get(caller) is some(call) { @codes.get(call.code) == caller }
   }
 }
 
@@ -311,7 +318,11 @@ spec fn only_tells_call(before: Switchboard, after: Switchboard, caller: CallerI
 
 // What's said changes nothing but that call's conversation, question and clock, and what those on
 // it are sent.
-spec fn stays_on_call(before: Switchboard, after: Switchboard, caller: CallerId) -> Bool {
+spec fn changes_only_what_say_may(
+  before: Switchboard,
+  after: Switchboard,
+  caller: CallerId,
+) -> Bool {
   identical(after, Switchboard {
     ..before,
     outboxes: after.outboxes,
@@ -332,8 +343,8 @@ spec fn keeps_lines(before: Switchboard, after: Switchboard) -> Bool {
   }
 }
 
-// The call has the desk and the question that it had, but its caller is now there.
-spec fn moves_caller(
+// The call has the desk and the question that it had, but is now on that line, or is held.
+spec fn sets_presence(
   before: Switchboard,
   after: Switchboard,
   caller: CallerId,

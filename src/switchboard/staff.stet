@@ -101,7 +101,7 @@ pub fn Switchboard.run_for_agent(
 
   claim if succeeds {
     if command is :in_call(:say(_)) and (old @agents).get(line)?.status is some(:on_call(caller)) {
-      stays_on_call(old self, self, caller)
+      changes_only_what_say_may(old self, self, caller)
     } else {
       keeps_conversations(old self, self, none)
     }
@@ -209,7 +209,7 @@ fn Switchboard.run_in_call(
 
   claim if succeeds {
     if command is :say(_) {
-      stays_on_call(old self, self, caller)
+      changes_only_what_say_may(old self, self, caller)
     } else {
       keeps_conversations(old self, self, none)
     }
