@@ -1,5 +1,6 @@
 // One call, and the rules for moving it between desks. Other modules can't write its fields, so
 // these claims hold of every call on the switchboard.
+import ./clocks { Clocks }
 import ./code { Code }
 import ./names { Desk, LineId, Post, Topic }
 
@@ -15,10 +16,8 @@ pub type Call {
   pub readonly left: List<Desk> = [],  // the desks that they've left, in order
   pub readonly agent: LineId? = none,  // the agent at `desk`
   pub readonly senior: LineId? = none,
-  pub readonly resolver: Post? = none,             // who gets the credit if the caller now says yes
-  pub readonly owed_since: MonotonicTime? = none,  // since when the agent has owed an answer
-  // when the senior joined, until they answer
-  pub readonly senior_owed_since: MonotonicTime? = none,
+  pub readonly resolver: Post? = none,     // who gets the credit if the caller now says yes
+  pub readonly clocks: Clocks = Clocks(),  // which of the staff owe an answer
   pub readonly transfers: Size = 0,
   pub readonly has_circled: Bool = false,    // whether they've ever been sent back to a desk
   pub readonly has_met_agent: Bool = false,  // whether one has joined since they came to `desk`
@@ -37,8 +36,8 @@ pub type Call {
   // No desk gets the credit for a call that it has passed on.
   claim if @resolver is some(:desk(desk)) { desk == @desk }
   // No agent or senior inherits another's clock.
-  claim if @agent is none { @owed_since is none }
-  claim if @senior is none { @senior_owed_since is none }
+  claim if @agent is none { @clocks.agent is none }
+  claim if @senior is none { @clocks.senior is none }
   // A caller who has an agent has done more than wait at that desk.
   claim if @agent is not none { @has_met_agent }
   // Nobody is connected to a held call.
@@ -97,25 +96,25 @@ pub fn Call.join(edit self, line: LineId, post: Post, now: MonotonicTime) {
   match post {
     :desk(_) => {
       @agent = line
-      @owed_since = now
+      @clocks.note_joining(:agent, now)
       @has_met_agent = true
     }
     :senior => {
       @senior = line
-      @senior_owed_since = now
+      @clocks.note_joining(:senior, now)
     }
   }
 }
 
 fn Call.remove_agent(edit self) -> LineId? {
-  @owed_since = none
+  @clocks.note_leaving(:agent)
   @agent.take()
 }
 
 fn Call.remove_senior(edit self) {
   proved require @agent is none or not @left.has(@desk)
 
-  @senior_owed_since = none
+  @clocks.note_leaving(:senior)
   @senior = none
 }
 
@@ -175,24 +174,21 @@ pub fn Call.resume(edit self, line: LineId) { @presence = :on_line(line) }
 // credit is the desk's, unless its agent has yet to join.
 pub fn Call.ask_if_resolved(edit self) {
   @resolver = if @agent is none { Post.senior } else { Post.desk(@desk) }
-  @note_answer()
 }
 
 pub fn Call.withdraw_question(edit self) { @resolver = none }
 
-// Starts the agent's clock. A caller who speaks again doesn't give them more time.
-pub fn Call.await_answer(edit self, now: MonotonicTime) {
-  if @agent is not none and @owed_since is none { @owed_since = now }
+// Notes the caller's SAY or NO. Only an agent who is on the call can owe an answer to it.
+pub fn Call.note_prompt(edit self, now: MonotonicTime) {
+  if @agent is not none { @clocks.note_prompt(now) }
 }
 
-pub fn Call.note_answer(edit self) { @owed_since = none }
-
-// Stops the senior's clock if this is their line. Nobody else can answer for a senior.
-pub fn Call.note_answer_by(edit self, line: LineId) {
-  if @senior == line { @senior_owed_since = none }
+// Notes a SAY, RESOLVE or TRANSFER from the agent or senior on this line.
+pub fn Call.note_answer(edit self, from: LineId) {
+  @clocks.note_answer(if @senior == from { :senior } else { :agent })
 }
 
 // Returns since when the agent or senior on this line has owed an answer.
 pub fn Call.owed_by(self, line: LineId) -> MonotonicTime? {
-  if @agent == line { @owed_since } else if @senior == line { @senior_owed_since } else { none }
+  if @agent == line { @clocks.agent } else if @senior == line { @clocks.senior } else { none }
 }

@@ -74,7 +74,7 @@ pub type Switchboard {
   }
   // **The agent's clock.** The two methods that run commands claim which of those start or stop it.
   claim every pub method except [run_for_caller, run_for_agent] {
-    if (old self).is_sound() { keeps_clocks(old self, self, none) }
+    if (old self).is_sound() { keeps_agent_clocks(old self, self, none) }
   }
   // **The senior's clock.** Only joining starts it. `run_for_agent` claims what stops it.
   claim every pub method except [run_for_agent] {

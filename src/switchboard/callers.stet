@@ -100,9 +100,9 @@ pub fn Switchboard.run_for_caller(
 
   claim if succeeds {
     if command is :say(_) | :no and sender is some(caller) {
-      runs_clock(old self, self, caller)
+      runs_agent_clock(old self, self, caller)
     } else {
-      keeps_clocks(old self, self, none)
+      keeps_agent_clocks(old self, self, none)
     }
   }
 
@@ -119,7 +119,7 @@ pub fn Switchboard.run_for_caller(
     :no => {
       if call.resolver is none { fail Refusal.not_asked }
       @calls.at_to_edit(caller).withdraw_question()
-      @calls.at_to_edit(caller).await_answer(Clock.monotonic())
+      @calls.at_to_edit(caller).note_prompt(Clock.monotonic())
       @tell_call(edit tx, caller, :unresolved)
     }
     :hang_up => return @end_call(edit tx, caller, :hung_up)

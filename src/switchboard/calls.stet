@@ -5,13 +5,13 @@ fn Switchboard.say(edit self, edit tx: Tx, caller: CallerId, from: LineId, remar
   claim before Outboxes.confide(_, _, _, notice) { notice is not :code(_) }
   claim if succeeds { changes_only_what_say_may(old self, self, caller) }
   claim if succeeds and (old self).is_sound() { @is_sound() }
-  claim if succeeds and remark.speaker is :caller { runs_clock(old self, self, caller) }
+  claim if succeeds and remark.speaker is :caller { runs_agent_clock(old self, self, caller) }
   claim if succeeds and remark.speaker is :staff(_, _) {
-    @calls.get(caller)?.resolver is none and stops_clock(old self, self, caller)
+    @calls.get(caller)?.resolver is none and stops_agent_clock(old self, self, caller)
   }
 
   claim if succeeds and (old self).is_sound() {
-    if (old self).is_staff_on(from, caller) {
+    if remark.speaker is :staff(_, _) and (old self).is_staff_on(from, caller) {
       keeps_senior_clocks(old self, self, from)
     } else {
       keeps_senior_clocks(old self, self, none)
@@ -21,8 +21,11 @@ fn Switchboard.say(edit self, edit tx: Tx, caller: CallerId, from: LineId, remar
   if not @conversations.at_to_edit(caller).add(remark) { fail Refusal.conversation_full }
 
   edit call = @calls.at_to_edit(caller)
-  if remark.speaker is :caller { call.await_answer(Clock.monotonic()) } else { call.note_answer() }
-  call.note_answer_by(from)
+  if remark.speaker is :caller {
+    call.note_prompt(Clock.monotonic())
+  } else {
+    call.note_answer(from)
+  }
 
   // These words may be another question, so the caller's next yes may be meant for them.
   if remark.speaker is :staff(_, _) and call.resolver is not none {
@@ -38,7 +41,7 @@ fn Switchboard.say(edit self, edit tx: Tx, caller: CallerId, from: LineId, remar
 
   prove changes_one_call(old self, self, caller)
   prove keeps_desk_and_staff(old self, self, caller)
-  prove keeps_clocks(old self, self, caller)
+  prove keeps_agent_clocks(old self, self, caller)
 }
 
 fn Switchboard.transfer(edit self, edit tx: Tx, caller: CallerId, from: LineId, to: Desk) {
@@ -54,11 +57,21 @@ fn Switchboard.transfer(edit self, edit tx: Tx, caller: CallerId, from: LineId, 
   if not @desks.has(to) { fail Refusal.no_such_desk }
   edit call = @calls.at_to_edit(caller)
   if to == call.desk { fail Refusal.same_desk }
-  call.note_answer_by(from)
+  call.note_answer(from)
   if call.transfer(to) is some(agent) { @release(edit tx, agent, :transferred) }
   @tell_call(edit tx, caller, :moved(to))
   prove if (old self).is_sound() { @is_consistent() and @has_no_needless_wait(caller) }
   @find_staff(edit tx, caller)
+}
+
+fn Switchboard.ask_if_resolved(edit self, edit tx: Tx, caller: CallerId, from: LineId) {
+  claim changes_one_call(old self, self, caller)
+  claim if (old self).is_sound() { @is_sound() }
+
+  edit call = @calls.at_to_edit(caller)
+  call.note_answer(from)
+  call.ask_if_resolved()
+  @tell_call(edit tx, caller, :confirm)
 }
 
 // An agent is away after a call. So a line that they meant for it can't reach the next caller.

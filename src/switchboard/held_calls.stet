@@ -111,8 +111,7 @@ fn Switchboard.open_line_for(edit self, edit tx: Tx, caller: CallerId) -> LineId
     and @calls.get(caller) is some(now)
     and now.agent == was.agent
     and now.senior == was.senior
-    and now.owed_since == was.owed_since
-    and now.senior_owed_since == was.senior_owed_since
+    and now.clocks == was.clocks
   claim only_tells_call(old self, self, caller)
   claim if (old self).is_sound() {
     @is_consistent() and @has_no_needless_wait(caller) and leaves_staff_alone(old self, self)

@@ -214,39 +214,39 @@ spec fn Switchboard.has_arrived(self, caller: CallerId, desk: Desk) -> Bool {
 
 // An agent who stays on a call has the clock that they had, and one who joins has a running one.
 // That's so of every call but this one, if it's given.
-spec fn keeps_clocks(before: Switchboard, after: Switchboard, except: CallerId?) -> Bool {
+spec fn keeps_agent_clocks(before: Switchboard, after: Switchboard, except: CallerId?) -> Bool {
   every caller: CallerId {
     if caller != except and after.calls.get(caller) is some(now) and now.agent is not none {
       was = before.calls.get(caller)
       if now.agent == was?.agent {
-        now.owed_since == was?.owed_since
+        now.clocks.agent == was?.clocks.agent
       } else {
-        now.owed_since is not none
+        now.clocks.agent is not none
       }
     }
   }
 }
 
 // If the call has an agent, their clock is running. If it was already, it hasn't been restarted.
-spec fn runs_clock(before: Switchboard, after: Switchboard, caller: CallerId) -> Bool {
-  keeps_clocks(before, after, caller)
+spec fn runs_agent_clock(before: Switchboard, after: Switchboard, caller: CallerId) -> Bool {
+  keeps_agent_clocks(before, after, caller)
     and before.calls.get(caller) is some(was)
     and after.calls.get(caller) is some(now)
-    and (now.agent is none or now.owed_since is not none)
-    and (was.owed_since is none or now.owed_since == was.owed_since)
+    and (now.agent is none or now.clocks.agent is not none)
+    and (was.clocks.agent is none or now.clocks.agent == was.clocks.agent)
 }
 
-spec fn stops_clock(before: Switchboard, after: Switchboard, caller: CallerId) -> Bool {
-  keeps_clocks(before, after, caller) and after.calls.get(caller)?.owed_since is none
+spec fn stops_agent_clock(before: Switchboard, after: Switchboard, caller: CallerId) -> Bool {
+  keeps_agent_clocks(before, after, caller) and after.calls.get(caller)?.clocks.agent is none
 }
 
 // A senior who stays on the call has the clock that they had, and one who joins has a running one.
 spec fn keeps_senior_clock(was: Call?, now: Call) -> Bool {
   now.senior is none
     or if now.senior == was?.senior {
-      now.senior_owed_since == was?.senior_owed_since
+      now.clocks.senior == was?.clocks.senior
     } else {
-      now.senior_owed_since is not none
+      now.clocks.senior is not none
     }
 }
 
@@ -255,7 +255,7 @@ spec fn keeps_senior_clocks(before: Switchboard, after: Switchboard, answered: L
   every caller: CallerId {
     if after.calls.get(caller) is some(now) {
       if answered is not none and now.senior == answered {
-        now.senior_owed_since is none
+        now.clocks.senior is none
       } else {
         keeps_senior_clock(before.calls.get(caller), now)
       }
@@ -272,7 +272,7 @@ spec fn Switchboard.overdue_call(
 ) -> CallerId? {
   some(:on_call(caller)) = @agents.get(line)?.status else return none
   call = try @calls.get(caller)
-  since = try if call.agent == line { call.owed_since } else { call.senior_owed_since }
+  since = try if call.agent == line { call.clocks.agent } else { call.clocks.senior }
   if @is_staff_on(line, caller) and now - since >= limit { caller } else { none }
 }
 
@@ -386,7 +386,7 @@ spec fn is_moved_call(was: Call, now: Call, to: Str) -> Bool {
     and now.resolver is none
     and is_new_at_desk(was, now)
     and (was.senior is none or now.senior == was.senior)
-    and (now.agent is none or now.owed_since is not none)
+    and (now.agent is none or now.clocks.agent is not none)
     and keeps_senior_clock(was, now)
     and if was.has_met_agent { now.left == was.left + [was.desk] } else { now.left == was.left }
 }
@@ -493,12 +493,12 @@ spec fn loses_staff(
     and (if was.senior == line {
       now.senior is none
     } else {
-      now.senior == was.senior and now.senior_owed_since == was.senior_owed_since
+      now.senior == was.senior and now.clocks.senior == was.clocks.senior
     })
     and if was.agent == line or (was.senior == line and was.left.has(was.desk)) {
       now.agent is none
     } else {
-      now.agent == was.agent and now.owed_since == was.owed_since
+      now.agent == was.agent and now.clocks.agent == was.clocks.agent
     }
 }
 
@@ -510,10 +510,10 @@ spec fn only_adds_staff(before: Switchboard, after: Switchboard, caller: CallerI
     and now.desk == was.desk
     and now.resolver == was.resolver
     and keeps_senior_clock(was, now)
-    and ((now.agent == was.agent and now.owed_since == was.owed_since)
+    and ((now.agent == was.agent and now.clocks.agent == was.clocks.agent)
       or (was.agent is none
         and now.agent is some(agent)
-        and now.owed_since is not none
+        and now.clocks.agent is not none
         and before.is_ready(agent, :desk(was.desk))))
     and (now.senior == was.senior
       or (was.waiting_for() == :senior

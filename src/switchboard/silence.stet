@@ -1,4 +1,4 @@
-// Taking off staff who don't answer.
+// Taking off staff who don't answer. src/clocks.stet says who owes an answer, and until when.
 part of switchboard
 
 // Takes the agent or senior off their call if they've owed an answer for `limit`. Returns how soon

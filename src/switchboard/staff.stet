@@ -20,7 +20,7 @@ pub fn Switchboard.sign_in(edit self, edit tx: Tx, name: Name, post: Post) -> Li
 fn Switchboard.sign_out(edit self, edit tx: Tx, line: LineId) {
   claim keeps_callers(old self, self, none) and keeps_records(old self, self)
   claim asks_nobody(old self, self, none) and keeps_lines(old self, self)
-  claim if (old self).is_sound() { keeps_clocks(old self, self, none) }
+  claim if (old self).is_sound() { keeps_agent_clocks(old self, self, none) }
   claim if (old self).is_sound() { keeps_senior_clocks(old self, self, none) }
   claim if (old self).is_sound() { @is_sound() and serves_in_order(old self, self) }
 
@@ -30,7 +30,7 @@ fn Switchboard.sign_out(edit self, edit tx: Tx, line: LineId) {
   @go_on_without(edit tx, caller, line, agent.speaker())
 
   prove changes_one_call(old self, self, caller)
-  prove if (old self).is_sound() { keeps_clocks(old self, self, none) }
+  prove if (old self).is_sound() { keeps_agent_clocks(old self, self, none) }
   prove if (old self).is_sound() {
     @calls_match_lines() and @lines_match_calls() and @codes_match_calls()
   }
@@ -110,9 +110,9 @@ pub fn Switchboard.run_for_agent(
   claim if succeeds and (old self).is_sound() {
     if command is :in_call(:say(_) | :resolve)
         and (old @agents).get(line)?.status is some(:on_call(caller)) {
-      stops_clock(old self, self, caller)
+      stops_agent_clock(old self, self, caller)
     } else {
-      keeps_clocks(old self, self, none)
+      keeps_agent_clocks(old self, self, none)
     }
   }
 
@@ -143,7 +143,7 @@ pub fn Switchboard.run_for_agent(
 fn Switchboard.make_ready(edit self, edit tx: Tx, line: LineId) {
   claim keeps_callers(old self, self, none) and keeps_records(old self, self)
   claim asks_nobody(old self, self, none) and keeps_lines(old self, self)
-  claim if (old self).is_sound() { keeps_clocks(old self, self, none) }
+  claim if (old self).is_sound() { keeps_agent_clocks(old self, self, none) }
   claim if (old self).is_sound() { keeps_senior_clocks(old self, self, none) }
   claim if (old self).is_sound() and (old @agents).get(line)?.status == :away {
     @is_sound() and serves_in_order(old self, self)
@@ -217,9 +217,9 @@ fn Switchboard.run_in_call(
 
   claim if succeeds and (old self).is_sound() {
     if command is :say(_) | :resolve {
-      stops_clock(old self, self, caller)
+      stops_agent_clock(old self, self, caller)
     } else {
-      keeps_clocks(old self, self, none)
+      keeps_agent_clocks(old self, self, none)
     }
   }
 
@@ -235,13 +235,7 @@ fn Switchboard.run_in_call(
   match command {
     :say(words) => @say(edit tx, caller, line, Remark { speaker, words })
     :transfer(desk) => @transfer(edit tx, caller, line, desk)
-    :resolve => {
-      @calls.at_to_edit(caller).ask_if_resolved()
-      @calls.at_to_edit(caller).note_answer_by(line)
-      @tell_call(edit tx, caller, :confirm)
-      prove changes_one_call(old self, self, caller)
-      prove if (old self).is_sound() { @is_sound() }
-    }
+    :resolve => @ask_if_resolved(edit tx, caller, line)
     :drop => return @end_call(edit tx, caller, :dropped)
   }
 
