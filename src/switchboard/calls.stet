@@ -45,10 +45,12 @@ fn Switchboard.say(edit self, edit tx: Tx, caller: CallerId, from: LineId, remar
 }
 
 fn Switchboard.transfer(edit self, edit tx: Tx, caller: CallerId, from: LineId, to: Desk) {
+  claim succeeds == (old self).may_transfer(caller, to)
   claim if succeeds {
-    changes_one_call(old self, self, caller) and @calls.get(caller)?.desk == to
+    changes_one_call(old self, self, caller) and @has_arrived(caller, to)
   }
 
+  claim if succeeds { keeps_agent_clocks(old self, self, none) }
   claim if succeeds and (old self).is_sound() { @is_sound() and serves_in_order(old self, self) }
   claim if succeeds and (old self).is_sound() and (old self).is_staff_on(from, caller) {
     keeps_senior_clocks(old self, self, from)
@@ -65,8 +67,12 @@ fn Switchboard.transfer(edit self, edit tx: Tx, caller: CallerId, from: LineId, 
 }
 
 fn Switchboard.ask_if_resolved(edit self, edit tx: Tx, caller: CallerId, from: LineId) {
-  claim changes_one_call(old self, self, caller)
-  claim if (old self).is_sound() { @is_sound() }
+  claim changes_one_call(old self, self, caller) and asks(old self, self, caller)
+  claim if (old self).is_sound() { @is_sound() and serves_in_order(old self, self) }
+  claim stops_agent_clock(old self, self, caller)
+  claim if (old self).is_sound() and (old self).is_staff_on(from, caller) {
+    keeps_senior_clocks(old self, self, from)
+  }
 
   edit call = @calls.at_to_edit(caller)
   call.note_answer(from)

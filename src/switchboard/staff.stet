@@ -126,7 +126,12 @@ pub fn Switchboard.run_for_agent(
 
   agent = copy (@agents.get(line) else return none)  // It was replaced, and they've been told.
   match (command, agent.status) {
-    (:in_call(action), :on_call(caller)) => return @run_in_call(edit tx, caller, line, action)
+    (:in_call(action), :on_call(caller)) => match action {
+      :say(words) => @say(edit tx, caller, line, Remark { speaker: agent.speaker(), words })
+      :transfer(desk) => @transfer(edit tx, caller, line, desk)
+      :resolve => @ask_if_resolved(edit tx, caller, line)
+      :drop => return @end_call(edit tx, caller, :dropped)
+    }
     (:in_call(_), _) => fail Refusal.no_call
     (:ready | :away, :on_call(_)) => fail Refusal.on_a_call
     (:ready, :ready(_)) => @outboxes.tell(edit tx, line, :ok)  // They keep their turn.
@@ -169,75 +174,4 @@ fn Switchboard.make_ready(edit self, edit tx: Tx, line: LineId) {
   } by {
     serving_the_first_is_fair(old self, ready, self, line, caller)
   }
-}
-
-fn Switchboard.run_in_call(
-  edit self,
-  edit tx: Tx,
-  caller: CallerId,
-  line: LineId,
-  command: CallCommand,
-) -> EndedCall? {
-  claim if succeeds {
-    if result is some(ended) {
-      command is :drop and ended.outcome is :dropped and hands_over(old self, self, caller, ended)
-    } else {
-      keeps_callers(old self, self, none)
-    }
-  }
-
-  claim if succeeds {
-    keeps_records(old self, self) and keeps_lines(old self, self)
-  }
-
-  claim if succeeds { talks_over_no_question(old self, self) }
-  claim if succeeds and (old self).is_sound() { @is_sound() and serves_in_order(old self, self) }
-
-  claim if command is :resolve {
-    succeeds
-      and asks(old self, self, caller)
-      and if @calls.get(caller)?.line() is some(asked) {
-        Outboxes.tell(line: asked, notice: :confirm) called
-      }
-  } else {
-    fails or asks_nobody(old self, self, none)
-  }
-
-  claim if command is :transfer(to) and (old self).may_transfer(caller, to) {
-    succeeds and @has_arrived(caller, to)
-  }
-
-  claim if succeeds {
-    if command is :say(_) {
-      changes_only_what_say_may(old self, self, caller)
-    } else {
-      keeps_conversations(old self, self, none)
-    }
-  }
-
-  claim if succeeds and (old self).is_sound() {
-    if command is :say(_) | :resolve {
-      stops_agent_clock(old self, self, caller)
-    } else {
-      keeps_agent_clocks(old self, self, none)
-    }
-  }
-
-  claim if succeeds and (old self).is_sound() and (old self).is_staff_on(line, caller) {
-    if command is :drop {
-      keeps_senior_clocks(old self, self, none)
-    } else {
-      keeps_senior_clocks(old self, self, line)
-    }
-  }
-
-  speaker = @agents.at(line).speaker()
-  match command {
-    :say(words) => @say(edit tx, caller, line, Remark { speaker, words })
-    :transfer(desk) => @transfer(edit tx, caller, line, desk)
-    :resolve => @ask_if_resolved(edit tx, caller, line)
-    :drop => return @end_call(edit tx, caller, :dropped)
-  }
-
-  none
 }
