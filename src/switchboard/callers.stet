@@ -31,11 +31,11 @@ pub fn Switchboard.place_call(edit self, edit tx: Tx, topic: Topic, desk: Desk) 
   @calls.put(caller, Call(line, code, topic, desk, Clock.monotonic()))
   @conversations.put(caller, Conversation())
   @callers.put(line, caller)
-  prove if (old self).is_sound() { @has_distinct_lines() and not (old @calls).has(caller) }
-  prove if (old self).is_sound() { @calls_match_lines() }
-  prove if (old self).is_sound() { @lines_match_calls() }
-  prove if (old self).is_sound() { @codes_match_calls() }
-  prove if (old self).is_sound() { @is_consistent() and @has_no_needless_wait(caller) }
+  prove if (old self).is_sound() { not (old @calls).has(caller) }
+  prove if (old self).is_sound() { @is_consistent() and @has_no_needless_wait(caller) } by {
+    sound_part_by_part(old self, self, caller)
+  }
+
   @find_staff(edit tx, caller)
   line
 }

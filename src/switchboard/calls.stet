@@ -42,6 +42,7 @@ fn Switchboard.say(edit self, edit tx: Tx, caller: CallerId, from: LineId, remar
   prove changes_one_call(old self, self, caller)
   prove keeps_desk_and_staff(old self, self, caller)
   prove keeps_agent_clocks(old self, self, caller)
+  prove if (old self).is_sound() { @is_sound() } by { sound_part_by_part(old self, self, caller) }
 }
 
 fn Switchboard.transfer(edit self, edit tx: Tx, caller: CallerId, from: LineId, to: Desk) {
@@ -62,8 +63,16 @@ fn Switchboard.transfer(edit self, edit tx: Tx, caller: CallerId, from: LineId, 
   call.note_answer(from)
   if call.transfer(to) is some(agent) { @release(edit tx, agent, :transferred) }
   @tell_call(edit tx, caller, :moved(to))
-  prove if (old self).is_sound() { @is_consistent() and @has_no_needless_wait(caller) }
+  prove if (old self).is_sound() { @is_consistent() and @has_no_needless_wait(caller) } by {
+    sound_part_by_part(old self, self, caller)
+  }
+
+  spec was_on_call = (old self).is_sound() and (old self).is_staff_on(from, caller)
+  prove if was_on_call { not @is_ready(from, :senior) }
   @find_staff(edit tx, caller)
+  prove if was_on_call { keeps_senior_clocks(old self, self, from) } by {
+    answering_affects_one_call(old self, self, caller, from)
+  }
 }
 
 fn Switchboard.ask_if_resolved(edit self, edit tx: Tx, caller: CallerId, from: LineId) {

@@ -13,12 +13,9 @@ fn Switchboard.hold(edit self, edit tx: Tx, caller: CallerId, line: LineId, now:
   if call.agent is some(agent) { @release(edit tx, agent, :caller_lost) }
   spec was_sound = (old self).is_sound() and (old @callers).get(line) == caller
   prove releases_staff(old self, self, caller)
-  prove if was_sound { @has_distinct_lines() }
-  prove if was_sound { @calls_match_lines() }
-  prove if was_sound { @lines_match_calls() }
-  prove if was_sound { @codes_match_calls() }
-  prove if was_sound { @calls_match_staff() }
-  prove if was_sound { @staff_match_calls() }
+  prove if was_sound { @is_consistent() and @has_no_needless_wait(caller) } by {
+    sound_part_by_part(old self, self, caller)
+  }
 }
 
 pub fn Switchboard.held_calls(self) -> Size { @held.size() }

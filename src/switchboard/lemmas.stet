@@ -1,6 +1,42 @@
 // Arguments that the switchboard's proofs need spelled out. None of this runs.
 part of switchboard
 
+// After a change to one call, the switchboard is sound again, except that this call may have staff
+// to find. The prover gets lost if it's asked for all of `is_consistent` at once, so this lists the
+// parts, and has it show them one at a time wherever it's used.
+proof fn sound_part_by_part(before: Switchboard, after: Switchboard, caller: CallerId) {
+  require before.has_no_needless_wait(none)
+  require keeps_other_calls(before, after, caller)
+  require readies_nobody(before, after)
+  require after.has_distinct_lines()
+  require after.calls_match_lines()
+  require after.lines_match_calls()
+  require after.calls_match_codes()
+  require after.codes_match_calls()
+  require after.calls_match_staff()
+  require after.staff_match_calls()
+  claim after.is_consistent() and after.has_no_needless_wait(caller)
+}
+
+// A senior is on one call at most, so their answer can't stop a clock on any other.
+proof fn answering_affects_one_call(
+  before: Switchboard,
+  after: Switchboard,
+  caller: CallerId,
+  from: LineId,
+) {
+  require before.calls_match_staff() and before.is_staff_on(from, caller)
+  require keeps_other_calls(before, after, caller)
+  require after.calls.get(caller) is some(now)
+    and if now.senior == from {
+      now.clocks.senior is none
+    } else {
+      keeps_senior_clock(before.calls.get(caller), now)
+    }
+
+  claim keeps_senior_clocks(before, after, from)
+}
+
 // Someone becomes ready, and then takes the first call in their queue. It's a lemma so that the
 // search doesn't have the rest of `is_sound` to get lost in.
 proof fn serving_the_first_is_fair(

@@ -554,3 +554,12 @@ spec fn keeps_other_agents(before: Switchboard, after: Switchboard, line: LineId
     other == line or after.agents.get(other) == before.agents.get(other)
   }
 }
+
+// Whoever is ready was ready before, at the same post.
+spec fn readies_nobody(before: Switchboard, after: Switchboard) -> Bool {
+  every line: LineId {
+    if after.agents.get(line)?.status is some(:ready(_)) {
+      after.agents.get(line) == before.agents.get(line)
+    }
+  }
+}

@@ -25,7 +25,9 @@ pub fn Switchboard.check_clock(
   silence = now - (@calls.at(caller).owed_by(line) else return limit)
   if silence < limit { return limit - silence }
 
+  prove if (old self).is_sound() { @is_staff_on(line, caller) }
   @take_off(edit tx, caller, line)
+  prove keeps_agent_clocks(old self, self, none)
   @find_staff(edit tx, caller)
   prove keeps_other_calls(old self, self, caller)
   limit
@@ -43,11 +45,7 @@ fn Switchboard.take_off(edit self, edit tx: Tx, caller: CallerId, line: LineId) 
   @release(edit tx, line, :no_answer)
   @go_on_without(edit tx, caller, line, @agents.at(line).speaker())
   spec was_sound = (old self).is_sound() and (old self).is_staff_on(line, caller)
-  prove if was_sound { @has_distinct_lines() }
-  prove if was_sound {
-    @calls_match_lines() and @lines_match_calls() and @codes_match_calls()
+  prove if was_sound { @is_consistent() and @has_no_needless_wait(caller) } by {
+    sound_part_by_part(old self, self, caller)
   }
-
-  prove if was_sound { @calls_match_staff() }
-  prove if was_sound { @staff_match_calls() }
 }

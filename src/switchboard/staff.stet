@@ -31,14 +31,10 @@ fn Switchboard.sign_out(edit self, edit tx: Tx, line: LineId) {
 
   prove changes_one_call(old self, self, caller)
   prove if (old self).is_sound() { keeps_agent_clocks(old self, self, none) }
-  prove if (old self).is_sound() {
-    @calls_match_lines() and @lines_match_calls() and @codes_match_calls()
+  prove if (old self).is_sound() { @is_consistent() and @has_no_needless_wait(caller) } by {
+    sound_part_by_part(old self, self, caller)
   }
 
-  prove if (old self).is_sound() { @has_distinct_lines() }
-  prove if (old self).is_sound() { @calls_match_staff() }
-  prove if (old self).is_sound() { @staff_match_calls() }
-  prove if (old self).is_sound() { @is_consistent() and @has_no_needless_wait(caller) }
   @find_staff(edit tx, caller)
 }
 
