@@ -14,15 +14,17 @@ import server/saved_state
 import ./call { EndedCall }
 import ./code { Code }
 import ./conversation { Conversation }
+import ./expiry
 import ./helpline { Helpline }
 import ./lobby { Crowd, Lobby }
+import ./office { Office }
 import ./outboxes { Outboxes }
 import ./protocol { Notice }
 import ./records { database }
 import ./report
 import ./seats { Seating, Seats }
 import ./switchboard { Live, Switchboard }
-import ./talk { Office }
+import ./talk
 
 // A conversation is only added to by SAY, and only read to someone who joins its call or comes back
 // to it.
@@ -47,10 +49,10 @@ claim never uses Code.expose except [Notice.encode]
 claim never uses EndedCall.new except [Switchboard.end_call]
 
 // Nothing gets around handle_connection's claims about who may do what.
-claim never uses Live except [talk.handle_connection, talk.next_expired_call, talk.run_office]
-claim never uses report.rows except [talk.run_office]
-claim never uses Office except [talk.ask_office, talk.run_office]
-claim never uses talk.ask_office except [talk.handle_connection]
+claim never uses Live except [talk.handle_connection, expiry.next_expired_call, office.serve]
+claim never uses report.rows except [office.serve]
+claim never uses Office except [office.ask, office.serve]
+claim never uses office.ask except [talk.handle_connection]
 
 data Options is cli.Cli {
   listen: net.Address,  // where callers and staff connect
@@ -76,7 +78,7 @@ fn count_seats(connections: Int, helpline: Helpline, tokens: config.Tokens) -> I
 }
 
 fn run_background(helpline: Helpline) {
-  _ = tasks.all(() => talk.end_held_calls(helpline), () => talk.run_office(helpline))
+  _ = tasks.all(() => expiry.end_held_calls(helpline), () => office.serve(helpline))
 }
 
 fn run_listener(

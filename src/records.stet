@@ -1,5 +1,6 @@
 // What's saved: how each topic's calls ended, and what has been learned from that. It holds nothing
 // about any caller.
+import server/rules
 import server/saved_state
 import server/store
 import ./call { EndedCall }
@@ -168,5 +169,13 @@ pub fn Tally.first_desk(self, route: Route, helpline: Helpline) -> Desk {
   match @evidence.learned {
     some(desk) if helpline.desks.has(desk) => desk  // The desk may have closed since.
     else => route.menu_desk
+  }
+}
+
+// The switchboard hands over an ended call once, and a failed save may still have reached the disk.
+// So this doesn't retry: evidence can be lost, but it's never counted twice.
+pub fn save(ended: EndedCall, threshold: Threshold) {
+  database.change(rules.no_caller(), (records, _) => records.add(ended, threshold)) catch e {
+    Log.line("a call about {ended.call.topic} may not have been counted: {e}")
   }
 }

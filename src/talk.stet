@@ -5,8 +5,6 @@ import tasks
 import server/auth_throttle
 import server/config { Tokens }
 import server/listener { Connection }
-import server/mailbox { Mailbox }
-import server/rules
 import ./call { EndedCall }
 import ./code { Code }
 import ./conversation
@@ -14,10 +12,10 @@ import ./evidence { Threshold }
 import ./helpline { Choice, Helpline, Menu, Route }
 import ./lobby { Lobby, Visit }
 import ./names { LineId, Name, Post, Topic }
+import ./office
 import ./outboxes
-import ./protocol { Farewell, ManagerCommand, Notice, Refusal }
+import ./protocol { Farewell, Notice, Refusal }
 import ./records { database }
-import ./report
 import ./seats { Seats }
 import ./switchboard { Live, Switchboard }
 
@@ -61,7 +59,7 @@ spec fn is_own_call(line: LineId) -> Bool {
 pub fn handle_connection(edit connection: Connection, helpline: Helpline, tokens: Tokens) {
   // **Roles.** Only a manager gets a report or moves a queue, and staff only sign in at their own
   // post.
-  claim before ask_office(_) { is_manager(helpline) }
+  claim before office.ask(_) { is_manager(helpline) }
   claim Switchboard.queues never called and Switchboard.move_queue never called
   claim before Switchboard.sign_in(_, _, name, post) {
     has_proved_name(name) and helpline.lists(name, post)
@@ -156,7 +154,7 @@ fn serve_call(edit connection: Connection, helpline: Helpline, line: LineId) {
   open_line = OpenLine { id: line }
   key = connection.socket.key()
   tasks.cancel_when(
-    () => relay(edit connection, open_line, helpline.calls_to_reroute, request => {
+    () => serve_line(edit connection, open_line, helpline.calls_to_reroute, request => {
       command = protocol.parse_caller_command(request) else fail Refusal.bad_command
       shared_state.change(Live, (board, tx) => board.run_for_caller(edit tx, line, command))
     }),
@@ -195,40 +193,6 @@ fn ask(edit connection: Connection, menu: Menu) -> Choice? {
   }
 }
 
-// ## Callers who don't come back
-
-// Each call is counted by a task of its own, so that a slow disk doesn't make the next one late.
-pub fn end_held_calls(helpline: Helpline) {
-  limit = Duration.from_seconds(helpline.seconds_to_return)
-  tasks.workers(
-    max_tasks: tasks.unlimited,
-    () => next_expired_call(limit),
-    ended => {
-      _seat = Seats.reclaim()  // so that these tasks can't pile up without limit
-      as_cleanup(() => record(ended, helpline.calls_to_reroute))
-    },
-  )
-}
-
-fn next_expired_call(limit: Duration) -> tasks.Next<EndedCall> {
-  // This has no connection, so it does none of the things that handle_connection's claims limit.
-  claim Switchboard.queues never called and Switchboard.collect never called
-  claim Switchboard.sign_in never called and Switchboard.resume never called
-  claim Switchboard.run_for_agent never called and Switchboard.run_for_caller never called
-  claim Switchboard.move_queue never called
-
-  // Nobody can come back to a relay that's shutting down, so they haven't hung up.
-  while not listener.is_stopping() {
-    now = Clock.monotonic()
-    expired = shared_state.change(Live, (board, tx) => board.expire_call(edit tx, limit, now))
-    if expired is some(ended) { return :ok(ended) }
-    time_left = shared_state.read(Live, board => board.time_to_expiry(limit, now))
-    if tasks.sleep(time_left) is not :woke { break }
-  }
-
-  :done
-}
-
 // ## Staff
 
 fn serve_staff(edit connection: Connection, helpline: Helpline, tokens: Tokens, token: Str) {
@@ -249,7 +213,7 @@ fn serve_agent(edit connection: Connection, helpline: Helpline, name: Name, post
   line = shared_state.change(Live, (board, tx) => board.sign_in(edit tx, name, post))
   open_line = OpenLine { id: line }
   tasks.cancel_when(
-    () => relay(edit connection, open_line, helpline.calls_to_reroute, request => {
+    () => serve_line(edit connection, open_line, helpline.calls_to_reroute, request => {
       command = protocol.parse_agent_command(request) else fail Refusal.bad_command
       shared_state.change(Live, (board, tx) => board.run_for_agent(edit tx, line, command))
     }),
@@ -267,12 +231,6 @@ fn watch_clock(line: LineId, limit: Duration) {
   }
 }
 
-// ## Managers
-
-// A manager's commands run here, outside their connection's limit on memory. One MOVE can send
-// every ready agent a whole conversation. The replies are frozen, so the limit doesn't count them.
-pub shared port Office = Mailbox<ManagerCommand, Frozen<Text>>
-
 fn serve_manager(edit connection: Connection, name: Name) {
   Lobby.place_staff(connection.socket.key(), name)
   send(edit connection, :welcome(name, "manager"))
@@ -280,46 +238,10 @@ fn serve_manager(edit connection: Connection, name: Name) {
   // If the lobby has cut this connection, a newcomer is waiting for its slot.
   while Net.is_open(connection.socket) {
     match protocol.parse_manager_command(next_request(edit connection)) {
-      some(command) => connection.send(ask_office(command))
+      some(command) => connection.send(office.ask(command))
       none => send(edit connection, :refused(:bad_command))
     }
   }
-}
-
-// This only fails if the command panicked or the relay is stopping, when it may or may not have
-// run.
-fn ask_office(command: ManagerCommand) -> Frozen<Text> {
-  mailbox.call(Office, command) catch _ { fail listener.EndReason.aborted }
-}
-
-pub fn run_office(helpline: Helpline) {
-  // This has no connection, so it does nothing that a caller or an agent could.
-  claim Switchboard.sign_in never called and Switchboard.resume never called
-  claim Switchboard.run_for_agent never called and Switchboard.run_for_caller never called
-  claim Switchboard.collect never called
-
-  mailbox.serve_each(Office, command => {
-    reply: Notice = match command {
-      :report => :report(report.rows(database.state(), helpline))
-      :queues => :queues(shared_state.read(Live, board => board.queues()))
-      :move(from, to) => move_queue(from, to)
-    }
-
-    // This reply doesn't go through `send`, so it has to meet that rule here.
-    prove not reply.quotes_a_call()
-    Frozen.of(reply.encode())
-  })
-}
-
-fn move_queue(from: Str, to: Str) -> Notice {
-  calls = shared_state.change(
-    Live,
-    (board, tx) => board.move_queue(edit tx, from, to),
-  ) catch refusal {
-    return :refused(refusal)
-  }
-
-  :queue_moved(calls)
 }
 
 // ## Lines on the switchboard
@@ -331,16 +253,8 @@ fn disconnect(line: LineId) {
   shared_state.change(Live, (board, tx) => board.disconnect(edit tx, line, Clock.monotonic()))
 }
 
-// The switchboard hands over an ended call once, and a failed save may still have reached the disk.
-// So this doesn't retry: evidence can be lost, but it's never counted twice.
-fn record(ended: EndedCall, threshold: Threshold) {
-  database.change(rules.no_caller(), (records, _) => records.add(ended, threshold)) catch e {
-    Log.line("a call about {ended.call.topic} may not have been counted: {e}")
-  }
-}
-
 // Sends the line's notices and runs its requests, until the connection ends.
-fn relay(
+fn serve_line(
   edit connection: Connection,
   line: OpenLine,
   threshold: Threshold,
@@ -382,6 +296,6 @@ fn relay(
       continue
     }
 
-    if ended is some(call) { record(call, threshold) }
+    if ended is some(call) { records.save(call, threshold) }
   }
 }
