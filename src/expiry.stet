@@ -5,7 +5,7 @@ import server/listener
 import ./call { EndedCall }
 import ./helpline { Helpline }
 import ./records
-import ./seats { Seats }
+import ./room { Seats }
 import ./switchboard { Live, Switchboard }
 
 // Each call is counted by a task of its own, so that a slow disk doesn't make the next one late.

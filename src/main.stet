@@ -16,13 +16,12 @@ import ./code { Code }
 import ./conversation { Conversation }
 import ./expiry
 import ./helpline { Helpline }
-import ./lobby { Crowd, Lobby }
 import ./office { Office }
 import ./outboxes { Outboxes }
 import ./protocol { Notice }
 import ./records { database }
 import ./report
-import ./seats { Seating, Seats }
+import ./room { Crowd, Lobby, Seating, Seats }
 import ./switchboard { Live, Switchboard }
 import ./talk
 
@@ -54,6 +53,14 @@ claim never uses report.rows except [office.serve]
 claim never uses Office except [office.ask, office.serve]
 claim never uses office.ask except [talk.handle_connection]
 
+const listener_options: listener.Options = listener.Options {
+  ..room.listener_options,
+  idle_timeout: 5m,
+  read_timeout: 5m,
+  shutdown_timeout: 4s,
+  limits: tasks.Limits { cpu: :per_slice(10s), memory: 16 << 20 },
+}
+
 data Options is cli.Cli {
   listen: net.Address,  // where callers and staff connect
   helpline: cli.File,   // the JSON file that describes the helpline
@@ -69,11 +76,11 @@ fn load_helpline() -> Helpline {
   helpline
 }
 
-fn count_seats(connections: Int, helpline: Helpline, tokens: config.Tokens) -> Int {
+fn count_seats(slots: Int, helpline: Helpline, tokens: config.Tokens) -> Int {
   staff = helpline.staff().count(name => tokens.has(name))
-  seats.that_fit(connections, staff) else fail config.exit_error(
+  room.seats_that_fit(slots, staff) else fail config.exit_error(
     2,
-    "the relay has no room for its staff and a caller: only {connections} connections fit, and {staff} staff need {staff + seats.spare_connections}. Give it more memory or open files",
+    "the relay has no room for its staff and a caller: only {slots} connections fit, and {staff} staff need {staff + room.spare_slots}. Give it more memory or open files",
   )
 }
 
@@ -94,7 +101,7 @@ fn run_listener(
   listener.serve_on(
     socket,
     limits,
-    () => lobby.accept(socket),
+    () => room.accept(socket),
     connection => talk.handle_connection(edit connection, helpline, tokens),
     talk.send_goodbye,
     background: () => run_background(helpline),
@@ -106,13 +113,13 @@ fn run_relay(limits: listener.Options) {
   options = cli.read<Options>("relay")
   helpline = load_helpline()
   tokens = config.tokens_from_env("TOKENS")
-  connections = limits.effective_max_connections()
-  max_callers = count_seats(connections, helpline, tokens)
+  slots = limits.effective_max_connections()
+  seats = count_seats(slots, helpline, tokens)
   data: Path = options.data?.path() else "data"
   with saved_state.Store = database.open_in(data) {
     with Live = switchboard.new(helpline.desks.keys()),
-        Seats = Seating(max_callers),
-        Lobby = Crowd(connections),
+        Seats = Seating(seats),
+        Lobby = Crowd(slots),
         Office = mailbox.new() {
       database.upkeep().run(() => run_listener(options.listen, limits, helpline, tokens))
     }
@@ -121,4 +128,4 @@ fn run_relay(limits: listener.Options) {
 
 // The exit code is 2 for a bad setting, 3 if the data is in use, 4 if it's damaged, and 1 for any
 // other failure.
-fn main() { run_relay(talk.options) }
+fn main() { run_relay(listener_options) }

@@ -39,7 +39,7 @@ pub fn with_connections(count: Int, temps: [Text], scenario: fn()) {
   file = file_with(:seconds_to_return, "4").replace("bob", (["bob"] + temps).join(`", "`))
   scenarios.run(
     () => {
-      run_relay(listener.Options { ..talk.options, max_connections: count }) catch e {
+      run_relay(listener.Options { ..listener_options, max_connections: count }) catch e {
         panic("the relay failed: {e}")
       }
 

@@ -7,31 +7,17 @@ import server/config { Tokens }
 import server/listener { Connection }
 import ./call { EndedCall }
 import ./code { Code }
-import ./conversation
 import ./evidence { Threshold }
 import ./helpline { Choice, Helpline, Menu, Route }
-import ./lobby { Lobby, Visit }
 import ./names { LineId, Name, Post, Topic }
 import ./office
 import ./outboxes
 import ./protocol { Farewell, Notice, Refusal }
 import ./records { database }
-import ./seats { Seats }
+import ./room { Lobby, Seats, Visit }
 import ./switchboard { Live, Switchboard }
 
 const max_line_size = 4_096
-
-pub const options: listener.Options = listener.Options {
-  idle_timeout: 5m,
-  read_timeout: 5m,
-  shutdown_timeout: 4s,
-  // A newcomer may be one of the staff, so none is refused or held back because the relay is busy.
-  accept_queue_timeout: forever,
-  queues_new_callers: false,
-  files_per_connection: 0,
-  memory_per_connection: 3 * conversation.max_size_per_side,
-  limits: tasks.Limits { cpu: :per_slice(10s), memory: 16 << 20 },
-}
 
 // This connection has sent that person's token.
 spec fn has_proved_name(name: Name) -> Bool {
@@ -99,7 +85,8 @@ pub fn handle_connection(edit connection: Connection, helpline: Helpline, tokens
 
 // The listener calls this whenever a connection ends, unless handle_connection returned normally.
 pub fn send_goodbye(socket: net.Conn, reason: listener.EndReason) {
-  Lobby.displace(socket.id().key())  // It may have been refused before handle_connection began.
+  // It may have been refused before handle_connection began.
+  Lobby.mark_leaving(socket.id().key())
   farewell: Farewell = match reason {
     :full => :busy
     :idle => :idle
@@ -130,11 +117,9 @@ fn next_request(edit connection: Connection) -> List<u8> {
 
 // ## Callers
 
-fn held_calls() -> Size { shared_state.read(Live, board => board.held_calls()) }
-
 fn serve_new_caller(edit connection: Connection, helpline: Helpline) {
-  _seat = Seats.reserve(held_calls()) else return send(edit connection, :bye(:busy))
-  Lobby.place(connection.socket.key())
+  key = connection.socket.key()
+  _seat = room.seat_new_caller(key) else return send(edit connection, :bye(:busy))
   route =
     walk_menu(edit connection, helpline.menu) else return send(edit connection, :bye(:hung_up))
   desk = database.state().tally(route.topic).first_desk(route, helpline)
@@ -145,8 +130,7 @@ fn serve_new_caller(edit connection: Connection, helpline: Helpline) {
 fn serve_returning_caller(edit connection: Connection, helpline: Helpline, code: Code) {
   resumed = shared_state.change(Live, (board, tx) => board.resume(edit tx, code))
   line = resumed else return send(edit connection, :bye(:no_such_call))
-  _seat = Seats.reclaim()
-  Lobby.place(connection.socket.key())
+  _seat = room.seat_returning_caller(connection.socket.key())
   serve_call(edit connection, helpline, line)
 }
 
@@ -158,17 +142,8 @@ fn serve_call(edit connection: Connection, helpline: Helpline, line: LineId) {
       command = protocol.parse_caller_command(request) else fail Refusal.bad_command
       shared_state.change(Live, (board, tx) => board.run_for_caller(edit tx, line, command))
     }),
-    () => wait_until_in_the_way(line, key),
+    () => room.wait_until_in_the_way(line, key),
   )
-}
-
-// Returns once the line has been replaced and its seat is needed. It may be stuck writing, and
-// would otherwise keep new callers out.
-fn wait_until_in_the_way(line: LineId, key: net.ConnKey) {
-  _ = outboxes.replacement_of(line)
-    .wait_until(() => shared_state.read(Live, board => board.is_replaced(line)))
-  Lobby.displace(key)
-  while tasks.sleep(1s) is :woke and not Seats.is_full(held_calls()) {}
 }
 
 // Asks questions until the answers lead to a desk. Returns none if the caller hangs up.
@@ -209,7 +184,7 @@ fn serve_staff(edit connection: Connection, helpline: Helpline, tokens: Tokens, 
 }
 
 fn serve_agent(edit connection: Connection, helpline: Helpline, name: Name, post: Post) {
-  Lobby.place_staff(connection.socket.key(), name)
+  Lobby.let_staff_stay(connection.socket.key(), name)
   line = shared_state.change(Live, (board, tx) => board.sign_in(edit tx, name, post))
   open_line = OpenLine { id: line }
   tasks.cancel_when(
@@ -232,7 +207,7 @@ fn watch_clock(line: LineId, limit: Duration) {
 }
 
 fn serve_manager(edit connection: Connection, name: Name) {
-  Lobby.place_staff(connection.socket.key(), name)
+  Lobby.let_staff_stay(connection.socket.key(), name)
   send(edit connection, :welcome(name, "manager"))
 
   // If the lobby has cut this connection, a newcomer is waiting for its slot.

@@ -2,15 +2,15 @@
 import tasks
 import server/scenarios { close, set_disk_fault, wait, write_bytes }
 import ../main { sample_staff, with_connections }
-import ../seats
+import ../room
 import ./clients {
   NotedCodes, Notepad, dial, finish_menu, log_in, log_in_ready, receive, resume, send, token_of,
 }
 
 with scenarios, Notepad = NotedCodes {}
 
-fn with_three_places(scenario: fn()) {
-  with_connections(3 + sample_staff.size + seats.spare_connections, [], scenario)
+fn with_three_seats(scenario: fn()) {
+  with_connections(3 + sample_staff.size + room.spare_slots, [], scenario)
 }
 
 // Calls about bank until the relay is busy, and returns the callers who got in.
@@ -42,10 +42,10 @@ table Opening | bytes: Text {
   manager     | "LOGIN {token_of("meg")}\n"
 }
 
-// The callers' places are taken, and all but Ann have signed in. Kim has more to hear than a
+// The callers' seats are taken, and all but Ann have signed in. Kim has more to hear than a
 // connection can hold unread.
 fn with_full_relay(scenario: fn([Text])) {
-  with_connections(4 + sample_staff.size + seats.spare_connections, [], () => {
+  with_connections(4 + sample_staff.size + room.spare_slots, [], () => {
     expect dial("kim", :bank) == "WAIT payments\n"
     for _ in 0..20 { _ = send("kim", "SAY {"x".repeat(4_000)}") }
     for name in sample_staff[1..] { _ = log_in(name) }
@@ -76,7 +76,7 @@ fn expect_to_hold_off(openings: [Opening]) {
       expect send("eve-{round}", "LOGIN {token_of("eve")}\nREADY") == "BYE denied\n"
     }
 
-    // Nobody who had a place has lost it.
+    // Nobody who was staying has been cut off.
     for name in ["hal", "sam", "ann-2"] { expect send(name, "AWAY") == "OK\n" }
     for round in 0..3 { expect send("phone-{round}", "HANGUP") == "BYE hung_up\n" }
   })
@@ -110,8 +110,8 @@ test "however many are calling, all of the staff can sign in twice, and every ca
   })
 }
 
-test "a held call has a place until it has been counted" {
-  with_three_places(() => {
+test "a held call has a seat until it has been counted" {
+  with_three_seats(() => {
     for caller in ["kim", "lee", "max"] { _ = dial(caller, :late_rent) }
     set_disk_fault(:slow(40s))
     close("kim")
@@ -126,7 +126,7 @@ test "a held call has a place until it has been counted" {
 
 test "a replaced connection that isn't reading is cut off, but only if the relay is full" {
   is_full = each(false, true)
-  with_three_places(() => {
+  with_three_seats(() => {
     log_in_ready(["ann"])
     _ = dial("kim", :late_rent)
     if is_full { _ = dial("lee", :late_rent) }

@@ -1,39 +1,34 @@
-// Makes room for each new connection, since nobody can tell whose it is until it has been let in.
-// A caller with a seat has a place here, and so does each member of staff's latest connection. Any
-// other connection is only kept until a newcomer needs its room.
-import net { ConnKey }
-import shared_state { KeyQueue }
-import tasks
-import ./names { Name }
-import ./protocol { Notice }
-import ./seats
-
-// A connection that has been cut keeps its slot in the listener until its task has ended.
-const slots_for_closing = 2
-
-// The latest few to leave are spared, so that an ordinary client has time to get its goodbye.
-const spared_leavers = seats.spare_connections / 3
+// Frees a slot for each new connection, since nobody can tell whose it is until it has been let in.
+// A connection that isn't staying is only kept until a newcomer needs its slot.
+part of room
 
 // How long a newcomer may be kept waiting, so that an earlier one can send its greeting.
 const time_to_greet = 1s
 
-pub shared port Lobby = Crowd { is_full, enter, place, place_staff, displace, pick_to_cut }
+pub shared port Lobby = Crowd {
+  is_full,
+  enter,
+  let_stay,
+  let_staff_stay,
+  mark_leaving,
+  pick_to_cut,
+}
 
-// Each open connection is arriving, placed or leaving. The queues have the earliest first.
+// Each open connection is arriving, staying or leaving. The queues have the earliest first.
 pub type Crowd {
   size: Int,
   arriving: KeyQueue<ConnKey> = KeyQueue(),  // They have yet to send a greeting.
-  placed: Set<ConnKey> = Set(),
-  leaving: KeyQueue<ConnKey> = KeyQueue(),  // They've been refused or replaced, or have finished.
+  staying: Set<ConnKey> = Set(),             // They have a seat, or are a latest sign-in.
+  leaving: KeyQueue<ConnKey> = KeyQueue(),   // They've been refused or replaced, or have finished.
   arrived_at: Map<ConnKey, MonotonicTime> = Map(),
   latest_of_staff: Map<Name, ConnKey> = Map(),
   hurries_until: MonotonicTime? = none,
   entries_since_sweep: Int = 0,
 }
 
-pub fn Crowd.new(connections: Int) -> Crowd { Crowd { size: connections - slots_for_closing } }
+pub fn Crowd.new(slots: Int) -> Crowd { Crowd { size: slots - slots_for_closing } }
 
-pub fn Crowd.is_full(self) -> Bool { @arriving.size() + @placed.size + @leaving.size() >= @size }
+pub fn Crowd.is_full(self) -> Bool { @arriving.size() + @staying.size + @leaving.size() >= @size }
 
 pub fn Crowd.enter(edit self, key: ConnKey, now: MonotonicTime) {
   @arriving.push_back(key)
@@ -44,23 +39,23 @@ pub fn Crowd.enter(edit self, key: ConnKey, now: MonotonicTime) {
 fn Crowd.forget(edit self, key: ConnKey) {
   @arriving.remove(key)
   _ = @arrived_at.swap_remove(key)
-  @placed.swap_remove(key)
+  @staying.swap_remove(key)
   @leaving.remove(key)
 }
 
-pub fn Crowd.place(edit self, key: ConnKey) {
+pub fn Crowd.let_stay(edit self, key: ConnKey) {
   @forget(key)
-  @placed.add(key)
+  @staying.add(key)
 }
 
-pub fn Crowd.place_staff(edit self, key: ConnKey, name: Name) {
-  if @latest_of_staff.put(name, key) is some(earlier) { @displace(earlier) }
-  @place(key)
+pub fn Crowd.let_staff_stay(edit self, key: ConnKey, name: Name) {
+  if @latest_of_staff.put(name, key) is some(earlier) { @mark_leaving(earlier) }
+  @let_stay(key)
 }
 
-// Notes that a connection is leaving. It's safe to repeat, even once the connection has closed.
-pub fn Crowd.displace(edit self, key: ConnKey) {
-  if not @arriving.has(key) and not @placed.has(key) { return }
+// It's safe to repeat, even once the connection has closed.
+pub fn Crowd.mark_leaving(edit self, key: ConnKey) {
+  if not @arriving.has(key) and not @staying.has(key) { return }
   @forget(key)
   @leaving.push_back(key)
 }
@@ -113,7 +108,7 @@ fn make_room() {
   }
 }
 
-// However a connection's work ends, this is dropped, and it loses any place that it had.
-pub unique type Visit { key: ConnKey } cleanup Lobby.displace(key)
+// However a connection's work ends, this is dropped, and it's leaving.
+pub unique type Visit { key: ConnKey } cleanup Lobby.mark_leaving(key)
 
 pub fn Visit.new(socket: net.ConnId) -> Visit { Visit { key: socket.key() } }
