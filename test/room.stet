@@ -3,9 +3,9 @@ import exec
 import net
 import sockets { Sockets }
 import tasks
-import ./harness { Client, Setup, connect, log_in, small_memory, token_of, with_relay }
-
-const sample: [u8] = embed "../helpline.json"
+import ./harness {
+  Setup, connect, fill_queue, log_in, resume, sample, small_memory, token_of, with_relay,
+}
 
 // Everyone in the sample helpline but Bob, each with their title.
 const others: List<(Text, Text)> = [
@@ -25,43 +25,21 @@ fn staff_with(agents: Int) -> List<(Text, Text)> {
 // The sample helpline in 64 MB, with this many agents in Bob's place.
 fn helpline_with(name: Str, agents: Int) -> Setup {
   staff = staff_with(agents).map(person => person.0)
-  helpline = sample.utf8_lossy().replace("bob", staff[..agents].join(`", "`))
+  helpline = sample(name).helpline.replace("bob", staff[..agents].join(`", "`))
   Setup { name, helpline, staff, variables: [small_memory] }
-}
-
-// Returns the call's code, or none if the relay is busy.
-fn call_about_bank(edit caller: Client) -> Text? {
-  caller.send("CALL")
-  if caller.receive() == "BYE busy" { return none }
-  for _ in 0..3 { _ = caller.receive() }
-  caller.send("PRESS 3")
-  line = caller.receive()
-  ["CODE", code, ..] = line.words().list() else panic("expected a code, but got {line}")
-  caller.hears(["WAIT payments"])
-  code
-}
-
-// Calls until the relay is busy, and returns the callers and their codes.
-fn fill(port: net.Port) -> (List<Client>, List<Text>) {
-  var callers = List<Client>(), codes = List<Text>()
-  loop {
-    var caller = connect(port)
-    codes.push(call_about_bank(edit caller) else return (callers, codes))
-    callers.push(caller)
-  }
 }
 
 // Once callers have filled the relay, everyone signs in, Sam signs in again, and a caller returns.
 fn admit_everyone(port: net.Port, agents: Int) {
-  var (callers, codes) = fill(port)
-  Console.print("{callers.size} callers got in beside {agents} agents at payments")
+  var kim = connect(port)
+  code = kim.dial()
+  crowd = fill_queue(port)
+  Console.print("{crowd.size + 1} callers got in beside {agents} agents at payments")
   _staff = staff_with(agents).map(((name, title)) => log_in(port, name, title))
   _sam = log_in(port, "sam", "senior")
 
-  _ = callers.remove(0)
-  var kim = connect(port)
-  kim.send("RESUME {codes[0]}")
-  kim.hears(["RESUMED bank desk=payments"])
+  Net.close(kim.socket)
+  _ = resume(port, code)
 }
 
 fn refuse_to_start(setup: Setup) {
@@ -106,7 +84,7 @@ fn hold_off(port: net.Port, flood: Flood) {
   match flood {
     :resumes => {
       var kim = connect(port)
-      code = call_about_bank(edit kim) else panic("the relay is busy")
+      code = kim.dial()
       for _ in 0..31 {
         kim.send("SAY {"x".repeat(4_092)}")
         kim.hears(["OK"])
@@ -154,7 +132,7 @@ fn sign_in_past_chatter(port: net.Port) {
 
 // A connection that's cut gives up its slot at once, however many commands it has sent ahead.
 fn sign_in_past_busy_manager(port: net.Port) {
-  _crowd = fill(port)
+  _crowd = fill_queue(port)
   for _ in 0..5 {
     _windows = List.filled_by(100, _ => {
       meg = connect(port)
@@ -174,13 +152,13 @@ fn main() {
   refuse_to_start(helpline_with("too-large", 100))
   with_relay(helpline_with("medium", 30), port => admit_everyone(port, 30))
   with_relay(helpline_with("small", 1), port => {
-    if fill(port).0.size != 63 { panic("the sample helpline doesn't take 63 callers") }
+    if fill_queue(port).size != 63 { panic("the sample helpline doesn't take 63 callers") }
   })
 
   // Staff who have no token need no room.
   few_tokens = Setup { ..helpline_with("few-tokens", 100), staff: ["ann", "sam"] }
   with_relay(few_tokens, port => {
-    if fill(port).0.size != 63 { panic("room was kept for staff who can't sign in") }
+    if fill_queue(port).size != 63 { panic("room was kept for staff who can't sign in") }
   })
 
   with_relay(Setup { ..helpline_with("chatter", 1), variables: [] }, sign_in_past_chatter)
