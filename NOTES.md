@@ -34,12 +34,14 @@
 - Whoever joins while `CONFIRM` stands is sent it, after their `JOINED` lines and before any `WAIT`. If a senior and an agent join at once, both hear of each other first.
 - A joint call is credited to its desk. One that a senior resolves with no desk's agent on it is credited to the seniors, counts as `misled`, and is evidence for no desk. The latest `RESOLVE` settles that, whoever joins or is cut off before the caller answers.
 - A satisfied caller who leaves without answering counts as a hang-up. A hang-up in the menu isn't counted, and nor is a call that a shutdown ends, whether or not it's held.
+- A topic's latest 100 are calls that a desk resolved. They leave out one that was moved and not transferred since, even if it was moved back to its first desk, though the report's counts and `best` include it.
 - A learned desk stays until another's evidence is strong. If it's no longer in the helpline's file, calls go to the menu's desk.
 - The report ranks topics by `misled / (resolved + 10)`, over all of their calls.
 - Whoever sends `YES`, `HANGUP` or `DROP` gets no more answers until the count is saved or has failed. If the disk hangs, other calls go on, but callers who have left still count toward the relay's limit. If it fails, the calls that end meanwhile may not be counted, which is logged.
 
 ### Coming back
-- A call is held even if it's the relay that cuts its caller off. Its agent and senior are let go, no desk counts as left, and a standing `CONFIRM` keeps its credit.
+- A call's code is sent once, to its caller alone, and no other current call has it.
+- A call is held even if it's the relay that cuts its caller off. Nobody is connected to it. Its agent and senior are let go, no desk counts as left, and a standing `CONFIRM` keeps its credit.
 - Each loss starts the time to return from zero, and the call is only counted when that runs out.
 - A held call queues for its own desk, whatever has been learned since, and needs a senior just if the caller has left that desk.
 - A caller who comes back gets the senior's `JOINED` before the agent's. If they replace a connection, the staff are sent nothing, and their clocks are untouched.
@@ -49,7 +51,6 @@
 - `MOVE` adds a desk to `left=` once an agent of that desk has joined the call, even one who was then cut off or never spoke.
 - A move doesn't undo a circle. One back to a desk in `left=` makes one, so a topic can have more circles than transfers.
 - A held call that's moved stays held, and its time to return runs on. Its caller learns of the move only from `RESUMED`.
-- A moved call that hasn't been transferred since doesn't join its topic's latest 100, even if it was moved back to its first desk. The report's counts and `best` include it.
 - Any two words after `MOVE` are read as desks, so one like `Housing` gets `ERR no_such_desk`.
 
 ### Connections
@@ -58,5 +59,5 @@
 - A line that's too long is refused when it ends. An unfinished line holds up nothing that's sent to its client, and does nothing if the connection ends.
 - Five minutes of silence close a connection that is before its greeting, in the menu, partway through a line, or a manager's.
 - A client that stops reading is cut off once the network's buffers have been full for a minute or two. They can hold a whole conversation.
-- A caller's replaced connection keeps a seat of its own until its `BYE replaced` can be sent. If it isn't reading and the callers' seats are all taken, it's cut off within a second, without that line.
+- A caller's replaced connection counts as another caller until its `BYE replaced` can be sent. If it isn't reading and the relay is at its limit on callers, it's cut off within a second, without that line.
 - A connection that makes way for a newcomer may miss its last line, but the latest four to be refused, replaced or finished are spared, so that an ordinary client gets its `BYE`. If there are no others, the one that has gone longest without a greeting gets `BYE busy` instead. That has a second to greet, unless another was cut like this in the last second.
