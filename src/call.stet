@@ -185,6 +185,9 @@ pub fn Call.note_prompt(edit self, now: MonotonicTime) {
 
 // Notes a SAY, RESOLVE or TRANSFER from the agent or senior on this line.
 pub fn Call.note_answer(edit self, from: LineId) {
+  claim @clocks.agent is none
+  claim if @senior == from { @clocks.senior is none } else { @clocks.senior == old @clocks.senior }
+
   @clocks.note_answer(if @senior == from { :senior } else { :agent })
 }
 

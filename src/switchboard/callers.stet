@@ -31,7 +31,6 @@ pub fn Switchboard.place_call(edit self, edit tx: Tx, topic: Topic, desk: Desk) 
   @calls.put(caller, Call(line, code, topic, desk, Clock.monotonic()))
   @conversations.put(caller, Conversation())
   @callers.put(line, caller)
-  prove if (old self).is_sound() { not (old @calls).has(caller) }
   prove if (old self).is_sound() { @is_consistent() and @has_no_needless_wait(caller) } by {
     sound_part_by_part(old self, self, caller)
   }

@@ -33,16 +33,22 @@ fn Switchboard.say(edit self, edit tx: Tx, caller: CallerId, from: LineId, remar
     @tell_call(edit tx, caller, :withdrawn)
   }
 
+  @send_remark(edit tx, caller, from, remark)
+  prove changes_one_call(old self, self, caller)
+  prove keeps_desk_and_staff(old self, self, caller)
+  prove keeps_agent_clocks(old self, self, caller)
+  prove if (old self).is_sound() { @is_sound() } by { sound_part_by_part(old self, self, caller) }
+}
+
+// Whoever made the remark only gets OK.
+fn Switchboard.send_remark(edit self, edit tx: Tx, caller: CallerId, from: LineId, remark: Remark) {
+  claim only_tells_call(old self, self, caller)
+
   for line in @lines_on_call(caller) {
     invariant only_tells_call(old self, self, caller)
 
     @outboxes.confide(edit tx, line, if line == from { :ok } else { :said(remark) })
   }
-
-  prove changes_one_call(old self, self, caller)
-  prove keeps_desk_and_staff(old self, self, caller)
-  prove keeps_agent_clocks(old self, self, caller)
-  prove if (old self).is_sound() { @is_sound() } by { sound_part_by_part(old self, self, caller) }
 }
 
 fn Switchboard.transfer(edit self, edit tx: Tx, caller: CallerId, from: LineId, to: Desk) {

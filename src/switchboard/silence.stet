@@ -30,6 +30,12 @@ pub fn Switchboard.check_clock(
   prove keeps_agent_clocks(old self, self, none)
   @find_staff(edit tx, caller)
   prove keeps_other_calls(old self, self, caller)
+
+  // They're away, so they can't be among those who have just joined.
+  prove if (old self).is_sound() {
+    has_new_status(old self, self, line, :away) and not @is_staff_on(line, caller)
+  }
+
   limit
 }
 
