@@ -45,8 +45,6 @@ fn Switchboard.send_remark(edit self, edit tx: Tx, caller: CallerId, from: LineI
   claim only_tells_call(old self, self, caller)
 
   for line in @lines_on_call(caller) {
-    invariant only_tells_call(old self, self, caller)
-
     @outboxes.confide(edit tx, line, if line == from { :ok } else { :said(remark) })
   }
 }

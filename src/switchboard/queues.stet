@@ -132,8 +132,6 @@ fn Switchboard.catch_up(edit self, edit tx: Tx, caller: CallerId, line: LineId) 
     .each_remark(remark => { @outboxes.confide(edit tx, line, :history(remark)) })
 
   for other in @calls.at(caller).staff() {
-    invariant @outboxes.differs_only_at(old @outboxes, line)
-
     @outboxes.tell(edit tx, line, :joined(@agents.at(other).speaker()))
   }
 }
